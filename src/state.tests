@@ -1,0 +1,25 @@
+// These tests break each rule in `State.rules` on purpose. The routes never do, so nothing else
+// would notice if a rule were weakened or removed.
+
+fn sample() -> State {
+  var state = State {}
+  state.browsers.put("firefox", Browser { engine: "gecko" })
+  state
+}
+
+// Returns whether the rules let this member make this edit to the sample.
+fn is_allowed(member: Str, role: Role, make_edit: fn(edit State)) -> Bool {
+  before = sample()
+  var after = copy before, tx = saved_state.fake_tx(member, Moment.epoch(), role.rank)
+  make_edit(edit after)
+  saved_state.run_rules(before, after, edit tx)
+  tx.broken_rule is none
+}
+
+fn needs_editor(make_edit: fn(edit State)) -> Bool {
+  is_allowed("eve", :editor, make_edit) and not is_allowed("ann", :volunteer, make_edit)
+}
+
+test "only editors change the catalog" {
+  expect needs_editor(state => state.browsers.put("firefox", Browser { engine: "blink" }))
+}
