@@ -1,4 +1,6 @@
 // Who may do what. The service is for one working group, so access goes by role alone.
+import json { Json }
+import server/http
 import server/verbs
 
 // Each role includes those of a lower rank. Accounts store the rank, so don't renumber them.
@@ -9,5 +11,12 @@ pub table Role | rank: Int {
   chair        | 3
 }
 
+pub Role is Json
+
+pub fn Role.of_rank(rank: Int) -> Role {
+  Role.all.first_where(role => role.rank == rank) else panic("an account has an unknown role")
+}
+
 // A handler takes one of these first, to name the lowest role that may call it.
 pub type Editor = verbs.HasRole<Text, 2>
+pub type Chair = http.Staff<Text>

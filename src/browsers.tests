@@ -1,11 +1,11 @@
 import server/scenarios { anonymous, stored_rows }
-import ./main { log_in, sign_up, with_server }
+import ./main { logged_in, sign_up, with_server }
 
 with scenarios
 
 test "a browser is recorded with its engine, and not by a stranger" {
   with_server(() => {
-    chair = log_in("chair")
+    chair = logged_in("chair")
     blink = `{"engine":"blink"}`
     expect anonymous().put("/browsers/edge", blink).status() == 401
     expect sign_up("ann").put("/browsers/edge", blink).status() == 403

@@ -1,5 +1,6 @@
 // These tests run the real server on a simulated network, disk and clock.
-import server/scenarios { TestClient, anonymous, as_user, day, kill, start, wait }
+import json
+import server/scenarios { Reply, TestClient, anonymous, as_user }
 
 pub fn with_server(scene: fn()) {
   scenarios.run(main, settings: ["CHAIR_NAME=chair", "CHAIR_PASSWORD=chair password"], scene)
@@ -9,16 +10,21 @@ pub fn sign_up(name: Str) -> TestClient {
   as_user(name).with_login(anonymous().post("/join", "name={name}&password={name}+password", :form))
 }
 
-pub fn log_in(name: Str) -> TestClient {
+pub fn logged_in(name: Str) -> TestClient {
   as_user(name)
     .with_login(anonymous().post("/login", "name={name}&password={name}+password", :form))
 }
 
-test "an old session needs the password to delete the account" with scenarios {
-  with_server(() => {
-    ann = sign_up("ann")
-    wait(day)
-    expect ann.delete("/me").status() == 403
-    expect ann.call("DELETE", "/me", `{"password":"ann password"}`).status() == 204
-  })
+pub fn give_role(chair: TestClient, name: Str, role: Role) -> Reply {
+  listed = json.parse(chair.get("/members").body)
+  member = listed.at("items").items().first_where(item => item.at("name").text() == name)
+    else panic("nobody has that name")
+  chair.put("/members/{member.at("id").text()}/role", json.object().put("role", role).finish())
+}
+
+// Signs someone up, and has the chair give them a role.
+pub fn admit(chair: TestClient, name: Str, role: Role = :volunteer) -> TestClient {
+  client = sign_up(name)
+  expect give_role(chair, name, role).text_at("role") == role.name
+  client
 }

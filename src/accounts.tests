@@ -1,0 +1,51 @@
+import server/scenarios { day, wait }
+import ./main { admit, logged_in, give_role, sign_up, with_server }
+
+with scenarios
+
+test "the chair appoints and dismisses an editor" {
+  with_server(() => {
+    chair = logged_in("chair")
+    eve = admit(chair, "eve", :editor)
+    expect eve.put("/browsers/edge", `{"engine":"blink"}`).status() == 200
+    expect give_role(chair, "eve", :volunteer).status() == 200
+    expect eve.put("/browsers/edge", `{"engine":"gecko"}`).status() == 403
+  })
+}
+
+test "only the chair gives out roles, and can't lower their own" {
+  with_server(() => {
+    chair = logged_in("chair")
+    eve = admit(chair, "eve", :editor)
+    _ = sign_up("ann")
+    listed = chair.get("/members")
+    expect listed.text_at("items.2.role") == "applicant"
+    expect eve.get("/members").status() == 403
+
+    ann = listed.text_at("items.2.id")
+    expect eve.put("/members/{ann}/role", `{"role":"volunteer"}`).status() == 403
+    expect chair.put("/members/{ann}/role", `{"role":"king"}`).status() == 400
+    expect chair.put("/members/nobody/role", `{"role":"editor"}`).status() == 404
+    expect give_role(chair, "chair", :editor).status() == 403
+  })
+}
+
+test "members are listed a page at a time" {
+  with_server(() => {
+    chair = logged_in("chair")
+    _ = sign_up("ann")
+    first = chair.get("/members?limit=1")
+    second = chair.get("/members?limit=1&from={first.text_at("next")}")
+    expect first.text_at("items.0.name") == "chair" and second.text_at("items.0.name") == "ann"
+    expect second.json_at("next") == "null"
+  })
+}
+
+test "an old session needs the password to delete the account" {
+  with_server(() => {
+    ann = sign_up("ann")
+    wait(day)
+    expect ann.delete("/me").status() == 403
+    expect ann.call("DELETE", "/me", `{"password":"ann password"}`).status() == 204
+  })
+}
