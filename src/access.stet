@@ -18,5 +18,6 @@ pub fn Role.of_rank(rank: Int) -> Role {
 }
 
 // A handler takes one of these first, to name the lowest role that may call it.
+pub type Volunteer = verbs.HasRole<Text, 1>
 pub type Editor = verbs.HasRole<Text, 2>
 pub type Chair = http.Staff<Text>

@@ -1,21 +1,75 @@
-// The routes by which editors record browsers.
+// The routes by which editors record browsers and their builds.
+import error
 import json { Json }
 import server/http { Request, Response }
 import server/verbs { Verbs }
-import ./access { Editor }
+import ./access { Editor, Volunteer }
 import ./names { Name }
-import ./state { Browser, database }
+import ./paging { Page, Paging }
+import ./state { Browser, Build, database }
+
+// Judging a feature looks at every build, and at each of its tests on those that are under test.
+const max_builds = 500
+pub const max_builds_under_test = 30
 
 pub fn add_routes(edit router: http.Router<Text>) {
+  router.read("GET /browsers", list_browsers)
   router.write("PUT /browsers/:name", put_browser)
+  router.read("GET /builds", list_builds)
+  router.write("PUT /builds/:name", put_build)
 }
 
 data BrowserForm is Json { engine: Name }
 data BrowserView is Json { name: Text, engine: Text }
 
+fn list_browsers(_: Volunteer, request: Request, paging: Paging) -> Page<BrowserView> {
+  database.read(request, state => {
+    page = state.browsers.all().page(paging.from, paging.limit, (name, browser) => {
+      BrowserView { name, engine: browser.engine }
+    })
+
+    Page { items: page.items, next: page.next }
+  })
+}
+
 fn put_browser(editor: Editor, request: Request, name: Name, form: BrowserForm) -> Response {
   database.write(request, editor.caller, (state, _) => {
     state.browsers.put(name, Browser { engine: form.engine })
     http.json_of(200, BrowserView { name, engine: form.engine })
+  })
+}
+
+data BuildForm is Json { browser: Name, retired: Bool = false }
+data BuildView is Json { name: Text, browser: Text, retired: Bool }
+
+fn list_builds(_: Volunteer, request: Request, paging: Paging) -> Page<BuildView> {
+  database.read(request, state => {
+    page = state.builds.all().page(paging.from, paging.limit, (name, build) => {
+      BuildView { name, browser: build.browser, retired: build.is_retired }
+    })
+
+    Page { items: page.items, next: page.next }
+  })
+}
+
+fn put_build(editor: Editor, request: Request, name: Name, form: BuildForm) -> Response {
+  database.write(request, editor.caller, (state, _) => {
+    if not state.browsers.has(form.browser) {
+      fail error.new(422, "Record the browser first.", code: "unknown_browser")
+    }
+
+    state.builds.put(name, Build { browser: form.browser, is_retired: form.retired })
+    if state.builds.size() > max_builds {
+      fail error.conflict("There can be {max_builds} builds at most.", code: "over_limit")
+    }
+
+    if state.builds.all().values().count(build => not build.is_retired) > max_builds_under_test {
+      fail error.conflict(
+        "Retire a build first. At most {max_builds_under_test} can be under test.",
+        code: "over_limit",
+      )
+    }
+
+    http.json_of(200, BuildView { name, browser: form.browser, retired: form.retired })
   })
 }

@@ -1,5 +1,5 @@
 import server/scenarios { anonymous, stored_rows }
-import ./main { logged_in, sign_up, with_server }
+import ./main { admit, logged_in, sign_up, with_server }
 
 with scenarios
 
@@ -15,5 +15,42 @@ test "a browser is recorded with its engine, and not by a stranger" {
 
     expect chair.put("/browsers/edge", blink).body == `{"name":"edge","engine":"blink"}`
     expect stored_rows("browsers").size == 1
+  })
+}
+
+test "volunteers see the browsers and builds, but don't change them" {
+  with_server(() => {
+    chair = logged_in("chair")
+    ann = admit(chair, "ann")
+    expect chair.put("/builds/edge-1", `{"browser":"edge"}`).text_at("error") == "unknown_browser"
+    expect chair.put("/browsers/edge", `{"engine":"blink"}`).status() == 200
+    expect chair.put("/builds/edge-1", `{"browser":"edge"}`).status() == 200
+    expect ann.put("/builds/edge-1", `{"browser":"edge","retired":true}`).status() == 403
+
+    expect ann.get("/browsers").json_at("items") == `[{"name":"edge","engine":"blink"}]`
+    expect ann.get("/builds").json_at("items")
+      == `[{"name":"edge-1","browser":"edge","retired":false}]`
+    expect sign_up("bo").get("/builds").status() == 403
+  })
+}
+
+test "30 builds can be under test, and there can be 500 in all" {
+  with_server(() => {
+    chair = logged_in("chair")
+    (current, retired) = (`{"browser":"edge"}`, `{"browser":"edge","retired":true}`)
+    _ = chair.put("/browsers/edge", `{"engine":"blink"}`)
+    for i in 0..30 {
+      expect chair.put("/builds/edge-{i}", current).status() == 200
+    }
+
+    expect chair.put("/builds/edge-30", current).status() == 409
+    expect chair.put("/builds/edge-0", retired).status() == 200
+    expect chair.put("/builds/edge-30", current).status() == 200
+
+    for i in 31..500 {
+      expect chair.put("/builds/edge-{i}", retired).status() == 200
+    }
+
+    expect chair.put("/builds/edge-500", retired).status() == 409
   })
 }

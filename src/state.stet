@@ -7,7 +7,16 @@ import ./names { Name }
 // Browsers that have the same engine are one implementation.
 pub data Browser { engine: Name }
 
-pub type State { pub browsers: store.Table<Text, Browser> = store.Table() }
+// One release of a browser. It's *under test* until it's retired, and then nobody is asked to run
+// it.
+pub data Build { browser: Text, is_retired: Bool = false }
+
+// The catalog's tables are keyed by name.
+pub type State {
+  pub browsers: store.Table<Text, Browser> = store.Table(),
+  pub builds: store.Table<Text, Build> = store.Table(),
+}
+
 pub State is store.Tables
 
 pub const database = saved_state.Database<State>.new()
@@ -17,10 +26,18 @@ pub State is saved_state.Stored {
 
   fn rules(before: State, after: State, edit tx: Tx) {
     // A new table won't compile until it's listed here.
-    State { browsers } = after
+    State { browsers, builds } = after
 
     is_editor = tx.role >= Role.editor.rank
     only_editors = browsers.all_changes(before.browsers, (_, _, _) => is_editor)
+      and builds.all_changes(before.builds, (_, _, _) => is_editor)
     tx.guard_rule("only editors change the catalog", only_editors)
+
+    browser_exists = builds.all_new_values(
+      before.builds,
+      it => it.browser,
+      name => browsers.has(name),
+    ) and browsers.all_changes(before.browsers, (_, _, browser) => browser is not none)
+    tx.guard_rule("a build's browser exists", browser_exists)
   }
 }

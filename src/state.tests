@@ -4,6 +4,7 @@
 fn sample() -> State {
   var state = State {}
   state.browsers.put("firefox", Browser { engine: "gecko" })
+  state.builds.put("firefox-1", Build { browser: "firefox" })
   state
 }
 
@@ -22,4 +23,10 @@ fn needs_editor(make_edit: fn(edit State)) -> Bool {
 
 test "only editors change the catalog" {
   expect needs_editor(state => state.browsers.put("firefox", Browser { engine: "blink" }))
+  expect needs_editor(state => state.builds.put("firefox-2", Build { browser: "firefox" }))
+}
+
+test "a build's browser exists" {
+  expect not is_allowed("eve", :editor, state => state.builds.put("x-1", Build { browser: "x" }))
+  expect not is_allowed("eve", :editor, state => state.browsers.remove("firefox"))
 }
