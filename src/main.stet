@@ -13,10 +13,12 @@ import ./access { Role }
 import ./accounts
 import ./browsers
 import ./state { database }
+import ./suite
 
 fn add_routes(edit router: http.Router<Text>) {
   accounts.add_routes(edit router)
   browsers.add_routes(edit router)
+  suite.add_routes(edit router)
   router.health("/healthz", () => true)
 }
 

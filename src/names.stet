@@ -16,3 +16,23 @@ fn is_name(text: Str) -> Bool {
 
 expect ["blink", "firefox-128.0_b1", "7", "a".repeat(64)].all(text => is_name(text))
 expect not ["", "Blink", "blink ", "..", "a/b", "é", "a".repeat(65)].any(text => is_name(text))
+
+// A test's name is usually its path in the suite, such as "css/grid/Gap-001.html".
+pub type TestName = Text
+  where 1 <= it.size <= 200 and is_visible_ascii(it),
+    "must be 1 to 200 ASCII characters, with no spaces"
+
+// Volunteers open these, so no other scheme is allowed.
+pub type Link = Text where is_link(it), "must be an http or https URL of at most 500 characters"
+
+pub type Line = Text where 1 <= it.size <= 200
+
+fn is_visible_ascii(text: Str) -> Bool { text.bytes.all(byte => byte is '!'..='~') }
+
+fn is_link(text: Str) -> Bool {
+  rest = text.strip_prefix("https://") else text.strip_prefix("http://") else return false
+  not rest.is_empty() and text.size <= 500 and is_visible_ascii(text)
+}
+
+expect is_link("https://tests.example/a?b") and is_link("http://tests.example")
+expect not ["https://", "https://a b", "file:///a", "tests.example"].any(text => is_link(text))

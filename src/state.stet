@@ -2,7 +2,7 @@
 import server/saved_state { Tx }
 import server/store
 import ./access { Role }
-import ./names { Name }
+import ./names { Line, Link, Name }
 
 // Browsers that have the same engine are one implementation.
 pub data Browser { engine: Name }
@@ -11,10 +11,15 @@ pub data Browser { engine: Name }
 // it.
 pub data Build { browser: Text, is_retired: Bool = false }
 
+// `version` is the editors' own label, such as a hash of the test's files. `revision` counts the
+// test's changes, from 1. A test is never removed, so a revision's number is never used again.
+pub data Test { url: Link, version: Line, revision: Int }
+
 // The catalog's tables are keyed by name.
 pub type State {
   pub browsers: store.Table<Text, Browser> = store.Table(),
   pub builds: store.Table<Text, Build> = store.Table(),
+  pub tests: store.Table<Text, Test> = store.Table(),
 }
 
 pub State is store.Tables
@@ -26,11 +31,12 @@ pub State is saved_state.Stored {
 
   fn rules(before: State, after: State, edit tx: Tx) {
     // A new table won't compile until it's listed here.
-    State { browsers, builds } = after
+    State { browsers, builds, tests } = after
 
     is_editor = tx.role >= Role.editor.rank
     only_editors = browsers.all_changes(before.browsers, (_, _, _) => is_editor)
       and builds.all_changes(before.builds, (_, _, _) => is_editor)
+      and tests.all_changes(before.tests, (_, _, _) => is_editor)
     tx.guard_rule("only editors change the catalog", only_editors)
 
     browser_exists = builds.all_new_values(
@@ -39,5 +45,13 @@ pub State is saved_state.Stored {
       name => browsers.has(name),
     ) and browsers.all_changes(before.browsers, (_, _, browser) => browser is not none)
     tx.guard_rule("a build's browser exists", browser_exists)
+
+    is_revised = tests.all_changes(before.tests, (_, earlier, later) => match (earlier, later) {
+      (none, _) => true
+      (some(_), none) => false
+      (some(was), some(now)) => now == was or now.revision > was.revision
+    })
+
+    tx.guard_rule("a changed test gets a new revision", is_revised)
   }
 }

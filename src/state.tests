@@ -5,7 +5,12 @@ fn sample() -> State {
   var state = State {}
   state.browsers.put("firefox", Browser { engine: "gecko" })
   state.builds.put("firefox-1", Build { browser: "firefox" })
+  state.tests.put("a", test_at("v2", 2))
   state
+}
+
+fn test_at(version: Line, revision: Int) -> Test {
+  Test { url: "https://tests.example/a", version, revision }
 }
 
 // Returns whether the rules let this member make this edit to the sample.
@@ -24,9 +29,16 @@ fn needs_editor(make_edit: fn(edit State)) -> Bool {
 test "only editors change the catalog" {
   expect needs_editor(state => state.browsers.put("firefox", Browser { engine: "blink" }))
   expect needs_editor(state => state.builds.put("firefox-2", Build { browser: "firefox" }))
+  expect needs_editor(state => state.tests.put("a", test_at("v3", 3)))
 }
 
 test "a build's browser exists" {
   expect not is_allowed("eve", :editor, state => state.builds.put("x-1", Build { browser: "x" }))
   expect not is_allowed("eve", :editor, state => state.browsers.remove("firefox"))
+}
+
+test "a changed test gets a new revision" {
+  expect not is_allowed("eve", :editor, state => state.tests.put("a", test_at("v3", 2)))
+  expect not is_allowed("eve", :editor, state => state.tests.put("a", test_at("v1", 1)))
+  expect not is_allowed("eve", :editor, state => state.tests.remove("a"))
 }
