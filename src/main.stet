@@ -12,6 +12,7 @@ import server/saved_state
 import ./access { Role }
 import ./accounts
 import ./browsers
+import ./features
 import ./state { database }
 import ./suite
 
@@ -19,6 +20,7 @@ fn add_routes(edit router: http.Router<Text>) {
   accounts.add_routes(edit router)
   browsers.add_routes(edit router)
   suite.add_routes(edit router)
+  features.add_routes(edit router)
   router.health("/healthz", () => true)
 }
 

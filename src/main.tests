@@ -28,3 +28,19 @@ pub fn admit(chair: TestClient, name: Str, role: Role = :volunteer) -> TestClien
   expect give_role(chair, name, role).text_at("role") == role.name
   client
 }
+
+pub fn upload_tests(editor: TestClient, names: [Text], version: Str = "v1") {
+  forms = names.map(name => {
+    json.object()
+      .put("name", name)
+      .put("url", "https://tests.example/{name}")
+      .put("version", version)
+      .finish()
+  })
+
+  expect editor.post("/tests", `{"tests":[` + forms.join(",") + "]}").status() == 200
+}
+
+pub fn map_feature(editor: TestClient, name: Str, tests: List<Text>) -> Reply {
+  editor.put("/features/{name}", json.object().put("title", name).put("tests", tests).finish())
+}

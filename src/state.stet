@@ -15,11 +15,14 @@ pub data Build { browser: Text, is_retired: Bool = false }
 // test's changes, from 1. A test is never removed, so a revision's number is never used again.
 pub data Test { url: Link, version: Line, revision: Int }
 
+pub data Feature { title: Line, tests: List<Text> }
+
 // The catalog's tables are keyed by name.
 pub type State {
   pub browsers: store.Table<Text, Browser> = store.Table(),
   pub builds: store.Table<Text, Build> = store.Table(),
   pub tests: store.Table<Text, Test> = store.Table(),
+  pub features: store.Table<Text, Feature> = store.Table(),
 }
 
 pub State is store.Tables
@@ -31,12 +34,13 @@ pub State is saved_state.Stored {
 
   fn rules(before: State, after: State, edit tx: Tx) {
     // A new table won't compile until it's listed here.
-    State { browsers, builds, tests } = after
+    State { browsers, builds, tests, features } = after
 
     is_editor = tx.role >= Role.editor.rank
     only_editors = browsers.all_changes(before.browsers, (_, _, _) => is_editor)
       and builds.all_changes(before.builds, (_, _, _) => is_editor)
       and tests.all_changes(before.tests, (_, _, _) => is_editor)
+      and features.all_changes(before.features, (_, _, _) => is_editor)
     tx.guard_rule("only editors change the catalog", only_editors)
 
     browser_exists = builds.all_new_values(
@@ -53,5 +57,12 @@ pub State is saved_state.Stored {
     })
 
     tx.guard_rule("a changed test gets a new revision", is_revised)
+
+    tests_exist = features.all_new_values(
+      before.features,
+      it => it.tests,
+      listed => listed.all(name => tests.has(name)),
+    )
+    tx.guard_rule("a feature's tests exist", tests_exist)
   }
 }

@@ -30,6 +30,7 @@ test "only editors change the catalog" {
   expect needs_editor(state => state.browsers.put("firefox", Browser { engine: "blink" }))
   expect needs_editor(state => state.builds.put("firefox-2", Build { browser: "firefox" }))
   expect needs_editor(state => state.tests.put("a", test_at("v3", 3)))
+  expect needs_editor(state => state.features.put("grid", Feature { title: "Grid", tests: ["a"] }))
 }
 
 test "a build's browser exists" {
@@ -41,4 +42,9 @@ test "a changed test gets a new revision" {
   expect not is_allowed("eve", :editor, state => state.tests.put("a", test_at("v3", 2)))
   expect not is_allowed("eve", :editor, state => state.tests.put("a", test_at("v1", 1)))
   expect not is_allowed("eve", :editor, state => state.tests.remove("a"))
+}
+
+test "a feature's tests exist" {
+  feature = Feature { title: "Grid", tests: ["a", "x"] }
+  expect not is_allowed("eve", :editor, state => state.features.put("grid", feature))
 }
