@@ -1,0 +1,67 @@
+// What the runs of one test on one build add up to.
+import json { Json }
+
+pub type Outcome = passed | failed
+pub Outcome is Json
+
+pub data Run { volunteer: Text, outcome: Outcome }
+
+pub type Verdict = unrun | passed | failed | disputed
+pub Verdict is Json
+
+table verdict_for(outcome: Outcome) -> Verdict {
+  :passed => :passed
+  :failed => :failed
+}
+
+// The latest run stands if most runs agree with it. A majority isn't enough by itself, since a run
+// that contradicts it calls for another, however many came before.
+pub fn verdict_of(runs: [Run]) -> Verdict {
+  claim (result is :unrun) == runs.is_empty()
+  claim if result is :passed { count_of(runs, :passed) > count_of(runs, :failed) }
+  claim if result is :failed { count_of(runs, :failed) > count_of(runs, :passed) }
+  claim if result is :disputed { count_of(runs, :passed) > 0 and count_of(runs, :failed) > 0 }
+
+  latest = runs.last() else return :unrun
+  agreeing = runs.count(run => run.outcome == latest.outcome)
+  if agreeing > runs.size - agreeing { verdict_for(latest.outcome) } else { :disputed }
+}
+
+spec fn count_of(runs: [Run], outcome: Outcome) -> Int { runs.count(run => run.outcome == outcome) }
+
+pub fn has_run(runs: [Run], volunteer: Str) -> Bool { runs.any(run => run.volunteer == volunteer) }
+
+// What became of a reported run. One that's `outdated` is for a test that has since changed.
+pub type Receipt = recorded | already_known | needs_another_volunteer | outdated
+pub Receipt is Json
+
+// Adds a run, if it counts. Someone who has run the test before can start a dispute by
+// contradicting themselves, but can't add weight to a result, or end a dispute.
+pub fn record(edit runs: List<Run>, take run: Run) -> Receipt {
+  claim runs == if result is :recorded { old runs + [old run] } else { old runs }
+  claim if not has_run(old runs, old run.volunteer) { result is :recorded }
+  claim if (old runs).has(old run) { result is :already_known }
+
+  // Only another volunteer ends a dispute.
+  claim if verdict_of(old runs) is :disputed and verdict_of(runs) is not :disputed {
+    every earlier in old runs { earlier.volunteer != old run.volunteer }
+  }
+
+  // A new run that conflicts with the verdict is never ignored, and never simply replaces it.
+  claim if not (old runs).has(old run) {
+    match (verdict_of(old runs), old run.outcome) {
+      (:passed, :failed) | (:failed, :passed) => verdict_of(runs) is :disputed
+      else => true
+    }
+  }
+
+  if runs.has(run) { return :already_known }
+  if has_run(runs, run.volunteer) {
+    verdict = verdict_of(runs)
+    if verdict is :disputed { return :needs_another_volunteer }
+    if verdict == verdict_for(run.outcome) { return :already_known }
+  }
+
+  runs.push(run)
+  :recorded
+}
