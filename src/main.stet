@@ -13,6 +13,7 @@ import ./access { Role }
 import ./accounts
 import ./browsers
 import ./features
+import ./results
 import ./state { database }
 import ./suite
 
@@ -21,6 +22,7 @@ fn add_routes(edit router: http.Router<Text>) {
   browsers.add_routes(edit router)
   suite.add_routes(edit router)
   features.add_routes(edit router)
+  results.add_routes(edit router)
   router.health("/healthz", () => true)
 }
 

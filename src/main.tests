@@ -1,6 +1,7 @@
 // These tests run the real server on a simulated network, disk and clock.
 import json
 import server/scenarios { Reply, TestClient, anonymous, as_user }
+import ./verdicts { Outcome }
 
 pub fn with_server(scene: fn()) {
   scenarios.run(main, settings: ["CHAIR_NAME=chair", "CHAIR_PASSWORD=chair password"], scene)
@@ -43,4 +44,57 @@ pub fn upload_tests(editor: TestClient, names: [Text], version: Str = "v1") {
 
 pub fn map_feature(editor: TestClient, name: Str, tests: List<Text>) -> Reply {
   editor.put("/features/{name}", json.object().put("title", name).put("tests", tests).finish())
+}
+
+// A build called "edge-1" is of the browser "edge".
+pub fn put_build(editor: TestClient, name: Str, retired: Bool = false) {
+  form = json.object().put("browser", name.cut('-').0).put("retired", retired).finish()
+  expect editor.put("/builds/{name}", form).status() == 200
+}
+
+pub fn put_browser(editor: TestClient, name: Str, engine: Str) {
+  expect editor.put("/browsers/{name}", json.object().put("engine", engine).finish()).status()
+    == 200
+}
+
+// Starts a server that has the builds chrome-1, edge-1 and firefox-1, and the feature "grid", whose
+// tests are a and b. The scene is given the chair.
+pub fn with_catalog(scene: fn(TestClient)) {
+  with_server(() => {
+    chair = logged_in("chair")
+    for (browser, engine) in [("chrome", "blink"), ("edge", "blink"), ("firefox", "gecko")] {
+      put_browser(chair, browser, engine)
+      put_build(chair, "{browser}-1")
+    }
+
+    upload_tests(chair, ["a", "b"])
+    expect map_feature(chair, "grid", ["a", "b"]).status() == 200
+    scene(chair)
+  })
+}
+
+pub fn post_result(
+  volunteer: TestClient,
+  build: Str,
+  test: Str,
+  outcome: Outcome,
+  revision: Int = 1,
+) -> Reply {
+  form = json.object()
+    .put("test", test)
+    .put("revision", revision)
+    .put("build", build)
+    .put("outcome", outcome)
+  volunteer.post("/results", `{"results":[` + form.finish() + "]}")
+}
+
+// Returns the result's receipt.
+pub fn send_result(
+  volunteer: TestClient,
+  build: Str,
+  test: Str,
+  outcome: Outcome,
+  revision: Int = 1,
+) -> Text {
+  post_result(volunteer, build, test, outcome, revision).text_at("receipts.0")
 }

@@ -3,6 +3,7 @@ import server/saved_state { Tx }
 import server/store
 import ./access { Role }
 import ./names { Line, Link, Name }
+import ./verdicts { Run }
 
 // Browsers that have the same engine are one implementation.
 pub data Browser { engine: Name }
@@ -17,24 +18,32 @@ pub data Test { url: Link, version: Line, revision: Int }
 
 pub data Feature { title: Line, tests: List<Text> }
 
+// One revision of one test, on one build. Runs are only looked up under a test's current revision,
+// so that changing the test voids them.
+pub data Slot { test: Text, revision: Int, build: Text }
+pub Slot is Ordered
+
 // The catalog's tables are keyed by name.
 pub type State {
   pub browsers: store.Table<Text, Browser> = store.Table(),
   pub builds: store.Table<Text, Build> = store.Table(),
   pub tests: store.Table<Text, Test> = store.Table(),
   pub features: store.Table<Text, Feature> = store.Table(),
+  pub runs: store.Table<Slot, List<Run>> = store.Table(),
 }
 
 pub State is store.Tables
 
 pub const database = saved_state.Database<State>.new()
 
+pub fn State.runs_in(self, slot: Slot) -> List<Run> { @runs.get(slot) else [] }
+
 pub State is saved_state.Stored {
   keeps_members = true
 
   fn rules(before: State, after: State, edit tx: Tx) {
     // A new table won't compile until it's listed here.
-    State { browsers, builds, tests, features } = after
+    State { browsers, builds, tests, features, runs } = after
 
     is_editor = tx.role >= Role.editor.rank
     only_editors = browsers.all_changes(before.browsers, (_, _, _) => is_editor)
@@ -64,5 +73,22 @@ pub State is saved_state.Stored {
       listed => listed.all(name => tests.has(name)),
     )
     tx.guard_rule("a feature's tests exist", tests_exist)
+
+    only_adds_own = runs.all_changes(before.runs, (_, earlier, later) => {
+      tx.role >= Role.volunteer.rank and adds_runs_by(tx.user_id, earlier else [], later else [])
+    })
+
+    tx.guard_rule("a volunteer only adds runs, in their own name", only_adds_own)
+
+    is_current = runs.all_changes(before.runs, (slot, _, _) => {
+      tests.get(slot.test)?.revision == some(slot.revision) and builds.has(slot.build)
+    })
+
+    tx.guard_rule("a run is of a current test, on a known build", is_current)
   }
+}
+
+fn adds_runs_by(volunteer: Str, earlier: [Run], later: [Run]) -> Bool {
+  later.first_items(earlier.size) == earlier
+    and later[earlier.size..].all(run => run.volunteer == volunteer)
 }

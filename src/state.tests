@@ -6,8 +6,13 @@ fn sample() -> State {
   state.browsers.put("firefox", Browser { engine: "gecko" })
   state.builds.put("firefox-1", Build { browser: "firefox" })
   state.tests.put("a", test_at("v2", 2))
+  state.runs.put(slot, [pass_by("ann")])
   state
 }
+
+const slot = Slot { test: "a", revision: 2, build: "firefox-1" }
+
+fn pass_by(volunteer: Str) -> Run { Run { volunteer, outcome: :passed } }
 
 fn test_at(version: Line, revision: Int) -> Test {
   Test { url: "https://tests.example/a", version, revision }
@@ -47,4 +52,19 @@ test "a changed test gets a new revision" {
 test "a feature's tests exist" {
   feature = Feature { title: "Grid", tests: ["a", "x"] }
   expect not is_allowed("eve", :editor, state => state.features.put("grid", feature))
+}
+
+test "a volunteer only adds runs, in their own name" {
+  both: List<Run> = [pass_by("ann"), pass_by("bo")]
+  expect is_allowed("bo", :volunteer, state => state.runs.put(slot, both))
+  expect not is_allowed("bo", :applicant, state => state.runs.put(slot, both))
+  expect not is_allowed("cy", :chair, state => state.runs.put(slot, both))
+  expect not is_allowed("bo", :chair, state => state.runs.put(slot, [pass_by("bo")]))
+  expect not is_allowed("ann", :chair, state => state.runs.remove(slot))
+}
+
+test "a run is of a current test, on a known build" {
+  wrong =
+    each(Slot { ..slot, revision: 1 }, Slot { ..slot, test: "x" }, Slot { ..slot, build: "x" })
+  expect not is_allowed("bo", :volunteer, state => state.runs.put(wrong, [pass_by("bo")]))
 }

@@ -1,0 +1,82 @@
+// The routes by which volunteers report their runs, and editors inspect them.
+import error
+import json { Json }
+import server/http { Request, Response }
+import server/verbs { Verbs }
+import ./access { Editor, Volunteer }
+import ./names { Name, TestName }
+import ./state { Slot, State, database }
+import ./verdicts { Outcome, Receipt, Run, Verdict, verdict_of }
+
+pub fn add_routes(edit router: http.Router<Text>) {
+  router.read("GET /results", show_results)
+  router.with(http.Options { max_body: 2 << 20 }, group => {
+    group.write("POST /results", post_results)
+  })
+}
+
+// Saves a run, unless its test has changed since.
+pub fn add_run(edit state: State, slot: Slot, take run: Run) -> Receipt {
+  claim state.runs.differs_only_at(old state.runs, slot)
+  claim if succeeds and result is :recorded {
+    state.tests.row(slot.test)?.revision == some(slot.revision)
+  }
+
+  current = state.tests.get(slot.test)
+    else fail error.new(422, "There's no such test.", code: "unknown_test")
+  if not state.builds.has(slot.build) {
+    fail error.new(422, "There's no such build.", code: "unknown_build")
+  }
+
+  if not 1 <= slot.revision <= current.revision {
+    fail error.new(422, "The test has no such revision.", code: "unknown_revision")
+  }
+
+  if slot.revision < current.revision { return :outdated }
+
+  var runs = state.runs_in(slot)
+  receipt = verdicts.record(edit runs, run)
+  if receipt is :recorded { state.runs.put(slot, runs) }
+  receipt
+}
+
+data ResultForm is Json { test: TestName, revision: Int, build: Name, outcome: Outcome }
+type ResultForms = List<ResultForm> where it.size <= 1_000
+data Submission is Json { results: ResultForms }
+
+// These are in the order of the submission's results.
+data Receipts is Json { receipts: List<Receipt> }
+
+// A run needn't come from a batch. That's how a volunteer challenges a result that they doubt.
+fn post_results(volunteer: Volunteer, request: Request, submission: Submission) -> Response {
+  database.write(request, volunteer.caller, (state, tx) => {
+    var receipts = List<Receipt>()
+    for form in submission.results {
+      slot = Slot { test: form.test, revision: form.revision, build: form.build }
+      receipts.push(add_run(edit state, slot, Run { volunteer: tx.user_id, outcome: form.outcome }))
+    }
+
+    http.json_of(200, Receipts { receipts })
+  })
+}
+
+data Wanted is http.Query { test: TestName }
+data RunView is Json { volunteer: Text, outcome: Outcome }
+data BuildResult is Json { build: Text, verdict: Verdict, runs: List<RunView> }
+data TestResults is Json { test: Text, revision: Int, builds: List<BuildResult> }
+
+// Volunteers aren't shown these, so that a run which decides a dispute is made blind.
+fn show_results(_: Editor, request: Request, wanted: Wanted) -> TestResults {
+  database.read(request, state => {
+    revision = error.found(state.tests.get(wanted.test)).revision
+    var builds = List<BuildResult>()
+    for build in state.builds.all().keys() {
+      runs = state.runs_in(Slot { test: wanted.test, revision, build })
+      if runs.is_empty() { continue }
+      views = runs.map(run => RunView { volunteer: run.volunteer, outcome: run.outcome })
+      builds.push(BuildResult { build, verdict: verdict_of(runs), runs: views })
+    }
+
+    TestResults { test: wanted.test, revision, builds }
+  })
+}

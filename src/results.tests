@@ -1,0 +1,74 @@
+import tasks
+import server/scenarios { kill, start }
+import ./main { admit, send_result, sign_up, upload_tests, with_catalog }
+
+with scenarios
+
+test "a conflict waits for another volunteer, even across a crash" {
+  with_catalog(chair => {
+    (ann, bo, cy) = (admit(chair, "ann"), admit(chair, "bo"), admit(chair, "cy"))
+    expect send_result(ann, "chrome-1", "a", :passed) == "recorded"
+    expect send_result(ann, "chrome-1", "a", :passed) == "already_known"
+    expect send_result(bo, "chrome-1", "a", :failed) == "recorded"
+
+    kill()
+    start([])
+    expect send_result(ann, "chrome-1", "a", :failed) == "needs_another_volunteer"
+    expect chair.get("/results?test=a").text_at("builds.0.verdict") == "disputed"
+    expect send_result(cy, "chrome-1", "a", :passed) == "recorded"
+
+    shown = chair.get("/results?test=a")
+    expect shown.text_at("builds.0.verdict") == "passed" and shown.int_at("builds.0.runs.size") == 3
+    expect ann.get("/results?test=a").status() == 403
+  })
+}
+
+test "changing a test voids its results, and no others" {
+  with_catalog(chair => {
+    for name in ["a", "b"] {
+      expect send_result(chair, "chrome-1", name, :passed) == "recorded"
+    }
+
+    upload_tests(chair, ["a"], "v2")
+    expect send_result(chair, "firefox-1", "a", :passed) == "outdated"
+    expect chair.get("/results?test=a").body == `{"test":"a","revision":2,"builds":[]}`
+    expect chair.get("/results?test=b").text_at("builds.0.verdict") == "passed"
+
+    // Changing it back doesn't revive them.
+    upload_tests(chair, ["a"], "v1")
+    expect chair.get("/results?test=a").int_at("builds.size") == 0
+    expect send_result(chair, "chrome-1", "a", :failed, revision: 3) == "recorded"
+    expect chair.get("/results?test=a").text_at("builds.0.verdict") == "failed"
+  })
+}
+
+test "a submission with a mistake saves nothing" {
+  with_catalog(chair => {
+    good = `{"test":"a","revision":1,"build":"chrome-1","outcome":"passed"}`
+    for (from, to, code) in [
+      (`"a"`, `"x"`, "unknown_test"),
+      ("chrome-1", "chrome-9", "unknown_build"),
+      (":1,", ":2,", "unknown_revision"),
+      (":1,", ":0,", "unknown_revision"),
+    ] {
+      reply = chair.post("/results", `{"results":[` + "{good},{good.replace(from, to)}]}")
+      expect reply.status() == 422 and reply.text_at("error") == code
+    }
+
+    expect sign_up("ann").post("/results", `{"results":[` + "{good}]}").status() == 403
+    expect chair.get("/results?test=a").int_at("builds.size") == 0
+    expect chair.get("/results?test=x").status() == 404
+  })
+}
+
+test "conflicting results that arrive together are both kept" {
+  with_catalog(chair => {
+    volunteers = [admit(chair, "ann"), admit(chair, "bo")]
+    receipts = simulate(only: [], () => tasks.map_index(2, i => {
+      send_result(volunteers[i], "chrome-1", "a", Outcome.all[i])
+    }))
+
+    expect receipts == ["recorded", "recorded"]
+    expect chair.get("/results?test=a").text_at("builds.0.verdict") == "disputed"
+  })
+}
