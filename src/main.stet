@@ -13,6 +13,7 @@ import ./access { Role }
 import ./accounts
 import ./browsers
 import ./features
+import ./report
 import ./results
 import ./state { database }
 import ./suite
@@ -23,6 +24,7 @@ fn add_routes(edit router: http.Router<Text>) {
   suite.add_routes(edit router)
   features.add_routes(edit router)
   results.add_routes(edit router)
+  report.add_routes(edit router)
   router.health("/healthz", () => true)
 }
 

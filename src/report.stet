@@ -1,0 +1,111 @@
+// The chair's report: which features are proven, open or at risk, and which tests are in the way.
+import json { Json }
+import server/http { Request }
+import server/verbs { Verbs }
+import ./access { Editor }
+import ./evidence
+import ./pairs { Pair, Standing }
+import ./state { Feature, State, database }
+import ./verdicts { Verdict }
+
+pub fn add_routes(edit router: http.Router<Text>) {
+  router.with(http.Options { cpu: 10s }, group => group.read("GET /report", show_report))
+}
+
+data Report is Json { proven: List<Proven> = [], open: List<Open> = [], at_risk: List<AtRisk> = [] }
+
+data Proven is Json { feature: Text, title: Text, pair: List<BuildView> }
+
+data Open is Json {
+  feature: Text,
+  title: Text,
+  pair: List<BuildView>,
+  runs_left: Int,
+  blocking_tests: List<BlockingTest>,
+}
+
+data AtRisk is Json { feature: Text, title: Text, reason: Risk, blocking_tests: List<BlockingTest> }
+
+type Risk = no_tests | too_few_engines | failures
+
+data BuildView is Json { build: Text, engine: Text }
+
+// Each list has the names of builds.
+data BlockingTest is Json {
+  test: Text,
+  failed_in: List<Text>,
+  disputed_in: List<Text>,
+  unrun_in: List<Text>,
+}
+
+fn show_report(_: Editor, request: Request) -> Report {
+  database.read(request, state => report_of(state))
+}
+
+fn report_of(state: State) -> Report {
+  var report = Report {}
+  for row in state.features.all() { report.add(state, row.key(), row.value()) }
+  report
+}
+
+fn Report.add(edit self, state: State, name: Str, feature: Feature) {
+  standings = evidence.standings_of(state, feature)
+  match pairs.judge(standings) {
+    :proven(pair) => {
+      @proven.push(Proven { feature: name, title: feature.title, pair: view_of(standings, pair) })
+    }
+    :open(pair) => @open.push(Open {
+      feature: name,
+      title: feature.title,
+      pair: view_of(standings, pair),
+      runs_left: standings[pair.first].runs_left + standings[pair.second].runs_left,
+      blocking_tests: blocking_tests(feature, standings, [
+        standings[pair.first],
+        standings[pair.second],
+      ]),
+    })
+    :at_risk => @at_risk.push(AtRisk {
+      feature: name,
+      title: feature.title,
+      reason: risk_of(feature, standings),
+      blocking_tests: blocking_tests(feature, standings, []),
+    })
+  }
+}
+
+fn view_of(standings: [Standing], pair: Pair) -> List<BuildView> {
+  [pair.first, pair.second].map(at => BuildView {
+    build: standings[at].build,
+    engine: standings[at].engine,
+  })
+}
+
+fn risk_of(feature: Feature, standings: [Standing]) -> Risk {
+  if feature.tests.is_empty() { return :no_tests }
+  if Set.of(standings.map(standing => standing.engine)).size < 2 {
+    :too_few_engines
+  } else {
+    :failures
+  }
+}
+
+// Lists the failures, and the runs that the closest pair has left. A failure blocks nothing if
+// another build with its engine has passed every test.
+fn blocking_tests(feature: Feature, standings: [Standing], pair: [Standing]) -> List<BlockingTest> {
+  qualified = Set.of(standings.filter(it => it.qualifies()).map(it => it.engine))
+  unqualified = standings.filter(standing => not qualified.has(standing.engine))
+  var blocking = List<BlockingTest>()
+  for at, test in feature.tests {
+    failed_in = builds_with(unqualified, at, :failed)
+    disputed_in = builds_with(pair, at, :disputed)
+    unrun_in = builds_with(pair, at, :unrun)
+    if failed_in.is_empty() and disputed_in.is_empty() and unrun_in.is_empty() { continue }
+    blocking.push(BlockingTest { test, failed_in, disputed_in, unrun_in })
+  }
+
+  blocking
+}
+
+fn builds_with(standings: [Standing], test_at: Size, verdict: Verdict) -> List<Text> {
+  standings.filter_map(it => if it.verdicts[test_at] == verdict { it.build } else { none })
+}

@@ -1,0 +1,83 @@
+import server/scenarios { TestClient }
+import ./main {
+  admit, map_feature, put_browser, put_build, send_result, upload_tests, with_catalog,
+}
+
+with scenarios
+
+fn pass_grid(volunteer: TestClient, builds: [Str]) {
+  for build in builds {
+    for test in ["a", "b"] {
+      expect send_result(volunteer, build, test, :passed) == "recorded"
+    }
+  }
+}
+
+test "a feature is proven by two engines, until one of its tests changes" {
+  with_catalog(chair => {
+    pass_grid(chair, ["chrome-1", "edge-1"])
+    expect chair.get("/report").int_at("open.0.runs_left") == 2
+    pass_grid(chair, ["firefox-1"])
+    expect chair.get("/report").body
+      == `{"proven":[{"feature":"grid","title":"grid","pair":[{"build":"chrome-1","engine":"blink"},`
+        + `{"build":"firefox-1","engine":"gecko"}]}],"open":[],"at_risk":[]}`
+
+    upload_tests(chair, ["b"], "v2")
+    expect chair.get("/report").json_at("open.0.blocking_tests")
+      == `[{"test":"b","failed_in":[],"disputed_in":[],"unrun_in":["chrome-1","firefox-1"]}]`
+    expect admit(chair, "ann").get("/report").status() == 403
+  })
+}
+
+test "a proof ends if its browsers turn out to share an engine, or a result is disputed" {
+  with_catalog(chair => {
+    pass_grid(chair, ["chrome-1", "firefox-1"])
+    put_browser(chair, "firefox", "blink")
+    expect chair.get("/report").text_at("at_risk.0.reason") == "too_few_engines"
+    put_browser(chair, "firefox", "gecko")
+    expect chair.get("/report").int_at("proven.size") == 1
+
+    _ = send_result(admit(chair, "ann"), "firefox-1", "a", :failed)
+    expect chair.get("/report").json_at("open.0.blocking_tests")
+      == `[{"test":"a","failed_in":[],"disputed_in":["firefox-1"],"unrun_in":[]}]`
+  })
+}
+
+test "a failure puts a feature at risk, and a new build has to pass everything itself" {
+  with_catalog(chair => {
+    pass_grid(chair, ["chrome-1"])
+    _ = send_result(chair, "edge-1", "a", :failed)  // Blink has qualified, so this blocks nothing.
+    _ = send_result(chair, "firefox-1", "a", :passed)
+    _ = send_result(chair, "firefox-1", "b", :failed)
+    expect chair.get("/report").json_at("at_risk")
+      == `[{"feature":"grid","title":"grid","reason":"failures","blocking_tests":`
+        + `[{"test":"b","failed_in":["firefox-1"],"disputed_in":[],"unrun_in":[]}]}]`
+
+    put_build(chair, "firefox-2")
+    _ = send_result(chair, "firefox-2", "b", :passed)
+    expect chair.get("/report").json_at("open.0.blocking_tests.0.unrun_in") == `["firefox-2"]`
+    _ = send_result(chair, "firefox-2", "a", :passed)
+    expect chair.get("/report").text_at("proven.0.pair.1.build") == "firefox-2"
+  })
+}
+
+test "a retired build counts only if it passed everything" {
+  with_catalog(chair => {
+    pass_grid(chair, ["chrome-1"])
+    _ = send_result(chair, "firefox-1", "a", :passed)
+    for build in ["chrome-1", "firefox-1"] { put_build(chair, build, retired: true) }
+    expect chair.get("/report").text_at("at_risk.0.reason") == "too_few_engines"
+    _ = send_result(chair, "firefox-1", "b", :passed)
+    expect chair.get("/report").int_at("proven.size") == 1
+  })
+}
+
+test "features share their tests' results, and one with no tests is at risk" {
+  with_catalog(chair => {
+    pass_grid(chair, ["chrome-1", "firefox-1"])
+    _ = map_feature(chair, "gap", ["b"])
+    _ = map_feature(chair, "empty", [])
+    shown = chair.get("/report")
+    expect shown.int_at("proven.size") == 2 and shown.text_at("at_risk.0.reason") == "no_tests"
+  })
+}
