@@ -69,6 +69,10 @@ pub fn closest(standings: [Standing], is_wanted: pure fn(Standing) -> Bool) -> S
 // Two positions in a feature's standings.
 pub data Pair { first: Size, second: Size }
 
+pub fn Pair.runs_left(self, standings: [Standing]) -> Int {
+  standings[@first].runs_left + standings[@second].runs_left
+}
+
 // An open feature has the pair that's closest to proving it.
 pub type Status = proven(Pair) | open(Pair) | at_risk
 

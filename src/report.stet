@@ -58,7 +58,7 @@ fn Report.add(edit self, state: State, name: Str, feature: Feature) {
       feature: name,
       title: feature.title,
       pair: view_of(standings, pair),
-      runs_left: standings[pair.first].runs_left + standings[pair.second].runs_left,
+      runs_left: pair.runs_left(standings),
       blocking_tests: blocking_tests(feature, standings, [
         standings[pair.first],
         standings[pair.second],

@@ -23,6 +23,11 @@ pub data Feature { title: Line, tests: List<Text> }
 pub data Slot { test: Text, revision: Int, build: Text }
 pub Slot is Ordered
 
+// A run that has been handed to a volunteer. A batch is the holds that have its id.
+pub data Hold { volunteer: Text, batch: Text, expires: Moment }
+
+pub fn Hold.is_live(self, now: Moment) -> Bool { now < @expires }
+
 // The catalog's tables are keyed by name.
 pub type State {
   pub browsers: store.Table<Text, Browser> = store.Table(),
@@ -30,6 +35,7 @@ pub type State {
   pub tests: store.Table<Text, Test> = store.Table(),
   pub features: store.Table<Text, Feature> = store.Table(),
   pub runs: store.Table<Slot, List<Run>> = store.Table(),
+  pub holds: store.Table<Slot, Hold> = store.Table(),
 }
 
 pub State is store.Tables
@@ -43,7 +49,7 @@ pub State is saved_state.Stored {
 
   fn rules(before: State, after: State, edit tx: Tx) {
     // A new table won't compile until it's listed here.
-    State { browsers, builds, tests, features, runs } = after
+    State { browsers, builds, tests, features, runs, holds } = after
 
     is_editor = tx.role >= Role.editor.rank
     only_editors = browsers.all_changes(before.browsers, (_, _, _) => is_editor)
@@ -85,6 +91,15 @@ pub State is saved_state.Stored {
     })
 
     tx.guard_rule("a run is of a current test, on a known build", is_current)
+
+    holds_are_kept = holds.all_old_rows(
+      before.holds,
+      hold => hold.volunteer == tx.user_id or not hold.is_live(tx.now),
+    )
+    tx.guard_rule("a run stays with its volunteer until the hold ends", holds_are_kept)
+
+    holds_own = holds.all_new_values(before.holds, hold => hold.volunteer, id => id == tx.user_id)
+    tx.guard_rule("a volunteer claims runs only for themselves", holds_own)
   }
 }
 

@@ -7,8 +7,11 @@ fn sample() -> State {
   state.builds.put("firefox-1", Build { browser: "firefox" })
   state.tests.put("a", test_at("v2", 2))
   state.runs.put(slot, [pass_by("ann")])
+  state.holds.put(slot, hold_for("di"))
   state
 }
+
+fn hold_for(volunteer: Str) -> Hold { Hold { volunteer, batch: "1", expires: Moment.epoch() + 1h } }
 
 const slot = Slot { test: "a", revision: 2, build: "firefox-1" }
 
@@ -67,4 +70,16 @@ test "a run is of a current test, on a known build" {
   wrong =
     each(Slot { ..slot, revision: 1 }, Slot { ..slot, test: "x" }, Slot { ..slot, build: "x" })
   expect not is_allowed("bo", :volunteer, state => state.runs.put(wrong, [pass_by("bo")]))
+}
+
+test "a run stays with its volunteer until the hold ends" {
+  expect is_allowed("di", :volunteer, state => state.holds.remove(slot))
+  expect not is_allowed("bo", :chair, state => state.holds.remove(slot))
+  expect not is_allowed("bo", :chair, state => state.holds.put(slot, hold_for("bo")))
+}
+
+test "a volunteer claims runs only for themselves" {
+  other = Slot { ..slot, test: "b" }
+  expect is_allowed("bo", :volunteer, state => state.holds.put(other, hold_for("bo")))
+  expect not is_allowed("bo", :volunteer, state => state.holds.put(other, hold_for("cy")))
 }
