@@ -11,6 +11,7 @@ import server/members
 import server/saved_state
 import ./access { Role }
 import ./accounts
+import ./batches
 import ./browsers
 import ./features
 import ./report
@@ -23,6 +24,7 @@ fn add_routes(edit router: http.Router<Text>) {
   browsers.add_routes(edit router)
   suite.add_routes(edit router)
   features.add_routes(edit router)
+  batches.add_routes(edit router)
   results.add_routes(edit router)
   report.add_routes(edit router)
   router.health("/healthz", () => true)

@@ -98,3 +98,16 @@ pub fn send_result(
 ) -> Text {
   post_result(volunteer, build, test, outcome, revision).text_at("receipts.0")
 }
+
+pub fn post_claim(volunteer: TestClient, builds: List<Text>, size: Int = 20) -> Reply {
+  volunteer.post("/batches", json.object().put("builds", builds).put("size", size).finish())
+}
+
+// Returns a claim's runs, each as "build:test".
+pub fn runs_of(batch: Reply) -> List<Text> {
+  if batch.status() == 204 { return [] }
+  json.parse(batch.body)
+    .at("runs")
+    .items()
+    .map(run => "{run.at("build").text()}:{run.at("test").text()}")
+}

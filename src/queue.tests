@@ -89,7 +89,7 @@ test "a test that two features share is handed out once" {
 test "a held run is skipped until the hold ends" {
   var state = with_features(["ab"])
   slot = Slot { test: "a", revision: 1, build: "chrome" }
-  state.holds.put(slot, Hold { volunteer: "bo", batch: "1", expires: noon })
+  state.holds.put(slot, Hold { volunteer: "bo", batch: "1", position: 0, expires: noon })
   expect state.next(["chrome"], now: noon - 1ms) == "chrome:b"
   expect state.next(["chrome"], now: noon) == "chrome:a chrome:b"
 }

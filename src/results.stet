@@ -54,6 +54,9 @@ fn post_results(volunteer: Volunteer, request: Request, submission: Submission) 
     for form in submission.results {
       slot = Slot { test: form.test, revision: form.revision, build: form.build }
       receipts.push(add_run(edit state, slot, Run { volunteer: tx.user_id, outcome: form.outcome }))
+      if state.holds.get(slot) is some(hold) and hold.volunteer == tx.user_id {
+        state.holds.remove(slot)
+      }
     }
 
     http.json_of(200, Receipts { receipts })

@@ -23,10 +23,20 @@ pub data Feature { title: Line, tests: List<Text> }
 pub data Slot { test: Text, revision: Int, build: Text }
 pub Slot is Ordered
 
-// A run that has been handed to a volunteer. A batch is the holds that have its id.
-pub data Hold { volunteer: Text, batch: Text, expires: Moment }
+// A run that has been handed to a volunteer. A batch is the holds that have its id, in the order
+// of their positions.
+pub data Hold { volunteer: Text, batch: Text, position: Int, expires: Moment }
 
 pub fn Hold.is_live(self, now: Moment) -> Bool { now < @expires }
+
+pub data HoldIndexes { volunteer: store.Index<Text>, expires: store.Index<Moment> }
+
+pub HoldIndexes is store.Indexes<Slot, Hold> {
+  fn add_keys(edit self, _slot: Slot, hold: Hold) {
+    @volunteer.add(hold.volunteer)
+    @expires.add(hold.expires)
+  }
+}
 
 // The catalog's tables are keyed by name.
 pub type State {
@@ -35,7 +45,7 @@ pub type State {
   pub tests: store.Table<Text, Test> = store.Table(),
   pub features: store.Table<Text, Feature> = store.Table(),
   pub runs: store.Table<Slot, List<Run>> = store.Table(),
-  pub holds: store.Table<Slot, Hold> = store.Table(),
+  pub holds: store.Table<Slot, Hold, store.InMemory, HoldIndexes> = store.Table(),
 }
 
 pub State is store.Tables
@@ -43,6 +53,10 @@ pub State is store.Tables
 pub const database = saved_state.Database<State>.new()
 
 pub fn State.runs_in(self, slot: Slot) -> List<Run> { @runs.get(slot) else [] }
+
+pub fn State.is_current(self, slot: Slot) -> Bool {
+  @tests.get(slot.test)?.revision == some(slot.revision)
+}
 
 pub State is saved_state.Stored {
   keeps_members = true
@@ -87,7 +101,7 @@ pub State is saved_state.Stored {
     tx.guard_rule("a volunteer only adds runs, in their own name", only_adds_own)
 
     is_current = runs.all_changes(before.runs, (slot, _, _) => {
-      tests.get(slot.test)?.revision == some(slot.revision) and builds.has(slot.build)
+      after.is_current(slot) and builds.has(slot.build)
     })
 
     tx.guard_rule("a run is of a current test, on a known build", is_current)

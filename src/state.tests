@@ -11,7 +11,9 @@ fn sample() -> State {
   state
 }
 
-fn hold_for(volunteer: Str) -> Hold { Hold { volunteer, batch: "1", expires: Moment.epoch() + 1h } }
+fn hold_for(volunteer: Str) -> Hold {
+  Hold { volunteer, batch: "1", position: 0, expires: Moment.epoch() + 1h }
+}
 
 const slot = Slot { test: "a", revision: 2, build: "firefox-1" }
 

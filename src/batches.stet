@@ -1,0 +1,111 @@
+// The routes by which volunteers claim batches of runs, and give them back.
+import error
+import json { Json }
+import server/http { Request, Response }
+import server/saved_state { Tx }
+import server/verbs { Verbs }
+import ./access { Volunteer }
+import ./browsers { max_builds_under_test }
+import ./names { Name }
+import ./queue { Offer }
+import ./state { Hold, Slot, State, database }
+
+// A volunteer who goes quiet keeps others from the most useful runs, so this is short.
+const hold_time = 4h
+const max_held_runs = 500
+
+pub fn add_routes(edit router: http.Router<Text>) {
+  router.read("GET /batches", list_batches)
+  router.write("POST /batches", claim_batch)
+  router.write("DELETE /batches/:id", release_batch)
+}
+
+data RunView is Json { test: Text, revision: Int, build: Text, url: Text }
+data BatchView is Json { id: Text, expires: Moment, runs: List<RunView> }
+
+fn view_of(state: State, slot: Slot) -> RunView {
+  test = state.tests.get(slot.test) else panic("a hold has an unknown test")
+  RunView { test: slot.test, revision: slot.revision, build: slot.build, url: test.url }
+}
+
+// Returns the runs that a volunteer still owes, in the order that they were handed out. Those
+// whose test has changed are left out.
+fn held_by(state: State, volunteer: Str, now: Moment) -> List<(Slot, Hold)> {
+  state.holds
+    .all_with_key(it => it.volunteer, volunteer)
+    .to_list()
+    .filter(((slot, hold)) => hold.is_live(now) and state.is_current(slot))
+    .sorted_by(((_, hold)) => (hold.batch, hold.position))
+}
+
+type BuildNames = List<Name> where 1 <= it.size <= max_builds_under_test
+type BatchSize = Int where 1 <= it <= 100
+data Claim is Json { builds: BuildNames, size: BatchSize = 20 }
+
+fn claim_batch(volunteer: Volunteer, request: Request, wanted: Claim) -> Response {
+  database.write(request, volunteer.caller, (state, tx) => {
+    offer = Offer {
+      volunteer: tx.user_id,
+      builds: wanted.builds.map(name => Text(name)),
+      now: tx.now,
+    }
+
+    check_builds(state, offer.builds)
+    room = max_held_runs - held_by(state, tx.user_id, tx.now).size
+    if room <= 0 {
+      fail error.conflict("Report or give back some of your runs first.", code: "over_limit")
+    }
+
+    slots = queue.next_runs(state, offer, min(wanted.size, room))
+    if slots.is_empty() { return http.empty(204) }
+    http.json_of(201, hold_runs(edit state, edit tx, slots))
+  })
+}
+
+fn check_builds(state: State, names: [Text]) {
+  for at, name in names {
+    build = state.builds.get(name)
+      else fail error.new(422, "builds[{at}] isn't recorded.", code: "unknown_build")
+    if build.is_retired {
+      fail error.new(422, "builds[{at}] is retired.", code: "retired_build")
+    }
+  }
+}
+
+fn hold_runs(edit state: State, edit tx: Tx, slots: [Slot]) -> BatchView {
+  // Each batch clears away more expired holds than it adds, so they don't pile up.
+  for slot in state.holds.all_by(it => it.expires).through(tx.now).limit(1_000).keys() {
+    state.holds.remove(slot)
+  }
+
+  (batch, expires) = (tx.new_id(), tx.now + hold_time)
+  for position, slot in slots {
+    state.holds.put(slot, Hold { volunteer: tx.user_id, batch, position, expires })
+  }
+
+  BatchView { id: batch, expires, runs: slots.map(slot => view_of(state, slot)) }
+}
+
+data Batches is Json { batches: List<BatchView> }
+
+fn list_batches(volunteer: Volunteer, request: Request) -> Batches {
+  now = Clock.now()
+  database.read(request, state => {
+    var batches = Map<Text, BatchView>()
+    for (slot, hold) in held_by(state, volunteer.caller.id, now) {
+      empty = BatchView { id: hold.batch, expires: hold.expires, runs: [] }
+      batches.get_or_insert(hold.batch, empty).runs.push(view_of(state, slot))
+    }
+
+    Batches { batches: batches.values() }
+  })
+}
+
+fn release_batch(volunteer: Volunteer, request: Request, id: Str) -> Response {
+  database.write(request, volunteer.caller, (state, tx) => {
+    held = held_by(state, tx.user_id, tx.now).filter(((_, hold)) => hold.batch == id)
+    if held.is_empty() { fail error.not_found() }
+    for (slot, _) in held { state.holds.remove(slot) }
+    http.empty(204)
+  })
+}
