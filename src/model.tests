@@ -1,0 +1,186 @@
+// Takes random steps on both the server and a slow, plain model, and compares them after each. The
+// model is written from SPEC.md and NOTES.md, and calls none of the server's code.
+import json
+import random
+import server/scenarios { TestClient, kill, move_clock, start }
+import ./main {
+  admit, map_feature, post_claim, put_browser, put_build, runs_of, send_result, upload_tests,
+  with_catalog,
+}
+
+const all_builds: List<Text> = ["chrome-1", "edge-1", "firefox-1", "firefox-2"]
+const all_tests: List<Text> = ["a", "b", "c"]
+
+// The results for one test on one build. `stands` is none during a dispute.
+data Cell { votes: List<(Int, Bool)>, stands: Bool? }
+
+data Model {
+  engines: Map<Text, Text> =
+    Map.of_pairs([("chrome", "blink"), ("edge", "blink"), ("firefox", "gecko")]),
+  retired: Set<Text> = Set(),
+  features: Map<Text, List<Text>> = Map.of_pairs([("grid", ["a", "b"])]),
+  revisions: Map<Text, Int> = Map.of(all_tests, test => (test, 1)),
+  cells: Map<Text, Cell> = Map(),   // by "build:test"
+  holders: Map<Text, Int> = Map(),  // by "build:test"
+}
+
+fn Model.report(edit self, who: Int, run: Str, passed: Bool) {
+  @holders.retain((held, holder) => held != run or holder != who)
+  edit cell = @cells.get_or_insert(run, Cell { votes: [], stands: passed })
+  is_new = cell.votes.all(vote => vote.0 != who)
+  conflicts = cell.stands == some(not passed)
+  if cell.votes.has((who, passed)) or not (is_new or conflicts) { return }
+
+  cell.votes.push((who, passed))
+  if conflicts {
+    cell.stands = none
+  } else if cell.votes.sum(vote => if vote.1 == passed { 1 } else { -1 }) > 0 {
+    cell.stands = passed
+  }
+}
+
+fn Model.stands(self, run: Str) -> Bool? { (try @cells.get(run)).stands }
+
+fn Model.engine(self, build: Str) -> Text {
+  @engines.get(build.cut('-').0) else panic("no such browser")
+}
+
+// Returns how many runs the build needs to pass these tests, or none if it can't.
+fn Model.needs(self, build: Str, tests: [Text]) -> Int? {
+  if tests.is_empty() or tests.any(test => @stands("{build}:{test}") == some(false)) { return none }
+  left = tests.count(test => @stands("{build}:{test}") is none)
+  if left > 0 and @retired.has(build) { none } else { left }
+}
+
+fn Model.distance_with(self, build: Str, tests: [Text]) -> Int? {
+  all_builds
+    .filter(other => @engine(other) != @engine(build))
+    .filter_map(other => (try @needs(build, tests)) + (try @needs(other, tests)))
+    .min()
+}
+
+fn Model.distance(self, tests: [Text]) -> Int? {
+  all_builds.filter_map(build => @distance_with(build, tests)).min()
+}
+
+// Returns each run that this volunteer could usefully make, with the distance of its closest pair.
+fn Model.useful_runs(self, who: Int, builds: [Text]) -> Map<Text, Int> {
+  var useful = Map<Text, Int>()
+  for _, tests in @features {
+    if @distance(tests) == some(0) { continue }
+    for build in builds {
+      if all_builds.any(it => @engine(it) == @engine(build) and @needs(it, tests) == some(0)) {
+        continue
+      }
+
+      distance = @distance_with(build, tests) else continue
+      for run in tests.map(test => "{build}:{test}") {
+        if @stands(run) is not none or @holders.has(run) { continue }
+        if @cells.get(run) is some(cell) and cell.votes.any(vote => vote.0 == who) { continue }
+        useful[run] = min(useful.get(run) else distance, distance)
+      }
+    }
+  }
+
+  useful
+}
+
+fn check_claim(edit model: Model, who: Int, client: TestClient, builds: List<Text>, size: Int) {
+  useful = model.useful_runs(who, builds)
+  runs = runs_of(post_claim(client, builds, size))
+  expect runs.all(run => useful.has(run)) and Set.of(runs).size == runs.size
+  distances = runs.filter_map(run => useful.get(run))
+  expect distances.first() == useful.values().min()
+
+  // With several builds, those outside a feature's closest pair wait for a later batch.
+  if builds.size == 1 {
+    expect distances == useful.values().sorted().first_items(size)
+  }
+
+  for run in runs { model.holders[run] = who }
+}
+
+fn check_report(model: Model, chair: TestClient) {
+  report = json.parse(chair.get("/report").body)
+  var shown = Map<Text, Int?>()
+  for it in report.at("proven").items() { shown[it.at("feature").text()] = 0 }
+  for it in report.at("at_risk").items() { shown[it.at("feature").text()] = none }
+  for it in report.at("open").items() {
+    shown[it.at("feature").text()] = it.at("runs_left").int(min: 1)
+  }
+
+  expect shown == Map.of_pairs(model.features.map((name, tests) => (name, model.distance(tests))))
+}
+
+fn pick(edit rng: random.Rng, from: [Text]) -> Text { from[rng.below(from.size)] }
+
+fn take_step(edit model: Model, edit rng: random.Rng, chair: TestClient, volunteers: [TestClient]) {
+  who = rng.below(volunteers.size)
+  build = pick(edit rng, all_builds)
+  test = pick(edit rng, all_tests)
+  revision = model.revisions.get(test) else panic("no such test")
+  match rng.below(40) {
+    0..=21 => {
+      passed = rng.below(5) > 0
+      _ = send_result(
+        volunteers[who],
+        build,
+        test,
+        if passed { :passed } else { :failed },
+        revision,
+      )
+      model.report(who, "{build}:{test}", passed)
+    }
+    22..=29 => {
+      builds = Set.of([build, pick(edit rng, all_builds + [build, build])])
+        .keys()
+        .filter(it => not model.retired.has(it))
+      if not builds.is_empty() {
+        check_claim(edit model, who, volunteers[who], builds, 1 + rng.below(3))
+      }
+    }
+    30 | 31 => {
+      upload_tests(chair, [test], "v{revision + 1}")
+      model.revisions.increment(test)
+      model.cells.retain((run, _) => not run.ends_with(":{test}"))
+      model.holders.retain((run, _) => not run.ends_with(":{test}"))
+    }
+    32..=34 => {
+      name = pick(edit rng, ["flex", "gap", "grid"])
+      tests = all_tests.filter(_ => rng.below(2) == 0)
+      expect map_feature(chair, name, tests).status() == 200
+      model.features[name] = tests
+    }
+    35 => {
+      engine = pick(edit rng, ["blink", "gecko", "webkit"])
+      put_browser(chair, "edge", engine)
+      model.engines["edge"] = engine
+    }
+    36 => {
+      if not model.retired.add(build) { _ = model.retired.swap_remove(build) }
+      put_build(chair, build, retired: model.retired.has(build))
+    }
+    37 | 38 => {
+      move_clock(4h)
+      model.holders.clear()
+    }
+    else => {
+      kill()
+      start([])
+    }
+  }
+}
+
+test "the report and the queue agree with a plain model" (seed: u64) with scenarios {
+  set_time_limit(5m)
+  with_catalog(chair => {
+    volunteers = [chair, admit(chair, "ann"), admit(chair, "bo"), admit(chair, "cy")]
+    put_build(chair, "firefox-2")
+    upload_tests(chair, all_tests)
+    var model = Model {}, rng = random.new(seed)
+    for _ in 0..120 {
+      take_step(edit model, edit rng, chair, volunteers)
+      check_report(model, chair)
+    }
+  })
+}
