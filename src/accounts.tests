@@ -49,3 +49,11 @@ test "an old session needs the password to delete the account" {
     expect ann.call("DELETE", "/me", `{"password":"ann password"}`).status() == 204
   })
 }
+
+test "logging out ends that session alone" {
+  with_server(() => {
+    (laptop, phone) = (logged_in("chair"), logged_in("chair"))
+    expect laptop.post("/logout", "").status() == 204
+    expect laptop.get("/report").status() == 401 and phone.get("/report").status() == 200
+  })
+}
