@@ -1,28 +1,51 @@
 // Gathers the saved results for a feature, as a standing for each build.
-import ./pairs { Standing, passes_all }
-import ./state { Feature, Slot, State }
+import ./pairs { Standing }
+import ./state { Feature, Sheet, Slot, State }
 import ./verdicts { Verdict, verdict_of }
 
-// Returns the slot of the test's current revision.
+fn current_revision(state: State, test: Str) -> Int {
+  state.tests.read(test, saved => saved.revision) else panic("a feature lists an unknown test")
+}
+
 pub fn current_slot(state: State, test: Str, build: Str) -> Slot {
-  revision =
-    state.tests.read(test, saved => saved.revision) else panic("a feature lists an unknown test")
-  Slot { test, revision, build }
+  Slot { test, revision: current_revision(state, test), build }
+}
+
+// Says that `sheet` has the runs of the test as it is now, or is none if it hasn't been run.
+spec fn is_current_sheet(state: State, test: Str, sheet: Frozen<Sheet>?) -> Bool {
+  state.tests.row(test) is some(saved)
+    and identical(state.sheets.row((test, saved.revision)), sheet)
+}
+
+fn current_sheets(state: State, feature: Feature) -> List<Frozen<Sheet>?> {
+  claim result.size == feature.tests.size
+  claim every i in 0..result.size { is_current_sheet(state, feature.tests[i], result[i]) }
+
+  var sheets = List<Frozen<Sheet>?>()
+  for test in feature.tests {
+    sheets.push(state.sheets.get((test, current_revision(state, test))))
+  }
+
+  sheets
 }
 
 // Says that `verdict` comes from this build's runs of the test as it is now.
 spec fn is_verdict(state: State, test: Str, build: Str, verdict: Verdict) -> Bool {
   state.tests.row(test) is some(saved)
-    and match state.runs.row(Slot { test, revision: saved.revision, build }) {
-      none => verdict is :unrun
-      some(runs) => verdict == verdict_of(runs)
-    }
+    and if state.sheets.row((test, saved.revision)) is some(sheet)
+        and sheet.get(build) is some(runs) {
+          verdict == verdict_of(runs)
+        } else {
+          verdict is :unrun
+        }
 }
 
-fn verdict_on(state: State, test: Str, build: Str) -> Verdict {
-  claim is_verdict(state, test, build, result)
-
-  state.runs.read(current_slot(state, test, build), runs => verdict_of(runs)) else :unrun
+fn verdict_on(sheet: Frozen<Sheet>?, build: Str) -> Verdict {
+  if sheet is some(by_build) and by_build.get(build) is some(runs) {
+    verdict_of(runs)
+  } else {
+    :unrun
+  }
 }
 
 // Says that a standing has its build's engine, and that build's verdict for each test.
@@ -37,7 +60,9 @@ spec fn is_faithful(state: State, feature: Feature, standing: Standing) -> Bool 
 }
 
 // Nobody will run a retired build again, so it has no standing unless it has passed every test.
-fn standing_of(state: State, feature: Feature, name: Str) -> Standing? {
+fn standing_of(state: State, feature: Feature, sheets: [Frozen<Sheet>?], name: Str) -> Standing? {
+  proved require sheets.size == feature.tests.size
+  proved require every i in 0..sheets.size { is_current_sheet(state, feature.tests[i], sheets[i]) }
   claim if result is some(standing) {
     standing.build == name and is_faithful(state, feature, standing)
   }
@@ -46,11 +71,11 @@ fn standing_of(state: State, feature: Feature, name: Str) -> Standing? {
 
   build = state.builds.get(name) else panic("there's no such build")
   var verdicts = List<Verdict>()
-  for at, test in feature.tests {
+  for at, sheet in sheets {
     invariant verdicts.size == at
     invariant every i in 0..at { is_verdict(state, feature.tests[i], name, verdicts[i]) }
 
-    verdict = verdict_on(state, test, name)
+    verdict = verdict_on(sheet, name)
     if build.is_retired and verdict is not :passed { return none }
     verdicts.push(verdict)
   }
@@ -63,9 +88,10 @@ fn standing_of(state: State, feature: Feature, name: Str) -> Standing? {
 pub fn standings_of(state: State, feature: Feature) -> List<Standing> {
   claim every standing in result { is_faithful(state, feature, standing) }
 
+  sheets = current_sheets(state, feature)
   var standings = List<Standing>()
   for name in state.builds.all().keys() {
-    if standing_of(state, feature, name) is some(standing) { standings.push(standing) }
+    if standing_of(state, feature, sheets, name) is some(standing) { standings.push(standing) }
   }
 
   standings

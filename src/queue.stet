@@ -10,9 +10,10 @@ pub data Offer { volunteer: Text, builds: List<Text>, now: Moment }
 // Nobody is asked for a run that's held, or for one that they've already made.
 pub spec fn may_hand_out(state: State, offer: Offer, slot: Slot) -> Bool {
   (if state.holds.row(slot) is some(hold) { hold.expires <= offer.now })
-    and (if state.runs.row(slot) is some(runs) {
-      every run in runs { run.volunteer != offer.volunteer }
-    })
+    and (if state.sheets.row((slot.test, slot.revision)) is some(sheet)
+        and sheet.get(slot.build) is some(runs) {
+          every run in runs { run.volunteer != offer.volunteer }
+        })
 }
 
 fn is_free(state: State, offer: Offer, slot: Slot) -> Bool {

@@ -17,7 +17,7 @@ pub fn add_routes(edit router: http.Router<Text>) {
 
 // Saves a run, unless its test has changed since.
 pub fn add_run(edit state: State, slot: Slot, take run: Run) -> Receipt {
-  claim state.runs.differs_only_at(old state.runs, slot)
+  claim state.sheets.differs_only_at(old state.sheets, (slot.test, slot.revision))
   claim if succeeds and result is :recorded {
     state.tests.row(slot.test)?.revision == some(slot.revision)
   }
@@ -36,12 +36,12 @@ pub fn add_run(edit state: State, slot: Slot, take run: Run) -> Receipt {
 
   var runs = state.runs_in(slot)
   receipt = verdicts.record(edit runs, run)
-  if receipt is :recorded { state.runs.put(slot, runs) }
+  if receipt is :recorded { state.put_runs(slot, runs) }
   receipt
 }
 
 data ResultForm is Json { test: TestName, revision: Int, build: Name, outcome: Outcome }
-type ResultForms = List<ResultForm> where it.size <= 1_000
+type ResultForms = List<ResultForm> where it.size <= 500
 data Submission is Json { results: ResultForms }
 
 // These are in the order of the submission's results.

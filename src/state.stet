@@ -18,8 +18,11 @@ pub data Test { url: Link, version: Line, revision: Int }
 
 pub data Feature { title: Line, tests: List<Text> }
 
-// One revision of one test, on one build. Runs are only looked up under a test's current revision,
-// so that changing the test voids them.
+// The runs of one revision of a test, by build. They're one row so that judging a feature takes a
+// lookup for each test, and not for each test on each build.
+pub type Sheet = Map<Text, List<Run>>
+
+// One revision of one test, on one build.
 pub data Slot { test: Text, revision: Int, build: Text }
 pub Slot is Ordered
 
@@ -44,7 +47,8 @@ pub type State {
   pub builds: store.Table<Text, Build> = store.Table(),
   pub tests: store.Table<Text, Test> = store.Table(),
   pub features: store.Table<Text, Feature> = store.Table(),
-  pub runs: store.Table<Slot, List<Run>> = store.Table(),
+  // By test and revision. Only a test's current revision is looked up, so a change voids the rest.
+  pub sheets: store.Table<(Text, Int), Frozen<Sheet>> = store.Table(),
   pub holds: store.Table<Slot, Hold, store.InMemory, HoldIndexes> = store.Table(),
 }
 
@@ -52,7 +56,16 @@ pub State is store.Tables
 
 pub const database = saved_state.Database<State>.new()
 
-pub fn State.runs_in(self, slot: Slot) -> List<Run> { @runs.get(slot) else [] }
+pub fn State.runs_in(self, slot: Slot) -> List<Run> {
+  sheet = @sheets.get((slot.test, slot.revision)) else return []
+  sheet.get(slot.build) else []
+}
+
+pub fn State.put_runs(edit self, slot: Slot, take runs: List<Run>) {
+  var sheet = @sheets.get((slot.test, slot.revision)) else Frozen.of(Sheet())
+  sheet.edit_value(by_build => { by_build[slot.build] = runs })
+  @sheets.put((slot.test, slot.revision), sheet)
+}
 
 pub fn State.is_current(self, slot: Slot) -> Bool {
   @tests.get(slot.test)?.revision == some(slot.revision)
@@ -63,7 +76,7 @@ pub State is saved_state.Stored {
 
   fn rules(before: State, after: State, edit tx: Tx) {
     // A new table won't compile until it's listed here.
-    State { browsers, builds, tests, features, runs, holds } = after
+    State { browsers, builds, tests, features, sheets, holds } = after
 
     is_editor = tx.role >= Role.editor.rank
     only_editors = browsers.all_changes(before.browsers, (_, _, _) => is_editor)
@@ -94,14 +107,18 @@ pub State is saved_state.Stored {
     )
     tx.guard_rule("a feature's tests exist", tests_exist)
 
-    only_adds_own = runs.all_changes(before.runs, (_, earlier, later) => {
-      tx.role >= Role.volunteer.rank and adds_runs_by(tx.user_id, earlier else [], later else [])
+    only_adds_own = sheets.all_changes(before.sheets, (_, earlier, later) => {
+      tx.role >= Role.volunteer.rank
+        and later is some(sheet)
+        and only_adds_runs_by(tx.user_id, earlier else Frozen.of(Sheet()), sheet)
     })
 
     tx.guard_rule("a volunteer only adds runs, in their own name", only_adds_own)
 
-    is_current = runs.all_changes(before.runs, (slot, _, _) => {
-      after.is_current(slot) and builds.has(slot.build)
+    is_current = sheets.all_changes(before.sheets, ((test, revision), _, later) => {
+      tests.get(test)?.revision == some(revision)
+        and later is some(sheet)
+        and sheet.all((build, _) => builds.has(build))
     })
 
     tx.guard_rule("a run is of a current test, on a known build", is_current)
@@ -117,7 +134,9 @@ pub State is saved_state.Stored {
   }
 }
 
-fn adds_runs_by(volunteer: Str, earlier: [Run], later: [Run]) -> Bool {
-  later.first_items(earlier.size) == earlier
-    and later[earlier.size..].all(run => run.volunteer == volunteer)
+fn only_adds_runs_by(volunteer: Str, earlier: Sheet, later: Sheet) -> Bool {
+  earlier.all((build, _) => later.has(build)) and later.all((build, runs) => {
+    kept = earlier.get(build) else []
+    runs.first_items(kept.size) == kept and runs[kept.size..].all(run => run.volunteer == volunteer)
+  })
 }

@@ -6,7 +6,7 @@ fn sample() -> State {
   state.browsers.put("firefox", Browser { engine: "gecko" })
   state.builds.put("firefox-1", Build { browser: "firefox" })
   state.tests.put("a", test_at("v2", 2))
-  state.runs.put(slot, [pass_by("ann")])
+  state.put_runs(slot, [pass_by("ann")])
   state.holds.put(slot, hold_for("di"))
   state
 }
@@ -61,17 +61,18 @@ test "a feature's tests exist" {
 
 test "a volunteer only adds runs, in their own name" {
   both: List<Run> = [pass_by("ann"), pass_by("bo")]
-  expect is_allowed("bo", :volunteer, state => state.runs.put(slot, both))
-  expect not is_allowed("bo", :applicant, state => state.runs.put(slot, both))
-  expect not is_allowed("cy", :chair, state => state.runs.put(slot, both))
-  expect not is_allowed("bo", :chair, state => state.runs.put(slot, [pass_by("bo")]))
-  expect not is_allowed("ann", :chair, state => state.runs.remove(slot))
+  expect is_allowed("bo", :volunteer, state => state.put_runs(slot, both))
+  expect not is_allowed("bo", :applicant, state => state.put_runs(slot, both))
+  expect not is_allowed("cy", :chair, state => state.put_runs(slot, both))
+  expect not is_allowed("bo", :chair, state => state.put_runs(slot, [pass_by("bo")]))
+  expect not is_allowed("ann", :chair, state => state.sheets.remove(("a", 2)))
+  expect not is_allowed("ann", :chair, state => state.sheets.put(("a", 2), Frozen.of(Sheet())))
 }
 
 test "a run is of a current test, on a known build" {
   wrong =
     each(Slot { ..slot, revision: 1 }, Slot { ..slot, test: "x" }, Slot { ..slot, build: "x" })
-  expect not is_allowed("bo", :volunteer, state => state.runs.put(wrong, [pass_by("bo")]))
+  expect not is_allowed("bo", :volunteer, state => state.put_runs(wrong, [pass_by("bo")]))
 }
 
 test "a run stays with its volunteer until the hold ends" {
