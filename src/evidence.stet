@@ -1,5 +1,6 @@
 // Gathers the saved results for a feature, as a standing for each build.
-import ./pairs { Standing }
+import ./names { Name }
+import ./pairs { Standing, passes_all }
 import ./state { Feature, Sheet, Slot, State }
 import ./verdicts { Verdict, verdict_of }
 
@@ -48,6 +49,26 @@ fn verdict_on(sheet: Frozen<Sheet>?, build: Str) -> Verdict {
   }
 }
 
+// Says that this one build has passed each of the feature's tests, and that there are some.
+pub spec fn has_passed(state: State, feature: Feature, build: Str) -> Bool {
+  feature.tests.size > 0
+    and every i in 0..feature.tests.size { is_verdict(state, feature.tests[i], build, :passed) }
+}
+
+pub spec fn engine_of(state: State, build: Str) -> Name? {
+  saved = try state.builds.row(build)
+  (try state.browsers.row(saved.browser)).engine
+}
+
+// The working group's rule for keeping a feature.
+pub spec fn is_proof(state: State, feature: Feature, first: Str, second: Str) -> Bool {
+  has_passed(state, feature, first)
+    and has_passed(state, feature, second)
+    and engine_of(state, first) is some(one)
+    and engine_of(state, second) is some(other)
+    and one != other
+}
+
 // Says that a standing has its build's engine, and that build's verdict for each test.
 spec fn is_faithful(state: State, feature: Feature, standing: Standing) -> Bool {
   state.builds.row(standing.build) is some(build)
@@ -68,6 +89,7 @@ fn standing_of(state: State, feature: Feature, sheets: [Frozen<Sheet>?], name: S
   }
 
   claim if state.builds.row(name) is some(build) and not build.is_retired { result is not none }
+  claim if has_passed(state, feature, name) { result is some(standing) and passes_all(standing) }
 
   build = state.builds.get(name) else panic("there's no such build")
   var verdicts = List<Verdict>()
@@ -87,6 +109,15 @@ fn standing_of(state: State, feature: Feature, sheets: [Frozen<Sheet>?], name: S
 // These are in the order of the builds' names.
 pub fn standings_of(state: State, feature: Feature) -> List<Standing> {
   claim every standing in result { is_faithful(state, feature, standing) }
+  claim every standing in result {
+    if passes_all(standing) { has_passed(state, feature, standing.build) }
+  }
+
+  claim every name: Text {
+    if state.builds.row(name) is not none and has_passed(state, feature, name) {
+      any standing in result { standing.build == name and passes_all(standing) }
+    }
+  }
 
   sheets = current_sheets(state, feature)
   var standings = List<Standing>()

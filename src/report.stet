@@ -3,7 +3,7 @@ import json { Json }
 import server/http { Request }
 import server/verbs { Verbs }
 import ./access { Editor }
-import ./evidence
+import ./evidence { is_proof }
 import ./pairs { Pair, Standing }
 import ./state { Feature, State, database }
 import ./verdicts { Verdict }
@@ -49,6 +49,20 @@ fn report_of(state: State) -> Report {
 }
 
 fn Report.add(edit self, state: State, name: Str, feature: Feature) {
+  // A feature is listed as proven only with two builds that prove it, and always if there are two.
+  claim @proven == old @proven
+    or (@proven.last() is some(added)
+      and @proven == old @proven + [added]
+      and added.feature == name
+      and added.pair.size == 2
+      and is_proof(state, feature, added.pair[0].build, added.pair[1].build))
+
+  claim every first: Text {
+    every second: Text {
+      if is_proof(state, feature, first, second) { @proven.size == (old @proven).size + 1 }
+    }
+  }
+
   standings = evidence.standings_of(state, feature)
   match pairs.judge(standings) {
     :proven(pair) => {

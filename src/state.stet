@@ -98,7 +98,8 @@ pub State is saved_state.Stored {
       (some(was), some(now)) => now == was or now.revision > was.revision
     })
 
-    tx.guard_rule("a changed test gets a new revision", is_revised)
+    kept_revisions = tx.keeps_rule("a changed test gets a new revision", is_revised)
+    proved require kept_revisions
 
     tests_exist = features.all_new_values(
       before.features,
@@ -123,11 +124,13 @@ pub State is saved_state.Stored {
 
     tx.guard_rule("a run is of a current test, on a known build", is_current)
 
-    holds_are_kept = holds.all_old_rows(
+    is_own_or_expired = holds.all_old_rows(
       before.holds,
       hold => hold.volunteer == tx.user_id or not hold.is_live(tx.now),
     )
-    tx.guard_rule("a run stays with its volunteer until the hold ends", holds_are_kept)
+    kept_holds =
+      tx.keeps_rule("a run stays with its volunteer until the hold ends", is_own_or_expired)
+    proved require kept_holds
 
     holds_own = holds.all_new_values(before.holds, hold => hold.volunteer, id => id == tx.user_id)
     tx.guard_rule("a volunteer claims runs only for themselves", holds_own)

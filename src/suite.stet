@@ -16,6 +16,7 @@ pub fn add_routes(edit router: http.Router<Text>) {
 // Adds or changes a test, and returns its revision. Only a real change starts a new revision, so a
 // whole suite can be uploaded again without voiding anything.
 pub fn put_test(edit state: State, name: Str, url: Link, version: Line) -> Int {
+  claim identical(state.sheets, old state.sheets)
   claim state.tests.differs_only_at(old state.tests, name)
   claim state.tests.row(name) is some(saved)
     and saved.url == url
