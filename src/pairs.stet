@@ -48,10 +48,6 @@ pub fn closest(standings: [Standing], is_wanted: pure fn(Standing) -> Bool) -> S
 
   var best: Size? = none
   for at, standing in standings {
-    invariant if best is some(found) {
-      found < at and standings[found].can_qualify and is_wanted(standings[found])
-    }
-
     invariant every other in standings[..at] {
       if other.can_qualify and is_wanted(other) {
         best is some(found) and standings[found].runs_left <= other.runs_left

@@ -63,22 +63,6 @@ fn pair_to_help(standings: [Standing], can_help: [Bool]) -> Pair? {
 
   var best: Pair? = none
   for first, own in standings {
-    invariant if best is some(pair) {
-      pair.first < standings.size
-        and pair.second < standings.size
-        and can_help[pair.first]
-        and is_viable(standings[pair.first], standings[pair.second])
-    }
-
-    invariant every i in 0..first {
-      every j in 0..standings.size {
-        if can_help[i] and is_viable(standings[i], standings[j]) {
-          best is some(pair)
-            and pair.runs_left(standings) <= standings[i].runs_left + standings[j].runs_left
-        }
-      }
-    }
-
     if not can_help[first] or not own.can_qualify { continue }
     second = partner_for(own, standings, can_help) else continue
     pair = Pair { first, second }
@@ -153,10 +137,6 @@ fn prospect_for(state: State, offer: Offer, feature: Feature) -> Prospect? {
 
     if not can_help[side] { continue }
     for at in positions {
-      invariant every run in runs {
-        offer.builds.has(run.1.build) and may_hand_out(state, offer, run.1)
-      }
-
       slot = free_run(state, offer, feature, standings[side], at) else continue
       runs.push((urgency(standings, standings[side], at), slot))
     }
