@@ -25,3 +25,19 @@ SPEC.md is silent on these. Each has the answer that the service gives today.
 5. Nobody is handed a run for a pair that a failure has blocked, and the closest pairs come first.
 6. No run is handed to two volunteers at once.
 7. Only editors change the tests, features and browsers, and nobody can alter or forge another's result.
+
+## Other rules
+- A pair's distance is the runs that its two builds have left, with a dispute counted as one. Ties between features go by name.
+- A batch has one pair's runs for each feature. Disputes come first, then tests that failed on another build.
+- Nothing is handed out for a proven feature, or for an engine that one of its builds has already qualified.
+- A failure blocks that build alone. Other builds with its engine are still handed out, as are builds whose sibling's runs are held.
+- A failure isn't a blocking test once its build is retired, or once its engine has qualified.
+- A result needn't come from a batch, so a volunteer can challenge one. It also counts if it's late, or its build is retired.
+- A volunteer counts once for each outcome of a test on a build. Reporting the other outcome against the verdict starts a dispute.
+- A submission that names an unknown test, build or revision saves nothing. An outdated result is skipped, and the rest are saved.
+- Changing a test back doesn't revive its old results.
+- A batch keeps its runs if their pair is blocked after the claim, and loses those whose test changes.
+- Correcting a browser's engine, or a build's browser, applies to past results too. A browser that really changes engines needs a new name.
+- Browsers, builds and tests are never removed. Retire a build, or take a test out of its features.
+- The names of browsers, engines, builds and features are up to 64 of `a-z`, `0-9`, `.`, `_` and `-`.
+- A chair can appoint another chair, but can't lower one. A chair steps down by deleting their account.
