@@ -1,7 +1,7 @@
 import tasks
 import server/scenarios { kill, move_clock, start, stored_rows }
 import ./main {
-  admit, map_feature, post_claim, post_result, put_build, runs_of, send_result, sign_up,
+  admit, batches_of, map_feature, post_claim, post_result, put_build, runs_of, send_result, sign_up,
   upload_tests, with_catalog,
 }
 
@@ -36,6 +36,20 @@ test "only its volunteer gives a batch back" {
     expect chair.delete("/batches/{id}").status() == 404
     expect ann.delete("/batches/{id}").status() == 204
     expect runs_of(post_claim(chair, ["firefox-1"])).size == 2
+  })
+}
+
+test "giving a batch back leaves the volunteer's others held" {
+  with_catalog(chair => {
+    ann = admit(chair, "ann")
+    ids = ["chrome-1", "edge-1", "firefox-1"].map(build => post_claim(ann, [build]).text_at("id"))
+    expect ann.delete("/batches/{ids[1]}").status() == 204
+    expect ann.delete("/batches/{ids[1]}").status() == 404
+    expect ann.delete("/batches/unknown").status() == 404
+    expect batches_of(ann)
+      == [(ids[0], ["chrome-1:a", "chrome-1:b"]), (ids[2], ["firefox-1:a", "firefox-1:b"])]
+    expect runs_of(post_claim(chair, ["chrome-1", "edge-1", "firefox-1"]))
+      == ["edge-1:a", "edge-1:b"]
   })
 }
 

@@ -106,8 +106,17 @@ pub fn post_claim(volunteer: TestClient, builds: List<Text>, size: Int = 20) -> 
 // Returns a claim's runs, each as "build:test".
 pub fn runs_of(batch: Reply) -> List<Text> {
   if batch.status() == 204 { return [] }
-  json.parse(batch.body)
-    .at("runs")
+  runs_in(json.parse(batch.body).root())
+}
+
+// Returns the id and the runs of each batch that a volunteer holds.
+pub fn batches_of(volunteer: TestClient) -> List<(Text, List<Text>)> {
+  json.parse(volunteer.get("/batches").body)
+    .at("batches")
     .items()
-    .map(run => "{run.at("build").text()}:{run.at("test").text()}")
+    .map(batch => (batch.at("id").text(), runs_in(batch)))
+}
+
+fn runs_in(batch: json.Node) -> List<Text> {
+  batch.at("runs").items().map(run => "{run.at("build").text()}:{run.at("test").text()}")
 }

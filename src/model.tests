@@ -4,15 +4,23 @@ import json
 import random
 import server/scenarios { TestClient, kill, move_clock, start }
 import ./main {
-  admit, map_feature, post_claim, put_browser, put_build, runs_of, send_result, upload_tests,
-  with_catalog,
+  admit, batches_of, map_feature, post_claim, put_browser, put_build, runs_of, send_result,
+  upload_tests, with_catalog,
 }
+import ./verdicts { Outcome }
 
 const all_builds: List<Text> = ["chrome-1", "edge-1", "firefox-1", "firefox-2"]
+const all_features: List<Text> = ["flex", "gap", "grid"]
 const all_tests: List<Text> = ["a", "b", "c"]
 
 // The results for one test on one build. `stands` is none during a dispute.
 data Cell { votes: List<(Int, Bool)>, stands: Bool? }
+
+// `runs` are those that are still held, each as "build:test". `age` counts the clock's moves.
+data Batch { id: Text, who: Int, runs: List<Text>, age: Int = 0 }
+
+// A batch outlasts one of these, and not two.
+const clock_move = 130m
 
 data Model {
   engines: Map<Text, Text> =
@@ -20,16 +28,23 @@ data Model {
   retired: Set<Text> = Set(),
   features: Map<Text, List<Text>> = Map.of_pairs([("grid", ["a", "b"])]),
   revisions: Map<Text, Int> = Map.of(all_tests, test => (test, 1)),
-  cells: Map<Text, Cell> = Map(),   // by "build:test"
-  holders: Map<Text, Int> = Map(),  // by "build:test"
+  cells: Map<Text, Cell> = Map(),  // by "build:test"
+  batches: List<Batch> = [],       // oldest first, including those that have ended
 }
 
-fn Model.report(edit self, who: Int, run: Str, passed: Bool) {
-  @holders.retain((held, holder) => held != run or holder != who)
+// Returns the receipt.
+fn Model.report(edit self, who: Int, run: Str, passed: Bool) -> Text {
+  for edit batch in @batches {
+    if batch.who == who { batch.runs.retain(held => held != run) }
+  }
+
   edit cell = @cells.get_or_insert(run, Cell { votes: [], stands: passed })
   is_new = cell.votes.all(vote => vote.0 != who)
   conflicts = cell.stands == some(not passed)
-  if cell.votes.has((who, passed)) or not (is_new or conflicts) { return }
+  if cell.votes.has((who, passed)) { return "already_known" }
+  if not is_new and not conflicts {
+    return if cell.stands is none { "needs_another_volunteer" } else { "already_known" }
+  }
 
   cell.votes.push((who, passed))
   if conflicts {
@@ -37,7 +52,11 @@ fn Model.report(edit self, who: Int, run: Str, passed: Bool) {
   } else if cell.votes.sum(vote => if vote.1 == passed { 1 } else { -1 }) > 0 {
     cell.stands = passed
   }
+
+  "recorded"
 }
+
+fn Model.is_held(self, run: Text) -> Bool { @batches.any(batch => batch.runs.has(run)) }
 
 fn Model.stands(self, run: Str) -> Bool? { (try @cells.get(run)).stands }
 
@@ -75,7 +94,7 @@ fn Model.useful_runs(self, who: Int, builds: [Text]) -> Map<Text, Int> {
 
       distance = @distance_with(build, tests) else continue
       for run in tests.map(test => "{build}:{test}") {
-        if @stands(run) is not none or @holders.has(run) { continue }
+        if @stands(run) is not none or @is_held(run) { continue }
         if @cells.get(run) is some(cell) and cell.votes.any(vote => vote.0 == who) { continue }
         useful[run] = min(useful.get(run) else distance, distance)
       }
@@ -87,7 +106,8 @@ fn Model.useful_runs(self, who: Int, builds: [Text]) -> Map<Text, Int> {
 
 fn check_claim(edit model: Model, who: Int, client: TestClient, builds: List<Text>, size: Int) {
   useful = model.useful_runs(who, builds)
-  runs = runs_of(post_claim(client, builds, size))
+  reply = post_claim(client, builds, size)
+  runs = runs_of(reply)
   expect runs.all(run => useful.has(run)) and Set.of(runs).size == runs.size
   distances = runs.filter_map(run => useful.get(run))
   expect distances.first() == useful.values().min()
@@ -97,7 +117,22 @@ fn check_claim(edit model: Model, who: Int, client: TestClient, builds: List<Tex
     expect distances == useful.values().sorted().first_items(size)
   }
 
-  for run in runs { model.holders[run] = who }
+  if not runs.is_empty() {
+    model.batches.push(Batch { id: reply.text_at("id"), who, runs })
+  }
+}
+
+fn check_give_back(edit batch: Batch, who: Int, client: TestClient) {
+  is_held = batch.who == who and not batch.runs.is_empty()
+  expect client.delete("/batches/{batch.id}").status() == if is_held { 204 } else { 404 }
+  if is_held { batch.runs.clear() }
+}
+
+fn check_batches(model: Model, volunteers: [TestClient]) {
+  for who, client in volunteers {
+    held = model.batches.filter(batch => batch.who == who and not batch.runs.is_empty())
+    expect batches_of(client) == held.map(batch => (batch.id, batch.runs))
+  }
 }
 
 fn check_report(model: Model, chair: TestClient) {
@@ -119,17 +154,12 @@ fn take_step(edit model: Model, edit rng: random.Rng, chair: TestClient, volunte
   build = pick(edit rng, all_builds)
   test = pick(edit rng, all_tests)
   revision = model.revisions.get(test) else panic("no such test")
-  match rng.below(40) {
+  match rng.below(46) {
     0..=21 => {
       passed = rng.below(5) > 0
-      _ = send_result(
-        volunteers[who],
-        build,
-        test,
-        if passed { :passed } else { :failed },
-        revision,
-      )
-      model.report(who, "{build}:{test}", passed)
+      outcome: Outcome = if passed { :passed } else { :failed }
+      expected = model.report(who, "{build}:{test}", passed)
+      expect send_result(volunteers[who], build, test, outcome, revision) == expected
     }
     22..=29 => {
       builds = Set.of([build, pick(edit rng, all_builds + [build, build])])
@@ -143,10 +173,10 @@ fn take_step(edit model: Model, edit rng: random.Rng, chair: TestClient, volunte
       upload_tests(chair, [test], "v{revision + 1}")
       model.revisions.increment(test)
       model.cells.retain((run, _) => not run.ends_with(":{test}"))
-      model.holders.retain((run, _) => not run.ends_with(":{test}"))
+      for edit batch in model.batches { batch.runs.retain(run => not run.ends_with(":{test}")) }
     }
     32..=34 => {
-      name = pick(edit rng, ["flex", "gap", "grid"])
+      name = pick(edit rng, all_features)
       tests = all_tests.filter(_ => rng.below(2) == 0)
       expect map_feature(chair, name, tests).status() == 200
       model.features[name] = tests
@@ -161,8 +191,25 @@ fn take_step(edit model: Model, edit rng: random.Rng, chair: TestClient, volunte
       put_build(chair, build, retired: model.retired.has(build))
     }
     37 | 38 => {
-      move_clock(4h)
-      model.holders.clear()
+      move_clock(clock_move)
+      for edit batch in model.batches {
+        batch.age += 1
+        if batch.age == 2 { batch.runs.clear() }
+      }
+    }
+    39..=42 => if not model.batches.is_empty() {
+      // One of the latest few, which its own volunteer usually asks for.
+      edit batch = model.batches[model.batches.size - 1 - rng.below(min(model.batches.size, 4))]
+      asker = if rng.below(4) == 0 { who } else { batch.who }
+      check_give_back(edit batch, asker, volunteers[asker])
+    }
+    43 => if revision > 1 {
+      expect send_result(volunteers[who], build, test, :failed, revision - 1) == "outdated"
+    }
+    44 => {
+      name = pick(edit rng, all_features)
+      status = if model.features.swap_remove(name) is none { 404 } else { 204 }
+      expect chair.delete("/features/{name}").status() == status
     }
     else => {
       kill()
@@ -178,9 +225,10 @@ test "the report and the queue agree with a plain model" (seed: u64) with scenar
     put_build(chair, "firefox-2")
     upload_tests(chair, all_tests)
     var model = Model {}, rng = random.new(seed)
-    for _ in 0..120 {
+    for _ in 0..140 {
       take_step(edit model, edit rng, chair, volunteers)
       check_report(model, chair)
+      check_batches(model, volunteers)
     }
   })
 }
