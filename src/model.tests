@@ -1,6 +1,6 @@
 // Takes random steps on both the server and a slow, plain model, and compares them after each. The
 // model is written from SPEC.md and NOTES.md, and calls none of the server's code.
-import json
+import json { Json }
 import random
 import server/scenarios { TestClient, kill, move_clock, start }
 import ./main {
@@ -71,15 +71,47 @@ fn Model.needs(self, build: Str, tests: [Text]) -> Int? {
   if left > 0 and @retired.has(build) { none } else { left }
 }
 
+// Returns how many runs these two need to prove a feature with these tests, or none if they can't.
+fn Model.pair_distance(self, build: Str, other: Str, tests: [Text]) -> Int? {
+  if @engine(other) == @engine(build) { return none }
+  (try @needs(build, tests)) + (try @needs(other, tests))
+}
+
 fn Model.distance_with(self, build: Str, tests: [Text]) -> Int? {
-  all_builds
-    .filter(other => @engine(other) != @engine(build))
-    .filter_map(other => (try @needs(build, tests)) + (try @needs(other, tests)))
-    .min()
+  all_builds.filter_map(other => @pair_distance(build, other, tests)).min()
 }
 
 fn Model.distance(self, tests: [Text]) -> Int? {
   all_builds.filter_map(build => @distance_with(build, tests)).min()
+}
+
+fn Model.has_engine_qualified(self, build: Str, tests: [Text]) -> Bool {
+  all_builds.any(it => @engine(it) == @engine(build) and @needs(it, tests) == some(0))
+}
+
+fn Model.failed_in(self, test: Str) -> List<Text> {
+  all_builds.filter(build => @stands("{build}:{test}") == some(false) and not @retired.has(build))
+}
+
+fn Model.blockers(self, tests: [Text], pair: [Text]) -> List<Blocker> {
+  tests
+    .map(test => {
+      undecided = pair.filter(build => @stands("{build}:{test}") is none)
+      Blocker {
+        test,
+        failed_in: @failed_in(test).filter(build => not @has_engine_qualified(build, tests)),
+        disputed_in: undecided.filter(build => @cells.has("{build}:{test}")),
+        unrun_in: undecided.filter(build => not @cells.has("{build}:{test}")),
+      }
+    })
+    .filter(it => it.failed_in.size + it.disputed_in.size + it.unrun_in.size > 0)
+}
+
+fn Model.risk(self, tests: [Text]) -> Text {
+  if tests.is_empty() { return "no_tests" }
+  counted = all_builds.filter(build => not @retired.has(build) or @needs(build, tests) == some(0))
+  engines = Set.of(counted.map(build => @engine(build)))
+  if engines.size < 2 { "too_few_engines" } else { "failures" }
 }
 
 // Returns each run that this volunteer could usefully make, with the distance of its closest pair.
@@ -88,10 +120,7 @@ fn Model.useful_runs(self, who: Int, builds: [Text]) -> Map<Text, Int> {
   for _, tests in @features {
     if @distance(tests) == some(0) { continue }
     for build in builds {
-      if all_builds.any(it => @engine(it) == @engine(build) and @needs(it, tests) == some(0)) {
-        continue
-      }
-
+      if @has_engine_qualified(build, tests) { continue }
       distance = @distance_with(build, tests) else continue
       for run in tests.map(test => "{build}:{test}") {
         if @stands(run) is not none or @is_held(run) { continue }
@@ -135,16 +164,55 @@ fn check_batches(model: Model, volunteers: [TestClient]) {
   }
 }
 
+// The report, as a client reads it.
+data Listing is Json { proven: List<Entry>, open: List<Entry>, at_risk: List<Entry> }
+
+data Entry is Json {
+  feature: Text,
+  title: Text,
+  pair: List<Side> = [],
+  runs_left: Int = 0,
+  reason: Text = "",
+  blocking_tests: List<Blocker> = [],
+}
+
+data Side is Json { build: Text, engine: Text }
+
+data Blocker is Json {
+  test: Text,
+  failed_in: List<Text>,
+  disputed_in: List<Text>,
+  unrun_in: List<Text>,
+}
+
 fn check_report(model: Model, chair: TestClient) {
-  report = json.parse(chair.get("/report").body)
-  var shown = Map<Text, Int?>()
-  for it in report.at("proven").items() { shown[it.at("feature").text()] = 0 }
-  for it in report.at("at_risk").items() { shown[it.at("feature").text()] = none }
-  for it in report.at("open").items() {
-    shown[it.at("feature").text()] = it.at("runs_left").int(min: 1)
+  shown = json.decode_strict<Listing>(chair.get("/report").body)
+  var expected = Listing { proven: [], open: [], at_risk: [] }
+  for feature in model.features.keys().sorted() {
+    tests = model.features[feature]
+    var entry = Entry { feature, title: feature }
+    distance = model.distance(tests) else {
+      entry.reason = model.risk(tests)
+      entry.blocking_tests = model.blockers(tests, [])
+      expected.at_risk.push(entry)
+      continue
+    }
+
+    // Any of the closest pairs will do.
+    listed = (shown.proven + shown.open).first_where(it => it.feature == feature)
+    pair = listed.map(it => it.pair.map(side => side.build)) else []
+    expect pair.size == 2 and model.pair_distance(pair[0], pair[1], tests) == some(distance)
+    entry.pair = pair.map(build => Side { build, engine: model.engine(build) })
+    if distance == 0 {
+      expected.proven.push(entry)
+    } else {
+      entry.runs_left = distance
+      entry.blocking_tests = model.blockers(tests, pair)
+      expected.open.push(entry)
+    }
   }
 
-  expect shown == Map.of_pairs(model.features.map((name, tests) => (name, model.distance(tests))))
+  expect shown == expected
 }
 
 fn pick(edit rng: random.Rng, from: [Text]) -> Text { from[rng.below(from.size)] }

@@ -61,6 +61,29 @@ test "a failure puts a feature at risk, and a new build has to pass everything i
   })
 }
 
+test "a feature at risk lists each failed test, with each build that failed it" {
+  with_catalog(chair => {
+    for build in ["chrome-1", "edge-1", "firefox-1"] { _ = send_result(chair, build, "a", :failed) }
+    _ = send_result(chair, "edge-1", "b", :failed)
+    expect chair.get("/report").json_at("at_risk.0.blocking_tests")
+      == `[{"test":"a","failed_in":["chrome-1","edge-1","firefox-1"],"disputed_in":[],"unrun_in":[]},`
+        + `{"test":"b","failed_in":["edge-1"],"disputed_in":[],"unrun_in":[]}]`
+  })
+}
+
+test "an open feature lists a failure outside its closest pair, until that build is retired" {
+  with_catalog(chair => {
+    for build in ["chrome-1", "firefox-1"] { _ = send_result(chair, build, "a", :passed) }
+    _ = send_result(chair, "edge-1", "a", :failed)
+    unrun = `{"test":"b","failed_in":[],"disputed_in":[],"unrun_in":["chrome-1","firefox-1"]}]`
+    expect chair.get("/report").json_at("open.0.blocking_tests")
+      == `[{"test":"a","failed_in":["edge-1"],"disputed_in":[],"unrun_in":[]},` + unrun
+
+    put_build(chair, "edge-1", retired: true)
+    expect chair.get("/report").json_at("open.0.blocking_tests") == "[" + unrun
+  })
+}
+
 test "a retired build counts only if it passed everything" {
   with_catalog(chair => {
     pass_grid(chair, ["chrome-1"])
