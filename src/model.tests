@@ -114,23 +114,74 @@ fn Model.risk(self, tests: [Text]) -> Text {
   if engines.size < 2 { "too_few_engines" } else { "failures" }
 }
 
+// Returns the tests that this volunteer could usefully run on this build, for one feature.
+fn Model.tests_to_run(self, who: Int, build: Str, tests: [Text]) -> List<Text> {
+  if @distance(tests) == some(0) or @has_engine_qualified(build, tests) { return [] }
+  tests.filter(test => {
+    run = "{build}:{test}"
+    has_voted = @cells.get(run) is some(cell) and cell.votes.any(vote => vote.0 == who)
+    @stands(run) is none and not @is_held(run) and not has_voted
+  })
+}
+
 // Returns each run that this volunteer could usefully make, with the distance of its closest pair.
 fn Model.useful_runs(self, who: Int, builds: [Text]) -> Map<Text, Int> {
   var useful = Map<Text, Int>()
   for _, tests in @features {
-    if @distance(tests) == some(0) { continue }
     for build in builds {
-      if @has_engine_qualified(build, tests) { continue }
       distance = @distance_with(build, tests) else continue
-      for run in tests.map(test => "{build}:{test}") {
-        if @stands(run) is not none or @is_held(run) { continue }
-        if @cells.get(run) is some(cell) and cell.votes.any(vote => vote.0 == who) { continue }
+      for run in @tests_to_run(who, build, tests).map(test => "{build}:{test}") {
         useful[run] = min(useful.get(run) else distance, distance)
       }
     }
   }
 
   useful
+}
+
+// Returns a pair's useful runs: its disputes, then tests that failed elsewhere, then the rest.
+fn Model.runs_for(self, who: Int, pair: [Text], tests: [Text]) -> List<Text> {
+  var disputed = List<Text>(), doubtful = List<Text>(), rest = List<Text>()
+  for build in pair {
+    for test in @tests_to_run(who, build, tests) {
+      run = "{build}:{test}"
+      if @cells.has(run) {
+        disputed.push(run)
+      } else if not @failed_in(test).is_empty() {
+        doubtful.push(run)
+      } else {
+        rest.push(run)
+      }
+    }
+  }
+
+  disputed + doubtful + rest
+}
+
+// One pair that a volunteer could work on for a feature.
+data Choice { feature: Text, distance: Int, runs: List<Text> }
+
+// Returns every batch that the rules allow. There are several if a feature's closest pairs tie.
+fn Model.fair_batches(self, who: Int, builds: [Text], size: Size) -> List<List<Text>> {
+  var choices = List<Choice>()
+  for feature, tests in @features {
+    for own in builds.filter(build => not @tests_to_run(who, build, tests).is_empty()) {
+      for other in all_builds {
+        distance = @pair_distance(own, other, tests) else continue
+        runs = @runs_for(who, [own, other].filter(build => builds.has(build)), tests)
+        choices.push(Choice { feature, distance, runs })
+      }
+    }
+  }
+
+  choices.sort_by(choice => (choice.distance, choice.feature[..]))
+  var batches: List<List<Text>> = [[]]
+  for _, of_feature in choices.group_by(choice => choice.feature) {
+    closest = of_feature.filter(choice => choice.distance == of_feature[0].distance)
+    batches = batches.flat_map(batch => closest.map(choice => batch + choice.runs))
+  }
+
+  batches.map(batch => copy Set.of(batch).keys().first_items(size))
 }
 
 fn check_claim(edit model: Model, who: Int, client: TestClient, builds: List<Text>, size: Int) {
@@ -146,6 +197,7 @@ fn check_claim(edit model: Model, who: Int, client: TestClient, builds: List<Tex
     expect distances == useful.values().sorted().first_items(size)
   }
 
+  expect model.fair_batches(who, builds, size).has(runs)
   if not runs.is_empty() {
     model.batches.push(Batch { id: reply.text_at("id"), who, runs })
   }
@@ -230,11 +282,10 @@ fn take_step(edit model: Model, edit rng: random.Rng, chair: TestClient, volunte
       expect send_result(volunteers[who], build, test, outcome, revision) == expected
     }
     22..=29 => {
-      builds = Set.of([build, pick(edit rng, all_builds + [build, build])])
-        .keys()
-        .filter(it => not model.retired.has(it))
+      offered = Set.of(List.filled_by(1 + rng.below(3), _ => pick(edit rng, all_builds)))
+      builds = offered.keys().filter(it => not model.retired.has(it))
       if not builds.is_empty() {
-        check_claim(edit model, who, volunteers[who], builds, 1 + rng.below(3))
+        check_claim(edit model, who, volunteers[who], builds, 1 + rng.below(5))
       }
     }
     30 | 31 => {
