@@ -1,6 +1,8 @@
 // Who may do what. The service is for one working group, so access goes by role alone.
+import error
 import json { Json }
 import server/http
+import server/saved_state { Tx }
 import server/verbs
 
 // Each role includes those of a lower rank. Accounts store the rank, so don't renumber them.
@@ -21,3 +23,11 @@ pub fn Role.of_rank(rank: Int) -> Role {
 pub type Volunteer = verbs.HasRole<Text, 1>
 pub type Editor = verbs.HasRole<Text, 2>
 pub type Chair = http.Staff<Text>
+
+// The library has already refused a caller whose role is too low, but a proof can't see that. So a
+// change calls this first, and the rules about roles in `State.rules` are proved from it.
+pub fn check_role(tx: Tx, least: Role) {
+  claim succeeds == (tx.role >= least.rank)
+
+  if tx.role < least.rank { fail error.forbidden() }
+}

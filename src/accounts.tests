@@ -1,5 +1,6 @@
-import server/scenarios { day, wait }
-import ./main { admit, logged_in, give_role, sign_up, with_server }
+import tasks
+import server/scenarios { day, stored_rows, wait }
+import ./main { admit, logged_in, give_role, post_result, sign_up, with_catalog, with_server }
 
 with scenarios
 
@@ -10,6 +11,22 @@ test "the chair appoints and dismisses an editor" {
     expect eve.put("/browsers/edge", `{"engine":"blink"}`).status() == 200
     expect give_role(chair, "eve", :volunteer).status() == 200
     expect eve.put("/browsers/edge", `{"engine":"gecko"}`).status() == 403
+  })
+}
+
+test "a write that races with its author's dismissal is either saved or refused" {
+  with_catalog(chair => {
+    eve = admit(chair, "eve", :editor)
+    id = chair.get("/members").text_at("items.1.id")
+    statuses = simulate(only: [], () => tasks.map_index(3, i => match i {
+      0 => chair.put("/members/{id}/role", `{"role":"applicant"}`).status()
+      1 => eve.put("/browsers/safari", `{"engine":"webkit"}`).status()
+      else => post_result(eve, "chrome-1", "a", :passed).status()
+    }))
+
+    expect statuses[0] == 200
+    expect statuses[1] == if stored_rows("browsers").size == 4 { 200 } else { 403 }
+    expect statuses[2] == if stored_rows("sheets").size == 1 { 200 } else { 403 }
   })
 }
 

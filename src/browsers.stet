@@ -33,7 +33,8 @@ fn list_browsers(_: Volunteer, request: Request, paging: Paging) -> Page<Browser
 }
 
 fn put_browser(editor: Editor, request: Request, name: Name, form: BrowserForm) -> Response {
-  database.write(request, editor.caller, (state, _) => {
+  database.write(request, editor.caller, (state, tx) => {
+    access.check_role(tx, :editor)
     state.browsers.put(name, Browser { engine: form.engine })
     http.json_of(200, BrowserView { name, engine: form.engine })
   })
@@ -53,7 +54,8 @@ fn list_builds(_: Volunteer, request: Request, paging: Paging) -> Page<BuildView
 }
 
 fn put_build(editor: Editor, request: Request, name: Name, form: BuildForm) -> Response {
-  database.write(request, editor.caller, (state, _) => {
+  database.write(request, editor.caller, (state, tx) => {
+    access.check_role(tx, :editor)
     if not state.browsers.has(form.browser) {
       fail error.new(422, "Record the browser first.", code: "unknown_browser")
     }

@@ -40,7 +40,8 @@ fn put_feature(editor: Editor, request: Request, name: Name, form: FeatureForm) 
   tests = form.tests.map(test_name => Text(test_name))
   error.check(Set.of(tests).size == tests.size, "A test is listed twice.", code: "duplicate_test")
 
-  database.write(request, editor.caller, (state, _) => {
+  database.write(request, editor.caller, (state, tx) => {
+    access.check_role(tx, :editor)
     if tests.find_where(test_name => not state.tests.has(test_name)) is some(at) {
       fail error.new(422, "Record tests[{at}] first.", code: "unknown_test")
     }
@@ -64,7 +65,8 @@ fn check_limits(state: State) {
 }
 
 fn delete_feature(editor: Editor, request: Request, name: Name) -> Response {
-  database.write(request, editor.caller, (state, _) => {
+  database.write(request, editor.caller, (state, tx) => {
+    access.check_role(tx, :editor)
     if not state.features.has(name) { fail error.not_found() }
     state.features.remove(name)
     http.empty(204)

@@ -50,6 +50,7 @@ data Receipts is Json { receipts: List<Receipt> }
 // A run needn't come from a batch. That's how a volunteer challenges a result that they doubt.
 fn post_results(volunteer: Volunteer, request: Request, submission: Submission) -> Response {
   database.write(request, volunteer.caller, (state, tx) => {
+    access.check_role(tx, :volunteer)
     var receipts = List<Receipt>()
     for form in submission.results {
       slot = Slot { test: form.test, revision: form.revision, build: form.build }

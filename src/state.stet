@@ -83,7 +83,8 @@ pub State is saved_state.Stored {
       and builds.all_changes(before.builds, (_, _, _) => is_editor)
       and tests.all_changes(before.tests, (_, _, _) => is_editor)
       and features.all_changes(before.features, (_, _, _) => is_editor)
-    tx.guard_rule("only editors change the catalog", only_editors)
+    kept_only_editors = tx.keeps_rule("only editors change the catalog", only_editors)
+    proved require kept_only_editors
 
     browser_exists = builds.all_new_values(
       before.builds,
@@ -114,7 +115,9 @@ pub State is saved_state.Stored {
         and only_adds_runs_by(tx.user_id, earlier else Frozen.of(Sheet()), sheet)
     })
 
-    tx.guard_rule("a volunteer only adds runs, in their own name", only_adds_own)
+    kept_only_adds_own =
+      tx.keeps_rule("a volunteer only adds runs, in their own name", only_adds_own)
+    proved require kept_only_adds_own
 
     is_current = sheets.all_changes(before.sheets, ((test, revision), _, later) => {
       tests.get(test)?.revision == some(revision)
@@ -133,7 +136,8 @@ pub State is saved_state.Stored {
     proved require kept_holds
 
     holds_own = holds.all_new_values(before.holds, hold => hold.volunteer, id => id == tx.user_id)
-    tx.guard_rule("a volunteer claims runs only for themselves", holds_own)
+    kept_holds_own = tx.keeps_rule("a volunteer claims runs only for themselves", holds_own)
+    proved require kept_holds_own
   }
 }
 

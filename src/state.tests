@@ -19,6 +19,8 @@ const slot = Slot { test: "a", revision: 2, build: "firefox-1" }
 
 fn pass_by(volunteer: Str) -> Run { Run { volunteer, outcome: :passed } }
 
+fn fail_by(volunteer: Str) -> Run { Run { volunteer, outcome: :failed } }
+
 fn test_at(version: Line, revision: Int) -> Test {
   Test { url: "https://tests.example/a", version, revision }
 }
@@ -65,6 +67,8 @@ test "a volunteer only adds runs, in their own name" {
   expect not is_allowed("bo", :applicant, state => state.put_runs(slot, both))
   expect not is_allowed("cy", :chair, state => state.put_runs(slot, both))
   expect not is_allowed("bo", :chair, state => state.put_runs(slot, [pass_by("bo")]))
+  expect not is_allowed("bo", :chair, state => state.put_runs(slot, [fail_by("ann")]))
+  expect not is_allowed("bo", :chair, state => state.put_runs(slot, both.reversed()))
   expect not is_allowed("ann", :chair, state => state.sheets.remove(("a", 2)))
   expect not is_allowed("ann", :chair, state => state.sheets.put(("a", 2), Frozen.of(Sheet())))
 }

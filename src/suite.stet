@@ -60,7 +60,8 @@ fn put_tests(editor: Editor, request: Request, upload: Upload) -> Response {
   names = Set.of(upload.tests.map(form => form.name))
   error.check(names.size == upload.tests.size, "A test is listed twice.", code: "duplicate_test")
 
-  database.write(request, editor.caller, (state, _) => {
+  database.write(request, editor.caller, (state, tx) => {
+    access.check_role(tx, :editor)
     var tests = List<Revision>()
     for form in upload.tests {
       revision = put_test(edit state, form.name, form.url, form.version)
