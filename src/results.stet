@@ -6,7 +6,7 @@ import server/verbs { Verbs }
 import ./access { Editor, Volunteer }
 import ./names { Name, TestName }
 import ./state { Slot, State, database }
-import ./verdicts { Outcome, Receipt, Run, Verdict, verdict_of }
+import ./verdicts { Outcome, Receipt, Run, Verdict, adds_fairly, verdict_of }
 
 pub fn add_routes(edit router: http.Router<Text>) {
   router.read("GET /results", show_results)
@@ -20,6 +20,23 @@ pub fn add_run(edit state: State, slot: Slot, take run: Run) -> Receipt {
   claim state.sheets.differs_only_at(old state.sheets, (slot.test, slot.revision))
   claim if succeeds and result is :recorded {
     state.tests.row(slot.test)?.revision == some(slot.revision)
+  }
+
+  // The run is saved exactly when the receipt says so, and no other is touched.
+  spec earlier = (old state).saved_runs(slot)
+  claim state.saved_runs(slot)
+    == if succeeds and result is :recorded { earlier + [old run] } else { earlier }
+  claim every other: Slot {
+    other == slot or state.saved_runs(other) == (old state).saved_runs(other)
+  }
+
+  // Nobody counts twice or ends their own dispute, and nobody's first run is turned away.
+  claim adds_fairly(earlier, state.saved_runs(slot))
+  claim if (old state).tests.row(slot.test)?.revision == some(slot.revision)
+      and slot.revision >= 1
+      and (old state).builds.row(slot.build) is not none
+      and every other in earlier { other.volunteer != old run.volunteer } {
+    succeeds and result is :recorded
   }
 
   current = state.tests.get(slot.test)
@@ -52,7 +69,17 @@ fn post_results(volunteer: Volunteer, request: Request, submission: Submission) 
   database.write(request, volunteer.caller, (state, tx) => {
     access.check_role(tx, :volunteer)
     var receipts = List<Receipt>()
+    spec start = state
     for form in submission.results {
+      invariant every test: Text {
+        every revision: Int {
+          every build: Text {
+            spec slot = Slot { test, revision, build }
+            adds_fairly(start.saved_runs(slot), state.saved_runs(slot))
+          }
+        }
+      }
+
       slot = Slot { test: form.test, revision: form.revision, build: form.build }
       receipts.push(add_run(edit state, slot, Run { volunteer: tx.user_id, outcome: form.outcome }))
       if state.holds.get(slot) is some(hold) and hold.volunteer == tx.user_id {

@@ -3,7 +3,7 @@ import server/saved_state { Tx }
 import server/store
 import ./access { Role }
 import ./names { Line, Link, Name }
-import ./verdicts { Run }
+import ./verdicts { Run, adds_fairly }
 
 // Browsers that have the same engine are one implementation.
 pub data Browser { engine: Name }
@@ -56,7 +56,17 @@ pub State is store.Tables
 
 pub const database = saved_state.Database<State>.new()
 
+fn runs_on(sheet: Frozen<Sheet>?, build: Str) -> [Run] {
+  if sheet is some(by_build) and by_build.get(build) is some(runs) { runs } else { [] }
+}
+
+pub spec fn State.saved_runs(self, slot: Slot) -> [Run] {
+  runs_on(@sheets.row((slot.test, slot.revision)), slot.build)
+}
+
 pub fn State.runs_in(self, slot: Slot) -> List<Run> {
+  claim result == @saved_runs(slot)
+
   sheet = @sheets.get((slot.test, slot.revision)) else return []
   sheet.get(slot.build) else []
 }
@@ -118,6 +128,14 @@ pub State is saved_state.Stored {
     kept_only_adds_own =
       tx.keeps_rule("a volunteer only adds runs, in their own name", only_adds_own)
     proved require kept_only_adds_own
+
+    is_fair = sheets.all_changes(before.sheets, (_, earlier, later) => {
+      later is not some(sheet)
+        or sheet.all((build, runs) => adds_fairly(runs_on(earlier, build), runs))
+    })
+
+    kept_fair = tx.keeps_rule("nobody counts twice, or ends their own dispute", is_fair)
+    proved require kept_fair
 
     is_current = sheets.all_changes(before.sheets, ((test, revision), _, later) => {
       tests.get(test)?.revision == some(revision)

@@ -27,7 +27,10 @@ fn test_at(version: Line, revision: Int) -> Test {
 
 // Returns whether the rules let this member make this edit to the sample.
 fn is_allowed(member: Str, role: Role, make_edit: fn(edit State)) -> Bool {
-  before = sample()
+  is_allowed_from(sample(), member, role, make_edit)
+}
+
+fn is_allowed_from(before: State, member: Str, role: Role, make_edit: fn(edit State)) -> Bool {
   var after = copy before, tx = saved_state.fake_tx(member, Moment.epoch(), role.rank)
   make_edit(edit after)
   saved_state.run_rules(before, after, edit tx)
@@ -71,6 +74,26 @@ test "a volunteer only adds runs, in their own name" {
   expect not is_allowed("bo", :chair, state => state.put_runs(slot, both.reversed()))
   expect not is_allowed("ann", :chair, state => state.sheets.remove(("a", 2)))
   expect not is_allowed("ann", :chair, state => state.sheets.put(("a", 2), Frozen.of(Sheet())))
+}
+
+// Returns whether the rules let a volunteer add these runs of theirs, in one change.
+fn may_add(saved: List<Run>, added: List<Run>) -> Bool {
+  var before = sample()
+  before.put_runs(slot, saved)
+  is_allowed_from(before, added[0].volunteer, :volunteer, state => {
+    state.put_runs(slot, saved + added)
+  })
+}
+
+test "nobody counts twice, or ends their own dispute" {
+  (ann, bo, cy) = (pass_by("ann"), fail_by("bo"), pass_by("cy"))
+  expect may_add([ann], [bo]) and may_add([ann, bo], [cy])
+  expect may_add([ann], [fail_by("ann")]) and may_add([], [ann, fail_by("ann")])
+
+  expect not may_add([ann], [ann]) and not may_add([], [ann, ann])
+  expect not may_add([ann, bo], [ann]) and not may_add([ann, bo], [pass_by("bo")])
+  expect not may_add([ann, bo, cy], [bo]) and not may_add([ann, bo, cy], [pass_by("bo")])
+  expect not may_add([ann, cy, fail_by("di")], [fail_by("ann")])
 }
 
 test "a run is of a current test, on a known build" {

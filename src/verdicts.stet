@@ -21,6 +21,9 @@ pub fn verdict_of(runs: [Run]) -> Verdict {
   claim if result is :passed { count_of(runs, :passed) > count_of(runs, :failed) }
   claim if result is :failed { count_of(runs, :failed) > count_of(runs, :passed) }
   claim if result is :disputed { count_of(runs, :passed) > 0 and count_of(runs, :failed) > 0 }
+  claim if runs.last() is some(latest) {
+    (result is not :disputed) == (2 * count_of(runs, latest.outcome) > runs.size)
+  }
 
   latest = runs.last() else return :unrun
   agreeing = runs.count(run => run.outcome == latest.outcome)
@@ -64,4 +67,21 @@ pub fn record(edit runs: List<Run>, take run: Run) -> Receipt {
 
   runs.push(run)
   :recorded
+}
+
+// Says that none of the runs after the `earlier` ones counts a volunteer twice, or ends a dispute
+// that they're part of. The store's rules judge `record` by this, so `record` mustn't call it.
+pub fn adds_fairly(earlier: [Run], later: [Run]) -> Bool {
+  every at in earlier.size..later.size { ends_fairly(later[..at + 1]) }
+}
+
+// The last run has to be its volunteer's first, or else to report their other outcome and so start
+// a dispute.
+fn ends_fairly(runs: [Run]) -> Bool {
+  run = runs.last() else return true
+  earlier = runs[..runs.size - 1]
+  earlier.all(other => other.volunteer != run.volunteer)
+    or (not earlier.has(run)
+      and verdict_of(earlier) is not :disputed
+      and verdict_of(runs) is :disputed)
 }
