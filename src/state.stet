@@ -101,7 +101,12 @@ pub State is saved_state.Stored {
       it => it.browser,
       name => browsers.has(name),
     ) and browsers.all_changes(before.browsers, (_, _, browser) => browser is not none)
-    tx.guard_rule("a build's browser exists", browser_exists)
+    kept_browser_exists = tx.keeps_rule("a build's browser exists", browser_exists)
+    proved require kept_browser_exists
+
+    builds_stay = builds.all_changes(before.builds, (_, _, build) => build is not none)
+    kept_builds_stay = tx.keeps_rule("a build is never removed", builds_stay)
+    proved require kept_builds_stay
 
     is_revised = tests.all_changes(before.tests, (_, earlier, later) => match (earlier, later) {
       (none, _) => true
@@ -112,12 +117,19 @@ pub State is saved_state.Stored {
     kept_revisions = tx.keeps_rule("a changed test gets a new revision", is_revised)
     proved require kept_revisions
 
+    starts_unrun = tests.all_changes(before.tests, (name, _, later) => {
+      later is not some(test) or not sheets.has((name, test.revision))
+    })
+
+    tx.guard_rule("a changed test has no results", starts_unrun)
+
     tests_exist = features.all_new_values(
       before.features,
       it => it.tests,
       listed => listed.all(name => tests.has(name)),
     )
-    tx.guard_rule("a feature's tests exist", tests_exist)
+    kept_tests_exist = tx.keeps_rule("a feature's tests exist", tests_exist)
+    proved require kept_tests_exist
 
     only_adds_own = sheets.all_changes(before.sheets, (_, earlier, later) => {
       tx.role >= Role.volunteer.rank
@@ -156,8 +168,27 @@ pub State is saved_state.Stored {
     holds_own = holds.all_new_values(before.holds, hold => hold.volunteer, id => id == tx.user_id)
     kept_holds_own = tx.keeps_rule("a volunteer claims runs only for themselves", holds_own)
     proved require kept_holds_own
+
+    // These two also rest on what earlier changes saved. Only a test skips proofs.
+    if not tx.skips_proof {
+      proved require if before.is_valid() { after.is_valid() }
+      proved require if before.is_valid() { starts_unrun and is_current }
+    }
   }
 }
+
+// No runs are saved for a revision that's still to come, or for an unknown build.
+spec fn State.is_valid(self) -> Bool {
+  every key: (Text, Int) {
+    if @sheets.row(key) is some(sheet) {
+      @tests.row(key.0) is some(test)
+        and key.1 <= test.revision
+        and every build, _ in sheet { @builds.row(build) is not none }
+    }
+  }
+}
+
+pub proof fn new_state_is_valid() { claim State {}.is_valid() }
 
 fn only_adds_runs_by(volunteer: Str, earlier: Sheet, later: Sheet) -> Bool {
   earlier.all((build, _) => later.has(build)) and later.all((build, runs) => {

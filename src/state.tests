@@ -53,10 +53,21 @@ test "a build's browser exists" {
   expect not is_allowed("eve", :editor, state => state.browsers.remove("firefox"))
 }
 
+test "a build is never removed" {
+  expect not is_allowed("eve", :editor, state => state.builds.remove("firefox-1"))
+}
+
 test "a changed test gets a new revision" {
   expect not is_allowed("eve", :editor, state => state.tests.put("a", test_at("v3", 2)))
   expect not is_allowed("eve", :editor, state => state.tests.put("a", test_at("v1", 1)))
   expect not is_allowed("eve", :editor, state => state.tests.remove("a"))
+}
+
+test "a changed test has no results" {
+  expect not is_allowed("ann", :editor, state => {
+    state.tests.put("a", test_at("v3", 3))
+    state.put_runs(Slot { ..slot, revision: 3 }, [pass_by("ann")])
+  })
 }
 
 test "a feature's tests exist" {
