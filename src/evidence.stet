@@ -1,7 +1,7 @@
 // Gathers the saved results for a feature, as a standing for each build.
-import ./names { Name }
 import ./pairs { Standing, passes_all }
 import ./state { Feature, Sheet, Slot, State }
+import ./terms { can_pass, counts, engine_of, has_passed, runs_needed, verdict_in }
 import ./verdicts { Verdict, verdict_of }
 
 fn current_revision(state: State, test: Str) -> Int {
@@ -30,17 +30,6 @@ fn current_sheets(state: State, feature: Feature) -> List<Frozen<Sheet>?> {
   sheets
 }
 
-// Says that `verdict` comes from this build's runs of the test as it is now.
-spec fn is_verdict(state: State, test: Str, build: Str, verdict: Verdict) -> Bool {
-  state.tests.row(test) is some(saved)
-    and if state.sheets.row((test, saved.revision)) is some(sheet)
-        and sheet.get(build) is some(runs) {
-          verdict == verdict_of(runs)
-        } else {
-          verdict is :unrun
-        }
-}
-
 fn verdict_on(sheet: Frozen<Sheet>?, build: Str) -> Verdict {
   if sheet is some(by_build) and by_build.get(build) is some(runs) {
     verdict_of(runs)
@@ -49,35 +38,27 @@ fn verdict_on(sheet: Frozen<Sheet>?, build: Str) -> Verdict {
   }
 }
 
-// Says that this one build has passed each of the feature's tests, and that there are some.
-pub spec fn has_passed(state: State, feature: Feature, build: Str) -> Bool {
-  feature.tests.size > 0
-    and every i in 0..feature.tests.size { is_verdict(state, feature.tests[i], build, :passed) }
-}
-
-pub spec fn engine_of(state: State, build: Str) -> Name? {
-  saved = try state.builds.row(build)
-  (try state.browsers.row(saved.browser)).engine
-}
-
-// The working group's rule for keeping a feature.
-pub spec fn is_proof(state: State, feature: Feature, first: Str, second: Str) -> Bool {
-  has_passed(state, feature, first)
-    and has_passed(state, feature, second)
-    and engine_of(state, first) is some(one)
-    and engine_of(state, second) is some(other)
-    and one != other
-}
-
-// Says that a standing has its build's engine, and that build's verdict for each test.
-spec fn is_faithful(state: State, feature: Feature, standing: Standing) -> Bool {
-  state.builds.row(standing.build) is some(build)
-    and state.browsers.row(build.browser) is some(browser)
-    and browser.engine == standing.engine
+// Says that a standing has its build's engine and verdicts, and what follows from those.
+pub spec fn is_faithful(state: State, feature: Feature, standing: Standing) -> Bool {
+  counts(state, feature, standing.build)
+    and engine_of(state, standing.build) is some(engine)
+    and engine == standing.engine
     and standing.verdicts.size == feature.tests.size
-    and every i in 0..feature.tests.size {
-      is_verdict(state, feature.tests[i], standing.build, standing.verdicts[i])
+    and (every i in 0..feature.tests.size {
+      standing.verdicts[i] == verdict_in(state, feature.tests[i], standing.build)
+    })
+    and standing.runs_left == runs_needed(state, feature, standing.build)
+    and standing.can_qualify == can_pass(state, feature, standing.build)
+    and passes_all(standing) == has_passed(state, feature, standing.build)
+}
+
+// Says that there's a faithful standing for each build that counts, and for no other.
+pub spec fn are_standings(state: State, feature: Feature, standings: [Standing]) -> Bool {
+  (every standing in standings { is_faithful(state, feature, standing) }) and every name: Text {
+    if counts(state, feature, name) {
+      any standing in standings { standing.build == name }
     }
+  }
 }
 
 // Nobody will run a retired build again, so it has no standing unless it has passed every test.
@@ -88,14 +69,13 @@ fn standing_of(state: State, feature: Feature, sheets: [Frozen<Sheet>?], name: S
     standing.build == name and is_faithful(state, feature, standing)
   }
 
-  claim if state.builds.row(name) is some(build) and not build.is_retired { result is not none }
-  claim if has_passed(state, feature, name) { result is some(standing) and passes_all(standing) }
+  claim (result is not none) == counts(state, feature, name)
 
   build = state.builds.get(name) else panic("there's no such build")
   var verdicts = List<Verdict>()
   for at, sheet in sheets {
     invariant verdicts.size == at
-    invariant every i in 0..at { is_verdict(state, feature.tests[i], name, verdicts[i]) }
+    invariant every i in 0..at { verdicts[i] == verdict_in(state, feature.tests[i], name) }
 
     verdict = verdict_on(sheet, name)
     if build.is_retired and verdict is not :passed { return none }
@@ -108,16 +88,7 @@ fn standing_of(state: State, feature: Feature, sheets: [Frozen<Sheet>?], name: S
 
 // These are in the order of the builds' names.
 pub fn standings_of(state: State, feature: Feature) -> List<Standing> {
-  claim every standing in result { is_faithful(state, feature, standing) }
-  claim every standing in result {
-    if passes_all(standing) { has_passed(state, feature, standing.build) }
-  }
-
-  claim every name: Text {
-    if state.builds.row(name) is not none and has_passed(state, feature, name) {
-      any standing in result { standing.build == name and passes_all(standing) }
-    }
-  }
+  claim are_standings(state, feature, result)
 
   sheets = current_sheets(state, feature)
   var standings = List<Standing>()

@@ -3,9 +3,10 @@ import json { Json }
 import server/http { Request }
 import server/verbs { Verbs }
 import ./access { Editor }
-import ./evidence { is_proof }
+import ./evidence { are_standings }
 import ./pairs { Pair, Standing }
 import ./state { Feature, State, database }
+import ./terms { counts, engine_of, is_proof, is_proven, is_unblocked, runs_needed }
 import ./verdicts { Verdict }
 
 pub fn add_routes(edit router: http.Router<Text>) {
@@ -43,12 +44,34 @@ fn show_report(_: Editor, request: Request) -> Report {
 }
 
 fn report_of(state: State) -> Report {
+  // Each feature is listed once, and nothing else is.
+  claim every name: Text {
+    result.times_listed(name) == if state.features.row(name) is none { 0 } else { 1 }
+  }
+
+  claim result.is_true(state)
+
   var report = Report {}
-  for row in state.features.all() { report.add(state, row.key(), row.value()) }
+  for row in state.features.all() {
+    invariant every name: Text {
+      report.times_listed(name)
+        == if state.features.row(name) is none or _rest.rows_left().has(name) { 0 } else { 1 }
+    }
+
+    report.add(state, row.key(), row.value())
+  }
+
   report
 }
 
 fn Report.add(edit self, state: State, name: Str, feature: Feature) {
+  proved require state.features.row(name) is some(saved) and identical(saved, feature)
+  claim every other: Text {
+    @times_listed(other) == (old self).times_listed(other) + if other == name { 1 } else { 0 }
+  }
+
+  claim if (old self).is_true(state) { @is_true(state) }
+
   // A feature is listed as proven only with two builds that prove it, and always if there are two.
   claim @proven == old @proven
     or (@proven.last() is some(added)
@@ -122,4 +145,57 @@ fn blocking_tests(feature: Feature, standings: [Standing], pair: [Standing]) -> 
 
 fn builds_with(standings: [Standing], test_at: Size, verdict: Verdict) -> List<Text> {
   standings.filter_map(it => if it.verdicts[test_at] == verdict { it.build } else { none })
+}
+
+// ## What the claims say of a report
+
+spec fn Report.times_listed(self, name: Str) -> Int {
+  @proven.count(it => it.feature == name)
+    + @open.count(it => it.feature == name)
+    + @at_risk.count(it => it.feature == name)
+}
+
+spec fn Report.is_true(self, state: State) -> Bool {
+  (every it in @proven {
+    state.features.row(it.feature) is some(feature) and it.is_true(state, feature)
+  })
+    and (every it in @open {
+      state.features.row(it.feature) is some(feature) and it.is_true(state, feature)
+    })
+    and (every it in @at_risk {
+      state.features.row(it.feature) is some(feature) and it.is_true(state, feature)
+    })
+}
+
+spec fn Proven.is_true(self, state: State, feature: Feature) -> Bool {
+  is_pair(state, @pair) and is_proof(state, feature, @pair[0].build, @pair[1].build)
+}
+
+// An open feature isn't proven, and has the closest of the pairs that could still prove it.
+spec fn Open.is_true(self, state: State, feature: Feature) -> Bool {
+  not is_proven(state, feature)
+    and is_pair(state, @pair)
+    and is_unblocked(state, feature, @pair[0].build, @pair[1].build)
+    and @runs_left
+      == runs_needed(state, feature, @pair[0].build) + runs_needed(state, feature, @pair[1].build)
+    and every first: Text {
+      every second: Text {
+        if is_unblocked(state, feature, first, second) {
+          @runs_left <= runs_needed(state, feature, first) + runs_needed(state, feature, second)
+        }
+      }
+    }
+}
+
+// A feature is at risk only if no pair is left.
+spec fn AtRisk.is_true(self, state: State, feature: Feature) -> Bool {
+  every first: Text {
+    every second: Text { not is_unblocked(state, feature, first, second) }
+  }
+}
+
+spec fn is_pair(state: State, pair: [BuildView]) -> Bool {
+  pair.size == 2 and every side in pair {
+    engine_of(state, side.build) is some(engine) and engine == side.engine
+  }
 }

@@ -1,0 +1,74 @@
+// What the words of NOTES.md mean, in terms of the saved data. The claims about the report and the
+// queue are written with these, and no code calls them.
+import ./names { Name }
+import ./state { Feature, State }
+import ./verdicts { Verdict, verdict_of }
+
+// What this build's runs say of the test as it is now.
+pub spec fn verdict_in(state: State, test: Str, build: Str) -> Verdict {
+  if state.tests.row(test) is some(saved)
+      and state.sheets.row((test, saved.revision)) is some(sheet)
+      and sheet.get(build) is some(runs) {
+    verdict_of(runs)
+  } else {
+    :unrun
+  }
+}
+
+pub spec fn engine_of(state: State, build: Str) -> Name? {
+  saved = try state.builds.row(build)
+  (try state.browsers.row(saved.browser)).engine
+}
+
+// Says that this one build has passed each of the feature's tests, and that there are some.
+pub spec fn has_passed(state: State, feature: Feature, build: Str) -> Bool {
+  feature.tests.size > 0
+    and every test in feature.tests { verdict_in(state, test, build) is :passed }
+}
+
+// The working group's rule for keeping a feature.
+pub spec fn is_proof(state: State, feature: Feature, first: Str, second: Str) -> Bool {
+  has_passed(state, feature, first)
+    and has_passed(state, feature, second)
+    and engine_of(state, first) is some(one)
+    and engine_of(state, second) is some(other)
+    and one != other
+}
+
+pub spec fn is_proven(state: State, feature: Feature) -> Bool {
+  any first: Text {
+    any second: Text { is_proof(state, feature, first, second) }
+  }
+}
+
+// A retired build counts only if it has nothing left to pass.
+pub spec fn counts(state: State, feature: Feature, build: Str) -> Bool {
+  state.builds.row(build) is some(saved)
+    and (not saved.is_retired
+      or every test in feature.tests { verdict_in(state, test, build) is :passed })
+}
+
+pub spec fn can_pass(state: State, feature: Feature, build: Str) -> Bool {
+  counts(state, feature, build)
+    and feature.tests.size > 0
+    and every test in feature.tests { verdict_in(state, test, build) is not :failed }
+}
+
+// Says that these two builds prove the feature, or still could.
+pub spec fn is_unblocked(state: State, feature: Feature, first: Str, second: Str) -> Bool {
+  can_pass(state, feature, first)
+    and can_pass(state, feature, second)
+    and engine_of(state, first) != engine_of(state, second)
+}
+
+// A pair's distance is the sum of its builds'.
+pub spec fn runs_needed(state: State, feature: Feature, build: Str) -> Int {
+  feature.tests.count(test => verdict_in(state, test, build) is not :passed)
+}
+
+// Says that some build with this one's engine has passed every test.
+pub spec fn has_engine_qualified(state: State, feature: Feature, build: Str) -> Bool {
+  any other: Text {
+    engine_of(state, other) == engine_of(state, build) and has_passed(state, feature, other)
+  }
+}
