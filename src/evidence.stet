@@ -1,7 +1,9 @@
 // Gathers the saved results for a feature, as a standing for each build.
 import ./pairs { Standing, passes_all }
 import ./state { Feature, Sheet, Slot, State }
-import ./terms { can_pass, counts, engine_of, has_passed, runs_needed, verdict_in }
+import ./terms {
+  can_pass, counts, engine_of, has_engine_qualified, has_passed, runs_needed, verdict_in,
+}
 import ./verdicts { Verdict, verdict_of }
 
 fn current_revision(state: State, test: Str) -> Int {
@@ -97,4 +99,13 @@ pub fn standings_of(state: State, feature: Feature) -> List<Standing> {
   }
 
   standings
+}
+
+// The standings show whether a build's engine has qualified.
+pub proof fn shows_qualified(state: State, feature: Feature, standings: [Standing]) {
+  require are_standings(state, feature, standings)
+  claim every own in standings {
+    has_engine_qualified(state, feature, own.build)
+      == any other in standings { other.engine == own.engine and passes_all(other) }
+  }
 }

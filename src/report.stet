@@ -3,10 +3,13 @@ import json { Json }
 import server/http { Request }
 import server/verbs { Verbs }
 import ./access { Editor }
-import ./evidence { are_standings }
-import ./pairs { Pair, Standing }
+import ./evidence { are_standings, is_faithful }
+import ./pairs { Pair, Standing, passes_all }
 import ./state { Feature, State, database }
-import ./terms { counts, engine_of, is_proof, is_proven, is_unblocked, runs_needed }
+import ./terms {
+  counts, engine_of, is_blocking_failure, is_proof, is_proven, is_unblocked, runs_needed,
+  verdict_in,
+}
 import ./verdicts { Verdict }
 
 pub fn add_routes(edit router: http.Router<Text>) {
@@ -96,7 +99,7 @@ fn Report.add(edit self, state: State, name: Str, feature: Feature) {
       title: feature.title,
       pair: view_of(standings, pair),
       runs_left: pair.runs_left(standings),
-      blocking_tests: blocking_tests(feature, standings, [
+      blocking_tests: blocking_tests(proof_only(state), feature, standings, [
         standings[pair.first],
         standings[pair.second],
       ]),
@@ -104,8 +107,8 @@ fn Report.add(edit self, state: State, name: Str, feature: Feature) {
     :at_risk => @at_risk.push(AtRisk {
       feature: name,
       title: feature.title,
-      reason: risk_of(feature, standings),
-      blocking_tests: blocking_tests(feature, standings, []),
+      reason: risk_of(proof_only(state), feature, standings),
+      blocking_tests: blocking_tests(proof_only(state), feature, standings, []),
     })
   }
 }
@@ -117,25 +120,52 @@ fn view_of(standings: [Standing], pair: Pair) -> List<BuildView> {
   })
 }
 
-fn risk_of(feature: Feature, standings: [Standing]) -> Risk {
+fn risk_of(state: ProofOnly<State>, feature: Feature, standings: [Standing]) -> Risk {
+  proved require are_standings(state, feature, standings)
+  claim is_reason(state, feature, result)
+
   if feature.tests.is_empty() { return :no_tests }
-  if Set.of(standings.map(standing => standing.engine)).size < 2 {
-    :too_few_engines
-  } else {
-    :failures
-  }
+  if standings.all(it => it.engine == standings[0].engine) { :too_few_engines } else { :failures }
 }
 
-// Lists the failures, and the runs that the closest pair has left. A failure blocks nothing if
-// another build with its engine has passed every test.
-fn blocking_tests(feature: Feature, standings: [Standing], pair: [Standing]) -> List<BlockingTest> {
-  qualified = Set.of(standings.filter(it => it.qualifies()).map(it => it.engine))
-  unqualified = standings.filter(standing => not qualified.has(standing.engine))
+// Lists the failures, and the runs that the closest pair has left.
+fn blocking_tests(
+  state: ProofOnly<State>,
+  feature: Feature,
+  standings: [Standing],
+  pair: [Standing],
+) -> List<BlockingTest> {
+  proved require are_standings(state, feature, standings)
+  proved require every side in pair { is_faithful(state, feature, side) }
+  claim are_blocking(state, feature, pair.map(side => side.build), result)
+
+  spec names = pair.map(side => side.build)
+  unqualified = unqualified_of(standings)
+  proof evidence.shows_qualified(state, feature, standings)
   var blocking = List<BlockingTest>()
   for at, test in feature.tests {
+    invariant every it in blocking { it.is_true(state, feature, names) }
+    invariant every i in 0..at {
+      if is_in_the_way(state, feature, names, feature.tests[i]) {
+        any it in blocking { it.test == feature.tests[i] }
+      }
+    }
+
     failed_in = builds_with(unqualified, at, :failed)
     disputed_in = builds_with(pair, at, :disputed)
     unrun_in = builds_with(pair, at, :unrun)
+    prove every build: Text {
+      failed_in.has(build) == is_blocking_failure(state, feature, test, build)
+    }
+
+    prove every build: Text {
+      disputed_in.has(build) == (names.has(build) and verdict_in(state, test, build) is :disputed)
+    }
+
+    prove every build: Text {
+      unrun_in.has(build) == (names.has(build) and verdict_in(state, test, build) is :unrun)
+    }
+
     if failed_in.is_empty() and disputed_in.is_empty() and unrun_in.is_empty() { continue }
     blocking.push(BlockingTest { test, failed_in, disputed_in, unrun_in })
   }
@@ -143,7 +173,28 @@ fn blocking_tests(feature: Feature, standings: [Standing], pair: [Standing]) -> 
   blocking
 }
 
+// A failure blocks nothing if another build with its engine has passed every test.
+fn unqualified_of(standings: [Standing]) -> List<Standing> {
+  claim every own in result {
+    standings.has(own)
+      and every other in standings { other.engine != own.engine or not passes_all(other) }
+  }
+
+  claim every own in standings {
+    result.has(own) or any other in standings { other.engine == own.engine and passes_all(other) }
+  }
+
+  qualified = Set.of(standings.filter(it => it.qualifies()).map(it => it.engine))
+  standings.filter(standing => not qualified.has(standing.engine))
+}
+
 fn builds_with(standings: [Standing], test_at: Size, verdict: Verdict) -> List<Text> {
+  proved require every it in standings { test_at < it.verdicts.size }
+  claim every build: Text {
+    result.has(build)
+      == any it in standings { it.build == build and it.verdicts[test_at] == verdict }
+  }
+
   standings.filter_map(it => if it.verdicts[test_at] == verdict { it.build } else { none })
 }
 
@@ -178,6 +229,7 @@ spec fn Open.is_true(self, state: State, feature: Feature) -> Bool {
     and is_unblocked(state, feature, @pair[0].build, @pair[1].build)
     and @runs_left
       == runs_needed(state, feature, @pair[0].build) + runs_needed(state, feature, @pair[1].build)
+    and are_blocking(state, feature, @pair.map(side => side.build), @blocking_tests)
     and every first: Text {
       every second: Text {
         if is_unblocked(state, feature, first, second) {
@@ -189,8 +241,52 @@ spec fn Open.is_true(self, state: State, feature: Feature) -> Bool {
 
 // A feature is at risk only if no pair is left.
 spec fn AtRisk.is_true(self, state: State, feature: Feature) -> Bool {
-  every first: Text {
-    every second: Text { not is_unblocked(state, feature, first, second) }
+  is_reason(state, feature, @reason)
+    and are_blocking(state, feature, [], @blocking_tests)
+    and every first: Text {
+      every second: Text { not is_unblocked(state, feature, first, second) }
+    }
+}
+
+spec fn is_reason(state: State, feature: Feature, reason: Risk) -> Bool {
+  has_two_engines = any first: Text {
+    any second: Text {
+      counts(state, feature, first)
+        and counts(state, feature, second)
+        and engine_of(state, first) != engine_of(state, second)
+    }
+  }
+
+  match reason {
+    :no_tests => feature.tests.size == 0
+    :too_few_engines => feature.tests.size > 0 and not has_two_engines
+    :failures => feature.tests.size > 0 and has_two_engines
+  }
+}
+
+// Says that these are all of the tests that are in the way, and no others. `pair` has the builds
+// of an open feature's closest pair.
+spec fn are_blocking(state: State, feature: Feature, pair: [Text], listed: [BlockingTest]) -> Bool {
+  (every it in listed { it.is_true(state, feature, pair) }) and every test in feature.tests {
+    if is_in_the_way(state, feature, pair, test) {
+      any it in listed { it.test == test }
+    }
+  }
+}
+
+spec fn is_in_the_way(state: State, feature: Feature, pair: [Text], test: Str) -> Bool {
+  any build: Text {
+    is_blocking_failure(state, feature, test, build)
+      or (pair.has(build) and verdict_in(state, test, build) is :disputed | :unrun)
+  }
+}
+
+spec fn BlockingTest.is_true(self, state: State, feature: Feature, pair: [Text]) -> Bool {
+  feature.tests.has(@test) and is_in_the_way(state, feature, pair, @test) and every build: Text {
+    verdict = verdict_in(state, @test, build)
+    @failed_in.has(build) == is_blocking_failure(state, feature, @test, build)
+      and @disputed_in.has(build) == (pair.has(build) and verdict is :disputed)
+      and @unrun_in.has(build) == (pair.has(build) and verdict is :unrun)
   }
 }
 

@@ -72,3 +72,11 @@ pub spec fn has_engine_qualified(state: State, feature: Feature, build: Str) -> 
     engine_of(state, other) == engine_of(state, build) and has_passed(state, feature, other)
   }
 }
+
+// A failure blocks nothing once its build is retired, or its engine has qualified.
+pub spec fn is_blocking_failure(state: State, feature: Feature, test: Str, build: Str) -> Bool {
+  verdict_in(state, test, build) is :failed
+    and state.builds.row(build) is some(saved)
+    and not saved.is_retired
+    and not has_engine_qualified(state, feature, build)
+}
