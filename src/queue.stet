@@ -1,7 +1,10 @@
 // Chooses the runs that a volunteer should make next.
-import ./evidence
+part proofs/queue
+
+import ./evidence { are_standings, is_faithful }
 import ./pairs { Pair, Standing, is_viable, passes_all }
 import ./state { Feature, Slot, State }
+import ./terms { distance, has_engine_qualified, is_proven, is_unblocked, verdict_in }
 import ./verdicts { has_run }
 
 // Who is asking for work, which builds they have, and when.
@@ -25,8 +28,19 @@ fn is_free(state: State, offer: Offer, slot: Slot) -> Bool {
 
 // Returns the run of the feature's test at `at` on this build, if the volunteer could be given it.
 fn free_run(state: State, offer: Offer, feature: Feature, standing: Standing, at: Size) -> Slot? {
+  proved require is_faithful(state, feature, standing) and at < feature.tests.size
   claim if result is some(slot) {
-    slot.build == standing.build and may_hand_out(state, offer, slot)
+    slot.test == feature.tests[at]
+      and slot.build == standing.build
+      and is_open_to(state, offer, slot)
+  }
+
+  claim every slot: Slot {
+    if slot.test == feature.tests[at]
+        and slot.build == standing.build
+        and is_open_to(state, offer, slot) {
+      result == some(slot)
+    }
   }
 
   if standing.verdicts[at] is not :unrun | :disputed { return none }
@@ -111,59 +125,363 @@ fn urgency(standings: [Standing], standing: Standing, at: Size) -> Int {
   if standings.any(other => other.verdicts[at] is :failed) { 1 } else { 2 }
 }
 
-fn prospect_for(state: State, offer: Offer, feature: Feature) -> Prospect? {
-  claim if result is some(prospect) {
-    every slot in prospect.slots {
-      offer.builds.has(slot.build) and may_hand_out(state, offer, slot)
+// Whether the volunteer has this build, and could make a run that the feature needs of it.
+fn can_help_with(
+  state: State,
+  offer: Offer,
+  feature: Feature,
+  standings: [Standing],
+  own: Standing,
+) -> Bool {
+  proved require are_standings(state, feature, standings) and standings.has(own)
+  claim result == can_work_on(state, offer, feature, own.build)
+
+  proof evidence.shows_qualified(state, feature, standings)
+  if not offer.builds.has(own.build) or not needs_passes(standings, own.engine) { return false }
+  for at in 0..feature.tests.size {
+    invariant every slot: Slot {
+      every i in 0..at {
+        not (slot.test == feature.tests[i]
+          and slot.build == own.build
+          and is_open_to(state, offer, slot))
+      }
+    }
+
+    if free_run(state, offer, feature, own, at) is some(slot) {
+      prove is_wanted(state, offer, feature, slot)
+      return true
     }
   }
 
-  standings = evidence.standings_of(state, feature)
-  if pairs.judge(standings) is not :open(_) { return none }
+  false
+}
 
-  positions = List.filled_by(feature.tests.size, at => at)
-  can_help = standings.map(standing => {
-    offer.builds.has(standing.build)
-      and needs_passes(standings, standing.engine)
-      and positions.any(at => free_run(state, offer, feature, standing, at) is not none)
-  })
+// Returns the free runs of the builds at the positions `sides`, the most urgent first.
+fn runs_of_pair(
+  state: State,
+  offer: Offer,
+  feature: Feature,
+  standings: [Standing],
+  sides: [Size],
+) -> List<Slot> {
+  proved require every side in sides {
+    side < standings.size and is_faithful(state, feature, standings[side])
+  }
 
-  pair = try pair_to_help(standings, can_help)
+  claim every slot in result {
+    feature.tests.has(slot.test)
+      and is_open_to(state, offer, slot)
+      and any side in sides { standings[side].build == slot.build }
+  }
+
+  claim every slot: Slot {
+    every side in sides {
+      if standings[side].build == slot.build
+          and feature.tests.has(slot.test)
+          and is_open_to(state, offer, slot) {
+        result.has(slot)
+      }
+    }
+  }
+
   var runs = List<(Int, Slot)>()
-  for side in [pair.first, pair.second] {
+  for done, side in sides {
     invariant every run in runs {
-      offer.builds.has(run.1.build) and may_hand_out(state, offer, run.1)
+      feature.tests.has(run.1.test)
+        and is_open_to(state, offer, run.1)
+        and any it in sides { standings[it].build == run.1.build }
     }
 
-    if not can_help[side] { continue }
-    for at in positions {
+    invariant every slot: Slot {
+      every it in sides[..done] {
+        if standings[it].build == slot.build
+            and feature.tests.has(slot.test)
+            and is_open_to(state, offer, slot) {
+          any run in runs { run.1 == slot }
+        }
+      }
+    }
+
+    for at in 0..feature.tests.size {
+      invariant every run in runs {
+        feature.tests.has(run.1.test)
+          and is_open_to(state, offer, run.1)
+          and any it in sides { standings[it].build == run.1.build }
+      }
+
+      invariant every slot: Slot {
+        every it in sides[..done] {
+          if standings[it].build == slot.build
+              and feature.tests.has(slot.test)
+              and is_open_to(state, offer, slot) {
+            any run in runs { run.1 == slot }
+          }
+        }
+      }
+
+      invariant every slot: Slot {
+        every i in 0..at {
+          if standings[side].build == slot.build
+              and feature.tests[i] == slot.test
+              and is_open_to(state, offer, slot) {
+            any run in runs { run.1 == slot }
+          }
+        }
+      }
+
       slot = free_run(state, offer, feature, standings[side], at) else continue
       runs.push((urgency(standings, standings[side], at), slot))
     }
   }
 
   runs.sort_by(run => run.0)
-  Prospect { runs_left: pair.runs_left(standings), slots: runs.map(run => run.1) }
+  runs.map(run => run.1)
+}
+
+fn prospect_for(state: State, offer: Offer, feature: Feature) -> Prospect? {
+  claim if result is some(prospect) { prospect.is_best(state, offer, feature) }
+  claim if result is none { not has_useful_run(state, offer, feature) }
+
+  standings = evidence.standings_of(state, feature)
+  status = pairs.judge(standings)
+  prove (status is :proven(_)) == is_proven(state, feature)
+  if status is not :open(_) { return none }
+
+  can_help = standings.map(standing => can_help_with(state, offer, feature, standings, standing))
+  prove every i in 0..standings.size {
+    can_help[i] == can_work_on(state, offer, feature, standings[i].build)
+  }
+
+  pair = try pair_to_help(standings, can_help)
+  sides = [pair.first, pair.second].filter(side => can_help[side])
+  slots = runs_of_pair(state, offer, feature, standings, sides)
+  spec own = standings[pair.first].build
+  spec partner = standings[pair.second].build
+  prove is_option(state, offer, feature, own, partner)
+  prove distance(state, feature, own, partner) == pair.runs_left(standings)
+  prove is_closest_option(state, offer, feature, own, partner)
+  prove every slot: Slot {
+    slots.has(slot) == is_run_for(state, offer, feature, own, partner, slot)
+  }
+
+  Prospect { runs_left: pair.runs_left(standings), slots }
+}
+
+// Returns a prospect for each feature that the volunteer can help with, the closest first.
+fn prospects_for(state: State, offer: Offer) -> List<Prospect> {
+  claim are_prospects(state, offer, result)
+  claim are_closest_first(result)
+
+  var prospects = List<Prospect>()
+  for row in state.features.all() {
+    invariant every prospect in prospects { prospect.is_for_a_feature(state, offer) }
+    invariant every name: Text {
+      if state.features.row(name) is some(feature)
+          and not _rest.rows_left().has(name)
+          and has_useful_run(state, offer, feature) {
+        any prospect in prospects { prospect.is_best(state, offer, feature) }
+      }
+    }
+
+    prospect = prospect_for(state, offer, row.value()) else continue
+    proof is_for_this_feature(state, offer, prospect, row.key())
+    prospects.push(prospect)
+  }
+
+  prospects.sort_by(prospect => prospect.runs_left)
+  prospects
+}
+
+// Returns the prospects' first `size` runs. A run that several features need is taken once.
+fn first_runs(prospects: [Prospect], size: Size) -> List<Slot> {
+  claim result.size <= size and has_no_repeats(result)
+  claim every at in 0..result.size { follows_earlier(prospects, result[at], result[..at]) }
+  claim if result.size < size { has_all_runs(result, prospects) }
+
+  var slots = List<Slot>()
+  for done, prospect in prospects {
+    invariant slots.size <= size and has_no_repeats(slots)
+    invariant every at in 0..slots.size { follows_earlier(prospects, slots[at], slots[..at]) }
+    invariant has_all_runs(slots, prospects[..done])
+
+    for taken, slot in prospect.slots {
+      invariant slots.size <= size and has_no_repeats(slots)
+      invariant every at in 0..slots.size { follows_earlier(prospects, slots[at], slots[..at]) }
+      invariant has_all_runs(slots, prospects[..done])
+      invariant every i in 0..taken { slots.has(prospect.slots[i]) }
+
+      if slots.size == size { return slots }
+      prove follows_earlier(prospects, slot, slots)
+      slots.push_unique(slot)
+    }
+  }
+
+  slots
 }
 
 // Returns up to `size` runs, starting with those for the pair that has the fewest left.
 pub fn next_runs(state: State, offer: Offer, size: Size) -> List<Slot> {
   claim result.size <= size
+  claim has_no_repeats(result)
   claim every slot in result {
     offer.builds.has(slot.build) and may_hand_out(state, offer, slot)
   }
 
-  var prospects =
-    state.features.all().values().filter_map(feature => prospect_for(state, offer, feature))
-  prospects.sort_by(prospect => prospect.runs_left)
+  // No run is wasted on an old revision, a proven feature or a blocked pair.
+  claim every slot in result { is_useful(state, offer, slot) }
 
-  var slots = List<Slot>()
-  for prospect in prospects {
-    for slot in prospect.slots {
-      if slots.size == size { return slots }
-      slots.push_unique(slot)  // Features may share a test.
+  // Nobody is sent away while there's a useful run for them.
+  claim every slot: Slot {
+    if size > 0 and is_useful(state, offer, slot) { result.size > 0 }
+  }
+
+  // The closest pairs come first, and a batch with room to spare has left no feature out.
+  claim every at in 0..result.size { is_in_turn(state, offer, result[at], result[..at]) }
+  claim every name: Text {
+    if result.size < size
+        and state.features.row(name) is some(feature)
+        and has_useful_run(state, offer, feature) {
+      is_served(state, offer, feature, result)
     }
   }
 
+  prospects = prospects_for(state, offer)
+  slots = first_runs(prospects, size)
+  prove every at in 0..slots.size { is_in_turn(state, offer, slots[at], slots[..at]) } by {
+    comes_in_turn(state, offer, prospects, slots[at], slots[..at])
+  }
+
+  proof serves_all(state, offer, prospects, slots)
+  prove every slot: Slot {
+    if is_useful(state, offer, slot) and slots.size < size { slots.size > 0 }
+  } by {
+    is_never_empty(state, offer, prospects, slots, slot)
+  }
+
   slots
+}
+
+// ## What the claims say of a batch
+
+// Says that this run is of a current test, has no verdict yet, and can be handed to the volunteer.
+spec fn is_open_to(state: State, offer: Offer, slot: Slot) -> Bool {
+  state.tests.row(slot.test) is some(saved)
+    and saved.revision == slot.revision
+    and verdict_in(state, slot.test, slot.build) is :unrun | :disputed
+    and may_hand_out(state, offer, slot)
+}
+
+// Says that the volunteer could make this run, and that the feature needs it of the build's engine.
+spec fn is_wanted(state: State, offer: Offer, feature: Feature, slot: Slot) -> Bool {
+  opaque
+  offer.builds.has(slot.build)
+    and not has_engine_qualified(state, feature, slot.build)
+    and feature.tests.has(slot.test)
+    and is_open_to(state, offer, slot)
+}
+
+spec fn can_work_on(state: State, offer: Offer, feature: Feature, build: Str) -> Bool {
+  any slot: Slot {
+    slot.build == build and is_wanted(state, offer, feature, slot)
+  }
+}
+
+// An *option* is an unblocked pair for an unproven feature, whose `own` build has a run that the
+// volunteer could make.
+spec fn is_option(state: State, offer: Offer, feature: Feature, own: Str, partner: Str) -> Bool {
+  not is_proven(state, feature)
+    and is_unblocked(state, feature, own, partner)
+    and can_work_on(state, offer, feature, own)
+}
+
+spec fn has_useful_run(state: State, offer: Offer, feature: Feature) -> Bool {
+  any own: Text {
+    any partner: Text { is_option(state, offer, feature, own, partner) }
+  }
+}
+
+spec fn is_closest_option(
+  state: State,
+  offer: Offer,
+  feature: Feature,
+  own: Str,
+  partner: Str,
+) -> Bool {
+  opaque
+  is_option(state, offer, feature, own, partner) and every first: Text {
+    every second: Text {
+      if is_option(state, offer, feature, first, second) {
+        distance(state, feature, own, partner) <= distance(state, feature, first, second)
+      }
+    }
+  }
+}
+
+spec fn is_run_for(
+  state: State,
+  offer: Offer,
+  feature: Feature,
+  own: Str,
+  partner: Str,
+  slot: Slot,
+) -> Bool {
+  (slot.build == own or slot.build == partner) and is_wanted(state, offer, feature, slot)
+}
+
+// Says that the run is wanted for a feature that isn't proven, on a build that has an unblocked
+// pair.
+spec fn is_useful(state: State, offer: Offer, slot: Slot) -> Bool {
+  any name: Text {
+    state.features.row(name) is some(feature)
+      and not is_proven(state, feature)
+      and is_wanted(state, offer, feature, slot)
+      and any partner: Text { is_unblocked(state, feature, slot.build, partner) }
+  }
+}
+
+// Says that `batch` has all of the volunteer's runs for one of the feature's closest options.
+spec fn is_served(state: State, offer: Offer, feature: Feature, batch: [Slot]) -> Bool {
+  opaque
+  any own: Text {
+    any partner: Text {
+      is_closest_option(state, offer, feature, own, partner) and every slot: Slot {
+        if is_run_for(state, offer, feature, own, partner, slot) { batch.has(slot) }
+      }
+    }
+  }
+}
+
+// Says that the run is for a feature's closest option, and that the `earlier` runs have served
+// each feature that has a closer one.
+spec fn is_in_turn(state: State, offer: Offer, slot: Slot, earlier: [Slot]) -> Bool {
+  any name: Text {
+    any own: Text {
+      any partner: Text {
+        state.features.row(name) is some(feature)
+          and is_closest_option(state, offer, feature, own, partner)
+          and is_run_for(state, offer, feature, own, partner, slot)
+          and serves_closer(state, offer, distance(state, feature, own, partner), earlier)
+      }
+    }
+  }
+}
+
+spec fn serves_closer(state: State, offer: Offer, runs_left: Int, batch: [Slot]) -> Bool {
+  every name: Text {
+    every own: Text {
+      every partner: Text {
+        if state.features.row(name) is some(feature)
+            and is_option(state, offer, feature, own, partner)
+            and distance(state, feature, own, partner) < runs_left {
+          is_served(state, offer, feature, batch)
+        }
+      }
+    }
+  }
+}
+
+spec fn has_no_repeats(slots: [Slot]) -> Bool {
+  every j in 0..slots.size {
+    every i in 0..j { slots[i] != slots[j] }
+  }
 }

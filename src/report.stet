@@ -7,8 +7,7 @@ import ./evidence { are_standings, is_faithful }
 import ./pairs { Pair, Standing, passes_all }
 import ./state { Feature, State, database }
 import ./terms {
-  counts, engine_of, is_blocking_failure, is_proof, is_proven, is_unblocked, runs_needed,
-  verdict_in,
+  counts, distance, engine_of, is_blocking_failure, is_proof, is_proven, is_unblocked, verdict_in,
 }
 import ./verdicts { Verdict }
 
@@ -227,13 +226,12 @@ spec fn Open.is_true(self, state: State, feature: Feature) -> Bool {
   not is_proven(state, feature)
     and is_pair(state, @pair)
     and is_unblocked(state, feature, @pair[0].build, @pair[1].build)
-    and @runs_left
-      == runs_needed(state, feature, @pair[0].build) + runs_needed(state, feature, @pair[1].build)
+    and @runs_left == distance(state, feature, @pair[0].build, @pair[1].build)
     and are_blocking(state, feature, @pair.map(side => side.build), @blocking_tests)
     and every first: Text {
       every second: Text {
         if is_unblocked(state, feature, first, second) {
-          @runs_left <= runs_needed(state, feature, first) + runs_needed(state, feature, second)
+          @runs_left <= distance(state, feature, first, second)
         }
       }
     }

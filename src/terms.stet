@@ -61,9 +61,12 @@ pub spec fn is_unblocked(state: State, feature: Feature, first: Str, second: Str
     and engine_of(state, first) != engine_of(state, second)
 }
 
-// A pair's distance is the sum of its builds'.
 pub spec fn runs_needed(state: State, feature: Feature, build: Str) -> Int {
   feature.tests.count(test => verdict_in(state, test, build) is not :passed)
+}
+
+pub spec fn distance(state: State, feature: Feature, first: Str, second: Str) -> Int {
+  runs_needed(state, feature, first) + runs_needed(state, feature, second)
 }
 
 // Says that some build with this one's engine has passed every test.
