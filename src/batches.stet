@@ -28,9 +28,26 @@ fn view_of(state: State, slot: Slot) -> RunView {
   RunView { test: slot.test, revision: slot.revision, build: slot.build, url: test.url }
 }
 
+spec fn is_owed(state: State, volunteer: Str, now: Moment, slot: Slot) -> Bool {
+  state.holds.row(slot) is some(hold)
+    and hold.volunteer == volunteer
+    and now < hold.expires
+    and state.tests.row(slot.test)?.revision == some(slot.revision)
+}
+
 // Returns the runs that a volunteer still owes, in the order that they were handed out. Those
 // whose test has changed are left out.
 fn held_by(state: State, volunteer: Str, now: Moment) -> List<(Slot, Hold)> {
+  claim every (slot, hold) in result {
+    state.holds.row(slot) == some(hold) and is_owed(state, volunteer, now, slot)
+  }
+
+  claim every slot: Slot {
+    if is_owed(state, volunteer, now, slot) {
+      any held in result { held.0 == slot }
+    }
+  }
+
   state.holds
     .all_with_key(it => it.volunteer, volunteer)
     .to_list()
@@ -73,6 +90,29 @@ fn check_builds(state: State, names: [Text]) {
 }
 
 fn hold_runs(edit state: State, edit tx: Tx, slots: [Slot]) -> BatchView {
+  // The batch shows just these runs, and each is kept from other volunteers until it expires.
+  claim result.runs.size == slots.size and result.expires == old tx.now + hold_time
+  claim every at, slot in slots {
+    run = result.runs[at]
+    run.test == slot.test and run.revision == slot.revision and run.build == slot.build
+  }
+
+  claim every slot in slots {
+    state.holds.row(slot) is some(hold)
+      and hold.volunteer == old tx.user_id
+      and hold.batch == result.id
+      and hold.expires == result.expires
+  }
+
+  // No other hold is changed, unless it has ended.
+  claim every slot: Slot {
+    slots.has(slot)
+      or state.holds.row(slot) == (old state).holds.row(slot)
+      or ((old state).holds.row(slot) is some(hold)
+        and hold.expires <= old tx.now
+        and state.holds.row(slot) is none)
+  }
+
   // Each batch clears away more expired holds than it adds, so they don't pile up.
   for slot in state.holds.all_by(it => it.expires).through(tx.now).limit(1_000).keys() {
     state.holds.remove(slot)
@@ -103,9 +143,48 @@ fn list_batches(volunteer: Volunteer, request: Request) -> Batches {
 
 fn release_batch(volunteer: Volunteer, request: Request, id: Str) -> Response {
   database.write(request, volunteer.caller, (state, tx) => {
-    held = held_by(state, tx.user_id, tx.now).filter(((_, hold)) => hold.batch == id)
-    if held.is_empty() { fail error.not_found() }
-    for (slot, _) in held { state.holds.remove(slot) }
+    if not give_back(edit state, tx.user_id, id, tx.now) { fail error.not_found() }
     http.empty(204)
   })
+}
+
+// Ends the holds that the volunteer has left in this batch, and returns whether there were any.
+fn give_back(edit state: State, volunteer: Str, batch: Str, now: Moment) -> Bool {
+  claim every slot: Slot {
+    if is_in_batch(old state, volunteer, batch, now, slot) {
+      result and state.holds.row(slot) is none
+    } else {
+      state.holds.row(slot) == (old state).holds.row(slot)
+    }
+  }
+
+  claim if result {
+    any slot: Slot { is_in_batch(old state, volunteer, batch, now, slot) }
+  }
+
+  held = held_by(state, volunteer, now).filter(((_, hold)) => hold.batch == batch)
+  prove every slot: Slot {
+    is_in_batch(state, volunteer, batch, now, slot) == any it in held { it.0 == slot }
+  }
+
+  for done, (slot, _) in held {
+    invariant every other: Slot {
+      state.holds.row(other)
+        == if any it in held[..done] { it.0 == other } {
+          none
+        } else {
+          (old state).holds.row(other)
+        }
+    }
+
+    state.holds.remove(slot)
+  }
+
+  not held.is_empty()
+}
+
+spec fn is_in_batch(state: State, volunteer: Str, batch: Str, now: Moment, slot: Slot) -> Bool {
+  is_owed(state, volunteer, now, slot)
+    and state.holds.row(slot) is some(hold)
+    and hold.batch == batch
 }
