@@ -1,6 +1,9 @@
 import tasks
 import server/scenarios { kill, start }
-import ./main { admit, send_result, sign_up, upload_tests, with_catalog }
+import server/two_worlds
+import ./main {
+  admit, logged_in, post_claim, post_result, send_result, sign_up, upload_tests, with_catalog,
+}
 
 with scenarios
 
@@ -71,4 +74,31 @@ test "conflicting results that arrive together are both kept" {
     expect receipts == ["recorded", "recorded"]
     expect chair.get("/results?test=a").text_at("builds.0.verdict") == "disputed"
   })
+}
+
+test "a volunteer can't tell who reported what in a dispute" {
+  two_worlds.run(
+    scene => with_catalog(_ => scene()),
+    worlds => {
+      chair = logged_in("chair")
+      (ann, bo) = (admit(chair, "ann"), admit(chair, "bo"))
+      _ = worlds.secretly_either(
+        owner: chair,
+        outsiders: [bo],
+        () => {
+          _ = post_result(ann, "chrome-1", "a", :passed)
+          post_result(chair, "chrome-1", "a", :failed)
+        },
+        () => {
+          _ = post_result(ann, "chrome-1", "a", :failed)
+          post_result(chair, "chrome-1", "a", :passed)
+        },
+      )
+
+      // Bo is handed the dispute, and decides it.
+      worlds.also_get(["/results?test=a"])
+      expect post_claim(bo, ["chrome-1"]).text_at("runs.0.test") == "a"
+      _ = post_result(bo, "chrome-1", "a", :passed)
+    },
+  )
 }
