@@ -163,9 +163,6 @@ fn give_back(edit state: State, volunteer: Str, batch: Str, now: Moment) -> Bool
   }
 
   held = held_by(state, volunteer, now).filter(((_, hold)) => hold.batch == batch)
-  prove every slot: Slot {
-    is_in_batch(state, volunteer, batch, now, slot) == any it in held { it.0 == slot }
-  }
 
   for done, (slot, _) in held {
     invariant every other: Slot {

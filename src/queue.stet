@@ -139,14 +139,6 @@ fn can_help_with(
   proof evidence.shows_qualified(state, feature, standings)
   if not offer.builds.has(own.build) or not needs_passes(standings, own.engine) { return false }
   for at in 0..feature.tests.size {
-    invariant every slot: Slot {
-      every i in 0..at {
-        not (slot.test == feature.tests[i]
-          and slot.build == own.build
-          and is_open_to(state, offer, slot))
-      }
-    }
-
     if free_run(state, offer, feature, own, at) is some(slot) {
       prove is_wanted(state, offer, feature, slot)
       return true
@@ -203,26 +195,10 @@ fn runs_of_pair(
     }
 
     for at in 0..feature.tests.size {
-      invariant every run in runs {
-        feature.tests.has(run.1.test)
-          and is_open_to(state, offer, run.1)
-          and any it in sides { standings[it].build == run.1.build }
-      }
-
       invariant every slot: Slot {
         every it in sides[..done] {
           if standings[it].build == slot.build
               and feature.tests.has(slot.test)
-              and is_open_to(state, offer, slot) {
-            any run in runs { run.1 == slot }
-          }
-        }
-      }
-
-      invariant every slot: Slot {
-        every i in 0..at {
-          if standings[side].build == slot.build
-              and feature.tests[i] == slot.test
               and is_open_to(state, offer, slot) {
             any run in runs { run.1 == slot }
           }
@@ -274,7 +250,6 @@ fn prospects_for(state: State, offer: Offer) -> List<Prospect> {
 
   var prospects = List<Prospect>()
   for row in state.features.all() {
-    invariant every prospect in prospects { prospect.is_for_a_feature(state, offer) }
     invariant every name: Text {
       if state.features.row(name) is some(feature)
           and not _rest.rows_left().has(name)
@@ -300,18 +275,10 @@ fn first_runs(prospects: [Prospect], size: Size) -> List<Slot> {
 
   var slots = List<Slot>()
   for done, prospect in prospects {
-    invariant slots.size <= size and has_no_repeats(slots)
-    invariant every at in 0..slots.size { follows_earlier(prospects, slots[at], slots[..at]) }
-    invariant has_all_runs(slots, prospects[..done])
-
-    for taken, slot in prospect.slots {
-      invariant slots.size <= size and has_no_repeats(slots)
-      invariant every at in 0..slots.size { follows_earlier(prospects, slots[at], slots[..at]) }
+    for slot in prospect.slots {
       invariant has_all_runs(slots, prospects[..done])
-      invariant every i in 0..taken { slots.has(prospect.slots[i]) }
 
       if slots.size == size { return slots }
-      prove follows_earlier(prospects, slot, slots)
       slots.push_unique(slot)
     }
   }

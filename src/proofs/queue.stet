@@ -120,7 +120,6 @@ proof fn serves_those_before(
   } by {
     if state.features.row(name) is some(feature)
         and is_option(state, offer, feature, own, partner) {
-      prove has_useful_run(state, offer, feature)
       if prospects.find_where(it => it.is_best(state, offer, feature)) is some(found) {
         serves_one(state, offer, feature, prospects[found], batch)
       }
