@@ -47,6 +47,16 @@ test "only the chair gives out roles, and can't lower their own" {
   })
 }
 
+test "a chair can appoint another but can't lower them, and steps down by leaving" {
+  with_server(() => {
+    chair = logged_in("chair")
+    di = admit(chair, "di", :chair)
+    expect give_role(chair, "di", :editor).status() == 403
+    expect chair.delete("/me").status() == 204
+    expect di.get("/members").int_at("items.size") == 1
+  })
+}
+
 test "members are listed a page at a time" {
   with_server(() => {
     chair = logged_in("chair")

@@ -43,6 +43,14 @@ test "a proof ends if its browsers turn out to share an engine, or a result is d
   })
 }
 
+test "correcting a build's browser applies to its past results" {
+  with_catalog(chair => {
+    pass_grid(chair, ["chrome-1", "edge-1"])
+    expect chair.put("/builds/edge-1", `{"browser":"firefox"}`).status() == 200
+    expect chair.get("/report").json_at("proven.0.pair.1") == `{"build":"edge-1","engine":"gecko"}`
+  })
+}
+
 test "a failure puts a feature at risk, and a new build has to pass everything itself" {
   with_catalog(chair => {
     pass_grid(chair, ["chrome-1"])

@@ -2,7 +2,8 @@ import tasks
 import server/scenarios { kill, start }
 import server/two_worlds
 import ./main {
-  admit, logged_in, post_claim, post_result, send_result, sign_up, upload_tests, with_catalog,
+  admit, give_role, logged_in, post_claim, post_result, send_result, sign_up, upload_tests,
+  with_catalog,
 }
 
 with scenarios
@@ -61,6 +62,41 @@ test "a submission with a mistake saves nothing" {
     expect sign_up("ann").post("/results", `{"results":[` + "{good}]}").status() == 403
     expect chair.get("/results?test=a").int_at("builds.size") == 0
     expect chair.get("/results?test=x").status() == 404
+  })
+}
+
+test "each result in a submission gets its own receipt, and an outdated one is skipped" {
+  with_catalog(chair => {
+    upload_tests(chair, ["b"], "v2")
+    forms = [
+      `{"test":"a","revision":1,"build":"chrome-1","outcome":"passed"}`,
+      `{"test":"b","revision":1,"build":"chrome-1","outcome":"failed"}`,
+      `{"test":"a","revision":1,"build":"chrome-1","outcome":"passed"}`,
+      `{"test":"a","revision":1,"build":"chrome-1","outcome":"failed"}`,
+      `{"test":"b","revision":2,"build":"edge-1","outcome":"passed"}`,
+    ]
+
+    expect chair.post("/results", `{"results":[` + forms.join(",") + "]}").json_at("receipts")
+      == `["recorded","outdated","already_known","recorded","recorded"]`
+    expect chair.get("/results?test=a").text_at("builds.0.verdict") == "disputed"
+    shown = chair.get("/results?test=b")
+    expect shown.int_at("builds.size") == 1 and shown.text_at("builds.0.build") == "edge-1"
+    expect shown.text_at("builds.0.verdict") == "passed"
+  })
+}
+
+test "results outlast their volunteers, and being admitted again doesn't make one another" {
+  with_catalog(chair => {
+    (ann, bo) = (admit(chair, "ann"), admit(chair, "bo"))
+    _ = send_result(ann, "chrome-1", "a", :passed)
+    _ = send_result(bo, "chrome-1", "a", :failed)
+    expect give_role(chair, "ann", :applicant).status() == 200
+    expect bo.delete("/me").status() == 204
+    expect chair.get("/results?test=a").text_at("builds.0.verdict") == "disputed"
+
+    expect post_result(sign_up("bo"), "chrome-1", "a", :failed).status() == 403
+    expect give_role(chair, "ann", :volunteer).status() == 200
+    expect send_result(ann, "chrome-1", "a", :failed) == "needs_another_volunteer"
   })
 }
 
