@@ -39,6 +39,18 @@ pub fn add_run(edit state: State, slot: Slot, take run: Run) -> Receipt {
     succeeds and result is :recorded
   }
 
+  // A new run that conflicts with the verdict starts a dispute, whoever made it.
+  claim if succeeds and result is not :outdated and not earlier.has(old run) {
+    match (verdict_of(earlier), old run.outcome) {
+      (:passed, :failed) | (:failed, :passed) => verdict_of(state.saved_runs(slot)) is :disputed
+      else => true
+    }
+  }
+
+  claim if succeeds and result is :outdated {
+    state.tests.row(slot.test) is some(saved) and slot.revision < saved.revision
+  }
+
   current = state.tests.get(slot.test)
     else fail error.new(422, "There's no such test.", code: "unknown_test")
   if not state.builds.has(slot.build) {

@@ -25,6 +25,8 @@ pub fn put_test(edit state: State, name: Str, url: Link, version: Line) -> Int {
   claim if (old state.tests).row(name) is some(earlier) {
     result
       == earlier.revision + if earlier.url == url and earlier.version == version { 0 } else { 1 }
+  } else {
+    result == 1
   }
 
   revision = match state.tests.get(name) {
