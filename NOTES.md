@@ -28,7 +28,7 @@ SPEC.md is silent on these. Each has the answer that the service gives today.
 
 ## Other rules
 - A pair's distance is the runs that its two builds have left, with a dispute counted as one. Ties between features go by name.
-- A batch has one pair's runs for each feature. Disputes come first, then tests that failed on another build.
+- A batch has one pair's runs for each feature. Disputes come first, then tests that failed on another build under test.
 - Nothing is handed out for a proven feature, or for an engine that one of its builds has already qualified.
 - A failure blocks that build alone. Other builds with its engine are still handed out, as are builds whose sibling's runs are held.
 - A failure isn't a blocking test once its build is retired, or once its engine has qualified.

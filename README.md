@@ -67,22 +67,53 @@ aren't retired. A request can upload 1,000 tests, claim 100 runs or report 500, 
 hold 500. With all of those tests run on 30 builds, a claim or a report takes about 0.2 s.
 
 ## How sure it is
-**Proved,** taking the store's word for what it saves:
-- A feature is listed as proven exactly when it has tests, and two builds with different engines
-  have each passed the current revision of every one. The report names two such builds.
-- A test counts as passed or failed only if most of its runs on that build say so. A new run that
-  conflicts with the verdict starts a dispute, and only a volunteer who hasn't run it can end one.
-- Changing a test gives it a new revision, and leaves every other test and all saved runs alone.
-- The queue chooses only runs on the volunteer's builds that nobody holds and that they haven't
-  made. No route takes a run from another volunteer before their hold ends.
-- Given each build's verdicts, a feature is at risk exactly when no pair is left unblocked, and the
-  pair that's chosen for the report or for a volunteer is a closest unblocked one.
+The proofs take the store's word for what it saves, and the library's for who is calling and in
+which role. They say nothing of a call that panics. src/terms.stet defines the words that they use.
 
-**Checked on every write:** only editors change the catalog, and a volunteer only adds runs, in
-their own name and for a test's current revision.
+**Proved of every route,** and also checked on every write:
+- Only editors and chairs change the browsers, builds, tests and features. No browser, build or
+  test is removed, and a build or a feature names only those that exist.
+- No saved run is changed or removed. A new one is in its caller's name, and they're at least a
+  volunteer. It's of a test's current revision, on a known build.
+- Nobody reports the same outcome twice for a test on a build. All that their second run can do is
+  start a dispute, so it never ends one.
+- A changed test gets a new revision, which has no results.
+- A volunteer claims runs only for themselves, and nobody else takes one before the hold ends.
 
-**Only tested:** that the routes pass each request to those functions and save or send the answer,
-which builds a volunteer can help with, turning the chosen pairs into a batch and its order, the
-report's blocking tests and reasons, who may call each route, and surviving crashes, retries and
-simultaneous requests. The report's statuses and the queue are compared with a plain model on random
-histories, and test/run.stet runs the built server at its limits.
+That a new revision has no results, and that runs are of current tests on known builds, are proved
+for a store that began empty and has only been changed under these rules.
+
+**Proved of the functions that the routes call:**
+- *Results.* A test counts as passed or failed on a build exactly when its latest run says so, and
+  most of its runs agree. A new run that conflicts with the verdict starts a dispute. A volunteer's
+  first run of a current test on a known build is always saved, and a run is saved exactly when
+  its receipt is `recorded`.
+- *Tests.* A test's revision moves only if its URL or version changes, and that leaves every other
+  test and all saved runs alone.
+- *The report.* Each feature is in exactly one list. It's proven exactly when it has tests, and two
+  builds with different engines have each passed the current revision of every one, and the report
+  names two such builds. It's at risk exactly when the saved results leave it no pair, and has the
+  right reason. Otherwise it's open, with a closest pair and that pair's runs left.
+- *Blocking tests.* An open or at-risk feature lists all of them and no others, each with just the
+  builds that it failed in, is disputed in or is unrun in.
+- *The queue.* Each run is on one of the volunteer's builds, for an unblocked pair of an unproven
+  feature, and for an engine that hasn't qualified. It's of a current test that has no verdict
+  there, nobody holds it, the volunteer hasn't made it, and it's in the batch once. A batch is empty
+  only if there's no such run.
+- *The closest pairs come first.* Each run is for a closest pair that the volunteer can work on for
+  its feature. It comes after all their runs for one such pair of each feature that's closer, and a
+  batch with room to spare leaves out no feature that they could help.
+- *Holds.* Each run in a batch is held for its volunteer until the batch expires. Giving a batch
+  back frees the runs that they still owe in it, and no others.
+
+**Only tested:**
+- That the routes pass each request to those functions and send the answer, who may read what, and
+  who may claim a batch or give out roles.
+- The order of a feature's runs in a batch, ties between pairs or features, the order of the
+  report's lists, and that a blocking test or its build is named only once.
+- That reporting a run ends its hold, how `GET /batches` groups the held runs, and the limits.
+- That a volunteer can't tell who reported what in a dispute.
+- Surviving crashes, retries and simultaneous requests.
+
+On random histories, a plain model checks the whole report, each batch and its order, each receipt
+and the runs that everyone holds. test/run.stet runs the built server at its limits.
