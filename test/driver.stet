@@ -1,0 +1,112 @@
+// What the scripts share. Each is run in an empty folder, with the built server's path in PROGRAM,
+// a free port in PORT, and its address in URL.
+import exec
+import json { Json }
+import settings
+import web
+
+data TestForm is Json { name: Text, url: Text, version: Text }
+data Upload is Json { tests: List<TestForm> }
+data FeatureForm is Json { title: Text, tests: List<Text> }
+data BuildForm is Json { browser: Text, retired: Bool }
+pub data ResultForm is Json { test: Text, revision: Int = 1, build: Text, outcome: Text }
+data Submission is Json { results: List<ResultForm> }
+data Claim is Json { builds: List<Text>, size: Int = 100 }
+data Login is Json { name: Text, password: Text = "a long password" }
+data Session is Json { id: Text, token: Text }
+
+pub const features = 1_000
+pub const tests_each = 20
+pub const builds = 500
+pub const builds_under_test = 30
+pub const engines = 3
+
+pub fn test_name(number: Int) -> Text { "{number}".pad_start(200, 't') }
+
+pub fn build_name(number: Int) -> Text { "{number}".pad_start(64, 'b') }
+
+// Starts the server, and waits until it says that it's ready.
+pub fn start() -> exec.Child {
+  program = settings.program("PROGRAM") else panic("PROGRAM isn't set")
+  options = exec.Start {
+    output: :pipe,
+    error: :discard,
+    overrides: exec.any_environment(),
+    settings: [
+      exec.EnvVar { name: "CHAIR_NAME", value: "chair" },
+      exec.EnvVar { name: "CHAIR_PASSWORD", value: "a long password" },
+    ],
+  }
+
+  :started(server) = exec.start(program, options) else panic("the server didn't start")
+  if Exec.stream(server, :output)?.next() is none { panic("the server didn't start") }
+  server
+}
+
+pub fn stop(server: exec.Child) {
+  if exec.stop(server, :term, 30s) is not :exited(0) { panic("the server didn't stop cleanly") }
+}
+
+// Returns the member's id, and a client who is signed in as them.
+fn sign_in(path: Url, name: Str) -> (Text, web.Client) {
+  url = settings.url("URL") else panic("URL isn't set")
+  var api = web.Client { site: web.site(url), timeout: 60s }
+  session = api.post_json<Session>(path, json.encode(Login { name }))
+  api.auth = web.bearer_from_secret(copy session.token, url)
+  (session.id, api)
+}
+
+pub fn log_in_chair() -> web.Client { sign_in("/login", "chair").1 }
+
+fn send(api: web.Client, method: Str, path: Url, body: Str) -> web.Response {
+  api.request(path, web.Request { method, body: :bytes("application/json", body) })
+}
+
+// The builds take turns among the engines, and all but the first `builds_under_test` are retired.
+pub fn add_builds(api: web.Client) {
+  for number in 0..engines {
+    _ = send(api, "PUT", "/browsers/b{number}", "\{\"engine\":\"e{number}\"}")
+  }
+
+  for number in 0..builds {
+    form = BuildForm { browser: "b{number % engines}", retired: number >= builds_under_test }
+    _ = send(api, "PUT", "/builds/{build_name(number)}", json.encode(form))
+  }
+}
+
+pub fn upload_tests(api: web.Client, names: [Text], version: Str = "v1") {
+  url = "https://tests.example/".pad_end(500, 'u')
+  for chunk in names.chunks(1_000) {
+    _ = send(api, "POST", "/tests", json.encode(Upload {
+      tests: chunk.map(name => TestForm { name, url, version }),
+    }))
+  }
+}
+
+pub fn map_feature(api: web.Client, number: Int, tests: [Text]) {
+  _ = send(api, "PUT", "/features/f{number}", json.encode(FeatureForm { title: "F", tests }))
+}
+
+pub fn post_results(api: web.Client, results: [ResultForm]) {
+  for chunk in results.chunks(500) {
+    _ = send(api, "POST", "/results", json.encode(Submission { results: chunk }))
+  }
+}
+
+// Claims a batch for every build under test, and returns how many runs it has.
+pub fn claim_runs(api: web.Client) -> Int {
+  began = Clock.monotonic()
+  offered = List.filled_by(builds_under_test, number => build_name(number))
+  body = send(api, "POST", "/batches", json.encode(Claim { builds: offered })).body
+  Console.print("claim: {Clock.monotonic() - began}")
+  if body.is_empty() { 0 } else { json.parse(body).at("runs").items().count() }
+}
+
+pub fn check_report(api: web.Client, status: Str) {
+  began = Clock.monotonic()
+  body = api.get("/report").body
+  Console.print("report: {Clock.monotonic() - began}, {body.size} bytes")
+  if json.parse(body).at(status).items().count() != features {
+    panic("a feature has the wrong status")
+  }
+}
