@@ -58,6 +58,12 @@ fn sign_in(path: Url, name: Str) -> (Text, web.Client) {
 
 pub fn log_in_chair() -> web.Client { sign_in("/login", "chair").1 }
 
+pub fn admit(chair: web.Client, name: Str) -> web.Client {
+  (id, volunteer) = sign_in("/join", name)
+  _ = send(chair, "PUT", "/members/{id}/role", `{"role":"volunteer"}`)
+  volunteer
+}
+
 fn send(api: web.Client, method: Str, path: Url, body: Str) -> web.Response {
   api.request(path, web.Request { method, body: :bytes("application/json", body) })
 }
