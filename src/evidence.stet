@@ -43,59 +43,112 @@ fn verdict_on(sheet: Frozen<Sheet>?, build: Str) -> Verdict {
 // Says that a standing has its build's engine and verdicts, and what follows from those.
 pub spec fn is_faithful(state: State, feature: Feature, standing: Standing) -> Bool {
   counts(state, feature, standing.build)
-    and engine_of(state, standing.build) is some(engine)
-    and engine == standing.engine
     and standing.verdicts.size == feature.tests.size
     and (every i in 0..feature.tests.size {
       standing.verdicts[i] == verdict_in(state, feature.tests[i], standing.build)
     })
-    and standing.runs_left == runs_needed(state, feature, standing.build)
-    and standing.can_qualify == can_pass(state, feature, standing.build)
-    and passes_all(standing) == has_passed(state, feature, standing.build)
+    and sums_up(state, feature, standing, standing.build)
 }
 
-// Says that there's a faithful standing for each build that counts, and for no other.
+spec fn sums_up(state: State, feature: Feature, standing: Standing, build: Str) -> Bool {
+  engine_of(state, build) is some(engine)
+    and engine == standing.engine
+    and standing.runs_left == runs_needed(state, feature, build)
+    and standing.can_qualify == can_pass(state, feature, build)
+    and passes_all(standing) == has_passed(state, feature, build)
+}
+
+// Says that the standings are faithful, and that one of them speaks for each build that counts.
 pub spec fn are_standings(state: State, feature: Feature, standings: [Standing]) -> Bool {
   (every standing in standings { is_faithful(state, feature, standing) }) and every name: Text {
     if counts(state, feature, name) {
-      any standing in standings { standing.build == name }
+      any standing in standings { speaks_for(state, feature, standing, name) }
     }
   }
 }
 
-// Nobody will run a retired build again, so it has no standing unless it has passed every test.
-fn standing_of(state: State, feature: Feature, sheets: [Frozen<Sheet>?], name: Str) -> Standing? {
-  proved require sheets.size == feature.tests.size
-  proved require every i in 0..sheets.size { is_current_sheet(state, feature.tests[i], sheets[i]) }
-  claim if result is some(standing) {
-    standing.build == name and is_faithful(state, feature, standing)
+// A build under test has its own standing. A retired one may share that of another build with its
+// engine, which has done just as well.
+spec fn speaks_for(state: State, feature: Feature, standing: Standing, name: Str) -> Bool {
+  state.builds.row(name) is some(build)
+    and (standing.build == name or (build.is_retired and standing.runs_left == 0))
+    and sums_up(state, feature, standing, name)
+}
+
+// What judging needs to know of a build. It's looked up once, for all of the features.
+pub data Entrant { build: Text, engine: Text, is_retired: Bool }
+
+spec fn Entrant.is_true(self, state: State) -> Bool {
+  state.builds.row(@build) is some(saved)
+    and saved.is_retired == @is_retired
+    and engine_of(state, @build) is some(engine)
+    and engine == @engine
+}
+
+pub spec fn are_entrants(state: State, entrants: [Entrant]) -> Bool {
+  (every entrant in entrants { entrant.is_true(state) }) and every name: Text {
+    if state.builds.row(name) is not none {
+      any entrant in entrants { entrant.build == name }
+    }
   }
-
-  claim (result is not none) == counts(state, feature, name)
-
-  build = state.builds.get(name) else panic("there's no such build")
-  var verdicts = List<Verdict>()
-  for at, sheet in sheets {
-    invariant verdicts.size == at
-    invariant every i in 0..at { verdicts[i] == verdict_in(state, feature.tests[i], name) }
-
-    verdict = verdict_on(sheet, name)
-    if build.is_retired and verdict is not :passed { return none }
-    verdicts.push(verdict)
-  }
-
-  browser = state.browsers.get(build.browser) else panic("a build has an unknown browser")
-  Standing(name, browser.engine, verdicts)
 }
 
 // These are in the order of the builds' names.
-pub fn standings_of(state: State, feature: Feature) -> List<Standing> {
+pub fn entrants_of(state: State) -> List<Entrant> {
+  claim are_entrants(state, result)
+
+  var entrants = List<Entrant>()
+  for (name, build) in state.builds.all().to_list() {
+    browser = state.browsers.get(build.browser) else panic("a build has an unknown browser")
+    entrants.push(Entrant { build: name, engine: browser.engine, is_retired: build.is_retired })
+  }
+
+  entrants
+}
+
+// Whether this build has passed every test. `gaps` has the positions of the tests that stopped
+// earlier builds. Builds tend to lack the same passes, so those are tried first.
+fn passes_every(sheets: [Frozen<Sheet>?], entrant: Entrant, edit gaps: List<Size>) -> Bool {
+  proved require every at in gaps { at < sheets.size }
+  claim every at in gaps { at < sheets.size }
+  claim result == every sheet in sheets { verdict_on(sheet, entrant.build) is :passed }
+
+  if gaps.any(at => verdict_on(sheets[at], entrant.build) is not :passed) { return false }
+  gap = sheets.find_where(sheet => verdict_on(sheet, entrant.build) is not :passed) else return true
+  gaps.push(gap)
+  false
+}
+
+// Returns a standing for each build under test, in the entrants' order. Nobody will run a retired
+// build again, so it has one only if it's the first with its engine to have passed every test.
+// Retired builds come to have most of the results, and a claim hasn't the time to read them all.
+pub fn standings_of(state: State, entrants: [Entrant], feature: Feature) -> List<Standing> {
+  proved require are_entrants(state, entrants)
   claim are_standings(state, feature, result)
 
   sheets = current_sheets(state, feature)
-  var standings = List<Standing>()
-  for name in state.builds.all().keys() {
-    if standing_of(state, feature, sheets, name) is some(standing) { standings.push(standing) }
+  var standings = List<Standing>(), finished_engines = List<Text>(), gaps = List<Size>()
+  for done, entrant in entrants {
+    invariant every it in standings { is_faithful(state, feature, it) }
+    invariant every engine in finished_engines {
+      any it in standings { it.engine == engine and it.runs_left == 0 }
+    }
+
+    invariant every earlier in entrants[..done] {
+      if counts(state, feature, earlier.build) {
+        any it in standings { speaks_for(state, feature, it, earlier.build) }
+      }
+    }
+
+    if entrant.is_retired {
+      if finished_engines.has(entrant.engine) { continue }
+      if not passes_every(sheets, entrant, edit gaps) { continue }
+    }
+
+    verdicts = sheets.map(sheet => verdict_on(sheet, entrant.build))
+    standing = Standing(entrant.build, entrant.engine, verdicts)
+    if standing.runs_left == 0 { finished_engines.push_unique(entrant.engine) }
+    standings.push(standing)
   }
 
   standings

@@ -1,7 +1,7 @@
 // Chooses the runs that a volunteer should make next.
 part proofs/queue
 
-import ./evidence { are_standings, is_faithful }
+import ./evidence { Entrant, are_entrants, are_standings, is_faithful }
 import ./pairs { Pair, Standing, is_viable, passes_all }
 import ./state { Feature, Slot, State }
 import ./terms { distance, has_engine_qualified, is_proven, is_unblocked, verdict_in }
@@ -214,11 +214,12 @@ fn runs_of_pair(
   runs.map(run => run.1)
 }
 
-fn prospect_for(state: State, offer: Offer, feature: Feature) -> Prospect? {
+fn prospect_for(state: State, entrants: [Entrant], offer: Offer, feature: Feature) -> Prospect? {
+  proved require are_entrants(state, entrants)
   claim if result is some(prospect) { prospect.is_best(state, offer, feature) }
   claim if result is none { not has_useful_run(state, offer, feature) }
 
-  standings = evidence.standings_of(state, feature)
+  standings = evidence.standings_of(state, entrants, feature)
   status = pairs.judge(standings)
   prove (status is :proven(_)) == is_proven(state, feature)
   if status is not :open(_) { return none }
@@ -228,6 +229,7 @@ fn prospect_for(state: State, offer: Offer, feature: Feature) -> Prospect? {
     can_help[i] == can_work_on(state, offer, feature, standings[i].build)
   }
 
+  proof shows_options(state, offer, feature, standings)
   pair = try pair_to_help(standings, can_help)
   sides = [pair.first, pair.second].filter(side => can_help[side])
   slots = runs_of_pair(state, offer, feature, standings, sides)
@@ -248,6 +250,7 @@ fn prospects_for(state: State, offer: Offer) -> List<Prospect> {
   claim are_prospects(state, offer, result)
   claim are_closest_first(result)
 
+  entrants = evidence.entrants_of(state)
   var prospects = List<Prospect>()
   for row in state.features.all() {
     invariant every name: Text {
@@ -258,7 +261,7 @@ fn prospects_for(state: State, offer: Offer) -> List<Prospect> {
       }
     }
 
-    prospect = prospect_for(state, offer, row.value()) else continue
+    prospect = prospect_for(state, entrants, offer, row.value()) else continue
     proof is_for_this_feature(state, offer, prospect, row.key())
     prospects.push(prospect)
   }

@@ -3,7 +3,7 @@ import json { Json }
 import server/http { Request }
 import server/verbs { Verbs }
 import ./access { Editor }
-import ./evidence { are_standings, is_faithful }
+import ./evidence { Entrant, are_entrants, are_standings, is_faithful }
 import ./pairs { Pair, Standing, passes_all }
 import ./state { Feature, State, database }
 import ./terms {
@@ -53,6 +53,7 @@ fn report_of(state: State) -> Report {
 
   claim result.is_true(state)
 
+  entrants = evidence.entrants_of(state)
   var report = Report {}
   for row in state.features.all() {
     invariant every name: Text {
@@ -60,13 +61,14 @@ fn report_of(state: State) -> Report {
         == if state.features.row(name) is none or _rest.rows_left().has(name) { 0 } else { 1 }
     }
 
-    report.add(state, row.key(), row.value())
+    report.add(state, entrants, row.key(), row.value())
   }
 
   report
 }
 
-fn Report.add(edit self, state: State, name: Str, feature: Feature) {
+fn Report.add(edit self, state: State, entrants: [Entrant], name: Str, feature: Feature) {
+  proved require are_entrants(state, entrants)
   proved require state.features.row(name) is some(saved) and identical(saved, feature)
   claim every other: Text {
     @times_listed(other) == (old self).times_listed(other) + if other == name { 1 } else { 0 }
@@ -88,7 +90,7 @@ fn Report.add(edit self, state: State, name: Str, feature: Feature) {
     }
   }
 
-  standings = evidence.standings_of(state, feature)
+  standings = evidence.standings_of(state, entrants, feature)
   match pairs.judge(standings) {
     :proven(pair) => {
       @proven.push(Proven { feature: name, title: feature.title, pair: view_of(standings, pair) })

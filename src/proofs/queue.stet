@@ -48,6 +48,24 @@ spec fn follows_earlier(prospects: [Prospect], slot: Slot, earlier: [Slot]) -> B
   }
 }
 
+// A retired build has no runs to make, so leaving some out of the standings loses no option.
+proof fn shows_options(state: State, offer: Offer, feature: Feature, standings: [Standing]) {
+  require are_standings(state, feature, standings)
+  claim every own: Text {
+    every partner: Text {
+      if is_option(state, offer, feature, own, partner) {
+        any i in 0..standings.size {
+          standings[i].build == own and any j in 0..standings.size {
+            is_viable(standings[i], standings[j])
+              and standings[i].runs_left + standings[j].runs_left
+                == distance(state, feature, own, partner)
+          }
+        }
+      }
+    }
+  }
+}
+
 proof fn comes_in_turn(
   state: State,
   offer: Offer,
