@@ -2,6 +2,7 @@
 // those turned out, a claim has to be answered. The features share their tests, so that there are
 // few results to report.
 import random
+import web
 import ./driver {
   ResultForm, build_name, builds, builds_under_test, engines, features, test_name, tests_each,
 }
@@ -43,6 +44,28 @@ fn History.draw(self, revision: Int, edit rng: random.Rng) -> (List<ResultForm>,
   (results, qualified.size)
 }
 
+// Two volunteers disagree about every run on the builds under test, so each has none left to make.
+fn check_own_disputes(chair: web.Client, volunteers: [web.Client], revision: Int) {
+  for who, outcome in ["passed", "failed"] {
+    var results = List<ResultForm>()
+    for build in 0..builds_under_test {
+      for test in 0..tests_each {
+        results.push(ResultForm {
+          test: test_name(test),
+          revision,
+          build: build_name(build),
+          outcome,
+        })
+      }
+    }
+
+    driver.post_results(volunteers[who], results)
+  }
+
+  if driver.claim_runs(volunteers[0]) != 0 { panic("a volunteer was handed their own dispute") }
+  if driver.claim_runs(chair) != 2 * tests_each { panic("a pair's disputes weren't handed out") }
+}
+
 fn main() {
   server = driver.start()
   chair = driver.log_in_chair()
@@ -65,5 +88,7 @@ fn main() {
     driver.check_report(chair, if is_proven { "proven" } else { "open" })
   }
 
+  driver.upload_tests(chair, tests, "disputed")
+  check_own_disputes(chair, volunteers, History.all.size + 2)
   driver.stop(server)
 }
