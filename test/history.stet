@@ -1,6 +1,6 @@
-// Runs the built server with years of results, most of them on builds that are now retired. However
-// those turned out, a claim has to be answered. The features share their tests, so that there are
-// few results to report.
+// Runs the built server at its limits, with saved data that gives a claim a lot to look through:
+// years of results on retired builds, disputes and holds. A claim has to be answered all the same.
+// The features share their tests, so that there are few results to report.
 import random
 import web
 import ./driver {
@@ -44,26 +44,46 @@ fn History.draw(self, revision: Int, edit rng: random.Rng) -> (List<ResultForm>,
   (results, qualified.size)
 }
 
-// Two volunteers disagree about every run on the builds under test, so each has none left to make.
-fn check_own_disputes(chair: web.Client, volunteers: [web.Client], revision: Int) {
-  for who, outcome in ["passed", "failed"] {
-    var results = List<ResultForm>()
-    for build in 0..builds_under_test {
-      for test in 0..tests_each {
-        results.push(ResultForm {
-          test: test_name(test),
-          revision,
-          build: build_name(build),
-          outcome,
-        })
-      }
+// Two volunteers dispute about this share of the runs on the builds under test, and then claim all
+// of the others. So their claims have to pass over more and more runs that they can't be given.
+fn check_crowded(volunteers: [web.Client], revision: Int, percent: Int, edit rng: random.Rng) {
+  var passes = List<ResultForm>()
+  for build in 0..builds_under_test {
+    for test in 0..tests_each {
+      if rng.below(100) >= percent { continue }
+      passes.push(ResultForm {
+        test: test_name(test),
+        revision,
+        build: build_name(build),
+        outcome: "passed",
+      })
     }
-
-    driver.post_results(volunteers[who], results)
   }
 
-  if driver.claim_runs(volunteers[0]) != 0 { panic("a volunteer was handed their own dispute") }
-  if driver.claim_runs(chair) != 2 * tests_each { panic("a pair's disputes weren't handed out") }
+  driver.post_results(volunteers[0], passes)
+  driver.post_results(volunteers[1], passes.map(form => ResultForm { ..form, outcome: "failed" }))
+
+  var claims = 0, handed_out = 0
+  loop {
+    runs = driver.claim_runs(volunteers[claims % 2])
+    if runs == 0 { break }
+    claims += 1
+    handed_out += runs
+  }
+
+  if handed_out != builds_under_test * tests_each - passes.size {
+    panic("the undisputed runs weren't each handed out once")
+  }
+
+  if (driver.claim_runs(volunteers[2]) == 0) != passes.is_empty() {
+    panic("just the disputes should be left for another volunteer")
+  }
+}
+
+// Changes every test, and returns their new revision.
+fn void_results(chair: web.Client, tests: [Text], revision: Int) -> Int {
+  driver.upload_tests(chair, tests, "v{revision + 1}")
+  revision + 1
 }
 
 fn main() {
@@ -76,11 +96,12 @@ fn main() {
   for number in 0..features { driver.map_feature(chair, number, tests) }
 
   seed = Random.below(1_000_000)
-  var rng = random.new(u64(seed))
-  for at, history in History.all {
-    Console.print("{history.name}, with seed {seed}")
-    driver.upload_tests(chair, tests, history.name)  // This voids the history before it.
-    (results, qualified) = history.draw(at + 2, edit rng)
+  var rng = random.new(u64(seed)), revision = 1
+  Console.print("seed: {seed}")
+  for history in History.all {
+    Console.print("history: {history.name}")
+    revision = void_results(chair, tests, revision)
+    (results, qualified) = history.draw(revision, edit rng)
     for volunteer in volunteers { driver.post_results(volunteer, results) }
 
     is_proven = qualified >= 2
@@ -88,7 +109,11 @@ fn main() {
     driver.check_report(chair, if is_proven { "proven" } else { "open" })
   }
 
-  driver.upload_tests(chair, tests, "disputed")
-  check_own_disputes(chair, volunteers, History.all.size + 2)
+  for percent in [0, 50, 100] {
+    Console.print("disputed: {percent}%")
+    revision = void_results(chair, tests, revision)
+    check_crowded(volunteers, revision, percent, edit rng)
+  }
+
   driver.stop(server)
 }
