@@ -1,39 +1,38 @@
 // Gathers the saved results for a feature, as a standing for each build.
 import ./pairs { Standing, passes_all }
-import ./state { Feature, Sheet, Slot, State }
+import ./state { Feature, Sheet, State }
 import ./terms {
   can_pass, counts, engine_of, has_engine_qualified, has_passed, runs_needed, verdict_in,
 }
 import ./verdicts { Verdict, verdict_of }
 
-fn current_revision(state: State, test: Str) -> Int {
-  state.tests.read(test, saved => saved.revision) else panic("a feature lists an unknown test")
+// A test as it is now. `sheet` is none if this revision hasn't been run.
+pub data Current { revision: Int, sheet: Frozen<Sheet>? }
+
+// Says that there's one of those for each of the feature's tests.
+pub spec fn are_current(state: State, feature: Feature, tests: [Current]) -> Bool {
+  tests.size == feature.tests.size and every i in 0..tests.size {
+    state.tests.row(feature.tests[i]) is some(saved)
+      and saved.revision == tests[i].revision
+      and identical(state.sheets.row((feature.tests[i], saved.revision)), tests[i].sheet)
+  }
 }
 
-pub fn current_slot(state: State, test: Str, build: Str) -> Slot {
-  Slot { test, revision: current_revision(state, test), build }
-}
+pub fn current_tests(state: State, feature: Feature) -> List<Current> {
+  claim are_current(state, feature, result)
 
-// Says that `sheet` has the runs of the test as it is now, or is none if it hasn't been run.
-spec fn is_current_sheet(state: State, test: Str, sheet: Frozen<Sheet>?) -> Bool {
-  state.tests.row(test) is some(saved)
-    and identical(state.sheets.row((test, saved.revision)), sheet)
-}
-
-fn current_sheets(state: State, feature: Feature) -> List<Frozen<Sheet>?> {
-  claim result.size == feature.tests.size
-  claim every i in 0..result.size { is_current_sheet(state, feature.tests[i], result[i]) }
-
-  var sheets = List<Frozen<Sheet>?>()
+  var tests = List<Current>()
   for test in feature.tests {
-    sheets.push(state.sheets.get((test, current_revision(state, test))))
+    revision =
+      state.tests.read(test, saved => saved.revision) else panic("a feature lists an unknown test")
+    tests.push(Current { revision, sheet: state.sheets.get((test, revision)) })
   }
 
-  sheets
+  tests
 }
 
-fn verdict_on(sheet: Frozen<Sheet>?, build: Str) -> Verdict {
-  if sheet is some(by_build) and by_build.get(build) is some(runs) {
+fn Current.verdict_on(self, build: Str) -> Verdict {
+  if @sheet is some(by_build) and by_build.get(build) is some(runs) {
     verdict_of(runs)
   } else {
     :unrun
@@ -108,13 +107,13 @@ pub fn entrants_of(state: State) -> List<Entrant> {
 
 // Whether this build has passed every test. `gaps` has the positions of the tests that stopped
 // earlier builds. Builds tend to lack the same passes, so those are tried first.
-fn passes_every(sheets: [Frozen<Sheet>?], entrant: Entrant, edit gaps: List<Size>) -> Bool {
-  proved require every at in gaps { at < sheets.size }
-  claim every at in gaps { at < sheets.size }
-  claim result == every sheet in sheets { verdict_on(sheet, entrant.build) is :passed }
+fn passes_every(tests: [Current], entrant: Entrant, edit gaps: List<Size>) -> Bool {
+  proved require every at in gaps { at < tests.size }
+  claim every at in gaps { at < tests.size }
+  claim result == every test in tests { test.verdict_on(entrant.build) is :passed }
 
-  if gaps.any(at => verdict_on(sheets[at], entrant.build) is not :passed) { return false }
-  gap = sheets.find_where(sheet => verdict_on(sheet, entrant.build) is not :passed) else return true
+  if gaps.any(at => tests[at].verdict_on(entrant.build) is not :passed) { return false }
+  gap = tests.find_where(test => test.verdict_on(entrant.build) is not :passed) else return true
   gaps.push(gap)
   false
 }
@@ -122,11 +121,15 @@ fn passes_every(sheets: [Frozen<Sheet>?], entrant: Entrant, edit gaps: List<Size
 // Returns a standing for each build under test, in the entrants' order. Nobody will run a retired
 // build again, so it has one only if it's the first with its engine to have passed every test.
 // Retired builds come to have most of the results, and a claim hasn't the time to read them all.
-pub fn standings_of(state: State, entrants: [Entrant], feature: Feature) -> List<Standing> {
-  proved require are_entrants(state, entrants)
+pub fn standings_of(
+  state: ProofOnly<State>,
+  entrants: [Entrant],
+  feature: Feature,
+  tests: [Current],
+) -> List<Standing> {
+  proved require are_entrants(state, entrants) and are_current(state, feature, tests)
   claim are_standings(state, feature, result)
 
-  sheets = current_sheets(state, feature)
   var standings = List<Standing>(), finished_engines = List<Text>(), gaps = List<Size>()
   for done, entrant in entrants {
     invariant every it in standings { is_faithful(state, feature, it) }
@@ -142,10 +145,10 @@ pub fn standings_of(state: State, entrants: [Entrant], feature: Feature) -> List
 
     if entrant.is_retired {
       if finished_engines.has(entrant.engine) { continue }
-      if not passes_every(sheets, entrant, edit gaps) { continue }
+      if not passes_every(tests, entrant, edit gaps) { continue }
     }
 
-    verdicts = sheets.map(sheet => verdict_on(sheet, entrant.build))
+    verdicts = tests.map(test => test.verdict_on(entrant.build))
     standing = Standing(entrant.build, entrant.engine, verdicts)
     if standing.runs_left == 0 { finished_engines.push_unique(entrant.engine) }
     standings.push(standing)

@@ -1,9 +1,9 @@
 // Chooses the runs that a volunteer should make next.
 part proofs/queue
 
-import ./evidence { Entrant, are_entrants, are_standings, is_faithful }
+import ./evidence { Current, Entrant, are_current, are_entrants, are_standings, is_faithful }
 import ./pairs { Pair, Standing, is_viable, passes_all }
-import ./state { Feature, Slot, State }
+import ./state { Feature, Slot, State, runs_on }
 import ./terms { distance, has_engine_qualified, is_proven, is_unblocked, verdict_in }
 import ./verdicts { has_run }
 
@@ -19,15 +19,30 @@ pub spec fn may_hand_out(state: State, offer: Offer, slot: Slot) -> Bool {
         })
 }
 
-fn is_free(state: State, offer: Offer, slot: Slot) -> Bool {
-  claim result == may_hand_out(state, offer, slot)
+spec fn are_held(state: State, now: Moment, held: Set<Slot>) -> Bool {
+  every slot: Slot {
+    held.has(slot) == (state.holds.row(slot) is some(hold) and now < hold.expires)
+  }
+}
 
-  if state.holds.get(slot) is some(hold) and hold.is_live(offer.now) { return false }
-  not has_run(state.runs_in(slot), offer.volunteer)
+fn held_slots(state: State, now: Moment) -> Set<Slot> {
+  claim are_held(state, now, result)
+
+  Set.of(state.holds.all().to_list().filter(((_, hold)) => hold.is_live(now)).map(row => row.0))
 }
 
 // Returns the run of the feature's test at `at` on this build, if the volunteer could be given it.
-fn free_run(state: State, offer: Offer, feature: Feature, standing: Standing, at: Size) -> Slot? {
+// A claim may ask that of every test on every build, which leaves no time for reading the tables.
+fn free_run(
+  state: ProofOnly<State>,
+  offer: Offer,
+  held: Set<Slot>,
+  feature: Feature,
+  tests: [Current],
+  standing: Standing,
+  at: Size,
+) -> Slot? {
+  proved require are_held(state, offer.now, held) and are_current(state, feature, tests)
   proved require is_faithful(state, feature, standing) and at < feature.tests.size
   claim if result is some(slot) {
     slot.test == feature.tests[at]
@@ -44,8 +59,9 @@ fn free_run(state: State, offer: Offer, feature: Feature, standing: Standing, at
   }
 
   if standing.verdicts[at] is not :unrun | :disputed { return none }
-  slot = evidence.current_slot(state, feature.tests[at], standing.build)
-  if is_free(state, offer, slot) { slot } else { none }
+  if has_run(runs_on(tests[at].sheet, standing.build), offer.volunteer) { return none }
+  slot = Slot { test: feature.tests[at], revision: tests[at].revision, build: standing.build }
+  if held.has(slot) { none } else { slot }
 }
 
 // More passes can't help an engine that one of its builds has already qualified.
@@ -127,19 +143,22 @@ fn urgency(standings: [Standing], standing: Standing, at: Size) -> Int {
 
 // Whether the volunteer has this build, and could make a run that the feature needs of it.
 fn can_help_with(
-  state: State,
+  state: ProofOnly<State>,
   offer: Offer,
+  held: Set<Slot>,
   feature: Feature,
+  tests: [Current],
   standings: [Standing],
   own: Standing,
 ) -> Bool {
+  proved require are_held(state, offer.now, held) and are_current(state, feature, tests)
   proved require are_standings(state, feature, standings) and standings.has(own)
   claim result == can_work_on(state, offer, feature, own.build)
 
   proof evidence.shows_qualified(state, feature, standings)
   if not offer.builds.has(own.build) or not needs_passes(standings, own.engine) { return false }
   for at in 0..feature.tests.size {
-    if free_run(state, offer, feature, own, at) is some(slot) {
+    if free_run(state, offer, held, feature, tests, own, at) is some(slot) {
       prove is_wanted(state, offer, feature, slot)
       return true
     }
@@ -150,12 +169,15 @@ fn can_help_with(
 
 // Returns the free runs of the builds at the positions `sides`, the most urgent first.
 fn runs_of_pair(
-  state: State,
+  state: ProofOnly<State>,
   offer: Offer,
+  held: Set<Slot>,
   feature: Feature,
+  tests: [Current],
   standings: [Standing],
   sides: [Size],
 ) -> List<Slot> {
+  proved require are_held(state, offer.now, held) and are_current(state, feature, tests)
   proved require every side in sides {
     side < standings.size and is_faithful(state, feature, standings[side])
   }
@@ -205,7 +227,7 @@ fn runs_of_pair(
         }
       }
 
-      slot = free_run(state, offer, feature, standings[side], at) else continue
+      slot = free_run(state, offer, held, feature, tests, standings[side], at) else continue
       runs.push((urgency(standings, standings[side], at), slot))
     }
   }
@@ -214,17 +236,27 @@ fn runs_of_pair(
   runs.map(run => run.1)
 }
 
-fn prospect_for(state: State, entrants: [Entrant], offer: Offer, feature: Feature) -> Prospect? {
-  proved require are_entrants(state, entrants)
+fn prospect_for(
+  state: State,
+  entrants: [Entrant],
+  offer: Offer,
+  held: Set<Slot>,
+  feature: Feature,
+) -> Prospect? {
+  proved require are_entrants(state, entrants) and are_held(state, offer.now, held)
   claim if result is some(prospect) { prospect.is_best(state, offer, feature) }
   claim if result is none { not has_useful_run(state, offer, feature) }
 
-  standings = evidence.standings_of(state, entrants, feature)
+  tests = evidence.current_tests(state, feature)
+  for_claims: ProofOnly<State> = proof_only(state)
+  standings = evidence.standings_of(for_claims, entrants, feature, tests)
   status = pairs.judge(standings)
   prove (status is :proven(_)) == is_proven(state, feature)
   if status is not :open(_) { return none }
 
-  can_help = standings.map(standing => can_help_with(state, offer, feature, standings, standing))
+  can_help = standings.map(
+    standing => can_help_with(for_claims, offer, held, feature, tests, standings, standing)
+  )
   prove every i in 0..standings.size {
     can_help[i] == can_work_on(state, offer, feature, standings[i].build)
   }
@@ -232,7 +264,7 @@ fn prospect_for(state: State, entrants: [Entrant], offer: Offer, feature: Featur
   proof shows_options(state, offer, feature, standings)
   pair = try pair_to_help(standings, can_help)
   sides = [pair.first, pair.second].filter(side => can_help[side])
-  slots = runs_of_pair(state, offer, feature, standings, sides)
+  slots = runs_of_pair(for_claims, offer, held, feature, tests, standings, sides)
   spec own = standings[pair.first].build
   spec partner = standings[pair.second].build
   prove is_option(state, offer, feature, own, partner)
@@ -251,6 +283,7 @@ fn prospects_for(state: State, offer: Offer) -> List<Prospect> {
   claim are_closest_first(result)
 
   entrants = evidence.entrants_of(state)
+  held = held_slots(state, offer.now)
   var prospects = List<Prospect>()
   for row in state.features.all() {
     invariant every name: Text {
@@ -261,7 +294,7 @@ fn prospects_for(state: State, offer: Offer) -> List<Prospect> {
       }
     }
 
-    prospect = prospect_for(state, entrants, offer, row.value()) else continue
+    prospect = prospect_for(state, entrants, offer, held, row.value()) else continue
     proof is_for_this_feature(state, offer, prospect, row.key())
     prospects.push(prospect)
   }

@@ -90,7 +90,8 @@ fn Report.add(edit self, state: State, entrants: [Entrant], name: Str, feature: 
     }
   }
 
-  standings = evidence.standings_of(state, entrants, feature)
+  tests = evidence.current_tests(state, feature)
+  standings = evidence.standings_of(proof_only(state), entrants, feature, tests)
   match pairs.judge(standings) {
     :proven(pair) => {
       @proven.push(Proven { feature: name, title: feature.title, pair: view_of(standings, pair) })

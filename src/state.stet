@@ -56,7 +56,7 @@ pub State is store.Tables
 
 pub const database = saved_state.Database<State>.new()
 
-fn runs_on(sheet: Frozen<Sheet>?, build: Str) -> [Run] {
+pub fn runs_on(sheet: Frozen<Sheet>?, build: Str) -> [Run] {
   if sheet is some(by_build) and by_build.get(build) is some(runs) { runs } else { [] }
 }
 
