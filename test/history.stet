@@ -89,7 +89,7 @@ fn void_results(chair: web.Client, tests: [Text], revision: Int) -> Int {
 fn main() {
   server = driver.start()
   chair = driver.log_in_chair()
-  volunteers = List.filled_by(4, number => driver.admit(chair, "volunteer-{number}"))
+  volunteers = List.filled_by(3, number => driver.admit(chair, "volunteer-{number}"))
   driver.add_builds(chair)
   tests = List.filled_by(tests_each, number => test_name(number))
   driver.upload_tests(chair, tests)
@@ -102,7 +102,7 @@ fn main() {
     Console.print("history: {history.name}")
     revision = void_results(chair, tests, revision)
     (results, qualified) = history.draw(revision, edit rng)
-    for volunteer in volunteers { driver.post_results(volunteer, results) }
+    for volunteer in volunteers[..2] { driver.post_results(volunteer, results) }
 
     is_proven = qualified >= 2
     if (driver.claim_runs(chair) == 0) != is_proven { panic("the batch is wrong") }
