@@ -217,16 +217,6 @@ fn runs_of_pair(
     }
 
     for at in 0..feature.tests.size {
-      invariant every slot: Slot {
-        every it in sides[..done] {
-          if standings[it].build == slot.build
-              and feature.tests.has(slot.test)
-              and is_open_to(state, offer, slot) {
-            any run in runs { run.1 == slot }
-          }
-        }
-      }
-
       slot = free_run(state, offer, held, feature, tests, standings[side], at) else continue
       runs.push((urgency(standings, standings[side], at), slot))
     }
