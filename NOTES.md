@@ -16,6 +16,15 @@ SPEC.md is silent on these. Each has the answer that the service gives today.
   its failure.
 - **Does a newer build's failure undo a proof?** No. A build that passed everything still counts,
   even once it's retired.
+- **Who settles a dispute on a retired build?** Nobody is asked to. One volunteer's failure there
+  ends that build's part in a proof, and the report doesn't list the dispute, so the feature may be
+  at risk for `too_few_engines` with no blocking test. An editor can put the build back under test.
+- **Does it count if someone in a dispute changes their mind?** No, that result isn't saved. So if
+  Ann passes, Bo fails, Ann fails too and Cy passes, the test has passed, until Ann reports it again.
+- **Can the chair free someone's batch?** No. It lasts its four hours, even once they're dismissed.
+- **May the last chair leave?** Yes, and then only the server's operator can appoint another.
+- **How much history does the group need?** There's room for 500 builds ever, and voided results
+  are kept for good. README.md says what a long history costs. Lifting that takes a new saved layout.
 
 ## Rules that always hold
 1. A feature is proven only if it has tests, and two browsers with different engines pass them all.
@@ -33,10 +42,10 @@ SPEC.md is silent on these. Each has the answer that the service gives today.
 - A failure blocks that build alone. Other builds with its engine are still handed out, as are builds whose sibling's runs are held.
 - A failure isn't a blocking test once its build is retired, or once its engine has qualified.
 - A result needn't come from a batch, so a volunteer can challenge one. It also counts if it's late, or its build is retired.
-- A volunteer counts once for each outcome of a test on a build. Reporting the other outcome against the verdict starts a dispute.
+- A volunteer counts at most once for each outcome of a test on a build. Reporting the other outcome against the verdict starts a dispute.
 - A submission that names an unknown test, build or revision saves nothing. An outdated result is skipped, and the rest are saved.
 - Changing a test back doesn't revive its old results.
-- A batch keeps its runs if their pair is blocked after the claim, and loses those whose test changes.
+- A batch keeps its runs if their pair is blocked or someone else reports them after the claim, and loses those whose test changes.
 - Correcting a browser's engine, or a build's browser, applies to past results too. A browser that really changes engines needs a new name.
 - Browsers, builds and tests are never removed. Retire a build, or take a test out of its features.
 - The names of browsers, engines, builds and features are up to 64 of `a-z`, `0-9`, `.`, `_` and `-`.

@@ -11,7 +11,8 @@ the chair reads which are proven, open or at risk. NOTES.md has the rules and th
     CHAIR_NAME=chair CHAIR_PASSWORD='a long password' tmp/main
 
 It listens on `HOST` and `PORT` (127.0.0.1:8080), and keeps its data in the folder `DATA` (data).
-The two `CHAIR_` settings create the first chair. In another shell, set up a feature:
+The two `CHAIR_` settings create the first chair. Each name works once, so if the last chair leaves,
+restart with a new one. In another shell, set up a feature:
 
     call() { curl -s -X "$1" "127.0.0.1:8080$2" -H "Authorization: Bearer $TOKEN" ${3:+--json "$3"}; echo; }
     TOKEN=$(curl -s 127.0.0.1:8080/login --json '{"name":"chair","password":"a long password"}' |
@@ -60,15 +61,22 @@ closest `pair` and their `runs_left`. One at risk has a `reason`: `failures`, `t
 `failed_in`, and those of the closest pair that it's `disputed_in` or `unrun_in`.
 
 The members and the four catalog lists come as `{items, next}`, and take `?limit=` and `?from=NEXT`.
-An error is `{error, message}`. A retried write that has the same `Idempotency-Key` header is done once.
+An error is `{error, message}`. A retried write that has the same `Idempotency-Key` header is done once,
+and gets its first reply again, even a batch that has since ended. `GET /batches` is up to date.
 
 There can be 1,000 features, with 2,000 tests each and 20,000 in all, and 500 builds, of which 30
 aren't retired. A request can upload 1,000 tests, claim 100 runs or report 500, and a volunteer can
-hold 500. With all of those tests run on 30 builds, a claim or a report takes about 0.2 s.
+hold 500. With all of those tests run on 30 builds, a claim or a report takes about 0.2 s,
+and results on retired builds usually add little. But a long history has two costs:
+- A claim that needs over a second is refused with `over_cpu`. That has been seen only with 470
+  retired builds that each lacked a different pass or two, in features of 1,900 tests.
+- Saving a result rewrites that test's results on every build. Importing 20,000 tests for 220 builds
+  without a pause took 33 GB of disk for a while, and the next start took 95 s.
 
 ## How sure it is
 The proofs take the store's word for what it saves, and the library's for who is calling and in
-which role. They say nothing of a call that panics. src/terms.stet defines the words that they use.
+which role. They say nothing of a call that panics or runs out of time. To them a volunteer is an
+account, so someone whom the chair admits twice counts twice. src/terms.stet defines their words.
 
 **Proved of every route,** and also checked on every write:
 - Only editors and chairs change the browsers, builds, tests and features. No browser, build or
@@ -85,17 +93,19 @@ for a store that began empty and has only been changed under these rules.
 
 **Proved of the functions that the routes call:**
 - *Results.* A test counts as passed or failed on a build exactly when its latest run says so, and
-  most of its runs agree. A new run that conflicts with the verdict starts a dispute. A volunteer's
-  first run of a current test on a known build is always saved, and a run is saved exactly when
-  its receipt is `recorded`.
+  most of its runs agree. A run that conflicts with the verdict starts a dispute, unless that
+  outcome is already saved in its volunteer's name. A volunteer's first run of a current test on a
+  known build is always saved, and a run is saved exactly when its receipt is `recorded`.
 - *Tests.* A test's revision moves only if its URL or version changes, and that leaves every other
   test and all saved runs alone.
 - *The report.* Each feature is in exactly one list. It's proven exactly when it has tests, and two
   builds with different engines have each passed the current revision of every one, and the report
   names two such builds. It's at risk exactly when the saved results leave it no pair, and has the
-  right reason. Otherwise it's open, with a closest pair and that pair's runs left.
-- *Blocking tests.* An open or at-risk feature lists all of them and no others, each with just the
-  builds that it failed in, is disputed in or is unrun in.
+  right reason. Otherwise it's open, with a closest pair and that pair's runs left. A retired build
+  is in a pair only if it has passed every test.
+- *Blocking tests.* An open or at-risk feature lists each test that failed on a build under test
+  whose engine hasn't qualified. An open one also lists those that are disputed or unrun on its
+  closest pair. Each names just those builds, and nothing else is listed, not even other disputes.
 - *The queue.* Each run is on one of the volunteer's builds, for an unblocked pair of an unproven
   feature, and for an engine that hasn't qualified. It's of a current test that has no verdict
   there, nobody holds it, the volunteer hasn't made it, and it's in the batch once. A batch is empty
@@ -112,8 +122,10 @@ for a store that began empty and has only been changed under these rules.
 - The order of a feature's runs in a batch, ties between pairs or features, the order of the
   report's lists, and that a blocking test or its build is named only once.
 - That reporting a run ends its hold, how `GET /batches` groups the held runs, and the limits.
+- That a claim is answered in time.
 - That a volunteer can't tell who reported what in a dispute.
 - Surviving crashes, retries and simultaneous requests.
 
 On random histories, a plain model checks the whole report, each batch and its order, each receipt
-and the runs that everyone holds. test/run.stet runs the built server at its limits.
+and the runs that everyone holds. test/run.stet runs the built server at its limits, and
+test/history.stet does so with results on retired builds, disputes and holds.
