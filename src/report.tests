@@ -1,6 +1,7 @@
 import server/scenarios { TestClient }
 import ./main {
-  admit, map_feature, put_browser, put_build, send_result, upload_tests, with_catalog,
+  admit, map_feature, post_claim, put_browser, put_build, runs_of, send_result, upload_tests,
+  with_catalog,
 }
 
 with scenarios
@@ -100,6 +101,58 @@ test "a retired build counts only if it passed everything" {
     expect chair.get("/report").text_at("at_risk.0.reason") == "too_few_engines"
     _ = send_result(chair, "firefox-1", "b", :passed)
     expect chair.get("/report").int_at("proven.size") == 1
+  })
+}
+
+// Ann passes both tests on chrome-1, and these on firefox-1. That's then retired, and Bob fails `a`
+// on it. Returns the two of them.
+fn dispute_on_retired(chair: TestClient, passed: [Str]) -> List<TestClient> {
+  (ann, bob) = (admit(chair, "ann"), admit(chair, "bob"))
+  pass_grid(ann, ["chrome-1"])
+  for test in passed { _ = send_result(ann, "firefox-1", test, :passed) }
+  put_build(chair, "firefox-1", retired: true)
+  expect send_result(bob, "firefox-1", "a", :failed) == "recorded"
+  [ann, bob]
+}
+
+const too_few_engines =
+  `[{"feature":"grid","title":"grid","reason":"too_few_engines","blocking_tests":[]}]`
+
+test "a dispute on a retired build is shown, and handed to one other volunteer to settle" {
+  with_catalog(chair => {
+    disputers = dispute_on_retired(chair, ["a", "b"])
+    expect chair.get("/report").json_at("open")
+      == `[{"feature":"grid","title":"grid","pair":[{"build":"chrome-1","engine":"blink"},`
+        + `{"build":"firefox-1","engine":"gecko"}],"runs_left":1,"blocking_tests":`
+        + `[{"test":"a","failed_in":[],"disputed_in":["firefox-1"],"unrun_in":[]}]}]`
+
+    (cyd, dee) = (admit(chair, "cyd"), admit(chair, "dee"))
+    for disputer in disputers { expect post_claim(disputer, ["firefox-1"]).status() == 204 }
+    batch = post_claim(cyd, ["firefox-1"])
+    expect batch.status() == 201 and runs_of(batch) == ["firefox-1:a"]
+    expect post_claim(dee, ["firefox-1"]).status() == 204
+
+    _ = send_result(cyd, "firefox-1", "a", :passed)
+    expect chair.get("/report").text_at("proven.0.feature") == "grid"
+  })
+}
+
+test "a retired build stops counting once its dispute ends in a failure" {
+  with_catalog(chair => {
+    _ = dispute_on_retired(chair, ["a", "b"])
+    cyd = admit(chair, "cyd")
+    expect runs_of(post_claim(cyd, ["firefox-1"])) == ["firefox-1:a"]
+    _ = send_result(cyd, "firefox-1", "a", :failed)
+    expect chair.get("/report").json_at("at_risk") == too_few_engines
+    expect post_claim(admit(chair, "dee"), ["firefox-1"]).status() == 204
+  })
+}
+
+test "nobody is asked to settle a dispute on a retired build that has an unrun test" {
+  with_catalog(chair => {
+    _ = dispute_on_retired(chair, ["a"])
+    expect chair.get("/report").json_at("at_risk") == too_few_engines
+    expect post_claim(admit(chair, "cyd"), ["firefox-1"]).status() == 204
   })
 }
 
