@@ -64,11 +64,17 @@ fn Model.engine(self, build: Str) -> Text {
   @engines.get(build.cut('-').0) else panic("no such browser")
 }
 
+// A retired build counts if each test is passed or disputed there.
+fn Model.counts(self, build: Str, tests: [Text]) -> Bool {
+  not @retired.has(build)
+    or tests.all(test => @cells.get("{build}:{test}") is some(cell) and cell.stands != some(false))
+}
+
 // Returns how many runs the build needs to pass these tests, or none if it can't.
 fn Model.needs(self, build: Str, tests: [Text]) -> Int? {
   if tests.is_empty() or tests.any(test => @stands("{build}:{test}") == some(false)) { return none }
-  left = tests.count(test => @stands("{build}:{test}") is none)
-  if left > 0 and @retired.has(build) { none } else { left }
+  if not @counts(build, tests) { return none }
+  tests.count(test => @stands("{build}:{test}") is none)
 }
 
 // Returns how many runs these two need to prove a feature with these tests, or none if they can't.
@@ -109,7 +115,7 @@ fn Model.blockers(self, tests: [Text], pair: [Text]) -> List<Blocker> {
 
 fn Model.risk(self, tests: [Text]) -> Text {
   if tests.is_empty() { return "no_tests" }
-  counted = all_builds.filter(build => not @retired.has(build) or @needs(build, tests) == some(0))
+  counted = all_builds.filter(build => @counts(build, tests))
   engines = Set.of(counted.map(build => @engine(build)))
   if engines.size < 2 { "too_few_engines" } else { "failures" }
 }
@@ -182,6 +188,19 @@ fn Model.fair_batches(self, who: Int, builds: [Text], size: Size) -> List<List<T
   }
 
   batches.map(batch => copy Set.of(batch).keys().first_items(size))
+}
+
+fn check_result(
+  edit model: Model,
+  who: Int,
+  client: TestClient,
+  build: Str,
+  test: Str,
+  passed: Bool,
+) {
+  outcome: Outcome = if passed { :passed } else { :failed }
+  expected = model.report(who, "{build}:{test}", passed)
+  expect send_result(client, build, test, outcome, model.revisions[test]) == expected
 }
 
 fn check_claim(edit model: Model, who: Int, client: TestClient, builds: List<Text>, size: Int) {
@@ -275,18 +294,10 @@ fn take_step(edit model: Model, edit rng: random.Rng, chair: TestClient, volunte
   test = pick(edit rng, all_tests)
   revision = model.revisions.get(test) else panic("no such test")
   match rng.below(46) {
-    0..=21 => {
-      passed = rng.below(5) > 0
-      outcome: Outcome = if passed { :passed } else { :failed }
-      expected = model.report(who, "{build}:{test}", passed)
-      expect send_result(volunteers[who], build, test, outcome, revision) == expected
-    }
+    0..=21 => check_result(edit model, who, volunteers[who], build, test, rng.below(5) > 0)
     22..=29 => {
       offered = Set.of(List.filled_by(1 + rng.below(3), _ => pick(edit rng, all_builds)))
-      builds = offered.keys().filter(it => not model.retired.has(it))
-      if not builds.is_empty() {
-        check_claim(edit model, who, volunteers[who], builds, 1 + rng.below(5))
-      }
+      check_claim(edit model, who, volunteers[who], offered.keys(), 1 + rng.below(5))
     }
     30 | 31 => {
       upload_tests(chair, [test], "v{revision + 1}")
@@ -337,6 +348,28 @@ fn take_step(edit model: Model, edit rng: random.Rng, chair: TestClient, volunte
   }
 }
 
+// Gives each build results that are mostly passed or disputed, and retires about half of them.
+// Random steps seldom reach a retired build that only lacks a settlement.
+fn add_history(
+  edit model: Model,
+  edit rng: random.Rng,
+  chair: TestClient,
+  volunteers: [TestClient],
+) {
+  for build in all_builds {
+    for test in all_tests {
+      for who, passed in [true, false].first_items([0, 1, 1, 1, 2, 2][rng.below(6)]) {
+        check_result(edit model, who, volunteers[who], build, test, passed)
+      }
+    }
+
+    if rng.below(2) == 0 {
+      model.retired.add(build)
+      put_build(chair, build, retired: true)
+    }
+  }
+}
+
 test "the report and the queue agree with a plain model" (seed: u64) with scenarios {
   set_time_limit(5m)
   with_catalog(chair => {
@@ -344,6 +377,7 @@ test "the report and the queue agree with a plain model" (seed: u64) with scenar
     put_build(chair, "firefox-2")
     upload_tests(chair, all_tests)
     var model = Model {}, rng = random.new(seed)
+    if rng.below(2) == 0 { add_history(edit model, edit rng, chair, volunteers) }
     for _ in 0..140 {
       take_step(edit model, edit rng, chair, volunteers)
       check_report(model, chair)

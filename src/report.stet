@@ -7,7 +7,8 @@ import ./evidence { Entrant, are_entrants, are_standings, is_faithful }
 import ./pairs { Pair, Standing, passes_all }
 import ./state { Feature, State, database }
 import ./terms {
-  counts, distance, engine_of, is_blocking_failure, is_proof, is_proven, is_unblocked, verdict_in,
+  counts, distance, engine_of, is_blocking_failure, is_proof, is_proof_once_settled, is_proven,
+  is_unblocked, verdict_in,
 }
 import ./verdicts { Verdict }
 
@@ -87,6 +88,13 @@ fn Report.add(edit self, state: State, entrants: [Entrant], name: Str, feature: 
   claim every first: Text {
     every second: Text {
       if is_proof(state, feature, first, second) { @proven.size == (old @proven).size + 1 }
+    }
+  }
+
+  // A feature is never at risk while settling disputes could still prove it.
+  claim every first: Text {
+    every second: Text {
+      if is_proof_once_settled(state, feature, first, second) { @at_risk == old @at_risk }
     }
   }
 

@@ -41,6 +41,18 @@ pub spec fn is_proven(state: State, feature: Feature) -> Bool {
   }
 }
 
+// Says that these two builds would prove the feature if each of their disputes ended in a pass.
+pub spec fn is_proof_once_settled(state: State, feature: Feature, first: Str, second: Str) -> Bool {
+  feature.tests.size > 0
+    and engine_of(state, first) is some(one)
+    and engine_of(state, second) is some(other)
+    and one != other
+    and every test in feature.tests {
+      verdict_in(state, test, first) is :passed | :disputed
+        and verdict_in(state, test, second) is :passed | :disputed
+    }
+}
+
 // A retired build counts only if it has nothing left to pass.
 pub spec fn counts(state: State, feature: Feature, build: Str) -> Bool {
   state.builds.row(build) is some(saved)
