@@ -16,9 +16,8 @@ SPEC.md is silent on these. Each has the answer that the service gives today.
   its failure.
 - **Does a newer build's failure undo a proof?** No. A build that passed everything still counts,
   even once it's retired.
-- **Who settles a dispute on a retired build?** Nobody is asked to. One volunteer's failure there
-  ends that build's part in a proof, and the report doesn't list the dispute, so the feature may be
-  at risk for `too_few_engines` with no blocking test. An editor can put the build back under test.
+- **How many builds may one claim name?** 30, whether they're retired or not. That's as many as can
+  be under test, so someone who has more than that makes several claims.
 - **Does it count if someone in a dispute changes their mind?** No, that result isn't saved. So if
   Ann passes, Bo fails, Ann fails too and Cy passes, the test has passed, until Ann reports it again.
 - **Can the chair free someone's batch?** No. It lasts its four hours, even once they're dismissed.
@@ -34,12 +33,14 @@ SPEC.md is silent on these. Each has the answer that the service gives today.
 5. Nobody is handed a run for a pair that a failure has blocked, and the closest pairs come first.
 6. No run is handed to two volunteers at once.
 7. Only editors change the tests, features and browsers, and nobody can alter or forge another's result.
+8. A feature is never at risk while settling disputes could still prove it, and never proven by a disputed result.
 
 ## Other rules
 - A pair's distance is the runs that its two builds have left, with a dispute counted as one. Ties between features go by name.
 - A batch has one pair's runs for each feature. Disputes come first, then tests that failed on another build under test.
 - Nothing is handed out for a proven feature, or for an engine that one of its builds has already qualified.
 - A failure blocks that build alone. Other builds with its engine are still handed out, as are builds whose sibling's runs are held.
+- A retired build counts for a feature if each of its tests is passed or disputed there, and can then be in the closest pair. A claim for it gets only those disputes.
 - A failure isn't a blocking test once its build is retired, or once its engine has qualified.
 - A result needn't come from a batch, so a volunteer can challenge one. It also counts if it's late, or its build is retired.
 - A volunteer counts at most once for each outcome of a test on a build. Reporting the other outcome against the verdict starts a dispute.

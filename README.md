@@ -48,7 +48,7 @@ The roles are `applicant`, `volunteer`, `editor` and `chair`, and each may do wh
 | `PUT /features/:name` | editor | Takes `{title, tests}` |
 | `DELETE /features/:name` | editor | Drops a feature, and keeps its tests and their results |
 | `GET /browsers`, `/builds`, `/tests`, `/features` | volunteer | Lists them |
-| `POST /batches` | volunteer | Takes `{builds, size?}`, and holds up to `size` runs (20) for four hours. It's 204 if there's nothing useful to run |
+| `POST /batches` | volunteer | Takes `{builds, size?}`, and holds up to `size` runs (20) for four hours. On a retired build, those are only disputes. It's 204 if there's nothing useful to run |
 | `GET /batches`, `DELETE /batches/:id` | volunteer | Lists the runs that the caller still holds, or gives a batch back |
 | `POST /results` | volunteer | Takes `{results: [{test, revision, build, outcome}]}`, where an outcome is `passed` or `failed`. Each gets a receipt: `recorded`, `already_known`, `needs_another_volunteer` or `outdated` |
 | `GET /results?test=NAME` | editor | Shows a test's runs and verdict on each build |
@@ -102,7 +102,7 @@ for a store that began empty and has only been changed under these rules.
   builds with different engines have each passed the current revision of every one, and the report
   names two such builds. It's at risk exactly when the saved results leave it no pair, and has the
   right reason. Otherwise it's open, with a closest pair and that pair's runs left. A retired build
-  is in a pair only if it has passed every test.
+  is in a pair only if each test is passed or disputed there.
 - *Blocking tests.* An open or at-risk feature lists each test that failed on a build under test
   whose engine hasn't qualified. An open one also lists those that are disputed or unrun on its
   closest pair. Each names just those builds, and nothing else is listed, not even other disputes.

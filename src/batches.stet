@@ -81,10 +81,8 @@ fn claim_batch(volunteer: Volunteer, request: Request, wanted: Claim) -> Respons
 
 fn check_builds(state: State, names: [Text]) {
   for at, name in names {
-    build = state.builds.get(name)
-      else fail error.new(422, "builds[{at}] isn't recorded.", code: "unknown_build")
-    if build.is_retired {
-      fail error.new(422, "builds[{at}] is retired.", code: "retired_build")
+    if not state.builds.has(name) {
+      fail error.new(422, "builds[{at}] isn't recorded.", code: "unknown_build")
     }
   }
 }

@@ -68,11 +68,11 @@ test "a batch ends after four hours, and a late result still counts" {
   })
 }
 
-test "a claim needs a volunteer, and builds that are under test" {
+test "a claim needs a volunteer, and builds that are recorded" {
   with_catalog(chair => {
     put_build(chair, "edge-1", retired: true)
     expect post_claim(sign_up("ann"), ["firefox-1"]).status() == 403
-    expect post_claim(chair, ["firefox-1", "edge-1"]).text_at("error") == "retired_build"
+    expect runs_of(post_claim(chair, ["firefox-1", "edge-1"])) == ["firefox-1:a", "firefox-1:b"]
     expect post_claim(chair, ["firefox-9"]).text_at("error") == "unknown_build"
     expect post_claim(chair, []).status() == 400
     for size in [0, 101] {

@@ -67,11 +67,13 @@ pub spec fn are_standings(state: State, feature: Feature, standings: [Standing])
 }
 
 // A build under test has its own standing. A retired one may share that of another build with its
-// engine, which has done just as well.
+// engine, which has passed every test.
 spec fn speaks_for(state: State, feature: Feature, standing: Standing, name: Str) -> Bool {
   state.builds.row(name) is some(build)
-    and (standing.build == name or (build.is_retired and standing.runs_left == 0))
-    and sums_up(state, feature, standing, name)
+    and engine_of(state, name) is some(engine)
+    and engine == standing.engine
+    and (standing.build == name
+      or (build.is_retired and runs_needed(state, feature, standing.build) == 0))
 }
 
 // What judging needs to know of a build. It's looked up once, for all of the features.
@@ -105,21 +107,22 @@ pub fn entrants_of(state: State) -> List<Entrant> {
   entrants
 }
 
-// Whether this build has passed every test. `gaps` has the positions of the tests that stopped
-// earlier builds. Builds tend to lack the same passes, so those are tried first.
-fn passes_every(tests: [Current], entrant: Entrant, edit gaps: List<Size>) -> Bool {
+// Whether each test is passed or disputed on this build. `gaps` has the positions of the tests that
+// stopped earlier builds. Builds tend to lack the same passes, so those are tried first.
+fn has_no_gap(tests: [Current], entrant: Entrant, edit gaps: List<Size>) -> Bool {
   proved require every at in gaps { at < tests.size }
   claim every at in gaps { at < tests.size }
-  claim result == every test in tests { test.verdict_on(entrant.build) is :passed }
+  claim result == every test in tests { test.verdict_on(entrant.build) is :passed | :disputed }
 
-  if gaps.any(at => tests[at].verdict_on(entrant.build) is not :passed) { return false }
-  gap = tests.find_where(test => test.verdict_on(entrant.build) is not :passed) else return true
+  if gaps.any(at => tests[at].verdict_on(entrant.build) is :unrun | :failed) { return false }
+  gap = tests.find_where(test => test.verdict_on(entrant.build) is :unrun | :failed)
+    else return true
   gaps.push(gap)
   false
 }
 
-// Returns a standing for each build under test, in the entrants' order. Nobody will run a retired
-// build again, so it has one only if it's the first with its engine to have passed every test.
+// Returns a standing for each build under test, in the entrants' order. A retired build has one
+// only if it counts, and no earlier build with its engine has passed every test.
 // Retired builds come to have most of the results, and a claim hasn't the time to read them all.
 pub fn standings_of(
   state: ProofOnly<State>,
@@ -145,7 +148,7 @@ pub fn standings_of(
 
     if entrant.is_retired {
       if finished_engines.has(entrant.engine) { continue }
-      if not passes_every(tests, entrant, edit gaps) { continue }
+      if not has_no_gap(tests, entrant, edit gaps) { continue }
     }
 
     verdicts = tests.map(test => test.verdict_on(entrant.build))

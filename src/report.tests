@@ -93,7 +93,7 @@ test "an open feature lists a failure outside its closest pair, until that build
   })
 }
 
-test "a retired build counts only if it passed everything" {
+test "a retired build doesn't count while it has an unrun test" {
   with_catalog(chair => {
     pass_grid(chair, ["chrome-1"])
     _ = send_result(chair, "firefox-1", "a", :passed)

@@ -8,8 +8,8 @@ import ./verdicts { Run, adds_fairly }
 // Browsers that have the same engine are one implementation.
 pub data Browser { engine: Name }
 
-// One release of a browser. It's *under test* until it's retired, and then nobody is asked to run
-// it.
+// One release of a browser. It's *under test* until it's retired, and then it's only handed out
+// to settle a dispute.
 pub data Build { browser: Text, is_retired: Bool = false }
 
 // `version` is the editors' own label, such as a hash of the test's files. `revision` counts the

@@ -53,11 +53,11 @@ pub spec fn is_proof_once_settled(state: State, feature: Feature, first: Str, se
     }
 }
 
-// A retired build counts only if it has nothing left to pass.
+// A retired build counts only if all that it has left are disputes.
 pub spec fn counts(state: State, feature: Feature, build: Str) -> Bool {
   state.builds.row(build) is some(saved)
     and (not saved.is_retired
-      or every test in feature.tests { verdict_in(state, test, build) is :passed })
+      or every test in feature.tests { verdict_in(state, test, build) is :passed | :disputed })
 }
 
 pub spec fn can_pass(state: State, feature: Feature, build: Str) -> Bool {

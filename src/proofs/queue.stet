@@ -48,7 +48,7 @@ spec fn follows_earlier(prospects: [Prospect], slot: Slot, earlier: [Slot]) -> B
   }
 }
 
-// A retired build has no runs to make, so leaving some out of the standings loses no option.
+// The retired builds that have no standing aren't wanted, so leaving them out loses no option.
 proof fn shows_options(state: State, offer: Offer, feature: Feature, standings: [Standing]) {
   require are_standings(state, feature, standings)
   claim every own: Text {
