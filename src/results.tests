@@ -1,8 +1,8 @@
 import tasks
-import server/scenarios { kill, start }
+import server/scenarios { TestClient, kill, start }
 import server/two_worlds
 import ./main {
-  admit, give_role, logged_in, post_claim, post_result, send_result, sign_up, upload_tests,
+  admit, give_role, logged_in, post_claim, post_result, runs_of, send_result, sign_up, upload_tests,
   with_catalog,
 }
 
@@ -24,6 +24,47 @@ test "a conflict waits for another volunteer, even across a crash" {
     shown = chair.get("/results?test=a")
     expect shown.text_at("builds.0.verdict") == "passed" and shown.int_at("builds.0.runs.size") == 3
     expect ann.get("/results?test=a").status() == 403
+  })
+}
+
+// Returns the verdict on `a` for the first build that has runs, and how many it has.
+fn shown_for_a(chair: TestClient) -> (Text, Int) {
+  shown = chair.get("/results?test=a")
+  (shown.text_at("builds.0.verdict"), shown.int_at("builds.0.runs.size"))
+}
+
+test "a result that's changed during a dispute is saved once, and counts like any other" {
+  with_catalog(chair => {
+    (ann, bob) = (admit(chair, "ann"), admit(chair, "bob"))
+    _ = send_result(ann, "chrome-1", "a", :passed)
+    _ = send_result(bob, "chrome-1", "a", :failed)
+    for receipt in ["needs_another_volunteer", "already_known"] {
+      expect send_result(ann, "chrome-1", "a", :failed) == receipt
+      expect shown_for_a(chair) == ("disputed", 3)
+    }
+
+    _ = send_result(admit(chair, "cyd"), "chrome-1", "a", :passed)
+    expect shown_for_a(chair) == ("disputed", 4)
+    _ = send_result(admit(chair, "dee"), "chrome-1", "a", :failed)
+    expect shown_for_a(chair) == ("failed", 5)
+  })
+}
+
+test "giving way doesn't end a dispute, which is still handed to another volunteer" {
+  with_catalog(chair => {
+    (ann, bob, cyd) = (admit(chair, "ann"), admit(chair, "bob"), admit(chair, "cyd"))
+    _ = send_result(ann, "chrome-1", "a", :passed)
+    _ = send_result(bob, "chrome-1", "a", :failed)
+    _ = send_result(bob, "chrome-1", "a", :passed)
+    expect shown_for_a(chair) == ("disputed", 3)
+
+    kill()
+    start([])
+    expect shown_for_a(chair) == ("disputed", 3)
+    expect runs_of(post_claim(bob, ["chrome-1"])) == ["chrome-1:b"]
+    expect runs_of(post_claim(cyd, ["chrome-1"])) == ["chrome-1:a"]
+    _ = send_result(cyd, "chrome-1", "a", :passed)
+    expect shown_for_a(chair) == ("passed", 4)
   })
 }
 
