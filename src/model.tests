@@ -42,11 +42,10 @@ fn Model.report(edit self, who: Int, run: Str, passed: Bool) -> Text {
   is_new = cell.votes.all(vote => vote.0 != who)
   conflicts = cell.stands == some(not passed)
   if cell.votes.has((who, passed)) { return "already_known" }
-  if not is_new and not conflicts {
-    return if cell.stands is none { "needs_another_volunteer" } else { "already_known" }
-  }
+  if not is_new and cell.stands == some(passed) { return "already_known" }
 
   cell.votes.push((who, passed))
+  if not is_new and cell.stands is none { return "needs_another_volunteer" }
   if conflicts {
     cell.stands = none
   } else if cell.votes.sum(vote => if vote.1 == passed { 1 } else { -1 }) > 0 {
@@ -203,6 +202,17 @@ fn check_result(
   expect send_result(client, build, test, outcome, model.revisions[test]) == expected
 }
 
+// Compares the outcomes that are saved for a test on each build, and their order.
+fn check_runs(model: Model, chair: TestClient, test: Str) {
+  shown = json.parse(chair.get("/results?test={test}").body).at("builds").items().map(it => {
+    (it.at("build").text(), it.at("runs").items().map(run => run.at("outcome").text() == "passed"))
+  })
+
+  expect shown == all_builds.filter_map(build => {
+    (build, (try model.cells.get("{build}:{test}")).votes.map(vote => vote.1))
+  })
+}
+
 fn check_claim(edit model: Model, who: Int, client: TestClient, builds: List<Text>, size: Int) {
   useful = model.useful_runs(who, builds)
   reply = post_claim(client, builds, size)
@@ -294,7 +304,10 @@ fn take_step(edit model: Model, edit rng: random.Rng, chair: TestClient, volunte
   test = pick(edit rng, all_tests)
   revision = model.revisions.get(test) else panic("no such test")
   match rng.below(46) {
-    0..=21 => check_result(edit model, who, volunteers[who], build, test, rng.below(5) > 0)
+    0..=21 => {
+      check_result(edit model, who, volunteers[who], build, test, rng.below(5) > 0)
+      check_runs(model, chair, test)
+    }
     22..=29 => {
       offered = Set.of(List.filled_by(1 + rng.below(3), _ => pick(edit rng, all_builds)))
       check_claim(edit model, who, volunteers[who], offered.keys(), 1 + rng.below(5))

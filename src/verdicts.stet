@@ -45,6 +45,9 @@ pub fn record(edit runs: List<Run>, take run: Run) -> Receipt {
   claim if not has_run(old runs, old run.volunteer) { result is :recorded }
   claim if (old runs).has(old run) { result is :already_known }
 
+  // No result is thrown away, unless it only repeats a verdict that stands.
+  claim runs.has(old run) or verdict_of(runs) == verdict_for(old run.outcome)
+
   // Only another volunteer ends a dispute.
   claim if verdict_of(old runs) is :disputed and verdict_of(runs) is not :disputed {
     every earlier in old runs { earlier.volunteer != old run.volunteer }
