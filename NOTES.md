@@ -18,8 +18,6 @@ SPEC.md is silent on these. Each has the answer that the service gives today.
   even once it's retired.
 - **How many builds may one claim name?** 30, whether they're retired or not. That's as many as can
   be under test, so someone who has more than that makes several claims.
-- **Does it count if someone in a dispute changes their mind?** No, that result isn't saved. So if
-  Ann passes, Bo fails, Ann fails too and Cy passes, the test has passed, until Ann reports it again.
 - **Can the chair free someone's batch?** No. It lasts its four hours, even once they're dismissed.
 - **May the last chair leave?** Yes, and then only the server's operator can appoint another.
 - **How much history does the group need?** There's room for 500 builds ever, and voided results
@@ -34,6 +32,7 @@ SPEC.md is silent on these. Each has the answer that the service gives today.
 6. No run is handed to two volunteers at once.
 7. Only editors change the tests, features and browsers, and nobody can alter or forge another's result.
 8. A feature is never at risk while settling disputes could still prove it, and never proven by a disputed result.
+9. Nobody ends a dispute that they're part of, however they change their result.
 
 ## Other rules
 - A pair's distance is the runs that its two builds have left, with a dispute counted as one. Ties between features go by name.
@@ -44,6 +43,7 @@ SPEC.md is silent on these. Each has the answer that the service gives today.
 - A failure isn't a blocking test once its build is retired, or once its engine has qualified.
 - A result needn't come from a batch, so a volunteer can challenge one. It also counts if it's late, or its build is retired.
 - A volunteer counts at most once for each outcome of a test on a build. Reporting the other outcome against the verdict starts a dispute.
+- Reporting the other outcome during a dispute is saved and counts like any other run, but gets `needs_another_volunteer` and leaves the test disputed.
 - A submission that names an unknown test, build or revision saves nothing. An outdated result is skipped, and the rest are saved.
 - Changing a test back doesn't revive its old results.
 - A batch keeps its runs if their pair is blocked or someone else reports them after the claim, and loses those whose test changes.

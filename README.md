@@ -83,8 +83,8 @@ account, so someone whom the chair admits twice counts twice. src/terms.stet def
   test is removed, and a build or a feature names only those that exist.
 - No saved run is changed or removed. A new one is in its caller's name, and they're at least a
   volunteer. It's of a test's current revision, on a known build.
-- Nobody reports the same outcome twice for a test on a build. All that their second run can do is
-  start a dispute, so it never ends one.
+- Nobody reports the same outcome twice for a test on a build. Their second run always leaves the
+  test disputed, so it never ends a dispute.
 - A changed test gets a new revision, which has no results.
 - A volunteer claims runs only for themselves, and nobody else takes one before the hold ends.
 
@@ -92,10 +92,11 @@ That a new revision has no results, and that runs are of current tests on known 
 for a store that began empty and has only been changed under these rules.
 
 **Proved of the functions that the routes call:**
-- *Results.* A test counts as passed or failed on a build exactly when its latest run says so, and
-  most of its runs agree. A run that conflicts with the verdict starts a dispute, unless that
+- *Results.* A test counts as passed or failed on a build exactly when its latest run says so, most
+  of its runs agree, and that run's volunteer hasn't also reported the other outcome. A run that conflicts with the verdict starts a dispute, unless that
   outcome is already saved in its volunteer's name. A volunteer's first run of a current test on a
-  known build is always saved, and a run is saved exactly when its receipt is `recorded`.
+  known build is always saved, and so is their other outcome, unless it's already the verdict. A run
+  is saved exactly when its receipt is `recorded` or `needs_another_volunteer`.
 - *Tests.* A test's revision moves only if its URL or version changes, and that leaves every other
   test and all saved runs alone.
 - *The report.* Each feature is in exactly one list. It's proven exactly when it has tests, and two

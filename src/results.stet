@@ -18,14 +18,14 @@ pub fn add_routes(edit router: http.Router<Text>) {
 // Saves a run, unless its test has changed since.
 pub fn add_run(edit state: State, slot: Slot, take run: Run) -> Receipt {
   claim state.sheets.differs_only_at(old state.sheets, (slot.test, slot.revision))
-  claim if succeeds and result is :recorded {
+  claim if succeeds and result.is_saved {
     state.tests.row(slot.test)?.revision == some(slot.revision)
   }
 
   // The run is saved exactly when the receipt says so, and no other is touched.
   spec earlier = (old state).saved_runs(slot)
   claim state.saved_runs(slot)
-    == if succeeds and result is :recorded { earlier + [old run] } else { earlier }
+    == if succeeds and result.is_saved { earlier + [old run] } else { earlier }
   claim every other: Slot {
     other == slot or state.saved_runs(other) == (old state).saved_runs(other)
   }
@@ -47,6 +47,11 @@ pub fn add_run(edit state: State, slot: Slot, take run: Run) -> Receipt {
     }
   }
 
+  // No result for a current test is thrown away, unless it only repeats a verdict that stands.
+  claim if succeeds and result is not :outdated and not state.saved_runs(slot).has(old run) {
+    (verdict_of(earlier), old run.outcome) is (:passed, :passed) | (:failed, :failed)
+  }
+
   claim if succeeds and result is :outdated {
     state.tests.row(slot.test) is some(saved) and slot.revision < saved.revision
   }
@@ -65,7 +70,7 @@ pub fn add_run(edit state: State, slot: Slot, take run: Run) -> Receipt {
 
   var runs = state.runs_in(slot)
   receipt = verdicts.record(edit runs, run)
-  if receipt is :recorded { state.put_runs(slot, runs) }
+  if receipt.is_saved { state.put_runs(slot, runs) }
   receipt
 }
 

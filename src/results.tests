@@ -19,10 +19,10 @@ test "a conflict waits for another volunteer, even across a crash" {
     start([])
     expect send_result(ann, "chrome-1", "a", :failed) == "needs_another_volunteer"
     expect chair.get("/results?test=a").text_at("builds.0.verdict") == "disputed"
-    expect send_result(cy, "chrome-1", "a", :passed) == "recorded"
+    expect send_result(cy, "chrome-1", "a", :failed) == "recorded"
 
     shown = chair.get("/results?test=a")
-    expect shown.text_at("builds.0.verdict") == "passed" and shown.int_at("builds.0.runs.size") == 3
+    expect shown.text_at("builds.0.verdict") == "failed" and shown.int_at("builds.0.runs.size") == 4
     expect ann.get("/results?test=a").status() == 403
   })
 }

@@ -14,18 +14,25 @@ table verdict_for(outcome: Outcome) -> Verdict {
   :failed => :failed
 }
 
-// The latest run stands if most runs agree with it. A majority isn't enough by itself, since a run
-// that contradicts it calls for another, however many came before.
+// The latest run stands if most runs agree with it, and its volunteer hasn't also reported the
+// other outcome. A majority isn't enough by itself, since a run that contradicts it calls for
+// another, however many came before.
 pub fn verdict_of(runs: [Run]) -> Verdict {
   claim (result is :unrun) == runs.is_empty()
   claim if result is :passed { count_of(runs, :passed) > count_of(runs, :failed) }
   claim if result is :failed { count_of(runs, :failed) > count_of(runs, :passed) }
   claim if result is :disputed { count_of(runs, :passed) > 0 and count_of(runs, :failed) > 0 }
   claim if runs.last() is some(latest) {
-    (result is not :disputed) == (2 * count_of(runs, latest.outcome) > runs.size)
+    (result is not :disputed)
+      == (2 * count_of(runs, latest.outcome) > runs.size
+        and every run in runs { run.volunteer != latest.volunteer or run == latest })
   }
 
   latest = runs.last() else return :unrun
+  if runs.any(run => run.outcome != latest.outcome and run.volunteer == latest.volunteer) {
+    return :disputed
+  }
+
   agreeing = runs.count(run => run.outcome == latest.outcome)
   if agreeing > runs.size - agreeing { verdict_for(latest.outcome) } else { :disputed }
 }
@@ -34,14 +41,21 @@ spec fn count_of(runs: [Run], outcome: Outcome) -> Int { runs.count(run => run.o
 
 pub fn has_run(runs: [Run], volunteer: Str) -> Bool { runs.any(run => run.volunteer == volunteer) }
 
-// What became of a reported run. One that's `outdated` is for a test that has since changed.
-pub type Receipt = recorded | already_known | needs_another_volunteer | outdated
+// What became of a reported run. One that `needs_another_volunteer` is by someone in a dispute, and
+// one that's `outdated` is for a test that has since changed.
+pub table Receipt         | is_saved: Bool {
+  recorded                | true
+  already_known           | false
+  needs_another_volunteer | true
+  outdated                | false
+}
+
 pub Receipt is Json
 
-// Adds a run, if it counts. Someone who has run the test before can start a dispute by
-// contradicting themselves, but can't add weight to a result, or end a dispute.
+// Adds a run, if it counts. Someone who has run the test before can report its other outcome, to
+// start a dispute or during one, but can't add weight to a verdict, or end a dispute.
 pub fn record(edit runs: List<Run>, take run: Run) -> Receipt {
-  claim runs == if result is :recorded { old runs + [old run] } else { old runs }
+  claim runs == if result.is_saved { old runs + [old run] } else { old runs }
   claim if not has_run(old runs, old run.volunteer) { result is :recorded }
   claim if (old runs).has(old run) { result is :already_known }
 
@@ -62,14 +76,11 @@ pub fn record(edit runs: List<Run>, take run: Run) -> Receipt {
   }
 
   if runs.has(run) { return :already_known }
-  if has_run(runs, run.volunteer) {
-    verdict = verdict_of(runs)
-    if verdict is :disputed { return :needs_another_volunteer }
-    if verdict == verdict_for(run.outcome) { return :already_known }
-  }
+  (is_rerun, verdict) = (has_run(runs, run.volunteer), verdict_of(runs))
+  if is_rerun and verdict == verdict_for(run.outcome) { return :already_known }
 
   runs.push(run)
-  :recorded
+  if is_rerun and verdict is :disputed { :needs_another_volunteer } else { :recorded }
 }
 
 // Says that none of the runs after the `earlier` ones counts a volunteer twice, or ends a dispute
@@ -79,12 +90,12 @@ pub fn adds_fairly(earlier: [Run], later: [Run]) -> Bool {
 }
 
 // The last run has to be its volunteer's first, or else to report their other outcome and so start
-// a dispute.
+// a dispute, or leave one open.
 fn ends_fairly(runs: [Run]) -> Bool {
   run = runs.last() else return true
   earlier = runs[..runs.size - 1]
   earlier.all(other => other.volunteer != run.volunteer)
     or (not earlier.has(run)
-      and verdict_of(earlier) is not :disputed
+      and verdict_of(earlier) != verdict_for(run.outcome)
       and verdict_of(runs) is :disputed)
 }

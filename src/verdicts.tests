@@ -29,6 +29,11 @@ test "those who disagreed can't settle it by repeating or by giving way" {
   for again in ["a+", "a-", "b+", "b-", "a- b+"] { expect after("a+ b- {again}") == :disputed }
 }
 
+test "a result that's changed during a dispute counts when another volunteer comes" {
+  expect after("a+ b- a- c+") == :disputed and after("a+ b- a- c-") == :failed
+  expect after("a+ b- a- b+ c+") == :passed and after("a+ b- a- c+ c-") == :disputed
+}
+
 test "a volunteer who gets both outcomes needs another too" {
   expect after("a+ a-") == :disputed and after("a+ a- a+") == :disputed
   expect after("a+ a- b+") == :passed
