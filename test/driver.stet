@@ -1,6 +1,7 @@
 // What the scripts share. Each is run in an empty folder, with the built server's path in PROGRAM,
 // a free port in PORT, and its address in URL.
 import exec
+import io
 import json { Json }
 import settings
 import web
@@ -115,4 +116,47 @@ pub fn check_report(api: web.Client, status: Str) {
   if json.parse(body).at(status).items().count() != features {
     panic("a feature has the wrong status")
   }
+}
+
+// Returns how many bytes the server's data folder holds. A file may go while that's being counted.
+pub fn data_size() -> Int {
+  io.walk("data", _ => true, (_, _) => {}).sum(entry => entry.stat.size)
+}
+
+// Kills the server, and starts another on its data, which has to take under 20 s.
+pub fn restart(server: exec.Child) -> exec.Child {
+  _ = exec.stop(server, :kill, 0s)
+  began = Clock.monotonic()
+  started = start()
+  took = Clock.monotonic() - began
+  Console.print("start: {took}")
+  if took >= 20s { panic("the start was too slow") }
+  started
+}
+
+// Reports a pass for each test on the first `build_count` builds, one build after another. The data
+// folder has to stay under 2 GB, and the passes have to outlast a kill.
+pub fn check_import(test_count: Size, build_count: Size) {
+  var server = start()
+  chair = log_in_chair()
+  add_builds(chair)
+  tests = List.filled_by(test_count, number => test_name(number))
+  upload_tests(chair, tests)
+  for number in 0..build_count {
+    build = build_name(number)
+    post_results(chair, tests.map(test => ResultForm { test, build, outcome: "passed" }))
+    if data_size() >= 2_000_000_000 { panic("the data folder reached 2 GB at build {number}") }
+  }
+
+  Console.print("data: {data_size()} bytes")
+  server = restart(server)
+  for test in tests {
+    shown = json.parse(chair.get("/results?test={test}").body)
+    if shown.at("builds").items().filter(it => it.at("verdict").text() == "passed").size
+        != build_count {
+      panic("a pass was lost")
+    }
+  }
+
+  stop(server)
 }

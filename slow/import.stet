@@ -1,0 +1,4 @@
+// Imports results for 20,000 tests on 220 builds. README.md says how to run it.
+import ../test/driver
+
+fn main() { driver.check_import(20_000, 220) }
