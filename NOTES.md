@@ -21,7 +21,7 @@ SPEC.md is silent on these. Each has the answer that the service gives today.
 - **Can the chair free someone's batch?** No. It lasts its four hours, even once they're dismissed.
 - **May the last chair leave?** Yes, and then only the server's operator can appoint another.
 - **How much history does the group need?** There's room for 500 builds ever, and voided results
-  are kept for good. README.md says what a long history costs. Lifting that takes a new saved layout.
+  are kept for good.
 
 ## Rules that always hold
 1. A feature is proven only if it has tests, and two browsers with different engines pass them all.
@@ -33,6 +33,7 @@ SPEC.md is silent on these. Each has the answer that the service gives today.
 7. Only editors change the tests, features and browsers, and nobody can alter or forge another's result.
 8. A feature is never at risk while settling disputes could still prove it, and never proven by a disputed result.
 9. Nobody ends a dispute that they're part of, however they change their result.
+10. No saved result is lost or altered by an upgrade.
 
 ## Other rules
 - A pair's distance is the runs that its two builds have left, with a dispute counted as one. Ties between features go by name.

@@ -67,11 +67,11 @@ and gets its first reply again, even a batch that has since ended. `GET /batches
 There can be 1,000 features, with 2,000 tests each and 20,000 in all, and 500 builds, of which 30
 aren't retired. A request can upload 1,000 tests, claim 100 runs or report 500, and a volunteer can
 hold 500. With all of those tests run on 30 builds, a claim or a report takes about 0.2 s,
-and results on retired builds usually add little. But a long history has two costs:
-- A claim that needs over a second is refused with `over_cpu`. That has been seen only with 470
-  retired builds that each lacked a different pass or two, in features of 1,900 tests.
-- Saving a result rewrites that test's results on every build. Importing 20,000 tests for 220 builds
-  without a pause took 33 GB of disk for a while, and the next start took 95 s.
+and results on retired builds usually add little. But a claim that needs over a second is refused with `over_cpu`. That has been seen only with 470
+retired builds that each lacked a different pass or two, in features of 1,900 tests.
+
+A result takes about 15 bytes of disk. A data folder from an earlier release opens as it is, but
+that release can't open it again once this one has saved a result.
 
 ## How sure it is
 The proofs take the store's word for what it saves, and the library's for who is calling and in

@@ -26,7 +26,7 @@ test "a write that races with its author's dismissal is either saved or refused"
 
     expect statuses[0] == 200
     expect statuses[1] == if stored_rows("browsers").size == 4 { 200 } else { 403 }
-    expect statuses[2] == if stored_rows("sheets").size == 1 { 200 } else { 403 }
+    expect statuses[2] == if stored_rows("pages").size == 1 { 200 } else { 403 }
   })
 }
 

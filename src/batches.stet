@@ -61,6 +61,7 @@ data Claim is Json { builds: BuildNames, size: BatchSize = 20 }
 
 fn claim_batch(volunteer: Volunteer, request: Request, wanted: Claim) -> Response {
   database.write(request, volunteer.caller, (state, tx) => {
+    state.check_sheets()
     offer = Offer {
       volunteer: tx.user_id,
       builds: wanted.builds.map(name => Text(name)),

@@ -8,6 +8,7 @@ import server/auth
 import server/config
 import server/http
 import server/members
+import server/rules
 import server/saved_state
 import ./access { Role }
 import ./accounts
@@ -28,6 +29,14 @@ fn add_routes(edit router: http.Router<Text>) {
   results.add_routes(edit router)
   report.add_routes(edit router)
   router.health("/healthz", () => true)
+  router.background(load_sheets)
+}
+
+// This saves nothing, but a store that's opened on a full disk refuses even that. The server then
+// starts all the same, and tries again in the background.
+fn load_sheets() {
+  if database.state().has_sheets() { return }
+  database.change(rules.no_caller(), (state, _) => state.load_sheets())
 }
 
 fn sign_in(request: http.SignInRequest) -> auth.SignIn<Text> {
@@ -40,6 +49,7 @@ fn main() {
   port = settings.port("PORT") else 8080
   http_config = http.Config {
     max_body: 65_536,
+    max_background_slice: 60s,  // for `load_sheets`
     staff_role: Role.chair.rank,
     logged_params: ["id", "name"],
   }
@@ -47,6 +57,7 @@ fn main() {
   // Check the settings first, since opening the data may upgrade it, and that can't be undone.
   http_config.validate(host)
   with saved_state.Store = database.open() {
+    load_sheets() catch e { Log.line("the results aren't loaded yet: {e}") }
     members.add_admin_from_env("CHAIR_NAME", "CHAIR_PASSWORD", database, Role.chair.rank)
     cores.each(config.core_count(port), _ => {
       http.serve(

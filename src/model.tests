@@ -357,6 +357,7 @@ fn take_step(edit model: Model, edit rng: random.Rng, chair: TestClient, volunte
     else => {
       kill()
       start([])
+      for name in all_tests { check_runs(model, chair, name) }
     }
   }
 }

@@ -33,7 +33,7 @@ fn State.ran(edit self, build: Str, results: Str, volunteer: Str = "bo") {
   for word in results.words() {
     slot = Slot { test: word.first_bytes(1), revision: 1, build }
     run = Run { volunteer, outcome: if word.ends_with("+") { :passed } else { :failed } }
-    @put_runs(slot, @runs_in(slot) + [run])
+    @save_run(slot, run)
   }
 }
 

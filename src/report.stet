@@ -43,7 +43,7 @@ data BlockingTest is Json {
 }
 
 fn show_report(_: Editor, request: Request) -> Report {
-  database.read(request, state => report_of(state))
+  database.read(request, state => report_of(state.with_sheets()))
 }
 
 fn report_of(state: State) -> Report {

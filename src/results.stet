@@ -16,7 +16,7 @@ pub fn add_routes(edit router: http.Router<Text>) {
 }
 
 // Saves a run, unless its test has changed since.
-pub fn add_run(edit state: State, slot: Slot, take run: Run) -> Receipt {
+pub fn add_run(edit state: State, slot: Slot, run: Run) -> Receipt {
   claim state.sheets.differs_only_at(old state.sheets, (slot.test, slot.revision))
   claim if succeeds and result.is_saved {
     state.tests.row(slot.test)?.revision == some(slot.revision)
@@ -25,7 +25,7 @@ pub fn add_run(edit state: State, slot: Slot, take run: Run) -> Receipt {
   // The run is saved exactly when the receipt says so, and no other is touched.
   spec earlier = (old state).saved_runs(slot)
   claim state.saved_runs(slot)
-    == if succeeds and result.is_saved { earlier + [old run] } else { earlier }
+    == if succeeds and result.is_saved { earlier + [run] } else { earlier }
   claim every other: Slot {
     other == slot or state.saved_runs(other) == (old state).saved_runs(other)
   }
@@ -35,21 +35,21 @@ pub fn add_run(edit state: State, slot: Slot, take run: Run) -> Receipt {
   claim if (old state).tests.row(slot.test)?.revision == some(slot.revision)
       and slot.revision >= 1
       and (old state).builds.row(slot.build) is not none
-      and every other in earlier { other.volunteer != old run.volunteer } {
+      and every other in earlier { other.volunteer != run.volunteer } {
     succeeds and result is :recorded
   }
 
   // A new run that conflicts with the verdict starts a dispute, whoever made it.
-  claim if succeeds and result is not :outdated and not earlier.has(old run) {
-    match (verdict_of(earlier), old run.outcome) {
+  claim if succeeds and result is not :outdated and not earlier.has(run) {
+    match (verdict_of(earlier), run.outcome) {
       (:passed, :failed) | (:failed, :passed) => verdict_of(state.saved_runs(slot)) is :disputed
       else => true
     }
   }
 
   // No result for a current test is thrown away, unless it only repeats a verdict that stands.
-  claim if succeeds and result is not :outdated and not state.saved_runs(slot).has(old run) {
-    (verdict_of(earlier), old run.outcome) is (:passed, :passed) | (:failed, :failed)
+  claim if succeeds and result is not :outdated and not state.saved_runs(slot).has(run) {
+    (verdict_of(earlier), run.outcome) is (:passed, :passed) | (:failed, :failed)
   }
 
   claim if succeeds and result is :outdated {
@@ -70,7 +70,7 @@ pub fn add_run(edit state: State, slot: Slot, take run: Run) -> Receipt {
 
   var runs = state.runs_in(slot)
   receipt = verdicts.record(edit runs, run)
-  if receipt.is_saved { state.put_runs(slot, runs) }
+  if receipt.is_saved { state.save_run(slot, run) }
   receipt
 }
 
@@ -85,6 +85,7 @@ data Receipts is Json { receipts: List<Receipt> }
 fn post_results(volunteer: Volunteer, request: Request, submission: Submission) -> Response {
   database.write(request, volunteer.caller, (state, tx) => {
     access.check_role(tx, :volunteer)
+    state.check_sheets()
     var receipts = List<Receipt>()
     spec start = state
     for form in submission.results {
@@ -115,7 +116,8 @@ data TestResults is Json { test: Text, revision: Int, builds: List<BuildResult> 
 
 // Volunteers aren't shown these, so that a run which decides a dispute is made blind.
 fn show_results(_: Editor, request: Request, wanted: Wanted) -> TestResults {
-  database.read(request, state => {
+  database.read(request, saved => {
+    state = saved.with_sheets()
     revision = error.found(state.tests.get(wanted.test)).revision
     var builds = List<BuildResult>()
     for build in state.builds.all().keys() {

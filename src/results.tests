@@ -1,5 +1,5 @@
 import tasks
-import server/scenarios { TestClient, kill, start }
+import server/scenarios { TestClient, becomes_true, kill, power_loss, set_disk_fault, start }
 import server/two_worlds
 import ./main {
   admit, give_role, logged_in, post_claim, post_result, runs_of, send_result, sign_up, upload_tests,
@@ -150,6 +150,46 @@ test "conflicting results that arrive together are both kept" {
 
     expect receipts == ["recorded", "recorded"]
     expect chair.get("/results?test=a").text_at("builds.0.verdict") == "disputed"
+  })
+}
+
+test "whatever fails, the runs that are shown are those that a restart finds" {
+  with_catalog(chair => {
+    volunteers = [admit(chair, "ann"), admit(chair, "bo")]
+    _ = send_result(chair, "chrome-1", "a", :passed)
+    replies = simulate(() => tasks.map_index(2, i => {
+      post_result(volunteers[i], "chrome-1", "a", Outcome.all[i])
+    }))
+
+    _ = send_result(chair, "edge-1", "a", :passed)
+    shown = chair.get("/results?test=a")
+    expect shown.int_at("builds.0.runs.size") >= 1 + replies.count(it => it.end is :status(200))
+    power_loss()
+    start([])
+    expect chair.get("/results?test=a").body == shown.body
+  })
+}
+
+test "on a full disk, a refused result isn't counted, and the rest can be read even after a start" {
+  with_catalog(chair => {
+    _ = send_result(chair, "chrome-1", "a", :passed)
+    shown = chair.get("/results?test=a").body
+    set_disk_fault(:full)
+    expect post_result(chair, "chrome-1", "a", :failed).status() == 507
+    expect chair.get("/results?test=a").body == shown
+    kill()
+    start([])
+    expect chair.get("/results?test=a").body == shown
+    expect chair.get("/report").int_at("open.0.runs_left") == 3
+
+    // Nothing is handed out or saved as if there were no results.
+    set_disk_fault(:ok)
+    expect becomes_true(10m, () => {
+      batch = post_claim(chair, ["chrome-1"])
+      batch.status() < 500 and runs_of(batch) == ["chrome-1:b"]
+    })
+
+    expect send_result(chair, "chrome-1", "a", :passed) == "already_known"
   })
 }
 

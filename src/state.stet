@@ -1,7 +1,9 @@
 // The stored data, and the rules that every change to it has to pass.
+import error
 import server/saved_state { Tx }
 import server/store
 import ./access { Role }
+import ./ledger { Ledger, runs_for }
 import ./names { Line, Link, Name }
 import ./verdicts { Run, adds_fairly }
 
@@ -47,12 +49,16 @@ pub type State {
   pub builds: store.Table<Text, Build> = store.Table(),
   pub tests: store.Table<Text, Test> = store.Table(),
   pub features: store.Table<Text, Feature> = store.Table(),
-  // By test and revision. Only a test's current revision is looked up, so a change voids the rest.
-  pub sheets: store.Table<(Text, Int), Frozen<Sheet>> = store.Table(),
+  pub ledger: Ledger = Ledger.new(),
+  // The ledger's runs, by test and revision. Only a test's current revision is looked up, so a
+  // change voids the rest. Saving these would rewrite a whole sheet for each run.
+  pub sheets: store.Table<(Text, Int), Frozen<Sheet>, store.Unsaved> = store.Table(),
+  // This has a row once `sheets` has been filled in, since a start empties both.
+  pub loaded: store.Table<Int, Bool, store.Unsaved> = store.Table(),
   pub holds: store.Table<Slot, Hold, store.InMemory, HoldIndexes> = store.Table(),
 }
 
-pub State is store.Tables
+pub State is store.Tables { ledger as store.flat }
 
 pub const database = saved_state.Database<State>.new()
 
@@ -71,10 +77,40 @@ pub fn State.runs_in(self, slot: Slot) -> List<Run> {
   sheet.get(slot.build) else []
 }
 
-pub fn State.put_runs(edit self, slot: Slot, take runs: List<Run>) {
+pub fn State.save_run(edit self, slot: Slot, run: Run) {
+  @ledger.add(slot, run)
   var sheet = @sheets.get((slot.test, slot.revision)) else Frozen.of(Sheet())
-  sheet.edit_value(by_build => { by_build[slot.build] = runs })
+  sheet.edit_value(by_build => by_build.get_or_insert(slot.build, []).push(run))
   @sheets.put((slot.test, slot.revision), sheet)
+}
+
+pub fn State.has_sheets(self) -> Bool { @loaded.has(0) }
+
+// A change that reads or adds results calls this first.
+pub fn State.check_sheets(self) {
+  if not @has_sheets() { fail error.unavailable("The results aren't loaded yet.") }
+}
+
+// A read of the results goes through this. Until the sheets are loaded, it works out its own.
+pub fn State.with_sheets(self) -> State {
+  var state = copy self
+  if not state.has_sheets() { state.load_sheets() }
+  state
+}
+
+// Works out the sheets from the ledger.
+pub fn State.load_sheets(edit self) {
+  var sheets = Map<(Text, Int), Sheet>()
+  for row in @ledger.opening.all() { sheets[row.key()] = row.value().value }
+  for from in 0..@ledger.size by 1_024 {
+    for entry in @ledger.entries_in(from, min(from + 1_024, @ledger.size)) {
+      edit sheet = sheets.get_or_insert((entry.slot.test, entry.slot.revision), Sheet())
+      sheet.get_or_insert(entry.slot.build, []).push(entry.run)
+    }
+  }
+
+  for (key, sheet) in sheets.into_list() { @sheets.put(key, Frozen.of(sheet)) }
+  @loaded.put(0, true)
 }
 
 pub fn State.is_current(self, slot: Slot) -> Bool {
@@ -86,7 +122,7 @@ pub State is saved_state.Stored {
 
   fn rules(before: State, after: State, edit tx: Tx) {
     // A new table won't compile until it's listed here.
-    State { browsers, builds, tests, features, sheets, holds } = after
+    State { browsers, builds, tests, features, ledger, sheets, loaded: _, holds } = after
 
     is_editor = tx.role >= Role.editor.rank
     only_editors = browsers.all_changes(before.browsers, (_, _, _) => is_editor)
@@ -131,30 +167,26 @@ pub State is saved_state.Stored {
     kept_tests_exist = tx.keeps_rule("a feature's tests exist", tests_exist)
     proved require kept_tests_exist
 
-    only_adds_own = sheets.all_changes(before.sheets, (_, earlier, later) => {
-      tx.role >= Role.volunteer.rank
-        and later is some(sheet)
-        and only_adds_runs_by(tx.user_id, earlier else Frozen.of(Sheet()), sheet)
+    added = ledger.entries_in(before.ledger.size, ledger.size)
+    only_adds_own = ledger.extends(before.ledger) and added.all(entry => {
+      tx.role >= Role.volunteer.rank and entry.run.volunteer == tx.user_id
     })
 
     kept_only_adds_own =
       tx.keeps_rule("a volunteer only adds runs, in their own name", only_adds_own)
     proved require kept_only_adds_own
 
-    is_fair = sheets.all_changes(before.sheets, (_, earlier, later) => {
-      later is not some(sheet)
-        or sheet.all((build, runs) => adds_fairly(runs_on(earlier, build), runs))
+    are_on_sheets = added.all(entry => {
+      after.runs_in(entry.slot) == before.runs_in(entry.slot) + runs_for(added, entry.slot)
     })
 
+    tx.guard_rule("a run that's saved is also on its sheet", are_on_sheets)
+
+    is_fair = added.all(entry => adds_fairly(before.runs_in(entry.slot), after.runs_in(entry.slot)))
     kept_fair = tx.keeps_rule("nobody counts twice, or ends their own dispute", is_fair)
     proved require kept_fair
 
-    is_current = sheets.all_changes(before.sheets, ((test, revision), _, later) => {
-      tests.get(test)?.revision == some(revision)
-        and later is some(sheet)
-        and sheet.all((build, _) => builds.has(build))
-    })
-
+    is_current = added.all(entry => after.is_current(entry.slot) and builds.has(entry.slot.build))
     tx.guard_rule("a run is of a current test, on a known build", is_current)
 
     is_own_or_expired = holds.all_old_rows(
@@ -189,10 +221,3 @@ spec fn State.is_valid(self) -> Bool {
 }
 
 pub proof fn new_state_is_valid() { claim State {}.is_valid() }
-
-fn only_adds_runs_by(volunteer: Str, earlier: Sheet, later: Sheet) -> Bool {
-  earlier.all((build, _) => later.has(build)) and later.all((build, runs) => {
-    kept = earlier.get(build) else []
-    runs.first_items(kept.size) == kept and runs[kept.size..].all(run => run.volunteer == volunteer)
-  })
-}

@@ -6,7 +6,7 @@ fn sample() -> State {
   state.browsers.put("firefox", Browser { engine: "gecko" })
   state.builds.put("firefox-1", Build { browser: "firefox" })
   state.tests.put("a", test_at("v2", 2))
-  state.put_runs(slot, [pass_by("ann")])
+  state.save_run(slot, pass_by("ann"))
   state.holds.put(slot, hold_for("di"))
   state
 }
@@ -66,7 +66,7 @@ test "a changed test gets a new revision" {
 test "a changed test has no results" {
   expect not is_allowed("ann", :editor, state => {
     state.tests.put("a", test_at("v3", 3))
-    state.put_runs(Slot { ..slot, revision: 3 }, [pass_by("ann")])
+    state.save_run(Slot { ..slot, revision: 3 }, pass_by("ann"))
   })
 }
 
@@ -76,23 +76,26 @@ test "a feature's tests exist" {
 }
 
 test "a volunteer only adds runs, in their own name" {
-  both: List<Run> = [pass_by("ann"), pass_by("bo")]
-  expect is_allowed("bo", :volunteer, state => state.put_runs(slot, both))
-  expect not is_allowed("bo", :applicant, state => state.put_runs(slot, both))
-  expect not is_allowed("cy", :chair, state => state.put_runs(slot, both))
-  expect not is_allowed("bo", :chair, state => state.put_runs(slot, [pass_by("bo")]))
-  expect not is_allowed("bo", :chair, state => state.put_runs(slot, [fail_by("ann")]))
-  expect not is_allowed("bo", :chair, state => state.put_runs(slot, both.reversed()))
-  expect not is_allowed("ann", :chair, state => state.sheets.remove(("a", 2)))
-  expect not is_allowed("ann", :chair, state => state.sheets.put(("a", 2), Frozen.of(Sheet())))
+  expect is_allowed("bo", :volunteer, state => state.save_run(slot, pass_by("bo")))
+  expect not is_allowed("bo", :applicant, state => state.save_run(slot, pass_by("bo")))
+  expect not is_allowed("cy", :chair, state => state.save_run(slot, pass_by("bo")))
+
+  // Only the ledger's own module could alter a run, and ledger.tests tries that.
+  expect not is_allowed("ann", :chair, state => { state.ledger = Ledger.new() })
+}
+
+test "a run that's saved is also on its sheet" {
+  expect not is_allowed("bo", :volunteer, state => state.ledger.add(slot, pass_by("bo")))
 }
 
 // Returns whether the rules let a volunteer add these runs of theirs, in one change.
-fn may_add(saved: List<Run>, added: List<Run>) -> Bool {
+fn may_add(saved: [Run], added: [Run]) -> Bool {
   var before = sample()
-  before.put_runs(slot, saved)
+  before.tests.put("b", test_at("v2", 2))
+  unrun = Slot { ..slot, test: "b" }
+  for run in saved { before.save_run(unrun, run) }
   is_allowed_from(before, added[0].volunteer, :volunteer, state => {
-    state.put_runs(slot, saved + added)
+    for run in added { state.save_run(unrun, run) }
   })
 }
 
@@ -110,7 +113,7 @@ test "nobody counts twice, or ends their own dispute" {
 test "a run is of a current test, on a known build" {
   wrong =
     each(Slot { ..slot, revision: 1 }, Slot { ..slot, test: "x" }, Slot { ..slot, build: "x" })
-  expect not is_allowed("bo", :volunteer, state => state.put_runs(wrong, [pass_by("bo")]))
+  expect not is_allowed("bo", :volunteer, state => state.save_run(wrong, pass_by("bo")))
 }
 
 test "a run stays with its volunteer until the hold ends" {

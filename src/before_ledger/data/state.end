@@ -1,0 +1,2 @@
+
+3773050241 10192 33 2 4016

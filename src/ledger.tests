@@ -1,0 +1,91 @@
+import random
+import server/scenarios { TestClient, kill, start }
+import ./main { batches_of, logged_in, post_claim, send_result }
+import ./state { State }
+
+const slot = Slot { test: "a", revision: 1, build: "firefox-1" }
+const pass = Run { volunteer: "ann", outcome: :passed }
+
+// Returns whether a ledger with a run of each kind still has them both, after this edit.
+fn is_extended_by(make_edit: fn(edit Ledger)) -> Bool {
+  var before = Ledger.new()
+  before.opening.put(("a", 1), Frozen.of(Map.of_pairs([("firefox-1", [pass])])))
+  before.add(slot, Run { ..pass, volunteer: "bo" })
+  var after = copy before
+  make_edit(edit after)
+  after.extends(before)
+}
+
+test "a saved run can't be changed or removed" {
+  expect is_extended_by(ledger => ledger.add(slot, Run { ..pass, volunteer: "cy" }))
+  expect not is_extended_by(ledger => { ledger.size = 0 })
+  expect not is_extended_by(ledger => ledger.pages.remove(0))
+  expect not is_extended_by(ledger => ledger.pages.put(0, []))
+  expect not is_extended_by(ledger => {
+    _ = ledger.pages.update(0, page => { page[0].outcome = :failed })
+  })
+
+  expect not is_extended_by(ledger => ledger.names.put(0, "b"))
+  expect not is_extended_by(ledger => ledger.opening.remove(("a", 1)))
+  expect not is_extended_by(ledger => ledger.opening.put(("a", 1), Frozen.of(Map())))
+  expect not is_extended_by(ledger => ledger.opening.put(("b", 1), Frozen.of(Map())))
+}
+
+// The same few names serve as tests, builds and volunteers, since they share one numbering.
+test "a start finds each run in its slot, in order" (seed: u64) {
+  names: List<Text> = ["a", "b", "c"]
+  var rng = random.new(seed), saved = State {}, expected = Map<Slot, List<Run>>()
+  for _ in 0..rng.below(1_100) {
+    drawn = Slot {
+      test: names[rng.below(3)],
+      revision: 1 + rng.below(2),
+      build: names[rng.below(3)],
+    }
+
+    run = Run { volunteer: names[rng.below(3)], outcome: Outcome.all[rng.below(2)] }
+    saved.ledger.add(drawn, run)
+    expected.get_or_insert(drawn, []).push(run)
+  }
+
+  saved.load_sheets()
+  expect expected.all((drawn, runs) => saved.runs_in(drawn) == runs)
+}
+
+// The service wrote this folder in a scene, before it had a ledger. Ann passed a, b and c on
+// chrome-1, and Bob failed a. Then c changed, and on edge-1 Ann reported both outcomes of it and
+// Bob a failure. Last, Cyd claimed firefox-1. Each line of the answers is a path and its reply.
+const old_folder = embed "before_ledger/data/"
+const old_answers: [u8] = embed "before_ledger/answers.txt"
+
+fn check_old_answers(chair: TestClient) {
+  for line in old_answers.utf8_lossy().lines() {
+    (path, body) = line.cut(' ')
+    expect some(chair.get(path).body[..]) == body
+  }
+}
+
+test "a folder from before the ledger opens with its members, catalog, runs and holds"
+    with scenarios {
+  paths = old_folder.map(((name, _)) => "data/{name}")
+  files = List.filled_by(paths.size, at => (paths[at][..], old_folder[at].1))
+  scenarios.run(main.main, files: files, () => {
+    chair = logged_in("chair")
+    (bob, cyd, eve) = (logged_in("bob"), logged_in("cyd"), logged_in("eve"))
+    check_old_answers(chair)
+    kill()
+    start([])
+    check_old_answers(chair)
+    expect batches_of(cyd).map(batch => batch.1) == [["firefox-1:a", "firefox-1:b"]]
+    expect post_claim(bob, ["firefox-1"]).status() == 204
+
+    // New runs come after the old ones, which still say who is part of the dispute.
+    expect send_result(logged_in("ann"), "chrome-1", "a", :passed) == "already_known"
+    expect send_result(bob, "chrome-1", "a", :passed) == "needs_another_volunteer"
+    expect send_result(cyd, "chrome-1", "a", :passed) == "recorded"
+    shown = eve.get("/results?test=a")
+    expect shown.text_at("builds.0.verdict") == "passed" and shown.int_at("builds.0.runs.size") == 4
+    kill()
+    start([])
+    expect eve.get("/results?test=a").body == shown.body
+  })
+}
