@@ -12,7 +12,7 @@ data FeatureForm is Json { title: Text, tests: List<Text> }
 data BuildForm is Json { browser: Text, retired: Bool }
 pub data ResultForm is Json { test: Text, revision: Int = 1, build: Text, outcome: Text }
 data Submission is Json { results: List<ResultForm> }
-data Claim is Json { builds: List<Text>, size: Int = 100 }
+data Claim is Json { builds: List<Text>, size: Int }
 data Login is Json { name: Text, password: Text = "a long password" }
 data Session is Json { id: Text, token: Text }
 
@@ -101,19 +101,19 @@ pub fn post_results(api: web.Client, results: [ResultForm]) {
 }
 
 // Claims a batch for every build under test, and returns how many runs it has.
-pub fn claim_runs(api: web.Client) -> Int {
+pub fn claim_runs(api: web.Client, size: Int = 100) -> Int {
   began = Clock.monotonic()
   offered = List.filled_by(builds_under_test, number => build_name(number))
-  body = send(api, "POST", "/batches", json.encode(Claim { builds: offered })).body
+  body = send(api, "POST", "/batches", json.encode(Claim { builds: offered, size })).body
   Console.print("claim: {Clock.monotonic() - began}")
   if body.is_empty() { 0 } else { json.parse(body).at("runs").items().count() }
 }
 
-pub fn check_report(api: web.Client, status: Str) {
+pub fn check_report(api: web.Client, status: Str, count: Int = features) {
   began = Clock.monotonic()
   body = api.get("/report").body
   Console.print("report: {Clock.monotonic() - began}, {body.size} bytes")
-  if json.parse(body).at(status).items().count() != features {
+  if json.parse(body).at(status).items().count() != count {
     panic("a feature has the wrong status")
   }
 }
