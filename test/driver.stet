@@ -81,6 +81,15 @@ pub fn add_builds(api: web.Client) {
   }
 }
 
+// Gives each retired build a browser and an engine of its own.
+pub fn separate_engines(api: web.Client) {
+  for number in builds_under_test..builds {
+    name = build_name(number)
+    _ = send(api, "PUT", "/browsers/{name}", "\{\"engine\":\"{name}\"}")
+    _ = send(api, "PUT", "/builds/{name}", json.encode(BuildForm { browser: name, retired: true }))
+  }
+}
+
 pub fn upload_tests(api: web.Client, names: [Text], version: Str = "v1") {
   url = "https://tests.example/".pad_end(500, 'u')
   for chunk in names.chunks(1_000) {

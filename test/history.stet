@@ -8,40 +8,56 @@ import ./driver {
 }
 
 // What kept retired builds from passing every test.
-type History = nothing | a_new_test | a_failure_in_each_engine | scattered_failures | scattered_gaps
+type History =
+  | nothing
+  | a_new_test
+  | a_failure_in_each_engine
+  | scattered_failures
+  | scattered_gaps
+  | one_of_anything
+  | only_disputes
 
-// Returns a retired build's outcome for a test, or none if it wasn't run.
-fn History.outcome(self, build: Int, test: Int, edit rng: random.Rng) -> Text? {
+type Verdict = unrun | passed | failed | disputed
+
+// `odd_test` is a position that's drawn for each build.
+fn History.verdict(self, build: Int, test: Int, odd_test: Int, edit rng: random.Rng) -> Verdict {
   from_end = tests_each - 1 - test
   match self {
-    :a_new_test if from_end == 0 => none
-    :a_failure_in_each_engine if from_end == build % engines => "failed"
-    :scattered_failures if rng.below(4) == 0 => "failed"
-    :scattered_gaps if rng.below(4) == 0 => none
-    else => "passed"
+    :a_new_test if from_end == 0 => :unrun
+    :a_failure_in_each_engine if from_end == build % engines => :failed
+    :scattered_failures if rng.below(4) == 0 => :failed
+    :scattered_gaps if rng.below(4) == 0 => :unrun
+    :one_of_anything if test == odd_test => [Verdict.unrun, :failed, :disputed][rng.below(3)]
+    :only_disputes => :disputed
+    else => :passed
   }
 }
 
-// Returns the retired builds' results, and how many engines those have qualified.
-fn History.draw(self, revision: Int, edit rng: random.Rng) -> (List<ResultForm>, Int) {
-  var results = List<ResultForm>(), qualified = Set<Int>()
+// Has two volunteers report the retired builds' results, and returns how many engines those have
+// qualified.
+fn History.report(self, volunteers: [web.Client], revision: Int, edit rng: random.Rng) -> Int {
+  var first = List<ResultForm>(), second = List<ResultForm>(), qualified = Set<Int>()
   for build in builds_under_test..builds {
     var passes = 0
+    odd_test = rng.below(tests_each)
     for test in 0..tests_each {
-      outcome = @outcome(build, test, edit rng) else continue
-      if outcome == "passed" { passes += 1 }
-      results.push(ResultForm {
-        test: test_name(test),
-        revision,
-        build: build_name(build),
-        outcome,
-      })
+      verdict = @verdict(build, test, odd_test, edit rng)
+      if verdict is :unrun { continue }
+      if verdict is :passed { passes += 1 }
+      outcome = if verdict is :failed { "failed" } else { "passed" }
+      form = ResultForm { test: test_name(test), revision, build: build_name(build), outcome }
+      first.push(form)
+      second.push(
+        if verdict is :disputed { ResultForm { ..form, outcome: "failed" } } else { form }
+      )
     }
 
     if passes == tests_each { _ = qualified.add(build % engines) }
   }
 
-  (results, qualified.size)
+  driver.post_results(volunteers[0], first)
+  driver.post_results(volunteers[1], second)
+  qualified.size
 }
 
 // Two volunteers dispute about this share of the runs on the builds under test, and then claim all
@@ -101,13 +117,16 @@ fn main() {
   for history in History.all {
     Console.print("history: {history.name}")
     revision = void_results(chair, tests, revision)
-    (results, qualified) = history.draw(revision, edit rng)
-    for volunteer in volunteers[..2] { driver.post_results(volunteer, results) }
-
-    is_proven = qualified >= 2
+    is_proven = history.report(volunteers, revision, edit rng) >= 2
     if (driver.claim_runs(chair) == 0) != is_proven { panic("the batch is wrong") }
     driver.check_report(chair, if is_proven { "proven" } else { "open" })
   }
+
+  // Every build still counts here, and no two stand in for each other.
+  Console.print("an engine for each retired build")
+  driver.separate_engines(chair)
+  if driver.claim_runs(chair) == 0 { panic("the batch is wrong") }
+  driver.check_report(chair, "open")
 
   for percent in [0, 50, 100] {
     Console.print("disputed: {percent}%")
