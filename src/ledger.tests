@@ -47,8 +47,8 @@ test "a start finds each run in its slot, in order" (seed: u64) {
     expected.get_or_insert(drawn, []).push(run)
   }
 
-  saved.load_sheets()
-  expect expected.all((drawn, runs) => saved.runs_in(drawn) == runs)
+  saved.sheets.load(saved.ledger)
+  expect expected.all((drawn, runs) => saved.sheets.runs_in(drawn) == runs)
 }
 
 // The service wrote this folder in a scene, before it had a ledger. Ann passed a, b and c on

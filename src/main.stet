@@ -35,8 +35,8 @@ fn add_routes(edit router: http.Router<Text>) {
 // This saves nothing, but a store that's opened on a full disk refuses even that. The server then
 // starts all the same, and tries again in the background.
 fn load_sheets() {
-  if database.state().has_sheets() { return }
-  database.change(rules.no_caller(), (state, _) => state.load_sheets())
+  if database.state().sheets.are_loaded() { return }
+  database.change(rules.no_caller(), (state, _) => state.sheets.load(state.ledger))
 }
 
 fn sign_in(request: http.SignInRequest) -> auth.SignIn<Text> {

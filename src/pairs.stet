@@ -5,6 +5,7 @@ import ./verdicts { Verdict }
 pub type Standing {
   pub readonly build: Text,
   pub readonly engine: Text,
+  pub readonly column: Size?,  // on the sheets
   pub readonly verdicts: List<Verdict>,
   pub readonly runs_left: Size,
   pub readonly can_qualify: Bool,
@@ -12,10 +13,15 @@ pub type Standing {
   claim @runs_left == @verdicts.count(verdict => verdict is not :passed)
   claim @can_qualify == (@verdicts.size > 0 and not @verdicts.has(:failed))
 
-pub fn Standing.new(take build: Text, take engine: Text, take verdicts: List<Verdict>) -> Standing {
+pub fn Standing.new(
+  take build: Text,
+  take engine: Text,
+  column: Size?,
+  take verdicts: List<Verdict>,
+) -> Standing {
   runs_left = verdicts.count(verdict => verdict is not :passed)
   can_qualify = verdicts.size > 0 and not verdicts.has(:failed)
-  Standing { build, engine, verdicts, runs_left, can_qualify }
+  Standing { build, engine, column, verdicts, runs_left, can_qualify }
 }
 
 pub fn Standing.qualifies(self) -> Bool {

@@ -3,7 +3,8 @@ part proofs/queue
 
 import ./evidence { Current, Entrant, are_current, are_entrants, are_standings, is_faithful }
 import ./pairs { Pair, Standing, is_viable, passes_all }
-import ./state { Feature, Slot, State, runs_on }
+import ./sheets { runs_at }
+import ./state { Feature, Slot, State }
 import ./terms { distance, has_engine_qualified, is_proven, is_unblocked, verdict_in }
 import ./verdicts { has_run }
 
@@ -13,10 +14,7 @@ pub data Offer { volunteer: Text, builds: List<Text>, now: Moment }
 // Nobody is asked for a run that's held, or for one that they've already made.
 pub spec fn may_hand_out(state: State, offer: Offer, slot: Slot) -> Bool {
   (if state.holds.row(slot) is some(hold) { hold.expires <= offer.now })
-    and (if state.sheets.row((slot.test, slot.revision)) is some(sheet)
-        and sheet.get(slot.build) is some(runs) {
-          every run in runs { run.volunteer != offer.volunteer }
-        })
+    and every run in state.saved_runs(slot) { run.volunteer != offer.volunteer }
 }
 
 spec fn are_held(state: State, now: Moment, held: Set<Slot>) -> Bool {
@@ -59,7 +57,7 @@ fn free_run(
   }
 
   if standing.verdicts[at] is not :unrun | :disputed { return none }
-  if has_run(runs_on(tests[at].sheet, standing.build), offer.volunteer) { return none }
+  if has_run(runs_at(tests[at].sheet, standing.column), offer.volunteer) { return none }
   slot = Slot { test: feature.tests[at], revision: tests[at].revision, build: standing.build }
   if held.has(slot) { none } else { slot }
 }

@@ -17,7 +17,7 @@ pub fn add_routes(edit router: http.Router<Text>) {
 
 // Saves a run, unless its test has changed since.
 pub fn add_run(edit state: State, slot: Slot, run: Run) -> Receipt {
-  claim state.sheets.differs_only_at(old state.sheets, (slot.test, slot.revision))
+  claim state.sheets.by_test.differs_only_at(old state.sheets.by_test, (slot.test, slot.revision))
   claim if succeeds and result.is_saved {
     state.tests.row(slot.test)?.revision == some(slot.revision)
   }
@@ -68,7 +68,7 @@ pub fn add_run(edit state: State, slot: Slot, run: Run) -> Receipt {
 
   if slot.revision < current.revision { return :outdated }
 
-  var runs = state.runs_in(slot)
+  var runs = state.sheets.runs_in(slot)
   receipt = verdicts.record(edit runs, run)
   if receipt.is_saved { state.save_run(slot, run) }
   receipt
@@ -121,7 +121,7 @@ fn show_results(_: Editor, request: Request, wanted: Wanted) -> TestResults {
     revision = error.found(state.tests.get(wanted.test)).revision
     var builds = List<BuildResult>()
     for build in state.builds.all().keys() {
-      runs = state.runs_in(Slot { test: wanted.test, revision, build })
+      runs = state.sheets.runs_in(Slot { test: wanted.test, revision, build })
       if runs.is_empty() { continue }
       views = runs.map(run => RunView { volunteer: run.volunteer, outcome: run.outcome })
       builds.push(BuildResult { build, verdict: verdict_of(runs), runs: views })

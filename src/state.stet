@@ -5,6 +5,7 @@ import server/store
 import ./access { Role }
 import ./ledger { Ledger, runs_for }
 import ./names { Line, Link, Name }
+import ./sheets { Sheets }
 import ./verdicts { Run, adds_fairly }
 
 // Browsers that have the same engine are one implementation.
@@ -19,10 +20,6 @@ pub data Build { browser: Text, is_retired: Bool = false }
 pub data Test { url: Link, version: Line, revision: Int }
 
 pub data Feature { title: Line, tests: List<Text> }
-
-// The runs of one revision of a test, by build. They're one row so that judging a feature takes a
-// lookup for each test, and not for each test on each build.
-pub type Sheet = Map<Text, List<Run>>
 
 // One revision of one test, on one build.
 pub data Slot { test: Text, revision: Int, build: Text }
@@ -50,11 +47,7 @@ pub type State {
   pub tests: store.Table<Text, Test> = store.Table(),
   pub features: store.Table<Text, Feature> = store.Table(),
   pub ledger: Ledger = Ledger.new(),
-  // The ledger's runs, by test and revision. Only a test's current revision is looked up, so a
-  // change voids the rest. Saving these would rewrite a whole sheet for each run.
-  pub sheets: store.Table<(Text, Int), Frozen<Sheet>, store.Unsaved> = store.Table(),
-  // This has a row once `sheets` has been filled in, since a start empties both.
-  pub loaded: store.Table<Int, Bool, store.Unsaved> = store.Table(),
+  pub sheets: Sheets = Sheets.new(),
   pub holds: store.Table<Slot, Hold, store.InMemory, HoldIndexes> = store.Table(),
 }
 
@@ -62,55 +55,23 @@ pub State is store.Tables { ledger as store.flat }
 
 pub const database = saved_state.Database<State>.new()
 
-pub fn runs_on(sheet: Frozen<Sheet>?, build: Str) -> [Run] {
-  if sheet is some(by_build) and by_build.get(build) is some(runs) { runs } else { [] }
-}
-
-pub spec fn State.saved_runs(self, slot: Slot) -> [Run] {
-  runs_on(@sheets.row((slot.test, slot.revision)), slot.build)
-}
-
-pub fn State.runs_in(self, slot: Slot) -> List<Run> {
-  claim result == @saved_runs(slot)
-
-  sheet = @sheets.get((slot.test, slot.revision)) else return []
-  sheet.get(slot.build) else []
-}
+pub spec fn State.saved_runs(self, slot: Slot) -> [Run] { @sheets.runs(slot) }
 
 pub fn State.save_run(edit self, slot: Slot, run: Run) {
   @ledger.add(slot, run)
-  var sheet = @sheets.get((slot.test, slot.revision)) else Frozen.of(Sheet())
-  sheet.edit_value(by_build => by_build.get_or_insert(slot.build, []).push(run))
-  @sheets.put((slot.test, slot.revision), sheet)
+  @sheets.add(slot, run)
 }
-
-pub fn State.has_sheets(self) -> Bool { @loaded.has(0) }
 
 // A change that reads or adds results calls this first.
 pub fn State.check_sheets(self) {
-  if not @has_sheets() { fail error.unavailable("The results aren't loaded yet.") }
+  if not @sheets.are_loaded() { fail error.unavailable("The results aren't loaded yet.") }
 }
 
 // A read of the results goes through this. Until the sheets are loaded, it works out its own.
 pub fn State.with_sheets(self) -> State {
   var state = copy self
-  if not state.has_sheets() { state.load_sheets() }
+  state.sheets.load(@ledger)
   state
-}
-
-// Works out the sheets from the ledger.
-pub fn State.load_sheets(edit self) {
-  var sheets = Map<(Text, Int), Sheet>()
-  for row in @ledger.opening.all() { sheets[row.key()] = row.value().value }
-  for from in 0..@ledger.size by 1_024 {
-    for entry in @ledger.entries_in(from, min(from + 1_024, @ledger.size)) {
-      edit sheet = sheets.get_or_insert((entry.slot.test, entry.slot.revision), Sheet())
-      sheet.get_or_insert(entry.slot.build, []).push(entry.run)
-    }
-  }
-
-  for (key, sheet) in sheets.into_list() { @sheets.put(key, Frozen.of(sheet)) }
-  @loaded.put(0, true)
 }
 
 pub fn State.is_current(self, slot: Slot) -> Bool {
@@ -122,7 +83,7 @@ pub State is saved_state.Stored {
 
   fn rules(before: State, after: State, edit tx: Tx) {
     // A new table won't compile until it's listed here.
-    State { browsers, builds, tests, features, ledger, sheets, loaded: _, holds } = after
+    State { browsers, builds, tests, features, ledger, sheets, holds } = after
 
     is_editor = tx.role >= Role.editor.rank
     only_editors = browsers.all_changes(before.browsers, (_, _, _) => is_editor)
@@ -154,7 +115,7 @@ pub State is saved_state.Stored {
     proved require kept_revisions
 
     starts_unrun = tests.all_changes(before.tests, (name, _, later) => {
-      later is not some(test) or not sheets.has((name, test.revision))
+      later is not some(test) or not sheets.by_test.has((name, test.revision))
     })
 
     tx.guard_rule("a changed test has no results", starts_unrun)
@@ -177,12 +138,13 @@ pub State is saved_state.Stored {
     proved require kept_only_adds_own
 
     are_on_sheets = added.all(entry => {
-      after.runs_in(entry.slot) == before.runs_in(entry.slot) + runs_for(added, entry.slot)
+      sheets.runs_in(entry.slot) == before.sheets.runs_in(entry.slot) + runs_for(added, entry.slot)
     })
 
     tx.guard_rule("a run that's saved is also on its sheet", are_on_sheets)
 
-    is_fair = added.all(entry => adds_fairly(before.runs_in(entry.slot), after.runs_in(entry.slot)))
+    is_fair =
+      added.all(entry => adds_fairly(before.sheets.runs_in(entry.slot), sheets.runs_in(entry.slot)))
     kept_fair = tx.keeps_rule("nobody counts twice, or ends their own dispute", is_fair)
     proved require kept_fair
 
@@ -211,11 +173,11 @@ pub State is saved_state.Stored {
 
 // No runs are saved for a revision that's still to come, or for an unknown build.
 spec fn State.is_valid(self) -> Bool {
-  every key: (Text, Int) {
-    if @sheets.row(key) is some(sheet) {
-      @tests.row(key.0) is some(test)
-        and key.1 <= test.revision
-        and every build, _ in sheet { @builds.row(build) is not none }
+  every slot: Slot {
+    if @saved_runs(slot).size > 0 {
+      @tests.row(slot.test) is some(test)
+        and slot.revision <= test.revision
+        and @builds.row(slot.build) is not none
     }
   }
 }

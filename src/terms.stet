@@ -1,18 +1,13 @@
 // What the words of NOTES.md mean, in terms of the saved data. The claims about the report and the
 // queue are written with these, and no code calls them.
 import ./names { Name }
-import ./state { Feature, State }
+import ./state { Feature, Slot, State }
 import ./verdicts { Verdict, verdict_of }
 
 // What this build's runs say of the test as it is now.
 pub spec fn verdict_in(state: State, test: Str, build: Str) -> Verdict {
-  if state.tests.row(test) is some(saved)
-      and state.sheets.row((test, saved.revision)) is some(sheet)
-      and sheet.get(build) is some(runs) {
-    verdict_of(runs)
-  } else {
-    :unrun
-  }
+  saved = state.tests.row(test) else return :unrun
+  verdict_of(state.saved_runs(Slot { test, revision: saved.revision, build }))
 }
 
 pub spec fn engine_of(state: State, build: Str) -> Name? {

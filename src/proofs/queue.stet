@@ -48,7 +48,7 @@ spec fn follows_earlier(prospects: [Prospect], slot: Slot, earlier: [Slot]) -> B
   }
 }
 
-// The retired builds that have no standing aren't wanted, so leaving them out loses no option.
+// Each option is a pair of the standings.
 proof fn shows_options(state: State, offer: Offer, feature: Feature, standings: [Standing]) {
   require are_standings(state, feature, standings)
   claim every own: Text {
