@@ -4,6 +4,7 @@ import json { Json }
 import server/http { Request, Response }
 import server/verbs { Verbs }
 import ./access { Editor, Volunteer }
+import ./ledger { Entry }
 import ./names { Name, TestName }
 import ./state { Slot, State, database }
 import ./verdicts { Outcome, Receipt, Run, Verdict, adds_fairly, verdict_of }
@@ -23,15 +24,27 @@ pub fn add_run(edit state: State, slot: Slot, run: Run) -> Receipt {
   }
 
   // The run is saved exactly when the receipt says so, and no other is touched.
+  claim state.ledger.keeps((old state).ledger)
+  claim if succeeds and result.is_saved {
+    state.ledger.size == (old state).ledger.size + 1
+      and state.ledger.entry((old state).ledger.size) == some(Entry { slot, run })
+  } else {
+    identical(state, old state)
+  }
+
   spec earlier = (old state).saved_runs(slot)
-  claim state.saved_runs(slot)
-    == if succeeds and result.is_saved { earlier + [run] } else { earlier }
-  claim every other: Slot {
-    other == slot or state.saved_runs(other) == (old state).saved_runs(other)
+  spec is_ready = (old state).is_in_step() and (old state).sheets.are_loaded()
+  claim if is_ready {
+    state.is_in_step()
+      and state.saved_runs(slot)
+        == (if succeeds and result.is_saved { earlier + [run] } else { earlier })
+      and every other: Slot {
+        other == slot or state.saved_runs(other) == (old state).saved_runs(other)
+      }
   }
 
   // Nobody counts twice or ends their own dispute, and nobody's first run is turned away.
-  claim adds_fairly(earlier, state.saved_runs(slot))
+  claim if is_ready { adds_fairly(earlier, state.saved_runs(slot)) }
   claim if (old state).tests.row(slot.test)?.revision == some(slot.revision)
       and slot.revision >= 1
       and (old state).builds.row(slot.build) is not none
@@ -40,7 +53,7 @@ pub fn add_run(edit state: State, slot: Slot, run: Run) -> Receipt {
   }
 
   // A new run that conflicts with the verdict starts a dispute, whoever made it.
-  claim if succeeds and result is not :outdated and not earlier.has(run) {
+  claim if is_ready and succeeds and result is not :outdated and not earlier.has(run) {
     match (verdict_of(earlier), run.outcome) {
       (:passed, :failed) | (:failed, :passed) => verdict_of(state.saved_runs(slot)) is :disputed
       else => true
@@ -48,7 +61,10 @@ pub fn add_run(edit state: State, slot: Slot, run: Run) -> Receipt {
   }
 
   // No result for a current test is thrown away, unless it only repeats a verdict that stands.
-  claim if succeeds and result is not :outdated and not state.saved_runs(slot).has(run) {
+  claim if is_ready
+      and succeeds
+      and result is not :outdated
+      and not state.saved_runs(slot).has(run) {
     (verdict_of(earlier), run.outcome) is (:passed, :passed) | (:failed, :failed)
   }
 
@@ -89,14 +105,20 @@ fn post_results(volunteer: Volunteer, request: Request, submission: Submission) 
     var receipts = List<Receipt>()
     spec start = state
     for form in submission.results {
-      invariant every test: Text {
-        every revision: Int {
-          every build: Text {
-            spec slot = Slot { test, revision, build }
-            adds_fairly(start.saved_runs(slot), state.saved_runs(slot))
-          }
-        }
+      invariant state.sheets.are_loaded() and state.ledger.keeps(start.ledger)
+      invariant every at in start.ledger.size..state.ledger.size {
+        state.ledger.entry(at) is some(entry)
+          and entry.run.volunteer == tx.user_id
+          and state.is_current(entry.slot)
+          and state.builds.has(entry.slot.build)
       }
+
+      invariant if start.is_in_step() {
+        state.is_in_step()
+          and every slot: Slot { adds_fairly(start.saved_runs(slot), state.saved_runs(slot)) }
+      }
+
+      invariant if start.is_in_step() and start.is_valid() { state.is_valid() }
 
       slot = Slot { test: form.test, revision: form.revision, build: form.build }
       receipts.push(add_run(edit state, slot, Run { volunteer: tx.user_id, outcome: form.outcome }))

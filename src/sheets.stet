@@ -1,7 +1,7 @@
 // The ledger's runs, laid out in memory for judging features. A claim may have to look at each of
 // 20,000 tests on 500 builds within a second, so reading a verdict has to be as cheap as an index.
 import server/store
-import ./ledger { Ledger }
+import ./ledger { Entry, Ledger, runs_for }
 import ./state { Slot }
 import ./verdicts { Run, Verdict, verdict_of }
 
@@ -10,13 +10,13 @@ pub type Sheet { cells: List<Frozen<List<Run>>> = [], verdicts: List<Verdict> = 
   claim @verdicts.size == @cells.size
     and every column in 0..@cells.size { @verdicts[column] == verdict_of(@cells[column].value) }
 
+fn Sheet.runs_at(self, column: Size) -> [Run] {
+  if column < @cells.size { @cells[column].value } else { [] }
+}
+
 // `sheet` is none for a revision that hasn't been run, and `column` for a build that hasn't.
 pub fn runs_at(sheet: Frozen<Sheet>?, column: Size?) -> [Run] {
-  if sheet is some(it) and column is some(at) and at < it.cells.size {
-    it.cells[at].value
-  } else {
-    []
-  }
+  if sheet is some(it) and column is some(at) { it.runs_at(at) } else { [] }
 }
 
 pub fn verdict_at(sheet: Frozen<Sheet>?, column: Size?) -> Verdict {
@@ -30,6 +30,11 @@ pub fn verdict_at(sheet: Frozen<Sheet>?, column: Size?) -> Verdict {
 }
 
 fn Sheet.add(edit self, column: Size, take run: Run) {
+  claim @cells.size == max((old @cells).size, column + 1)
+  claim every at: Size {
+    @runs_at(at) == (old self).runs_at(at) + if at == column { [old run] } else { [] }
+  }
+
   if @cells.size <= column {
     @cells.grow_to(column + 1, Frozen.of([]))
     @verdicts.grow_to(column + 1, :unrun)
@@ -65,7 +70,29 @@ pub fn Sheets.runs_in(self, slot: Slot) -> List<Run> {
   runs_at(@by_test.get((slot.test, slot.revision)), @columns.get(slot.build))
 }
 
+// Whether this revision of a test has been run on any build.
+pub fn Sheets.has_runs(self, test: Str, revision: Int) -> Bool {
+  claim if result {
+    any build: Text { @runs(Slot { test, revision, build }).size > 0 }
+  }
+
+  claim every build: Text { result or @runs(Slot { test, revision, build }).size == 0 }
+
+  @by_test.has((test, revision))
+    and @columns.all().keys().any(build => not @runs_in(Slot { test, revision, build }).is_empty())
+}
+
 fn Sheets.column_for(edit self, build: Str) -> Size {
+  claim identical(self, Sheets { ..old self, columns: @columns })
+  claim @columns.row(build) == some(result) and @columns.differs_only_at(old @columns, build)
+  claim if (old @columns).row(build) is some(column) {
+    result == column and @columns.size() == (old @columns).size()
+  } else {
+    result == (old @columns).size() and @columns.size() == result + 1
+  }
+
+  claim if (old self).has_distinct_columns() { @has_distinct_columns() }
+
   if @columns.get(build) is some(column) { return column }
   column = @columns.size()
   @columns.insert(build, column)
@@ -73,32 +100,151 @@ fn Sheets.column_for(edit self, build: Str) -> Size {
 }
 
 pub fn Sheets.add(edit self, slot: Slot, run: Run) {
+  claim @are_loaded() == (old self).are_loaded()
+  claim @by_test.differs_only_at(old @by_test, (slot.test, slot.revision))
+  claim if (old self).are_tidy() {
+    @are_tidy() and every other: Slot {
+      @runs(other) == (old self).runs(other) + if other == slot { [run] } else { [] }
+    }
+  }
+
   column = @column_for(slot.build)
   var sheet = @by_test.get((slot.test, slot.revision)) else Frozen.of(Sheet {})
   sheet.edit_value(it => it.add(column, run))
   @by_test.put((slot.test, slot.revision), sheet)
 }
 
+// Sheets that are being loaded. They're kept out of the table, where each edit would copy one.
+type Drafts = Map<(Text, Int), Sheet>
+
 // Works out the sheets from the ledger, unless that has been done.
 pub fn Sheets.load(edit self, ledger: Ledger) {
+  claim @are_loaded()
+  claim if (old self).agree_with(ledger) { @agree_with(ledger) }
+
   if @are_loaded() { return }
-
-  // These are kept apart from the table, where editing a sheet would copy it.
-  var drafts = Map<(Text, Int), Sheet>()
+  spec is_new = @agree_with(ledger)
+  var drafts = Drafts()
   for row in ledger.opening.all() {
-    edit sheet = drafts.get_or_insert(row.key(), Sheet {})
-    for build, runs in row.value().value {
-      for run in runs { sheet.add(@column_for(build), run) }
+    invariant identical(@by_test, old @by_test)
+    invariant if is_new {
+      @can_hold(drafts) and every slot: Slot {
+        @drafted(drafts, slot)
+          == if _rest.rows_left().has((slot.test, slot.revision)) {
+            []
+          } else {
+            ledger.opening_runs(slot)
+          }
+      }
     }
+
+    @add_to_drafts(edit drafts, ledger.opening_entries(row.key()))
   }
 
-  for from in 0..ledger.size by 1_024 {
-    for entry in ledger.entries_in(from, min(from + 1_024, ledger.size)) {
-      edit sheet = drafts.get_or_insert((entry.slot.test, entry.slot.revision), Sheet {})
-      sheet.add(@column_for(entry.slot.build), entry.run)
+  var done: Size = 0
+  while done < ledger.size {
+    invariant identical(@by_test, old @by_test) and done <= ledger.size
+    invariant every at in 0..done { ledger.entry(at) is not none }
+    invariant if is_new {
+      @can_hold(drafts)
+        and every slot: Slot { @drafted(drafts, slot) == ledger.runs_before(done, slot) }
     }
+
+    end = min(done + 1_024, ledger.size)
+    @add_to_drafts(edit drafts, ledger.entries_in(done, end))
+    done = end
   }
 
-  for (key, sheet) in drafts.into_list() { @by_test.put(key, Frozen.of(sheet)) }
+  @put_drafts(drafts)
   @loaded.put(0, true)
+}
+
+fn Sheets.add_to_drafts(edit self, edit drafts: Drafts, entries: [Entry]) {
+  claim identical(@by_test, old @by_test)
+  claim if (old self).can_hold(old drafts) {
+    @can_hold(drafts) and every slot: Slot {
+      @drafted(drafts, slot) == (old self).drafted(old drafts, slot) + runs_for(entries, slot)
+    }
+  }
+
+  for done, entry in entries {
+    invariant identical(@by_test, old @by_test)
+    invariant if (old self).can_hold(old drafts) {
+      @can_hold(drafts) and every slot: Slot {
+        @drafted(drafts, slot)
+          == (old self).drafted(old drafts, slot) + runs_for(entries[..done], slot)
+      }
+    }
+
+    @add_to_draft(edit drafts, entry.slot, entry.run)
+  }
+}
+
+fn Sheets.add_to_draft(edit self, edit drafts: Drafts, slot: Slot, run: Run) {
+  claim identical(@by_test, old @by_test)
+  claim if (old self).can_hold(old drafts) {
+    @can_hold(drafts) and every other: Slot {
+      @drafted(drafts, other)
+        == (old self).drafted(old drafts, other) + if other == slot { [run] } else { [] }
+    }
+  }
+
+  column = @column_for(slot.build)
+  drafts.get_or_insert((slot.test, slot.revision), Sheet {}).add(column, run)
+}
+
+fn Sheets.put_drafts(edit self, drafts: Drafts) {
+  claim identical(@columns, old @columns)
+  claim every key: (Text, Int) {
+    if drafts.get(key) is some(draft) {
+      @by_test.row(key) is some(sheet) and identical(sheet.value, draft)
+    } else {
+      identical(@by_test.row(key), (old @by_test).row(key))
+    }
+  }
+
+  for key, draft in drafts { @by_test.put(key, Frozen.of(draft)) }
+}
+
+// ## What the claims say of the sheets
+
+// Says that the sheets have just the ledger's runs, or else are still waiting to be loaded.
+pub spec fn Sheets.agree_with(self, ledger: Ledger) -> Bool {
+  @are_tidy()
+    and if @are_loaded() {
+      ledger.is_whole() and every slot: Slot { @runs(slot) == ledger.runs(slot) }
+    } else {
+      every key: (Text, Int) { @by_test.row(key) is none }
+    }
+}
+
+// That's so at each start, whatever has been saved.
+pub proof fn start_in_agreement(ledger: Ledger) { claim Sheets.new().agree_with(ledger) }
+
+// Says that no two builds share a column, and that those still to be given out have no runs.
+pub spec fn Sheets.are_tidy(self) -> Bool {
+  @has_distinct_columns() and every key: (Text, Int) {
+    if @by_test.row(key) is some(sheet) { sheet.cells.size <= @columns.size() }
+  }
+}
+
+spec fn Sheets.has_distinct_columns(self) -> Bool {
+  every build: Text {
+    if @columns.row(build) is some(column) {
+      column < @columns.size()
+        and every other: Text { other == build or @columns.row(other) != some(column) }
+    }
+  }
+}
+
+spec fn Sheets.can_hold(self, drafts: Drafts) -> Bool {
+  @has_distinct_columns() and every key: (Text, Int) {
+    if drafts.get(key) is some(draft) { draft.cells.size <= @columns.size() }
+  }
+}
+
+spec fn Sheets.drafted(self, drafts: Drafts, slot: Slot) -> [Run] {
+  draft = drafts.get((slot.test, slot.revision)) else return []
+  column = @columns.row(slot.build) else return []
+  draft.runs_at(column)
 }

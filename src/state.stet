@@ -115,7 +115,7 @@ pub State is saved_state.Stored {
     proved require kept_revisions
 
     starts_unrun = tests.all_changes(before.tests, (name, _, later) => {
-      later is not some(test) or not sheets.by_test.has((name, test.revision))
+      later is not some(test) or not sheets.has_runs(name, test.revision)
     })
 
     tx.guard_rule("a changed test has no results", starts_unrun)
@@ -145,11 +145,11 @@ pub State is saved_state.Stored {
 
     is_fair =
       added.all(entry => adds_fairly(before.sheets.runs_in(entry.slot), sheets.runs_in(entry.slot)))
-    kept_fair = tx.keeps_rule("nobody counts twice, or ends their own dispute", is_fair)
-    proved require kept_fair
+    tx.guard_rule("nobody counts twice, or ends their own dispute", is_fair)
 
     is_current = added.all(entry => after.is_current(entry.slot) and builds.has(entry.slot.build))
-    tx.guard_rule("a run is of a current test, on a known build", is_current)
+    kept_current = tx.keeps_rule("a run is of a current test, on a known build", is_current)
+    proved require kept_current
 
     is_own_or_expired = holds.all_old_rows(
       before.holds,
@@ -163,18 +163,23 @@ pub State is saved_state.Stored {
     kept_holds_own = tx.keeps_rule("a volunteer claims runs only for themselves", holds_own)
     proved require kept_holds_own
 
-    // These two also rest on what earlier changes saved. Only a test skips proofs.
+    // These also rest on what earlier changes did. Only a test skips proofs.
     if not tx.skips_proof {
-      proved require if before.is_valid() { after.is_valid() }
-      proved require if before.is_valid() { starts_unrun and is_current }
+      proved require if before.is_in_step() { after.is_in_step() and is_fair }
+      proved require if before.is_in_step() and before.is_valid() {
+        after.is_valid() and starts_unrun
+      }
     }
   }
 }
 
+// Each start begins in step, whatever has been saved (`sheets.start_in_agreement`).
+pub spec fn State.is_in_step(self) -> Bool { @sheets.agree_with(@ledger) }
+
 // No runs are saved for a revision that's still to come, or for an unknown build.
-spec fn State.is_valid(self) -> Bool {
+pub spec fn State.is_valid(self) -> Bool {
   every slot: Slot {
-    if @saved_runs(slot).size > 0 {
+    if @ledger.runs(slot).size > 0 {
       @tests.row(slot.test) is some(test)
         and slot.revision <= test.revision
         and @builds.row(slot.build) is not none
