@@ -151,7 +151,7 @@ pub fn Ledger.entries_in(self, from: Size, to: Size) -> List<Entry> {
 }
 
 // Whether this has all that `before` had, unchanged. That's a copy from earlier in the same change.
-pub inline fn Ledger.extends(self, before: Ledger) -> Bool {
+pub fn Ledger.extends(self, before: Ledger) -> Bool {
   @size >= before.size
     and @opening.all_changes(before.opening, (_, _, _) => false)
     and @names.all_old_rows(before.names, _ => false)
