@@ -1,3 +1,4 @@
+import tasks
 import ./state { Browser, Build, Hold, Test }
 import ./verdicts { Run }
 
@@ -92,4 +93,23 @@ test "a held run is skipped until the hold ends" {
   state.holds.put(slot, Hold { volunteer: "bo", batch: "1", position: 0, expires: noon })
   expect state.next(["chrome"], now: noon - 1ms) == "chrome:b"
   expect state.next(["chrome"], now: noon) == "chrome:a chrome:b"
+}
+
+// This is a tenth of the tests that there can be, in a tenth of the memory that a request may use.
+test "a claim fits in memory when every run is held" {
+  var state = with_features(["a"])
+  for test in 0..2_000 {
+    for build in 0..30 {
+      slot = Slot {
+        test: "{test}".pad_start(200, 't'),
+        revision: 1,
+        build: "{build}".pad_start(64, 'b'),
+      }
+
+      state.holds.put(slot, Hold { volunteer: "bo", batch: "1", position: 0, expires: noon + 1h })
+    }
+  }
+
+  limits = tasks.Limits { memory: (256 << 20) / 10 }
+  expect tasks.isolated(limits: limits, () => state.next(["chrome"])) == "chrome:a"
 }
