@@ -17,16 +17,38 @@ pub spec fn may_hand_out(state: State, offer: Offer, slot: Slot) -> Bool {
     and every run in state.saved_runs(slot) { run.volunteer != offer.volunteer }
 }
 
-spec fn are_held(state: State, now: Moment, held: Set<Slot>) -> Bool {
+// The builds that each test and revision is held on. A set of slots would repeat the tests' names,
+// and with every run held, that's more memory than a request may use.
+type Held = Map<(Text, Int), Set<Text>>
+
+fn is_held(held: Held, slot: Slot) -> Bool {
+  held.get((slot.test, slot.revision)) is some(builds) and builds.has(slot.build)
+}
+
+spec fn are_held(state: State, now: Moment, held: Held) -> Bool {
   every slot: Slot {
-    held.has(slot) == (state.holds.row(slot) is some(hold) and now < hold.expires)
+    is_held(held, slot) == (state.holds.row(slot) is some(hold) and now < hold.expires)
   }
 }
 
-fn held_slots(state: State, now: Moment) -> Set<Slot> {
+fn held_slots(state: State, now: Moment) -> Held {
   claim are_held(state, now, result)
 
-  Set.of(state.holds.all().to_list().filter(((_, hold)) => hold.is_live(now)).map(row => row.0))
+  var held = Held()
+  for row in state.holds.all() {
+    invariant every slot: Slot {
+      is_held(held, slot)
+        == (state.holds.row(slot) is some(hold)
+          and now < hold.expires
+          and not _rest.rows_left().has(slot))
+    }
+
+    if not row.value().is_live(now) { continue }
+    slot = row.key()
+    held.get_or_insert((slot.test, slot.revision), Set()).add(slot.build)
+  }
+
+  held
 }
 
 // Returns the run of the feature's test at `at` on this build, if the volunteer could be given it.
@@ -34,7 +56,7 @@ fn held_slots(state: State, now: Moment) -> Set<Slot> {
 fn free_run(
   state: ProofOnly<State>,
   offer: Offer,
-  held: Set<Slot>,
+  held: Held,
   feature: Feature,
   tests: [Current],
   standing: Standing,
@@ -59,7 +81,7 @@ fn free_run(
   if standing.verdicts[at] is not :unrun | :disputed { return none }
   if has_run(runs_at(tests[at].sheet, standing.column), offer.volunteer) { return none }
   slot = Slot { test: feature.tests[at], revision: tests[at].revision, build: standing.build }
-  if held.has(slot) { none } else { slot }
+  if is_held(held, slot) { none } else { slot }
 }
 
 // More passes can't help an engine that one of its builds has already qualified.
@@ -143,7 +165,7 @@ fn urgency(standings: [Standing], standing: Standing, at: Size) -> Int {
 fn can_help_with(
   state: ProofOnly<State>,
   offer: Offer,
-  held: Set<Slot>,
+  held: Held,
   feature: Feature,
   tests: [Current],
   standings: [Standing],
@@ -169,7 +191,7 @@ fn can_help_with(
 fn runs_of_pair(
   state: ProofOnly<State>,
   offer: Offer,
-  held: Set<Slot>,
+  held: Held,
   feature: Feature,
   tests: [Current],
   standings: [Standing],
@@ -228,7 +250,7 @@ fn prospect_for(
   state: State,
   entrants: [Entrant],
   offer: Offer,
-  held: Set<Slot>,
+  held: Held,
   feature: Feature,
 ) -> Prospect? {
   proved require are_entrants(state, entrants) and are_held(state, offer.now, held)
