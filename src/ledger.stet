@@ -77,8 +77,6 @@ pub fn Ledger.add(edit self, slot: Slot, run: Run) {
   @size += 1
   prove every other: Slot {
     if before.is_whole() { @runs_before(before.size, other) == before.runs(other) }
-  } by {
-    if before.is_whole() { have_same_runs(self, before, before.size, other) }
   }
 }
 
@@ -131,7 +129,6 @@ pub fn Ledger.entries_in(self, from: Size, to: Size) -> List<Entry> {
   for at in from..to {
     invariant entries.size == at - from
     invariant at == from or @pages.row((at - 1) / page_size) == some(page)
-    invariant every i in 0..entries.size { @entry(from + i) == some(entries[i]) }
     invariant every slot: Slot {
       @runs_before(at, slot) == @runs_before(from, slot) + runs_for(entries, slot)
     }
@@ -213,12 +210,4 @@ pub spec fn Ledger.keeps(self, before: Ledger) -> Bool {
         @pages.row(number) is some(page) and page.first_items(kept.size) == kept
       }
     }
-}
-
-proof fn have_same_runs(one: Ledger, other: Ledger, end: Int, slot: Slot) {
-  require identical(one.opening, other.opening)
-  require every at in 0..end { one.entry(at) == other.entry(at) }
-  claim one.runs_before(end, slot) == other.runs_before(end, slot)
-
-  if end > 0 { have_same_runs(one, other, end - 1, slot) }
 }

@@ -126,7 +126,6 @@ pub fn Sheets.load(edit self, ledger: Ledger) {
   spec is_new = @agree_with(ledger)
   var drafts = Drafts()
   for row in ledger.opening.all() {
-    invariant identical(@by_test, old @by_test)
     invariant if is_new {
       @can_hold(drafts) and every slot: Slot {
         @drafted(drafts, slot)
@@ -168,7 +167,6 @@ fn Sheets.add_to_drafts(edit self, edit drafts: Drafts, entries: [Entry]) {
   }
 
   for done, entry in entries {
-    invariant identical(@by_test, old @by_test)
     invariant if (old self).can_hold(old drafts) {
       @can_hold(drafts) and every slot: Slot {
         @drafted(drafts, slot)
