@@ -158,10 +158,6 @@ pub fn Ledger.extends(self, before: Ledger) -> Bool {
     })
 }
 
-pub fn runs_for(entries: [Entry], slot: Slot) -> List<Run> {
-  entries.filter(entry => entry.slot == slot).map(entry => entry.run)
-}
-
 // ## What the claims say of a ledger
 
 // This is none if its line, or one of that line's names, is missing.
@@ -196,6 +192,10 @@ pub spec fn Ledger.runs_before(self, end: Int, slot: Slot) -> [Run] {
 pub spec fn Ledger.opening_runs(self, slot: Slot) -> [Run] {
   by_build = @opening.row((slot.test, slot.revision)) else return []
   by_build.get(slot.build) else []
+}
+
+pub spec fn runs_for(entries: [Entry], slot: Slot) -> [Run] {
+  entries.filter(entry => entry.slot == slot).map(entry => entry.run)
 }
 
 // Says what `extends` tests, of every row.

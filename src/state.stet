@@ -3,7 +3,7 @@ import error
 import server/saved_state { Tx }
 import server/store
 import ./access { Role }
-import ./ledger { Ledger, runs_for }
+import ./ledger { Ledger }
 import ./names { Line, Link, Name }
 import ./sheets { Sheets }
 import ./verdicts { Run, adds_fairly }
@@ -137,8 +137,8 @@ pub State is saved_state.Stored {
       tx.keeps_rule("a volunteer only adds runs, in their own name", only_adds_own)
     proved require kept_only_adds_own
 
-    are_on_sheets = added.all(entry => {
-      sheets.runs_in(entry.slot) == before.sheets.runs_in(entry.slot) + runs_for(added, entry.slot)
+    are_on_sheets = added.group_by(entry => entry.slot).all((slot, entries) => {
+      sheets.runs_in(slot) == before.sheets.runs_in(slot) + entries.map(entry => entry.run)
     })
 
     tx.guard_rule("a run that's saved is also on its sheet", are_on_sheets)
