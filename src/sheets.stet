@@ -6,12 +6,15 @@ import ./state { Slot }
 import ./verdicts { Run, Verdict, verdict_of }
 
 // The runs of one revision of a test. Each build has a *column*, which is the same on every sheet.
-pub type Sheet { cells: List<Frozen<List<Run>>> = [], verdicts: List<Verdict> = [] }
-  claim @verdicts.size == @cells.size
-    and every column in 0..@cells.size { @verdicts[column] == verdict_of(@cells[column].value) }
+// Most tests are run on only a few builds before they change, so `cells` leaves out the others.
+pub type Sheet { cells: Map<Size, Frozen<List<Run>>> = Map(), verdicts: List<Verdict> = [] }
+  claim every column, runs in @cells {
+    column < @verdicts.size and @verdicts[column] == verdict_of(runs.value)
+  }
+  claim every column in 0..@verdicts.size { @cells.has(column) or @verdicts[column] is :unrun }
 
 fn Sheet.runs_at(self, column: Size) -> [Run] {
-  if column < @cells.size { @cells[column].value } else { [] }
+  if @cells.get(column) is some(runs) { runs.value } else { [] }
 }
 
 // `sheet` is none for a revision that hasn't been run, and `column` for a build that hasn't.
@@ -30,17 +33,13 @@ pub fn verdict_at(sheet: Frozen<Sheet>?, column: Size?) -> Verdict {
 }
 
 fn Sheet.add(edit self, column: Size, take run: Run) {
-  claim @cells.size == max((old @cells).size, column + 1)
+  claim @verdicts.size == max((old @verdicts).size, column + 1)
   claim every at: Size {
     @runs_at(at) == (old self).runs_at(at) + if at == column { [old run] } else { [] }
   }
 
-  if @cells.size <= column {
-    @cells.grow_to(column + 1, Frozen.of([]))
-    @verdicts.grow_to(column + 1, :unrun)
-  }
-
-  runs = @cells[column].value + [run]
+  runs = @runs_at(column) + [run]
+  if @verdicts.size <= column { @verdicts.grow_to(column + 1, :unrun) }
   @verdicts[column] = verdict_of(runs)
   @cells[column] = Frozen.of(runs)
 }
@@ -191,17 +190,17 @@ fn Sheets.add_to_draft(edit self, edit drafts: Drafts, slot: Slot, run: Run) {
   drafts.get_or_insert((slot.test, slot.revision), Sheet {}).add(column, run)
 }
 
-fn Sheets.put_drafts(edit self, drafts: Drafts) {
+fn Sheets.put_drafts(edit self, take drafts: Drafts) {
   claim identical(@columns, old @columns)
   claim every key: (Text, Int) {
-    if drafts.get(key) is some(draft) {
+    if (old drafts).get(key) is some(draft) {
       @by_test.row(key) is some(sheet) and identical(sheet.value, draft)
     } else {
       identical(@by_test.row(key), (old @by_test).row(key))
     }
   }
 
-  for key, draft in drafts { @by_test.put(key, Frozen.of(draft)) }
+  for (key, draft) in drafts.into_list() { @by_test.put(key, Frozen.of(draft)) }
 }
 
 // ## What the claims say of the sheets
@@ -222,7 +221,7 @@ pub proof fn start_in_agreement(ledger: Ledger) { claim Sheets.new().agree_with(
 // Says that no two builds share a column, and that those still to be given out have no runs.
 pub spec fn Sheets.are_tidy(self) -> Bool {
   @has_distinct_columns() and every key: (Text, Int) {
-    if @by_test.row(key) is some(sheet) { sheet.cells.size <= @columns.size() }
+    if @by_test.row(key) is some(sheet) { sheet.verdicts.size <= @columns.size() }
   }
 }
 
@@ -237,7 +236,7 @@ spec fn Sheets.has_distinct_columns(self) -> Bool {
 
 spec fn Sheets.can_hold(self, drafts: Drafts) -> Bool {
   @has_distinct_columns() and every key: (Text, Int) {
-    if drafts.get(key) is some(draft) { draft.cells.size <= @columns.size() }
+    if drafts.get(key) is some(draft) { draft.verdicts.size <= @columns.size() }
   }
 }
 
