@@ -1,27 +1,8 @@
 # Notes
 
 ## Open questions
-SPEC.md is silent on these. Each has the answer that the service gives today.
-
-- **Who is a volunteer?** Anyone may sign up, but can do nothing until the chair admits them.
-  Otherwise one person could be "another volunteer" with a second account. Results that someone
-  reported still count once they're dismissed or leave, and only others' runs can overturn them.
-- **Is one volunteer's word enough?** Yes, for a pass or a failure, until a result conflicts with it.
-- **When is a conflict over?** When a volunteer who hasn't run that test on that build does so, and
-  most of its runs then agree with theirs. After one pass and one failure, the third run decides.
-- **What is "at risk"?** No two builds with different engines can still pass all of the feature's
-  tests. So an untried build keeps a feature open until it fails too, or an editor retires it.
-  A feature with no tests is at risk, and never proven.
-- **Who names the builds?** Editors do, so that two spellings can't split a build's results or hide
-  its failure.
-- **Does a newer build's failure undo a proof?** No. A build that passed everything still counts,
-  even once it's retired.
-- **How many builds may one claim name?** 30, whether they're retired or not. That's as many as can
-  be under test, so someone who has more than that makes several claims.
-- **Can the chair free someone's batch?** No. It lasts its four hours, even once they're dismissed.
-- **May the last chair leave?** Yes, and then only the server's operator can appoint another.
-- **How much history does the group need?** There's room for 500 builds ever, and voided results
-  are kept for good.
+- **How many builds may one claim name?** 30, as before retired ones could be named. Someone who has
+  more makes several claims. A higher limit would make the slowest claim slower in proportion.
 
 ## Rules that always hold
 1. A feature is proven only if it has tests, and two browsers with different engines pass them all.
@@ -36,6 +17,13 @@ SPEC.md is silent on these. Each has the answer that the service gives today.
 10. No saved result is lost or altered by an upgrade.
 
 ## Other rules
+- Anyone may sign up, but can do nothing until the chair admits them, so that one person can't be "another volunteer" with a second account.
+- Results still count once their volunteer is dismissed or leaves, and only others' runs can overturn them.
+- One volunteer's word is enough for a pass or a failure, until a result conflicts with it.
+- A dispute ends when a volunteer who hasn't run that test on that build does so, and most of its runs then agree with theirs.
+- A feature is at risk when no two builds with different engines can still pass all of its tests. So an untried build keeps it open until that fails too, or is retired. A feature with no tests is at risk, and never proven.
+- A newer build's failure doesn't undo a proof. A build that passed everything still counts, even once it's retired.
+- Editors name the builds, so that two spellings can't split a build's results or hide its failure.
 - A pair's distance is the runs that its two builds have left, with a dispute counted as one. Ties between features go by name.
 - A batch has one pair's runs for each feature. Disputes come first, then tests that failed on another build under test.
 - Nothing is handed out for a proven feature, or for an engine that one of its builds has already qualified.
@@ -46,9 +34,12 @@ SPEC.md is silent on these. Each has the answer that the service gives today.
 - A volunteer counts at most once for each outcome of a test on a build. Reporting the other outcome against the verdict starts a dispute.
 - Reporting the other outcome during a dispute is saved and counts like any other run, but gets `needs_another_volunteer` and leaves the test disputed.
 - A submission that names an unknown test, build or revision saves nothing. An outdated result is skipped, and the rest are saved.
-- Changing a test back doesn't revive its old results.
+- Changing a test back doesn't revive its old results, though voided results are kept for good.
 - A batch keeps its runs if their pair is blocked or someone else reports them after the claim, and loses those whose test changes.
+- The chair can't free someone's batch. It lasts its four hours, even once they're dismissed.
 - Correcting a browser's engine, or a build's browser, applies to past results too. A browser that really changes engines needs a new name.
-- Browsers, builds and tests are never removed. Retire a build, or take a test out of its features.
+- Browsers, builds and tests are never removed. Retire a build, or take a test out of its features. There's room for 500 builds ever.
 - The names of browsers, engines, builds and features are up to 64 of `a-z`, `0-9`, `.`, `_` and `-`.
 - A chair can appoint another chair, but can't lower one. A chair steps down by deleting their account.
+- The last chair may leave, and then only the server's operator can appoint another.
+- After a start on a full disk, the report and results can be read, but claims and submissions get 503 until up to a minute after there's room.

@@ -65,13 +65,17 @@ An error is `{error, message}`. A retried write that has the same `Idempotency-K
 and gets its first reply again, even a batch that has since ended. `GET /batches` is up to date.
 
 There can be 1,000 features, with 2,000 tests each and 20,000 in all, and 500 builds, of which 30
-aren't retired. A request can upload 1,000 tests, claim 100 runs or report 500, and a volunteer can
-hold 500. With all of those tests run on 30 builds, a claim or a report takes about 0.2 s,
-and results on retired builds usually add little. But a claim that needs over a second is refused with `over_cpu`. That has been seen only with 470
-retired builds that each lacked a different pass or two, in features of 1,900 tests.
+aren't retired. A request can upload 1,000 tests, claim 100 runs from 30 builds or report 500, and a
+volunteer can hold 500. With all of those tests run on 30 builds, a claim or a report takes under
+0.1 s. With every one disputed on all 500 builds, or every run held, it takes about 0.3 s.
 
-A result takes about 15 bytes of disk. A data folder from an earlier release opens as it is, but
-that release can't open it again once this one has saved a result.
+A result takes about 15 bytes of disk, or 600 for a while if it's reported alone. Each start reads
+them all into memory, which takes about a second and 200 MB for each million. Importing 20,000
+tests for 220 builds leaves 72 MB, and the next start takes about 4 s.
+
+A data folder from an earlier release opens as it is. Its results stay in their old form, so they
+keep their room on the disk, and take about 1.7 times the memory that they did. The earlier release
+can't open the folder again once this one has saved a result.
 
 ## How sure it is
 The proofs take the store's word for what it saves, and the library's for who is calling and in
@@ -88,22 +92,28 @@ account, so someone whom the chair admits twice counts twice. src/terms.stet def
 - A changed test gets a new revision, which has no results.
 - A volunteer claims runs only for themselves, and nobody else takes one before the hold ends.
 
-That a new revision has no results, and that runs are of current tests on known builds, are proved
-for a store that began empty and has only been changed under these rules.
+That a new revision has no results is proved for a store that began empty and has only been changed
+under these rules.
+
+**Proved of the results in memory,** which the report and the queue read: loading them gives each
+test just its saved runs on each build, in order, beginning with those of an earlier release. Every
+route then keeps them the same as what's saved.
 
 **Proved of the functions that the routes call:**
 - *Results.* A test counts as passed or failed on a build exactly when its latest run says so, most
-  of its runs agree, and that run's volunteer hasn't also reported the other outcome. A run that conflicts with the verdict starts a dispute, unless that
-  outcome is already saved in its volunteer's name. A volunteer's first run of a current test on a
-  known build is always saved, and so is their other outcome, unless it's already the verdict. A run
-  is saved exactly when its receipt is `recorded` or `needs_another_volunteer`.
+  of its runs agree, and that run's volunteer hasn't also reported the other outcome. A run that
+  conflicts with the verdict starts a dispute, unless that outcome is already saved in its
+  volunteer's name. A volunteer's first run of a current test on a known build is always saved, and
+  so is their other outcome, unless it's already the verdict. A run is saved exactly when its
+  receipt is `recorded` or `needs_another_volunteer`.
 - *Tests.* A test's revision moves only if its URL or version changes, and that leaves every other
   test and all saved runs alone.
 - *The report.* Each feature is in exactly one list. It's proven exactly when it has tests, and two
   builds with different engines have each passed the current revision of every one, and the report
   names two such builds. It's at risk exactly when the saved results leave it no pair, and has the
-  right reason. Otherwise it's open, with a closest pair and that pair's runs left. A retired build
-  is in a pair only if each test is passed or disputed there.
+  right reason, so never while settling disputes could prove it. Otherwise it's open, with a closest
+  pair and that pair's runs left. A retired build is in a pair only if each test is passed or
+  disputed there.
 - *Blocking tests.* An open or at-risk feature lists each test that failed on a build under test
   whose engine hasn't qualified. An open one also lists those that are disputed or unrun on its
   closest pair. Each names just those builds, and nothing else is listed, not even other disputes.
@@ -123,10 +133,18 @@ for a store that began empty and has only been changed under these rules.
 - The order of a feature's runs in a batch, ties between pairs or features, the order of the
   report's lists, and that a blocking test or its build is named only once.
 - That reporting a run ends its hold, how `GET /batches` groups the held runs, and the limits.
-- That a claim is answered in time.
+- That a claim is answered in time, how much disk the results take, and how long a start takes.
+- That the results are loaded before they're used, and that an earlier release's folder opens with
+  its members, catalog and holds, and gives the same verdicts.
 - That a volunteer can't tell who reported what in a dispute.
 - Surviving crashes, retries and simultaneous requests.
 
 On random histories, a plain model checks the whole report, each batch and its order, each receipt
 and the runs that everyone holds. test/run.stet runs the built server at its limits, and
-test/history.stet does so with results on retired builds, disputes and holds.
+test/history.stet and test/gaps.stet do so with results on retired builds, disputes and holds.
+test/import.stet and test/growth.stet watch the disk and the next start. The largest import takes
+minutes, so it's run by hand, from an empty folder:
+
+    stet build -o tmp/main && stet build slow/import.stet -o tmp/import
+    mkdir tmp/empty && cd tmp/empty
+    PROGRAM=$PWD/../main PORT=8081 URL=http://127.0.0.1:8081 ../import

@@ -55,6 +55,7 @@ fn held_by(state: State, volunteer: Str, now: Moment) -> List<(Slot, Hold)> {
     .sorted_by(((_, hold)) => (hold.batch, hold.position))
 }
 
+// These may be retired. A claim may look through the runs of every test on each of them.
 type BuildNames = List<Name> where 1 <= it.size <= max_builds_under_test
 type BatchSize = Int where 1 <= it <= 100
 data Claim is Json { builds: BuildNames, size: BatchSize = 20 }

@@ -8,7 +8,7 @@ import ./names { Name }
 import ./paging { Page, Paging }
 import ./state { Browser, Build, database }
 
-// Judging a feature looks at every build, and at each of its tests on those that are under test.
+// Judging a feature looks at each of its tests on every build.
 const max_builds = 500
 pub const max_builds_under_test = 30
 
