@@ -1,20 +1,22 @@
 # Notes
 
 ## Open questions
-- **How many builds may one claim name?** 30, as before retired ones could be named. Someone who has
-  more makes several claims. A higher limit would make the slowest claim slower in proportion.
+None.
 
 ## Rules that always hold
 1. A feature is proven only if it has tests, and two browsers with different engines pass them all.
 2. Passes from different builds are never added together.
 3. Changing a test voids all of that test's results, and no others.
 4. Conflicting results count as neither a pass nor a failure until another volunteer has run the test.
-5. Nobody is handed a run for a pair that a failure has blocked, and the closest pairs come first.
+5. Nobody is handed a run for a pair that a failure has blocked, and of the runs that may be handed out, the closest pairs' come first.
 6. No run is handed to two volunteers at once.
 7. Only editors change the tests, features and browsers, and nobody can alter or forge another's result.
 8. A feature is never at risk while settling disputes could still prove it, and never proven by a disputed result.
 9. Nobody ends a dispute that they're part of, however they change their result.
 10. No saved result is lost or altered by an upgrade.
+11. Waiting and suspect tests never stall a feature. Whenever they keep a run from a volunteer, another run for that feature is held, or is open to that volunteer or to someone with an offer.
+12. No offer or suspect test changes a verdict, or whether a feature is proven, open or at risk.
+13. Nobody makes an offer in another's name, and nobody waits on one that has ended.
 
 ## Other rules
 - Anyone may sign up, but can do nothing until the chair admits them, so that one person can't be "another volunteer" with a second account.
@@ -27,7 +29,17 @@
 - A pair's distance is the runs that its two builds have left, with a dispute counted as one. Ties between features go by name.
 - A batch has one pair's runs for each feature. Disputes come first, then tests that failed on another build under test.
 - Nothing is handed out for a proven feature, or for an engine that one of its builds has already qualified.
-- A failure blocks that build alone. Other builds with its engine are still handed out, as are builds whose sibling's runs are held.
+- A failure blocks that build alone, though it can make the test suspect on other builds with its engine.
+- A test is *suspect* on a build if it's unrun there, failed on some build with that engine, and passed on none. Retired builds count for this, and a dispute is neither.
+- While a build has suspect tests in a feature, it gets only those for that feature, even if they're all held. This needs no offers.
+- A build is *covered* for a feature if it can still qualify, and for each run that it has left, someone whose offer names it hasn't run that test there. So a build that has passed everything is covered.
+- A covered build is *ahead* of another if it has fewer runs left that nobody holds, just before the claim. In a tie, neither is ahead.
+- A build *waits* if one with its own engine is ahead of it, or builds of two other engines are. It then gets no runs for that feature, not even disputes, but can get the same test for another feature.
+- A volunteer's own offer counts like anyone else's, so a claim for one of their builds can wait on another that they offered.
+- An offer ends at its `until`, when it's deleted, and for good when its volunteer is dismissed or leaves. Any other change of role leaves it alone.
+- A claim needs no offer, and ending an offer frees no holds.
+- A claim or an offer names 30 builds at most, retired or not, and a name that's repeated counts each time. Someone who has more makes several claims.
+- An offer's `until` is after now, and at most seven days after. An offer that's wrong in both ways gets `unknown_build`, and not `bad_until`.
 - A retired build counts for a feature if each of its tests is passed or disputed there, and can then be in the closest pair. A claim for it gets only those disputes.
 - A failure isn't a blocking test once its build is retired, or once its engine has qualified.
 - A result needn't come from a batch, so a volunteer can challenge one. It also counts if it's late, or its build is retired.
