@@ -7,7 +7,7 @@ import server/verbs { Verbs }
 import ./access { Volunteer }
 import ./browsers { max_builds_under_test }
 import ./names { Name }
-import ./queue { Offer }
+import ./queue { Claimant }
 import ./state { Hold, Slot, State, database }
 
 // A volunteer who goes quiet keeps others from the most useful runs, so this is short.
@@ -63,19 +63,19 @@ data Claim is Json { builds: BuildNames, size: BatchSize = 20 }
 fn claim_batch(volunteer: Volunteer, request: Request, wanted: Claim) -> Response {
   database.write(request, volunteer.caller, (state, tx) => {
     state.check_sheets()
-    offer = Offer {
+    claimant = Claimant {
       volunteer: tx.user_id,
       builds: wanted.builds.map(name => Text(name)),
       now: tx.now,
     }
 
-    check_builds(state, offer.builds)
+    check_builds(state, claimant.builds)
     room = max_held_runs - held_by(state, tx.user_id, tx.now).size
     if room <= 0 {
       fail error.conflict("Report or give back some of your runs first.", code: "over_limit")
     }
 
-    slots = queue.next_runs(state, offer, min(wanted.size, room))
+    slots = queue.next_runs(state, claimant, min(wanted.size, room))
     if slots.is_empty() { return http.empty(204) }
     http.json_of(201, hold_runs(edit state, edit tx, slots))
   })

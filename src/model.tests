@@ -309,8 +309,8 @@ fn take_step(edit model: Model, edit rng: random.Rng, chair: TestClient, volunte
       check_runs(model, chair, test)
     }
     22..=29 => {
-      offered = Set.of(List.filled_by(1 + rng.below(3), _ => pick(edit rng, all_builds)))
-      check_claim(edit model, who, volunteers[who], offered.keys(), 1 + rng.below(5))
+      named = Set.of(List.filled_by(1 + rng.below(3), _ => pick(edit rng, all_builds)))
+      check_claim(edit model, who, volunteers[who], named.keys(), 1 + rng.below(5))
     }
     30 | 31 => {
       upload_tests(chair, [test], "v{revision + 1}")

@@ -9,12 +9,12 @@ import ./terms { distance, has_engine_qualified, is_proven, is_unblocked, verdic
 import ./verdicts { has_run }
 
 // Who is asking for work, which builds they have, and when.
-pub data Offer { volunteer: Text, builds: List<Text>, now: Moment }
+pub data Claimant { volunteer: Text, builds: List<Text>, now: Moment }
 
 // Nobody is asked for a run that's held, or for one that they've already made.
-pub spec fn may_hand_out(state: State, offer: Offer, slot: Slot) -> Bool {
-  (if state.holds.row(slot) is some(hold) { hold.expires <= offer.now })
-    and every run in state.saved_runs(slot) { run.volunteer != offer.volunteer }
+pub spec fn may_hand_out(state: State, claimant: Claimant, slot: Slot) -> Bool {
+  (if state.holds.row(slot) is some(hold) { hold.expires <= claimant.now })
+    and every run in state.saved_runs(slot) { run.volunteer != claimant.volunteer }
 }
 
 // The builds that each test and revision is held on. A set of slots would repeat the tests' names,
@@ -55,31 +55,31 @@ fn held_slots(state: State, now: Moment) -> Held {
 // A claim may ask that of every test on every build, which leaves no time for reading the tables.
 fn free_run(
   state: ProofOnly<State>,
-  offer: Offer,
+  claimant: Claimant,
   held: Held,
   feature: Feature,
   tests: [Current],
   standing: Standing,
   at: Size,
 ) -> Slot? {
-  proved require are_held(state, offer.now, held) and are_current(state, feature, tests)
+  proved require are_held(state, claimant.now, held) and are_current(state, feature, tests)
   proved require is_faithful(state, feature, standing) and at < feature.tests.size
   claim if result is some(slot) {
     slot.test == feature.tests[at]
       and slot.build == standing.build
-      and is_open_to(state, offer, slot)
+      and is_open_to(state, claimant, slot)
   }
 
   claim every slot: Slot {
     if slot.test == feature.tests[at]
         and slot.build == standing.build
-        and is_open_to(state, offer, slot) {
+        and is_open_to(state, claimant, slot) {
       result == some(slot)
     }
   }
 
   if standing.verdicts[at] is not :unrun | :disputed { return none }
-  if has_run(runs_at(tests[at].sheet, standing.column), offer.volunteer) { return none }
+  if has_run(runs_at(tests[at].sheet, standing.column), claimant.volunteer) { return none }
   slot = Slot { test: feature.tests[at], revision: tests[at].revision, build: standing.build }
   if is_held(held, slot) { none } else { slot }
 }
@@ -164,22 +164,22 @@ fn urgency(standings: [Standing], standing: Standing, at: Size) -> Int {
 // Whether the volunteer has this build, and could make a run that the feature needs of it.
 fn can_help_with(
   state: ProofOnly<State>,
-  offer: Offer,
+  claimant: Claimant,
   held: Held,
   feature: Feature,
   tests: [Current],
   standings: [Standing],
   own: Standing,
 ) -> Bool {
-  proved require are_held(state, offer.now, held) and are_current(state, feature, tests)
+  proved require are_held(state, claimant.now, held) and are_current(state, feature, tests)
   proved require are_standings(state, feature, standings) and standings.has(own)
-  claim result == can_work_on(state, offer, feature, own.build)
+  claim result == can_work_on(state, claimant, feature, own.build)
 
   proof evidence.shows_qualified(state, feature, standings)
-  if not offer.builds.has(own.build) or not needs_passes(standings, own.engine) { return false }
+  if not claimant.builds.has(own.build) or not needs_passes(standings, own.engine) { return false }
   for at in 0..feature.tests.size {
-    if free_run(state, offer, held, feature, tests, own, at) is some(slot) {
-      prove is_wanted(state, offer, feature, slot)
+    if free_run(state, claimant, held, feature, tests, own, at) is some(slot) {
+      prove is_wanted(state, claimant, feature, slot)
       return true
     }
   }
@@ -190,21 +190,21 @@ fn can_help_with(
 // Returns the free runs of the builds at the positions `sides`, the most urgent first.
 fn runs_of_pair(
   state: ProofOnly<State>,
-  offer: Offer,
+  claimant: Claimant,
   held: Held,
   feature: Feature,
   tests: [Current],
   standings: [Standing],
   sides: [Size],
 ) -> List<Slot> {
-  proved require are_held(state, offer.now, held) and are_current(state, feature, tests)
+  proved require are_held(state, claimant.now, held) and are_current(state, feature, tests)
   proved require every side in sides {
     side < standings.size and is_faithful(state, feature, standings[side])
   }
 
   claim every slot in result {
     feature.tests.has(slot.test)
-      and is_open_to(state, offer, slot)
+      and is_open_to(state, claimant, slot)
       and any side in sides { standings[side].build == slot.build }
   }
 
@@ -212,7 +212,7 @@ fn runs_of_pair(
     every side in sides {
       if standings[side].build == slot.build
           and feature.tests.has(slot.test)
-          and is_open_to(state, offer, slot) {
+          and is_open_to(state, claimant, slot) {
         result.has(slot)
       }
     }
@@ -222,7 +222,7 @@ fn runs_of_pair(
   for done, side in sides {
     invariant every run in runs {
       feature.tests.has(run.1.test)
-        and is_open_to(state, offer, run.1)
+        and is_open_to(state, claimant, run.1)
         and any it in sides { standings[it].build == run.1.build }
     }
 
@@ -230,14 +230,14 @@ fn runs_of_pair(
       every it in sides[..done] {
         if standings[it].build == slot.build
             and feature.tests.has(slot.test)
-            and is_open_to(state, offer, slot) {
+            and is_open_to(state, claimant, slot) {
           any run in runs { run.1 == slot }
         }
       }
     }
 
     for at in 0..feature.tests.size {
-      slot = free_run(state, offer, held, feature, tests, standings[side], at) else continue
+      slot = free_run(state, claimant, held, feature, tests, standings[side], at) else continue
       runs.push((urgency(standings, standings[side], at), slot))
     }
   }
@@ -249,13 +249,13 @@ fn runs_of_pair(
 fn prospect_for(
   state: State,
   entrants: [Entrant],
-  offer: Offer,
+  claimant: Claimant,
   held: Held,
   feature: Feature,
 ) -> Prospect? {
-  proved require are_entrants(state, entrants) and are_held(state, offer.now, held)
-  claim if result is some(prospect) { prospect.is_best(state, offer, feature) }
-  claim if result is none { not has_useful_run(state, offer, feature) }
+  proved require are_entrants(state, entrants) and are_held(state, claimant.now, held)
+  claim if result is some(prospect) { prospect.is_best(state, claimant, feature) }
+  claim if result is none { not has_useful_run(state, claimant, feature) }
 
   tests = evidence.current_tests(state, feature)
   for_claims: ProofOnly<State> = proof_only(state)
@@ -265,47 +265,47 @@ fn prospect_for(
   if status is not :open(_) { return none }
 
   can_help = standings.map(
-    standing => can_help_with(for_claims, offer, held, feature, tests, standings, standing)
+    standing => can_help_with(for_claims, claimant, held, feature, tests, standings, standing)
   )
   prove every i in 0..standings.size {
-    can_help[i] == can_work_on(state, offer, feature, standings[i].build)
+    can_help[i] == can_work_on(state, claimant, feature, standings[i].build)
   }
 
-  proof shows_options(state, offer, feature, standings)
+  proof shows_options(state, claimant, feature, standings)
   pair = try pair_to_help(standings, can_help)
   sides = [pair.first, pair.second].filter(side => can_help[side])
-  slots = runs_of_pair(for_claims, offer, held, feature, tests, standings, sides)
+  slots = runs_of_pair(for_claims, claimant, held, feature, tests, standings, sides)
   spec own = standings[pair.first].build
   spec partner = standings[pair.second].build
-  prove is_option(state, offer, feature, own, partner)
+  prove is_option(state, claimant, feature, own, partner)
   prove distance(state, feature, own, partner) == pair.runs_left(standings)
-  prove is_closest_option(state, offer, feature, own, partner)
+  prove is_closest_option(state, claimant, feature, own, partner)
   prove every slot: Slot {
-    slots.has(slot) == is_run_for(state, offer, feature, own, partner, slot)
+    slots.has(slot) == is_run_for(state, claimant, feature, own, partner, slot)
   }
 
   Prospect { runs_left: pair.runs_left(standings), slots }
 }
 
 // Returns a prospect for each feature that the volunteer can help with, the closest first.
-fn prospects_for(state: State, offer: Offer) -> List<Prospect> {
-  claim are_prospects(state, offer, result)
+fn prospects_for(state: State, claimant: Claimant) -> List<Prospect> {
+  claim are_prospects(state, claimant, result)
   claim are_closest_first(result)
 
   entrants = evidence.entrants_of(state)
-  held = held_slots(state, offer.now)
+  held = held_slots(state, claimant.now)
   var prospects = List<Prospect>()
   for row in state.features.all() {
     invariant every name: Text {
       if state.features.row(name) is some(feature)
           and not _rest.rows_left().has(name)
-          and has_useful_run(state, offer, feature) {
-        any prospect in prospects { prospect.is_best(state, offer, feature) }
+          and has_useful_run(state, claimant, feature) {
+        any prospect in prospects { prospect.is_best(state, claimant, feature) }
       }
     }
 
-    prospect = prospect_for(state, entrants, offer, held, row.value()) else continue
-    proof is_for_this_feature(state, offer, prospect, row.key())
+    prospect = prospect_for(state, entrants, claimant, held, row.value()) else continue
+    proof is_for_this_feature(state, claimant, prospect, row.key())
     prospects.push(prospect)
   }
 
@@ -333,42 +333,42 @@ fn first_runs(prospects: [Prospect], size: Size) -> List<Slot> {
 }
 
 // Returns up to `size` runs, starting with those for the pair that has the fewest left.
-pub fn next_runs(state: State, offer: Offer, size: Size) -> List<Slot> {
+pub fn next_runs(state: State, claimant: Claimant, size: Size) -> List<Slot> {
   claim result.size <= size
   claim has_no_repeats(result)
   claim every slot in result {
-    offer.builds.has(slot.build) and may_hand_out(state, offer, slot)
+    claimant.builds.has(slot.build) and may_hand_out(state, claimant, slot)
   }
 
   // No run is wasted on an old revision, a proven feature or a blocked pair.
-  claim every slot in result { is_useful(state, offer, slot) }
+  claim every slot in result { is_useful(state, claimant, slot) }
 
   // Nobody is sent away while there's a useful run for them.
   claim every slot: Slot {
-    if size > 0 and is_useful(state, offer, slot) { result.size > 0 }
+    if size > 0 and is_useful(state, claimant, slot) { result.size > 0 }
   }
 
   // The closest pairs come first, and a batch with room to spare has left no feature out.
-  claim every at in 0..result.size { is_in_turn(state, offer, result[at], result[..at]) }
+  claim every at in 0..result.size { is_in_turn(state, claimant, result[at], result[..at]) }
   claim every name: Text {
     if result.size < size
         and state.features.row(name) is some(feature)
-        and has_useful_run(state, offer, feature) {
-      is_served(state, offer, feature, result)
+        and has_useful_run(state, claimant, feature) {
+      is_served(state, claimant, feature, result)
     }
   }
 
-  prospects = prospects_for(state, offer)
+  prospects = prospects_for(state, claimant)
   slots = first_runs(prospects, size)
-  prove every at in 0..slots.size { is_in_turn(state, offer, slots[at], slots[..at]) } by {
-    comes_in_turn(state, offer, prospects, slots[at], slots[..at])
+  prove every at in 0..slots.size { is_in_turn(state, claimant, slots[at], slots[..at]) } by {
+    comes_in_turn(state, claimant, prospects, slots[at], slots[..at])
   }
 
-  proof serves_all(state, offer, prospects, slots)
+  proof serves_all(state, claimant, prospects, slots)
   prove every slot: Slot {
-    if is_useful(state, offer, slot) and slots.size < size { slots.size > 0 }
+    if is_useful(state, claimant, slot) and slots.size < size { slots.size > 0 }
   } by {
-    is_never_empty(state, offer, prospects, slots, slot)
+    is_never_empty(state, claimant, prospects, slots, slot)
   }
 
   slots
@@ -377,53 +377,59 @@ pub fn next_runs(state: State, offer: Offer, size: Size) -> List<Slot> {
 // ## What the claims say of a batch
 
 // Says that this run is of a current test, has no verdict yet, and can be handed to the volunteer.
-spec fn is_open_to(state: State, offer: Offer, slot: Slot) -> Bool {
+spec fn is_open_to(state: State, claimant: Claimant, slot: Slot) -> Bool {
   state.tests.row(slot.test) is some(saved)
     and saved.revision == slot.revision
     and verdict_in(state, slot.test, slot.build) is :unrun | :disputed
-    and may_hand_out(state, offer, slot)
+    and may_hand_out(state, claimant, slot)
 }
 
 // Says that the volunteer could make this run, and that the feature needs it of the build's engine.
-spec fn is_wanted(state: State, offer: Offer, feature: Feature, slot: Slot) -> Bool {
+spec fn is_wanted(state: State, claimant: Claimant, feature: Feature, slot: Slot) -> Bool {
   opaque
-  offer.builds.has(slot.build)
+  claimant.builds.has(slot.build)
     and not has_engine_qualified(state, feature, slot.build)
     and feature.tests.has(slot.test)
-    and is_open_to(state, offer, slot)
+    and is_open_to(state, claimant, slot)
 }
 
-spec fn can_work_on(state: State, offer: Offer, feature: Feature, build: Str) -> Bool {
+spec fn can_work_on(state: State, claimant: Claimant, feature: Feature, build: Str) -> Bool {
   any slot: Slot {
-    slot.build == build and is_wanted(state, offer, feature, slot)
+    slot.build == build and is_wanted(state, claimant, feature, slot)
   }
 }
 
 // An *option* is an unblocked pair for an unproven feature, whose `own` build has a run that the
 // volunteer could make.
-spec fn is_option(state: State, offer: Offer, feature: Feature, own: Str, partner: Str) -> Bool {
+spec fn is_option(
+  state: State,
+  claimant: Claimant,
+  feature: Feature,
+  own: Str,
+  partner: Str,
+) -> Bool {
   not is_proven(state, feature)
     and is_unblocked(state, feature, own, partner)
-    and can_work_on(state, offer, feature, own)
+    and can_work_on(state, claimant, feature, own)
 }
 
-spec fn has_useful_run(state: State, offer: Offer, feature: Feature) -> Bool {
+spec fn has_useful_run(state: State, claimant: Claimant, feature: Feature) -> Bool {
   any own: Text {
-    any partner: Text { is_option(state, offer, feature, own, partner) }
+    any partner: Text { is_option(state, claimant, feature, own, partner) }
   }
 }
 
 spec fn is_closest_option(
   state: State,
-  offer: Offer,
+  claimant: Claimant,
   feature: Feature,
   own: Str,
   partner: Str,
 ) -> Bool {
   opaque
-  is_option(state, offer, feature, own, partner) and every first: Text {
+  is_option(state, claimant, feature, own, partner) and every first: Text {
     every second: Text {
-      if is_option(state, offer, feature, first, second) {
+      if is_option(state, claimant, feature, first, second) {
         distance(state, feature, own, partner) <= distance(state, feature, first, second)
       }
     }
@@ -432,33 +438,33 @@ spec fn is_closest_option(
 
 spec fn is_run_for(
   state: State,
-  offer: Offer,
+  claimant: Claimant,
   feature: Feature,
   own: Str,
   partner: Str,
   slot: Slot,
 ) -> Bool {
-  (slot.build == own or slot.build == partner) and is_wanted(state, offer, feature, slot)
+  (slot.build == own or slot.build == partner) and is_wanted(state, claimant, feature, slot)
 }
 
 // Says that the run is wanted for a feature that isn't proven, on a build that has an unblocked
 // pair.
-spec fn is_useful(state: State, offer: Offer, slot: Slot) -> Bool {
+spec fn is_useful(state: State, claimant: Claimant, slot: Slot) -> Bool {
   any name: Text {
     state.features.row(name) is some(feature)
       and not is_proven(state, feature)
-      and is_wanted(state, offer, feature, slot)
+      and is_wanted(state, claimant, feature, slot)
       and any partner: Text { is_unblocked(state, feature, slot.build, partner) }
   }
 }
 
 // Says that `batch` has all of the volunteer's runs for one of the feature's closest options.
-spec fn is_served(state: State, offer: Offer, feature: Feature, batch: [Slot]) -> Bool {
+spec fn is_served(state: State, claimant: Claimant, feature: Feature, batch: [Slot]) -> Bool {
   opaque
   any own: Text {
     any partner: Text {
-      is_closest_option(state, offer, feature, own, partner) and every slot: Slot {
-        if is_run_for(state, offer, feature, own, partner, slot) { batch.has(slot) }
+      is_closest_option(state, claimant, feature, own, partner) and every slot: Slot {
+        if is_run_for(state, claimant, feature, own, partner, slot) { batch.has(slot) }
       }
     }
   }
@@ -466,27 +472,27 @@ spec fn is_served(state: State, offer: Offer, feature: Feature, batch: [Slot]) -
 
 // Says that the run is for a feature's closest option, and that the `earlier` runs have served
 // each feature that has a closer one.
-spec fn is_in_turn(state: State, offer: Offer, slot: Slot, earlier: [Slot]) -> Bool {
+spec fn is_in_turn(state: State, claimant: Claimant, slot: Slot, earlier: [Slot]) -> Bool {
   any name: Text {
     any own: Text {
       any partner: Text {
         state.features.row(name) is some(feature)
-          and is_closest_option(state, offer, feature, own, partner)
-          and is_run_for(state, offer, feature, own, partner, slot)
-          and serves_closer(state, offer, distance(state, feature, own, partner), earlier)
+          and is_closest_option(state, claimant, feature, own, partner)
+          and is_run_for(state, claimant, feature, own, partner, slot)
+          and serves_closer(state, claimant, distance(state, feature, own, partner), earlier)
       }
     }
   }
 }
 
-spec fn serves_closer(state: State, offer: Offer, runs_left: Int, batch: [Slot]) -> Bool {
+spec fn serves_closer(state: State, claimant: Claimant, runs_left: Int, batch: [Slot]) -> Bool {
   every name: Text {
     every own: Text {
       every partner: Text {
         if state.features.row(name) is some(feature)
-            and is_option(state, offer, feature, own, partner)
+            and is_option(state, claimant, feature, own, partner)
             and distance(state, feature, own, partner) < runs_left {
-          is_served(state, offer, feature, batch)
+          is_served(state, claimant, feature, batch)
         }
       }
     }

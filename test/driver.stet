@@ -112,8 +112,8 @@ pub fn post_results(api: web.Client, results: [ResultForm]) {
 // Claims a batch for every build under test, and returns how many runs it has.
 pub fn claim_runs(api: web.Client, size: Int = 100) -> Int {
   began = Clock.monotonic()
-  offered = List.filled_by(builds_under_test, number => build_name(number))
-  body = send(api, "POST", "/batches", json.encode(Claim { builds: offered, size })).body
+  named = List.filled_by(builds_under_test, number => build_name(number))
+  body = send(api, "POST", "/batches", json.encode(Claim { builds: named, size })).body
   Console.print("claim: {Clock.monotonic() - began}")
   if body.is_empty() { 0 } else { json.parse(body).at("runs").items().count() }
 }
