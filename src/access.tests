@@ -3,8 +3,8 @@ import server/access_test { Customer }
 import server/request_search
 import server/scenarios
 import ./main {
-  admit, logged_in, map_feature, post_claim, put_browser, put_build, send_result, sign_up,
-  upload_tests, with_catalog,
+  admit, logged_in, map_feature, offer_builds, post_claim, put_browser, put_build, send_result,
+  sign_up, upload_tests, with_catalog,
 }
 
 fn with_group(scene: fn()) { with_catalog(_ => scene()) }
@@ -22,7 +22,10 @@ fn set_up_people(name: Str) -> Customer {
   _ = map_feature(editor, name, ["{name}-a", "{name}-b", "{name}-c"])
   _ = send_result(volunteer, "{name}-1", "{name}-a", :passed)
   _ = editor.get("/results?test={name}-a")
-  for client in [editor, volunteer] { _ = post_claim(client, ["{name}-1"], 1) }
+  for client in [editor, volunteer] {
+    offer_builds(client, ["{name}-1"])
+    _ = post_claim(client, ["{name}-1"], 1)
+  }
 
   Customer {
     people: [editor, volunteer, applicant],

@@ -5,8 +5,7 @@ import server/http { Request, Response }
 import server/saved_state { Tx }
 import server/verbs { Verbs }
 import ./access { Volunteer }
-import ./browsers { max_builds_under_test }
-import ./names { Name }
+import ./browsers { BuildNames }
 import ./queue { Claimant }
 import ./state { Hold, Slot, State, database }
 
@@ -55,8 +54,6 @@ fn held_by(state: State, volunteer: Str, now: Moment) -> List<(Slot, Hold)> {
     .sorted_by(((_, hold)) => (hold.batch, hold.position))
 }
 
-// These may be retired. A claim may look through the runs of every test on each of them.
-type BuildNames = List<Name> where 1 <= it.size <= max_builds_under_test
 type BatchSize = Int where 1 <= it <= 100
 data Claim is Json { builds: BuildNames, size: BatchSize = 20 }
 
@@ -69,7 +66,7 @@ fn claim_batch(volunteer: Volunteer, request: Request, wanted: Claim) -> Respons
       now: tx.now,
     }
 
-    check_builds(state, claimant.builds)
+    browsers.check_builds(state, claimant.builds)
     room = max_held_runs - held_by(state, tx.user_id, tx.now).size
     if room <= 0 {
       fail error.conflict("Report or give back some of your runs first.", code: "over_limit")
@@ -79,14 +76,6 @@ fn claim_batch(volunteer: Volunteer, request: Request, wanted: Claim) -> Respons
     if slots.is_empty() { return http.empty(204) }
     http.json_of(201, hold_runs(edit state, edit tx, slots))
   })
-}
-
-fn check_builds(state: State, names: [Text]) {
-  for at, name in names {
-    if not state.builds.has(name) {
-      fail error.new(422, "builds[{at}] isn't recorded.", code: "unknown_build")
-    }
-  }
 }
 
 fn hold_runs(edit state: State, edit tx: Tx, slots: [Slot]) -> BatchView {

@@ -6,11 +6,23 @@ import server/verbs { Verbs }
 import ./access { Editor, Volunteer }
 import ./names { Name }
 import ./paging { Page, Paging }
-import ./state { Browser, Build, database }
+import ./state { Browser, Build, State, database }
 
 // Judging a feature looks at each of its tests on every build.
 const max_builds = 500
-pub const max_builds_under_test = 30
+const max_builds_under_test = 30
+
+// The builds that a claim or an offer names, which may be retired. A claim may look through the
+// runs of every test on each of them.
+pub type BuildNames = List<Name> where 1 <= it.size <= max_builds_under_test
+
+pub fn check_builds(state: State, names: [Text]) {
+  for at, name in names {
+    if not state.builds.has(name) {
+      fail error.new(422, "builds[{at}] isn't recorded.", code: "unknown_build")
+    }
+  }
+}
 
 pub fn add_routes(edit router: http.Router<Text>) {
   router.read("GET /browsers", list_browsers)

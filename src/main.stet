@@ -15,6 +15,7 @@ import ./accounts
 import ./batches
 import ./browsers
 import ./features
+import ./offers
 import ./report
 import ./results
 import ./state { database }
@@ -25,6 +26,7 @@ fn add_routes(edit router: http.Router<Text>) {
   browsers.add_routes(edit router)
   suite.add_routes(edit router)
   features.add_routes(edit router)
+  offers.add_routes(edit router)
   batches.add_routes(edit router)
   results.add_routes(edit router)
   report.add_routes(edit router)

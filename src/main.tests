@@ -99,6 +99,16 @@ pub fn send_result(
   post_result(volunteer, build, test, outcome, revision).text_at("receipts.0")
 }
 
+// Offers these builds for this long from now. A change's time is in whole milliseconds.
+pub fn send_offer(volunteer: TestClient, builds: List<Text>, time: Duration) -> Reply {
+  form = json.object().put("builds", builds).put("until", Clock.now().round_down(1ms) + time)
+  volunteer.put("/me/offer", form.finish())
+}
+
+pub fn offer_builds(volunteer: TestClient, builds: List<Text>) {
+  expect send_offer(volunteer, builds, 1h).status() == 200
+}
+
 pub fn post_claim(volunteer: TestClient, builds: List<Text>, size: Int = 20) -> Reply {
   volunteer.post("/batches", json.object().put("builds", builds).put("size", size).finish())
 }

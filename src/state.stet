@@ -40,7 +40,12 @@ pub HoldIndexes is store.Indexes<Slot, Hold> {
   }
 }
 
-// The catalog's tables are keyed by name.
+// The builds that a volunteer says they'll run. They're sorted, and each is named once.
+pub data Offer { builds: List<Text>, until: Moment }
+
+pub fn Offer.is_live(self, now: Moment) -> Bool { now < @until }
+
+// The catalog's tables are keyed by name, and offers by their volunteer's id.
 pub type State {
   pub browsers: store.Table<Text, Browser> = store.Table(),
   pub builds: store.Table<Text, Build> = store.Table(),
@@ -49,6 +54,7 @@ pub type State {
   pub ledger: Ledger = Ledger.new(),
   pub sheets: Sheets = Sheets.new(),
   pub holds: store.Table<Slot, Hold, store.InMemory, HoldIndexes> = store.Table(),
+  pub offers: store.Table<Text, Offer> = store.Table(),
 }
 
 pub State is store.Tables { ledger as store.flat }
@@ -83,7 +89,7 @@ pub State is saved_state.Stored {
 
   fn rules(before: State, after: State, edit tx: Tx) {
     // A new table won't compile until it's listed here.
-    State { browsers, builds, tests, features, ledger, sheets, holds } = after
+    State { browsers, builds, tests, features, ledger, sheets, holds, offers } = after
 
     is_editor = tx.role >= Role.editor.rank
     only_editors = browsers.all_changes(before.browsers, (_, _, _) => is_editor)
@@ -162,6 +168,13 @@ pub State is saved_state.Stored {
     holds_own = holds.all_new_values(before.holds, hold => hold.volunteer, id => id == tx.user_id)
     kept_holds_own = tx.keeps_rule("a volunteer claims runs only for themselves", holds_own)
     proved require kept_holds_own
+
+    offers_own = offers.all_changes(before.offers, (id, _, offer) => {
+      offer is none or (id == tx.user_id and tx.role >= Role.volunteer.rank)
+    })
+
+    kept_offers_own = tx.keeps_rule("a volunteer makes offers only in their own name", offers_own)
+    proved require kept_offers_own
 
     // These also rest on what earlier changes did. Only a test skips proofs.
     if not tx.skips_proof {

@@ -8,11 +8,16 @@ fn sample() -> State {
   state.tests.put("a", test_at("v2", 2))
   state.save_run(slot, pass_by("ann"))
   state.holds.put(slot, hold_for("di"))
+  state.offers.put("di", offer_for(1h))
   state
 }
 
 fn hold_for(volunteer: Str) -> Hold {
   Hold { volunteer, batch: "1", position: 0, expires: Moment.epoch() + 1h }
+}
+
+fn offer_for(time: Duration) -> Offer {
+  Offer { builds: ["firefox-1"], until: Moment.epoch() + time }
 }
 
 const slot = Slot { test: "a", revision: 2, build: "firefox-1" }
@@ -126,4 +131,11 @@ test "a volunteer claims runs only for themselves" {
   other = Slot { ..slot, test: "b" }
   expect is_allowed("bo", :volunteer, state => state.holds.put(other, hold_for("bo")))
   expect not is_allowed("bo", :volunteer, state => state.holds.put(other, hold_for("cy")))
+}
+
+test "a volunteer makes offers only in their own name" {
+  expect is_allowed("bo", :volunteer, state => state.offers.put("bo", offer_for(1h)))
+  expect not is_allowed("bo", :applicant, state => state.offers.put("bo", offer_for(1h)))
+  expect not is_allowed("cy", :chair, state => state.offers.put("bo", offer_for(1h)))
+  expect not is_allowed("cy", :chair, state => state.offers.put("di", offer_for(2h)))
 }

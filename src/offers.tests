@@ -1,0 +1,76 @@
+import server/scenarios { day, hour, kill, minute, move_clock, start }
+import ./main {
+  admit, batches_of, offer_builds, post_claim, put_build, send_offer, sign_up, with_catalog,
+}
+
+with scenarios
+
+test "an offer is saved with its builds sorted and named once, until it's replaced or ended" {
+  with_catalog(chair => {
+    ann = admit(chair, "ann")
+    expect ann.get("/me/offer").status() == 404
+    made = ann.put(
+      "/me/offer",
+      `{"builds":["edge-1","chrome-1","edge-1"],"until":"2027-03-02T10:00:00+01:00"}`,
+    )
+    expect made.status() == 200
+    expect made.body == `{"builds":["chrome-1","edge-1"],"until":"2027-03-02T09:00:00.000Z"}`
+
+    kill()
+    start([])
+    expect ann.get("/me/offer").body == made.body and chair.get("/me/offer").status() == 404
+
+    put_build(chair, "firefox-1", retired: true)
+    offer_builds(ann, ["firefox-1"])
+    expect ann.get("/me/offer").json_at("builds") == `["firefox-1"]`
+
+    expect ann.delete("/me/offer").status() == 204
+    expect ann.delete("/me/offer").status() == 404 and ann.get("/me/offer").status() == 404
+  })
+}
+
+test "an offer that's refused leaves the last one as it was" {
+  with_catalog(chair => {
+    ann = admit(chair, "ann")
+    made = send_offer(ann, ["chrome-1"], day)
+    expect send_offer(ann, [], day).status() == 400
+    expect ann.put("/me/offer", `{"builds":["edge-1"],"until":"soon"}`).status() == 400
+    expect ann.put("/me/offer", `{"builds":["edge-1"]}`).status() == 400
+    for time in [day, 8 * day] {
+      unknown = send_offer(ann, ["edge-1", "opera-1"], time)
+      expect unknown.status() == 422 and unknown.text_at("error") == "unknown_build"
+    }
+
+    for time in [-minute, 0s, 7 * day + minute, 8 * day, 2_000_000 * day] {
+      refused = send_offer(ann, ["edge-1"], time)
+      expect refused.status() == 422 and refused.text_at("error") == "bad_until"
+    }
+
+    expect ann.get("/me/offer").body == made.body
+    expect send_offer(sign_up("bob"), ["edge-1"], day).status() == 403
+  })
+}
+
+test "an offer can name 30 builds, for seven days" {
+  with_catalog(chair => {
+    builds = List.filled_by(31, number => "edge-{number + 10}")
+    for build in builds { put_build(chair, build, retired: true) }
+    expect send_offer(chair, builds, day).status() == 400
+    expect send_offer(chair, builds[..30], 7 * day).int_at("builds.size") == 30
+  })
+}
+
+test "an offer ends at its time, and the volunteer keeps their holds" {
+  with_catalog(chair => {
+    offer_builds(chair, ["chrome-1"])
+    _ = post_claim(chair, ["chrome-1"])
+    move_clock(hour - minute)
+    expect chair.get("/me/offer").status() == 200
+    move_clock(minute)
+    expect chair.get("/me/offer").status() == 404 and chair.delete("/me/offer").status() == 404
+
+    offer_builds(chair, ["chrome-1"])
+    expect chair.delete("/me/offer").status() == 204
+    expect batches_of(chair).map(batch => batch.1) == [["chrome-1:a", "chrome-1:b"]]
+  })
+}
