@@ -34,7 +34,8 @@ fn set_up_people(name: Str) -> Customer {
     refused: [
       (applicant, "/* except /join /login /logout /me /healthz"),
       (volunteer, "POST PUT DELETE /browsers/* /builds/* /tests /features/*"),
-      (volunteer, "GET /report /results"),
+      (volunteer, "GET /report /results /offers"),
+      (volunteer, "DELETE /offers/*"),
     ],
   }
 }

@@ -16,11 +16,15 @@ pub fn logged_in(name: Str) -> TestClient {
     .with_login(anonymous().post("/login", "name={name}&password={name}+password", :form))
 }
 
-pub fn give_role(chair: TestClient, name: Str, role: Role) -> Reply {
+pub fn id_of(chair: TestClient, name: Str) -> Text {
   listed = json.parse(chair.get("/members").body)
   member = listed.at("items").items().first_where(item => item.at("name").text() == name)
     else panic("nobody has that name")
-  chair.put("/members/{member.at("id").text()}/role", json.object().put("role", role).finish())
+  member.at("id").text()
+}
+
+pub fn give_role(chair: TestClient, name: Str, role: Role) -> Reply {
+  chair.put("/members/{id_of(chair, name)}/role", json.object().put("role", role).finish())
 }
 
 // Signs someone up, and has the chair give them a role.
@@ -107,6 +111,11 @@ pub fn send_offer(volunteer: TestClient, builds: List<Text>, time: Duration) -> 
 
 pub fn offer_builds(volunteer: TestClient, builds: List<Text>) {
   expect send_offer(volunteer, builds, 1h).status() == 200
+}
+
+// Returns the volunteers that the first page of `GET /offers` lists.
+pub fn offerers(editor: TestClient) -> List<Text> {
+  json.parse(editor.get("/offers").body).at("items").items().map(it => it.at("volunteer").text())
 }
 
 pub fn post_claim(volunteer: TestClient, builds: List<Text>, size: Int = 20) -> Reply {

@@ -1,10 +1,12 @@
-// The routes by which volunteers say which builds they'll run, and until when.
+// The routes by which volunteers say which builds they'll run, and until when, and editors
+// see and end those offers.
 import error
 import json { Json }
 import server/http { Request, Response }
 import server/verbs { Verbs }
-import ./access { Volunteer }
+import ./access { Editor, Volunteer }
 import ./browsers { BuildNames }
+import ./paging { Page, Paging }
 import ./state { Offer, State, database }
 
 const max_offer_time = 7 * 24h
@@ -13,6 +15,8 @@ pub fn add_routes(edit router: http.Router<Text>) {
   router.read("GET /me/offer", show_offer)
   router.write("PUT /me/offer", put_offer)
   router.write("DELETE /me/offer", end_own_offer)
+  router.read("GET /offers", list_offers)
+  router.write("DELETE /offers/:volunteer", end_any_offer)
 }
 
 // An offer that has run out keeps its row until the next replaces it, so there's one for each
@@ -52,6 +56,28 @@ fn put_offer(volunteer: Volunteer, request: Request, form: OfferForm) -> Respons
 fn end_own_offer(volunteer: Volunteer, request: Request) -> Response {
   database.write(request, volunteer.caller, (state, tx) => {
     end_offer(edit state, tx.user_id, tx.now)
+    http.empty(204)
+  })
+}
+
+data ListedOffer is Json { volunteer: Text, builds: List<Text>, until: Moment }
+
+fn list_offers(_: Editor, request: Request, paging: Paging) -> Page<ListedOffer> {
+  now = Clock.now()
+  database.read(request, state => {
+    page = state.offers.all().page(paging.from, paging.limit, (volunteer, offer) => {
+      if not offer.is_live(now) { return none }
+      ListedOffer { volunteer, builds: offer.builds, until: offer.until }
+    })
+
+    Page { items: page.items, next: page.next }
+  })
+}
+
+fn end_any_offer(editor: Editor, request: Request, volunteer: Str) -> Response {
+  database.write(request, editor.caller, (state, tx) => {
+    access.check_role(tx, :editor)
+    end_offer(edit state, volunteer, tx.now)
     http.empty(204)
   })
 }

@@ -1,6 +1,7 @@
 import server/scenarios { day, hour, kill, minute, move_clock, start }
 import ./main {
-  admit, batches_of, offer_builds, post_claim, put_build, send_offer, sign_up, with_catalog,
+  admit, batches_of, id_of, logged_in, offer_builds, offerers, post_claim, put_build, send_offer,
+  sign_up, with_catalog,
 }
 
 with scenarios
@@ -72,5 +73,50 @@ test "an offer ends at its time, and the volunteer keeps their holds" {
     offer_builds(chair, ["chrome-1"])
     expect chair.delete("/me/offer").status() == 204
     expect batches_of(chair).map(batch => batch.1) == [["chrome-1:a", "chrome-1:b"]]
+  })
+}
+
+test "editors list the offers by member id, a page at a time, without those that have ended" {
+  with_catalog(chair => {
+    for (name, time) in [
+      ("ann", minute),
+      ("bob", day),
+      ("cyd", minute),
+      ("dee", day),
+      ("eve", minute),
+    ] {
+      expect send_offer(admit(chair, name), ["edge-1", "chrome-1"], time).status() == 200
+    }
+
+    expect offerers(chair) == ["ann", "bob", "cyd", "dee", "eve"].map(name => id_of(chair, name))
+    move_clock(minute)
+    first = chair.get("/offers?limit=1")
+    expect first.json_at("items")
+      == `[{"volunteer":"`
+        + id_of(chair, "bob")
+        + `","builds":["chrome-1","edge-1"],"until":`
+        + logged_in("bob").get("/me/offer").json_at("until")
+        + "}]"
+
+    second = chair.get("/offers?limit=1&from={first.text_at("next")}")
+    expect second.text_at("items.0.volunteer") == id_of(chair, "dee")
+    expect second.json_at("next") == "null"
+  })
+}
+
+test "only an editor sees or ends another's offer" {
+  with_catalog(chair => {
+    (ann, bob, eve) = (admit(chair, "ann"), admit(chair, "bob"), admit(chair, "eve", :editor))
+    for volunteer in [ann, bob] { offer_builds(volunteer, ["edge-1"]) }
+    bobs = "/offers/{id_of(chair, "bob")}"
+    expect ann.get("/offers").status() == 403 and ann.delete(bobs).status() == 403
+
+    expect eve.delete(bobs).status() == 204
+    expect eve.delete(bobs).status() == 404 and bob.get("/me/offer").status() == 404
+    expect eve.delete("/offers/nobody").status() == 404
+    expect offerers(eve) == [id_of(chair, "ann")]
+
+    move_clock(hour)
+    expect eve.delete("/offers/{id_of(chair, "ann")}").status() == 404
   })
 }

@@ -2,8 +2,8 @@ import tasks
 import server/scenarios { TestClient, becomes_true, kill, power_loss, set_disk_fault, start }
 import server/two_worlds
 import ./main {
-  admit, give_role, logged_in, post_claim, post_result, runs_of, send_result, sign_up, upload_tests,
-  with_catalog,
+  admit, give_role, id_of, logged_in, offer_builds, post_claim, post_result, runs_of, send_result,
+  sign_up, upload_tests, with_catalog,
 }
 
 with scenarios
@@ -199,6 +199,8 @@ test "a volunteer can't tell who reported what in a dispute" {
     worlds => {
       chair = logged_in("chair")
       (ann, bo) = (admit(chair, "ann"), admit(chair, "bo"))
+      offer_builds(ann, ["chrome-1"])
+      anns_offer = "/offers/{id_of(chair, "ann")}"
       _ = worlds.secretly_either(
         owner: chair,
         outsiders: [bo],
@@ -214,6 +216,7 @@ test "a volunteer can't tell who reported what in a dispute" {
 
       // Bo is handed the dispute, and decides it.
       worlds.also_get(["/results?test=a"])
+      expect bo.delete(anns_offer).status() == 403
       expect post_claim(bo, ["chrome-1"]).text_at("runs.0.test") == "a"
       _ = post_result(bo, "chrome-1", "a", :passed)
     },

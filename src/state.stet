@@ -176,6 +176,10 @@ pub State is saved_state.Stored {
     kept_offers_own = tx.keeps_rule("a volunteer makes offers only in their own name", offers_own)
     proved require kept_offers_own
 
+    may_end = offers.all_changes(before.offers, (id, _, _) => id == tx.user_id or is_editor)
+    kept_may_end = tx.keeps_rule("only its volunteer or an editor ends an offer", may_end)
+    proved require kept_may_end
+
     // These also rest on what earlier changes did. Only a test skips proofs.
     if not tx.skips_proof {
       proved require if before.is_in_step() { after.is_in_step() and is_fair }

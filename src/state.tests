@@ -139,3 +139,8 @@ test "a volunteer makes offers only in their own name" {
   expect not is_allowed("cy", :chair, state => state.offers.put("bo", offer_for(1h)))
   expect not is_allowed("cy", :chair, state => state.offers.put("di", offer_for(2h)))
 }
+
+test "only its volunteer or an editor ends an offer" {
+  expect is_allowed("di", :volunteer, state => state.offers.remove("di"))
+  expect needs_editor(state => state.offers.remove("di"))
+}
