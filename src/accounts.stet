@@ -38,7 +38,15 @@ fn log_out(caller: SignedIn<Text>, request: Request) -> Response {
 // Ten minutes after logging in, a member has to send their password to do this.
 fn leave(caller: SignedIn<Text>, request: Request) -> Response {
   password = account.password_if_sent(request)
-  members.delete_account(request, caller, password, database, password_grace: 600s)
+  members.confirm_caller(request, caller, password, database, grace: 600s)
+
+  // `members.on_removed` would end the offer later, and others could wait on it meanwhile.
+  database.write(request, caller, (state, tx) => {
+    tx.allow_when_full()
+    state.offers.remove(tx.user_id)
+    members.remove_account(edit tx, tx.user_id, members.as_self(), database)
+    http.empty(204)
+  })
 }
 
 data MemberView is Json { id: Text, name: Text, role: Role }
@@ -55,8 +63,10 @@ fn list_members(_: Chair, paging: Paging) -> Page<MemberView> {
 data RoleForm is Json { role: Role }
 
 fn set_role(chair: Chair, request: Request, id: Str, form: RoleForm) -> Response {
-  database.write(request, chair, (_, tx) => {
+  database.write(request, chair, (state, tx) => {
+    access.check_role(tx, :chair)
     members.set_role(edit tx, id, form.role.rank, members.as_staff(chair), database)
+    if form.role is :applicant { state.offers.remove(id) }
     http.json_of(200, view_of(error.found(tx.members.get(id))))
   })
 }

@@ -1,7 +1,9 @@
-import server/scenarios { day, hour, kill, minute, move_clock, start }
+import tasks
+import server/scenarios { day, hour, kill, minute, move_clock, start, stored_rows }
+import ./access { Role }
 import ./main {
-  admit, batches_of, id_of, logged_in, offer_builds, offerers, post_claim, put_build, send_offer,
-  sign_up, with_catalog,
+  admit, batches_of, give_role, id_of, logged_in, offer_builds, offerers, post_claim, put_build,
+  send_offer, sign_up, with_catalog,
 }
 
 with scenarios
@@ -118,5 +120,48 @@ test "only an editor sees or ends another's offer" {
 
     move_clock(hour)
     expect eve.delete("/offers/{id_of(chair, "ann")}").status() == 404
+  })
+}
+
+test "an offer ends for good when its volunteer is dismissed, and outlasts any other new role" {
+  with_catalog(chair => {
+    ann = admit(chair, "ann")
+    offer_builds(ann, ["edge-1"])
+    for role in [Role.editor, :volunteer] {
+      expect give_role(chair, "ann", role).status() == 200 and ann.get("/me/offer").status() == 200
+    }
+
+    for role in [Role.applicant, :volunteer] {
+      expect give_role(chair, "ann", role).status() == 200 and offerers(chair).is_empty()
+    }
+
+    expect ann.get("/me/offer").status() == 404
+  })
+}
+
+test "an offer ends as its volunteer leaves, and not if that's refused" {
+  with_catalog(chair => {
+    ann = admit(chair, "ann")
+    offer_builds(ann, ["edge-1"])
+    move_clock(11 * minute)
+    expect ann.delete("/me").status() == 403 and offerers(chair).size == 1
+    expect ann.call("DELETE", "/me", `{"password":"ann password"}`).status() == 204
+    expect offerers(chair).is_empty()
+  })
+}
+
+test "an offer that races with its volunteer's dismissal or leaving doesn't outlast it" {
+  is_dismissed = each(true, false)
+  with_catalog(chair => {
+    ann = admit(chair, "ann")
+    role_path = "/members/{id_of(chair, "ann")}/role"
+    statuses = simulate(only: [], () => tasks.map_index(2, i => match (i, is_dismissed) {
+      (0, true) => chair.put(role_path, `{"role":"applicant"}`).status()
+      (0, false) => ann.delete("/me").status()
+      else => send_offer(ann, ["edge-1"], hour).status()
+    }))
+
+    expect statuses[0] == if is_dismissed { 200 } else { 204 }
+    expect stored_rows("offers").is_empty()
   })
 }
