@@ -3,7 +3,8 @@ import ./pairs { Standing, passes_all }
 import ./sheets { Sheet, verdict_at }
 import ./state { Feature, State }
 import ./terms {
-  can_pass, counts, engine_of, has_engine_qualified, has_passed, runs_needed, verdict_in,
+  can_pass, counts, engine_of, has_engine_qualified, has_passed, has_suspects, is_suspect,
+  only_fails_on, runs_needed, verdict_in,
 }
 
 // A test as it is now. `sheet` is none if this revision hasn't been run.
@@ -36,9 +37,14 @@ pub spec fn is_faithful(state: State, feature: Feature, standing: Standing) -> B
   counts(state, feature, standing.build)
     and state.sheets.columns.row(standing.build) == standing.column
     and standing.verdicts.size == feature.tests.size
+    and standing.suspects.size == feature.tests.size
     and (every i in 0..feature.tests.size {
       standing.verdicts[i] == verdict_in(state, feature.tests[i], standing.build)
     })
+    and (every i in 0..feature.tests.size {
+      standing.suspects[i] == is_suspect(state, feature.tests[i], standing.build)
+    })
+    and standing.has_suspects == has_suspects(state, feature, standing.build)
     and engine_of(state, standing.build) is some(engine)
     and engine == standing.engine
     and standing.runs_left == runs_needed(state, feature, standing.build)
@@ -92,6 +98,34 @@ pub fn entrants_of(state: State) -> List<Entrant> {
   entrants
 }
 
+spec fn are_failing(state: State, feature: Feature, engine: Str, failing: [Bool]) -> Bool {
+  failing.size == feature.tests.size
+    and every i in 0..failing.size { failing[i] == only_fails_on(state, feature.tests[i], engine) }
+}
+
+// Says of each test whether it has failed on some build with this engine, and passed on none.
+fn failing_on(
+  state: ProofOnly<State>,
+  entrants: [Entrant],
+  feature: Feature,
+  tests: [Current],
+  engine: Str,
+) -> List<Bool> {
+  proved require are_entrants(state, entrants) and are_current(state, feature, tests)
+  claim are_failing(state, feature, engine, result)
+
+  columns = entrants.filter_map(it => if it.column is not none and it.engine == engine {
+    it.column
+  } else {
+    none
+  })
+
+  tests.map(test => {
+    not columns.any(column => verdict_at(test.sheet, column) is :passed)
+      and columns.any(column => verdict_at(test.sheet, column) is :failed)
+  })
+}
+
 // Returns a standing for each build that counts, in the entrants' order.
 pub fn standings_of(
   state: ProofOnly<State>,
@@ -103,7 +137,9 @@ pub fn standings_of(
   claim are_standings(state, feature, result)
 
   var standings = List<Standing>()
+  var by_engine = Map<Text, List<Bool>>()  // An engine may have hundreds of builds to look through.
   for done, entrant in entrants {
+    invariant every engine, failing in by_engine { are_failing(state, feature, engine, failing) }
     invariant every it in standings { is_faithful(state, feature, it) }
     invariant every earlier in entrants[..done] {
       if counts(state, feature, earlier.build) {
@@ -117,7 +153,17 @@ pub fn standings_of(
     }
 
     verdicts = tests.map(test => verdict_at(test.sheet, entrant.column))
-    standings.push(Standing(entrant.build, entrant.engine, entrant.column, verdicts))
+    suspects = if verdicts.has(:unrun) {
+      failing = by_engine.get_or_insert_by(
+        entrant.engine,
+        () => failing_on(state, entrants, feature, tests, entrant.engine),
+      )
+      List.filled_by(tests.size, at => verdicts[at] is :unrun and failing[at])
+    } else {
+      List.filled(tests.size, false)
+    }
+
+    standings.push(Standing(entrant.build, entrant.engine, entrant.column, verdicts, suspects))
   }
 
   standings

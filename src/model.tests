@@ -98,6 +98,12 @@ fn Model.failed_in(self, test: Str) -> List<Text> {
   all_builds.filter(build => @stands("{build}:{test}") == some(false) and not @retired.has(build))
 }
 
+fn Model.is_suspect(self, build: Str, test: Str) -> Bool {
+  family = all_builds.filter(it => @engine(it) == @engine(build))
+  verdicts = family.filter_map(it => @stands("{it}:{test}"))
+  not @cells.has("{build}:{test}") and verdicts.has(false) and not verdicts.has(true)
+}
+
 fn Model.blockers(self, tests: [Text], pair: [Text]) -> List<Blocker> {
   tests
     .map(test => {
@@ -122,7 +128,9 @@ fn Model.risk(self, tests: [Text]) -> Text {
 // Returns the tests that this volunteer could usefully run on this build, for one feature.
 fn Model.tests_to_run(self, who: Int, build: Str, tests: [Text]) -> List<Text> {
   if @distance(tests) == some(0) or @has_engine_qualified(build, tests) { return [] }
-  tests.filter(test => {
+  suspects = tests.filter(test => @is_suspect(build, test))
+  allowed: [Text] = if suspects.is_empty() { tests } else { suspects }
+  allowed.filter(test => {
     run = "{build}:{test}"
     has_voted = @cells.get(run) is some(cell) and cell.votes.any(vote => vote.0 == who)
     @stands(run) is none and not @is_held(run) and not has_voted

@@ -1,27 +1,33 @@
 // Decides whether a feature is proven, open or at risk, from how each build has done on its tests.
 import ./verdicts { Verdict }
 
-// How one build has done on one feature. It has a verdict for each of the feature's tests.
+// How one build has done on one feature. It has a verdict for each of the feature's tests, and
+// says of each whether it's suspect there.
 pub type Standing {
   pub readonly build: Text,
   pub readonly engine: Text,
   pub readonly column: Size?,  // on the sheets
   pub readonly verdicts: List<Verdict>,
+  pub readonly suspects: List<Bool>,
   pub readonly runs_left: Size,
   pub readonly can_qualify: Bool,
+  pub readonly has_suspects: Bool,
 }
   claim @runs_left == @verdicts.count(verdict => verdict is not :passed)
   claim @can_qualify == (@verdicts.size > 0 and not @verdicts.has(:failed))
+  claim @has_suspects == @suspects.has(true)
 
 pub fn Standing.new(
   take build: Text,
   take engine: Text,
   column: Size?,
   take verdicts: List<Verdict>,
+  take suspects: List<Bool>,
 ) -> Standing {
   runs_left = verdicts.count(verdict => verdict is not :passed)
   can_qualify = verdicts.size > 0 and not verdicts.has(:failed)
-  Standing { build, engine, column, verdicts, runs_left, can_qualify }
+  has_suspects = suspects.has(true)
+  Standing { build, engine, column, verdicts, suspects, runs_left, can_qualify, has_suspects }
 }
 
 pub fn Standing.qualifies(self) -> Bool {

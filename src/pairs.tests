@@ -4,9 +4,8 @@ pub fn standings_in(text: Str) -> List<Standing> {
   var standings = List<Standing>()
   for word in text.words() {
     (engine, marks) = word.cut(':')
-    standings.push(
-      Standing("{standings.size}", engine, none, (marks else "").bytes.map(verdict_marked))
-    )
+    verdicts = (marks else "").bytes.map(verdict_marked)
+    standings.push(Standing("{standings.size}", engine, none, verdicts, verdicts.map(_ => false)))
   }
 
   standings

@@ -5,7 +5,9 @@ import ./evidence { Current, Entrant, are_current, are_entrants, are_standings, 
 import ./pairs { Pair, Standing, is_viable, passes_all }
 import ./sheets { runs_at }
 import ./state { Feature, Slot, State }
-import ./terms { distance, has_engine_qualified, is_proven, is_unblocked, verdict_in }
+import ./terms {
+  distance, has_engine_qualified, has_suspects, is_proven, is_suspect, is_unblocked, verdict_in,
+}
 import ./verdicts { has_run }
 
 // Who is asking for work, which builds they have, and when.
@@ -67,18 +69,19 @@ fn free_run(
   claim if result is some(slot) {
     slot.test == feature.tests[at]
       and slot.build == standing.build
-      and is_open_to(state, claimant, slot)
+      and is_free(state, claimant, feature, slot)
   }
 
   claim every slot: Slot {
     if slot.test == feature.tests[at]
         and slot.build == standing.build
-        and is_open_to(state, claimant, slot) {
+        and is_free(state, claimant, feature, slot) {
       result == some(slot)
     }
   }
 
   if standing.verdicts[at] is not :unrun | :disputed { return none }
+  if standing.has_suspects and not standing.suspects[at] { return none }
   if has_run(runs_at(tests[at].sheet, standing.column), claimant.volunteer) { return none }
   slot = Slot { test: feature.tests[at], revision: tests[at].revision, build: standing.build }
   if is_held(held, slot) { none } else { slot }
@@ -204,7 +207,7 @@ fn runs_of_pair(
 
   claim every slot in result {
     feature.tests.has(slot.test)
-      and is_open_to(state, claimant, slot)
+      and is_free(state, claimant, feature, slot)
       and any side in sides { standings[side].build == slot.build }
   }
 
@@ -212,7 +215,7 @@ fn runs_of_pair(
     every side in sides {
       if standings[side].build == slot.build
           and feature.tests.has(slot.test)
-          and is_open_to(state, claimant, slot) {
+          and is_free(state, claimant, feature, slot) {
         result.has(slot)
       }
     }
@@ -222,7 +225,7 @@ fn runs_of_pair(
   for done, side in sides {
     invariant every run in runs {
       feature.tests.has(run.1.test)
-        and is_open_to(state, claimant, run.1)
+        and is_free(state, claimant, feature, run.1)
         and any it in sides { standings[it].build == run.1.build }
     }
 
@@ -230,7 +233,7 @@ fn runs_of_pair(
       every it in sides[..done] {
         if standings[it].build == slot.build
             and feature.tests.has(slot.test)
-            and is_open_to(state, claimant, slot) {
+            and is_free(state, claimant, feature, slot) {
           any run in runs { run.1 == slot }
         }
       }
@@ -384,13 +387,19 @@ spec fn is_open_to(state: State, claimant: Claimant, slot: Slot) -> Bool {
     and may_hand_out(state, claimant, slot)
 }
 
+// Says that it's open to them, and that no suspect test of the feature has to be run first.
+spec fn is_free(state: State, claimant: Claimant, feature: Feature, slot: Slot) -> Bool {
+  is_open_to(state, claimant, slot)
+    and (is_suspect(state, slot.test, slot.build) or not has_suspects(state, feature, slot.build))
+}
+
 // Says that the volunteer could make this run, and that the feature needs it of the build's engine.
 spec fn is_wanted(state: State, claimant: Claimant, feature: Feature, slot: Slot) -> Bool {
   opaque
   claimant.builds.has(slot.build)
     and not has_engine_qualified(state, feature, slot.build)
     and feature.tests.has(slot.test)
-    and is_open_to(state, claimant, slot)
+    and is_free(state, claimant, feature, slot)
 }
 
 spec fn can_work_on(state: State, claimant: Claimant, feature: Feature, build: Str) -> Bool {

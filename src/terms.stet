@@ -15,6 +15,10 @@ pub spec fn engine_of(state: State, build: Str) -> Name? {
   (try state.browsers.row(saved.browser)).engine
 }
 
+pub spec fn has_engine(state: State, build: Str, engine: Str) -> Bool {
+  engine_of(state, build) is some(own) and own == engine
+}
+
 // Says that this one build has passed each of the feature's tests, and that there are some.
 pub spec fn has_passed(state: State, feature: Feature, build: Str) -> Bool {
   feature.tests.size > 0
@@ -89,4 +93,26 @@ pub spec fn is_blocking_failure(state: State, feature: Feature, test: Str, build
     and state.builds.row(build) is some(saved)
     and not saved.is_retired
     and not has_engine_qualified(state, feature, build)
+}
+
+// Says that the test has failed on some build with this engine, and passed on none. Retired builds
+// count too.
+pub spec fn only_fails_on(state: State, test: Str, engine: Str) -> Bool {
+  opaque
+  (any build: Text {
+    has_engine(state, build, engine) and verdict_in(state, test, build) is :failed
+  })
+    and every build: Text {
+      if has_engine(state, build, engine) { verdict_in(state, test, build) is not :passed }
+    }
+}
+
+pub spec fn is_suspect(state: State, test: Str, build: Str) -> Bool {
+  verdict_in(state, test, build) is :unrun
+    and engine_of(state, build) is some(engine)
+    and only_fails_on(state, test, engine)
+}
+
+pub spec fn has_suspects(state: State, feature: Feature, build: Str) -> Bool {
+  any test in feature.tests { is_suspect(state, test, build) }
 }
