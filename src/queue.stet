@@ -2,6 +2,7 @@
 part proofs/queue
 
 import ./evidence { Current, Entrant, are_current, are_entrants, are_standings, is_faithful }
+import ./holds { Held, are_held, held_slots, is_held }
 import ./pairs { Pair, Standing, is_viable, passes_all }
 import ./sheets { runs_at }
 import ./state { Feature, Slot, State }
@@ -17,40 +18,6 @@ pub data Claimant { volunteer: Text, builds: List<Text>, now: Moment }
 pub spec fn may_hand_out(state: State, claimant: Claimant, slot: Slot) -> Bool {
   (if state.holds.row(slot) is some(hold) { hold.expires <= claimant.now })
     and every run in state.saved_runs(slot) { run.volunteer != claimant.volunteer }
-}
-
-// The builds that each test and revision is held on. A set of slots would repeat the tests' names,
-// and with every run held, that's more memory than a request may use.
-type Held = Map<(Text, Int), Set<Text>>
-
-fn is_held(held: Held, slot: Slot) -> Bool {
-  held.get((slot.test, slot.revision)) is some(builds) and builds.has(slot.build)
-}
-
-spec fn are_held(state: State, now: Moment, held: Held) -> Bool {
-  every slot: Slot {
-    is_held(held, slot) == (state.holds.row(slot) is some(hold) and now < hold.expires)
-  }
-}
-
-fn held_slots(state: State, now: Moment) -> Held {
-  claim are_held(state, now, result)
-
-  var held = Held()
-  for row in state.holds.all() {
-    invariant every slot: Slot {
-      is_held(held, slot)
-        == (state.holds.row(slot) is some(hold)
-          and now < hold.expires
-          and not _rest.rows_left().has(slot))
-    }
-
-    if not row.value().is_live(now) { continue }
-    slot = row.key()
-    held.get_or_insert((slot.test, slot.revision), Set()).add(slot.build)
-  }
-
-  held
 }
 
 // Returns the run of the feature's test at `at` on this build, if the volunteer could be given it.
