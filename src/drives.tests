@@ -1,8 +1,10 @@
 // Four volunteers work on two features at once. These show what each of them is handed.
-import server/scenarios { TestClient, kill, start }
+import tasks
+import server/scenarios { TestClient, kill, minute, move_clock, start }
+import ./access { Role }
 import ./main {
-  admit, batches_of, logged_in, map_feature, offer_builds, post_claim, put_browser, put_build,
-  runs_of, send_result, upload_tests, with_server,
+  admit, batches_of, give_role, id_of, logged_in, offerers, send_offer, map_feature, offer_builds,
+  post_claim, put_browser, put_build, runs_of, send_result, upload_tests, with_server,
 }
 import ./verdicts { Outcome }
 
@@ -33,6 +35,16 @@ fn with_team(scene: fn(Team)) {
   })
 }
 
+fn with_offers(scene: fn(Team)) {
+  with_team(team => {
+    offer_builds(team.ann, ["chrome-1"])
+    offer_builds(team.bob, ["edge-1"])
+    offer_builds(team.cyd, ["firefox-1"])
+    offer_builds(team.dee, ["safari-1"])
+    scene(team)
+  })
+}
+
 // Claims a batch for one build, and returns its tests, as in "x y". That's empty for a 204.
 fn gets(volunteer: TestClient, build: Text, size: Int = 20) -> Text {
   runs_of(post_claim(volunteer, [build], size)).map(run => run.trim_prefix("{build}:")).join(" ")
@@ -42,6 +54,107 @@ fn report(volunteer: TestClient, build: Str, tests: Str, outcome: Outcome) {
   for test in tests.words() {
     expect send_result(volunteer, build, test, outcome) == "recorded"
   }
+}
+
+test "a build waits for one with its own engine, or for two other engines" {
+  with_offers(team => {
+    expect gets(team.ann, "chrome-1", size: 2) == "x y"
+    expect gets(team.bob, "edge-1") == "a b c"
+    expect gets(team.ann, "chrome-1") == ""
+    expect gets(team.cyd, "firefox-1") == "x y a b c"
+    expect gets(team.dee, "safari-1") == ""
+    kill()
+    start([])
+    expect gets(team.dee, "safari-1") == ""
+
+    expect team.cyd.delete("/batches/{batches_of(team.cyd)[0].0}").status() == 204
+    expect gets(team.dee, "safari-1") == "x y a b c"
+  })
+}
+
+test "nobody waits if there are no offers" {
+  with_team(team => {
+    expect gets(team.ann, "chrome-1", size: 2) == "x y"
+    expect gets(team.bob, "edge-1") == "x y a b c"
+    expect gets(team.cyd, "firefox-1") == "x y a b c"
+    expect gets(team.dee, "safari-1") == "x y a b c"
+  })
+}
+
+type Ending = deleted | deleted_by_editor | ran_out | left | dismissed
+
+test "nobody waits on an offer that has ended" {
+  ending = each(Ending.all)
+  with_offers(team => {
+    expect send_offer(team.ann, ["chrome-1"], minute).status() == 200
+    report(team.ann, "chrome-1", "x", :passed)
+    expect gets(team.bob, "edge-1") == "a b c"
+    expect gets(team.bob, "edge-1") == ""
+
+    match ending {
+      :deleted => { expect team.ann.delete("/me/offer").status() == 204 }
+      :deleted_by_editor => {
+        expect team.chair.delete("/offers/{id_of(team.chair, "ann")}").status() == 204
+      }
+      :ran_out => move_clock(minute)
+      :left => { expect team.ann.delete("/me").status() == 204 }
+      :dismissed => for role in [Role.applicant, :volunteer] {
+        expect give_role(team.chair, "ann", role).status() == 200
+      }
+    }
+
+    expect gets(team.bob, "edge-1") == "x y"
+    expect offerers(team.chair) == ["bob", "cyd", "dee"].map(name => id_of(team.chair, name))
+  })
+}
+
+test "a disputed build is covered only if someone who offers it could settle the dispute" {
+  has_settler = each(false, true)
+  with_offers(team => {
+    if has_settler { offer_builds(team.dee, ["safari-1", "chrome-1"]) }
+    report(team.ann, "chrome-1", "x y", :passed)
+    report(team.cyd, "chrome-1", "x", :failed)
+    expect gets(team.bob, "edge-1") == if has_settler { "a b c" } else { "x y a b c" }
+    if has_settler { expect gets(team.dee, "chrome-1") == "x" }
+  })
+}
+
+test "a waiting build can get the same test for another feature" {
+  with_offers(team => {
+    expect map_feature(team.chair, "gap", ["x"]).status() == 200
+    report(team.ann, "chrome-1", "y", :passed)
+    expect gets(team.bob, "edge-1") == "x a b c"
+  })
+}
+
+test "a waiting build gets no disputes, and a retired build can be the one ahead" {
+  with_offers(team => {
+    report(team.cyd, "chrome-1", "x y", :passed)
+    report(team.cyd, "edge-1", "x", :passed)
+    for build in ["chrome-1", "edge-1"] { report(team.dee, build, "x", :failed) }
+    put_build(team.chair, "chrome-1", retired: true)
+    expect gets(team.bob, "edge-1") == "a b c"
+    expect gets(team.ann, "chrome-1") == "x"
+  })
+}
+
+test "a build that has passed everything is ahead without an offer" {
+  with_offers(team => {
+    expect team.ann.delete("/me/offer").status() == 204
+    report(team.ann, "chrome-1", "x y", :passed)
+    report(team.cyd, "firefox-1", "x", :passed)
+    expect gets(team.dee, "safari-1") == "a b c"
+  })
+}
+
+test "volunteers who claim at the same time run each test on just two engines, once each" {
+  with_offers(team => {
+    volunteers = [team.ann, team.bob, team.cyd, team.dee]
+    builds: List<Text> = ["chrome-1", "edge-1", "firefox-1", "safari-1"]
+    batches = simulate(only: [], () => tasks.map_index(4, i => gets(volunteers[i], builds[i])))
+    expect batches.sorted() == ["", "", "x y a b c", "x y a b c"]
+    expect batches[0] == "" or batches[1] == ""
+  })
 }
 
 test "a build gets only its suspect tests, even if they're held or the failure's build is retired" {

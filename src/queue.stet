@@ -1,6 +1,7 @@
 // Chooses the runs that a volunteer should make next.
 part proofs/queue
 
+import ./coverage { Offerers, are_offerers }
 import ./evidence { Current, Entrant, are_current, are_entrants, are_standings, is_faithful }
 import ./holds { Held, are_held, held_slots, is_held }
 import ./pairs { Pair, Standing, is_viable, passes_all }
@@ -8,8 +9,10 @@ import ./sheets { runs_at }
 import ./state { Feature, Slot, State }
 import ./terms {
   distance, has_engine_qualified, has_suspects, is_proven, is_suspect, is_unblocked, verdict_in,
+  waits,
 }
 import ./verdicts { has_run }
+import ./waiting
 
 // Who is asking for work, which builds they have, and when.
 pub data Claimant { volunteer: Text, builds: List<Text>, now: Moment }
@@ -140,13 +143,16 @@ fn can_help_with(
   tests: [Current],
   standings: [Standing],
   own: Standing,
+  is_waiting: Bool,
 ) -> Bool {
   proved require are_held(state, claimant.now, held) and are_current(state, feature, tests)
   proved require are_standings(state, feature, standings) and standings.has(own)
+  proved require is_waiting == waits(state, claimant.now, feature, own.build)
   claim result == can_work_on(state, claimant, feature, own.build)
 
   proof evidence.shows_qualified(state, feature, standings)
-  if not claimant.builds.has(own.build) or not needs_passes(standings, own.engine) { return false }
+  if is_waiting or not claimant.builds.has(own.build) { return false }
+  if not needs_passes(standings, own.engine) { return false }
   for at in 0..feature.tests.size {
     if free_run(state, claimant, held, feature, tests, own, at) is some(slot) {
       prove is_wanted(state, claimant, feature, slot)
@@ -221,9 +227,11 @@ fn prospect_for(
   entrants: [Entrant],
   claimant: Claimant,
   held: Held,
+  offerers: Offerers,
   feature: Feature,
 ) -> Prospect? {
   proved require are_entrants(state, entrants) and are_held(state, claimant.now, held)
+  proved require are_offerers(state, claimant.now, offerers)
   claim if result is some(prospect) { prospect.is_best(state, claimant, feature) }
   claim if result is none { not has_useful_run(state, claimant, feature) }
 
@@ -234,9 +242,21 @@ fn prospect_for(
   prove (status is :proven(_)) == is_proven(state, feature)
   if status is not :open(_) { return none }
 
-  can_help = standings.map(
-    standing => can_help_with(for_claims, claimant, held, feature, tests, standings, standing)
-  )
+  is_waiting =
+    waiting.who_waits(for_claims, claimant.now, held, offerers, feature, tests, standings)
+  can_help = List.filled_by(standings.size, at => {
+    can_help_with(
+      for_claims,
+      claimant,
+      held,
+      feature,
+      tests,
+      standings,
+      standings[at],
+      is_waiting[at],
+    )
+  })
+
   prove every i in 0..standings.size {
     can_help[i] == can_work_on(state, claimant, feature, standings[i].build)
   }
@@ -264,6 +284,7 @@ fn prospects_for(state: State, claimant: Claimant) -> List<Prospect> {
 
   entrants = evidence.entrants_of(state)
   held = held_slots(state, claimant.now)
+  offerers = coverage.offerers_at(state, claimant.now)
   var prospects = List<Prospect>()
   for row in state.features.all() {
     invariant every name: Text {
@@ -274,7 +295,7 @@ fn prospects_for(state: State, claimant: Claimant) -> List<Prospect> {
       }
     }
 
-    prospect = prospect_for(state, entrants, claimant, held, row.value()) else continue
+    prospect = prospect_for(state, entrants, claimant, held, offerers, row.value()) else continue
     proof is_for_this_feature(state, claimant, prospect, row.key())
     prospects.push(prospect)
   }
@@ -360,11 +381,13 @@ spec fn is_free(state: State, claimant: Claimant, feature: Feature, slot: Slot) 
     and (is_suspect(state, slot.test, slot.build) or not has_suspects(state, feature, slot.build))
 }
 
-// Says that the volunteer could make this run, and that the feature needs it of the build's engine.
+// Says that the volunteer could make this run, that the feature needs it of the build's engine,
+// and that the build isn't waiting.
 spec fn is_wanted(state: State, claimant: Claimant, feature: Feature, slot: Slot) -> Bool {
   opaque
   claimant.builds.has(slot.build)
     and not has_engine_qualified(state, feature, slot.build)
+    and not waits(state, claimant.now, feature, slot.build)
     and feature.tests.has(slot.test)
     and is_free(state, claimant, feature, slot)
 }

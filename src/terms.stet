@@ -116,3 +116,61 @@ pub spec fn is_suspect(state: State, test: Str, build: Str) -> Bool {
 pub spec fn has_suspects(state: State, feature: Feature, build: Str) -> Bool {
   any test in feature.tests { is_suspect(state, test, build) }
 }
+
+// Says that the volunteer has an offer which hasn't ended, and which names this build.
+pub spec fn offers_build(state: State, now: Moment, volunteer: Str, build: Str) -> Bool {
+  state.offers.row(volunteer) is some(offer) and now < offer.until and offer.builds.has(build)
+}
+
+// Says that the volunteer has run the test, as it is now, on this build.
+pub spec fn has_run_on(state: State, volunteer: Str, test: Str, build: Str) -> Bool {
+  saved = state.tests.row(test) else return false
+  any run in state.saved_runs(Slot { test, revision: saved.revision, build }) {
+    run.volunteer == volunteer
+  }
+}
+
+// Says that someone who offers this build hasn't run the test there.
+pub spec fn has_runner(state: State, now: Moment, test: Str, build: Str) -> Bool {
+  any volunteer: Text {
+    offers_build(state, now, volunteer, build) and not has_run_on(state, volunteer, test, build)
+  }
+}
+
+pub spec fn is_covered(state: State, now: Moment, feature: Feature, build: Str) -> Bool {
+  opaque
+  can_pass(state, feature, build) and every test in feature.tests {
+    verdict_in(state, test, build) is :passed or has_runner(state, now, test, build)
+  }
+}
+
+pub spec fn is_held_on(state: State, now: Moment, test: Str, build: Str) -> Bool {
+  state.tests.row(test) is some(saved)
+    and state.holds.row(Slot { test, revision: saved.revision, build }) is some(hold)
+    and now < hold.expires
+}
+
+// The runs that this build has left, and that nobody holds.
+pub spec fn unheld_runs(state: State, now: Moment, feature: Feature, build: Str) -> Int {
+  feature.tests.count(test => {
+    verdict_in(state, test, build) is not :passed and not is_held_on(state, now, test, build)
+  })
+}
+
+pub spec fn is_ahead(state: State, now: Moment, feature: Feature, leader: Str, build: Str) -> Bool {
+  is_covered(state, now, feature, leader)
+    and unheld_runs(state, now, feature, leader) < unheld_runs(state, now, feature, build)
+}
+
+// Says that a build with its own engine is ahead of this one, or that builds of two others are.
+pub spec fn waits(state: State, now: Moment, feature: Feature, build: Str) -> Bool {
+  opaque
+  any first: Text {
+    is_ahead(state, now, feature, first, build)
+      and (engine_of(state, first) == engine_of(state, build) or any second: Text {
+        is_ahead(state, now, feature, second, build)
+          and engine_of(state, second) != engine_of(state, build)
+          and engine_of(state, second) != engine_of(state, first)
+      })
+  }
+}
