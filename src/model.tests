@@ -3,14 +3,16 @@
 import json { Json }
 import random
 import server/scenarios { TestClient, kill, move_clock, start }
+import ./access { Role }
 import ./main {
-  admit, batches_of, map_feature, post_claim, put_browser, put_build, runs_of, send_result,
-  upload_tests, with_catalog,
+  admit, batches_of, give_role, map_feature, send_offer, post_claim, put_browser, put_build,
+  runs_of, send_result, upload_tests, with_catalog,
 }
 import ./verdicts { Outcome }
 
 const all_builds: List<Text> = ["chrome-1", "edge-1", "firefox-1", "firefox-2"]
 const all_features: List<Text> = ["flex", "gap", "grid"]
+const others: List<Text> = ["ann", "bo", "cy"]  // The chair is volunteer 0.
 const all_tests: List<Text> = ["a", "b", "c"]
 
 // The results for one test on one build. `stands` is none during a dispute.
@@ -18,6 +20,9 @@ data Cell { votes: List<(Int, Bool)>, stands: Bool? }
 
 // `runs` are those that are still held, each as "build:test". `age` counts the clock's moves.
 data Batch { id: Text, who: Int, runs: List<Text>, age: Int = 0 }
+
+// `moves_left` counts the clock's moves that it outlasts.
+data Pledge { builds: List<Text>, moves_left: Int }
 
 // A batch outlasts one of these, and not two.
 const clock_move = 130m
@@ -28,8 +33,9 @@ data Model {
   retired: Set<Text> = Set(),
   features: Map<Text, List<Text>> = Map.of_pairs([("grid", ["a", "b"])]),
   revisions: Map<Text, Int> = Map.of(all_tests, test => (test, 1)),
-  cells: Map<Text, Cell> = Map(),  // by "build:test"
-  batches: List<Batch> = [],       // oldest first, including those that have ended
+  cells: Map<Text, Cell> = Map(),    // by "build:test"
+  batches: List<Batch> = [],         // oldest first, including those that have ended
+  offers: Map<Int, Pledge> = Map(),  // by volunteer, without those that have ended
 }
 
 // Returns the receipt.
@@ -104,6 +110,31 @@ fn Model.is_suspect(self, build: Str, test: Str) -> Bool {
   not @cells.has("{build}:{test}") and verdicts.has(false) and not verdicts.has(true)
 }
 
+fn Model.has_voted(self, who: Int, run: Str) -> Bool {
+  @cells.get(run) is some(cell) and cell.votes.any(vote => vote.0 == who)
+}
+
+fn Model.runs_left(self, build: Str, tests: [Text]) -> List<Text> {
+  tests.map(test => "{build}:{test}").filter(run => @stands(run) != some(true))
+}
+
+fn Model.is_covered(self, build: Text, tests: [Text]) -> Bool {
+  @needs(build, tests) is not none and @runs_left(build, tests).all(run => {
+    @offers.any((who, offer) => offer.builds.has(build) and not @has_voted(who, run))
+  })
+}
+
+fn Model.unheld(self, build: Str, tests: [Text]) -> Int {
+  @runs_left(build, tests).count(run => not @is_held(run))
+}
+
+fn Model.waits(self, build: Str, tests: [Text]) -> Bool {
+  ahead =
+    all_builds.filter(it => @is_covered(it, tests) and @unheld(it, tests) < @unheld(build, tests))
+  engines = Set.of(ahead.map(it => @engine(it)))
+  engines.has(@engine(build)) or engines.size >= 2
+}
+
 fn Model.blockers(self, tests: [Text], pair: [Text]) -> List<Blocker> {
   tests
     .map(test => {
@@ -125,15 +156,33 @@ fn Model.risk(self, tests: [Text]) -> Text {
   if engines.size < 2 { "too_few_engines" } else { "failures" }
 }
 
-// Returns the tests that this volunteer could usefully run on this build, for one feature.
-fn Model.tests_to_run(self, who: Int, build: Str, tests: [Text]) -> List<Text> {
+// Returns the tests that this volunteer could usefully run on this build, for one feature, if
+// nothing were kept back.
+fn Model.wanted_tests(self, who: Int, build: Str, tests: [Text]) -> List<Text> {
   if @distance(tests) == some(0) or @has_engine_qualified(build, tests) { return [] }
-  suspects = tests.filter(test => @is_suspect(build, test))
-  allowed: [Text] = if suspects.is_empty() { tests } else { suspects }
-  allowed.filter(test => {
+  tests.filter(test => {
     run = "{build}:{test}"
-    has_voted = @cells.get(run) is some(cell) and cell.votes.any(vote => vote.0 == who)
-    @stands(run) is none and not @is_held(run) and not has_voted
+    @stands(run) is none and not @is_held(run) and not @has_voted(who, run)
+  })
+}
+
+fn Model.tests_to_run(self, who: Int, build: Str, tests: [Text]) -> List<Text> {
+  if @waits(build, tests) { return [] }
+  has_suspects = tests.any(test => @is_suspect(build, test))
+  @wanted_tests(who, build, tests).filter(test => not has_suspects or @is_suspect(build, test))
+}
+
+// Whether a run is kept from this volunteer while no other is held, or open to them or to someone
+// whose offer names its build.
+fn Model.is_stalled(self, who: Int, build: Str, tests: [Text]) -> Bool {
+  if @distance_with(build, tests) is none { return false }
+  if @wanted_tests(who, build, tests).is_empty() { return false }
+  if not @tests_to_run(who, build, tests).is_empty() { return false }
+  not all_builds.any(other => {
+    @distance_with(other, tests) is not none
+      and (@runs_left(other, tests).any(run => @is_held(run)) or @offers.any((offerer, offer) => {
+        offer.builds.has(other) and not @tests_to_run(offerer, other, tests).is_empty()
+      }))
   })
 }
 
@@ -222,6 +271,9 @@ fn check_runs(model: Model, chair: TestClient, test: Str) {
 }
 
 fn check_claim(edit model: Model, who: Int, client: TestClient, builds: List<Text>, size: Int) {
+  expect model.features.all(
+    (_, tests) => not all_builds.any(build => model.is_stalled(who, build, tests))
+  )
   useful = model.useful_runs(who, builds)
   reply = post_claim(client, builds, size)
   runs = runs_of(reply)
@@ -306,19 +358,22 @@ fn check_report(model: Model, chair: TestClient) {
 
 fn pick(edit rng: random.Rng, from: [Text]) -> Text { from[rng.below(from.size)] }
 
+fn pick_builds(edit rng: random.Rng) -> List<Text> {
+  Set.of(List.filled_by(1 + rng.below(3), _ => pick(edit rng, all_builds))).keys()
+}
+
 fn take_step(edit model: Model, edit rng: random.Rng, chair: TestClient, volunteers: [TestClient]) {
   who = rng.below(volunteers.size)
   build = pick(edit rng, all_builds)
   test = pick(edit rng, all_tests)
   revision = model.revisions.get(test) else panic("no such test")
-  match rng.below(46) {
+  match rng.below(60) {
     0..=21 => {
       check_result(edit model, who, volunteers[who], build, test, rng.below(5) > 0)
       check_runs(model, chair, test)
     }
-    22..=29 => {
-      named = Set.of(List.filled_by(1 + rng.below(3), _ => pick(edit rng, all_builds)))
-      check_claim(edit model, who, volunteers[who], named.keys(), 1 + rng.below(5))
+    22..=29 | 46..=51 => {
+      check_claim(edit model, who, volunteers[who], pick_builds(edit rng), 1 + rng.below(5))
     }
     30 | 31 => {
       upload_tests(chair, [test], "v{revision + 1}")
@@ -347,6 +402,9 @@ fn take_step(edit model: Model, edit rng: random.Rng, chair: TestClient, volunte
         batch.age += 1
         if batch.age == 2 { batch.runs.clear() }
       }
+
+      model.offers.retain((_, offer) => offer.moves_left > 0)
+      for _, edit offer in model.offers { offer.moves_left -= 1 }
     }
     39..=42 => if not model.batches.is_empty() {
       // One of the latest few, which its own volunteer usually asks for.
@@ -361,6 +419,22 @@ fn take_step(edit model: Model, edit rng: random.Rng, chair: TestClient, volunte
       name = pick(edit rng, all_features)
       status = if model.features.swap_remove(name) is none { 404 } else { 204 }
       expect chair.delete("/features/{name}").status() == status
+    }
+    52..=57 => {
+      offer = Pledge { builds: pick_builds(edit rng), moves_left: rng.below(4) }
+      time = offer.moves_left * clock_move + 1h
+      expect send_offer(volunteers[who], offer.builds, time).status() == 200
+      model.offers[who] = offer
+    }
+    58 => {
+      status = if model.offers.swap_remove(who) is none { 404 } else { 204 }
+      expect volunteers[who].delete("/me/offer").status() == status
+    }
+    59 => if who > 0 {
+      _ = model.offers.swap_remove(who)
+      for role in [Role.applicant, :volunteer] {
+        expect give_role(chair, others[who - 1], role).status() == 200
+      }
     }
     else => {
       kill()
@@ -395,12 +469,18 @@ fn add_history(
 test "the report and the queue agree with a plain model" (seed: u64) with scenarios {
   set_time_limit(5m)
   with_catalog(chair => {
-    volunteers = [chair, admit(chair, "ann"), admit(chair, "bo"), admit(chair, "cy")]
+    volunteers = [chair] + others.map(name => admit(chair, name))
     put_build(chair, "firefox-2")
     upload_tests(chair, all_tests)
     var model = Model {}, rng = random.new(seed)
+    if rng.below(2) == 0 {
+      // A build can only wait on two others if there's a third.
+      put_browser(chair, "edge", "webkit")
+      model.engines["edge"] = "webkit"
+    }
+
     if rng.below(2) == 0 { add_history(edit model, edit rng, chair, volunteers) }
-    for _ in 0..140 {
+    for _ in 0..180 {
       take_step(edit model, edit rng, chair, volunteers)
       check_report(model, chair)
       check_batches(model, volunteers)
