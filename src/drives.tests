@@ -1,6 +1,6 @@
-// Four volunteers work on two features at once. These show what each of them is handed.
+// Four volunteers work on two features at once. These show what each is handed, and the report.
 import tasks
-import server/scenarios { TestClient, kill, minute, move_clock, start }
+import server/scenarios { Reply, TestClient, kill, minute, move_clock, start }
 import ./access { Role }
 import ./main {
   admit, batches_of, give_role, id_of, logged_in, offerers, send_offer, map_feature, offer_builds,
@@ -201,6 +201,40 @@ test "a suspect test keeps back a build's disputes too" {
     report(team.ann, "chrome-1", "b c", :failed)
     expect gets(team.bob, "edge-1") == "x y b c"
   })
+}
+
+test "the report shows a feature that's doubtful, or that needs volunteers" {
+  with_team(team => {
+    offer_builds(team.ann, ["chrome-1"])
+    offer_builds(team.cyd, ["firefox-1"])
+    report(team.cyd, "firefox-1", "a b c", :passed)
+    report(team.ann, "chrome-1", "b", :failed)
+    report(team.dee, "safari-1", "b", :failed)
+    var shown = team.chair.get("/report")
+    expect shown.json_at("open.1")
+      == `{"feature":"grid","title":"grid","pair":[{"build":"firefox-1","engine":"gecko"},`
+        + `{"build":"edge-1","engine":"blink"}],"runs_left":3,"doubtful":true,`
+        + `"needs_volunteers":["edge-1"],"blocking_tests":[`
+        + `{"test":"a","failed_in":[],"disputed_in":[],"unrun_in":["edge-1"],"suspect_in":[]},`
+        + `{"test":"b","failed_in":["chrome-1","safari-1"],"disputed_in":[],"unrun_in":["edge-1"],`
+        + `"suspect_in":["edge-1"]},`
+        + `{"test":"c","failed_in":[],"disputed_in":[],"unrun_in":["edge-1"],"suspect_in":[]}]}`
+    expect outlook(shown, 0) == "false []"
+
+    offer_builds(team.bob, ["edge-1"])
+    expect outlook(team.chair.get("/report"), 1) == "true []"
+    report(team.bob, "edge-1", "b", :passed)
+    shown = team.chair.get("/report")
+    expect outlook(shown, 1) == "false []" and shown.int_at("open.1.runs_left") == 2
+
+    move_clock(1h)
+    expect outlook(team.chair.get("/report"), 0) == `false ["chrome-1","firefox-1"]`
+  })
+}
+
+// Returns `doubtful` and `needs_volunteers` of the open feature at this position.
+fn outlook(shown: Reply, at: Int) -> Text {
+  "{shown.json_at("open.{at}.doubtful")} {shown.json_at("open.{at}.needs_volunteers")}"
 }
 
 // The service wrote this folder in a scene, before it had offers. It had the team's catalog, Ann

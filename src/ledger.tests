@@ -53,7 +53,8 @@ test "a start finds each run in its slot, in order" (seed: u64) {
 
 // The service wrote this folder in a scene, before it had a ledger. Ann passed a, b and c on
 // chrome-1, and Bob failed a. Then c changed, and on edge-1 Ann reported both outcomes of it and
-// Bob a failure. Last, Cyd claimed firefox-1. Each line of the answers is a path and its reply.
+// Bob a failure. Last, Cyd claimed firefox-1. Each line of the answers is a path and its reply,
+// to which the report's newer fields have been added.
 const old_folder = embed "before_ledger/data/"
 const old_answers: [u8] = embed "before_ledger/answers.txt"
 

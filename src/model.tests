@@ -144,9 +144,23 @@ fn Model.blockers(self, tests: [Text], pair: [Text]) -> List<Blocker> {
         failed_in: @failed_in(test).filter(build => not @has_engine_qualified(build, tests)),
         disputed_in: undecided.filter(build => @cells.has("{build}:{test}")),
         unrun_in: undecided.filter(build => not @cells.has("{build}:{test}")),
+        suspect_in: pair.filter(build => @is_suspect(build, test)),
       }
     })
     .filter(it => it.failed_in.size + it.disputed_in.size + it.unrun_in.size > 0)
+}
+
+fn Model.is_doubtful(self, tests: [Text]) -> Bool {
+  all_builds.all(build => all_builds.all(other => {
+    @pair_distance(build, other, tests) is none
+      or tests.any(test => @is_suspect(build, test) or @is_suspect(other, test))
+  }))
+}
+
+fn Model.needs_volunteers(self, tests: [Text], pair: [Text]) -> List<Text> {
+  covered = all_builds.filter(build => @is_covered(build, tests))
+  if Set.of(covered.map(build => @engine(build))).size >= 2 { return [] }
+  pair.filter(build => not covered.has(build))
 }
 
 fn Model.risk(self, tests: [Text]) -> Text {
@@ -313,6 +327,8 @@ data Entry is Json {
   title: Text,
   pair: List<Side> = [],
   runs_left: Int = 0,
+  doubtful: Bool? = none,
+  needs_volunteers: List<Text>? = none,
   reason: Text = "",
   blocking_tests: List<Blocker> = [],
 }
@@ -324,6 +340,7 @@ data Blocker is Json {
   failed_in: List<Text>,
   disputed_in: List<Text>,
   unrun_in: List<Text>,
+  suspect_in: List<Text>,
 }
 
 fn check_report(model: Model, chair: TestClient) {
@@ -348,6 +365,8 @@ fn check_report(model: Model, chair: TestClient) {
       expected.proven.push(entry)
     } else {
       entry.runs_left = distance
+      entry.doubtful = model.is_doubtful(tests)
+      entry.needs_volunteers = model.needs_volunteers(tests, pair)
       entry.blocking_tests = model.blockers(tests, pair)
       expected.open.push(entry)
     }

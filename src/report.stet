@@ -3,12 +3,13 @@ import json { Json }
 import server/http { Request }
 import server/verbs { Verbs }
 import ./access { Editor }
-import ./evidence { Entrant, are_entrants, are_standings, is_faithful }
+import ./coverage { Offerers, are_offerers }
+import ./evidence { Current, Entrant, are_current, are_entrants, are_standings, is_faithful }
 import ./pairs { Pair, Standing, passes_all }
 import ./state { Feature, State, database }
 import ./terms {
-  counts, distance, engine_of, is_blocking_failure, is_proof, is_proof_once_settled, is_proven,
-  is_unblocked, verdict_in,
+  counts, distance, engine_of, has_suspects, is_blocking_failure, is_covered, is_suspect, is_proof,
+  is_proof_once_settled, is_proven, is_unblocked, verdict_in,
 }
 import ./verdicts { Verdict }
 
@@ -25,6 +26,8 @@ data Open is Json {
   title: Text,
   pair: List<BuildView>,
   runs_left: Int,
+  doubtful: Bool,
+  needs_volunteers: List<Text>,
   blocking_tests: List<BlockingTest>,
 }
 
@@ -40,21 +43,24 @@ data BlockingTest is Json {
   failed_in: List<Text>,
   disputed_in: List<Text>,
   unrun_in: List<Text>,
+  suspect_in: List<Text>,
 }
 
 fn show_report(_: Editor, request: Request) -> Report {
-  database.read(request, state => report_of(state.with_sheets()))
+  now = Clock.now()
+  database.read(request, state => report_of(state.with_sheets(), now))
 }
 
-fn report_of(state: State) -> Report {
+fn report_of(state: State, now: Moment) -> Report {
   // Each feature is listed once, and nothing else is.
   claim every name: Text {
     result.times_listed(name) == if state.features.row(name) is none { 0 } else { 1 }
   }
 
-  claim result.is_true(state)
+  claim result.is_true(state, now)
 
   entrants = evidence.entrants_of(state)
+  offerers = coverage.offerers_at(state, now)
   var report = Report {}
   for row in state.features.all() {
     invariant every name: Text {
@@ -62,20 +68,28 @@ fn report_of(state: State) -> Report {
         == if state.features.row(name) is none or _rest.rows_left().has(name) { 0 } else { 1 }
     }
 
-    report.add(state, entrants, row.key(), row.value())
+    report.add(state, now, entrants, offerers, row.key(), row.value())
   }
 
   report
 }
 
-fn Report.add(edit self, state: State, entrants: [Entrant], name: Str, feature: Feature) {
-  proved require are_entrants(state, entrants)
+fn Report.add(
+  edit self,
+  state: State,
+  now: Moment,
+  entrants: [Entrant],
+  offerers: Offerers,
+  name: Str,
+  feature: Feature,
+) {
+  proved require are_entrants(state, entrants) and are_offerers(state, now, offerers)
   proved require state.features.row(name) is some(saved) and identical(saved, feature)
   claim every other: Text {
     @times_listed(other) == (old self).times_listed(other) + if other == name { 1 } else { 0 }
   }
 
-  claim if (old self).is_true(state) { @is_true(state) }
+  claim if (old self).is_true(state, now) { @is_true(state, now) }
 
   // A feature is listed as proven only with two builds that prove it, and always if there are two.
   claim @proven == old @proven
@@ -109,6 +123,16 @@ fn Report.add(edit self, state: State, entrants: [Entrant], name: Str, feature: 
       title: feature.title,
       pair: view_of(standings, pair),
       runs_left: pair.runs_left(standings),
+      doubtful: is_in_doubt(proof_only(state), feature, standings),
+      needs_volunteers: lacking_volunteers(
+        proof_only(state),
+        now,
+        offerers,
+        feature,
+        tests,
+        standings,
+        pair,
+      ),
       blocking_tests: blocking_tests(proof_only(state), feature, standings, [
         standings[pair.first],
         standings[pair.second],
@@ -128,6 +152,51 @@ fn view_of(standings: [Standing], pair: Pair) -> List<BuildView> {
     build: standings[at].build,
     engine: standings[at].engine,
   })
+}
+
+fn is_in_doubt(state: ProofOnly<State>, feature: Feature, standings: [Standing]) -> Bool {
+  proved require are_standings(state, feature, standings)
+  claim result == is_doubtful(state, feature)
+
+  not spans_engines(standings, it => it.can_qualify and not it.has_suspects)
+}
+
+// Returns the pair's builds that aren't covered, unless there's some pair whose builds both are.
+fn lacking_volunteers(
+  state: ProofOnly<State>,
+  now: Moment,
+  offerers: Offerers,
+  feature: Feature,
+  tests: [Current],
+  standings: [Standing],
+  pair: Pair,
+) -> List<Text> {
+  proved require are_offerers(state, now, offerers) and are_current(state, feature, tests)
+  proved require are_standings(state, feature, standings)
+  proved require pair.first < standings.size and pair.second < standings.size
+  claim every build: Text {
+    result.has(build)
+      == ((build == standings[pair.first].build or build == standings[pair.second].build)
+        and needs_volunteer(state, now, feature, build))
+  }
+
+  if spans_engines(standings, it => coverage.covers(state, now, offerers, feature, tests, it)) {
+    return []
+  }
+
+  [pair.first, pair.second]
+    .filter(at => not coverage.covers(state, now, offerers, feature, tests, standings[at]))
+    .map(at => standings[at].build)
+}
+
+// Whether two of the standings that `is_wanted` have different engines.
+fn spans_engines(standings: [Standing], is_wanted: pure fn(Standing) -> Bool) -> Bool {
+  claim result == any a in standings {
+    is_wanted(a) and any b in standings { is_wanted(b) and a.engine != b.engine }
+  }
+
+  first = standings.find_where(it => is_wanted(it)) else return false
+  standings[first..].any(it => it.engine != standings[first].engine and is_wanted(it))
 }
 
 fn risk_of(state: ProofOnly<State>, feature: Feature, standings: [Standing]) -> Risk {
@@ -164,6 +233,8 @@ fn blocking_tests(
     failed_in = builds_with(unqualified, at, :failed)
     disputed_in = builds_with(pair, at, :disputed)
     unrun_in = builds_with(pair, at, :unrun)
+    suspect_in: List<Text> =
+      pair.filter_map(side => if side.suspects[at] { side.build } else { none })
     prove every build: Text {
       failed_in.has(build) == is_blocking_failure(state, feature, test, build)
     }
@@ -177,7 +248,7 @@ fn blocking_tests(
     }
 
     if failed_in.is_empty() and disputed_in.is_empty() and unrun_in.is_empty() { continue }
-    blocking.push(BlockingTest { test, failed_in, disputed_in, unrun_in })
+    blocking.push(BlockingTest { test, failed_in, disputed_in, unrun_in, suspect_in })
   }
 
   blocking
@@ -216,12 +287,14 @@ spec fn Report.times_listed(self, name: Str) -> Int {
     + @at_risk.count(it => it.feature == name)
 }
 
-spec fn Report.is_true(self, state: State) -> Bool {
+spec fn Report.is_true(self, state: State, now: Moment) -> Bool {
   (every it in @proven {
     state.features.row(it.feature) is some(feature) and it.is_true(state, feature)
   })
     and (every it in @open {
-      state.features.row(it.feature) is some(feature) and it.is_true(state, feature)
+      state.features.row(it.feature) is some(feature)
+        and it.is_true(state, feature)
+        and it.shows_outlook(state, now, feature)
     })
     and (every it in @at_risk {
       state.features.row(it.feature) is some(feature) and it.is_true(state, feature)
@@ -246,6 +319,38 @@ spec fn Open.is_true(self, state: State, feature: Feature) -> Bool {
         }
       }
     }
+}
+
+spec fn Open.shows_outlook(self, state: State, now: Moment, feature: Feature) -> Bool {
+  @doubtful == is_doubtful(state, feature) and every build: Text {
+    @needs_volunteers.has(build)
+      == ((any side in @pair { side.build == build })
+        and needs_volunteer(state, now, feature, build))
+  }
+}
+
+// Says that each pair that could still prove the feature has a suspect test on one of its builds.
+spec fn is_doubtful(state: State, feature: Feature) -> Bool {
+  opaque
+  every first: Text {
+    every second: Text {
+      if is_unblocked(state, feature, first, second) {
+        has_suspects(state, feature, first) or has_suspects(state, feature, second)
+      }
+    }
+  }
+}
+
+// Says that this build isn't covered, and that no two with different engines are.
+spec fn needs_volunteer(state: State, now: Moment, feature: Feature, build: Str) -> Bool {
+  opaque
+  not is_covered(state, now, feature, build) and every first: Text {
+    every second: Text {
+      if is_covered(state, now, feature, first) and is_covered(state, now, feature, second) {
+        engine_of(state, first) == engine_of(state, second)
+      }
+    }
+  }
 }
 
 // A feature is at risk only if no pair is left.
@@ -296,6 +401,7 @@ spec fn BlockingTest.is_true(self, state: State, feature: Feature, pair: [Text])
     @failed_in.has(build) == is_blocking_failure(state, feature, @test, build)
       and @disputed_in.has(build) == (pair.has(build) and verdict is :disputed)
       and @unrun_in.has(build) == (pair.has(build) and verdict is :unrun)
+      and @suspect_in.has(build) == (pair.has(build) and is_suspect(state, @test, build))
   }
 }
 

@@ -25,7 +25,8 @@ test "a feature is proven by two engines, until one of its tests changes" {
 
     upload_tests(chair, ["b"], "v2")
     expect chair.get("/report").json_at("open.0.blocking_tests")
-      == `[{"test":"b","failed_in":[],"disputed_in":[],"unrun_in":["chrome-1","firefox-1"]}]`
+      == `[{"test":"b","failed_in":[],"disputed_in":[],"unrun_in":["chrome-1","firefox-1"],`
+        + `"suspect_in":[]}]`
     expect admit(chair, "ann").get("/report").status() == 403
   })
 }
@@ -40,7 +41,7 @@ test "a proof ends if its browsers turn out to share an engine, or a result is d
 
     _ = send_result(admit(chair, "ann"), "firefox-1", "a", :failed)
     expect chair.get("/report").json_at("open.0.blocking_tests")
-      == `[{"test":"a","failed_in":[],"disputed_in":["firefox-1"],"unrun_in":[]}]`
+      == `[{"test":"a","failed_in":[],"disputed_in":["firefox-1"],"unrun_in":[],"suspect_in":[]}]`
   })
 }
 
@@ -60,7 +61,8 @@ test "a failure puts a feature at risk, and a new build has to pass everything i
     _ = send_result(chair, "firefox-1", "b", :failed)
     expect chair.get("/report").json_at("at_risk")
       == `[{"feature":"grid","title":"grid","reason":"failures","blocking_tests":`
-        + `[{"test":"b","failed_in":["firefox-1"],"disputed_in":[],"unrun_in":[]}]}]`
+        + `[{"test":"b","failed_in":["firefox-1"],"disputed_in":[],"unrun_in":[],`
+        + `"suspect_in":[]}]}]`
 
     put_build(chair, "firefox-2")
     _ = send_result(chair, "firefox-2", "b", :passed)
@@ -75,8 +77,9 @@ test "a feature at risk lists each failed test, with each build that failed it" 
     for build in ["chrome-1", "edge-1", "firefox-1"] { _ = send_result(chair, build, "a", :failed) }
     _ = send_result(chair, "edge-1", "b", :failed)
     expect chair.get("/report").json_at("at_risk.0.blocking_tests")
-      == `[{"test":"a","failed_in":["chrome-1","edge-1","firefox-1"],"disputed_in":[],"unrun_in":[]},`
-        + `{"test":"b","failed_in":["edge-1"],"disputed_in":[],"unrun_in":[]}]`
+      == `[{"test":"a","failed_in":["chrome-1","edge-1","firefox-1"],"disputed_in":[],"unrun_in":[],`
+        + `"suspect_in":[]},`
+        + `{"test":"b","failed_in":["edge-1"],"disputed_in":[],"unrun_in":[],"suspect_in":[]}]`
   })
 }
 
@@ -84,9 +87,12 @@ test "an open feature lists a failure outside its closest pair, until that build
   with_catalog(chair => {
     for build in ["chrome-1", "firefox-1"] { _ = send_result(chair, build, "a", :passed) }
     _ = send_result(chair, "edge-1", "a", :failed)
-    unrun = `{"test":"b","failed_in":[],"disputed_in":[],"unrun_in":["chrome-1","firefox-1"]}]`
+    unrun = `{"test":"b","failed_in":[],"disputed_in":[],"unrun_in":["chrome-1","firefox-1"],`
+      + `"suspect_in":[]}]`
     expect chair.get("/report").json_at("open.0.blocking_tests")
-      == `[{"test":"a","failed_in":["edge-1"],"disputed_in":[],"unrun_in":[]},` + unrun
+      == `[{"test":"a","failed_in":["edge-1"],"disputed_in":[],"unrun_in":[],`
+        + `"suspect_in":[]},`
+        + unrun
 
     put_build(chair, "edge-1", retired: true)
     expect chair.get("/report").json_at("open.0.blocking_tests") == "[" + unrun
@@ -123,8 +129,10 @@ test "a dispute on a retired build is shown, and handed to one other volunteer t
     disputers = dispute_on_retired(chair, ["a", "b"])
     expect chair.get("/report").json_at("open")
       == `[{"feature":"grid","title":"grid","pair":[{"build":"chrome-1","engine":"blink"},`
-        + `{"build":"firefox-1","engine":"gecko"}],"runs_left":1,"blocking_tests":`
-        + `[{"test":"a","failed_in":[],"disputed_in":["firefox-1"],"unrun_in":[]}]}]`
+        + `{"build":"firefox-1","engine":"gecko"}],"runs_left":1,"doubtful":false,`
+        + `"needs_volunteers":["firefox-1"],"blocking_tests":`
+        + `[{"test":"a","failed_in":[],"disputed_in":["firefox-1"],"unrun_in":[],`
+        + `"suspect_in":[]}]}]`
 
     (cyd, dee) = (admit(chair, "cyd"), admit(chair, "dee"))
     for disputer in disputers { expect post_claim(disputer, ["firefox-1"]).status() == 204 }
