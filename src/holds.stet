@@ -1,15 +1,33 @@
 // The runs that are held, as a claim looks them up.
 import ./evidence { Current, are_current, are_standings }
+import ./numbering { Numbering }
 import ./pairs { Standing }
 import ./state { Feature, Slot, State }
 import ./terms { unheld_runs }
 
-// The builds that each test and revision is held on. A set of slots would repeat the tests' names,
-// and with every run held, that's more memory than a request may use.
-pub type Held = Map<(Text, Int), Set<Text>>
+// Each test and revision has a flag for each build that it's held on. A set of slots would repeat
+// the tests' names, and with every run held, that's more memory than a request may use.
+pub type Held { builds: Numbering = Numbering.new(), by_test: Map<(Text, Int), List<Bool>> = Map() }
+  claim every _, flags in @by_test { flags.size <= @builds.size() }
+
+fn is_set(flags: [Bool], number: Size?) -> Bool {
+  number is some(at) and at < flags.size and flags[at]
+}
 
 pub fn is_held(held: Held, slot: Slot) -> Bool {
-  held.get((slot.test, slot.revision)) is some(builds) and builds.has(slot.build)
+  held.by_test.get((slot.test, slot.revision)) is some(flags)
+    and is_set(flags, held.builds.get(slot.build))
+}
+
+fn Held.add(edit self, slot: Slot) {
+  claim every other: Slot {
+    is_held(self, other) == (other == slot or is_held(old self, other))
+  }
+
+  number = @builds.add(slot.build)
+  edit flags = @by_test.get_or_insert((slot.test, slot.revision), [])
+  if flags.size <= number { flags.grow_to(number + 1, false) }
+  flags[number] = true
 }
 
 pub spec fn are_held(state: State, now: Moment, held: Held) -> Bool {
@@ -21,7 +39,7 @@ pub spec fn are_held(state: State, now: Moment, held: Held) -> Bool {
 pub fn held_slots(state: State, now: Moment) -> Held {
   claim are_held(state, now, result)
 
-  var held = Held()
+  var held = Held {}
   for row in state.holds.all() {
     invariant every slot: Slot {
       is_held(held, slot)
@@ -30,9 +48,7 @@ pub fn held_slots(state: State, now: Moment) -> Held {
           and not _rest.rows_left().has(slot))
     }
 
-    if not row.value().is_live(now) { continue }
-    slot = row.key()
-    held.get_or_insert((slot.test, slot.revision), Set()).add(slot.build)
+    if row.value().is_live(now) { held.add(row.key()) }
   }
 
   held
@@ -54,11 +70,12 @@ pub fn count_unheld(
     result[i] == unheld_runs(state, now, feature, standings[i].build)
   }
 
+  numbers = standings.map(standing => held.builds.get(standing.build))
   var unheld = standings.map(standing => standing.runs_left)
   for at, test in feature.tests {
-    builds = held.get((test, tests[at].revision)) else continue
+    flags = held.by_test.get((test, tests[at].revision)) else continue
     for i, standing in standings {
-      if standing.verdicts[at] is not :passed and builds.has(standing.build) { unheld[i] -= 1 }
+      if standing.verdicts[at] is not :passed and is_set(flags, numbers[i]) { unheld[i] -= 1 }
     }
   }
 
