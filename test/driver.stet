@@ -13,6 +13,7 @@ data BuildForm is Json { browser: Text, retired: Bool }
 pub data ResultForm is Json { test: Text, revision: Int = 1, build: Text, outcome: Text }
 data Submission is Json { results: List<ResultForm> }
 data Claim is Json { builds: List<Text>, size: Int }
+data OfferForm is Json { builds: List<Text>, until: Moment }
 data Login is Json { name: Text, password: Text = "a long password" }
 data Session is Json { id: Text, token: Text }
 
@@ -107,6 +108,10 @@ pub fn post_results(api: web.Client, results: [ResultForm]) {
   for chunk in results.chunks(500) {
     _ = send(api, "POST", "/results", json.encode(Submission { results: chunk }))
   }
+}
+
+pub fn put_offer(api: web.Client, offered: [Text]) {
+  _ = send(api, "PUT", "/me/offer", json.encode(OfferForm { builds: offered, until: Clock.now() + 24h }))
 }
 
 // Claims a batch for every build under test, and returns how many runs it has.
