@@ -1,68 +1,208 @@
 // Works out whether those who have offers could make all the runs that a build has left.
-import ./evidence { Current, are_current, is_faithful }
+import ./evidence { Current, are_current, are_standings, is_faithful }
+import ./numbering { Numbering }
 import ./pairs { Standing }
 import ./sheets { runs_at }
 import ./state { Feature, State }
-import ./terms { is_covered, offers_build }
-import ./verdicts { Run }
+import ./terms { has_runner, is_covered, offers_build }
+import ./verdicts { Run, has_run }
 
-// The volunteers whose offers name each build. It's gathered once, for all of the features.
-pub type Offerers = Map<Text, Set<Text>>
-
-spec fn lists(offerers: Offerers, volunteer: Str, build: Str) -> Bool {
-  offerers.get(build) is some(volunteers) and volunteers.has(volunteer)
+// What one claim or report knows of the offers. A dispute may have a thousand runs, and be in a
+// thousand features, so each is looked through just once.
+pub type Coverage {
+  offerers: Map<Text, Set<Text>>,  // by build
+  tests: Numbering = Numbering.new(),
+  // By build and a test's number, whether someone who offers the build hasn't run the test there.
+  known: Map<Text, List<Bool?>> = Map(),
 }
 
-pub spec fn are_offerers(state: State, now: Moment, offerers: Offerers) -> Bool {
-  every build: Text {
-    every volunteer: Text {
-      lists(offerers, volunteer, build) == offers_build(state, now, volunteer, build)
-    }
-  }
-}
+pub fn Coverage.at(state: State, now: Moment) -> Coverage {
+  claim result.is_true(state, now)
 
-pub fn offerers_at(state: State, now: Moment) -> Offerers {
-  claim are_offerers(state, now, result)
-
-  var offerers = Offerers()
+  var offerers = Map<Text, Set<Text>>()
   for row in state.offers.all() {
     (volunteer, offer) = (row.key(), row.value())
     if not offer.is_live(now) { continue }
     for build in offer.builds { offerers.get_or_insert(build, Set()).add(volunteer) }
   }
 
-  offerers
+  Coverage { offerers }
 }
 
-pub fn covers(
+pub fn Coverage.covers(
+  edit self,
   state: ProofOnly<State>,
   now: Moment,
-  offerers: Offerers,
   feature: Feature,
   tests: [Current],
   standing: Standing,
 ) -> Bool {
-  proved require are_offerers(state, now, offerers) and are_current(state, feature, tests)
+  proved require @is_true(state, now) and are_current(state, feature, tests)
   proved require is_faithful(state, feature, standing)
+  claim @is_true(state, now)
+  claim result == is_covered(state, now, feature, standing.build)
+
+  var numbers = List<Size>()
+  @covers_numbered(state, now, feature, tests, edit numbers, standing)
+}
+
+// Returns the positions of the covered build that has the lowest rank, and of the next that has
+// another engine, as far as there are any. It looks at no more builds than it has to.
+pub fn Coverage.leaders(
+  edit self,
+  state: ProofOnly<State>,
+  now: Moment,
+  feature: Feature,
+  tests: [Current],
+  standings: [Standing],
+  ranks: [Size],
+) -> List<Size> {
+  proved require @is_true(state, now) and are_current(state, feature, tests)
+  proved require are_standings(state, feature, standings) and ranks.size == standings.size
+  claim @is_true(state, now)
+  claim are_leaders(state, now, feature, standings, ranks, result)
+
+  var order = List.filled_by(standings.size, at => Size(at))
+  order.sort_by_int(at => ranks[at])
+  var first: Size? = none, numbers = List<Size>()
+  for at in order {
+    if first is some(leader) and standings[leader].engine == standings[at].engine { continue }
+    if not @covers_numbered(state, now, feature, tests, edit numbers, standings[at]) { continue }
+    if first is some(leader) { return [leader, at] }
+    first = at
+  }
+
+  if first is some(leader) { [leader] } else { [] }
+}
+
+fn Coverage.number_tests(
+  edit self,
+  state: ProofOnly<State>,
+  now: Moment,
+  feature: Feature,
+) -> List<Size> {
+  proved require @is_true(state, now)
+  claim @is_true(state, now) and are_numbers(@tests, feature, result)
+
+  var numbers = List<Size>()
+  for test in feature.tests { numbers.push(@tests.add(test)) }
+  numbers
+}
+
+// `numbers` has those of the feature's tests, or is empty until a dispute calls for them.
+fn Coverage.covers_numbered(
+  edit self,
+  state: ProofOnly<State>,
+  now: Moment,
+  feature: Feature,
+  tests: [Current],
+  edit numbers: List<Size>,
+  standing: Standing,
+) -> Bool {
+  proved require @is_true(state, now) and are_current(state, feature, tests)
+  proved require is_faithful(state, feature, standing)
+  proved require numbers.is_empty() or are_numbers(@tests, feature, numbers)
+  claim @is_true(state, now) and (numbers.is_empty() or are_numbers(@tests, feature, numbers))
   claim result == is_covered(state, now, feature, standing.build)
 
   if not standing.can_qualify { return false }
-  volunteers = offerers.get(standing.build) else return standing.qualifies()
+  if not @offerers.has(standing.build) { return standing.qualifies() }
+
+  // Any of them could make a run that nobody has, so only a dispute can leave the build uncovered.
+  if not standing.verdicts.has(:disputed) { return true }
+  if numbers.is_empty() { numbers = @number_tests(state, now, feature) }
+  volunteers = @offerers[standing.build]
+  edit known = @known.get_or_insert(standing.build, [])
   for at, verdict in standing.verdicts {
-    if verdict is :passed { continue }
-    if not has_newcomer(volunteers, runs_at(tests[at].sheet, standing.column)) { return false }
+    if verdict is not :disputed { continue }
+    if known.size <= numbers[at] { known.grow_to(numbers[at] + 1, none) }
+    can_settle =
+      known[numbers[at]] else has_newcomer(volunteers, runs_at(tests[at].sheet, standing.column))
+    known[numbers[at]] = can_settle
+    if not can_settle { return false }
   }
 
   true
 }
 
-// Whether one of these volunteers made none of these runs. There may be a thousand of each.
+// Whether one of these volunteers made none of these runs.
 fn has_newcomer(volunteers: Set<Text>, runs: [Run]) -> Bool {
   claim result == any volunteer in volunteers {
     every run in runs { run.volunteer != volunteer }
   }
 
-  if volunteers.size > runs.size { return true }
+  // Most disputes are too small to be worth a set.
+  if runs.size <= 16 {
+    return volunteers.any(volunteer => not has_run(runs, volunteer))
+  }
+
   runners = Set.of(runs.map(run => run.volunteer[..]))
   volunteers.any(volunteer => not runners.has(volunteer))
+}
+
+// ## What the claims say of it
+
+pub spec fn Coverage.is_true(self, state: State, now: Moment) -> Bool {
+  opaque
+  are_offerers(state, now, @offerers)
+    and every build, known in @known { are_answers(state, now, @tests, build, known) }
+}
+
+spec fn are_offerers(state: State, now: Moment, offerers: Map<Text, Set<Text>>) -> Bool {
+  (every _, volunteers in offerers { volunteers.size > 0 }) and every build: Text {
+    every volunteer: Text {
+      lists(offerers, volunteer, build) == offers_build(state, now, volunteer, build)
+    }
+  }
+}
+
+spec fn lists(offerers: Map<Text, Set<Text>>, volunteer: Str, build: Str) -> Bool {
+  offerers.get(build) is some(volunteers) and volunteers.has(volunteer)
+}
+
+spec fn are_answers(
+  state: State,
+  now: Moment,
+  tests: Numbering,
+  build: Str,
+  known: [Bool?],
+) -> Bool {
+  known.size <= tests.size() and every test: Text {
+    if tests.get(test) is some(number) and number < known.size and known[number] is some(answer) {
+      answer == has_runner(state, now, test, build)
+    }
+  }
+}
+
+spec fn are_numbers(tests: Numbering, feature: Feature, numbers: [Size]) -> Bool {
+  numbers.size == feature.tests.size
+    and every i in 0..numbers.size { tests.get(feature.tests[i]) == some(numbers[i]) }
+}
+
+// Says that the leaders are covered and have different engines, that no covered build is ranked
+// before the first, and that none with another engine is ranked before the second.
+pub spec fn are_leaders(
+  state: State,
+  now: Moment,
+  feature: Feature,
+  standings: [Standing],
+  ranks: [Size],
+  leaders: [Size],
+) -> Bool {
+  leaders.size <= 2
+    and (every at in leaders {
+      at < standings.size and is_covered(state, now, feature, standings[at].build)
+    })
+    and (if leaders.size == 2 {
+      standings[leaders[0]].engine != standings[leaders[1]].engine
+        and ranks[leaders[0]] <= ranks[leaders[1]]
+    })
+    and every at in 0..standings.size {
+      if is_covered(state, now, feature, standings[at].build) {
+        leaders.size > 0
+          and ranks[leaders[0]] <= ranks[at]
+          and (standings[at].engine == standings[leaders[0]].engine
+            or (leaders.size == 2 and ranks[leaders[1]] <= ranks[at]))
+      }
+    }
 }

@@ -1,7 +1,7 @@
 // Chooses the runs that a volunteer should make next.
 part proofs/queue
 
-import ./coverage { Offerers, are_offerers }
+import ./coverage { Coverage }
 import ./evidence { Current, Entrant, are_current, are_entrants, are_standings, is_faithful }
 import ./holds { Held, are_held, held_slots, is_held }
 import ./pairs { Pair, Standing, is_viable, passes_all }
@@ -227,11 +227,12 @@ fn prospect_for(
   entrants: [Entrant],
   claimant: Claimant,
   held: Held,
-  offerers: Offerers,
+  edit coverage: Coverage,
   feature: Feature,
 ) -> Prospect? {
   proved require are_entrants(state, entrants) and are_held(state, claimant.now, held)
-  proved require are_offerers(state, claimant.now, offerers)
+  proved require coverage.is_true(state, claimant.now)
+  claim coverage.is_true(state, claimant.now)
   claim if result is some(prospect) { prospect.is_best(state, claimant, feature) }
   claim if result is none { not has_useful_run(state, claimant, feature) }
 
@@ -243,7 +244,7 @@ fn prospect_for(
   if status is not :open(_) { return none }
 
   is_waiting =
-    waiting.who_waits(for_claims, claimant.now, held, offerers, feature, tests, standings)
+    waiting.who_waits(for_claims, claimant.now, held, edit coverage, feature, tests, standings)
   can_help = List.filled_by(standings.size, at => {
     can_help_with(
       for_claims,
@@ -284,7 +285,7 @@ fn prospects_for(state: State, claimant: Claimant) -> List<Prospect> {
 
   entrants = evidence.entrants_of(state)
   held = held_slots(state, claimant.now)
-  offerers = coverage.offerers_at(state, claimant.now)
+  var coverage = Coverage.at(state, claimant.now)
   var prospects = List<Prospect>()
   for row in state.features.all() {
     invariant every name: Text {
@@ -295,7 +296,8 @@ fn prospects_for(state: State, claimant: Claimant) -> List<Prospect> {
       }
     }
 
-    prospect = prospect_for(state, entrants, claimant, held, offerers, row.value()) else continue
+    prospect =
+      prospect_for(state, entrants, claimant, held, edit coverage, row.value()) else continue
     proof is_for_this_feature(state, claimant, prospect, row.key())
     prospects.push(prospect)
   }

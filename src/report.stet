@@ -3,7 +3,7 @@ import json { Json }
 import server/http { Request }
 import server/verbs { Verbs }
 import ./access { Editor }
-import ./coverage { Offerers, are_offerers }
+import ./coverage { Coverage }
 import ./evidence { Current, Entrant, are_current, are_entrants, are_standings, is_faithful }
 import ./pairs { Pair, Standing, passes_all }
 import ./state { Feature, State, database }
@@ -60,7 +60,7 @@ fn report_of(state: State, now: Moment) -> Report {
   claim result.is_true(state, now)
 
   entrants = evidence.entrants_of(state)
-  offerers = coverage.offerers_at(state, now)
+  var coverage = Coverage.at(state, now)
   var report = Report {}
   for row in state.features.all() {
     invariant every name: Text {
@@ -68,7 +68,7 @@ fn report_of(state: State, now: Moment) -> Report {
         == if state.features.row(name) is none or _rest.rows_left().has(name) { 0 } else { 1 }
     }
 
-    report.add(state, now, entrants, offerers, row.key(), row.value())
+    report.add(state, now, entrants, edit coverage, row.key(), row.value())
   }
 
   report
@@ -79,12 +79,13 @@ fn Report.add(
   state: State,
   now: Moment,
   entrants: [Entrant],
-  offerers: Offerers,
+  edit coverage: Coverage,
   name: Str,
   feature: Feature,
 ) {
-  proved require are_entrants(state, entrants) and are_offerers(state, now, offerers)
+  proved require are_entrants(state, entrants) and coverage.is_true(state, now)
   proved require state.features.row(name) is some(saved) and identical(saved, feature)
+  claim coverage.is_true(state, now)
   claim every other: Text {
     @times_listed(other) == (old self).times_listed(other) + if other == name { 1 } else { 0 }
   }
@@ -127,7 +128,7 @@ fn Report.add(
       needs_volunteers: lacking_volunteers(
         proof_only(state),
         now,
-        offerers,
+        edit coverage,
         feature,
         tests,
         standings,
@@ -158,45 +159,41 @@ fn is_in_doubt(state: ProofOnly<State>, feature: Feature, standings: [Standing])
   proved require are_standings(state, feature, standings)
   claim result == is_doubtful(state, feature)
 
-  not spans_engines(standings, it => it.can_qualify and not it.has_suspects)
+  first = standings.first_where(it => it.can_qualify and not it.has_suspects) else return true
+  standings.all(it => not it.can_qualify or it.has_suspects or it.engine == first.engine)
 }
 
 // Returns the pair's builds that aren't covered, unless there's some pair whose builds both are.
 fn lacking_volunteers(
   state: ProofOnly<State>,
   now: Moment,
-  offerers: Offerers,
+  edit coverage: Coverage,
   feature: Feature,
   tests: [Current],
   standings: [Standing],
   pair: Pair,
 ) -> List<Text> {
-  proved require are_offerers(state, now, offerers) and are_current(state, feature, tests)
+  proved require coverage.is_true(state, now) and are_current(state, feature, tests)
   proved require are_standings(state, feature, standings)
   proved require pair.first < standings.size and pair.second < standings.size
+  claim coverage.is_true(state, now)
   claim every build: Text {
     result.has(build)
       == ((build == standings[pair.first].build or build == standings[pair.second].build)
         and needs_volunteer(state, now, feature, build))
   }
 
-  if spans_engines(standings, it => coverage.covers(state, now, offerers, feature, tests, it)) {
-    return []
+  ranks = standings.map(standing => standing.runs_left)
+  if coverage.leaders(state, now, feature, tests, standings, ranks).size == 2 { return [] }
+
+  var lacking = List<Text>()
+  for side in [pair.first, pair.second] {
+    if not coverage.covers(state, now, feature, tests, standings[side]) {
+      lacking.push(standings[side].build)
+    }
   }
 
-  [pair.first, pair.second]
-    .filter(at => not coverage.covers(state, now, offerers, feature, tests, standings[at]))
-    .map(at => standings[at].build)
-}
-
-// Whether two of the standings that `is_wanted` have different engines.
-fn spans_engines(standings: [Standing], is_wanted: pure fn(Standing) -> Bool) -> Bool {
-  claim result == any a in standings {
-    is_wanted(a) and any b in standings { is_wanted(b) and a.engine != b.engine }
-  }
-
-  first = standings.find_where(it => is_wanted(it)) else return false
-  standings[first..].any(it => it.engine != standings[first].engine and is_wanted(it))
+  lacking
 }
 
 fn risk_of(state: ProofOnly<State>, feature: Feature, standings: [Standing]) -> Risk {

@@ -111,7 +111,10 @@ pub fn post_results(api: web.Client, results: [ResultForm]) {
 }
 
 pub fn put_offer(api: web.Client, offered: [Text]) {
-  _ = send(api, "PUT", "/me/offer", json.encode(OfferForm { builds: offered, until: Clock.now() + 24h }))
+  _ = send(api, "PUT", "/me/offer", json.encode(OfferForm {
+    builds: offered,
+    until: Clock.now() + 24h,
+  }))
 }
 
 // Claims a batch for every build under test, and returns how many runs it has.

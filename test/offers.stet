@@ -46,7 +46,7 @@ fn main() {
   // The retired builds have passed one test, so they'd be ahead if they were covered.
   retired = List.filled_by(retired_count, at => build_name(builds_under_test + at))
   report(chair, tests[1..], retired, "failed")
-  check_answers(chair, 100)
+  check_answers(chair, tests_each)
 
   // Once two of them are covered, every build under test waits.
   driver.put_offer(driver.admit(chair, "newcomer"), retired.last_items(2))
