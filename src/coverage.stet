@@ -2,10 +2,9 @@
 import ./evidence { Current, are_current, are_standings, is_faithful }
 import ./numbering { Numbering }
 import ./pairs { Standing }
-import ./sheets { runs_at }
+import ./sheets { Sheet, may_have_run, runs_at }
 import ./state { Feature, State }
 import ./terms { has_runner, is_covered, offers_build }
-import ./verdicts { Run, has_run }
 
 // What one claim or report knows of the offers. A dispute may have a thousand runs, and be in a
 // thousand features, so each is looked through just once.
@@ -116,8 +115,7 @@ fn Coverage.covers_numbered(
   for at, verdict in standing.verdicts {
     if verdict is not :disputed { continue }
     if known.size <= numbers[at] { known.grow_to(numbers[at] + 1, none) }
-    can_settle =
-      known[numbers[at]] else has_newcomer(volunteers, runs_at(tests[at].sheet, standing.column))
+    can_settle = known[numbers[at]] else has_newcomer(volunteers, tests[at].sheet, standing.column)
     known[numbers[at]] = can_settle
     if not can_settle { return false }
   }
@@ -125,18 +123,15 @@ fn Coverage.covers_numbered(
   true
 }
 
-// Whether one of these volunteers made none of these runs.
-fn has_newcomer(volunteers: Set<Text>, runs: [Run]) -> Bool {
+// Whether one of these volunteers made none of this column's runs.
+fn has_newcomer(volunteers: Set<Text>, sheet: Frozen<Sheet>?, column: Size?) -> Bool {
   claim result == any volunteer in volunteers {
-    every run in runs { run.volunteer != volunteer }
+    every run in runs_at(sheet, column) { run.volunteer != volunteer }
   }
 
-  // Most disputes are too small to be worth a set.
-  if runs.size <= 16 {
-    return volunteers.any(volunteer => not has_run(runs, volunteer))
-  }
-
-  runners = Set.of(runs.map(run => run.volunteer[..]))
+  // There may be ten million disputes, which leaves no time to read the runs of each.
+  if volunteers.any(volunteer => not may_have_run(sheet, column, volunteer)) { return true }
+  runners = Set.of(runs_at(sheet, column).map(run => run.volunteer[..]))
   volunteers.any(volunteer => not runners.has(volunteer))
 }
 

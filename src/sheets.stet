@@ -2,16 +2,25 @@
 // 20,000 tests on 500 builds within a second, so reading a verdict has to be as cheap as an index.
 import server/store
 import ./ledger { Entry, Ledger, runs_for }
+import ./marks { Marks }
 import ./state { Slot }
 import ./verdicts { Run, Verdict, verdict_of }
 
 // The runs of one revision of a test. Each build has a *column*, which is the same on every sheet.
 // Most tests are run on only a few builds before they change, so `cells` leaves out the others.
-pub type Sheet { cells: Map<Size, Frozen<List<Run>>> = Map(), verdicts: List<Verdict> = [] }
+// `marks` sums up who ran each column, as far as the last that has been disputed.
+pub type Sheet {
+  cells: Map<Size, Frozen<List<Run>>> = Map(),
+  verdicts: List<Verdict> = [],
+  marks: List<Marks> = [],
+}
   claim every column, runs in @cells {
     column < @verdicts.size and @verdicts[column] == verdict_of(runs.value)
   }
   claim every column in 0..@verdicts.size { @cells.has(column) or @verdicts[column] is :unrun }
+  claim every column, runs in @cells {
+    column >= @marks.size or every run in runs.value { @marks[column].may_have(run.volunteer) }
+  }
 
 fn Sheet.runs_at(self, column: Size) -> [Run] {
   if @cells.get(column) is some(runs) { runs.value } else { [] }
@@ -32,6 +41,17 @@ pub fn verdict_at(sheet: Frozen<Sheet>?, column: Size?) -> Verdict {
   }
 }
 
+// If this is false, the volunteer made none of these runs. It's ten times as quick as reading them.
+pub fn may_have_run(sheet: Frozen<Sheet>?, column: Size?, volunteer: Str) -> Bool {
+  claim result or every run in runs_at(sheet, column) { run.volunteer != volunteer }
+
+  if sheet is some(it) and column is some(at) and at < it.marks.size {
+    it.marks[at].may_have(volunteer)
+  } else {
+    true
+  }
+}
+
 fn Sheet.add(edit self, column: Size, take run: Run) {
   claim @verdicts.size == max((old @verdicts).size, column + 1)
   claim every at: Size {
@@ -41,6 +61,11 @@ fn Sheet.add(edit self, column: Size, take run: Run) {
   runs = @runs_at(column) + [run]
   if @verdicts.size <= column { @verdicts.grow_to(column + 1, :unrun) }
   @verdicts[column] = verdict_of(runs)
+  if @verdicts[column] is :disputed and @marks.size <= column {
+    @marks.grow_to(column + 1, Marks.anyone())
+  }
+
+  if column < @marks.size { @marks[column] = Marks.of(runs) }
   @cells[column] = Frozen.of(runs)
 }
 
