@@ -3,8 +3,8 @@ import ./pairs { Standing, passes_all }
 import ./sheets { Sheet, verdict_at }
 import ./state { Feature, State }
 import ./terms {
-  can_pass, counts, engine_of, has_engine_qualified, has_passed, has_suspects, is_suspect,
-  only_fails_on, runs_needed, verdict_in,
+  can_pass, counts, engine_of, has_engine_qualified, has_passed, has_suspects, is_proven,
+  is_suspect, only_fails_on, runs_needed, verdict_in,
 }
 
 // A test as it is now. `sheet` is none if this revision hasn't been run.
@@ -175,5 +175,17 @@ pub proof fn shows_qualified(state: State, feature: Feature, standings: [Standin
   claim every own in standings {
     has_engine_qualified(state, feature, own.build)
       == any other in standings { other.engine == own.engine and passes_all(other) }
+  }
+}
+
+// The standings show when a feature isn't proven.
+pub proof fn shows_unproven(state: State, feature: Feature, standings: [Standing]) {
+  require are_standings(state, feature, standings)
+  claim if every a in standings {
+    every b in standings {
+      a.engine == b.engine or not passes_all(a) or not passes_all(b)
+    }
+  } {
+    not is_proven(state, feature)
   }
 }

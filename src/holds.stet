@@ -3,7 +3,7 @@ import ./evidence { Current, are_current, are_standings }
 import ./numbering { Numbering }
 import ./pairs { Standing }
 import ./state { Feature, Slot, State }
-import ./terms { unheld_runs }
+import ./terms { is_held_on, unheld_runs, verdict_in }
 
 // Each test and revision has a flag for each build that it's held on. A set of slots would repeat
 // the tests' names, and with every run held, that's more memory than a request may use.
@@ -73,11 +73,50 @@ pub fn count_unheld(
   numbers = standings.map(standing => held.builds.get(standing.build))
   var unheld = standings.map(standing => standing.runs_left)
   for at, test in feature.tests {
+    invariant unheld.size == standings.size and every i in 0..standings.size {
+      unheld[i]
+        == standings[i].runs_left - held_runs(state, now, feature.tests[..at], standings[i].build)
+    }
+
+    prove every i in 0..standings.size {
+      is_held(held, Slot { test, revision: tests[at].revision, build: standings[i].build })
+        == is_held_on(state, now, test, standings[i].build)
+    }
+
     flags = held.by_test.get((test, tests[at].revision)) else continue
     for i, standing in standings {
+      invariant unheld.size == standings.size and every j in 0..standings.size {
+        unheld[j]
+          == standings[j].runs_left - held_runs(
+            state,
+            now,
+            feature.tests[..if j < i { at + 1 } else { at }],
+            standings[j].build,
+          )
+      }
+
       if standing.verdicts[at] is not :passed and is_set(flags, numbers[i]) { unheld[i] -= 1 }
     }
   }
 
+  prove every i in 0..standings.size {
+    unheld[i] == unheld_runs(state, now, feature, standings[i].build)
+  } by {
+    adds_up(state, now, feature.tests, standings[i].build)
+  }
+
   unheld
+}
+
+spec fn held_runs(state: State, now: Moment, tests: [Text], build: Str) -> Int {
+  tests.count(
+    test => verdict_in(state, test, build) is not :passed and is_held_on(state, now, test, build)
+  )
+}
+
+proof fn adds_up(state: State, now: Moment, tests: [Text], build: Str) {
+  claim tests.count(test => verdict_in(state, test, build) is not :passed)
+    == held_runs(state, now, tests, build) + tests.count(test => {
+      verdict_in(state, test, build) is not :passed and not is_held_on(state, now, test, build)
+    })
 }

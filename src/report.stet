@@ -3,7 +3,7 @@ import json { Json }
 import server/http { Request }
 import server/verbs { Verbs }
 import ./access { Editor }
-import ./coverage { Coverage }
+import ./coverage { Coverage, are_leaders }
 import ./evidence { Current, Entrant, are_current, are_entrants, are_standings, is_faithful }
 import ./pairs { Pair, Standing, passes_all }
 import ./state { Feature, State, database }
@@ -119,32 +119,55 @@ fn Report.add(
     :proven(pair) => {
       @proven.push(Proven { feature: name, title: feature.title, pair: view_of(standings, pair) })
     }
-    :open(pair) => @open.push(Open {
-      feature: name,
-      title: feature.title,
-      pair: view_of(standings, pair),
-      runs_left: pair.runs_left(standings),
-      doubtful: is_in_doubt(proof_only(state), feature, standings),
-      needs_volunteers: lacking_volunteers(
-        proof_only(state),
-        now,
-        edit coverage,
-        feature,
-        tests,
-        standings,
-        pair,
-      ),
-      blocking_tests: blocking_tests(proof_only(state), feature, standings, [
-        standings[pair.first],
-        standings[pair.second],
-      ]),
-    })
+    :open(pair) => {
+      @open.push(
+        open_of(proof_only(state), now, edit coverage, name, feature, tests, standings, pair)
+      )
+    }
     :at_risk => @at_risk.push(AtRisk {
       feature: name,
       title: feature.title,
       reason: risk_of(proof_only(state), feature, standings),
       blocking_tests: blocking_tests(proof_only(state), feature, standings, []),
     })
+  }
+}
+
+fn open_of(
+  state: ProofOnly<State>,
+  now: Moment,
+  edit coverage: Coverage,
+  name: Str,
+  feature: Feature,
+  tests: [Current],
+  standings: [Standing],
+  pair: Pair,
+) -> Open {
+  proved require coverage.is_true(state, now) and are_current(state, feature, tests)
+  proved require are_standings(state, feature, standings) and pairs.judge(standings) == :open(pair)
+  claim coverage.is_true(state, now) and result.feature == name
+  claim result.is_true(state, feature) and result.shows_outlook(state, now, feature)
+
+  proof evidence.shows_unproven(state, feature, standings)
+  Open {
+    feature: name,
+    title: feature.title,
+    pair: view_of(standings, pair),
+    runs_left: pair.runs_left(standings),
+    doubtful: is_in_doubt(state, feature, standings),
+    needs_volunteers: lacking_volunteers(
+      state,
+      now,
+      edit coverage,
+      feature,
+      tests,
+      standings,
+      pair,
+    ),
+    blocking_tests: blocking_tests(state, feature, standings, [
+      standings[pair.first],
+      standings[pair.second],
+    ]),
   }
 }
 
@@ -184,15 +207,14 @@ fn lacking_volunteers(
   }
 
   ranks = standings.map(standing => standing.runs_left)
-  if coverage.leaders(state, now, feature, tests, standings, ranks).size == 2 { return [] }
+  leaders = coverage.leaders(state, now, feature, tests, standings, ranks)
+  proof shows_covered_pair(state, now, feature, standings, ranks, leaders)
+  if leaders.size == 2 { return [] }
 
   var lacking = List<Text>()
-  for side in [pair.first, pair.second] {
-    if not coverage.covers(state, now, feature, tests, standings[side]) {
-      lacking.push(standings[side].build)
-    }
-  }
-
+  (first, second) = (standings[pair.first], standings[pair.second])
+  if not coverage.covers(state, now, feature, tests, first) { lacking.push(first.build) }
+  if not coverage.covers(state, now, feature, tests, second) { lacking.push(second.build) }
   lacking
 }
 
@@ -230,8 +252,7 @@ fn blocking_tests(
     failed_in = builds_with(unqualified, at, :failed)
     disputed_in = builds_with(pair, at, :disputed)
     unrun_in = builds_with(pair, at, :unrun)
-    suspect_in: List<Text> =
-      pair.filter_map(side => if side.suspects[at] { side.build } else { none })
+    suspect_in = builds_suspecting(pair, at)
     prove every build: Text {
       failed_in.has(build) == is_blocking_failure(state, feature, test, build)
     }
@@ -244,7 +265,15 @@ fn blocking_tests(
       unrun_in.has(build) == (names.has(build) and verdict_in(state, test, build) is :unrun)
     }
 
+    prove every side in pair { side.suspects[at] == is_suspect(state, test, side.build) }
+    prove every build: Text {
+      suspect_in.has(build) == (names.has(build) and is_suspect(state, test, build))
+    }
+
     if failed_in.is_empty() and disputed_in.is_empty() and unrun_in.is_empty() { continue }
+    prove (failed_in + disputed_in + unrun_in).first() is some(build)
+      and (failed_in.has(build) or disputed_in.has(build) or unrun_in.has(build))
+    prove is_in_the_way(state, feature, names, test)
     blocking.push(BlockingTest { test, failed_in, disputed_in, unrun_in, suspect_in })
   }
 
@@ -274,6 +303,15 @@ fn builds_with(standings: [Standing], test_at: Size, verdict: Verdict) -> List<T
   }
 
   standings.filter_map(it => if it.verdicts[test_at] == verdict { it.build } else { none })
+}
+
+fn builds_suspecting(standings: [Standing], test_at: Size) -> List<Text> {
+  proved require every it in standings { test_at < it.suspects.size }
+  claim every build: Text {
+    result.has(build) == any it in standings { it.build == build and it.suspects[test_at] }
+  }
+
+  standings.filter_map(it => if it.suspects[test_at] { it.build } else { none })
 }
 
 // ## What the claims say of a report
@@ -319,6 +357,7 @@ spec fn Open.is_true(self, state: State, feature: Feature) -> Bool {
 }
 
 spec fn Open.shows_outlook(self, state: State, now: Moment, feature: Feature) -> Bool {
+  opaque
   @doubtful == is_doubtful(state, feature) and every build: Text {
     @needs_volunteers.has(build)
       == ((any side in @pair { side.build == build })
@@ -338,15 +377,40 @@ spec fn is_doubtful(state: State, feature: Feature) -> Bool {
   }
 }
 
-// Says that this build isn't covered, and that no two with different engines are.
 spec fn needs_volunteer(state: State, now: Moment, feature: Feature, build: Str) -> Bool {
+  not is_covered(state, now, feature, build) and not has_covered_pair(state, now, feature)
+}
+
+spec fn has_covered_pair(state: State, now: Moment, feature: Feature) -> Bool {
   opaque
-  not is_covered(state, now, feature, build) and every first: Text {
-    every second: Text {
-      if is_covered(state, now, feature, first) and is_covered(state, now, feature, second) {
-        engine_of(state, first) == engine_of(state, second)
-      }
+  any first: Text {
+    any second: Text {
+      is_covered(state, now, feature, first)
+        and is_covered(state, now, feature, second)
+        and engine_of(state, first) != engine_of(state, second)
     }
+  }
+}
+
+proof fn shows_covered_pair(
+  state: State,
+  now: Moment,
+  feature: Feature,
+  standings: [Standing],
+  ranks: [Size],
+  leaders: [Size],
+) {
+  require are_standings(state, feature, standings) and ranks.size == standings.size
+  require are_leaders(state, now, feature, standings, ranks, leaders)
+  claim has_covered_pair(state, now, feature) == (leaders.size == 2)
+
+  prove every build: Text {
+    if leaders.size < 2 and is_covered(state, now, feature, build) {
+      leaders.size == 1 and engine_of(state, build) == engine_of(state, standings[leaders[0]].build)
+    }
+  } by {
+    prove counts(state, feature, build)
+    prove any i in 0..standings.size { standings[i].build == build }
   }
 }
 

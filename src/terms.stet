@@ -108,6 +108,7 @@ pub spec fn only_fails_on(state: State, test: Str, engine: Str) -> Bool {
 }
 
 pub spec fn is_suspect(state: State, test: Str, build: Str) -> Bool {
+  opaque
   verdict_in(state, test, build) is :unrun
     and engine_of(state, build) is some(engine)
     and only_fails_on(state, test, engine)
@@ -132,6 +133,7 @@ pub spec fn has_run_on(state: State, volunteer: Str, test: Str, build: Str) -> B
 
 // Says that someone who offers this build hasn't run the test there.
 pub spec fn has_runner(state: State, now: Moment, test: Str, build: Str) -> Bool {
+  opaque
   any volunteer: Text {
     offers_build(state, now, volunteer, build) and not has_run_on(state, volunteer, test, build)
   }

@@ -1,10 +1,10 @@
 // Decides which builds wait, for one feature, because covered builds are ahead of them.
-import ./coverage { Coverage }
+import ./coverage { Coverage, are_leaders }
 import ./evidence { Current, are_current, are_standings }
 import ./holds { Held, are_held }
 import ./pairs { Standing }
 import ./state { Feature, State }
-import ./terms { waits }
+import ./terms { counts, engine_of, is_ahead, unheld_runs, waits }
 
 // Says of each standing whether its build waits.
 pub fn who_waits(
@@ -25,10 +25,53 @@ pub fn who_waits(
 
   // No other build can make one wait, unless these do.
   leaders = coverage.leaders(state, now, feature, tests, standings, unheld)
-  List.filled_by(standings.size, at => {
-    leaders.count(leader => unheld[leader] < unheld[at]) == 2
-      or leaders.any(
-        leader => unheld[leader] < unheld[at] and standings[leader].engine == standings[at].engine
-      )
-  })
+  prove every at in 0..standings.size {
+    is_behind(standings, unheld, leaders, at) == waits(state, now, feature, standings[at].build)
+  } by {
+    leaders_decide(state, now, feature, standings, unheld, leaders, at)
+  }
+
+  List.filled_by(standings.size, at => is_behind(standings, unheld, leaders, at))
+}
+
+// The first leader is ahead of any build that the second is, and their engines differ.
+fn is_behind(standings: [Standing], unheld: [Size], leaders: [Size], at: Size) -> Bool {
+  first = leaders.first() else return false
+  if standings[first].engine == standings[at].engine { return unheld[first] < unheld[at] }
+  leaders.get(1) is some(second) and unheld[second] < unheld[at]
+}
+
+proof fn leaders_decide(
+  state: State,
+  now: Moment,
+  feature: Feature,
+  standings: [Standing],
+  unheld: [Size],
+  leaders: [Size],
+  at: Size,
+) {
+  require are_standings(state, feature, standings) and at < standings.size
+  require unheld.size == standings.size and every i in 0..standings.size {
+    unheld[i] == unheld_runs(state, now, feature, standings[i].build)
+  }
+
+  require are_leaders(state, now, feature, standings, unheld, leaders)
+  claim is_behind(standings, unheld, leaders, at) == waits(state, now, feature, standings[at].build)
+
+  spec own = standings[at].build
+  prove every build: Text {
+    if is_ahead(state, now, feature, build, own) {
+      leaders.size > 0
+        and unheld[leaders[0]] < unheld[at]
+        and (engine_of(state, build) == engine_of(state, standings[leaders[0]].build)
+          or (leaders.size == 2 and unheld[leaders[1]] < unheld[at]))
+    }
+  } by {
+    prove counts(state, feature, build)
+    prove any i in 0..standings.size { standings[i].build == build }
+  }
+
+  prove every leader in leaders {
+    is_ahead(state, now, feature, standings[leader].build, own) == (unheld[leader] < unheld[at])
+  }
 }
