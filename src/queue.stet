@@ -1,5 +1,5 @@
 // Chooses the runs that a volunteer should make next.
-part proofs/queue
+part proofs/queue, proofs/stalls
 
 import ./coverage { Coverage }
 import ./evidence { Current, Entrant, are_current, are_entrants, are_standings, is_faithful }
@@ -8,6 +8,7 @@ import ./pairs { Pair, Standing, is_viable, passes_all }
 import ./sheets { runs_at }
 import ./state { Feature, Slot, State }
 import ./terms {
+  can_pass, engine_of, has_passed, has_runner, is_ahead, is_covered, offers_build, unheld_runs,
   distance, has_engine_qualified, has_suspects, is_proven, is_suspect, is_unblocked, verdict_in,
   waits,
 }
@@ -367,7 +368,77 @@ pub fn next_runs(state: State, claimant: Claimant, size: Size) -> List<Slot> {
   slots
 }
 
+// Whenever waiting or a suspect test keeps a run from a volunteer, another keeps the feature going.
+pub proof fn never_stalls(
+  state: State,
+  claimant: Claimant,
+  feature: Feature,
+  kept: Slot,
+  partner: Text,
+) {
+  require is_catalogued(state, feature) and not is_proven(state, feature)
+  require is_unblocked(state, feature, kept.build, partner)
+  require claimant.builds.has(kept.build) and not has_engine_qualified(state, feature, kept.build)
+  require feature.tests.has(kept.test) and is_open_to(state, claimant, kept)
+  require not is_wanted(state, claimant, feature, kept)
+  claim any other: Slot {
+    other != kept and keeps_going(state, claimant, feature, other)
+  }
+
+  spec now = claimant.now
+  prove not is_next(state, now, feature, kept.test, kept.build)
+  prove every test: Text {
+    every build: Text {
+      if is_next(state, now, feature, test, build)
+          and (has_runner(state, now, test, build)
+            or (build == kept.build and is_suspect(state, test, build))) {
+        any other: Slot {
+          other != kept and keeps_going(state, claimant, feature, other)
+        }
+      }
+    }
+  } by {
+    goes_on_with(state, claimant, feature, test, build)
+  }
+
+  if waits(state, now, feature, kept.build) {
+    leads_to_a_run(state, now, feature, kept.build)
+  } else {
+    prove any test in feature.tests {
+      is_suspect(state, test, kept.build) and is_next(state, now, feature, test, kept.build)
+    }
+  }
+}
+
 // ## What the claims say of a batch
+
+// Says that the feature's tests exist, and each build's browser. `State.rules` sees to both.
+spec fn is_catalogued(state: State, feature: Feature) -> Bool {
+  (every test in feature.tests { state.tests.row(test) is not none }) and every build: Text {
+    state.builds.row(build) is none or engine_of(state, build) is not none
+  }
+}
+
+// Says that an unblocked pair has this run left, and that it's held, or could be handed to the
+// claimant, or to someone whose offer names its build if they were to claim for that now.
+spec fn keeps_going(state: State, claimant: Claimant, feature: Feature, slot: Slot) -> Bool {
+  opaque
+  feature.tests.has(slot.test)
+    and state.tests.row(slot.test)?.revision == some(slot.revision)
+    and verdict_in(state, slot.test, slot.build) is :unrun | :disputed
+    and (any partner: Text { is_unblocked(state, feature, slot.build, partner) })
+    and ((state.holds.row(slot) is some(hold) and claimant.now < hold.expires)
+      or is_wanted(state, claimant, feature, slot)
+      or any volunteer: Text {
+        offers_build(state, claimant.now, volunteer, slot.build) and every other: Claimant {
+          if other.volunteer == volunteer
+              and other.now == claimant.now
+              and other.builds.has(slot.build) {
+            is_wanted(state, other, feature, slot)
+          }
+        }
+      })
+}
 
 // Says that this run is of a current test, has no verdict yet, and can be handed to the volunteer.
 spec fn is_open_to(state: State, claimant: Claimant, slot: Slot) -> Bool {
