@@ -191,11 +191,6 @@ fn can_settle_all(
   volunteers = offerers[standing.build]
   for at, verdict in standing.verdicts {
     invariant are_answers(state, now, numbering, standing.build, known)
-    invariant every i in 0..at {
-      if standing.verdicts[i] is :disputed {
-        has_runner(state, now, feature.tests[i], standing.build)
-      }
-    }
 
     if verdict is not :disputed { continue }
     if known.size <= numbers[at] { known.grow_to(numbers[at] + 1, none) }
@@ -337,14 +332,4 @@ proof fn shows_runner(
     and runs == state.saved_runs(Slot { test, revision: saved.revision, build })
   claim has_runner(state, now, test, build) == any_is_new(offerers[build], runs)
   claim if runs.size == 0 { has_runner(state, now, test, build) }
-
-  prove every volunteer: Text {
-    offerers[build].has(volunteer) == offers_build(state, now, volunteer, build)
-  }
-
-  prove every volunteer: Text {
-    has_run_on(state, volunteer, test, build) == any run in runs { run.volunteer == volunteer }
-  }
-
-  prove offerers[build].has(offerers[build].keys()[0])
 }

@@ -85,16 +85,6 @@ pub fn count_unheld(
 
     flags = held.by_test.get((test, tests[at].revision)) else continue
     for i, standing in standings {
-      invariant unheld.size == standings.size and every j in 0..standings.size {
-        unheld[j]
-          == standings[j].runs_left - held_runs(
-            state,
-            now,
-            feature.tests[..if j < i { at + 1 } else { at }],
-            standings[j].build,
-          )
-      }
-
       if standing.verdicts[at] is not :passed and is_set(flags, numbers[i]) { unheld[i] -= 1 }
     }
   }

@@ -404,6 +404,7 @@ pub proof fn never_stalls(
   if waits(state, now, feature, kept.build) {
     leads_to_a_run(state, now, feature, kept.build)
   } else {
+    // A suspect test is unrun, so unless it's held, the claimant can be given it.
     prove any test in feature.tests {
       is_suspect(state, test, kept.build) and is_next(state, now, feature, test, kept.build)
     }

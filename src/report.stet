@@ -408,9 +408,6 @@ proof fn shows_covered_pair(
     if leaders.size < 2 and is_covered(state, now, feature, build) {
       leaders.size == 1 and engine_of(state, build) == engine_of(state, standings[leaders[0]].build)
     }
-  } by {
-    prove counts(state, feature, build)
-    prove any i in 0..standings.size { standings[i].build == build }
   }
 }
 

@@ -66,12 +66,5 @@ proof fn leaders_decide(
         and (engine_of(state, build) == engine_of(state, standings[leaders[0]].build)
           or (leaders.size == 2 and unheld[leaders[1]] < unheld[at]))
     }
-  } by {
-    prove counts(state, feature, build)
-    prove any i in 0..standings.size { standings[i].build == build }
-  }
-
-  prove every leader in leaders {
-    is_ahead(state, now, feature, standings[leader].build, own) == (unheld[leader] < unheld[at])
   }
 }

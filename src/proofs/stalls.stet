@@ -38,8 +38,6 @@ proof fn has_unqualified_leader(state: State, now: Moment, feature: Feature, bui
         engine_of(state, first) == engine_of(state, second)
       }
     }
-  } by {
-    prove engine_of(state, first) is not none and engine_of(state, second) is not none
   }
 }
 
@@ -61,7 +59,7 @@ proof fn leads_to_a_run(state: State, now: Moment, feature: Feature, build: Text
       leads_to_a_run(state, now, feature, leader)
     }
   } else {
-    prove not has_passed(state, feature, build)
+    // It's covered and has runs left. Take a suspect test if it has one, and otherwise any of them.
     prove any test in feature.tests {
       is_next(state, now, feature, test, build) and has_runner(state, now, test, build)
     }
@@ -78,6 +76,4 @@ proof fn goes_on_with(state: State, claimant: Claimant, feature: Feature, test: 
     or (claimant.builds.has(build) and verdict_in(state, test, build) is :unrun)
   claim state.tests.row(test) is some(saved)
     and keeps_going(state, claimant, feature, Slot { test, revision: saved.revision, build })
-
-  prove any partner: Text { is_unblocked(state, feature, build, partner) }
 }
