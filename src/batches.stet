@@ -16,7 +16,7 @@ const max_held_runs = 500
 pub fn add_routes(edit router: http.Router<Text>) {
   router.read("GET /batches", list_batches)
   router.write("DELETE /batches/:id", release_batch)
-  router.with(http.Options { cpu: 1s }, group => group.write("POST /batches", claim_batch))
+  router.with(http.Options { cpu: 2s }, group => group.write("POST /batches", claim_batch))
 }
 
 data RunView is Json { test: Text, revision: Int, build: Text, url: Text }
