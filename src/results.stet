@@ -43,6 +43,8 @@ pub fn add_run(edit state: State, slot: Slot, run: Run) -> Receipt {
       }
   }
 
+  claim if is_ready and (old state).is_valid() { state.is_valid() }
+
   // Nobody counts twice or ends their own dispute, and nobody's first run is turned away.
   claim if is_ready { adds_fairly(earlier, state.saved_runs(slot)) }
   claim if (old state).tests.row(slot.test)?.revision == some(slot.revision)
