@@ -17,6 +17,9 @@ None.
 11. Waiting and suspect tests never stall a feature. Whenever they keep a run from a volunteer, another run for that feature is held, or is open to that volunteer or to someone with an offer.
 12. No offer or suspect test changes a verdict, or whether a feature is proven, open or at risk.
 13. Nobody makes an offer in another's name, and nobody waits on one that has ended.
+14. Nobody is handed a test that's on their list of tests to skip.
+15. A skip isn't a result. It changes no verdict, and moves no feature between proven, open and at risk.
+16. Nobody sets another's list.
 
 ## Other rules
 - Anyone may sign up, but can do nothing until the chair admits them, so that one person can't be "another volunteer" with a second account.
@@ -32,7 +35,8 @@ None.
 - A failure blocks that build alone, though it can make the test suspect on other builds with its engine.
 - A test is *suspect* on a build if it's unrun there, failed on some build with that engine, and passed on none. Retired builds count for this, and a dispute is neither.
 - While a build has suspect tests in a feature, it gets only those for that feature, even if they're all held. This needs no offers.
-- A build is *covered* for a feature if it can still qualify, and for each run that it has left, someone whose offer names it hasn't run that test there. So a build that has passed everything is covered.
+- A volunteer who skips all of those suspect tests gets the build's other runs, unless one of the suspect tests is held there, or someone whose offer names the build doesn't skip it. Otherwise the feature could stall (rule 11).
+- A build is *covered* for a feature if it can still qualify, and for each run that it has left, someone whose offer names it hasn't run that test there and doesn't skip it (rule 11). So a build that has passed everything is covered, and a skip can put a build in `needs_volunteers`.
 - A covered build is *ahead* of another if it has fewer runs left that nobody holds, just before the claim. In a tie, neither is ahead.
 - A build *waits* if one with its own engine is ahead of it, or builds of two other engines are. It then gets no runs for that feature, not even disputes, but can get the same test for another feature.
 - A volunteer's own offer counts like anyone else's, so a claim for one of their builds can wait on another that they offered.
@@ -40,6 +44,9 @@ None.
 - A claim needs no offer, and ending an offer frees no holds.
 - A claim or an offer names 30 builds at most, retired or not, and a name that's repeated counts each time. Someone who has more makes several claims.
 - An offer's `until` is after now, and at most seven days after. An offer that's wrong in both ways gets `unknown_build`, and not `bad_until`.
+- A volunteer *skips* the tests on their list, on every build and at every revision. A pair is as close as it was, others can be handed those tests, and the volunteer may still report them.
+- A list has 200 names at most, and a name that's repeated counts each time. As in a feature, a name that no test could have gets 400, and not `unknown_test`.
+- A list outlasts any change of role, even a dismissal, and is deleted when its volunteer leaves.
 - A retired build counts for a feature if each of its tests is passed or disputed there, and can then be in the closest pair. A claim for it gets only those disputes.
 - A failure isn't a blocking test once its build is retired, or once its engine has qualified.
 - A result needn't come from a batch, so a volunteer can challenge one. It also counts if it's late, or its build is retired.
@@ -47,7 +54,7 @@ None.
 - Reporting the other outcome during a dispute is saved and counts like any other run, but gets `needs_another_volunteer` and leaves the test disputed.
 - A submission that names an unknown test, build or revision saves nothing. An outdated result is skipped, and the rest are saved.
 - Changing a test back doesn't revive its old results, though voided results are kept for good.
-- A batch keeps its runs if their pair is blocked or someone else reports them after the claim, and loses those whose test changes.
+- A batch keeps its runs if their pair is blocked or someone else reports them after the claim, and loses those whose test changes or is skipped by its volunteer. Taking the test off the list doesn't bring them back.
 - The chair can't free someone's batch. It lasts its four hours, even once they're dismissed.
 - Correcting a browser's engine, or a build's browser, applies to past results too. A browser that really changes engines needs a new name.
 - Browsers, builds and tests are never removed. Retire a build, or take a test out of its features. There's room for 500 builds ever.
