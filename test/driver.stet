@@ -117,12 +117,33 @@ pub fn put_offer(api: web.Client, offered: [Text]) {
   }))
 }
 
-// Claims a batch for every build under test, and returns how many runs it has.
-pub fn claim_runs(api: web.Client, size: Int = 100) -> Int {
-  began = Clock.monotonic()
+// Returns the CPU time that all of the server's threads have used, or none if there's no /proc.
+fn cpu_time(server: exec.Child) -> Duration? {
+  if not io.exists("/proc/self/stat") { return none }
+  stat = io.read_text("/proc/{Exec.pid(server)}/stat")
+  fields = (stat.cut_last(')').1 else panic("the server has no name")).words().list()
+
+  // These are its user and system times, in hundredths of a second.
+  fields[11..13].sum(field => field.to_int() else panic("that isn't a time")) * 10ms
+}
+
+// Claims a batch for every build under test, and returns how many runs it has. The service allows a
+// claim 2 s of CPU time, so that a slower machine has a margin, but here it has to take 1 s at
+// most.
+pub fn claim_runs(server: exec.Child, api: web.Client, size: Int = 100) -> Int {
   named = List.filled_by(builds_under_test, number => build_name(number))
+  (began, cpu_before) = (Clock.monotonic(), cpu_time(server))
   body = send(api, "POST", "/batches", json.encode(Claim { builds: named, size })).body
-  Console.print("claim: {Clock.monotonic() - began}")
+  took = Clock.monotonic() - began
+
+  // A claim runs on one thread, so it used no more than the time it took, or than the server used.
+  cpu = match (cpu_before, cpu_time(server)) {
+    (some(before), some(after)) => min(took, after - before)
+    else => took
+  }
+
+  Console.print("claim: {took}, with {cpu} of CPU time")
+  if cpu > 1s { panic("a claim took over a second of CPU time") }
   if body.is_empty() { 0 } else { json.parse(body).at("runs").items().count() }
 }
 

@@ -1,5 +1,6 @@
 // Ten features share 2,000 tests, and each retired build has passed all but a different one of the
 // last 470. A claim has to be answered whether that one is unrun, failed or disputed.
+import exec
 import web
 import ./driver { ResultForm, build_name, builds, builds_under_test, test_name }
 
@@ -17,8 +18,8 @@ fn report_gaps(api: web.Client, outcome: Str) {
   }))
 }
 
-fn check_answers(api: web.Client) {
-  if driver.claim_runs(api, 20) != 20 { panic("the batch isn't full") }
+fn check_answers(server: exec.Child, api: web.Client) {
+  if driver.claim_runs(server, api, 20) != 20 { panic("the batch isn't full") }
   driver.check_report(api, "open", feature_count)
 }
 
@@ -40,10 +41,10 @@ fn main() {
     }))
   }
 
-  check_answers(chair)
+  check_answers(server, chair)
   report_gaps(chair, "failed")
-  check_answers(chair)
+  check_answers(server, chair)
   report_gaps(driver.admit(chair, "volunteer"), "passed")
-  check_answers(chair)
+  check_answers(server, chair)
   driver.stop(server)
 }

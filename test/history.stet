@@ -1,6 +1,7 @@
 // Runs the built server at its limits, with saved data that gives a claim a lot to look through:
 // years of results on retired builds, disputes and holds. A claim has to be answered all the same.
 // The features share their tests, so that there are few results to report.
+import exec
 import random
 import web
 import ./driver {
@@ -62,7 +63,13 @@ fn History.report(self, volunteers: [web.Client], revision: Int, edit rng: rando
 
 // Two volunteers dispute about this share of the runs on the builds under test, and then claim all
 // of the others. So their claims have to pass over more and more runs that they can't be given.
-fn check_crowded(volunteers: [web.Client], revision: Int, percent: Int, edit rng: random.Rng) {
+fn check_crowded(
+  server: exec.Child,
+  volunteers: [web.Client],
+  revision: Int,
+  percent: Int,
+  edit rng: random.Rng,
+) {
   var passes = List<ResultForm>()
   for build in 0..builds_under_test {
     for test in 0..tests_each {
@@ -81,7 +88,7 @@ fn check_crowded(volunteers: [web.Client], revision: Int, percent: Int, edit rng
 
   var claims = 0, handed_out = 0
   loop {
-    runs = driver.claim_runs(volunteers[claims % 2])
+    runs = driver.claim_runs(server, volunteers[claims % 2])
     if runs == 0 { break }
     claims += 1
     handed_out += runs
@@ -91,7 +98,7 @@ fn check_crowded(volunteers: [web.Client], revision: Int, percent: Int, edit rng
     panic("the undisputed runs weren't each handed out once")
   }
 
-  if (driver.claim_runs(volunteers[2]) == 0) != passes.is_empty() {
+  if (driver.claim_runs(server, volunteers[2]) == 0) != passes.is_empty() {
     panic("just the disputes should be left for another volunteer")
   }
 }
@@ -118,20 +125,20 @@ fn main() {
     Console.print("history: {history.name}")
     revision = void_results(chair, tests, revision)
     is_proven = history.report(volunteers, revision, edit rng) >= 2
-    if (driver.claim_runs(chair) == 0) != is_proven { panic("the batch is wrong") }
+    if (driver.claim_runs(server, chair) == 0) != is_proven { panic("the batch is wrong") }
     driver.check_report(chair, if is_proven { "proven" } else { "open" })
   }
 
   // Every build still counts here, and no two stand in for each other.
   Console.print("an engine for each retired build")
   driver.separate_engines(chair)
-  if driver.claim_runs(chair) == 0 { panic("the batch is wrong") }
+  if driver.claim_runs(server, chair) == 0 { panic("the batch is wrong") }
   driver.check_report(chair, "open")
 
   for percent in [0, 50, 100] {
     Console.print("disputed: {percent}%")
     revision = void_results(chair, tests, revision)
-    check_crowded(volunteers, revision, percent, edit rng)
+    check_crowded(server, volunteers, revision, percent, edit rng)
   }
 
   driver.stop(server)

@@ -1,6 +1,7 @@
 // Runs the built server with 1,000 offers of 30 builds each. The features share their tests, and
 // each retired build is nearly covered: only on its last test have all who offer it made a run. So
 // a claim has to look through each dispute on each build, and has to be answered all the same.
+import exec
 import web
 import ./driver {
   ResultForm, build_name, builds, builds_under_test, features, test_name, tests_each,
@@ -19,8 +20,8 @@ fn report(api: web.Client, tests: [Text], on_builds: [Text], outcome: Str) {
   }))
 }
 
-fn check_answers(chair: web.Client, runs: Int) {
-  if driver.claim_runs(chair) != runs { panic("the batch is wrong") }
+fn check_answers(server: exec.Child, chair: web.Client, runs: Int) {
+  if driver.claim_runs(server, chair) != runs { panic("the batch is wrong") }
   driver.check_report(chair, "open")
 }
 
@@ -46,10 +47,10 @@ fn main() {
   // The retired builds have passed one test, so they'd be ahead if they were covered.
   retired = List.filled_by(retired_count, at => build_name(builds_under_test + at))
   report(chair, tests[1..], retired, "failed")
-  check_answers(chair, tests_each)
+  check_answers(server, chair, tests_each)
 
   // Once two of them are covered, every build under test waits.
   driver.put_offer(driver.admit(chair, "newcomer"), retired.last_items(2))
-  check_answers(chair, 0)
+  check_answers(server, chair, 0)
   driver.stop(server)
 }

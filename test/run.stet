@@ -28,8 +28,8 @@ fn report_all(api: web.Client, positions: [Int], outcome: Str) {
   driver.post_results(api, results)
 }
 
-fn check_claim(api: web.Client) {
-  if driver.claim_runs(api) != 100 { panic("the batch isn't full") }
+fn check_claim(server: exec.Child, api: web.Client) {
+  if driver.claim_runs(server, api) != 100 { panic("the batch isn't full") }
 }
 
 fn main() {
@@ -37,11 +37,11 @@ fn main() {
   api = driver.log_in_chair()
 
   fill_catalog(api)
-  check_claim(api)
+  check_claim(server, api)
   check_report(api, "open")
 
   report_all(api, List.filled_by(tests_each - 1, position => position), "passed")
-  check_claim(api)
+  check_claim(server, api)
   check_report(api, "open")
 
   // The results are really on the disk.
