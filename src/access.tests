@@ -4,7 +4,7 @@ import server/request_search
 import server/scenarios
 import ./main {
   admit, logged_in, map_feature, offer_builds, post_claim, put_browser, put_build, send_result,
-  sign_up, upload_tests, with_catalog,
+  sign_up, skip_tests, upload_tests, with_catalog,
 }
 
 fn with_group(scene: fn()) { with_catalog(_ => scene()) }
@@ -24,6 +24,7 @@ fn set_up_people(name: Str) -> Customer {
   _ = editor.get("/results?test={name}-a")
   for client in [editor, volunteer] {
     offer_builds(client, ["{name}-1"])
+    skip_tests(client, ["{name}-a"])
     _ = post_claim(client, ["{name}-1"], 1)
   }
 

@@ -44,6 +44,7 @@ fn leave(caller: SignedIn<Text>, request: Request) -> Response {
   database.write(request, caller, (state, tx) => {
     tx.allow_when_full()
     state.offers.remove(tx.user_id)
+    state.skips.remove(tx.user_id)
     members.remove_account(edit tx, tx.user_id, members.as_self(), database)
     http.empty(204)
   })

@@ -8,6 +8,7 @@ import ./access { Editor, Volunteer }
 import ./names { Line, Name, TestName }
 import ./paging { Page, Paging }
 import ./state { Feature, State, database }
+import ./suite
 
 // The report and the queue look at every test of every feature.
 const max_features = 1_000
@@ -42,10 +43,7 @@ fn put_feature(editor: Editor, request: Request, name: Name, form: FeatureForm) 
 
   database.write(request, editor.caller, (state, tx) => {
     access.check_role(tx, :editor)
-    if tests.find_where(test_name => not state.tests.has(test_name)) is some(at) {
-      fail error.new(422, "Record tests[{at}] first.", code: "unknown_test")
-    }
-
+    suite.check_tests(state, tests)
     state.features.put(name, Feature { title: form.title, tests })
     check_limits(state)
     http.json_of(200, FeatureView { name, title: form.title, tests })

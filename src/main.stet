@@ -18,6 +18,7 @@ import ./features
 import ./offers
 import ./report
 import ./results
+import ./skips
 import ./state { database }
 import ./suite
 
@@ -27,6 +28,7 @@ fn add_routes(edit router: http.Router<Text>) {
   suite.add_routes(edit router)
   features.add_routes(edit router)
   offers.add_routes(edit router)
+  skips.add_routes(edit router)
   batches.add_routes(edit router)
   results.add_routes(edit router)
   report.add_routes(edit router)

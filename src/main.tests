@@ -118,6 +118,19 @@ pub fn offerers(editor: TestClient) -> List<Text> {
   json.parse(editor.get("/offers").body).at("items").items().map(it => it.at("volunteer").text())
 }
 
+pub fn send_skips(volunteer: TestClient, tests: List<Text>) -> Reply {
+  volunteer.put("/me/skips", json.object().put("tests", tests).finish())
+}
+
+pub fn skip_tests(volunteer: TestClient, tests: List<Text>) {
+  expect send_skips(volunteer, tests).status() == 200
+}
+
+// Returns a volunteer's list, as in "a b".
+pub fn skips_of(volunteer: TestClient) -> Text {
+  json.parse(volunteer.get("/me/skips").body).at("tests").items().map(it => it.text()).join(" ")
+}
+
 pub fn post_claim(volunteer: TestClient, builds: List<Text>, size: Int = 20) -> Reply {
   volunteer.post("/batches", json.object().put("builds", builds).put("size", size).finish())
 }

@@ -45,7 +45,10 @@ pub data Offer { builds: List<Text>, until: Moment }
 
 pub fn Offer.is_live(self, now: Moment) -> Bool { now < @until }
 
-// The catalog's tables are keyed by name, and offers by their volunteer's id.
+// The tests that a volunteer can't run. They're sorted, and each is named once.
+pub data SkipList { tests: List<Text> }
+
+// The catalog's tables are keyed by name, and offers and skips by their volunteer's id.
 pub type State {
   pub browsers: store.Table<Text, Browser> = store.Table(),
   pub builds: store.Table<Text, Build> = store.Table(),
@@ -55,6 +58,7 @@ pub type State {
   pub sheets: Sheets = Sheets.new(),
   pub holds: store.Table<Slot, Hold, store.InMemory, HoldIndexes> = store.Table(),
   pub offers: store.Table<Text, Offer> = store.Table(),
+  pub skips: store.Table<Text, SkipList> = store.Table(),
 }
 
 pub State is store.Tables { ledger as store.flat }
@@ -84,12 +88,16 @@ pub fn State.is_current(self, slot: Slot) -> Bool {
   @tests.get(slot.test)?.revision == some(slot.revision)
 }
 
+pub fn State.skipped_by(self, volunteer: Str) -> List<Text> {
+  if @skips.get(volunteer) is some(list) { list.tests } else { [] }
+}
+
 pub State is saved_state.Stored {
   keeps_members = true
 
   fn rules(before: State, after: State, edit tx: Tx) {
     // A new table won't compile until it's listed here.
-    State { browsers, builds, tests, features, ledger, sheets, holds, offers } = after
+    State { browsers, builds, tests, features, ledger, sheets, holds, offers, skips } = after
 
     is_editor = tx.role >= Role.editor.rank
     only_editors = browsers.all_changes(before.browsers, (_, _, _) => is_editor)
@@ -179,6 +187,13 @@ pub State is saved_state.Stored {
     may_end = offers.all_changes(before.offers, (id, _, _) => id == tx.user_id or is_editor)
     kept_may_end = tx.keeps_rule("only its volunteer or an editor ends an offer", may_end)
     proved require kept_may_end
+
+    skips_own = skips.all_changes(before.skips, (id, _, list) => {
+      id == tx.user_id and (list is none or tx.role >= Role.volunteer.rank)
+    })
+
+    kept_skips_own = tx.keeps_rule("only its volunteer changes a list of skips", skips_own)
+    proved require kept_skips_own
 
     // These also rest on what earlier changes did. Only a test skips proofs.
     if not tx.skips_proof {

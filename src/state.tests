@@ -9,6 +9,7 @@ fn sample() -> State {
   state.save_run(slot, pass_by("ann"))
   state.holds.put(slot, hold_for("di"))
   state.offers.put("di", offer_for(1h))
+  state.skips.put("fay", SkipList { tests: ["a"] })
   state
 }
 
@@ -143,4 +144,14 @@ test "a volunteer makes offers only in their own name" {
 test "only its volunteer or an editor ends an offer" {
   expect is_allowed("di", :volunteer, state => state.offers.remove("di"))
   expect needs_editor(state => state.offers.remove("di"))
+}
+
+test "only its volunteer changes a list of skips" {
+  list = SkipList { tests: ["b"] }
+  expect is_allowed("bo", :volunteer, state => state.skips.put("bo", list))
+  expect is_allowed("fay", :applicant, state => state.skips.remove("fay"))
+  expect not is_allowed("bo", :applicant, state => state.skips.put("bo", list))
+  expect not is_allowed("cy", :chair, state => state.skips.put("bo", list))
+  expect not is_allowed("cy", :chair, state => state.skips.put("fay", list))
+  expect not is_allowed("cy", :chair, state => state.skips.remove("fay"))
 }

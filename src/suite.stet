@@ -39,6 +39,16 @@ pub fn put_test(edit state: State, name: Str, url: Link, version: Line) -> Int {
   revision
 }
 
+pub fn check_tests(state: State, names: [Text]) {
+  claim if succeeds {
+    every name in names { state.tests.row(name) is not none }
+  }
+
+  if names.find_where(name => not state.tests.has(name)) is some(at) {
+    fail error.new(422, "Record tests[{at}] first.", code: "unknown_test")
+  }
+}
+
 data TestView is Json { name: Text, url: Text, version: Text, revision: Int }
 
 fn list_tests(_: Volunteer, request: Request, paging: Paging) -> Page<TestView> {
