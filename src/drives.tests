@@ -4,7 +4,8 @@ import server/scenarios { Reply, TestClient, kill, minute, move_clock, start }
 import ./access { Role }
 import ./main {
   admit, batches_of, give_role, id_of, logged_in, offerers, send_offer, map_feature, offer_builds,
-  post_claim, put_browser, put_build, runs_of, send_result, upload_tests, with_server,
+  post_claim, put_browser, put_build, runs_of, send_result, send_skips, skip_tests, skips_of,
+  upload_tests, with_server,
 }
 import ./verdicts { Outcome }
 
@@ -255,5 +256,62 @@ test "a folder from before offers opens with its holds, and its failures make te
     kill()
     start([])
     expect bob.get("/me/offer").status() == 200
+  })
+}
+
+test "a claim leaves out the tests that its volunteer skips, and others can be handed them" {
+  with_team(team => {
+    expect send_skips(team.ann, ["y", "b", "y"]).body == `{"tests":["b","y"]}`
+    expect gets(team.ann, "chrome-1") == "x a c"
+    expect gets(team.ann, "chrome-1") == ""
+    expect skips_of(team.bob) == "" and gets(team.bob, "chrome-1") == "y b"
+  })
+}
+
+test "a claim is filled with other runs, on every build, until the list is cleared" {
+  with_team(team => {
+    skip_tests(team.ann, ["x", "y"])
+    expect gets(team.ann, "chrome-1", size: 2) == "a b"
+    expect gets(team.ann, "firefox-1") == "a b c"
+    kill()
+    start([])
+    expect skips_of(team.ann) == "x y"
+    skip_tests(team.ann, [])
+    expect gets(team.ann, "chrome-1") == "x y c"
+  })
+}
+
+test "a skip brings no pair closer, outlasts a change to its test, and lets a result count" {
+  with_team(team => {
+    skip_tests(team.ann, ["a", "b"])
+    expect gets(team.ann, "chrome-1") == "x y c"
+    upload_tests(team.chair, ["b"], "v2")
+    expect skips_of(team.ann) == "a b" and gets(team.ann, "chrome-1") == ""
+    expect send_result(team.ann, "chrome-1", "b", :passed, revision: 2) == "recorded"
+    expect team.chair.get("/results?test=b").text_at("builds.0.verdict") == "passed"
+  })
+}
+
+test "skipping a disputed test leaves the dispute for someone else" {
+  with_team(team => {
+    report(team.bob, "chrome-1", "x", :passed)
+    report(team.cyd, "chrome-1", "x", :failed)
+    skip_tests(team.ann, ["x"])
+    expect gets(team.ann, "chrome-1") == "y a b c"
+
+    results = team.chair.get("/results?test=x")
+    expect results.text_at("builds.0.verdict") == "disputed"
+    expect results.int_at("builds.0.runs.size") == 2
+    shown = team.chair.get("/report")
+    expect shown.text_at("open.0.feature") == "flex" and shown.int_at("open.0.runs_left") == 4
+    expect gets(team.dee, "chrome-1") == "x"
+  })
+}
+
+test "a volunteer who skips what the closest pair has left works on the next closest" {
+  with_team(team => {
+    report(team.bob, "chrome-1", "x", :passed)
+    skip_tests(team.ann, ["y", "a", "b", "c"])
+    expect runs_of(post_claim(team.ann, ["chrome-1", "edge-1"])) == ["edge-1:x"]
   })
 }

@@ -10,7 +10,7 @@ import ./state { Feature, Slot, State }
 import ./terms {
   can_pass, engine_of, has_passed, has_runner, is_ahead, is_covered, offers_build, unheld_runs,
   distance, has_engine_qualified, has_suspects, is_proven, is_suspect, is_unblocked, verdict_in,
-  waits,
+  skips_test, waits,
 }
 import ./verdicts { has_run }
 import ./waiting
@@ -18,10 +18,17 @@ import ./waiting
 // Who is asking for work, which builds they have, and when.
 pub data Claimant { volunteer: Text, builds: List<Text>, now: Moment }
 
-// Nobody is asked for a run that's held, or for one that they've already made.
+// Nobody is asked for a run that's held, one that they've already made, or a test that they skip.
 pub spec fn may_hand_out(state: State, claimant: Claimant, slot: Slot) -> Bool {
   (if state.holds.row(slot) is some(hold) { hold.expires <= claimant.now })
+    and not skips_test(state, claimant.volunteer, slot.test)
     and every run in state.saved_runs(slot) { run.volunteer != claimant.volunteer }
+}
+
+spec fn are_skipped(state: State, claimant: Claimant, skipped: Set<Text>) -> Bool {
+  every test: Text {
+    skipped.has(test) == skips_test(state, claimant.volunteer, test)
+  }
 }
 
 // Returns the run of the feature's test at `at` on this build, if the volunteer could be given it.
@@ -30,12 +37,14 @@ fn free_run(
   state: ProofOnly<State>,
   claimant: Claimant,
   held: Held,
+  skipped: Set<Text>,
   feature: Feature,
   tests: [Current],
   standing: Standing,
   at: Size,
 ) -> Slot? {
   proved require are_held(state, claimant.now, held) and are_current(state, feature, tests)
+  proved require are_skipped(state, claimant, skipped)
   proved require is_faithful(state, feature, standing) and at < feature.tests.size
   claim if result is some(slot) {
     slot.test == feature.tests[at]
@@ -55,7 +64,7 @@ fn free_run(
   if standing.has_suspects and not standing.suspects[at] { return none }
   if has_run(runs_at(tests[at].sheet, standing.column), claimant.volunteer) { return none }
   slot = Slot { test: feature.tests[at], revision: tests[at].revision, build: standing.build }
-  if is_held(held, slot) { none } else { slot }
+  if is_held(held, slot) or skipped.has(slot.test) { none } else { slot }
 }
 
 // More passes can't help an engine that one of its builds has already qualified.
@@ -140,6 +149,7 @@ fn can_help_with(
   state: ProofOnly<State>,
   claimant: Claimant,
   held: Held,
+  skipped: Set<Text>,
   feature: Feature,
   tests: [Current],
   standings: [Standing],
@@ -147,6 +157,7 @@ fn can_help_with(
   is_waiting: Bool,
 ) -> Bool {
   proved require are_held(state, claimant.now, held) and are_current(state, feature, tests)
+  proved require are_skipped(state, claimant, skipped)
   proved require are_standings(state, feature, standings) and standings.has(own)
   proved require is_waiting == waits(state, claimant.now, feature, own.build)
   claim result == can_work_on(state, claimant, feature, own.build)
@@ -155,7 +166,7 @@ fn can_help_with(
   if is_waiting or not claimant.builds.has(own.build) { return false }
   if not needs_passes(standings, own.engine) { return false }
   for at in 0..feature.tests.size {
-    if free_run(state, claimant, held, feature, tests, own, at) is some(slot) {
+    if free_run(state, claimant, held, skipped, feature, tests, own, at) is some(slot) {
       prove is_wanted(state, claimant, feature, slot)
       return true
     }
@@ -169,12 +180,14 @@ fn runs_of_pair(
   state: ProofOnly<State>,
   claimant: Claimant,
   held: Held,
+  skipped: Set<Text>,
   feature: Feature,
   tests: [Current],
   standings: [Standing],
   sides: [Size],
 ) -> List<Slot> {
   proved require are_held(state, claimant.now, held) and are_current(state, feature, tests)
+  proved require are_skipped(state, claimant, skipped)
   proved require every side in sides {
     side < standings.size and is_faithful(state, feature, standings[side])
   }
@@ -214,7 +227,8 @@ fn runs_of_pair(
     }
 
     for at in 0..feature.tests.size {
-      slot = free_run(state, claimant, held, feature, tests, standings[side], at) else continue
+      slot =
+        free_run(state, claimant, held, skipped, feature, tests, standings[side], at) else continue
       runs.push((urgency(standings, standings[side], at), slot))
     }
   }
@@ -228,11 +242,12 @@ fn prospect_for(
   entrants: [Entrant],
   claimant: Claimant,
   held: Held,
+  skipped: Set<Text>,
   edit coverage: Coverage,
   feature: Feature,
 ) -> Prospect? {
   proved require are_entrants(state, entrants) and are_held(state, claimant.now, held)
-  proved require coverage.is_true(state, claimant.now)
+  proved require are_skipped(state, claimant, skipped) and coverage.is_true(state, claimant.now)
   claim coverage.is_true(state, claimant.now)
   claim if result is some(prospect) { prospect.is_best(state, claimant, feature) }
   claim if result is none { not has_useful_run(state, claimant, feature) }
@@ -251,6 +266,7 @@ fn prospect_for(
       for_claims,
       claimant,
       held,
+      skipped,
       feature,
       tests,
       standings,
@@ -266,7 +282,7 @@ fn prospect_for(
   proof shows_options(state, claimant, feature, standings)
   pair = try pair_to_help(standings, can_help)
   sides = [pair.first, pair.second].filter(side => can_help[side])
-  slots = runs_of_pair(for_claims, claimant, held, feature, tests, standings, sides)
+  slots = runs_of_pair(for_claims, claimant, held, skipped, feature, tests, standings, sides)
   spec own = standings[pair.first].build
   spec partner = standings[pair.second].build
   prove is_option(state, claimant, feature, own, partner)
@@ -286,6 +302,7 @@ fn prospects_for(state: State, claimant: Claimant) -> List<Prospect> {
 
   entrants = evidence.entrants_of(state)
   held = held_slots(state, claimant.now)
+  skipped = Set.of(state.skipped_by(claimant.volunteer))
   var coverage = Coverage.at(state, claimant.now)
   var prospects = List<Prospect>()
   for row in state.features.all() {
@@ -297,8 +314,8 @@ fn prospects_for(state: State, claimant: Claimant) -> List<Prospect> {
       }
     }
 
-    prospect =
-      prospect_for(state, entrants, claimant, held, edit coverage, row.value()) else continue
+    prospect = prospect_for(state, entrants, claimant, held, skipped, edit coverage, row.value())
+      else continue
     proof is_for_this_feature(state, claimant, prospect, row.key())
     prospects.push(prospect)
   }

@@ -177,6 +177,13 @@ pub State is saved_state.Stored {
     kept_holds_own = tx.keeps_rule("a volunteer claims runs only for themselves", holds_own)
     proved require kept_holds_own
 
+    is_unskipped = holds.all_changes(before.holds, (slot, _, later) => {
+      later is not some(hold) or not after.skipped_by(hold.volunteer).has(slot.test)
+    })
+
+    kept_unskipped = tx.keeps_rule("nobody is handed a test that they skip", is_unskipped)
+    proved require kept_unskipped
+
     offers_own = offers.all_changes(before.offers, (id, _, offer) => {
       offer is none or (id == tx.user_id and tx.role >= Role.volunteer.rank)
     })

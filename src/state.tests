@@ -134,6 +134,15 @@ test "a volunteer claims runs only for themselves" {
   expect not is_allowed("bo", :volunteer, state => state.holds.put(other, hold_for("cy")))
 }
 
+test "nobody is handed a test that they skip" {
+  other = Slot { ..slot, build: "firefox-2" }
+  expect is_allowed("bo", :volunteer, state => state.holds.put(other, hold_for("bo")))
+  expect not is_allowed("fay", :volunteer, state => state.holds.put(other, hold_for("fay")))
+  expect is_allowed("fay", :volunteer, state => {
+    state.holds.put(Slot { ..other, test: "b" }, hold_for("fay"))
+  })
+}
+
 test "a volunteer makes offers only in their own name" {
   expect is_allowed("bo", :volunteer, state => state.offers.put("bo", offer_for(1h)))
   expect not is_allowed("bo", :applicant, state => state.offers.put("bo", offer_for(1h)))

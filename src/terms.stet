@@ -123,6 +123,10 @@ pub spec fn offers_build(state: State, now: Moment, volunteer: Str, build: Str) 
   state.offers.row(volunteer) is some(offer) and now < offer.until and offer.builds.has(build)
 }
 
+pub spec fn skips_test(state: State, volunteer: Str, test: Str) -> Bool {
+  state.skips.row(volunteer) is some(list) and list.tests.has(test)
+}
+
 // Says that the volunteer has run the test, as it is now, on this build.
 pub spec fn has_run_on(state: State, volunteer: Str, test: Str, build: Str) -> Bool {
   saved = state.tests.row(test) else return false
