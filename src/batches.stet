@@ -152,7 +152,26 @@ fn give_back(edit state: State, volunteer: Str, batch: Str, now: Moment) -> Bool
   }
 
   held = held_by(state, volunteer, now).filter(((_, hold)) => hold.batch == batch)
+  end_holds(edit state, held)
+  not held.is_empty()
+}
 
+// Ends the volunteer's holds of these tests, on every build and in every batch.
+pub fn give_back_tests(edit state: State, volunteer: Str, tests: [Text], now: Moment) {
+  claim identical(state, State { ..old state, holds: state.holds })
+  claim every slot: Slot {
+    if is_owed(old state, volunteer, now, slot) and tests.has(slot.test) {
+      state.holds.row(slot) is none
+    } else {
+      state.holds.row(slot) == (old state).holds.row(slot)
+    }
+  }
+
+  held = held_by(state, volunteer, now).filter(((slot, _)) => tests.has(slot.test))
+  end_holds(edit state, held)
+}
+
+fn end_holds(edit state: State, held: [(Slot, Hold)]) {
   for done, (slot, _) in held {
     invariant every other: Slot {
       state.holds.row(other)
@@ -165,8 +184,6 @@ fn give_back(edit state: State, volunteer: Str, batch: Str, now: Moment) -> Bool
 
     state.holds.remove(slot)
   }
-
-  not held.is_empty()
 }
 
 spec fn is_in_batch(state: State, volunteer: Str, batch: Str, now: Moment, slot: Slot) -> Bool {

@@ -315,3 +315,52 @@ test "a volunteer who skips what the closest pair has left works on the next clo
     expect runs_of(post_claim(team.ann, ["chrome-1", "edge-1"])) == ["edge-1:x"]
   })
 }
+
+// Returns the tests of each batch that a volunteer holds on chrome-1, as in ["x y"].
+fn holds(volunteer: TestClient) -> List<Text> {
+  batches_of(volunteer).map(batch => batch.1.map(run => run.trim_prefix("chrome-1:")).join(" "))
+}
+
+test "a skip gives back the runs of those tests, and the volunteer keeps the rest of the batch" {
+  with_team(team => {
+    batch = post_claim(team.ann, ["chrome-1"])
+    expect holds(team.ann) == ["x y a b c"]
+    move_clock(minute)
+    skip_tests(team.ann, ["y", "a"])
+    expect holds(team.ann) == ["x b c"]
+    for field in ["id", "expires"] {
+      expect team.ann.get("/batches").text_at("batches.0.{field}") == batch.text_at(field)
+    }
+
+    expect gets(team.bob, "chrome-1") == "y a"
+    skip_tests(team.ann, ["x", "y", "a", "b", "c"])
+    expect holds(team.ann).is_empty() and holds(team.bob) == ["y a"]
+    expect gets(team.bob, "chrome-1") == "x b c"
+  })
+}
+
+test "a skip gives back runs on every build and in every batch, for good" {
+  with_team(team => {
+    for build in ["chrome-1", "firefox-1"] { expect gets(team.ann, build, size: 2) == "x y" }
+    skip_tests(team.ann, ["x"])
+    skip_tests(team.ann, [])
+    expect batches_of(team.ann).map(batch => batch.1) == [["chrome-1:y"], ["firefox-1:y"]]
+  })
+}
+
+test "a list that's refused gives nothing back" {
+  with_team(team => {
+    expect gets(team.ann, "chrome-1") == "x y a b c"
+    skip_tests(team.ann, ["c"])
+    expect send_skips(team.ann, List.filled(201, "a")).status() == 400
+    unknown = send_skips(team.ann, ["a", "nope"])
+    expect unknown.status() == 422 and unknown.text_at("error") == "unknown_test"
+    expect unknown.text_at("message").contains("tests[1]")
+    expect skips_of(team.ann) == "c" and holds(team.ann) == ["x y a b"]
+
+    expect give_role(team.chair, "ann", :applicant).status() == 200
+    expect team.ann.get("/me/skips").status() == 403 and send_skips(team.ann, ["a"]).status() == 403
+    expect give_role(team.chair, "ann", :volunteer).status() == 200
+    expect skips_of(team.ann) == "c" and holds(team.ann) == ["x y a b"]
+  })
+}

@@ -3,6 +3,7 @@ import json { Json }
 import server/http { Request, Response }
 import server/verbs { Verbs }
 import ./access { Volunteer }
+import ./batches
 import ./names { TestName }
 import ./state { SkipList, database }
 import ./suite
@@ -28,6 +29,7 @@ fn put_skips(volunteer: Volunteer, request: Request, form: SkipsForm) -> Respons
     suite.check_tests(state, named)
     tests = Set.of(named).keys().sorted()
     state.skips.put(tx.user_id, SkipList { tests })
+    batches.give_back_tests(edit state, tx.user_id, tests, tx.now)
     http.json_of(200, SkipsView { tests })
   })
 }

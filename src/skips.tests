@@ -2,7 +2,10 @@ import json
 import tasks
 import server/scenarios { kill, minute, move_clock, start, stored_rows }
 import ./access { Role }
-import ./main { admit, give_role, send_skips, skip_tests, skips_of, upload_tests, with_catalog }
+import ./main {
+  admit, give_role, send_skips, skip_tests, skips_of, batches_of, post_claim, runs_of, upload_tests,
+  with_catalog,
+}
 
 with scenarios
 
@@ -80,5 +83,20 @@ test "a list that races with its volunteer's leaving doesn't outlast it" {
     }))
 
     expect statuses[0] == 204 and stored_rows("skips").is_empty()
+  })
+}
+
+test "a skip that races with claims leaves its volunteer holding just the other test" {
+  with_catalog(chair => {
+    (ann, bob) = (admit(chair, "ann"), admit(chair, "bob"))
+    replies = simulate(only: [], () => tasks.map_index(3, i => match i {
+      0 => send_skips(ann, ["a"])
+      1 => post_claim(ann, ["edge-1"])
+      else => post_claim(bob, ["edge-1"], 1)
+    }))
+
+    expect replies[0].status() == 200
+    expect batches_of(ann).map(batch => batch.1) == [["edge-1:b"]]
+    expect runs_of(replies[2]) + runs_of(post_claim(chair, ["edge-1"])) == ["edge-1:a"]
   })
 }
