@@ -4,7 +4,7 @@ import ./numbering { Numbering }
 import ./pairs { Standing }
 import ./sheets { Sheet, may_have_run, runs_at }
 import ./state { Feature, Slot, State }
-import ./terms { has_run_on, has_runner, is_covered, offers_build }
+import ./terms { has_run_on, has_runner, is_covered, offers_build, skips_test }
 import ./verdicts { Run }
 
 // The volunteers whose offers name each build.
@@ -14,15 +14,17 @@ type Offerers = Map<Text, Set<Text>>
 // thousand features, so each is looked through just once.
 pub type Coverage {
   offerers: Offerers,
-  tests: Numbering = Numbering.new(),
-  // By build and a test's number, whether someone who offers the build hasn't run the test there.
+  tests: Numbering,
+  // By a test's number, those with offers who skip it. It ends with the last test that has any.
+  skippers: List<Set<Text>>,
+  // By build and a test's number, whether someone who offers the build could run the test there.
   known: Map<Text, List<Bool?>> = Map(),
 }
 
 pub fn Coverage.at(state: State, now: Moment) -> Coverage {
   claim result.is_true(state, now)
 
-  var offerers = Offerers()
+  var offerers = Offerers(), tests = Numbering.new(), skippers = List<Set<Text>>()
   for row in state.offers.all() {
     invariant has_no_empty_set(offerers) and every build: Text {
       every volunteer: Text {
@@ -31,11 +33,21 @@ pub fn Coverage.at(state: State, now: Moment) -> Coverage {
       }
     }
 
-    offer = row.value()
-    if offer.is_live(now) { add_offer(edit offerers, row.key(), offer.builds) }
+    invariant skippers.size <= tests.size() and every test: Text {
+      every volunteer: Text {
+        notes_skip(tests, skippers, volunteer, test)
+          == (offers_but_skips(state, now, volunteer, test)
+            and not _rest.rows_left().has(volunteer))
+      }
+    }
+
+    (volunteer, offer) = (row.key(), row.value())
+    if not offer.is_live(now) { continue }
+    add_offer(edit offerers, volunteer, offer.builds)
+    add_skips(edit tests, edit skippers, volunteer, state.skipped_by(volunteer))
   }
 
-  Coverage { offerers }
+  Coverage { offerers, tests, skippers }
 }
 
 fn add_offer(edit offerers: Offerers, volunteer: Text, builds: [Text]) {
@@ -59,6 +71,40 @@ fn add_offer(edit offerers: Offerers, volunteer: Text, builds: [Text]) {
 
     offerers.get_or_insert(named, Set()).add(volunteer)
   }
+}
+
+fn add_skips(
+  edit tests: Numbering,
+  edit skippers: List<Set<Text>>,
+  volunteer: Text,
+  skipped: [Text],
+) {
+  proved require skippers.size <= tests.size()
+  claim skippers.size <= tests.size() and every test: Text {
+    every other: Text {
+      notes_skip(tests, skippers, other, test)
+        == (notes_skip(old tests, old skippers, other, test)
+          or (other == volunteer and skipped.has(test)))
+    }
+  }
+
+  for done, named in skipped {
+    invariant skippers.size <= tests.size() and every test: Text {
+      every other: Text {
+        notes_skip(tests, skippers, other, test)
+          == (notes_skip(old tests, old skippers, other, test)
+            or (other == volunteer and skipped[..done].has(test)))
+      }
+    }
+
+    number = tests.add(named)
+    if skippers.size <= number { skippers.grow_to(number + 1, Set()) }
+    skippers[number].add(volunteer)
+  }
+}
+
+fn is_skipper(skippers: [Set<Text>], number: Size, volunteer: Str) -> Bool {
+  number < skippers.size and skippers[number].has(volunteer)
 }
 
 pub fn Coverage.covers(
@@ -137,7 +183,7 @@ fn Coverage.number_tests(
   numbers
 }
 
-// `numbers` has those of the feature's tests, or is empty until a dispute calls for them.
+// `numbers` has those of the feature's tests, or is empty until a dispute or a skip calls for them.
 fn Coverage.covers_numbered(
   edit self,
   state: ProofOnly<State>,
@@ -156,20 +202,32 @@ fn Coverage.covers_numbered(
   if not standing.can_qualify { return false }
   if not @offerers.has(standing.build) { return standing.qualifies() }
 
-  // Any of them could make a run that nobody has, so only a dispute can leave the build uncovered.
-  proof shows_runners(state, now, @offerers, feature, tests, standing)
-  if not standing.verdicts.has(:disputed) { return true }
+  // Only a dispute or a skip can keep all of them from a run.
+  proof shows_unrun_covered(state, now, @offerers, @tests, @skippers, feature, tests, standing)
+  if @skippers.is_empty() and not standing.verdicts.has(:disputed) { return true }
   if numbers.is_empty() { numbers = @number_tests(state, now, feature) }
   edit known = @known.get_or_insert(standing.build, [])
-  can_settle_all(state, now, @offerers, @tests, edit known, feature, tests, numbers, standing)
+  can_run_all(
+    state,
+    now,
+    @offerers,
+    @tests,
+    @skippers,
+    edit known,
+    feature,
+    tests,
+    numbers,
+    standing,
+  )
 }
 
-// Whether each of a build's disputes could be settled by someone who offers it.
-fn can_settle_all(
+// Whether each run that a build has left could be made by someone who offers it.
+fn can_run_all(
   state: ProofOnly<State>,
   now: Moment,
   offerers: Offerers,
   numbering: Numbering,
+  skippers: [Set<Text>],
   edit known: List<Bool?>,
   feature: Feature,
   tests: [Current],
@@ -178,39 +236,60 @@ fn can_settle_all(
 ) -> Bool {
   proved require are_offerers(state, now, offerers) and offerers.has(standing.build)
   proved require are_current(state, feature, tests) and is_faithful(state, feature, standing)
-  proved require are_numbers(numbering, feature, numbers)
+  proved require are_skippers(state, now, numbering, skippers)
+    and are_numbers(numbering, feature, numbers)
   proved require are_answers(state, now, numbering, standing.build, known)
   claim are_answers(state, now, numbering, standing.build, known)
   claim result == every i in 0..tests.size {
-    if standing.verdicts[i] is :disputed {
-      has_runner(state, now, feature.tests[i], standing.build)
-    }
+    standing.verdicts[i] is :passed or has_runner(state, now, feature.tests[i], standing.build)
   }
 
-  proof shows_runners(state, now, offerers, feature, tests, standing)
   volunteers = offerers[standing.build]
   for at, verdict in standing.verdicts {
     invariant are_answers(state, now, numbering, standing.build, known)
 
-    if verdict is not :disputed { continue }
-    if known.size <= numbers[at] { known.grow_to(numbers[at] + 1, none) }
-    can_settle = known[numbers[at]] else has_newcomer(volunteers, tests[at].sheet, standing.column)
-    prove can_settle == has_runner(state, now, feature.tests[at], standing.build)
-    known[numbers[at]] = can_settle
-    if not can_settle { return false }
+    if verdict is :passed { continue }
+    number = numbers[at]
+    if known.size <= number { known.grow_to(number + 1, none) }
+    can_run = known[number]
+      else has_newcomer(volunteers, skippers, number, tests[at].sheet, standing.column)
+    proof shows_runner(
+      state,
+      now,
+      offerers,
+      numbering,
+      skippers,
+      feature.tests[at],
+      standing.build,
+      runs_at(tests[at].sheet, standing.column),
+    )
+    prove can_run == has_runner(state, now, feature.tests[at], standing.build)
+    known[number] = can_run
+    if not can_run { return false }
   }
 
   true
 }
 
-// Whether one of these volunteers made none of this column's runs.
-fn has_newcomer(volunteers: Set<Text>, sheet: Frozen<Sheet>?, column: Size?) -> Bool {
-  claim result == any_is_new(volunteers, runs_at(sheet, column))
+// Whether one of these volunteers made none of this column's runs, and doesn't skip its test.
+fn has_newcomer(
+  volunteers: Set<Text>,
+  skippers: [Set<Text>],
+  number: Size,
+  sheet: Frozen<Sheet>?,
+  column: Size?,
+) -> Bool {
+  claim result == any_is_new(volunteers, skippers, number, runs_at(sheet, column))
 
   // There may be ten million disputes, which leaves no time to read the runs of each.
-  if volunteers.any(volunteer => not may_have_run(sheet, column, volunteer)) { return true }
+  if volunteers.any(
+    it => not may_have_run(sheet, column, it) and not is_skipper(skippers, number, it)
+  ) {
+    return true
+  }
+
   runners = Set.of(runs_at(sheet, column).map(run => run.volunteer[..]))
-  volunteers.any(volunteer => not runners.has(volunteer))
+  volunteers.any(it => not runners.has(it) and not is_skipper(skippers, number, it))
 }
 
 // ## What the claims say of it
@@ -218,6 +297,7 @@ fn has_newcomer(volunteers: Set<Text>, sheet: Frozen<Sheet>?, column: Size?) -> 
 pub spec fn Coverage.is_true(self, state: State, now: Moment) -> Bool {
   opaque
   are_offerers(state, now, @offerers)
+    and are_skippers(state, now, @tests, @skippers)
     and every build, known in @known { are_answers(state, now, @tests, build, known) }
 }
 
@@ -235,6 +315,24 @@ spec fn has_no_empty_set(offerers: Offerers) -> Bool {
 
 spec fn lists(offerers: Offerers, volunteer: Str, build: Str) -> Bool {
   offerers.get(build) is some(volunteers) and volunteers.has(volunteer)
+}
+
+spec fn are_skippers(state: State, now: Moment, tests: Numbering, skippers: [Set<Text>]) -> Bool {
+  skippers.size <= tests.size() and every test: Text {
+    every volunteer: Text {
+      notes_skip(tests, skippers, volunteer, test) == offers_but_skips(state, now, volunteer, test)
+    }
+  }
+}
+
+spec fn notes_skip(tests: Numbering, skippers: [Set<Text>], volunteer: Str, test: Str) -> Bool {
+  tests.get(test) is some(number) and number < skippers.size and skippers[number].has(volunteer)
+}
+
+spec fn offers_but_skips(state: State, now: Moment, volunteer: Str, test: Str) -> Bool {
+  state.offers.row(volunteer) is some(offer)
+    and now < offer.until
+    and skips_test(state, volunteer, test)
 }
 
 spec fn are_answers(
@@ -284,34 +382,43 @@ pub spec fn are_leaders(
     }
 }
 
-spec fn any_is_new(volunteers: Set<Text>, runs: [Run]) -> Bool {
+spec fn any_is_new(
+  volunteers: Set<Text>,
+  skippers: [Set<Text>],
+  number: Size,
+  runs: [Run],
+) -> Bool {
   any volunteer in volunteers {
-    every run in runs { run.volunteer != volunteer }
+    (number >= skippers.size or not skippers[number].has(volunteer))
+      and every run in runs { run.volunteer != volunteer }
   }
 }
 
-// The sheets show whether someone who offers a build could run each test there.
-proof fn shows_runners(
+// While none of those who offer a build skips anything, they could run each of its unrun tests.
+proof fn shows_unrun_covered(
   state: State,
   now: Moment,
   offerers: Offerers,
+  numbering: Numbering,
+  skippers: [Set<Text>],
   feature: Feature,
   tests: [Current],
   standing: Standing,
 ) {
   require are_offerers(state, now, offerers) and offerers.has(standing.build)
+  require are_skippers(state, now, numbering, skippers)
   require are_current(state, feature, tests) and is_faithful(state, feature, standing)
   claim every i in 0..tests.size {
-    has_runner(state, now, feature.tests[i], standing.build)
-        == any_is_new(offerers[standing.build], runs_at(tests[i].sheet, standing.column))
-      and (if standing.verdicts[i] is :unrun {
-        has_runner(state, now, feature.tests[i], standing.build)
-      })
+    if skippers.size == 0 and standing.verdicts[i] is :unrun {
+      has_runner(state, now, feature.tests[i], standing.build)
+    }
   } by {
     shows_runner(
       state,
       now,
       offerers,
+      numbering,
+      skippers,
       feature.tests[i],
       standing.build,
       runs_at(tests[i].sheet, standing.column),
@@ -319,17 +426,24 @@ proof fn shows_runners(
   }
 }
 
+// The sheets and the skippers show whether someone who offers a build could run a test there.
 proof fn shows_runner(
   state: State,
   now: Moment,
   offerers: Offerers,
+  numbering: Numbering,
+  skippers: [Set<Text>],
   test: Text,
   build: Text,
   runs: [Run],
 ) {
   require are_offerers(state, now, offerers) and offerers.has(build)
+  require are_skippers(state, now, numbering, skippers)
   require state.tests.row(test) is some(saved)
     and runs == state.saved_runs(Slot { test, revision: saved.revision, build })
-  claim has_runner(state, now, test, build) == any_is_new(offerers[build], runs)
-  claim if runs.size == 0 { has_runner(state, now, test, build) }
+  claim if numbering.get(test) is some(number) {
+    has_runner(state, now, test, build) == any_is_new(offerers[build], skippers, number, runs)
+  }
+
+  claim if runs.size == 0 and skippers.size == 0 { has_runner(state, now, test, build) }
 }

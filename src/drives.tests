@@ -364,3 +364,44 @@ test "a list that's refused gives nothing back" {
     expect skips_of(team.ann) == "c" and holds(team.ann) == ["x y a b"]
   })
 }
+
+test "nobody waits on a build whose offerers all skip a test that it has left" {
+  with_offers(team => {
+    report(team.ann, "chrome-1", "x a b", :passed)
+    skip_tests(team.ann, ["y", "a"])
+    expect gets(team.bob, "edge-1") == "x y"
+
+    expect team.bob.delete("/batches/{batches_of(team.bob)[0].0}").status() == 204
+    offer_builds(team.dee, ["chrome-1"])
+    expect gets(team.bob, "edge-1") == ""
+    skip_tests(team.dee, ["y"])
+    expect gets(team.bob, "edge-1") == "x y"
+  })
+}
+
+test "a dispute isn't covered if the one offerer who could settle it skips it" {
+  skips_it = each(false, true)
+  with_offers(team => {
+    offer_builds(team.dee, ["chrome-1"])
+    report(team.ann, "chrome-1", "x y", :passed)
+    report(team.cyd, "chrome-1", "x", :failed)
+    skip_tests(team.dee, if skips_it { ["x"] } else { ["y"] })
+    expect gets(team.bob, "edge-1") == if skips_it { "x y a b c" } else { "a b c" }
+  })
+}
+
+test "a skip changes nothing in the report but the builds that need volunteers" {
+  with_team(team => {
+    offer_builds(team.ann, ["chrome-1"])
+    offer_builds(team.cyd, ["firefox-1"])
+    before = team.chair.get("/report")
+    skip_tests(team.bob, ["x", "a"])
+    expect team.chair.get("/report").body == before.body
+
+    skip_tests(team.ann, ["a"])
+    after = team.chair.get("/report")
+    expect outlook(after, 0) == "false []" and outlook(after, 1) == `false ["chrome-1"]`
+    expect after.body.replace(`"needs_volunteers":["chrome-1"]`, `"needs_volunteers":[]`)
+      == before.body
+  })
+}

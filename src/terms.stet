@@ -135,11 +135,13 @@ pub spec fn has_run_on(state: State, volunteer: Str, test: Str, build: Str) -> B
   }
 }
 
-// Says that someone who offers this build hasn't run the test there.
+// Says that someone who offers this build hasn't run the test there, and doesn't skip it.
 pub spec fn has_runner(state: State, now: Moment, test: Str, build: Str) -> Bool {
   opaque
   any volunteer: Text {
-    offers_build(state, now, volunteer, build) and not has_run_on(state, volunteer, test, build)
+    offers_build(state, now, volunteer, build)
+      and not has_run_on(state, volunteer, test, build)
+      and not skips_test(state, volunteer, test)
   }
 }
 
