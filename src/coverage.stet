@@ -124,6 +124,37 @@ pub fn Coverage.covers(
   @covers_numbered(state, now, feature, tests, edit numbers, standing)
 }
 
+// Whether someone who offers this build could run the feature's test at `at` there.
+pub fn Coverage.covers_test(
+  edit self,
+  state: ProofOnly<State>,
+  now: Moment,
+  feature: Feature,
+  tests: [Current],
+  standing: Standing,
+  at: Size,
+) -> Bool {
+  proved require @is_true(state, now) and are_current(state, feature, tests)
+  proved require is_faithful(state, feature, standing) and at < feature.tests.size
+  claim @is_true(state, now)
+  claim result == has_runner(state, now, feature.tests[at], standing.build)
+
+  volunteers = @offerers.get(standing.build) else return false
+  number = @tests.add(feature.tests[at])
+  proof shows_runner(
+    state,
+    now,
+    @offerers,
+    @tests,
+    @skippers,
+    feature.tests[at],
+    standing.build,
+    runs_at(tests[at].sheet, standing.column),
+  )
+  edit known = @known.get_or_insert(standing.build, [])
+  recall_newcomer(edit known, volunteers, @skippers, number, tests[at].sheet, standing.column)
+}
+
 // Returns the positions of the covered build that has the lowest rank, and of the next that has
 // another engine, as far as there are any. It looks at no more builds than it has to.
 pub fn Coverage.leaders(
@@ -249,10 +280,14 @@ fn can_run_all(
     invariant are_answers(state, now, numbering, standing.build, known)
 
     if verdict is :passed { continue }
-    number = numbers[at]
-    if known.size <= number { known.grow_to(number + 1, none) }
-    can_run = known[number]
-      else has_newcomer(volunteers, skippers, number, tests[at].sheet, standing.column)
+    can_run = recall_newcomer(
+      edit known,
+      volunteers,
+      skippers,
+      numbers[at],
+      tests[at].sheet,
+      standing.column,
+    )
     proof shows_runner(
       state,
       now,
@@ -264,11 +299,25 @@ fn can_run_all(
       runs_at(tests[at].sheet, standing.column),
     )
     prove can_run == has_runner(state, now, feature.tests[at], standing.build)
-    known[number] = can_run
     if not can_run { return false }
   }
 
   true
+}
+
+// Calls `has_newcomer`, unless its answer is known.
+fn recall_newcomer(
+  edit known: List<Bool?>,
+  volunteers: Set<Text>,
+  skippers: [Set<Text>],
+  number: Size,
+  sheet: Frozen<Sheet>?,
+  column: Size?,
+) -> Bool {
+  if known.size <= number { known.grow_to(number + 1, none) }
+  answer = known[number] else has_newcomer(volunteers, skippers, number, sheet, column)
+  known[number] = answer
+  answer
 }
 
 // Whether one of these volunteers made none of this column's runs, and doesn't skip its test.

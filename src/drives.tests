@@ -405,3 +405,32 @@ test "a skip changes nothing in the report but the builds that need volunteers" 
       == before.body
   })
 }
+
+type SuspectRunner = nobody | holder | offerer | offerer_who_skips | offerer_elsewhere
+
+test "a volunteer who skips a suspect test gets the build's other runs, unless another will run it" {
+  runner = each(SuspectRunner.all)
+  with_team(team => {
+    report(team.ann, "chrome-1", "b", :failed)
+    skip_tests(team.bob, ["x", "y", "b"])
+    match runner {
+      :nobody => {}
+      :holder => { expect gets(team.cyd, "edge-1") == "x y b" }
+      :offerer | :offerer_who_skips => offer_builds(team.cyd, ["edge-1"])
+      :offerer_elsewhere => offer_builds(team.cyd, ["chrome-1"])
+    }
+
+    if runner is :offerer_who_skips { skip_tests(team.cyd, ["b"]) }
+    expect gets(team.bob, "edge-1") == if runner is :holder | :offerer { "" } else { "a c" }
+  })
+}
+
+test "a volunteer who skips just some of the suspect tests gets only the others" {
+  with_team(team => {
+    report(team.ann, "chrome-1", "b c", :failed)
+    skip_tests(team.bob, ["b"])
+    expect gets(team.bob, "edge-1") == "x y c"
+    expect gets(team.bob, "edge-1") == ""
+    expect gets(team.cyd, "edge-1") == "b"
+  })
+}

@@ -10,7 +10,7 @@ import ./state { Feature, Slot, State }
 import ./terms {
   can_pass, engine_of, has_passed, has_runner, is_ahead, is_covered, offers_build, unheld_runs,
   distance, has_engine_qualified, has_suspects, is_proven, is_suspect, is_unblocked, verdict_in,
-  skips_test, waits,
+  is_held_on, skips_test, waits,
 }
 import ./verdicts { has_run }
 import ./waiting
@@ -41,11 +41,13 @@ fn free_run(
   feature: Feature,
   tests: [Current],
   standing: Standing,
+  only_suspects: Bool,
   at: Size,
 ) -> Slot? {
   proved require are_held(state, claimant.now, held) and are_current(state, feature, tests)
   proved require are_skipped(state, claimant, skipped)
   proved require is_faithful(state, feature, standing) and at < feature.tests.size
+  proved require only_suspects == keeps_to_suspects(state, claimant, feature, standing.build)
   claim if result is some(slot) {
     slot.test == feature.tests[at]
       and slot.build == standing.build
@@ -61,10 +63,41 @@ fn free_run(
   }
 
   if standing.verdicts[at] is not :unrun | :disputed { return none }
-  if standing.has_suspects and not standing.suspects[at] { return none }
+  if only_suspects and not standing.suspects[at] { return none }
   if has_run(runs_at(tests[at].sheet, standing.column), claimant.volunteer) { return none }
   slot = Slot { test: feature.tests[at], revision: tests[at].revision, build: standing.build }
   if is_held(held, slot) or skipped.has(slot.test) { none } else { slot }
+}
+
+// Whether the volunteer gets only suspect tests on this build. Not if they skip them all and nobody
+// else is going to run one, since the feature could then stall.
+fn gets_only_suspects(
+  state: ProofOnly<State>,
+  claimant: Claimant,
+  held: Held,
+  skipped: Set<Text>,
+  edit coverage: Coverage,
+  feature: Feature,
+  tests: [Current],
+  standing: Standing,
+) -> Bool {
+  proved require are_held(state, claimant.now, held) and are_current(state, feature, tests)
+  proved require are_skipped(state, claimant, skipped) and coverage.is_true(state, claimant.now)
+  proved require is_faithful(state, feature, standing)
+  claim coverage.is_true(state, claimant.now)
+  claim result == keeps_to_suspects(state, claimant, feature, standing.build)
+
+  if not standing.has_suspects { return false }
+  for at, test in feature.tests {
+    if not standing.suspects[at] { continue }
+    if not skipped.has(test)
+        or is_held(held, Slot { test, revision: tests[at].revision, build: standing.build })
+        or coverage.covers_test(state, claimant.now, feature, tests, standing, at) {
+      return true
+    }
+  }
+
+  false
 }
 
 // More passes can't help an engine that one of its builds has already qualified.
@@ -155,18 +188,21 @@ fn can_help_with(
   standings: [Standing],
   own: Standing,
   is_waiting: Bool,
+  only_suspects: Bool,
 ) -> Bool {
   proved require are_held(state, claimant.now, held) and are_current(state, feature, tests)
   proved require are_skipped(state, claimant, skipped)
   proved require are_standings(state, feature, standings) and standings.has(own)
   proved require is_waiting == waits(state, claimant.now, feature, own.build)
+  proved require only_suspects == keeps_to_suspects(state, claimant, feature, own.build)
   claim result == can_work_on(state, claimant, feature, own.build)
 
   proof evidence.shows_qualified(state, feature, standings)
   if is_waiting or not claimant.builds.has(own.build) { return false }
   if not needs_passes(standings, own.engine) { return false }
   for at in 0..feature.tests.size {
-    if free_run(state, claimant, held, skipped, feature, tests, own, at) is some(slot) {
+    if free_run(state, claimant, held, skipped, feature, tests, own, only_suspects, at)
+        is some(slot) {
       prove is_wanted(state, claimant, feature, slot)
       return true
     }
@@ -184,12 +220,15 @@ fn runs_of_pair(
   feature: Feature,
   tests: [Current],
   standings: [Standing],
+  only_suspects: [Bool],
   sides: [Size],
 ) -> List<Slot> {
   proved require are_held(state, claimant.now, held) and are_current(state, feature, tests)
   proved require are_skipped(state, claimant, skipped)
-  proved require every side in sides {
-    side < standings.size and is_faithful(state, feature, standings[side])
+  proved require only_suspects.size == standings.size and every side in sides {
+    side < standings.size
+      and is_faithful(state, feature, standings[side])
+      and only_suspects[side] == keeps_to_suspects(state, claimant, feature, standings[side].build)
   }
 
   claim every slot in result {
@@ -227,8 +266,17 @@ fn runs_of_pair(
     }
 
     for at in 0..feature.tests.size {
-      slot =
-        free_run(state, claimant, held, skipped, feature, tests, standings[side], at) else continue
+      slot = free_run(
+        state,
+        claimant,
+        held,
+        skipped,
+        feature,
+        tests,
+        standings[side],
+        only_suspects[side],
+        at,
+      ) else continue
       runs.push((urgency(standings, standings[side], at), slot))
     }
   }
@@ -261,6 +309,27 @@ fn prospect_for(
 
   is_waiting =
     waiting.who_waits(for_claims, claimant.now, held, edit coverage, feature, tests, standings)
+  var only_suspects = List<Bool>()
+  for done, standing in standings {
+    invariant coverage.is_true(state, claimant.now) and only_suspects.size == done
+    invariant every i in 0..done {
+      only_suspects[i] == keeps_to_suspects(state, claimant, feature, standings[i].build)
+    }
+
+    only_suspects.push(
+      gets_only_suspects(
+        for_claims,
+        claimant,
+        held,
+        skipped,
+        edit coverage,
+        feature,
+        tests,
+        standing,
+      )
+    )
+  }
+
   can_help = List.filled_by(standings.size, at => {
     can_help_with(
       for_claims,
@@ -272,6 +341,7 @@ fn prospect_for(
       standings,
       standings[at],
       is_waiting[at],
+      only_suspects[at],
     )
   })
 
@@ -282,7 +352,9 @@ fn prospect_for(
   proof shows_options(state, claimant, feature, standings)
   pair = try pair_to_help(standings, can_help)
   sides = [pair.first, pair.second].filter(side => can_help[side])
-  slots = runs_of_pair(for_claims, claimant, held, skipped, feature, tests, standings, sides)
+  slots = runs_of_pair(
+    for_claims, claimant, held, skipped, feature, tests, standings, only_suspects, sides,
+  )
   spec own = standings[pair.first].build
   spec partner = standings[pair.second].build
   prove is_option(state, claimant, feature, own, partner)
@@ -466,10 +538,22 @@ spec fn is_open_to(state: State, claimant: Claimant, slot: Slot) -> Bool {
     and may_hand_out(state, claimant, slot)
 }
 
+// Says that the build has a suspect test which the volunteer doesn't skip, or which is held there,
+// or which someone who offers the build could run.
+spec fn keeps_to_suspects(state: State, claimant: Claimant, feature: Feature, build: Str) -> Bool {
+  any test in feature.tests {
+    is_suspect(state, test, build)
+      and (not skips_test(state, claimant.volunteer, test)
+        or is_held_on(state, claimant.now, test, build)
+        or has_runner(state, claimant.now, test, build))
+  }
+}
+
 // Says that it's open to them, and that no suspect test of the feature has to be run first.
 spec fn is_free(state: State, claimant: Claimant, feature: Feature, slot: Slot) -> Bool {
   is_open_to(state, claimant, slot)
-    and (is_suspect(state, slot.test, slot.build) or not has_suspects(state, feature, slot.build))
+    and (is_suspect(state, slot.test, slot.build)
+      or not keeps_to_suspects(state, claimant, feature, slot.build))
 }
 
 // Says that the volunteer could make this run, that the feature needs it of the build's engine,
