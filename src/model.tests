@@ -6,7 +6,7 @@ import server/scenarios { TestClient, kill, move_clock, start }
 import ./access { Role }
 import ./main {
   admit, batches_of, give_role, map_feature, send_offer, post_claim, put_browser, put_build,
-  runs_of, send_result, upload_tests, with_catalog,
+  runs_of, send_result, skip_tests, skips_of, upload_tests, with_catalog,
 }
 import ./verdicts { Outcome }
 
@@ -33,9 +33,10 @@ data Model {
   retired: Set<Text> = Set(),
   features: Map<Text, List<Text>> = Map.of_pairs([("grid", ["a", "b"])]),
   revisions: Map<Text, Int> = Map.of(all_tests, test => (test, 1)),
-  cells: Map<Text, Cell> = Map(),    // by "build:test"
-  batches: List<Batch> = [],         // oldest first, including those that have ended
-  offers: Map<Int, Pledge> = Map(),  // by volunteer, without those that have ended
+  cells: Map<Text, Cell> = Map(),       // by "build:test"
+  batches: List<Batch> = [],            // oldest first, including those that have ended
+  offers: Map<Int, Pledge> = Map(),     // by volunteer, without those that have ended
+  skips: Map<Int, List<Text>> = Map(),  // by volunteer
 }
 
 // Returns the receipt.
@@ -118,10 +119,19 @@ fn Model.runs_left(self, build: Str, tests: [Text]) -> List<Text> {
   tests.map(test => "{build}:{test}").filter(run => @stands(run) != some(true))
 }
 
-fn Model.is_covered(self, build: Text, tests: [Text]) -> Bool {
-  @needs(build, tests) is not none and @runs_left(build, tests).all(run => {
-    @offers.any((who, offer) => offer.builds.has(build) and not @has_voted(who, run))
+fn Model.skips_test(self, who: Int, test: Text) -> Bool {
+  @skips.get(who) is some(tests) and tests.has(test)
+}
+
+fn Model.is_offered(self, build: Text, test: Text) -> Bool {
+  @offers.any((who, offer) => {
+    offer.builds.has(build) and not @has_voted(who, "{build}:{test}") and not @skips_test(who, test)
   })
+}
+
+fn Model.is_covered(self, build: Text, tests: [Text]) -> Bool {
+  @needs(build, tests) is not none
+    and tests.all(test => @stands("{build}:{test}") == some(true) or @is_offered(build, test))
 }
 
 fn Model.unheld(self, build: Str, tests: [Text]) -> Int {
@@ -176,14 +186,22 @@ fn Model.wanted_tests(self, who: Int, build: Str, tests: [Text]) -> List<Text> {
   if @distance(tests) == some(0) or @has_engine_qualified(build, tests) { return [] }
   tests.filter(test => {
     run = "{build}:{test}"
-    @stands(run) is none and not @is_held(run) and not @has_voted(who, run)
+    @stands(run) is none
+      and not @is_held(run)
+      and not @has_voted(who, run)
+      and not @skips_test(who, test)
   })
 }
 
 fn Model.tests_to_run(self, who: Int, build: Str, tests: [Text]) -> List<Text> {
   if @waits(build, tests) { return [] }
-  has_suspects = tests.any(test => @is_suspect(build, test))
-  @wanted_tests(who, build, tests).filter(test => not has_suspects or @is_suspect(build, test))
+  wanted = @wanted_tests(who, build, tests)
+  suspects = tests.filter(test => @is_suspect(build, test))
+  is_left_undone = suspects.all(test => {
+    @skips_test(who, test) and not @is_held("{build}:{test}") and not @is_offered(build, test)
+  })
+
+  if is_left_undone { wanted } else { wanted.filter(test => suspects.has(test)) }
 }
 
 // Whether a run is kept from this volunteer while no other is held, or open to them or to someone
@@ -316,6 +334,7 @@ fn check_batches(model: Model, volunteers: [TestClient]) {
   for who, client in volunteers {
     held = model.batches.filter(batch => batch.who == who and not batch.runs.is_empty())
     expect batches_of(client) == held.map(batch => (batch.id, batch.runs))
+    expect skips_of(client) == all_tests.filter(test => model.skips_test(who, test)).join(" ")
   }
 }
 
@@ -386,7 +405,7 @@ fn take_step(edit model: Model, edit rng: random.Rng, chair: TestClient, volunte
   build = pick(edit rng, all_builds)
   test = pick(edit rng, all_tests)
   revision = model.revisions.get(test) else panic("no such test")
-  match rng.below(60) {
+  match rng.below(66) {
     0..=21 => {
       check_result(edit model, who, volunteers[who], build, test, rng.below(5) > 0)
       check_runs(model, chair, test)
@@ -455,6 +474,16 @@ fn take_step(edit model: Model, edit rng: random.Rng, chair: TestClient, volunte
         expect give_role(chair, others[who - 1], role).status() == 200
       }
     }
+    60..=65 => {
+      tests = List.filled_by(rng.below(3), _ => pick(edit rng, all_tests))
+      skip_tests(volunteers[who], tests)
+      model.skips[who] = tests
+      for edit batch in model.batches {
+        if batch.who == who {
+          batch.runs.retain(run => not tests.any(it => run.ends_with(":{it}")))
+        }
+      }
+    }
     else => {
       kill()
       start([])
@@ -499,7 +528,7 @@ test "the report and the queue agree with a plain model" (seed: u64) with scenar
     }
 
     if rng.below(2) == 0 { add_history(edit model, edit rng, chair, volunteers) }
-    for _ in 0..180 {
+    for _ in 0..200 {
       take_step(edit model, edit rng, chair, volunteers)
       check_report(model, chair)
       check_batches(model, volunteers)
