@@ -240,12 +240,16 @@ fn outlook(shown: Reply, at: Int) -> Text {
 
 // The service wrote this folder in a scene, before it had offers. It had the team's catalog, Ann
 // failed b on chrome-1, and Cyd claimed firefox-1.
-const old_folder = embed "before_offers/"
+const before_offers = embed "before_offers/"
+
+fn with_folder(folder: [(Str, [u8])], scene: fn()) {
+  paths = folder.map(((name, _)) => "data/{name}")
+  files = List.filled_by(paths.size, at => (paths[at][..], folder[at].1))
+  scenarios.run(main.main, files: files, scene)
+}
 
 test "a folder from before offers opens with its holds, and its failures make tests suspect" {
-  paths = old_folder.map(((name, _)) => "data/{name}")
-  files = List.filled_by(paths.size, at => (paths[at][..], old_folder[at].1))
-  scenarios.run(main.main, files: files, () => {
+  with_folder(before_offers, () => {
     expect logged_in("chair").get("/offers").body == `{"items":[],"next":null}`
     expect batches_of(logged_in("cyd")).map(batch => batch.1)
       == [["x", "y", "b", "a", "c"].map(test => "firefox-1:{test}")]
@@ -432,5 +436,22 @@ test "a volunteer who skips just some of the suspect tests gets only the others"
     expect gets(team.bob, "edge-1") == "x y c"
     expect gets(team.bob, "edge-1") == ""
     expect gets(team.cyd, "edge-1") == "b"
+  })
+}
+
+// The service wrote this folder in a scene, before it had skips. It had the team's catalog, Cyd
+// offered firefox-1, and Ann claimed all five tests on chrome-1.
+const before_skips = embed "before_skips/"
+
+test "a folder from before skips opens with empty lists, and a skip gives back one of its holds" {
+  with_folder(before_skips, () => {
+    ann = logged_in("ann")
+    expect skips_of(ann) == "" and holds(ann) == ["x y a b c"]
+    expect logged_in("cyd").get("/me/offer").json_at("builds") == `["firefox-1"]`
+    skip_tests(ann, ["x"])
+    kill()
+    start([])
+    expect skips_of(ann) == "x" and holds(ann) == ["y a b c"]
+    expect gets(logged_in("bob"), "chrome-1") == "x"
   })
 }
