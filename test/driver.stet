@@ -14,6 +14,7 @@ pub data ResultForm is Json { test: Text, revision: Int = 1, build: Text, outcom
 data Submission is Json { results: List<ResultForm> }
 data Claim is Json { builds: List<Text>, size: Int }
 data OfferForm is Json { builds: List<Text>, until: Moment }
+data SkipsForm is Json { tests: List<Text> }
 data Login is Json { name: Text, password: Text = "a long password" }
 data Session is Json { id: Text, token: Text }
 
@@ -115,6 +116,10 @@ pub fn put_offer(api: web.Client, offered: [Text]) {
     builds: offered,
     until: Clock.now() + 24h,
   }))
+}
+
+pub fn put_skips(api: web.Client, tests: [Text]) {
+  _ = send(api, "PUT", "/me/skips", json.encode(SkipsForm { tests }))
 }
 
 // Returns the CPU time that all of the server's threads have used, or none if there's no /proc.
