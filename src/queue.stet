@@ -478,9 +478,7 @@ pub proof fn never_stalls(
   prove not is_next(state, now, feature, kept.test, kept.build)
   prove every test: Text {
     every build: Text {
-      if is_next(state, now, feature, test, build)
-          and (has_runner(state, now, test, build)
-            or (build == kept.build and is_suspect(state, test, build))) {
+      if is_next(state, now, feature, test, build) and is_in_hand(state, claimant, test, build) {
         any other: Slot {
           other != kept and keeps_going(state, claimant, feature, other)
         }
@@ -493,9 +491,10 @@ pub proof fn never_stalls(
   if waits(state, now, feature, kept.build) {
     leads_to_a_run(state, now, feature, kept.build)
   } else {
-    // A suspect test is unrun, so unless it's held, the claimant can be given it.
+    // They're kept to suspect tests only if one is held, or is open to them or to an offerer.
     prove any test in feature.tests {
-      is_suspect(state, test, kept.build) and is_next(state, now, feature, test, kept.build)
+      is_in_hand(state, claimant, test, kept.build)
+        and is_next(state, now, feature, test, kept.build)
     }
   }
 }

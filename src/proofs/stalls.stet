@@ -66,14 +66,22 @@ proof fn leads_to_a_run(state: State, now: Moment, feature: Feature, build: Text
   }
 }
 
+// Says that the run is held, or that someone who offers its build could make it, or the claimant.
+spec fn is_in_hand(state: State, claimant: Claimant, test: Str, build: Str) -> Bool {
+  is_held_on(state, claimant.now, test, build)
+    or has_runner(state, claimant.now, test, build)
+    or (claimant.builds.has(build)
+      and verdict_in(state, test, build) is :unrun
+      and not skips_test(state, claimant.volunteer, test))
+}
+
 proof fn goes_on_with(state: State, claimant: Claimant, feature: Feature, test: Text, build: Text) {
   require is_catalogued(state, feature) and is_next(state, claimant.now, feature, test, build)
   require any first: Text {
     any second: Text { is_unblocked(state, feature, first, second) }
   }
 
-  require has_runner(state, claimant.now, test, build)
-    or (claimant.builds.has(build) and verdict_in(state, test, build) is :unrun)
+  require is_in_hand(state, claimant, test, build)
   claim state.tests.row(test) is some(saved)
     and keeps_going(state, claimant, feature, Slot { test, revision: saved.revision, build })
 }
