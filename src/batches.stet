@@ -27,7 +27,7 @@ fn view_of(state: State, slot: Slot) -> RunView {
   RunView { test: slot.test, revision: slot.revision, build: slot.build, url: test.url }
 }
 
-spec fn is_owed(state: State, volunteer: Str, now: Moment, slot: Slot) -> Bool {
+pub spec fn is_owed(state: State, volunteer: Str, now: Moment, slot: Slot) -> Bool {
   state.holds.row(slot) is some(hold)
     and hold.volunteer == volunteer
     and now < hold.expires

@@ -3,10 +3,11 @@ import json { Json }
 import server/http { Request, Response }
 import server/verbs { Verbs }
 import ./access { Volunteer }
-import ./batches
+import ./batches { is_owed }
 import ./names { TestName }
-import ./state { SkipList, database }
+import ./state { SkipList, Slot, State, database }
 import ./suite
+import ./terms { skips_test }
 
 pub fn add_routes(edit router: http.Router<Text>) {
   router.read("GET /me/skips", show_skips)
@@ -28,8 +29,21 @@ fn put_skips(volunteer: Volunteer, request: Request, form: SkipsForm) -> Respons
     access.check_role(tx, :volunteer)
     suite.check_tests(state, named)
     tests = Set.of(named).keys().sorted()
-    state.skips.put(tx.user_id, SkipList { tests })
-    batches.give_back_tests(edit state, tx.user_id, tests, tx.now)
+    set_skips(edit state, tx.user_id, tests, tx.now)
     http.json_of(200, SkipsView { tests })
   })
+}
+
+fn set_skips(edit state: State, volunteer: Str, tests: [Text], now: Moment) {
+  claim every test: Text { skips_test(state, volunteer, test) == tests.has(test) }
+  claim state.skips.differs_only_at(old state.skips, volunteer)
+
+  // A skip isn't a result, and it leaves nobody holding a run that they can't make.
+  claim identical(state, State { ..old state, skips: state.skips, holds: state.holds })
+  claim every slot: Slot {
+    if is_owed(state, volunteer, now, slot) { not skips_test(state, volunteer, slot.test) }
+  }
+
+  state.skips.put(volunteer, SkipList { tests })
+  batches.give_back_tests(edit state, volunteer, tests, now)
 }
