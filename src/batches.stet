@@ -60,13 +60,9 @@ data Claim is Json { builds: BuildNames, size: BatchSize = 20 }
 fn claim_batch(volunteer: Volunteer, request: Request, wanted: Claim) -> Response {
   database.write(request, volunteer.caller, (state, tx) => {
     state.check_sheets()
-    claimant = Claimant {
-      volunteer: tx.user_id,
-      builds: wanted.builds.map(name => Text(name)),
-      now: tx.now,
-    }
-
-    browsers.check_builds(state, claimant.builds)
+    named = wanted.builds.map(name => Text(name))
+    browsers.check_builds(state, named)
+    claimant = Claimant { volunteer: tx.user_id, builds: Set.of(named), now: tx.now }
     room = max_held_runs - held_by(state, tx.user_id, tx.now).size
     if room <= 0 {
       fail error.conflict("Report or give back some of your runs first.", code: "over_limit")

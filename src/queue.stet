@@ -16,7 +16,7 @@ import ./verdicts { has_run }
 import ./waiting
 
 // Who is asking for work, which builds they have, and when.
-pub data Claimant { volunteer: Text, builds: List<Text>, now: Moment }
+pub data Claimant { volunteer: Text, builds: Set<Text>, now: Moment }
 
 // Nobody is asked for a run that's held, one that they've already made, or a test that they skip.
 pub spec fn may_hand_out(state: State, claimant: Claimant, slot: Slot) -> Bool {

@@ -40,7 +40,7 @@ fn State.ran(edit self, build: Str, results: Str, volunteer: Str = "bo") {
 
 // Returns what Ann would be handed.
 fn State.next(self, builds: List<Text>, size: Size = 9, now: Moment = noon) -> Text {
-  slots = next_runs(self, Claimant { volunteer: "ann", builds, now }, size)
+  slots = next_runs(self, Claimant { volunteer: "ann", builds: Set.of(builds), now }, size)
   slots.map(slot => "{slot.build}:{slot.test}").join(" ")
 }
 
