@@ -38,10 +38,15 @@ fn set_skips(edit state: State, volunteer: Str, tests: [Text], now: Moment) {
   claim every test: Text { skips_test(state, volunteer, test) == tests.has(test) }
   claim state.skips.differs_only_at(old state.skips, volunteer)
 
-  // A skip isn't a result, and it leaves nobody holding a run that they can't make.
+  // A skip isn't a result. It ends their holds of those tests, and no others.
   claim identical(state, State { ..old state, skips: state.skips, holds: state.holds })
   claim every slot: Slot {
     if is_owed(state, volunteer, now, slot) { not skips_test(state, volunteer, slot.test) }
+  }
+
+  claim every slot: Slot {
+    state.holds.row(slot) == (old state).holds.row(slot)
+      or (is_owed(old state, volunteer, now, slot) and tests.has(slot.test))
   }
 
   state.skips.put(volunteer, SkipList { tests })
