@@ -4,7 +4,8 @@ A conformance testing queue for a working group, as a JSON service over HTTP. A 
 standard is proven once two browsers with different engines pass all of its tests. Editors record
 the browsers, tests and features, volunteers claim the runs that are closest to proving one, and
 the chair reads which are proven, open or at risk. Volunteers can also offer the builds that they'll
-run, so that the queue doesn't have others repeat their work. NOTES.md has the rules.
+run, so that the queue doesn't have others repeat their work, and skip the tests that they can't run.
+NOTES.md has the rules.
 
 ## Running it
 
@@ -52,6 +53,8 @@ The roles are `applicant`, `volunteer`, `editor` and `chair`, and each may do wh
 | `PUT /me/offer` | volunteer | Takes `{builds, until}`, and replaces the caller's offer to run those builds. `until` is a time in the next seven days, or else it's 422 `bad_until` |
 | `GET /me/offer`, `DELETE /me/offer` | volunteer | Shows the caller's offer, or ends it. It's 404 if that has ended |
 | `GET /offers`, `DELETE /offers/:volunteer` | editor | Lists each `{volunteer, builds, until}` by member id, or ends one |
+| `PUT /me/skips` | volunteer | Takes `{tests}`, and replaces the list of tests that the caller's claims leave out. Any runs of them that the caller holds are given back. Returns `{tests}`, sorted and each named once, or 422 `unknown_test` |
+| `GET /me/skips` | volunteer | Shows the caller's list, which starts empty |
 | `POST /batches` | volunteer | Takes `{builds, size?}`, and holds up to `size` runs (20) for four hours. On a retired build, those are only disputes. It's 204 if there's nothing useful to run, as when the builds wait for others |
 | `GET /batches`, `DELETE /batches/:id` | volunteer | Lists the runs that the caller still holds, or gives a batch back |
 | `POST /results` | volunteer | Takes `{results: [{test, revision, build, outcome}]}`, where an outcome is `passed` or `failed`. Each gets a receipt: `recorded`, `already_known`, `needs_another_volunteer` or `outdated` |
@@ -74,14 +77,16 @@ Three more fields show a feature that's hopeless or stalled. NOTES.md says what 
 The members, the offers and the four catalog lists come as `{items, next}`, and take `?limit=` and
 `?from=NEXT`.
 An error is `{error, message}`. A retried write that has the same `Idempotency-Key` header is done once,
-and gets its first reply again, even a batch that has since ended. `GET /batches` is up to date.
+and gets its first reply again, even a batch that has since ended or has tests that are now skipped.
+`GET /batches` is up to date.
 
 There can be 1,000 features, with 2,000 tests each and 20,000 in all, and 500 builds, of which 30
 aren't retired. A request can upload 1,000 tests, offer 30 builds, claim 100 runs from 30 builds or
-report 500, and a volunteer can hold 500. With all of those tests run on 30 builds, a claim or a
-report takes under 0.1 s, also with 1,000 offers. With every one disputed on all 500 builds, or
-every run held, it takes about 0.3 s. The slowest that's known takes 0.7 s, when offers leave each
-of those 500 builds just one dispute short of covered in every feature.
+report 500, and a volunteer can hold 500 runs and skip 200 tests. With all of those tests run on 30
+builds, a claim or a report takes under 0.1 s, also with 1,000 offers. If each of those volunteers
+has a full list, it takes 0.1 to 0.3 s. With every test disputed on all 500 builds, or every run
+held, it takes about 0.3 s. The slowest that's known takes 0.7 s, with or without full lists, when
+offers leave each of those 500 builds just one dispute short of covered in every feature.
 
 A result takes about 15 bytes of disk, or 600 for a while if it's reported alone. Each start reads
 them all into memory, which takes about a second and 200 MB for each million. Importing 20,000
@@ -89,7 +94,7 @@ tests for 220 builds leaves 72 MB, and the next start takes about 4 s.
 
 A data folder from an earlier release opens as it is. Its results stay in their old form, so they
 keep their room on the disk, and take about 1.7 times the memory that they did. The earlier release
-can't open the folder again once this one has saved a result or an offer.
+can't open the folder again once this one has saved a result, an offer or a list of skips.
 
 ## How sure it is
 The proofs take the store's word for what it saves, and the library's for who is calling and in
@@ -107,6 +112,8 @@ account, so someone whom the chair admits twice counts twice. src/terms.stet def
 - A volunteer claims runs only for themselves, and nobody else takes one before the hold ends.
 - An offer is made or changed only by its own volunteer, who is at least a volunteer then. Only they
   or an editor can end it early.
+- A list of skips is set or removed only by its own volunteer, who is at least a volunteer when they
+  set it. Nobody is given a hold on a test that's on their list.
 
 That a new revision has no results is proved for a store that began empty and has only been changed
 under these rules.
@@ -134,28 +141,36 @@ route then keeps them the same as what's saved.
   whose engine hasn't qualified. An open one also lists those that are disputed or unrun on its
   closest pair. Each names just those builds, and nothing else is listed, not even other disputes.
 - *Doubts and gaps.* `suspect_in`, `doubtful` and `needs_volunteers` are just as described above,
-  going by the saved offers whose time hasn't passed. No offer or suspect test moves a feature to
-  another list, or changes a verdict, since what's proved of those holds whatever the offers are.
+  going by the saved offers whose time hasn't passed, and their volunteers' skips. No offer, skip or
+  suspect test moves a feature to another list, or changes a verdict, since what's proved of those
+  holds whatever the offers and skips are.
 - *The queue.* Each run is on one of the volunteer's builds, for an unblocked pair of an unproven
   feature, and for an engine that hasn't qualified. It's of a current test that has no verdict
-  there, nobody holds it, the volunteer hasn't made it, and it's in the batch once. Its build isn't
-  waiting in that feature, and if the build has suspect tests there, it's one of them. Only saved
-  offers whose time hasn't passed make a build wait. A batch is empty only if there's no such run.
+  there, nobody holds it, the volunteer hasn't made it and doesn't skip it, and it's in the batch
+  once. Its build isn't waiting in that feature. If the build has suspect tests there, it's one of
+  them, unless the volunteer and all who offer the build skip each of those, and none is held. Only
+  saved offers whose time hasn't passed make a build wait. A batch is empty only if there's no such
+  run.
 - *No feature stalls.* If waiting or a suspect test keeps a run from a volunteer, an unblocked pair
   of that feature has another run left. That one is held, or is such a run for them, or is one for
-  someone whose offer names its build. This supposes that a feature's tests and a build's browser
-  exist, as above. It doesn't say that this person will come, or has room under their 500 holds.
+  someone whose offer names its build, and so isn't one that they skip. This supposes that a
+  feature's tests and a build's browser exist, as above. It doesn't say that this person will come,
+  or has room under their 500 holds. A test that every volunteer skips is never handed out.
 - *The closest pairs come first.* Each run is for a closest pair that the volunteer can work on for
   its feature. It comes after all their runs for one such pair of each feature that's closer, and a
   batch with room to spare leaves out no feature that they could help.
 - *Holds.* Each run in a batch is held for its volunteer until the batch expires. Giving a batch
   back frees the runs that they still owe in it, and no others.
+- *Skips.* Setting a list replaces that volunteer's, frees the runs of its tests that they still
+  owe, and changes nothing else.
 
 **Only tested:**
 - That the routes pass each request to those functions and send the answer, who may read what, and
   who may claim a batch or give out roles.
 - That an offer is checked, sorted, shown and listed as described, and that deleting it, a dismissal
   or leaving removes it.
+- That a list of skips is checked, sorted and shown as described, that it outlasts a change of role,
+  and that leaving deletes it.
 - The order of a feature's runs in a batch, ties between pairs or features, the order of the
   report's lists, and that a blocking test or its build is named only once.
 - That reporting a run ends its hold, how `GET /batches` groups the held runs, and the limits.
@@ -168,10 +183,13 @@ route then keeps them the same as what's saved.
 On random histories, a plain model checks the whole report, each batch and its order, each receipt
 and the runs that everyone holds. test/run.stet runs the built server at its limits, and
 test/history.stet and test/gaps.stet do so with results on retired builds, disputes and holds.
-test/offers.stet does so with 1,000 offers.
+test/offers.stet does so with 1,000 offers, and test/skips.stet with 300 offers and full lists. The
+service allows a claim 2 s of CPU time, and these scripts fail if one takes over 1 s.
 test/import.stet and test/growth.stet watch the disk and the next start. The largest import takes
 minutes, so it's run by hand, from an empty folder:
 
     stet build -o tmp/main && stet build slow/import.stet -o tmp/import
     mkdir tmp/empty && cd tmp/empty
     PROGRAM=$PWD/../main PORT=8081 URL=http://127.0.0.1:8081 ../import
+
+slow/skips.stet has 1,000 offers and full lists, and is run in the same way.
