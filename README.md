@@ -97,17 +97,19 @@ keep their room on the disk, and take about 1.7 times the memory that they did. 
 can't open the folder again once this one has saved a result, an offer or a list of skips.
 
 ## How sure it is
-The proofs take the store's word for what it saves, and the library's for who is calling and in
-which role. They say nothing of a call that panics or runs out of time. To them a volunteer is an
-account, so someone whom the chair admits twice counts twice. src/terms.stet defines their words.
+The proofs take the store's word for what it saves, the library's for who is calling and in which
+role, and the editors' for which browsers share an engine. They say nothing of a call that panics or
+runs out of time or memory, or of the old reply that a retry gets. To them a volunteer is an
+account, so someone whom the chair admits twice counts twice. NOTES.md explains the words used here,
+and src/terms.stet defines them.
 
 **Proved of every route,** and also checked on every write:
 - Only editors and chairs change the browsers, builds, tests and features. No browser, build or
   test is removed, and a build or a feature names only those that exist.
 - No saved run is changed or removed. A new one is in its caller's name, and they're at least a
   volunteer. It's of a test's current revision, on a known build.
-- Nobody reports the same outcome twice for a test on a build. Their second run always leaves the
-  test disputed, so it never ends a dispute.
+- Nobody is counted twice for the same outcome of a test on a build. If their other outcome is saved
+  too, that leaves the test disputed, so it never ends a dispute.
 - A changed test gets a new revision, which has no results.
 - A volunteer claims runs only for themselves, and nobody else takes one before the hold ends.
 - An offer is made or changed only by its own volunteer, who is at least a volunteer then. Only they
@@ -123,44 +125,45 @@ test just its saved runs on each build, in order, beginning with those of an ear
 route then keeps them the same as what's saved.
 
 **Proved of the functions that the routes call:**
-- *Results.* A test counts as passed or failed on a build exactly when its latest run says so, most
+- *Verdicts.* A test counts as passed or failed on a build exactly when its latest run says so, most
   of its runs agree, and that run's volunteer hasn't also reported the other outcome. A run that
-  conflicts with the verdict starts a dispute, unless that outcome is already saved in its
-  volunteer's name. A volunteer's first run of a current test on a known build is always saved, and
-  so is their other outcome, unless it's already the verdict. A run is saved exactly when its
-  receipt is `recorded` or `needs_another_volunteer`.
+  conflicts with the verdict starts a dispute, unless its volunteer already has that outcome saved.
+- *Results.* A run is saved exactly when its receipt is `recorded` or `needs_another_volunteer`. A
+  volunteer's first run of a current test on a known build is accepted and saved. If they then
+  report the other outcome and it's accepted, it's saved too, unless it's already the verdict. That
+  it's accepted is only tested.
 - *Tests.* A test's revision moves only if its URL or version changes, and that leaves every other
   test and all saved runs alone.
-- *The report.* Each feature is in exactly one list. It's proven exactly when it has tests, and two
-  builds with different engines have each passed the current revision of every one, and the report
-  names two such builds. It's at risk exactly when the saved results leave it no pair, and has the
-  right reason, so never while settling disputes could prove it. Otherwise it's open, with a closest
-  pair and that pair's runs left. A retired build is in a pair only if each test is passed or
-  disputed there.
+- *The report.* Each feature is in exactly one list.
+  - It's proven exactly when it has tests, and two builds with different engines have each passed
+    the current revision of every one. The report names two such builds.
+  - It's at risk exactly when no pair of builds could still prove it, and has the right reason. So
+    it's never at risk while settling disputes could prove it.
+  - Otherwise it's open, with a closest pair and that pair's runs left.
+  - A retired build is in a pair only if each test is passed or disputed there.
 - *Blocking tests.* An open or at-risk feature lists each test that failed on a build under test
   whose engine hasn't qualified. An open one also lists those that are disputed or unrun on its
   closest pair. Each names just those builds, and nothing else is listed, not even other disputes.
 - *Doubts and gaps.* `suspect_in`, `doubtful` and `needs_volunteers` are just as described above,
-  going by the saved offers whose time hasn't passed, and their volunteers' skips. No offer, skip or
-  suspect test moves a feature to another list, or changes a verdict, since what's proved of those
-  holds whatever the offers and skips are.
-- *The queue.* Each run is on one of the volunteer's builds, for an unblocked pair of an unproven
-  feature, and for an engine that hasn't qualified. It's of a current test that has no verdict
-  there, nobody holds it, the volunteer hasn't made it and doesn't skip it, and it's in the batch
-  once. Its build isn't waiting in that feature. If the build has suspect tests there, it's one of
-  them, unless the volunteer and all who offer the build skip each of those, and none is held. Only
-  saved offers whose time hasn't passed make a build wait. A batch is empty only if there's no such
-  run.
-- *No feature stalls.* If waiting or a suspect test keeps a run from a volunteer, an unblocked pair
-  of that feature has another run left. That one is held, or is such a run for them, or is one for
-  someone whose offer names its build, and so isn't one that they skip. This supposes that a
-  feature's tests and a build's browser exist, as above. It doesn't say that this person will come,
-  or has room under their 500 holds. A test that every volunteer skips is never handed out.
-- *The closest pairs come first.* Each run is for a closest pair that the volunteer can work on for
-  its feature. It comes after all their runs for one such pair of each feature that's closer, and a
-  batch with room to spare leaves out no feature that they could help.
-- *Holds.* Each run in a batch is held for its volunteer until the batch expires. Giving a batch
-  back frees the runs that they still owe in it, and no others.
+  going by the saved skips and the saved offers whose time hasn't passed. No offer, skip or suspect
+  test changes a verdict, or moves a feature to another list.
+- *The queue.* Each run in a batch is there once, and meets these rules. A batch is empty only if no
+  run meets them.
+  - It's on a build that the volunteer asked for, and is unrun or disputed at the test's current
+    revision. Nobody holds it, and the volunteer hasn't made it and doesn't skip it.
+  - It's for an unproven feature, in which its build has an unblocked pair and isn't waiting, and
+    its engine hasn't qualified. Nobody waits on an offer whose time has passed.
+  - If the build has suspect tests in that feature, it's one of them. That's waived if none of them
+    is held, and the volunteer and all who offer the build skip them all.
+- *Waiting and suspect tests leave a run to do.* If they keep a run from a volunteer, an unblocked
+  pair of that feature has another run left. That one is already held, or meets the rules above for
+  this volunteer or for someone who offers its build. A feature can still stall, since that person
+  may never come, or may be at their 500 holds. Nor is a test handed out if everyone skips it.
+- *The closest pairs come first.* Within a feature, a volunteer gets runs for the closest pair that
+  they can work on. A batch has all their runs for that pair before it goes on to a feature that's
+  farther off. If it has room to spare, it leaves out no feature that they could help.
+- *Holds.* A claim holds each of its runs for its volunteer, with the expiry that the batch shows.
+  Giving a batch back frees the runs that they still owe in it, and no others.
 - *Skips.* Setting a list replaces that volunteer's, frees the runs of its tests that they still
   owe, and changes nothing else.
 
@@ -173,12 +176,14 @@ route then keeps them the same as what's saved.
   and that leaving deletes it.
 - The order of a feature's runs in a batch, ties between pairs or features, the order of the
   report's lists, and that a blocking test or its build is named only once.
-- That reporting a run ends its hold, how `GET /batches` groups the held runs, and the limits.
+- That a hold lasts four hours and ends when its volunteer reports the run, how `GET /batches`
+  groups the held runs, and the limits.
 - That a claim is answered in time, how much disk the results take, and how long a start takes.
 - That the results are loaded before they're used, and that an earlier release's folder opens with
   its members, catalog and holds, and gives the same verdicts.
 - That a volunteer can't tell who reported what in a dispute.
-- Surviving crashes, retries and simultaneous requests.
+- Surviving crashes, retries and simultaneous requests. REVIEWS.md has cases where the service runs
+  out of memory, two of them after a restart.
 
 On random histories, a plain model checks the whole report, each batch and its order, each receipt
 and the runs that everyone holds. test/run.stet runs the built server at its limits, and
