@@ -88,3 +88,85 @@ Each of these follows README.md or NOTES.md, but could hurt a user. I saw each h
 7. **Retiring a build hides its failure from the chair.** With one build for each of two engines,
    retiring the one that failed leaves the feature at risk for `too_few_engines`, with no blocking
    test.
+
+## 2027-01-09, of 3a463fe
+
+This looked where the review above didn't. I found two bugs, both at large sizes and both about a
+restart. I found no wrong verdict, report or batch, and no lost data. The code hasn't changed since
+that review, so its three bugs stand.
+
+### What I tried
+- Folders from four earlier releases, which I built from this history and filled at random. I opened
+  them directly and by way of the releases between, after a stop and after a kill. The members,
+  catalog, runs, verdicts, holds and report's lists were kept. Going back either works or is refused
+  at the start, and loses nothing.
+- An upgraded folder of 600,000 results, killed 15 times under writes that kept its journal being
+  rewritten. No acknowledged result was lost.
+- In scenario tests that I didn't commit: the end of a hold, as it meets a restart, 1,500 ended
+  holds, waiting and suspect tests. Also a clock that jumps, and a disk whose syncs fail.
+- A data folder that's deleted, swapped or overwritten while in use. Writes soon get 503, except
+  when the files are overwritten in place, and then the next start refuses them.
+- 9.8 million results on 500 builds with features of 2,000 tests, the order of batches over 1,000
+  features, a 52 MB report with 3,000 offers and full lists, and 300 claims at once.
+- Appointing and replacing chairs, names that look alike, odd bodies, and README.md's example.
+
+I didn't check README.md's account of what's proved, which the issue left out.
+
+### Bugs
+Both use this history. Record chrome-1 (blink), firefox-1 (gecko), and 100 features of 20 tests each.
+Each volunteer then passes all 2,000 tests on both builds, in submissions of 500. Every one of those
+is accepted, and a submission takes under 0.1 s.
+
+**1. After a start on a full disk, volunteers who retry keep the service down once there's room.**
+- Input: do that with 500 volunteers (2 million results). Make the disk refuse writes, send a
+  result, kill the server and start it, as in the earlier review's bug 2. The log says "the results
+  aren't loaded yet". Then give the disk room, and send one result again 5 s after each refusal.
+- Right answer: 200 within a minute. NOTES.md says that claims and submissions get 503 "until up to
+  a minute after there's room".
+- What it did: all 40 tries in four minutes were refused, and so was a claim. Four of them waited
+  10 s for their 503. `GET /healthz` got 200, and the log kept saying "background task 1 failed (it
+  took too long, so it wasn't saved)". It worked again after I'd sent nothing for 100 s.
+- It also happens with just one run of each test on a build, if there are enough. With 20,000 tests
+  on 490 builds (9.8 million results), it was still down after four minutes while the machine was
+  busy. On an idle machine that history was back in 56 s.
+
+**2. A start takes up to 24 times as long as stated when many volunteers have run the same tests.**
+- Input: build that history, stop the server with SIGTERM, and start it.
+- Right answer: about 4 s for 1,000 volunteers. README.md says that a start takes "about a second"
+  for each million results, and describes a group with 1,000 offers. With one run of each test on a
+  build, 9.8 million results do start in 7 to 13 s.
+- What it did: it refused connections for this long. Up to 50 volunteers, README.md is about right.
+  Other trials shared the machine's four cores during most of these starts.
+
+  | Volunteers | Results | Start |
+  |-|-|-|
+  | 100 | 400,000 | 0.9 s |
+  | 250 | 1 million | 6 s |
+  | 500 | 2 million | 19 s |
+  | 1,000 | 4 million | 54 to 96 s, over four starts |
+
+- After a start on a full disk with the last of those, `GET /report` gets 504 after 30 s, though
+  NOTES.md says that it can be read.
+
+### For the owner to decide
+None of these is ruled out by README.md or NOTES.md, but each could hurt a user. I saw each happen.
+1. **Nobody can remove a chair.** The chair makes Bob a chair by mistake. Lowering him gets 403
+   `outranked`, even from a new chair whom the operator appoints. No route changes a password, and
+   a new `CHAIR_PASSWORD` is ignored. So whoever steals a chair's password can keep the role for good.
+2. **A dismissed volunteer's word still decides a feature, and the queue never checks it.** Ann alone
+   passes every test on both builds, and is dismissed for making that up. The feature stays proven,
+   and Bob's claim gets 204. Her false failure likewise keeps one at risk. To find her results, an
+   editor has to read each test's in turn. Should the chair be able to have them run again?
+3. **One wrong upload voids results for good.** An editor uploads the suite with a slip in its URLs,
+   and then puts it right. A proven feature is open again with every run to do. The old results are
+   kept, but no route shows them.
+4. **The chair admits people by a name that a stranger can imitate.** Beside `ann`, anyone can join
+   as `аnn`, with a Cyrillic first letter. `GET /members` shows only the id, name and role, and ids
+   aren't something that the chair would know.
+5. **After 500 builds, no new browser release can be tested.** The next gets 409 `over_limit`, even
+   if 498 of them are retired and have no results. A mistyped name uses one up too.
+6. **A burst of claims holds up results.** With 20,000 tests, 1,000 offers and full lists, 50 claims
+   at once made a submission wait 13 s. With 300 it waited 29 s, and 185 of the claims got 503.
+7. **A clock that's put right leaves long holds.** A batch that was claimed while the clock was 20
+   days fast was still held a day after it was corrected, and the chair can't free it. Setting the
+   clock back also revives an offer that had run out.
