@@ -5,7 +5,7 @@ import ./access { Role }
 import ./main {
   admit, batches_of, give_role, id_of, logged_in, offerers, send_offer, map_feature, offer_builds,
   post_claim, put_browser, put_build, runs_of, send_result, send_skips, skip_tests, skips_of,
-  upload_tests, with_server,
+  upload_tests, with_folder, with_server,
 }
 import ./verdicts { Outcome }
 
@@ -241,12 +241,6 @@ fn outlook(shown: Reply, at: Int) -> Text {
 // The service wrote this folder in a scene, before it had offers. It had the team's catalog, Ann
 // failed b on chrome-1, and Cyd claimed firefox-1.
 const before_offers = embed "before_offers/"
-
-fn with_folder(folder: [(Str, [u8])], scene: fn()) {
-  paths = folder.map(((name, _)) => "data/{name}")
-  files = List.filled_by(paths.size, at => (paths[at][..], folder[at].1))
-  scenarios.run(main.main, files: files, scene)
-}
 
 test "a folder from before offers opens with its holds, and its failures make tests suspect" {
   with_folder(before_offers, () => {

@@ -7,6 +7,18 @@ pub fn with_server(scene: fn()) {
   scenarios.run(main, settings: ["CHAIR_NAME=chair", "CHAIR_PASSWORD=chair password"], scene)
 }
 
+// Starts a server on the data that an earlier release wrote.
+pub fn with_folder(folder: [(Str, [u8])], scene: fn()) {
+  paths = folder.map(((name, _)) => "data/{name}")
+  files = List.filled_by(paths.size, at => (paths[at][..], folder[at].1))
+  scenarios.run(main, files: files, scene)
+}
+
+// The service wrote this folder in a scene, when it dropped a correction that agreed with the
+// verdict and no chair outranked another. It had `with_one_test`'s catalog, and Bob was a second
+// chair. On chrome-1 Ann failed x, Bob passed it, Cyd failed it, and Dee and Eve passed it.
+pub const before_corrections = embed "before_corrections/"
+
 pub fn sign_up(name: Str) -> TestClient {
   as_user(name).with_login(anonymous().post("/join", "name={name}&password={name}+password", :form))
 }
@@ -73,6 +85,23 @@ pub fn with_catalog(scene: fn(TestClient)) {
 
     upload_tests(chair, ["a", "b"])
     expect map_feature(chair, "grid", ["a", "b"]).status() == 200
+    scene(chair)
+  })
+}
+
+// Starts a server that has the builds chrome-1 and firefox-1, and the feature "f", whose one test x
+// has passed on firefox-1. The scene is given the chair.
+pub fn with_one_test(scene: fn(TestClient)) {
+  with_server(() => {
+    chair = logged_in("chair")
+    for (browser, engine) in [("chrome", "blink"), ("firefox", "gecko")] {
+      put_browser(chair, browser, engine)
+      put_build(chair, "{browser}-1")
+    }
+
+    upload_tests(chair, ["x"])
+    expect map_feature(chair, "f", ["x"]).status() == 200
+    expect send_result(chair, "firefox-1", "x", :passed) == "recorded"
     scene(chair)
   })
 }

@@ -3,7 +3,7 @@ import server/scenarios { TestClient, becomes_true, kill, power_loss, set_disk_f
 import server/two_worlds
 import ./main {
   admit, give_role, id_of, logged_in, offer_builds, post_claim, post_result, runs_of, send_result,
-  sign_up, upload_tests, with_catalog,
+  sign_up, upload_tests, with_catalog, with_folder, with_one_test, before_corrections,
 }
 
 with scenarios
@@ -65,6 +65,67 @@ test "giving way doesn't end a dispute, which is still handed to another volunte
     expect runs_of(post_claim(cyd, ["chrome-1"])) == ["chrome-1:a"]
     _ = send_result(cyd, "chrome-1", "a", :passed)
     expect shown_for_a(chair) == ("passed", 4)
+  })
+}
+
+fn report_x(volunteer: TestClient, outcome: Outcome) -> Text {
+  send_result(volunteer, "chrome-1", "x", outcome)
+}
+
+// Returns the verdict on x for chrome-1, how many runs it has, and the report's list that f is in.
+fn shown_for_x(chair: TestClient) -> (Text, Int, Text) {
+  (shown, report) = (chair.get("/results?test=x"), chair.get("/report"))
+  lists = ["proven", "open", "at_risk"].filter(list => report.int_at("{list}.size") == 1)
+  (shown.text_at("builds.0.verdict"), shown.int_at("builds.0.runs.size"), lists.join(" "))
+}
+
+test "a correction to a failure that stands is saved, and counts against later passes" {
+  with_one_test(chair => {
+    bob = admit(chair, "bob")
+    _ = report_x(admit(chair, "ann"), :failed)
+    _ = report_x(bob, :passed)
+    _ = report_x(admit(chair, "cyd"), :failed)
+    expect report_x(bob, :failed) == "recorded"
+    expect shown_for_x(chair) == ("failed", 4, "at_risk")
+    kill()
+    start([])
+    expect Outcome.all.all(outcome => report_x(bob, outcome) == "already_known")
+    expect shown_for_x(chair) == ("failed", 4, "at_risk")
+
+    for name in ["dee", "eve"] { _ = report_x(admit(chair, name), :passed) }
+    expect shown_for_x(chair) == ("disputed", 6, "open")
+    expect chair.get("/report").int_at("open.0.runs_left") == 1
+    fay = admit(chair, "fay")
+    expect post_claim(bob, ["chrome-1"]).status() == 204
+    expect runs_of(post_claim(fay, ["chrome-1"])) == ["chrome-1:x"]
+    _ = report_x(fay, :failed)
+    expect shown_for_x(chair) == ("failed", 7, "at_risk")
+  })
+}
+
+test "a correction to a pass that stands leaves the feature proven, and counts in a later dispute" {
+  with_one_test(chair => {
+    (ann, bob) = (admit(chair, "ann"), admit(chair, "bob"))
+    _ = report_x(ann, :passed)
+    _ = report_x(bob, :failed)
+    _ = report_x(admit(chair, "cyd"), :passed)
+    expect report_x(bob, :passed) == "recorded"
+    expect shown_for_x(chair) == ("passed", 4, "proven")
+
+    _ = report_x(admit(chair, "dee"), :failed)
+    expect shown_for_x(chair) == ("disputed", 5, "open")
+    expect report_x(ann, :failed) == "needs_another_volunteer"
+    _ = report_x(admit(chair, "eve"), :passed)
+    expect shown_for_x(chair) == ("passed", 7, "proven")
+  })
+}
+
+test "a folder that lost a correction opens with its verdict, and takes the correction again" {
+  with_folder(before_corrections, () => {
+    chair = logged_in("chair")
+    expect shown_for_x(chair) == ("passed", 5, "proven")
+    expect report_x(logged_in("bob"), :failed) == "recorded"
+    expect shown_for_x(chair) == ("disputed", 6, "open")
   })
 }
 

@@ -1,0 +1,2 @@
+
+792871043 11430 30 2 4570
