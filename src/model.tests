@@ -49,7 +49,6 @@ fn Model.report(edit self, who: Int, run: Str, passed: Bool) -> Text {
   is_new = cell.votes.all(vote => vote.0 != who)
   conflicts = cell.stands == some(not passed)
   if cell.votes.has((who, passed)) { return "already_known" }
-  if not is_new and cell.stands == some(passed) { return "already_known" }
 
   cell.votes.push((who, passed))
   if not is_new and cell.stands is none { return "needs_another_volunteer" }
@@ -533,5 +532,27 @@ test "the report and the queue agree with a plain model" (seed: u64) with scenar
       check_report(model, chair)
       check_batches(model, volunteers)
     }
+  })
+}
+
+// The steps above seldom have several volunteers change their minds about one test.
+test "a test that's fought over agrees with a plain model" (seed: u64) with scenarios {
+  set_time_limit(5m)
+  with_catalog(chair => {
+    volunteers = [chair] + (others + ["di", "ed"]).map(name => admit(chair, name))
+    put_build(chair, "firefox-2")
+    var model = Model {}, rng = random.new(seed)
+    for build in all_builds {
+      for _ in 0..20 {
+        who = rng.below(volunteers.size)
+        check_result(edit model, who, volunteers[who], build, "a", rng.below(2) == 0)
+        check_report(model, chair)
+      }
+    }
+
+    kill()
+    start([])
+    check_runs(model, chair, "a")
+    check_report(model, chair)
   })
 }

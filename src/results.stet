@@ -62,12 +62,9 @@ pub fn add_run(edit state: State, slot: Slot, run: Run) -> Receipt {
     }
   }
 
-  // No result for a current test is thrown away, unless it only repeats a verdict that stands.
-  claim if is_ready
-      and succeeds
-      and result is not :outdated
-      and not state.saved_runs(slot).has(run) {
-    (verdict_of(earlier), run.outcome) is (:passed, :passed) | (:failed, :failed)
+  // No result for a current test is thrown away, and none is called known unless it was.
+  claim if is_ready and succeeds and result is not :outdated {
+    state.saved_runs(slot).has(run) and (result is :already_known) == earlier.has(run)
   }
 
   claim if succeeds and result is :outdated {

@@ -57,10 +57,10 @@ pub Receipt is Json
 pub fn record(edit runs: List<Run>, take run: Run) -> Receipt {
   claim runs == if result.is_saved { old runs + [old run] } else { old runs }
   claim if not has_run(old runs, old run.volunteer) { result is :recorded }
-  claim if (old runs).has(old run) { result is :already_known }
 
-  // No result is thrown away, unless it only repeats a verdict that stands.
-  claim runs.has(old run) or verdict_of(runs) == verdict_for(old run.outcome)
+  // No result is thrown away, and none is called known unless it was.
+  claim runs.has(old run)
+  claim (result is :already_known) == (old runs).has(old run)
 
   // Only another volunteer ends a dispute.
   claim if verdict_of(old runs) is :disputed and verdict_of(runs) is not :disputed {
