@@ -1,7 +1,7 @@
 # Notes
 
 ## Open questions
-None.
+1. Should a correction withdraw its volunteer's first outcome? Today both count, so a test can still pass though most who ran it last saw it fail. If Ann and Bob pass it and then both fail it, Cyd's pass makes three in five. Changing that would change the verdicts in existing folders.
 
 ## Rules that always hold
 1. A feature is proven only if it has tests, and two browsers with different engines pass them all.
@@ -20,6 +20,7 @@ None.
 14. Nobody is handed a test that's on their list of tests to skip.
 15. A skip isn't a result. It changes no verdict, and moves no feature between proven, open and at risk.
 16. Nobody sets another's list.
+17. A result for a current test gets `already_known` only if its volunteer already has that outcome saved.
 
 ## Other rules
 - Anyone may sign up, but can do nothing until the chair admits them, so that one person can't be "another volunteer" with a second account.
@@ -51,6 +52,7 @@ None.
 - A failure isn't a blocking test once its build is retired, or once its engine has qualified.
 - A result needn't come from a batch, so a volunteer can challenge one. It also counts if it's late, or its build is retired.
 - A volunteer counts at most once for each outcome of a test on a build. Reporting the other outcome against the verdict starts a dispute.
+- Reporting the other outcome when it's the verdict gets `recorded`, leaves that verdict standing, and then counts like any other run.
 - Reporting the other outcome during a dispute is saved and counts like any other run, but gets `needs_another_volunteer` and leaves the test disputed.
 - A submission that names an unknown test, build or revision saves nothing. An outdated result is skipped, and the rest are saved.
 - Changing a test back doesn't revive its old results, though voided results are kept for good.

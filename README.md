@@ -109,7 +109,7 @@ and src/terms.stet defines them.
 - No saved run is changed or removed. A new one is in its caller's name, and they're at least a
   volunteer. It's of a test's current revision, on a known build.
 - Nobody is counted twice for the same outcome of a test on a build. If their other outcome is saved
-  too, that leaves the test disputed, so it never ends a dispute.
+  too, that leaves the test disputed or its verdict as it was, so it never ends a dispute.
 - A changed test gets a new revision, which has no results.
 - A volunteer claims runs only for themselves, and nobody else takes one before the hold ends.
 - An offer is made or changed only by its own volunteer, who is at least a volunteer then. Only they
@@ -125,13 +125,14 @@ test just its saved runs on each build, in order, beginning with those of an ear
 route then keeps them the same as what's saved.
 
 **Proved of the functions that the routes call:**
-- *Verdicts.* A test counts as passed or failed on a build exactly when its latest run says so, most
-  of its runs agree, and that run's volunteer hasn't also reported the other outcome. A run that
-  conflicts with the verdict starts a dispute, unless its volunteer already has that outcome saved.
+- *Verdicts.* A test counts as passed or failed on a build exactly when its latest run says so, and
+  most of its runs agree. If that run's volunteer has also reported the other outcome, it has to
+  have been the verdict already. A run that conflicts with the verdict starts a dispute, unless its
+  volunteer already has that outcome saved, and one that agrees leaves it standing.
 - *Results.* A run is saved exactly when its receipt is `recorded` or `needs_another_volunteer`. A
-  volunteer's first run of a current test on a known build is accepted and saved. If they then
-  report the other outcome and it's accepted, it's saved too, unless it's already the verdict. That
-  it's accepted is only tested.
+  volunteer's first run of a current test on a known build is accepted and saved. An accepted run of
+  a current test gets `already_known` exactly when they have that outcome saved, and is otherwise
+  saved. That their later runs are accepted is only tested.
 - *Tests.* A test's revision moves only if its URL or version changes, and that leaves every other
   test and all saved runs alone.
 - *The report.* Each feature is in exactly one list.

@@ -7,7 +7,7 @@ import ./access { Editor, Volunteer }
 import ./ledger { Entry }
 import ./names { Name, TestName }
 import ./state { Slot, State, database }
-import ./verdicts { Outcome, Receipt, Run, Verdict, adds_fairly, verdict_of }
+import ./verdicts { Outcome, Receipt, Run, Verdict, adds_fairly, judge, verdict_of }
 
 pub fn add_routes(edit router: http.Router<Text>) {
   router.read("GET /results", show_results)
@@ -145,7 +145,7 @@ fn show_results(_: Editor, request: Request, wanted: Wanted) -> TestResults {
       runs = state.sheets.runs_in(Slot { test: wanted.test, revision, build })
       if runs.is_empty() { continue }
       views = runs.map(run => RunView { volunteer: run.volunteer, outcome: run.outcome })
-      builds.push(BuildResult { build, verdict: verdict_of(runs), runs: views })
+      builds.push(BuildResult { build, verdict: judge(runs), runs: views })
     }
 
     TestResults { test: wanted.test, revision, builds }

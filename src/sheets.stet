@@ -4,7 +4,7 @@ import server/store
 import ./ledger { Entry, Ledger, runs_for }
 import ./marks { Marks }
 import ./state { Slot }
-import ./verdicts { Run, Verdict, verdict_of }
+import ./verdicts { Run, Verdict, judge, verdict_of }
 
 // The runs of one revision of a test. Each build has a *column*, which is the same on every sheet.
 // Most tests are run on only a few builds before they change, so `cells` leaves out the others.
@@ -60,7 +60,7 @@ fn Sheet.add(edit self, column: Size, take run: Run) {
 
   runs = @runs_at(column) + [run]
   if @verdicts.size <= column { @verdicts.grow_to(column + 1, :unrun) }
-  @verdicts[column] = verdict_of(runs)
+  @verdicts[column] = judge(runs)
   if @verdicts[column] is :disputed and @marks.size <= column {
     @marks.grow_to(column + 1, Marks.anyone())
   }

@@ -110,10 +110,12 @@ test "nobody counts twice, or ends their own dispute" {
   expect may_add([ann], [bo]) and may_add([ann, bo], [cy])
   expect may_add([ann], [fail_by("ann")]) and may_add([], [ann, fail_by("ann")])
   expect may_add([ann, bo], [pass_by("bo")]) and may_add([ann, cy, fail_by("di")], [fail_by("ann")])
+  expect may_add([ann, bo, cy], [pass_by("bo")])
 
   expect not may_add([ann], [ann]) and not may_add([], [ann, ann])
   expect not may_add([ann, bo], [ann]) and not may_add([ann, bo], [pass_by("bo"), pass_by("bo")])
-  expect not may_add([ann, bo, cy], [bo]) and not may_add([ann, bo, cy], [pass_by("bo")])
+  expect not may_add([ann, bo, cy], [bo])
+    and not may_add([ann, bo, cy, pass_by("bo")], [pass_by("bo")])
 }
 
 test "a run is of a current test, on a known build" {

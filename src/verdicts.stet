@@ -16,25 +16,51 @@ table verdict_for(outcome: Outcome) -> Verdict {
 
 // The latest run stands if most runs agree with it, and its volunteer hasn't also reported the
 // other outcome. A majority isn't enough by itself, since a run that contradicts it calls for
-// another, however many came before.
-pub fn verdict_of(runs: [Run]) -> Verdict {
+// another, however many came before. A *correction* is a volunteer's other outcome. It never makes
+// a verdict, but leaves one standing if it agrees with it.
+pub spec fn verdict_of(runs: [Run]) -> Verdict {
   claim (result is :unrun) == runs.is_empty()
   claim if result is :passed { count_of(runs, :passed) > count_of(runs, :failed) }
   claim if result is :failed { count_of(runs, :failed) > count_of(runs, :passed) }
   claim if result is :disputed { count_of(runs, :passed) > 0 and count_of(runs, :failed) > 0 }
-  claim if runs.last() is some(latest) {
-    (result is not :disputed)
-      == (2 * count_of(runs, latest.outcome) > runs.size
-        and every run in runs { run.volunteer != latest.volunteer or run == latest })
-  }
 
   latest = runs.last() else return :unrun
-  if runs.any(run => run.outcome != latest.outcome and run.volunteer == latest.volunteer) {
-    return :disputed
+  stands = if is_correction(runs, latest) {
+    verdict_of(runs[..runs.size - 1]) == verdict_for(latest.outcome)
+  } else {
+    2 * count_of(runs, latest.outcome) > runs.size
   }
 
-  agreeing = runs.count(run => run.outcome == latest.outcome)
-  if agreeing > runs.size - agreeing { verdict_for(latest.outcome) } else { :disputed }
+  if stands { verdict_for(latest.outcome) } else { :disputed }
+}
+
+spec fn is_correction(runs: [Run], run: Run) -> Bool {
+  any other in runs { other.volunteer == run.volunteer and other != run }
+}
+
+// Works out the verdict, in time that's linear even if hundreds of volunteers correct themselves.
+pub fn judge(runs: [Run]) -> Verdict {
+  claim result == verdict_of(runs)
+
+  latest = runs.last() else return :unrun
+  verdict = verdict_for(latest.outcome)
+  var end = runs.size
+  if runs.any(run => run.outcome != latest.outcome and run.volunteer == latest.volunteer) {
+    // Go back over the corrections at the end, to the run that would have made this verdict.
+    opposing = runs.filter(run => run.outcome != latest.outcome)
+    opponents = Set.of(opposing.map(run => run.volunteer[..]))
+    while opponents.has(runs[end - 1].volunteer) {
+      invariant 0 < end <= runs.size
+      invariant every at in end..runs.size { runs[at].outcome == latest.outcome }
+      invariant (verdict_of(runs) == verdict) == (verdict_of(runs[..end]) == verdict)
+
+      if runs[end - 1].outcome != latest.outcome { return :disputed }
+      end -= 1
+    }
+  }
+
+  agreeing = runs[..end].count(run => run.outcome == latest.outcome)
+  if agreeing > end - agreeing { verdict } else { :disputed }
 }
 
 spec fn count_of(runs: [Run], outcome: Outcome) -> Int { runs.count(run => run.outcome == outcome) }
@@ -52,8 +78,8 @@ pub table Receipt         | is_saved: Bool {
 
 pub Receipt is Json
 
-// Adds a run, if it counts. Someone who has run the test before can report its other outcome, to
-// start a dispute or during one, but can't add weight to a verdict, or end a dispute.
+// Adds a run, if it counts. Someone who has run the test before can report its other outcome,
+// but that never ends a dispute.
 pub fn record(edit runs: List<Run>, take run: Run) -> Receipt {
   claim runs == if result.is_saved { old runs + [old run] } else { old runs }
   claim if not has_run(old runs, old run.volunteer) { result is :recorded }
@@ -75,12 +101,15 @@ pub fn record(edit runs: List<Run>, take run: Run) -> Receipt {
     }
   }
 
-  if runs.has(run) { return :already_known }
-  (is_rerun, verdict) = (has_run(runs, run.volunteer), verdict_of(runs))
-  if is_rerun and verdict == verdict_for(run.outcome) { return :already_known }
+  // One that agrees with the verdict leaves it standing, even if it's a correction.
+  claim if verdict_of(old runs) == verdict_for(old run.outcome) {
+    verdict_of(runs) == verdict_of(old runs) and result is :recorded | :already_known
+  }
 
+  if runs.has(run) { return :already_known }
+  needs_another = has_run(runs, run.volunteer) and judge(runs) is :disputed
   runs.push(run)
-  if is_rerun and verdict is :disputed { :needs_another_volunteer } else { :recorded }
+  if needs_another { :needs_another_volunteer } else { :recorded }
 }
 
 // Says that none of the runs after the `earlier` ones counts a volunteer twice, or ends a dispute
@@ -89,13 +118,11 @@ pub fn adds_fairly(earlier: [Run], later: [Run]) -> Bool {
   every at in earlier.size..later.size { ends_fairly(later[..at + 1]) }
 }
 
-// The last run has to be its volunteer's first, or else to report their other outcome and so start
-// a dispute, or leave one open.
+// The last run has to be its volunteer's first, or else to report their other outcome, and either
+// start a dispute or leave the verdict as it was.
 fn ends_fairly(runs: [Run]) -> Bool {
   run = runs.last() else return true
   earlier = runs[..runs.size - 1]
   earlier.all(other => other.volunteer != run.volunteer)
-    or (not earlier.has(run)
-      and verdict_of(earlier) != verdict_for(run.outcome)
-      and verdict_of(runs) is :disputed)
+    or (not earlier.has(run) and (judge(runs) is :disputed or judge(runs) == judge(earlier)))
 }

@@ -6,7 +6,7 @@ fn after(reports: Str) -> Verdict {
     _ = record(edit runs, Run { volunteer: word.first_bytes(1), outcome })
   }
 
-  verdict_of(runs)
+  judge(runs)
 }
 
 test "one run stands until another conflicts with it" {
@@ -43,13 +43,22 @@ test "someone who was outvoted can't reopen the dispute" {
   expect after("a+ b- c+ b-") == :passed and after("a+ b- c+ b+ b-") == :passed
 }
 
+test "a correction leaves a verdict that it agrees with, and counts in the next dispute" {
+  expect after("a+ b+ c- d- e- a- b-") == :failed and after("a+ b+ c- d- e- a- b- f+") == :disputed
+  expect after("a- b+ c- b- d+ e+") == :disputed and after("a- b+ c- b- d+ e+ f+") == :passed
+}
+
+test "corrections don't end a dispute, however many there are" {
+  expect after("a+ b+ c- a- b-") == :disputed and after("a+ b+ c- d- a- b-") == :disputed
+}
+
 type Person = ann | bo | cy | di
 
 test "conflicting runs only stand once two volunteers agree" (reports: List<(Person, Outcome)>) {
   var runs = List<Run>()
   for (person, outcome) in reports {
     _ = record(edit runs, Run { volunteer: person.name, outcome })
-    verdict = verdict_of(runs)
+    verdict = judge(runs)
     backers = Set.of(runs.filter(run => run.outcome.name == verdict.name).map(run => run.volunteer))
     expect verdict is :disputed or backers.size == runs.size or backers.size >= 2
   }
