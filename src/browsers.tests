@@ -1,5 +1,5 @@
 import server/scenarios { anonymous, stored_rows }
-import ./main { admit, logged_in, sign_up, with_server }
+import ./main { admit, logged_in, sign_up, with_one_test, with_server }
 
 with scenarios
 
@@ -10,11 +10,29 @@ test "a browser is recorded with its engine, and not by a stranger" {
     expect anonymous().put("/browsers/edge", blink).status() == 401
     expect sign_up("ann").put("/browsers/edge", blink).status() == 403
     expect chair.put("/browsers/edge", `{"engine":"Blink"}`).status() == 400
-    expect chair.put("/browsers/Edge", blink).status() == 404
+    expect chair.put("/browsers/Edge", blink).status() == 400
     expect stored_rows("browsers").size == 0
 
     expect chair.put("/browsers/edge", blink).body == `{"name":"edge","engine":"blink"}`
     expect stored_rows("browsers").size == 1
+  })
+}
+
+test "a bad name for a browser, a build or a feature gets the rule, as a bad engine does" {
+  with_one_test(chair => {
+    (eve, ann) = (admit(chair, "eve", :editor), admit(chair, "ann"))
+    rule = eve.put("/browsers/edge", `{"engine":"Blink"}`).text_at("message").trim_prefix("engine")
+    for (path, body) in [
+      ("/browsers/Chrome", `{"engine":"blink"}`),
+      ("/builds/Chrome-2", `{"browser":"chrome"}`),
+      ("/features/Grid", `{"title":"Grid","tests":["x"]}`),
+    ] {
+      refused = eve.put(path, body)
+      expect refused.status() == 400 and refused.text_at("message") == "name{rule}"
+      expect ann.put(path, body).status() == 403
+    }
+
+    expect eve.delete("/features/Grid").status() == 404
   })
 }
 

@@ -283,3 +283,19 @@ test "a volunteer can't tell who reported what in a dispute" {
     },
   )
 }
+
+test "a submission that's refused names its first mistake" {
+  with_one_test(chair => {
+    ann = admit(chair, "ann")
+    good = `{"test":"x","revision":1,"build":"chrome-1","outcome":"passed"}`
+    forms = [good, good.replace("chrome-1", "nope"), good.replace(`"x"`, `"nope"`)]
+    reply = ann.post("/results", `{"results":[` + forms.join(",") + "]}")
+    expect reply.status() == 422 and reply.text_at("error") == "unknown_build"
+    expect reply.text_at("message").contains("results[1]")
+    expect chair.get("/results?test=x").int_at("builds.size") == 1
+
+    early = post_result(ann, "chrome-1", "x", :passed, revision: 2)
+    expect early.status() == 422 and early.text_at("error") == "unknown_revision"
+    expect early.text_at("message").contains("results[0]")
+  })
+}

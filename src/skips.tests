@@ -36,7 +36,7 @@ test "a list that's refused leaves the last one as it was" {
     // The position is the one in the request, before it's sorted.
     unknown = send_skips(chair, ["b", "b", "aa"])
     expect unknown.status() == 422 and unknown.text_at("error") == "unknown_test"
-    expect unknown.text_at("message").contains("tests[2]")
+    expect unknown.text_at("message") == "tests[2] isn't recorded."
     expect skips_of(chair) == "b"
   })
 }
