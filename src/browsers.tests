@@ -1,3 +1,4 @@
+import random
 import server/scenarios { anonymous, stored_rows }
 import ./main { admit, logged_in, sign_up, with_one_test, with_server }
 
@@ -33,6 +34,26 @@ test "a bad name for a browser, a build or a feature gets the rule, as a bad eng
     }
 
     expect eve.delete("/features/Grid").status() == 404
+  })
+}
+
+test "any name in a path is accepted or refused just as it would be in a body" (seed: u64) {
+  var rng = random.new(seed)
+  with_one_test(chair => {
+    for _ in 0..10 {
+      parts = ["a", "7", "-", "_", "a.", "A", " ", "é", "+", "b".repeat(63)]
+      name = List.filled_by(1 + rng.below(3), _ => parts[rng.below(parts.size)]).join("")
+      in_body = chair.put("/browsers/edge", json.object().put("engine", name).finish())
+      for (kind, body) in [
+        ("browsers", `{"engine":"blink"}`),
+        ("builds", `{"browser":"chrome"}`),
+        ("features", `{"title":"F","tests":[]}`),
+      ] {
+        in_path = chair.put("/{kind}/{name.percent_encode()}", body)
+        expect in_path.status() == in_body.status()
+        expect in_path.status() == 200 or in_path.body == in_body.body.replace("engine", "name")
+      }
+    }
   })
 }
 

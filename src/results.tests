@@ -299,3 +299,27 @@ test "a submission that's refused names its first mistake" {
     expect early.text_at("message").contains("results[0]")
   })
 }
+
+type Mistake = nothing | unknown_test | unknown_build | unknown_revision
+
+test "whatever mistakes a submission has, the first is named" (mistakes: [Mistake; 12]) {
+  good = `{"test":"x","revision":1,"build":"chrome-1","outcome":"passed"}`
+  forms = mistakes.map(mistake => match mistake {
+    :nothing => copy good
+    :unknown_test => good.replace(`"x"`, `"nope"`)
+    :unknown_build => good.replace("chrome-1", "nope")
+    :unknown_revision => good.replace(":1,", ":2,")
+  })
+
+  with_one_test(chair => {
+    for from in 0..mistakes.size {
+      reply = chair.post("/results", `{"results":[` + forms[from..].join(",") + "]}")
+      if mistakes[from..].find_where(mistake => mistake is not :nothing) is some(first) {
+        expect reply.status() == 422 and reply.text_at("error") == mistakes[from + first].name
+        expect reply.text_at("message").contains("results[{first}]")
+      } else {
+        expect reply.status() == 200
+      }
+    }
+  })
+}
