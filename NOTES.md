@@ -54,13 +54,13 @@
 - A volunteer counts at most once for each outcome of a test on a build. Reporting the other outcome against the verdict starts a dispute.
 - Reporting the other outcome when it's the verdict gets `recorded`, leaves that verdict standing, and then counts like any other run.
 - Reporting the other outcome during a dispute is saved and counts like any other run, but gets `needs_another_volunteer` and leaves the test disputed.
-- A submission that names an unknown test, build or revision saves nothing. An outdated result is skipped, and the rest are saved.
+- A submission that names an unknown test, build or revision saves nothing, and its message names the first such result, as `results[2]`. An outdated result is skipped, and the rest are saved.
 - Changing a test back doesn't revive its old results, though voided results are kept for good.
 - A batch keeps its runs if their pair is blocked or someone else reports them after the claim, and loses those whose test changes or is skipped by its volunteer. Taking the test off the list doesn't bring them back.
 - The chair can't free someone's batch. It lasts its four hours, even once they're dismissed.
 - Correcting a browser's engine, or a build's browser, applies to past results too. A browser that really changes engines needs a new name.
 - Browsers, builds and tests are never removed. Retire a build, or take a test out of its features. There's room for 500 builds ever.
-- The names of browsers, engines, builds and features are up to 64 of `a-z`, `0-9`, `.`, `_` and `-`.
+- The names of browsers, engines, builds and features are up to 64 of `a-z`, `0-9`, `.`, `_` and `-`. A `PUT` with any other name in its path gets 400 and that rule.
 - A chair can appoint another chair, but can't lower one. A chair steps down by deleting their account.
 - The last chair may leave, and then only the server's operator can appoint another.
 - After a start on a full disk, the report and results can be read, but claims and submissions get 503 until up to a minute after there's room.

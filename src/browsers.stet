@@ -44,7 +44,8 @@ fn list_browsers(_: Volunteer, request: Request, paging: Paging) -> Page<Browser
   })
 }
 
-fn put_browser(editor: Editor, request: Request, name: Name, form: BrowserForm) -> Response {
+fn put_browser(editor: Editor, request: Request, name: Str, form: BrowserForm) -> Response {
+  names.check_name(name)
   database.write(request, editor.caller, (state, tx) => {
     access.check_role(tx, :editor)
     state.browsers.put(name, Browser { engine: form.engine })
@@ -65,7 +66,8 @@ fn list_builds(_: Volunteer, request: Request, paging: Paging) -> Page<BuildView
   })
 }
 
-fn put_build(editor: Editor, request: Request, name: Name, form: BuildForm) -> Response {
+fn put_build(editor: Editor, request: Request, name: Str, form: BuildForm) -> Response {
+  names.check_name(name)
   database.write(request, editor.caller, (state, tx) => {
     access.check_role(tx, :editor)
     if not state.browsers.has(form.browser) {

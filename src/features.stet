@@ -37,13 +37,17 @@ fn list_features(_: Volunteer, request: Request, paging: Paging) -> Page<Feature
 type TestNames = List<TestName> where it.size <= 2_000
 data FeatureForm is Json { title: Line, tests: TestNames }
 
-fn put_feature(editor: Editor, request: Request, name: Name, form: FeatureForm) -> Response {
+fn put_feature(editor: Editor, request: Request, name: Str, form: FeatureForm) -> Response {
+  names.check_name(name)
   tests = form.tests.map(test_name => Text(test_name))
   error.check(Set.of(tests).size == tests.size, "A test is listed twice.", code: "duplicate_test")
 
   database.write(request, editor.caller, (state, tx) => {
     access.check_role(tx, :editor)
-    suite.check_tests(state, tests)
+    if suite.find_unknown(state, tests) is some(at) {
+      fail error.new(422, "Record tests[{at}] first.", code: "unknown_test")
+    }
+
     state.features.put(name, Feature { title: form.title, tests })
     check_limits(state)
     http.json_of(200, FeatureView { name, title: form.title, tests })

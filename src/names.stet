@@ -1,4 +1,5 @@
 // The names and texts that editors give to things.
+import error
 
 const name_bytes = ascii_set_where(c => c is 'a'..='z' | '0'..='9' | '.' | '_' | '-')
 
@@ -6,6 +7,15 @@ const name_bytes = ascii_set_where(c => c is 'a'..='z' | '0'..='9' | '.' | '_' |
 pub type Name = Text
   where is_name(it),
     "must be 1 to 64 of a-z, 0-9, '.', '_' and '-', and begin with a letter or a digit"
+
+// Gives a name in a path the 400 that it would get in a body. As a `Name`, it would get 404.
+pub fn check_name(name: Str) {
+  _ = error.check_field(
+    "name",
+    Name.of(name),
+    "must be 1 to 64 of a-z, 0-9, '.', '_' and '-', and begin with a letter or a digit",
+  )
+}
 
 fn is_name(text: Str) -> Bool {
   first = text.get(0) else return false

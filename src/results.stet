@@ -16,8 +16,8 @@ pub fn add_routes(edit router: http.Router<Text>) {
   })
 }
 
-// Saves a run, unless its test has changed since.
-pub fn add_run(edit state: State, slot: Slot, run: Run) -> Receipt {
+// Saves a run, unless its test has changed since. A refusal names its `position` in the submission.
+pub fn add_run(edit state: State, slot: Slot, run: Run, position: Size) -> Receipt {
   claim state.sheets.by_test.differs_only_at(old state.sheets.by_test, (slot.test, slot.revision))
   claim if succeeds and result.is_saved {
     state.tests.row(slot.test)?.revision == some(slot.revision)
@@ -71,14 +71,21 @@ pub fn add_run(edit state: State, slot: Slot, run: Run) -> Receipt {
     state.tests.row(slot.test) is some(saved) and slot.revision < saved.revision
   }
 
-  current = state.tests.get(slot.test)
-    else fail error.new(422, "There's no such test.", code: "unknown_test")
+  current = state.tests.get(slot.test) else fail error.new(
+    422,
+    "The test of results[{position}] isn't recorded.",
+    code: "unknown_test",
+  )
   if not state.builds.has(slot.build) {
-    fail error.new(422, "There's no such build.", code: "unknown_build")
+    fail error.new(422, "The build of results[{position}] isn't recorded.", code: "unknown_build")
   }
 
   if not 1 <= slot.revision <= current.revision {
-    fail error.new(422, "The test has no such revision.", code: "unknown_revision")
+    fail error.new(
+      422,
+      "The test of results[{position}] has no such revision.",
+      code: "unknown_revision",
+    )
   }
 
   if slot.revision < current.revision { return :outdated }
@@ -103,7 +110,7 @@ fn post_results(volunteer: Volunteer, request: Request, submission: Submission) 
     state.check_sheets()
     var receipts = List<Receipt>()
     spec start = state
-    for form in submission.results {
+    for position, form in submission.results {
       invariant state.sheets.are_loaded() and state.ledger.keeps(start.ledger)
       invariant every at in start.ledger.size..state.ledger.size {
         state.ledger.entry(at) is some(entry)
@@ -120,7 +127,8 @@ fn post_results(volunteer: Volunteer, request: Request, submission: Submission) 
       invariant if start.is_in_step() and start.is_valid() { state.is_valid() }
 
       slot = Slot { test: form.test, revision: form.revision, build: form.build }
-      receipts.push(add_run(edit state, slot, Run { volunteer: tx.user_id, outcome: form.outcome }))
+      run = Run { volunteer: tx.user_id, outcome: form.outcome }
+      receipts.push(add_run(edit state, slot, run, position))
       if state.holds.get(slot) is some(hold) and hold.volunteer == tx.user_id {
         state.holds.remove(slot)
       }

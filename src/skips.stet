@@ -1,4 +1,5 @@
 // The routes by which volunteers list the tests that they can't run.
+import error
 import json { Json }
 import server/http { Request, Response }
 import server/verbs { Verbs }
@@ -27,7 +28,10 @@ fn put_skips(volunteer: Volunteer, request: Request, form: SkipsForm) -> Respons
   named = form.tests.map(name => Text(name))
   database.write(request, volunteer.caller, (state, tx) => {
     access.check_role(tx, :volunteer)
-    suite.check_tests(state, named)
+    if suite.find_unknown(state, named) is some(at) {
+      fail error.new(422, "tests[{at}] isn't recorded.", code: "unknown_test")
+    }
+
     tests = Set.of(named).keys().sorted()
     set_skips(edit state, tx.user_id, tests, tx.now)
     http.json_of(200, SkipsView { tests })

@@ -39,14 +39,13 @@ pub fn put_test(edit state: State, name: Str, url: Link, version: Line) -> Int {
   revision
 }
 
-pub fn check_tests(state: State, names: [Text]) {
-  claim if succeeds {
+// Returns the position of the first name that no test has.
+pub fn find_unknown(state: State, names: [Text]) -> Size? {
+  claim if result is none {
     every name in names { state.tests.row(name) is not none }
   }
 
-  if names.find_where(name => not state.tests.has(name)) is some(at) {
-    fail error.new(422, "Record tests[{at}] first.", code: "unknown_test")
-  }
+  names.find_where(name => not state.tests.has(name))
 }
 
 data TestView is Json { name: Text, url: Text, version: Text, revision: Int }
