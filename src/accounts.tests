@@ -1,6 +1,9 @@
 import tasks
-import server/scenarios { day, stored_rows, wait }
-import ./main { admit, logged_in, give_role, post_result, sign_up, with_catalog, with_server }
+import server/scenarios { TestClient, anonymous, day, kill, start, stored_rows, wait }
+import ./main {
+  admit, logged_in, give_role, post_result, sign_up, with_catalog, with_server, with_folder,
+  before_corrections,
+}
 
 with scenarios
 
@@ -54,6 +57,48 @@ test "a chair can appoint another but can't lower them, and steps down by leavin
     expect give_role(chair, "di", :editor).status() == 403
     expect chair.delete("/me").status() == 204
     expect di.get("/members").int_at("items.size") == 1
+  })
+}
+
+// Restarts the server with the operator's settings for this chair, and logs them in.
+fn appoint(name: Str) -> TestClient {
+  kill()
+  start(["CHAIR_NAME={name}", "CHAIR_PASSWORD={name} password"])
+  logged_in(name)
+}
+
+fn is_outranked(chair: TestClient, name: Str) -> Bool {
+  reply = give_role(chair, name, :editor)
+  reply.status() == 403 and reply.text_at("error") == "outranked"
+}
+
+test "the operator's chair can lower ordinary chairs, and those whom the operator appointed before" {
+  with_server(() => {
+    first = logged_in("chair")
+    bob = admit(first, "bob", :chair)
+    _ = admit(first, "cyd", :chair)
+    expect ["cyd", "chair", "bob"].all(name => is_outranked(bob, name))
+    expect give_role(first, "bob", :volunteer).status() == 200
+    expect bob.get("/members").status() == 403
+
+    second = appoint("second")
+    expect is_outranked(first, "second") and give_role(first, "cyd", :editor).status() == 200
+    expect give_role(second, "chair", :applicant).status() == 200
+    expect appoint("chair").get("/builds").status() == 403
+
+    for name in ["chair", "bob"] {
+      expect give_role(second, name, :chair).text_at("role") == "chair"
+    }
+
+    expect is_outranked(first, "bob")
+  })
+}
+
+test "the chairs in an earlier release's folder are ordinary, so the operator's next outranks them" {
+  with_folder(before_corrections, () => {
+    expect is_outranked(appoint("chair"), "bob")
+    second = appoint("second")
+    expect ["bob", "chair"].all(name => give_role(second, name, :editor).status() == 200)
   })
 }
 
