@@ -8,3 +8,5 @@ limits src/main.stet
   may edit ($DATA or data) including $MORE_DATA
   // This would let a change off the proofs in `State.rules`.
   nobody may use saved_state.Tx.skip_proof
+  // This would let a change of role off the library's check of who outranks whom.
+  nobody may use members.allowed_by_app

@@ -1,5 +1,6 @@
+import random
 import tasks
-import server/scenarios { TestClient, anonymous, day, kill, start, stored_rows, wait }
+import server/scenarios { TestClient, anonymous, as_user, day, kill, start, stored_rows, wait }
 import ./main {
   admit, logged_in, give_role, post_result, sign_up, with_catalog, with_server, with_folder,
   before_corrections,
@@ -99,6 +100,68 @@ test "the chairs in an earlier release's folder are ordinary, so the operator's 
     expect is_outranked(appoint("chair"), "bob")
     second = appoint("second")
     expect ["bob", "chair"].all(name => give_role(second, name, :editor).status() == 200)
+  })
+}
+
+// `appointed` is the step at which the operator appointed them, until they're given a role.
+data Person { id: Text, name: Text, client: TestClient, role: Role, appointed: Int? }
+
+fn Person.outranks(self, other: Person) -> Bool {
+  @appointed is some(own) and (other.appointed is not some(theirs) or theirs < own)
+}
+
+// Also checks that a login shows nothing but the role.
+fn person_named(name: Str, role: Role, appointed: Int?) -> Person {
+  login = anonymous().post("/login", "name={name}&password={name}+password", :form)
+  expect login.int_at("role") == role.rank
+  Person { id: login.text_at("id"), name, client: as_user(name).with_login(login), role, appointed }
+}
+
+test "a chair's role is changed by those who outrank them, and nobody else" (seed: u64) {
+  set_time_limit(5m)
+  var rng = random.new(seed)
+  with_server(() => {
+    var people: List<Person> = [person_named("chair", :chair, 0)]
+    for step in 1..60 {
+      (by, at) = (rng.below(people.size), rng.below(people.size))
+      (name, caller) = ("p{step}", copy people[by])
+      match rng.below(16) {
+        0 | 1 => {
+          _ = appoint(name)
+          people.push(person_named(name, :chair, step))
+        }
+        2 => _ = appoint(caller.name)  // A name that's in use gets nothing.
+        3 => {
+          _ = sign_up(name)
+          people.push(person_named(name, :applicant, none))
+        }
+        4 => if people.size > 1 {
+          expect people.remove(by).client.delete("/me").status() == 204
+        }
+        else => {
+          role = if rng.below(2) == 0 { Role.chair } else { Role.all[rng.below(3)] }
+          form = json.object().put("role", role).finish()
+          reply = caller.client.put("/members/{people[at].id}/role", form)
+          if caller.role is :chair
+              and (people[at].role is not :chair or caller.outranks(people[at])) {
+            expect reply.text_at("role") == role.name
+            people[at] = Person { ..people[at], role, appointed: none }
+          } else {
+            expect reply.status() == 403
+            expect caller.role is not :chair or reply.text_at("error") == "outranked"
+          }
+        }
+      }
+
+      for person in people {
+        listed = person.client.get("/members")
+        expect listed.status() == if person.role is :chair { 200 } else { 403 }
+        if person.role is :chair {
+          expect json.parse(listed.body).at("items").items().map(it => it.at("role").text())
+            == people.map(it => Text(it.role.name))
+        }
+      }
+    }
   })
 }
 
