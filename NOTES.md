@@ -21,6 +21,7 @@
 15. A skip isn't a result. It changes no verdict, and moves no feature between proven, open and at risk.
 16. Nobody sets another's list.
 17. A result for a current test gets `already_known` only if its volunteer already has that outcome saved.
+18. Nobody lowers a chair whom they don't outrank.
 
 ## Other rules
 - Anyone may sign up, but can do nothing until the chair admits them, so that one person can't be "another volunteer" with a second account.
@@ -61,6 +62,8 @@
 - Correcting a browser's engine, or a build's browser, applies to past results too. A browser that really changes engines needs a new name.
 - Browsers, builds and tests are never removed. Retire a build, or take a test out of its features. There's room for 500 builds ever.
 - The names of browsers, engines, builds and features are up to 64 of `a-z`, `0-9`, `.`, `_` and `-`. A `PUT` with any other name in its path gets 400 and that rule.
-- A chair can appoint another chair, but can't lower one. A chair steps down by deleting their account.
+- A chair whom the operator appoints *outranks* all other chairs, except those whom the operator appoints later. They can give any role to a chair they outrank, which applies from that member's next request.
+- Giving the role `chair` always makes an *ordinary* one, who outranks no chair, even of someone whom the operator appointed. The chairs in an earlier release's folder are ordinary.
+- Any other change to a chair's role, even one's own, gets 403 `outranked`, so a chair steps down by deleting their account. All chairs show as `chair`, and are otherwise alike.
 - The last chair may leave, and then only the server's operator can appoint another.
 - After a start on a full disk, the report and results can be read, but claims and submissions get 503 until up to a minute after there's room.

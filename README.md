@@ -13,8 +13,9 @@ NOTES.md has the rules.
     CHAIR_NAME=chair CHAIR_PASSWORD='a long password' tmp/main
 
 It listens on `HOST` and `PORT` (127.0.0.1:8080), and keeps its data in the folder `DATA` (data).
-The two `CHAIR_` settings create the first chair. Each name works once, so if the last chair leaves,
-restart with a new one. In another shell, set up a feature:
+The two `CHAIR_` settings appoint a chair, and each name works once. If the last chair leaves, or one
+can't be trusted, restart with a new name: that chair outranks all who came before, and can lower
+them. In another shell, set up a feature:
 
     call() { curl -s -X "$1" "127.0.0.1:8080$2" -H "Authorization: Bearer $TOKEN" ${3:+--json "$3"}; echo; }
     TOKEN=$(curl -s 127.0.0.1:8080/login --json '{"name":"chair","password":"a long password"}' |
@@ -43,7 +44,7 @@ The roles are `applicant`, `volunteer`, `editor` and `chair`, and each may do wh
 | `POST /join`, `POST /login` | anyone | Takes `{name, password}`, and returns a bearer `token`. A new member is an applicant |
 | `POST /logout`, `DELETE /me` | applicant | Ends the session, or the account. Ten minutes after a login, that needs `{password}` |
 | `GET /members` | chair | Lists the members |
-| `PUT /members/:id/role` | chair | Takes `{role}` |
+| `PUT /members/:id/role` | chair | Takes `{role}`. It's 403 `outranked` for a chair whom the caller doesn't outrank |
 | `PUT /browsers/:name` | editor | Takes `{engine}` |
 | `PUT /builds/:name` | editor | Takes `{browser, retired?}` |
 | `POST /tests` | editor | Adds or changes `{tests: [{name, url, version}]}`. A new `url` or `version` starts a new `revision`, which voids that test's results |
@@ -170,7 +171,7 @@ route then keeps them the same as what's saved.
 
 **Only tested:**
 - That the routes pass each request to those functions and send the answer, who may read what, and
-  who may claim a batch or give out roles.
+  who may claim a batch or give out roles, including which chairs outrank which.
 - That an offer is checked, sorted, shown and listed as described, and that deleting it, a dismissal
   or leaving removes it.
 - That a list of skips is checked, sorted and shown as described, that it outlasts a change of role,

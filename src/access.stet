@@ -15,8 +15,18 @@ pub table Role | rank: Int {
 
 pub Role is Json
 
+// A chair whom the operator appoints has a higher rank than `Role.chair`'s, and the library lets
+// staff change only those of a lower rank than their own.
 pub fn Role.of_rank(rank: Int) -> Role {
+  if rank > Role.chair.rank { return :chair }
   Role.all.first_where(role => role.rank == rank) else panic("an account has an unknown role")
+}
+
+// Returns the rank for the operator's next chair, given those of the members.
+pub fn rank_to_appoint(ranks: [Int]) -> Int {
+  claim result > Role.chair.rank and every rank in ranks { result > rank }
+
+  max(ranks.max() else 0, Role.chair.rank) + 1
 }
 
 // A handler takes one of these first, to name the lowest role that may call it.

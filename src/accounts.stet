@@ -22,13 +22,22 @@ pub fn add_routes(edit router: http.Router<Text>) {
   })
 }
 
+// Adds the chair that the operator's settings name, unless that name has been used.
+pub fn appoint_chair() {
+  rank = access.rank_to_appoint(database.members().list().items.map(member => member.role))
+  members.add_admin_from_env("CHAIR_NAME", "CHAIR_PASSWORD", database, rank)
+}
+
 // server/members limits the rate of these two itself.
 fn join(_: Anyone<NoLimit>, request: Request) -> Response {
   members.sign_up_by_name(request, database)
 }
 
 fn log_in(_: Anyone<NoLimit>, request: Request) -> Response {
-  members.log_in_by_name(request, database)
+  members.log_in(request, members.login_in(request, "name"), database, (_, member) => {
+    // Every chair is shown the same role, whatever their rank.
+    members.Member { ..member, role: Role.of_rank(member.role).rank }.to_response()
+  })
 }
 
 fn log_out(caller: SignedIn<Text>, request: Request) -> Response {

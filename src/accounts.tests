@@ -2,7 +2,7 @@ import random
 import tasks
 import server/scenarios { TestClient, anonymous, as_user, day, kill, start, stored_rows, wait }
 import ./main {
-  admit, logged_in, give_role, post_result, sign_up, with_catalog, with_server, with_folder,
+  admit, id_of, logged_in, give_role, post_result, sign_up, with_catalog, with_server, with_folder,
   before_corrections,
 }
 
@@ -51,13 +51,14 @@ test "only the chair gives out roles, and can't lower their own" {
   })
 }
 
-test "a chair can appoint another but can't lower them, and steps down by leaving" {
+test "an ordinary chair can make another but can't lower them, and a chair steps down by leaving" {
   with_server(() => {
     chair = logged_in("chair")
     di = admit(chair, "di", :chair)
-    expect give_role(chair, "di", :editor).status() == 403
+    _ = admit(di, "ed", :chair)
+    expect give_role(di, "ed", :editor).status() == 403
     expect chair.delete("/me").status() == 204
-    expect di.get("/members").int_at("items.size") == 1
+    expect di.get("/members").int_at("items.size") == 2
   })
 }
 
@@ -100,6 +101,21 @@ test "the chairs in an earlier release's folder are ordinary, so the operator's 
     expect is_outranked(appoint("chair"), "bob")
     second = appoint("second")
     expect ["bob", "chair"].all(name => give_role(second, name, :editor).status() == 200)
+  })
+}
+
+test "a chair who is lowered as they make another chair either does so first, or is refused" {
+  with_server(() => {
+    first = logged_in("chair")
+    (bob, ann) = (admit(first, "bob", :chair), sign_up("ann"))
+    (bobs, anns) = (id_of(first, "bob"), id_of(first, "ann"))
+    statuses = simulate(only: [], () => tasks.map_index(2, i => match i {
+      0 => first.put("/members/{bobs}/role", `{"role":"applicant"}`).status()
+      else => bob.put("/members/{anns}/role", `{"role":"chair"}`).status()
+    }))
+
+    expect statuses[0] == 200 and statuses[1] == ann.get("/members").status()
+    expect bob.get("/members").status() == 403
   })
 }
 

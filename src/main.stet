@@ -62,7 +62,7 @@ fn main() {
   http_config.validate(host)
   with saved_state.Store = database.open() {
     load_sheets() catch e { Log.line("the results aren't loaded yet: {e}") }
-    members.add_admin_from_env("CHAIR_NAME", "CHAIR_PASSWORD", database, Role.chair.rank)
+    accounts.appoint_chair()
     cores.each(config.core_count(port), _ => {
       http.serve(
         host,
