@@ -28,10 +28,13 @@ pub fn test_name(number: Int) -> Text { "{number}".pad_start(200, 't') }
 
 pub fn build_name(number: Int) -> Text { "{number}".pad_start(64, 'b') }
 
+// What a server runs under. `memory` is its STET_MEMORY.
+pub data Limits { memory: Setting? = none }
+
 // Starts the server, and waits until it says that it's ready.
-pub fn start() -> exec.Child {
+pub fn start(limits: Limits = Limits {}) -> exec.Child {
   program = settings.program("PROGRAM") else panic("PROGRAM isn't set")
-  options = exec.Start {
+  var options = exec.Start {
     output: :pipe,
     error: :discard,
     overrides: exec.any_environment(),
@@ -39,6 +42,10 @@ pub fn start() -> exec.Child {
       exec.EnvVar { name: "CHAIR_NAME", value: "chair" },
       exec.EnvVar { name: "CHAIR_PASSWORD", value: "a long password" },
     ],
+  }
+
+  if limits.memory is some(value) {
+    options.settings.push(exec.EnvVar { name: "STET_MEMORY", value })
   }
 
   :started(server) = exec.start(program, options) else panic("the server didn't start")
@@ -67,8 +74,13 @@ pub fn admit(chair: web.Client, name: Str) -> web.Client {
   volunteer
 }
 
+pub data Refused { status: u16 }
+
 fn send(api: web.Client, method: Str, path: Url, body: Str) -> web.Response {
-  api.request(path, web.Request { method, body: :bytes("application/json", body) })
+  sent = api.send(path, web.Request { method, body: :bytes("application/json", body) })
+  :response(response) = sent else panic("the server didn't answer")
+  if response.status >= 300 { fail Refused { status: response.status } }
+  response
 }
 
 // The builds take turns among the engines, and all but the first `builds_under_test` are retired.
@@ -167,10 +179,10 @@ pub fn data_size() -> Int {
 }
 
 // Kills the server, and starts another on its data, which has to take under 20 s.
-pub fn restart(server: exec.Child) -> exec.Child {
+pub fn restart(server: exec.Child, limits: Limits = Limits {}) -> exec.Child {
   _ = exec.stop(server, :kill, 0s)
   began = Clock.monotonic()
-  started = start()
+  started = start(limits)
   took = Clock.monotonic() - began
   Console.print("start: {took}")
   if took >= 20s { panic("the start was too slow") }
