@@ -4,6 +4,7 @@ import exec
 import io
 import json { Json }
 import settings
+import unix
 import web
 
 data TestForm is Json { name: Text, url: Text, version: Text }
@@ -28,8 +29,9 @@ pub fn test_name(number: Int) -> Text { "{number}".pad_start(200, 't') }
 
 pub fn build_name(number: Int) -> Text { "{number}".pad_start(64, 'b') }
 
-// What a server runs under. `memory` is its STET_MEMORY.
-pub data Limits { memory: Setting? = none }
+// What a server runs under. `memory` is its STET_MEMORY, and a limit of 100,000 bytes on each file
+// stands in for a full disk.
+pub data Limits { memory: Setting? = none, is_disk_full: Bool = false }
 
 // Starts the server, and waits until it says that it's ready.
 pub fn start(limits: Limits = Limits {}) -> exec.Child {
@@ -48,9 +50,25 @@ pub fn start(limits: Limits = Limits {}) -> exec.Child {
     options.settings.push(exec.EnvVar { name: "STET_MEMORY", value })
   }
 
+  if limits.is_disk_full {
+    options.limits.push(exec.ResourceLimit {
+      resource: :file_size,
+      soft: 100_000,
+      hard: unix.unlimited,
+    })
+  }
+
   :started(server) = exec.start(program, options) else panic("the server didn't start")
   if Exec.stream(server, :output)?.next() is none { panic("the server didn't start") }
   server
+}
+
+pub fn fill_disk(server: exec.Child) {
+  _ = exec.output("prlimit --pid {Exec.pid(server)} --fsize=100000:")
+}
+
+pub fn free_disk(server: exec.Child) {
+  _ = exec.output("prlimit --pid {Exec.pid(server)} --fsize=unlimited:")
 }
 
 pub fn stop(server: exec.Child) {
