@@ -1,5 +1,5 @@
 import tasks
-import server/scenarios { TestClient, becomes_true, kill, power_loss, set_disk_fault, start }
+import server/scenarios { TestClient, becomes_true, kill, power_loss, set_disk_fault, start, wait }
 import server/two_worlds
 import ./main {
   admit, give_role, id_of, logged_in, offer_builds, post_claim, post_result, runs_of, send_result,
@@ -251,6 +251,38 @@ test "on a full disk, a refused result isn't counted, and the rest can be read e
     })
 
     expect send_result(chair, "chrome-1", "a", :passed) == "already_known"
+  })
+}
+
+type Seconds = Int where 1 <= it <= 300
+
+test "however long a disk stays full, and however often people retry, results soon count again" (
+  outage: Seconds,
+  pause: Seconds,
+) {
+  set_time_limit(5m)
+  with_one_test(chair => {
+    volunteers = ["ann", "bob", "cyd"].map(name => admit(chair, name))
+    set_disk_fault(:full)
+    expect post_result(chair, "chrome-1", "x", :failed).status() == 507
+    kill()
+    start([])
+
+    // The disk has room from `outage` on, and the results are sent every few seconds.
+    for second in 0..outage + 60 {
+      if second == outage { set_disk_fault(:ok) }
+      if second % (1 + pause % 20) == 0 {
+        replies = tasks.map(volunteers, it => post_result(it, "chrome-1", "x", :passed))
+        expect replies.all(
+          it => it.status() is 503 | 507 or (second >= outage and it.status() == 200)
+        )
+        expect chair.get("/report").status() == 200
+      }
+
+      wait(1s)
+    }
+
+    expect shown_for_x(chair) == ("passed", 3, "proven")
   })
 }
 

@@ -153,7 +153,7 @@ pub fn put_skips(api: web.Client, tests: [Text]) {
 }
 
 // Returns the CPU time that all of the server's threads have used, or none if there's no /proc.
-fn cpu_time(server: exec.Child) -> Duration? {
+pub fn cpu_time(server: exec.Child) -> Duration? {
   if not io.exists("/proc/self/stat") { return none }
   stat = io.read_text("/proc/{Exec.pid(server)}/stat")
   fields = (stat.cut_last(')').1 else panic("the server has no name")).words().list()
