@@ -40,7 +40,7 @@ fn add_routes(edit router: http.Router<Text>) {
 // starts all the same, and tries again in the background.
 fn load_sheets() {
   if database.state().sheets.are_loaded() { return }
-  database.change(rules.no_caller(), (state, _) => state.sheets.load(state.ledger))
+  database.change(rules.no_caller(), (state, _) => state.sheets.load(state.ledger, state.tests))
 }
 
 fn sign_in(request: http.SignInRequest) -> auth.SignIn<Text> {

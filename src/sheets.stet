@@ -1,9 +1,10 @@
 // The ledger's runs, laid out in memory for judging features. A claim may have to look at each of
 // 20,000 tests on 500 builds within a second, so reading a verdict has to be as cheap as an index.
+// Voided runs are left out.
 import server/store
 import ./ledger { Entry, Ledger, runs_for }
 import ./marks { Marks }
-import ./state { Slot }
+import ./state { Slot, Tests, is_void }
 import ./verdicts { Run, Verdict, judge, verdict_of }
 
 // The runs of one revision of a test. Each build has a *column*, which is the same on every sheet.
@@ -52,26 +53,25 @@ pub fn may_have_run(sheet: Frozen<Sheet>?, column: Size?, volunteer: Str) -> Boo
   }
 }
 
-fn Sheet.add(edit self, column: Size, take run: Run) {
+fn Sheet.set(edit self, column: Size, take runs: Frozen<List<Run>>) {
   claim @verdicts.size == max((old @verdicts).size, column + 1)
   claim every at: Size {
-    @runs_at(at) == (old self).runs_at(at) + if at == column { [old run] } else { [] }
+    @runs_at(at) == if at == column { (old runs).value } else { (old self).runs_at(at) }
   }
 
-  runs = @runs_at(column) + [run]
   if @verdicts.size <= column { @verdicts.grow_to(column + 1, :unrun) }
-  @verdicts[column] = judge(runs)
+  @verdicts[column] = judge(runs.value)
   if @verdicts[column] is :disputed and @marks.size <= column {
     @marks.grow_to(column + 1, Marks.anyone())
   }
 
-  if column < @marks.size { @marks[column] = Marks.of(runs) }
-  @cells[column] = Frozen.of(runs)
+  if column < @marks.size { @marks[column] = Marks.of(runs.value) }
+  @cells[column] = runs
 }
 
 // None of this is saved, since adding a run would then rewrite its whole sheet.
 pub type Sheets {
-  // By test and revision. Only a test's current revision is looked up, so a change voids the rest.
+  // By test and revision. Only a test's current revision is looked up.
   pub readonly by_test: store.Table<(Text, Int), Frozen<Sheet>, store.Unsaved> = store.Table(),
   pub readonly columns: store.Table<Text, Size, store.Unsaved> = store.Table(),
   // This has a row once the others have been filled in, since a start empties all three.
@@ -134,34 +134,82 @@ pub fn Sheets.add(edit self, slot: Slot, run: Run) {
 
   column = @column_for(slot.build)
   var sheet = @by_test.get((slot.test, slot.revision)) else Frozen.of(Sheet {})
-  sheet.edit_value(it => it.add(column, run))
+  sheet.edit_value(it => it.set(column, Frozen.of(it.runs_at(column) + [run])))
   @by_test.put((slot.test, slot.revision), sheet)
 }
 
-// Sheets that are being loaded. They're kept out of the table, where each edit would copy one.
-type Drafts = Map<(Text, Int), Sheet>
+pub fn Sheets.remove(edit self, test: Str, revision: Int) {
+  claim identical(self, Sheets { ..old self, by_test: @by_test })
+  claim @by_test.differs_only_at(old @by_test, (test, revision))
+  claim @by_test.row((test, revision)) is none
+
+  @by_test.remove((test, revision))
+}
+
+// A start has to fit in the memory that the server had when it saved these runs. So it only notes
+// them at first, in a few bytes each, and then makes one sheet at a time, with no room to spare.
+type Drafts {
+  by_test: Map<(Text, Int), List<Note>> = Map(),
+  cells: Map<Run, Frozen<List<Run>>> = Map(),
+}
+  claim every run, cell in @cells { cell.value == [run] }
+
+// `cell` has just the one run, and is shared with every other note of it.
+data Note { column: Size, cell: Frozen<List<Run>> } where cell.value.size == 1
+
+fn Drafts.add(edit self, key: (Text, Int), column: Size, run: Run) {
+  claim every other: (Text, Int) {
+    every at: Size {
+      @runs_at(other, at)
+        == (old self).runs_at(other, at) + if other == key and at == column { [run] } else { [] }
+    }
+  }
+
+  cell = copy @cells.get_or_insert_by(run, () => Frozen.of([run]))
+  @by_test.get_or_insert(key, []).push(Note { column, cell })
+}
+
+fn Sheet.of(notes: [Note]) -> Sheet {
+  claim every column: Size { result.runs_at(column) == noted_at(notes, column) }
+  claim result.verdicts.size == 0 or noted_at(notes, result.verdicts.size - 1).size > 0
+
+  var sheet = Sheet {}
+  for column, group in notes.group_by(note => note.column) {
+    runs = if group.size == 1 {
+      group[0].cell
+    } else {
+      Frozen.of(group.map(note => note.cell.value[0]))
+    }
+
+    sheet.set(column, runs)
+  }
+
+  sheet.cells.shrink_to_fit()
+  sheet
+}
 
 // Works out the sheets from the ledger, unless that has been done.
-pub fn Sheets.load(edit self, ledger: Ledger) {
+pub fn Sheets.load(edit self, ledger: Ledger, tests: Tests) {
   claim @are_loaded()
-  claim if (old self).agree_with(ledger) { @agree_with(ledger) }
+  claim if (old self).agree_with(ledger, tests) { @agree_with(ledger, tests) }
 
   if @are_loaded() { return }
-  spec is_new = @agree_with(ledger)
-  var drafts = Drafts()
+  spec is_new = @agree_with(ledger, tests)
+  var drafts = Drafts {}
   for row in ledger.opening.all() {
     invariant if is_new {
       @can_hold(drafts) and every slot: Slot {
-        @drafted(drafts, slot)
-          == if _rest.rows_left().has((slot.test, slot.revision)) {
-            []
-          } else {
-            ledger.opening_runs(slot)
-          }
+        is_void(tests, slot)
+          or @drafted(drafts, slot)
+            == if _rest.rows_left().has((slot.test, slot.revision)) {
+              []
+            } else {
+              ledger.opening_runs(slot)
+            }
       }
     }
 
-    @add_to_drafts(edit drafts, ledger.opening_entries(row.key()))
+    @add_to_drafts(edit drafts, ledger.opening_entries(row.key()), tests)
   }
 
   var done: Size = 0
@@ -169,12 +217,13 @@ pub fn Sheets.load(edit self, ledger: Ledger) {
     invariant identical(@by_test, old @by_test) and done <= ledger.size
     invariant every at in 0..done { ledger.entry(at) is not none }
     invariant if is_new {
-      @can_hold(drafts)
-        and every slot: Slot { @drafted(drafts, slot) == ledger.runs_before(done, slot) }
+      @can_hold(drafts) and every slot: Slot {
+        is_void(tests, slot) or @drafted(drafts, slot) == ledger.runs_before(done, slot)
+      }
     }
 
     end = min(done + 1_024, ledger.size)
-    @add_to_drafts(edit drafts, ledger.entries_in(done, end))
+    @add_to_drafts(edit drafts, ledger.entries_in(done, end), tests)
     done = end
   }
 
@@ -182,23 +231,29 @@ pub fn Sheets.load(edit self, ledger: Ledger) {
   @loaded.put(0, true)
 }
 
-fn Sheets.add_to_drafts(edit self, edit drafts: Drafts, entries: [Entry]) {
+fn Sheets.add_to_drafts(edit self, edit drafts: Drafts, entries: [Entry], tests: Tests) {
   claim identical(@by_test, old @by_test)
   claim if (old self).can_hold(old drafts) {
     @can_hold(drafts) and every slot: Slot {
-      @drafted(drafts, slot) == (old self).drafted(old drafts, slot) + runs_for(entries, slot)
+      is_void(tests, slot)
+        or @drafted(drafts, slot) == (old self).drafted(old drafts, slot) + runs_for(entries, slot)
     }
   }
 
   for done, entry in entries {
     invariant if (old self).can_hold(old drafts) {
       @can_hold(drafts) and every slot: Slot {
-        @drafted(drafts, slot)
-          == (old self).drafted(old drafts, slot) + runs_for(entries[..done], slot)
+        is_void(tests, slot)
+          or @drafted(drafts, slot)
+            == (old self).drafted(old drafts, slot) + runs_for(entries[..done], slot)
       }
     }
 
-    @add_to_draft(edit drafts, entry.slot, entry.run)
+    // It's quicker to look for a draft than for a test.
+    if drafts.by_test.has((entry.slot.test, entry.slot.revision))
+        or not is_void(tests, entry.slot) {
+      @add_to_draft(edit drafts, entry.slot, entry.run)
+    }
   }
 }
 
@@ -211,37 +266,42 @@ fn Sheets.add_to_draft(edit self, edit drafts: Drafts, slot: Slot, run: Run) {
     }
   }
 
-  column = @column_for(slot.build)
-  drafts.get_or_insert((slot.test, slot.revision), Sheet {}).add(column, run)
+  drafts.add((slot.test, slot.revision), @column_for(slot.build), run)
 }
 
 fn Sheets.put_drafts(edit self, take drafts: Drafts) {
   claim identical(@columns, old @columns)
   claim every key: (Text, Int) {
-    if (old drafts).get(key) is some(draft) {
-      @by_test.row(key) is some(sheet) and identical(sheet.value, draft)
+    if (old drafts).by_test.get(key) is some(notes) {
+      @by_test.row(key) is some(sheet) and identical(sheet.value, Sheet.of(notes))
     } else {
       identical(@by_test.row(key), (old @by_test).row(key))
     }
   }
 
-  for (key, draft) in drafts.into_list() { @by_test.put(key, Frozen.of(draft)) }
+  for (key, notes) in (take drafts.by_test).into_list() {
+    @by_test.put(key, Frozen.of(Sheet.of(notes)))
+  }
 }
 
 // ## What the claims say of the sheets
 
-// Says that the sheets have just the ledger's runs, or else are still waiting to be loaded.
-pub spec fn Sheets.agree_with(self, ledger: Ledger) -> Bool {
+// Says that the sheets have just the ledger's runs wherever those aren't void, or else are still
+// waiting to be loaded.
+pub spec fn Sheets.agree_with(self, ledger: Ledger, tests: Tests) -> Bool {
   @are_tidy()
     and if @are_loaded() {
-      ledger.is_whole() and every slot: Slot { @runs(slot) == ledger.runs(slot) }
+      ledger.is_whole()
+        and every slot: Slot { is_void(tests, slot) or @runs(slot) == ledger.runs(slot) }
     } else {
       every key: (Text, Int) { @by_test.row(key) is none }
     }
 }
 
 // That's so at each start, whatever has been saved.
-pub proof fn start_in_agreement(ledger: Ledger) { claim Sheets.new().agree_with(ledger) }
+pub proof fn start_in_agreement(ledger: Ledger, tests: Tests) {
+  claim Sheets.new().agree_with(ledger, tests)
+}
 
 // Says that no two builds share a column, and that those still to be given out have no runs.
 pub spec fn Sheets.are_tidy(self) -> Bool {
@@ -261,12 +321,21 @@ spec fn Sheets.has_distinct_columns(self) -> Bool {
 
 spec fn Sheets.can_hold(self, drafts: Drafts) -> Bool {
   @has_distinct_columns() and every key: (Text, Int) {
-    if drafts.get(key) is some(draft) { draft.verdicts.size <= @columns.size() }
+    every column: Size {
+      column < @columns.size() or drafts.runs_at(key, column).size == 0
+    }
   }
 }
 
 spec fn Sheets.drafted(self, drafts: Drafts, slot: Slot) -> [Run] {
-  draft = drafts.get((slot.test, slot.revision)) else return []
   column = @columns.row(slot.build) else return []
-  draft.runs_at(column)
+  drafts.runs_at((slot.test, slot.revision), column)
+}
+
+spec fn Drafts.runs_at(self, key: (Text, Int), column: Size) -> [Run] {
+  if @by_test.get(key) is some(notes) { noted_at(notes, column) } else { [] }
+}
+
+spec fn noted_at(notes: [Note], column: Int) -> [Run] {
+  notes.filter(note => note.column == column).map(note => note.cell.value[0])
 }

@@ -19,11 +19,18 @@ pub data Build { browser: Text, is_retired: Bool = false }
 // test's changes, from 1. A test is never removed, so a revision's number is never used again.
 pub data Test { url: Link, version: Line, revision: Int }
 
+pub type Tests = store.Table<Text, Test>
+
 pub data Feature { title: Line, tests: List<Text> }
 
 // One revision of one test, on one build.
 pub data Slot { test: Text, revision: Int, build: Text }
 pub Slot is Ordered
+
+// Whether its test has changed since.
+pub fn is_void(tests: Tests, slot: Slot) -> Bool {
+  tests.get(slot.test) is some(test) and slot.revision < test.revision
+}
 
 // A run that has been handed to a volunteer. A batch is the holds that have its id, in the order
 // of their positions.
@@ -80,7 +87,7 @@ pub fn State.check_sheets(self) {
 // A read of the results goes through this. Until the sheets are loaded, it works out its own.
 pub fn State.with_sheets(self) -> State {
   var state = copy self
-  state.sheets.load(@ledger)
+  state.sheets.load(@ledger, @tests)
   state
 }
 
@@ -213,7 +220,7 @@ pub State is saved_state.Stored {
 }
 
 // Each start begins in step, whatever has been saved (`sheets.start_in_agreement`).
-pub spec fn State.is_in_step(self) -> Bool { @sheets.agree_with(@ledger) }
+pub spec fn State.is_in_step(self) -> Bool { @sheets.agree_with(@ledger, @tests) }
 
 // No runs are saved for a revision that's still to come, or for an unknown build.
 pub spec fn State.is_valid(self) -> Bool {

@@ -6,7 +6,7 @@ import server/verbs { Verbs }
 import ./access { Editor, Volunteer }
 import ./names { Line, Link, TestName }
 import ./paging { Page, Paging }
-import ./state { State, Test, database }
+import ./state { Slot, State, Test, database }
 
 pub fn add_routes(edit router: http.Router<Text>) {
   router.read("GET /tests", list_tests)
@@ -16,7 +16,12 @@ pub fn add_routes(edit router: http.Router<Text>) {
 // Adds or changes a test, and returns its revision. Only a real change starts a new revision, so a
 // whole suite can be uploaded again without voiding anything.
 pub fn put_test(edit state: State, name: Str, url: Link, version: Line) -> Int {
-  claim identical(state.sheets, old state.sheets)
+  claim identical(state.ledger, old state.ledger)
+  claim every slot: Slot {
+    state.saved_runs(slot) == (old state).saved_runs(slot)
+      or (slot.test == name and slot.revision < result)
+  }
+
   claim state.tests.differs_only_at(old state.tests, name)
   claim state.tests.row(name) is some(saved)
     and saved.url == url
@@ -32,7 +37,10 @@ pub fn put_test(edit state: State, name: Str, url: Link, version: Line) -> Int {
   revision = match state.tests.get(name) {
     none => 1
     some(saved) if saved.url == url and saved.version == version => return saved.revision
-    some(saved) => saved.revision + 1
+    some(saved) => {
+      state.sheets.remove(name, saved.revision)
+      saved.revision + 1
+    }
   }
 
   state.tests.put(name, Test { url, version, revision })
