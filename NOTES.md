@@ -22,6 +22,7 @@
 16. Nobody sets another's list.
 17. A result for a current test gets `already_known` only if its volunteer already has that outcome saved.
 18. Nobody lowers a chair whom they don't outrank.
+19. A restart with the same settings never leaves the report or the results unreadable, within README.md's limits.
 
 ## Other rules
 - Anyone may sign up, but can do nothing until the chair admits them, so that one person can't be "another volunteer" with a second account.
@@ -66,4 +67,5 @@
 - Giving the role `chair` always makes an *ordinary* one, who outranks no chair, even of someone whom the operator appointed. The chairs in an earlier release's folder are ordinary.
 - Any other change to a chair's role, even one's own, gets 403 `outranked`, so a chair steps down by deleting their account. All chairs show as `chair`, and are otherwise alike.
 - The last chair may leave, and then only the server's operator can appoint another.
-- After a start on a full disk, the report and results can be read, but claims and submissions get 503 until up to a minute after there's room.
+- Near its memory limit, the service may refuse writes with 507, before a restart or after one.
+- After a start on a full disk, the report and results can be read. Claims and submissions get 507 or 503, and are accepted within a minute of there being room, however often people retry.

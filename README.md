@@ -122,8 +122,9 @@ That a new revision has no results is proved for a store that began empty and ha
 under these rules.
 
 **Proved of the results in memory,** which the report and the queue read: loading them gives each
-test just its saved runs on each build, in order, beginning with those of an earlier release. Every
-route then keeps them the same as what's saved.
+test's current revision just its saved runs on each build, in order, beginning with those of an
+earlier release. No run is saved until the store has taken them, and they're still right then if it's
+the store that they were loaded from. Every route then keeps them the same as what's saved.
 
 **Proved of the functions that the routes call:**
 - *Verdicts.* A test counts as passed or failed on a build exactly when its latest run says so, and
@@ -181,8 +182,8 @@ route then keeps them the same as what's saved.
 - That a hold lasts four hours and ends when its volunteer reports the run, how `GET /batches`
   groups the held runs, and the limits.
 - That a claim is answered in time, how much disk the results take, and how long a start takes.
-- That the results are loaded before they're used, and that an earlier release's folder opens with
-  its members, catalog and holds, and gives the same verdicts.
+- That a start loads the results from its own store before they're used, and that an earlier
+  release's folder opens with its members, catalog and holds, and gives the same verdicts.
 - That a volunteer can't tell who reported what in a dispute.
 - Surviving crashes, retries and simultaneous requests. REVIEWS.md has cases where the service runs
   out of memory, two of them after a restart.

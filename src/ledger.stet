@@ -211,3 +211,14 @@ pub spec fn Ledger.keeps(self, before: Ledger) -> Bool {
       }
     }
 }
+
+// A ledger that keeps all of an earlier one has the same entries and runs, as far as that one went.
+pub proof fn keeps_runs(later: Ledger, earlier: Ledger, end: Int) {
+  claim if later.keeps(earlier) and earlier.is_whole() and end <= earlier.size {
+    (every at in 0..end { later.entry(at) == earlier.entry(at) }) and every slot: Slot {
+      later.runs_before(end, slot) == earlier.runs_before(end, slot)
+    }
+  }
+
+  if end > 0 { keeps_runs(later, earlier, end - 1) }
+}

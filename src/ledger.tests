@@ -1,6 +1,7 @@
 import random
 import server/scenarios { TestClient, kill, start }
 import ./main { batches_of, logged_in, post_claim, send_result }
+import ./sheets { Sheets }
 import ./state { State }
 import ./suite
 
@@ -48,7 +49,7 @@ test "a start finds each run in its slot, in order" (seed: u64) {
     expected.get_or_insert(drawn, []).push(run)
   }
 
-  saved.sheets.load(saved.ledger, saved.tests)
+  saved.sheets = Sheets.load(saved.ledger, saved.tests)
   expect expected.all((drawn, runs) => saved.sheets.runs_in(drawn) == runs)
 }
 
@@ -58,9 +59,8 @@ test "memory holds no voided runs, before a start or after one" {
   saved.save_run(slot, pass)
   _ = suite.put_test(edit saved, "a", "https://tests.example/a", "v2")
   saved.save_run(Slot { ..slot, revision: 2 }, pass)
-  var started = State { ledger: copy saved.ledger, tests: copy saved.tests }
-  started.sheets.load(started.ledger, started.tests)
-  expect [saved, started].all(state => state.sheets.by_test.all().keys() == [("a", 2)])
+  expect saved.sheets.by_test.all().keys() == [("a", 2)]
+  expect Sheets.load(saved.ledger, saved.tests).by_test.all().keys() == [("a", 2)]
 }
 
 // The service wrote this folder in a scene, before it had a ledger. Ann passed a, b and c on

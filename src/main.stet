@@ -8,13 +8,13 @@ import server/auth
 import server/config
 import server/http
 import server/members
-import server/rules
 import server/saved_state
 import ./access { Role }
 import ./accounts
 import ./batches
 import ./browsers
 import ./features
+import ./loading
 import ./offers
 import ./report
 import ./results
@@ -33,14 +33,7 @@ fn add_routes(edit router: http.Router<Text>) {
   results.add_routes(edit router)
   report.add_routes(edit router)
   router.health("/healthz", () => true)
-  router.background(load_sheets)
-}
-
-// This saves nothing, but a store that's opened on a full disk refuses even that. The server then
-// starts all the same, and tries again in the background.
-fn load_sheets() {
-  if database.state().sheets.are_loaded() { return }
-  database.change(rules.no_caller(), (state, _) => state.sheets.load(state.ledger, state.tests))
+  router.background(loading.keep_handing_over)
 }
 
 fn sign_in(request: http.SignInRequest) -> auth.SignIn<Text> {
@@ -53,7 +46,6 @@ fn main() {
   port = settings.port("PORT") else 8080
   http_config = http.Config {
     max_body: 65_536,
-    max_background_slice: 60s,  // for `load_sheets`
     staff_role: Role.chair.rank,
     logged_params: ["id", "name"],
   }
@@ -61,18 +53,20 @@ fn main() {
   // Check the settings first, since opening the data may upgrade it, and that can't be undone.
   http_config.validate(host)
   with saved_state.Store = database.open() {
-    load_sheets() catch e { Log.line("the results aren't loaded yet: {e}") }
-    accounts.appoint_chair()
-    cores.each(config.core_count(port), _ => {
-      http.serve(
-        host,
-        port,
-        http_config,
-        sign_in,
-        http.coded_errors,
-        add_routes,
-        store: database.upkeep(),
-      )
-    })
+    with loading.Pending = loading.load() {
+      loading.hand_over() catch e { Log.line("no results can be saved yet: {e}") }
+      accounts.appoint_chair()
+      cores.each(config.core_count(port), _ => {
+        http.serve(
+          host,
+          port,
+          http_config,
+          sign_in,
+          http.coded_errors,
+          add_routes,
+          store: database.upkeep(),
+        )
+      })
+    }
   }
 }

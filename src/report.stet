@@ -5,8 +5,9 @@ import server/verbs { Verbs }
 import ./access { Editor }
 import ./coverage { Coverage, are_leaders }
 import ./evidence { Current, Entrant, are_current, are_entrants, are_standings, is_faithful }
+import ./loading
 import ./pairs { Pair, Standing, passes_all }
-import ./state { Feature, State, database }
+import ./state { Feature, State }
 import ./terms {
   counts, distance, engine_of, has_suspects, is_blocking_failure, is_covered, is_suspect, is_proof,
   is_proof_once_settled, is_proven, is_unblocked, verdict_in,
@@ -48,7 +49,7 @@ data BlockingTest is Json {
 
 fn show_report(_: Editor, request: Request) -> Report {
   now = Clock.now()
-  database.read(request, state => report_of(state.with_sheets(), now))
+  loading.read(request, state => report_of(state, now))
 }
 
 fn report_of(state: State, now: Moment) -> Report {

@@ -5,6 +5,7 @@ import server/http { Request, Response }
 import server/verbs { Verbs }
 import ./access { Editor, Volunteer }
 import ./ledger { Entry }
+import ./loading
 import ./names { Name, TestName }
 import ./state { Slot, State, database }
 import ./verdicts { Outcome, Receipt, Run, Verdict, adds_fairly, judge, verdict_of }
@@ -145,8 +146,7 @@ data TestResults is Json { test: Text, revision: Int, builds: List<BuildResult> 
 
 // Volunteers aren't shown these, so that a run which decides a dispute is made blind.
 fn show_results(_: Editor, request: Request, wanted: Wanted) -> TestResults {
-  database.read(request, saved => {
-    state = saved.with_sheets()
+  loading.read(request, state => {
     revision = error.found(state.tests.get(wanted.test)).revision
     var builds = List<BuildResult>()
     for build in state.builds.all().keys() {

@@ -146,6 +146,40 @@ pub fn Sheets.remove(edit self, test: Str, revision: Int) {
   @by_test.remove((test, revision))
 }
 
+// Copies the rows of some loaded sheets into these, which are empty. The two share each sheet.
+pub fn Sheets.fill(edit self, from: Sheets) {
+  claim @are_loaded()
+  claim if (old self).are_empty() and from.are_tidy() {
+    @are_tidy() and every slot: Slot { @runs(slot) == from.runs(slot) }
+  }
+
+  for row in from.columns.all() {
+    invariant if (old self).are_empty() {
+      @columns.size() + _rest.rows_left().size() == from.columns.size() and every build: Text {
+        @columns.row(build)
+          == if _rest.rows_left().has(build) { none } else { from.columns.row(build) }
+      }
+    }
+
+    @columns.put(row.key(), row.value())
+  }
+
+  for row in from.by_test.all() {
+    invariant if (old self).are_empty() {
+      every key: (Text, Int) {
+        identical(
+          @by_test.row(key),
+          if _rest.rows_left().has(key) { none } else { from.by_test.row(key) },
+        )
+      }
+    }
+
+    @by_test.put(row.key(), row.value())
+  }
+
+  @loaded.put(0, true)
+}
+
 // A start has to fit in the memory that the server had when it saved these runs. So it only notes
 // them at first, in a few bytes each, and then makes one sheet at a time, with no room to spare.
 type Drafts {
@@ -170,11 +204,17 @@ fn Drafts.add(edit self, key: (Text, Int), column: Size, run: Run) {
 }
 
 fn Sheet.of(notes: [Note]) -> Sheet {
-  claim every column: Size { result.runs_at(column) == noted_at(notes, column) }
-  claim result.verdicts.size == 0 or noted_at(notes, result.verdicts.size - 1).size > 0
+  claim result.shows(notes)
 
   var sheet = Sheet {}
-  for column, group in notes.group_by(note => note.column) {
+  groups = notes.group_by(note => note.column)
+  for column, group in groups {
+    invariant every at: Size {
+      sheet.runs_at(at) == if _rest.has(at) { [] } else { noted_at(notes, at) }
+    }
+
+    invariant sheet.verdicts.size == 0 or noted_at(notes, sheet.verdicts.size - 1).size > 0
+
     runs = if group.size == 1 {
       group[0].cell
     } else {
@@ -188,47 +228,41 @@ fn Sheet.of(notes: [Note]) -> Sheet {
   sheet
 }
 
-// Works out the sheets from the ledger, unless that has been done.
-pub fn Sheets.load(edit self, ledger: Ledger, tests: Tests) {
-  claim @are_loaded()
-  claim if (old self).agree_with(ledger, tests) { @agree_with(ledger, tests) }
+// Works out the sheets from the ledger.
+pub fn Sheets.load(ledger: Ledger, tests: Tests) -> Sheets {
+  claim result.are_loaded() and result.agree_with(ledger, tests)
 
-  if @are_loaded() { return }
-  spec is_new = @agree_with(ledger, tests)
-  var drafts = Drafts {}
+  var sheets = Sheets {}, drafts = Drafts {}
   for row in ledger.opening.all() {
-    invariant if is_new {
-      @can_hold(drafts) and every slot: Slot {
-        is_void(tests, slot)
-          or @drafted(drafts, slot)
-            == if _rest.rows_left().has((slot.test, slot.revision)) {
-              []
-            } else {
-              ledger.opening_runs(slot)
-            }
-      }
+    invariant sheets.can_hold(drafts) and every slot: Slot {
+      is_void(tests, slot)
+        or sheets.drafted(drafts, slot)
+          == if _rest.rows_left().has((slot.test, slot.revision)) {
+            []
+          } else {
+            ledger.opening_runs(slot)
+          }
     }
 
-    @add_to_drafts(edit drafts, ledger.opening_entries(row.key()), tests)
+    sheets.add_to_drafts(edit drafts, ledger.opening_entries(row.key()), tests)
   }
 
   var done: Size = 0
   while done < ledger.size {
-    invariant identical(@by_test, old @by_test) and done <= ledger.size
+    invariant identical(sheets.by_test, Sheets {}.by_test) and done <= ledger.size
     invariant every at in 0..done { ledger.entry(at) is not none }
-    invariant if is_new {
-      @can_hold(drafts) and every slot: Slot {
-        is_void(tests, slot) or @drafted(drafts, slot) == ledger.runs_before(done, slot)
-      }
+    invariant sheets.can_hold(drafts) and every slot: Slot {
+      is_void(tests, slot) or sheets.drafted(drafts, slot) == ledger.runs_before(done, slot)
     }
 
     end = min(done + 1_024, ledger.size)
-    @add_to_drafts(edit drafts, ledger.entries_in(done, end), tests)
+    sheets.add_to_drafts(edit drafts, ledger.entries_in(done, end), tests)
     done = end
   }
 
-  @put_drafts(drafts)
-  @loaded.put(0, true)
+  sheets.put_drafts(drafts)
+  sheets.loaded.put(0, true)
+  sheets
 }
 
 fn Sheets.add_to_drafts(edit self, edit drafts: Drafts, entries: [Entry], tests: Tests) {
@@ -250,10 +284,13 @@ fn Sheets.add_to_drafts(edit self, edit drafts: Drafts, entries: [Entry], tests:
     }
 
     // It's quicker to look for a draft than for a test.
-    if drafts.by_test.has((entry.slot.test, entry.slot.revision))
-        or not is_void(tests, entry.slot) {
-      @add_to_draft(edit drafts, entry.slot, entry.run)
+    if not drafts.by_test.has((entry.slot.test, entry.slot.revision))
+        and tests.get(entry.slot.test) is some(test)
+        and entry.slot.revision < test.revision {
+      continue
     }
+
+    @add_to_draft(edit drafts, entry.slot, entry.run)
   }
 }
 
@@ -273,13 +310,19 @@ fn Sheets.put_drafts(edit self, take drafts: Drafts) {
   claim identical(@columns, old @columns)
   claim every key: (Text, Int) {
     if (old drafts).by_test.get(key) is some(notes) {
-      @by_test.row(key) is some(sheet) and identical(sheet.value, Sheet.of(notes))
+      @by_test.row(key) is some(sheet) and sheet.shows(notes)
     } else {
       identical(@by_test.row(key), (old @by_test).row(key))
     }
   }
 
-  for (key, notes) in (take drafts.by_test).into_list() {
+  claim if (old self).can_hold(old drafts)
+      and every key: (Text, Int) { (old @by_test).row(key) is none } {
+    @are_tidy() and every slot: Slot { @runs(slot) == (old self).drafted(old drafts, slot) }
+  }
+
+  // `take` frees each test's notes as soon as it has a sheet.
+  for (key, notes) in take drafts.by_test.into_list() {
     @by_test.put(key, Frozen.of(Sheet.of(notes)))
   }
 }
@@ -294,8 +337,12 @@ pub spec fn Sheets.agree_with(self, ledger: Ledger, tests: Tests) -> Bool {
       ledger.is_whole()
         and every slot: Slot { is_void(tests, slot) or @runs(slot) == ledger.runs(slot) }
     } else {
-      every key: (Text, Int) { @by_test.row(key) is none }
+      @are_empty()
     }
+}
+
+pub spec fn Sheets.are_empty(self) -> Bool {
+  @columns.size() == 0 and every key: (Text, Int) { @by_test.row(key) is none }
 }
 
 // That's so at each start, whatever has been saved.
@@ -338,4 +385,11 @@ spec fn Drafts.runs_at(self, key: (Text, Int), column: Size) -> [Run] {
 
 spec fn noted_at(notes: [Note], column: Int) -> [Run] {
   notes.filter(note => note.column == column).map(note => note.cell.value[0])
+}
+
+// Says that the sheet has just these runs, and no column after their last.
+spec fn Sheet.shows(self, notes: [Note]) -> Bool {
+  opaque
+  (every column: Size { @runs_at(column) == noted_at(notes, column) })
+    and (@verdicts.size == 0 or noted_at(notes, @verdicts.size - 1).size > 0)
 }

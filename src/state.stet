@@ -28,8 +28,8 @@ pub data Slot { test: Text, revision: Int, build: Text }
 pub Slot is Ordered
 
 // Whether its test has changed since.
-pub fn is_void(tests: Tests, slot: Slot) -> Bool {
-  tests.get(slot.test) is some(test) and slot.revision < test.revision
+pub spec fn is_void(tests: Tests, slot: Slot) -> Bool {
+  tests.row(slot.test) is some(test) and slot.revision < test.revision
 }
 
 // A run that has been handed to a volunteer. A batch is the holds that have its id, in the order
@@ -81,14 +81,43 @@ pub fn State.save_run(edit self, slot: Slot, run: Run) {
 
 // A change that reads or adds results calls this first.
 pub fn State.check_sheets(self) {
-  if not @sheets.are_loaded() { fail error.unavailable("The results aren't loaded yet.") }
+  if not @sheets.are_loaded() {
+    fail error.new(507, "The store has had no room for the results.")
+  }
 }
 
-// A read of the results goes through this. Until the sheets are loaded, it works out its own.
-pub fn State.with_sheets(self) -> State {
+// The state that a start found, with its sheets loaded.
+pub type Loaded { state: State }
+  claim @state.is_in_step() and @state.sheets.are_loaded()
+
+pub fn Loaded.from(saved: State) -> Loaded {
+  sheets = Sheets.load(saved.ledger, saved.tests)
+  Loaded { state: State { ledger: copy saved.ledger, tests: copy saved.tests, sheets } }
+}
+
+// This is for a read, since a change can't replace a table.
+pub fn State.with_sheets(self, loaded: Loaded) -> State {
+  claim if @follows(loaded) { result.is_in_step() and result.sheets.are_loaded() }
+
+  proof ledger.keeps_runs(@ledger, loaded.state.ledger, @ledger.size)
   var state = copy self
-  state.sheets.load(@ledger, @tests)
+  state.sheets = copy loaded.state.sheets
   state
+}
+
+pub fn State.take_sheets(edit self, loaded: Loaded) {
+  claim identical(self, State { ..old self, sheets: @sheets })
+  claim if (old self).is_in_step() and (old self).follows(loaded) {
+    @is_in_step() and @sheets.are_loaded()
+  }
+
+  if @sheets.are_loaded() { return }
+  if @ledger.size != loaded.state.ledger.size {
+    panic("a run was saved before the sheets were loaded")
+  }
+
+  proof ledger.keeps_runs(@ledger, loaded.state.ledger, @ledger.size)
+  @sheets.fill(loaded.state.sheets)
 }
 
 pub fn State.is_current(self, slot: Slot) -> Bool {
@@ -158,6 +187,11 @@ pub State is saved_state.Stored {
       tx.keeps_rule("a volunteer only adds runs, in their own name", only_adds_own)
     proved require kept_only_adds_own
 
+    (was_loaded, is_loaded) = (before.sheets.are_loaded(), sheets.are_loaded())
+    waits_for_sheets = was_loaded or ledger.size == before.ledger.size
+    kept_waiting = tx.keeps_rule("no run is saved until the sheets are loaded", waits_for_sheets)
+    proved require kept_waiting
+
     are_on_sheets = added.group_by(entry => entry.slot).all((slot, entries) => {
       sheets.runs_in(slot) == before.sheets.runs_in(slot) + entries.map(entry => entry.run)
     })
@@ -211,7 +245,11 @@ pub State is saved_state.Stored {
 
     // These also rest on what earlier changes did. Only a test skips proofs.
     if not tx.skips_proof {
-      proved require if before.is_in_step() { after.is_in_step() and is_fair }
+      // The change that takes the sheets rests on what the start found, so it has its own claim.
+      proved require if before.is_in_step() {
+        (after.is_in_step() or (is_loaded and not was_loaded)) and is_fair
+      }
+
       proved require if before.is_in_step() and before.is_valid() {
         after.is_valid() and starts_unrun
       }
@@ -221,6 +259,16 @@ pub State is saved_state.Stored {
 
 // Each start begins in step, whatever has been saved (`sheets.start_in_agreement`).
 pub spec fn State.is_in_step(self) -> Bool { @sheets.agree_with(@ledger, @tests) }
+
+// Says that since the start no run has been saved, and no test has gone back to an earlier
+// revision. `State.rules` keeps that true until the store has the sheets.
+pub spec fn State.follows(self, loaded: Loaded) -> Bool {
+  @ledger.keeps(loaded.state.ledger)
+    and @ledger.size == loaded.state.ledger.size
+    and every slot: Slot {
+      is_void(@tests, slot) or not is_void(loaded.state.tests, slot)
+    }
+}
 
 // No runs are saved for a revision that's still to come, or for an unknown build.
 pub spec fn State.is_valid(self) -> Bool {

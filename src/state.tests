@@ -3,6 +3,7 @@
 
 fn sample() -> State {
   var state = State {}
+  state.sheets = Sheets.load(state.ledger, state.tests)
   state.browsers.put("firefox", Browser { engine: "gecko" })
   state.builds.put("firefox-1", Build { browser: "firefox" })
   state.tests.put("a", test_at("v2", 2))
@@ -88,6 +89,34 @@ test "a volunteer only adds runs, in their own name" {
 
   // Only the ledger's own module could alter a run, and ledger.tests tries that.
   expect not is_allowed("ann", :chair, state => { state.ledger = Ledger.new() })
+}
+
+test "no run is saved until the sheets are loaded" {
+  var started = sample()
+  started.sheets = Sheets.new()
+  expect not is_allowed_from(
+    started,
+    "bo",
+    :volunteer,
+    state => state.save_run(slot, pass_by("bo")),
+  )
+}
+
+test "a test that changes before the store has the sheets loses its results, and others keep theirs" {
+  var state = sample()
+  kept = Slot { ..slot, test: "b" }
+  state.tests.put("b", test_at("v2", 2))
+  state.save_run(kept, pass_by("bo"))
+  state.sheets = Sheets.new()
+  loaded = Loaded.from(state)
+
+  state.tests.put("a", test_at("v3", 3))
+  shown = state.with_sheets(loaded)
+  state.take_sheets(loaded)
+  expect shown.tests.get("a") == some(test_at("v3", 3))
+  for sheets in [copy shown.sheets, copy state.sheets] {
+    expect sheets.runs_in(kept) == [pass_by("bo")] and not sheets.has_runs("a", 3)
+  }
 }
 
 test "a run that's saved is also on its sheet" {
