@@ -24,7 +24,15 @@ pub fn add_routes(edit router: http.Router<Text>) {
 
 // Adds the chair that the operator's settings name, unless that name has been used.
 pub fn appoint_chair() {
-  rank = access.rank_to_appoint(database.members().list().items.map(member => member.role))
+  saved = database.members()
+
+  // The library adds nobody whose name is in use, but warns unless they have at least this rank.
+  rank = if Env.get("CHAIR_NAME") is some(name) and saved.by_name(name) is not none {
+    Role.chair.rank
+  } else {
+    access.rank_to_appoint(saved.list().items.map(member => member.role))
+  }
+
   members.add_admin_from_env("CHAIR_NAME", "CHAIR_PASSWORD", database, rank)
 }
 

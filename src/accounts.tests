@@ -1,6 +1,8 @@
 import random
 import tasks
-import server/scenarios { TestClient, anonymous, as_user, day, kill, start, stored_rows, wait }
+import server/scenarios {
+  TestClient, anonymous, as_user, checkpoint, day, kill, start, stored_rows, wait,
+}
 import ./main {
   admit, id_of, logged_in, give_role, post_result, sign_up, with_catalog, with_server, with_folder,
   before_corrections,
@@ -67,6 +69,18 @@ fn appoint(name: Str) -> TestClient {
   kill()
   start(["CHAIR_NAME={name}", "CHAIR_PASSWORD={name} password"])
   logged_in(name)
+}
+
+test "a restart with the same settings doesn't warn the operator that their chair is lost" {
+  with_server(() => {
+    since = checkpoint()
+    _ = appoint("second")
+    _ = appoint("chair")
+    expect not since.was_logged("no working admin")
+    expect give_role(logged_in("second"), "chair", :editor).status() == 200
+    _ = appoint("chair")
+    expect since.was_logged("no working admin")
+  })
 }
 
 fn is_outranked(chair: TestClient, name: Str) -> Bool {
