@@ -405,6 +405,7 @@ proof fn shows_covered_pair(
   require are_leaders(state, now, feature, standings, ranks, leaders)
   claim has_covered_pair(state, now, feature) == (leaders.size == 2)
 
+  // With fewer than two leaders, every covered build has the same engine.
   prove every build: Text {
     if leaders.size < 2 and is_covered(state, now, feature, build) {
       leaders.size == 1 and engine_of(state, build) == engine_of(state, standings[leaders[0]].build)

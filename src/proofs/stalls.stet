@@ -49,6 +49,7 @@ proof fn leads_to_a_run(state: State, now: Moment, feature: Feature, build: Text
   claim has_offered_run(state, now, feature)
 
   if waits(state, now, feature, build) {
+    // Two engines that had both qualified would prove the feature, so some leader has runs left.
     has_unqualified_leader(state, now, feature, build)
     prove every leader: Text {
       if is_ahead(state, now, feature, leader, build)
