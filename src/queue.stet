@@ -475,6 +475,7 @@ pub proof fn never_stalls(
   }
 
   spec now = claimant.now
+
   // So the run that's left to do is another one.
   prove not is_next(state, now, feature, kept.test, kept.build)
   prove every test: Text {

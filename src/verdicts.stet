@@ -123,6 +123,7 @@ pub fn adds_fairly(earlier: [Run], later: [Run]) -> Bool {
 fn ends_fairly(runs: [Run]) -> Bool {
   run = runs.last() else return true
   earlier = runs[..runs.size - 1]
-  earlier.all(other => other.volunteer != run.volunteer)
-    or (not earlier.has(run) and (judge(runs) is :disputed or judge(runs) == judge(earlier)))
+  if earlier.all(other => other.volunteer != run.volunteer) { return true }
+  verdict = judge(runs)
+  not earlier.has(run) and (verdict is :disputed or verdict == judge(earlier))
 }
