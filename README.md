@@ -13,9 +13,9 @@ NOTES.md has the rules.
     CHAIR_NAME=chair CHAIR_PASSWORD='a long password' tmp/main
 
 It listens on `HOST` and `PORT` (127.0.0.1:8080), and keeps its data in the folder `DATA` (data).
-The two `CHAIR_` settings appoint a chair, and each name works once. If the last chair leaves, or one
-can't be trusted, restart with a new name: that chair outranks all who came before, and can lower
-them. In another shell, set up a feature:
+The two `CHAIR_` settings appoint a chair, and each name works once. If the last chair leaves, or
+one can't be trusted, restart with a new name: that chair outranks all who came before, and can
+lower them. In another shell, set up a feature:
 
     call() { curl -s -X "$1" "127.0.0.1:8080$2" -H "Authorization: Bearer $TOKEN" ${3:+--json "$3"}; echo; }
     TOKEN=$(curl -s 127.0.0.1:8080/login --json '{"name":"chair","password":"a long password"}' |
@@ -89,13 +89,35 @@ has a full list, it takes 0.1 to 0.3 s. With every test disputed on all 500 buil
 held, it takes about 0.3 s. The slowest that's known takes 0.7 s, with or without full lists, when
 offers leave each of those 500 builds just one dispute short of covered in every feature.
 
-A result takes about 15 bytes of disk, or 600 for a while if it's reported alone. Each start reads
-them all into memory, which takes about a second and 200 MB for each million. Importing 20,000
-tests for 220 builds leaves 72 MB, and the next start takes about 4 s.
+A result takes about 15 bytes of disk, or 600 for a while if it's reported alone. A million take up
+to 200 MB of memory, or about 10 MB once they're void. Each start reads them all, in under a second
+for each million, void or not and however many volunteers ran each test. Each 100,000 tests that
+have results add about half a second.
+
+| History | Results | Start | Memory after it |
+|-|-|-|-|
+| 20,000 tests changed and passed on two builds, 75 times | 3 million | 2 s | 60 MB |
+| 2,000 tests passed on two builds by 500 volunteers | 2 million | 1 s | 200 MB |
+| 20,000 tests imported for 500 builds | 10 million | 5 s | 570 MB |
+
+`STET_MEMORY`, as in `STET_MEMORY=1G`, limits its memory. Writes get 507 once about three quarters
+of that is in use, though one with a large body may get 503. It starts on whatever it accepted under
+the same limit, and gives the same report and results. It also does so on a full disk, and then
+accepts results within a minute of there being room. That has two limits:
+- Once writes are refused, a report of over 2 MB for each 512 MB of the limit may be refused too,
+  before a restart or after one. A report grows by about 100 bytes for each blocking test, and more
+  with long names.
+- There can be 400,000 tests that have results, counting those that are in no feature, and 20,000
+  for each 256 MB of the limit. With many more, a start on a full disk or full memory can leave the
+  results unreadable until there's room.
+
+Otherwise a history may be of any length. The longest that's been tried filled 512 MB with 34
+million results, and started in 17 s.
 
 A data folder from an earlier release opens as it is. Its results stay in their old form, so they
-keep their room on the disk, and take about 1.7 times the memory that they did. The earlier release
-can't open the folder again once this one has saved a result, an offer or a list of skips.
+keep their room on the disk, and take about 1.7 times the memory that they did. Don't go back to an
+earlier release. Some can't open the folder again, and the others take a correction that agrees with
+its verdict for a dispute, and can't list the members once the operator has appointed a chair.
 
 ## How sure it is
 The proofs take the store's word for what it saves, the library's for who is calling and in which
@@ -123,8 +145,8 @@ under these rules.
 
 **Proved of the results in memory,** which the report and the queue read: loading them gives each
 test's current revision just its saved runs on each build, in order, beginning with those of an
-earlier release. No run is saved until the store has taken them, and they're still right then if it's
-the store that they were loaded from. Every route then keeps them the same as what's saved.
+earlier release. No run is saved until the store has taken them, and a store that has saved no run
+since they were loaded gets the right ones. Every route then keeps them the same as what's saved.
 
 **Proved of the functions that the routes call:**
 - *Verdicts.* A test counts as passed or failed on a build exactly when its latest run says so, and
@@ -181,23 +203,28 @@ the store that they were loaded from. Every route then keeps them the same as wh
   report's lists, and that a blocking test or its build is named only once.
 - That a hold lasts four hours and ends when its volunteer reports the run, how `GET /batches`
   groups the held runs, and the limits.
-- That a claim is answered in time, how much disk the results take, and how long a start takes.
+- That a claim is answered in time, how much disk and memory the results take, and how long a start
+  takes.
+- That a start under a memory limit or on a full disk gives the same answers.
+- The wording of refusals, and which result or test they name.
 - That a start loads the results from its own store before they're used, and that an earlier
   release's folder opens with its members, catalog and holds, and gives the same verdicts.
 - That a volunteer can't tell who reported what in a dispute.
-- Surviving crashes, retries and simultaneous requests. REVIEWS.md has cases where the service runs
-  out of memory, two of them after a restart.
+- Surviving crashes, retries and simultaneous requests. REVIEWS.md has a case where 7,500 offers
+  with full lists take a claim or a report over its memory.
 
 On random histories, a plain model checks the whole report, each batch and its order, each receipt
 and the runs that everyone holds. test/run.stet runs the built server at its limits, and
 test/history.stet and test/gaps.stet do so with results on retired builds, disputes and holds.
 test/offers.stet does so with 1,000 offers, and test/skips.stet with 300 offers and full lists. The
 service allows a claim 2 s of CPU time, and these scripts fail if one takes over 1 s.
-test/import.stet and test/growth.stet watch the disk and the next start. The largest import takes
-minutes, so it's run by hand, from an empty folder:
+test/import.stet, test/growth.stet and test/starts.stet watch the disk and the next start.
+test/memory.stet and test/brim.stet restart under a memory limit, and test/full_disk.stet on a full
+disk, for which it needs `prlimit`. The largest import takes minutes, so it's run by hand, from an
+empty folder:
 
     stet build -o tmp/main && stet build slow/import.stet -o tmp/import
     mkdir tmp/empty && cd tmp/empty
     PROGRAM=$PWD/../main PORT=8081 URL=http://127.0.0.1:8081 ../import
 
-slow/skips.stet has 1,000 offers and full lists, and is run in the same way.
+The other scripts in slow/ are larger versions of those in test/, and are run in the same way.
