@@ -1,28 +1,20 @@
 # Notes
 
-## Open questions
-1. Should a correction withdraw its volunteer's first outcome? Today both count, so a test can still pass though most who ran it last saw it fail. If Ann and Bob pass it and then both fail it, Cyd's pass makes three in five. Changing that would change the verdicts in existing folders.
-
 ## Rules that always hold
-1. A feature is proven only if it has tests, and two browsers with different engines pass them all.
-2. Passes from different builds are never added together.
-3. Changing a test voids all of that test's results, and no others.
-4. Conflicting results count as neither a pass nor a failure until another volunteer has run the test.
-5. Nobody is handed a run for a pair that a failure has blocked, and of the runs that may be handed out, the closest pairs' come first.
-6. No run is handed to two volunteers at once.
-7. Only editors change the tests, features and browsers, and nobody can alter or forge another's result.
-8. A feature is never at risk while settling disputes could still prove it, and never proven by a disputed result.
-9. Nobody ends a dispute that they're part of, however they change their result.
-10. No saved result is lost or altered by an upgrade.
-11. Waiting and suspect tests never stall a feature. Whenever they keep a run from a volunteer, another run for that feature is held, or is open to that volunteer or to someone with an offer.
-12. No offer or suspect test changes a verdict, or whether a feature is proven, open or at risk.
-13. Nobody makes an offer in another's name, and nobody waits on one that has ended.
-14. Nobody is handed a test that's on their list of tests to skip.
-15. A skip isn't a result. It changes no verdict, and moves no feature between proven, open and at risk.
-16. Nobody sets another's list.
-17. A result for a current test gets `already_known` only if its volunteer already has that outcome saved.
-18. Nobody lowers a chair whom they don't outrank.
-19. A restart with the same settings never leaves the report or the results unreadable, within README.md's limits.
+1. A feature is proven only if it has tests, and two browsers with different engines pass them all. Passes from different builds are never added together.
+2. Changing a test voids all of that test's results, and no others.
+3. Conflicting results count as neither a pass nor a failure, and so prove nothing, until another volunteer has run the test. Nobody ends a dispute that they're part of, however they change their result.
+4. A feature is never at risk while settling disputes could still prove it.
+5. A result for a current test gets `already_known` only if its volunteer already has that outcome saved.
+6. Nobody is handed a run for a pair that a failure has blocked, and of the runs that may be handed out, the closest pairs' come first.
+7. No run is handed to two volunteers at once, and nobody is handed a test that they skip.
+8. Waiting and suspect tests never stall a feature. Whenever they keep a run from a volunteer, another run for that feature is held, or is open to that volunteer or to someone with an offer. Nobody waits on an offer that has ended.
+9. No offer, skip or suspect test changes a verdict, or whether a feature is proven, open or at risk.
+10. Only editors change the tests, features and browsers.
+11. Nobody alters or forges another's result, makes an offer in another's name, or sets another's list of skips.
+12. Nobody lowers a chair whom they don't outrank.
+13. No saved result is lost or altered by an upgrade.
+14. A restart with the same settings never leaves the report or the results unreadable, within README.md's limits.
 
 ## Other rules
 - Anyone may sign up, but can do nothing until the chair admits them, so that one person can't be "another volunteer" with a second account.
@@ -38,8 +30,8 @@
 - A failure blocks that build alone, though it can make the test suspect on other builds with its engine.
 - A test is *suspect* on a build if it's unrun there, failed on some build with that engine, and passed on none. Retired builds count for this, and a dispute is neither.
 - While a build has suspect tests in a feature, it gets only those for that feature, even if they're all held. This needs no offers.
-- A volunteer who skips all of those suspect tests gets the build's other runs, unless one of the suspect tests is held there, or someone whose offer names the build doesn't skip it. Otherwise the feature could stall (rule 11).
-- A build is *covered* for a feature if it can still qualify, and for each run that it has left, someone whose offer names it hasn't run that test there and doesn't skip it (rule 11). So a build that has passed everything is covered, and a skip can put a build in `needs_volunteers`.
+- A volunteer who skips all of those suspect tests gets the build's other runs, unless one of the suspect tests is held there, or someone whose offer names the build doesn't skip it. Otherwise the feature could stall (rule 8).
+- A build is *covered* for a feature if it can still qualify, and for each run that it has left, someone whose offer names it hasn't run that test there and doesn't skip it (rule 8). So a build that has passed everything is covered, and a skip can put a build in `needs_volunteers`.
 - A covered build is *ahead* of another if it has fewer runs left that nobody holds, just before the claim. In a tie, neither is ahead.
 - A build *waits* if one with its own engine is ahead of it, or builds of two other engines are. It then gets no runs for that feature, not even disputes, but can get the same test for another feature.
 - A volunteer's own offer counts like anyone else's, so a claim for one of their builds can wait on another that they offered.
@@ -53,9 +45,7 @@
 - A retired build counts for a feature if each of its tests is passed or disputed there, and can then be in the closest pair. A claim for it gets only those disputes.
 - A failure isn't a blocking test once its build is retired, or once its engine has qualified.
 - A result needn't come from a batch, so a volunteer can challenge one. It also counts if it's late, or its build is retired.
-- A volunteer counts at most once for each outcome of a test on a build. Reporting the other outcome against the verdict starts a dispute.
-- Reporting the other outcome when it's the verdict gets `recorded`, leaves that verdict standing, and then counts like any other run.
-- Reporting the other outcome during a dispute is saved and counts like any other run, but gets `needs_another_volunteer` and leaves the test disputed.
+- A volunteer who reports the other outcome of a test on a build makes a *correction*. It doesn't withdraw their first outcome: both are saved, and each goes on counting once, like any other run. A correction starts a dispute if it conflicts with the verdict, and gets `recorded` and leaves the verdict standing if it agrees. During a dispute it gets `needs_another_volunteer`, and leaves the test disputed.
 - A submission that names an unknown test, build or revision saves nothing, and its message names the first such result, as `results[2]`. An outdated result is skipped, and the rest are saved.
 - Changing a test back doesn't revive its old results, though voided results are kept for good.
 - A batch keeps its runs if their pair is blocked or someone else reports them after the claim, and loses those whose test changes or is skipped by its volunteer. Taking the test off the list doesn't bring them back.
