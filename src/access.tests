@@ -4,10 +4,10 @@ import server/request_search
 import server/scenarios
 import ./main {
   admit, logged_in, map_feature, offer_builds, post_claim, put_browser, put_build, send_result,
-  sign_up, skip_tests, upload_tests, with_catalog,
+  sign_up, skip_tests, upload_tests, with_grid,
 }
 
-fn with_group(scene: fn()) { with_catalog(_ => scene()) }
+fn with_group(scene: fn()) { with_grid(_ => scene()) }
 
 // Adds one person in each role, who use each route once.
 fn set_up_people(name: Str) -> Customer {

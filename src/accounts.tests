@@ -4,7 +4,7 @@ import server/scenarios {
   TestClient, anonymous, as_user, checkpoint, day, kill, start, stored_rows, wait,
 }
 import ./main {
-  admit, id_of, logged_in, give_role, post_result, sign_up, with_catalog, with_server, with_folder,
+  admit, id_of, logged_in, give_role, post_result, sign_up, with_grid, with_server, with_folder,
   before_corrections,
 }
 
@@ -21,7 +21,7 @@ test "the chair appoints and dismisses an editor" {
 }
 
 test "a write that races with its author's dismissal is either saved or refused" {
-  with_catalog(chair => {
+  with_grid(chair => {
     eve = admit(chair, "eve", :editor)
     id = chair.get("/members").text_at("items.1.id")
     statuses = simulate(only: [], () => tasks.map_index(3, i => match i {

@@ -2,13 +2,13 @@ import tasks
 import server/scenarios { kill, move_clock, start, stored_rows }
 import ./main {
   admit, batches_of, map_feature, post_claim, post_result, put_build, runs_of, send_result, sign_up,
-  upload_tests, with_catalog,
+  upload_tests, with_grid,
 }
 
 with scenarios
 
 test "a batch is held across a crash, and shrinks as its runs are reported or their tests change" {
-  with_catalog(chair => {
+  with_grid(chair => {
     (ann, bo) = (admit(chair, "ann"), admit(chair, "bo"))
     batch = post_claim(ann, ["firefox-1", "edge-1"])
     expect runs_of(batch) == ["edge-1:a", "edge-1:b", "firefox-1:a", "firefox-1:b"]
@@ -29,7 +29,7 @@ test "a batch is held across a crash, and shrinks as its runs are reported or th
 }
 
 test "only its volunteer gives a batch back" {
-  with_catalog(chair => {
+  with_grid(chair => {
     ann = admit(chair, "ann")
     id = post_claim(ann, ["firefox-1"]).text_at("id")
     expect chair.get("/batches").int_at("batches.size") == 0
@@ -40,7 +40,7 @@ test "only its volunteer gives a batch back" {
 }
 
 test "giving a batch back leaves the volunteer's others held" {
-  with_catalog(chair => {
+  with_grid(chair => {
     ann = admit(chair, "ann")
     ids = ["chrome-1", "edge-1", "firefox-1"].map(build => post_claim(ann, [build]).text_at("id"))
     expect ann.delete("/batches/{ids[1]}").status() == 204
@@ -54,7 +54,7 @@ test "giving a batch back leaves the volunteer's others held" {
 }
 
 test "a batch ends after four hours, and a late result still counts" {
-  with_catalog(chair => {
+  with_grid(chair => {
     (ann, bo) = (admit(chair, "ann"), admit(chair, "bo"))
     _ = post_claim(ann, ["firefox-1"])
     move_clock(239m)
@@ -69,7 +69,7 @@ test "a batch ends after four hours, and a late result still counts" {
 }
 
 test "a claim needs a volunteer, and builds that are recorded" {
-  with_catalog(chair => {
+  with_grid(chair => {
     put_build(chair, "edge-1", retired: true)
     expect post_claim(sign_up("ann"), ["firefox-1"]).status() == 403
     expect runs_of(post_claim(chair, ["firefox-1", "edge-1"])) == ["firefox-1:a", "firefox-1:b"]
@@ -82,7 +82,7 @@ test "a claim needs a volunteer, and builds that are recorded" {
 }
 
 test "a volunteer holds 500 runs at most" {
-  with_catalog(chair => {
+  with_grid(chair => {
     tests = List.filled_by(600, i => "t{i}")
     upload_tests(chair, tests)
     _ = map_feature(chair, "grid", tests)
@@ -96,7 +96,7 @@ test "a volunteer holds 500 runs at most" {
 }
 
 test "volunteers who claim at the same time get different runs" {
-  with_catalog(chair => {
+  with_grid(chair => {
     volunteers = [chair, admit(chair, "ann"), admit(chair, "bo")]
     batches =
       simulate(only: [], () => tasks.map_index(3, i => post_claim(volunteers[i], ["firefox-1"], 1)))
@@ -105,7 +105,7 @@ test "volunteers who claim at the same time get different runs" {
 }
 
 test "whatever fails, a retry gets one batch, and a result that was acknowledged is kept" {
-  with_catalog(chair => {
+  with_grid(chair => {
     claimer = chair.with_header("idempotency-key", "k")
     (_, reported) = simulate(() => {
       (post_claim(claimer, ["firefox-1"], 1), post_result(chair, "chrome-1", "a", :passed))

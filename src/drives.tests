@@ -5,36 +5,11 @@ import ./access { Role }
 import ./main {
   admit, batches_of, give_role, id_of, logged_in, offerers, send_offer, map_feature, offer_builds,
   post_claim, put_browser, put_build, runs_of, send_result, send_skips, skip_tests, skips_of,
-  upload_tests, with_folder, with_server,
+  upload_tests, with_folder, with_team, Team,
 }
 import ./verdicts { Outcome }
 
 with scenarios
-
-data Team { chair: TestClient, ann: TestClient, bob: TestClient, cyd: TestClient, dee: TestClient }
-
-// The builds are chrome-1 and edge-1 (blink), firefox-1 and safari-1. The feature "flex" has the
-// tests x and y, and "grid" has a, b and c. Nobody has an offer yet.
-fn with_team(scene: fn(Team)) {
-  with_server(() => {
-    chair = logged_in("chair")
-    for (browser, engine) in [
-      ("chrome", "blink"),
-      ("edge", "blink"),
-      ("firefox", "gecko"),
-      ("safari", "webkit"),
-    ] {
-      put_browser(chair, browser, engine)
-      put_build(chair, "{browser}-1")
-    }
-
-    upload_tests(chair, ["x", "y", "a", "b", "c"])
-    expect map_feature(chair, "flex", ["x", "y"]).status() == 200
-    expect map_feature(chair, "grid", ["a", "b", "c"]).status() == 200
-    (ann, bob) = (admit(chair, "ann"), admit(chair, "bob"))
-    scene(Team { chair, ann, bob, cyd: admit(chair, "cyd"), dee: admit(chair, "dee") })
-  })
-}
 
 fn with_offers(scene: fn(Team)) {
   with_team(team => {

@@ -73,37 +73,58 @@ pub fn put_browser(editor: TestClient, name: Str, engine: Str) {
     == 200
 }
 
-// Starts a server that has the builds chrome-1, edge-1 and firefox-1, and the feature "grid", whose
-// tests are a and b. The scene is given the chair.
-pub fn with_catalog(scene: fn(TestClient)) {
+const engines: Map<Text, Text> =
+  Map.of_pairs([("chrome", "blink"), ("edge", "blink"), ("firefox", "gecko"), ("safari", "webkit")])
+
+// Starts a server that has these browsers, each with one build such as "edge-1", and these features
+// with their tests. The scene is given the chair.
+fn with_catalog(browsers: [Str], features: [(Str, List<Text>)], scene: fn(TestClient)) {
   with_server(() => {
     chair = logged_in("chair")
-    for (browser, engine) in [("chrome", "blink"), ("edge", "blink"), ("firefox", "gecko")] {
-      put_browser(chair, browser, engine)
+    for browser in browsers {
+      put_browser(chair, browser, engines[browser])
       put_build(chair, "{browser}-1")
     }
 
-    upload_tests(chair, ["a", "b"])
-    expect map_feature(chair, "grid", ["a", "b"]).status() == 200
+    for (name, tests) in features {
+      upload_tests(chair, tests)
+      expect map_feature(chair, name, tests).status() == 200
+    }
+
     scene(chair)
   })
 }
 
-// Starts a server that has the builds chrome-1 and firefox-1, and the feature "f", whose one test x
-// has passed on firefox-1. The scene is given the chair.
-pub fn with_one_test(scene: fn(TestClient)) {
-  with_server(() => {
-    chair = logged_in("chair")
-    for (browser, engine) in [("chrome", "blink"), ("firefox", "gecko")] {
-      put_browser(chair, browser, engine)
-      put_build(chair, "{browser}-1")
-    }
+pub fn with_grid(scene: fn(TestClient)) {
+  with_catalog(["chrome", "edge", "firefox"], [("grid", ["a", "b"])], scene)
+}
 
-    upload_tests(chair, ["x"])
-    expect map_feature(chair, "f", ["x"]).status() == 200
+// The feature "f" lacks only a pass for x on chrome-1.
+pub fn with_one_test(scene: fn(TestClient)) {
+  with_catalog(["chrome", "firefox"], [("f", ["x"])], chair => {
     expect send_result(chair, "firefox-1", "x", :passed) == "recorded"
     scene(chair)
   })
+}
+
+pub data Team {
+  chair: TestClient,
+  ann: TestClient,
+  bob: TestClient,
+  cyd: TestClient,
+  dee: TestClient,
+}
+
+// Four volunteers work on two features at once. Nobody has an offer yet.
+pub fn with_team(scene: fn(Team)) {
+  with_catalog(
+    ["chrome", "edge", "firefox", "safari"],
+    [("flex", ["x", "y"]), ("grid", ["a", "b", "c"])],
+    chair => {
+      (ann, bob) = (admit(chair, "ann"), admit(chair, "bob"))
+      scene(Team { chair, ann, bob, cyd: admit(chair, "cyd"), dee: admit(chair, "dee") })
+    },
+  )
 }
 
 pub fn post_result(

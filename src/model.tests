@@ -6,7 +6,7 @@ import server/scenarios { TestClient, kill, move_clock, start }
 import ./access { Role }
 import ./main {
   admit, batches_of, give_role, map_feature, send_offer, post_claim, put_browser, put_build,
-  runs_of, send_result, skip_tests, skips_of, upload_tests, with_catalog,
+  runs_of, send_result, skip_tests, skips_of, upload_tests, with_grid,
 }
 import ./verdicts { Outcome }
 
@@ -515,7 +515,7 @@ fn add_history(
 
 test "the report and the queue agree with a plain model" (seed: u64) with scenarios {
   set_time_limit(5m)
-  with_catalog(chair => {
+  with_grid(chair => {
     volunteers = [chair] + others.map(name => admit(chair, name))
     put_build(chair, "firefox-2")
     upload_tests(chair, all_tests)
@@ -538,7 +538,7 @@ test "the report and the queue agree with a plain model" (seed: u64) with scenar
 // The steps above seldom have several volunteers change their minds about one test.
 test "a test that's fought over agrees with a plain model" (seed: u64) with scenarios {
   set_time_limit(5m)
-  with_catalog(chair => {
+  with_grid(chair => {
     volunteers = [chair] + (others + ["di", "ed"]).map(name => admit(chair, name))
     put_build(chair, "firefox-2")
     var model = Model {}, rng = random.new(seed)

@@ -3,13 +3,13 @@ import server/scenarios { day, hour, kill, minute, move_clock, start, stored_row
 import ./access { Role }
 import ./main {
   admit, batches_of, give_role, id_of, logged_in, offer_builds, offerers, post_claim, put_build,
-  send_offer, sign_up, with_catalog,
+  send_offer, sign_up, with_grid,
 }
 
 with scenarios
 
 test "an offer is saved with its builds sorted and named once, until it's replaced or ended" {
-  with_catalog(chair => {
+  with_grid(chair => {
     ann = admit(chair, "ann")
     expect ann.get("/me/offer").status() == 404
     made = ann.put(
@@ -33,7 +33,7 @@ test "an offer is saved with its builds sorted and named once, until it's replac
 }
 
 test "an offer that's refused leaves the last one as it was" {
-  with_catalog(chair => {
+  with_grid(chair => {
     ann = admit(chair, "ann")
     made = send_offer(ann, ["chrome-1"], day)
     expect send_offer(ann, [], day).status() == 400
@@ -55,7 +55,7 @@ test "an offer that's refused leaves the last one as it was" {
 }
 
 test "an offer can name 30 builds, for seven days" {
-  with_catalog(chair => {
+  with_grid(chair => {
     builds = List.filled_by(31, number => "edge-{number + 10}")
     for build in builds { put_build(chair, build, retired: true) }
     expect send_offer(chair, builds, day).status() == 400
@@ -64,7 +64,7 @@ test "an offer can name 30 builds, for seven days" {
 }
 
 test "an offer ends at its time, and the volunteer keeps their holds" {
-  with_catalog(chair => {
+  with_grid(chair => {
     offer_builds(chair, ["chrome-1"])
     _ = post_claim(chair, ["chrome-1"])
     move_clock(hour - minute)
@@ -79,7 +79,7 @@ test "an offer ends at its time, and the volunteer keeps their holds" {
 }
 
 test "editors list the offers by member id, a page at a time, without those that have ended" {
-  with_catalog(chair => {
+  with_grid(chair => {
     for (name, time) in [
       ("ann", minute),
       ("bob", day),
@@ -107,7 +107,7 @@ test "editors list the offers by member id, a page at a time, without those that
 }
 
 test "only an editor sees or ends another's offer" {
-  with_catalog(chair => {
+  with_grid(chair => {
     (ann, bob, eve) = (admit(chair, "ann"), admit(chair, "bob"), admit(chair, "eve", :editor))
     for volunteer in [ann, bob] { offer_builds(volunteer, ["edge-1"]) }
     bobs = "/offers/{id_of(chair, "bob")}"
@@ -124,7 +124,7 @@ test "only an editor sees or ends another's offer" {
 }
 
 test "an offer ends for good when its volunteer is dismissed, and outlasts any other new role" {
-  with_catalog(chair => {
+  with_grid(chair => {
     ann = admit(chair, "ann")
     offer_builds(ann, ["edge-1"])
     for role in [Role.editor, :volunteer] {
@@ -140,7 +140,7 @@ test "an offer ends for good when its volunteer is dismissed, and outlasts any o
 }
 
 test "an offer ends as its volunteer leaves, and not if that's refused" {
-  with_catalog(chair => {
+  with_grid(chair => {
     ann = admit(chair, "ann")
     offer_builds(ann, ["edge-1"])
     move_clock(11 * minute)
@@ -152,7 +152,7 @@ test "an offer ends as its volunteer leaves, and not if that's refused" {
 
 test "an offer that races with its volunteer's dismissal or leaving doesn't outlast it" {
   is_dismissed = each(true, false)
-  with_catalog(chair => {
+  with_grid(chair => {
     ann = admit(chair, "ann")
     role_path = "/members/{id_of(chair, "ann")}/role"
     statuses = simulate(only: [], () => tasks.map_index(2, i => match (i, is_dismissed) {

@@ -1,7 +1,7 @@
 import server/scenarios { TestClient }
 import ./main {
   admit, map_feature, post_claim, put_browser, put_build, runs_of, send_result, upload_tests,
-  with_catalog,
+  with_grid,
 }
 
 with scenarios
@@ -15,7 +15,7 @@ fn pass_grid(volunteer: TestClient, builds: [Str]) {
 }
 
 test "a feature is proven by two engines, until one of its tests changes" {
-  with_catalog(chair => {
+  with_grid(chair => {
     pass_grid(chair, ["chrome-1", "edge-1"])
     expect chair.get("/report").int_at("open.0.runs_left") == 2
     pass_grid(chair, ["firefox-1"])
@@ -32,7 +32,7 @@ test "a feature is proven by two engines, until one of its tests changes" {
 }
 
 test "a proof ends if its browsers turn out to share an engine, or a result is disputed" {
-  with_catalog(chair => {
+  with_grid(chair => {
     pass_grid(chair, ["chrome-1", "firefox-1"])
     put_browser(chair, "firefox", "blink")
     expect chair.get("/report").text_at("at_risk.0.reason") == "too_few_engines"
@@ -46,7 +46,7 @@ test "a proof ends if its browsers turn out to share an engine, or a result is d
 }
 
 test "correcting a build's browser applies to its past results" {
-  with_catalog(chair => {
+  with_grid(chair => {
     pass_grid(chair, ["chrome-1", "edge-1"])
     expect chair.put("/builds/edge-1", `{"browser":"firefox"}`).status() == 200
     expect chair.get("/report").json_at("proven.0.pair.1") == `{"build":"edge-1","engine":"gecko"}`
@@ -54,7 +54,7 @@ test "correcting a build's browser applies to its past results" {
 }
 
 test "a failure puts a feature at risk, and a new build has to pass everything itself" {
-  with_catalog(chair => {
+  with_grid(chair => {
     pass_grid(chair, ["chrome-1"])
     _ = send_result(chair, "edge-1", "a", :failed)  // Blink has qualified, so this blocks nothing.
     _ = send_result(chair, "firefox-1", "a", :passed)
@@ -73,7 +73,7 @@ test "a failure puts a feature at risk, and a new build has to pass everything i
 }
 
 test "a feature at risk lists each failed test, with each build that failed it" {
-  with_catalog(chair => {
+  with_grid(chair => {
     for build in ["chrome-1", "edge-1", "firefox-1"] { _ = send_result(chair, build, "a", :failed) }
     _ = send_result(chair, "edge-1", "b", :failed)
     expect chair.get("/report").json_at("at_risk.0.blocking_tests")
@@ -84,7 +84,7 @@ test "a feature at risk lists each failed test, with each build that failed it" 
 }
 
 test "an open feature lists a failure outside its closest pair, until that build is retired" {
-  with_catalog(chair => {
+  with_grid(chair => {
     for build in ["chrome-1", "firefox-1"] { _ = send_result(chair, build, "a", :passed) }
     _ = send_result(chair, "edge-1", "a", :failed)
     unrun = `{"test":"b","failed_in":[],"disputed_in":[],"unrun_in":["chrome-1","firefox-1"],`
@@ -100,7 +100,7 @@ test "an open feature lists a failure outside its closest pair, until that build
 }
 
 test "a retired build doesn't count while it has an unrun test" {
-  with_catalog(chair => {
+  with_grid(chair => {
     pass_grid(chair, ["chrome-1"])
     _ = send_result(chair, "firefox-1", "a", :passed)
     for build in ["chrome-1", "firefox-1"] { put_build(chair, build, retired: true) }
@@ -125,7 +125,7 @@ const too_few_engines =
   `[{"feature":"grid","title":"grid","reason":"too_few_engines","blocking_tests":[]}]`
 
 test "a dispute on a retired build is shown, and handed to one other volunteer to settle" {
-  with_catalog(chair => {
+  with_grid(chair => {
     disputers = dispute_on_retired(chair, ["a", "b"])
     expect chair.get("/report").json_at("open")
       == `[{"feature":"grid","title":"grid","pair":[{"build":"chrome-1","engine":"blink"},`
@@ -146,7 +146,7 @@ test "a dispute on a retired build is shown, and handed to one other volunteer t
 }
 
 test "a retired build stops counting once its dispute ends in a failure" {
-  with_catalog(chair => {
+  with_grid(chair => {
     _ = dispute_on_retired(chair, ["a", "b"])
     cyd = admit(chair, "cyd")
     expect runs_of(post_claim(cyd, ["firefox-1"])) == ["firefox-1:a"]
@@ -157,7 +157,7 @@ test "a retired build stops counting once its dispute ends in a failure" {
 }
 
 test "nobody is asked to settle a dispute on a retired build that has an unrun test" {
-  with_catalog(chair => {
+  with_grid(chair => {
     _ = dispute_on_retired(chair, ["a"])
     expect chair.get("/report").json_at("at_risk") == too_few_engines
     expect post_claim(admit(chair, "cyd"), ["firefox-1"]).status() == 204
@@ -165,7 +165,7 @@ test "nobody is asked to settle a dispute on a retired build that has an unrun t
 }
 
 test "features share their tests' results, and one with no tests is at risk" {
-  with_catalog(chair => {
+  with_grid(chair => {
     pass_grid(chair, ["chrome-1", "firefox-1"])
     _ = map_feature(chair, "gap", ["b"])
     _ = map_feature(chair, "empty", [])

@@ -3,13 +3,13 @@ import server/scenarios { TestClient, becomes_true, kill, power_loss, set_disk_f
 import server/two_worlds
 import ./main {
   admit, give_role, id_of, logged_in, offer_builds, post_claim, post_result, runs_of, send_result,
-  sign_up, upload_tests, with_catalog, with_folder, with_one_test, before_corrections,
+  sign_up, upload_tests, with_grid, with_folder, with_one_test, before_corrections,
 }
 
 with scenarios
 
 test "a conflict waits for another volunteer, even across a crash" {
-  with_catalog(chair => {
+  with_grid(chair => {
     (ann, bo, cy) = (admit(chair, "ann"), admit(chair, "bo"), admit(chair, "cy"))
     expect send_result(ann, "chrome-1", "a", :passed) == "recorded"
     expect send_result(ann, "chrome-1", "a", :passed) == "already_known"
@@ -34,7 +34,7 @@ fn shown_for_a(chair: TestClient) -> (Text, Int) {
 }
 
 test "a result that's changed during a dispute is saved once, and counts like any other" {
-  with_catalog(chair => {
+  with_grid(chair => {
     (ann, bob) = (admit(chair, "ann"), admit(chair, "bob"))
     _ = send_result(ann, "chrome-1", "a", :passed)
     _ = send_result(bob, "chrome-1", "a", :failed)
@@ -51,7 +51,7 @@ test "a result that's changed during a dispute is saved once, and counts like an
 }
 
 test "giving way doesn't end a dispute, which is still handed to another volunteer" {
-  with_catalog(chair => {
+  with_grid(chair => {
     (ann, bob, cyd) = (admit(chair, "ann"), admit(chair, "bob"), admit(chair, "cyd"))
     _ = send_result(ann, "chrome-1", "a", :passed)
     _ = send_result(bob, "chrome-1", "a", :failed)
@@ -130,7 +130,7 @@ test "a folder that lost a correction opens with its verdict, and takes the corr
 }
 
 test "changing a test voids its results, and no others" {
-  with_catalog(chair => {
+  with_grid(chair => {
     for name in ["a", "b"] {
       expect send_result(chair, "chrome-1", name, :passed) == "recorded"
     }
@@ -149,7 +149,7 @@ test "changing a test voids its results, and no others" {
 }
 
 test "a submission with a mistake saves nothing" {
-  with_catalog(chair => {
+  with_grid(chair => {
     good = `{"test":"a","revision":1,"build":"chrome-1","outcome":"passed"}`
     for (from, to, code) in [
       (`"a"`, `"x"`, "unknown_test"),
@@ -168,7 +168,7 @@ test "a submission with a mistake saves nothing" {
 }
 
 test "each result in a submission gets its own receipt, and an outdated one is skipped" {
-  with_catalog(chair => {
+  with_grid(chair => {
     upload_tests(chair, ["b"], "v2")
     forms = [
       `{"test":"a","revision":1,"build":"chrome-1","outcome":"passed"}`,
@@ -188,7 +188,7 @@ test "each result in a submission gets its own receipt, and an outdated one is s
 }
 
 test "results outlast their volunteers, and being admitted again doesn't make one another" {
-  with_catalog(chair => {
+  with_grid(chair => {
     (ann, bo) = (admit(chair, "ann"), admit(chair, "bo"))
     _ = send_result(ann, "chrome-1", "a", :passed)
     _ = send_result(bo, "chrome-1", "a", :failed)
@@ -203,7 +203,7 @@ test "results outlast their volunteers, and being admitted again doesn't make on
 }
 
 test "conflicting results that arrive together are both kept" {
-  with_catalog(chair => {
+  with_grid(chair => {
     volunteers = [admit(chair, "ann"), admit(chair, "bo")]
     receipts = simulate(only: [], () => tasks.map_index(2, i => {
       send_result(volunteers[i], "chrome-1", "a", Outcome.all[i])
@@ -215,7 +215,7 @@ test "conflicting results that arrive together are both kept" {
 }
 
 test "whatever fails, the runs that are shown are those that a restart finds" {
-  with_catalog(chair => {
+  with_grid(chair => {
     volunteers = [admit(chair, "ann"), admit(chair, "bo")]
     _ = send_result(chair, "chrome-1", "a", :passed)
     replies = simulate(() => tasks.map_index(2, i => {
@@ -232,7 +232,7 @@ test "whatever fails, the runs that are shown are those that a restart finds" {
 }
 
 test "on a full disk, a refused result isn't counted, and the rest can be read even after a start" {
-  with_catalog(chair => {
+  with_grid(chair => {
     _ = send_result(chair, "chrome-1", "a", :passed)
     shown = chair.get("/results?test=a").body
     set_disk_fault(:full)
@@ -288,7 +288,7 @@ test "however long a disk stays full, and however often people retry, results so
 
 test "a volunteer can't tell who reported what in a dispute" {
   two_worlds.run(
-    scene => with_catalog(_ => scene()),
+    scene => with_grid(_ => scene()),
     worlds => {
       chair = logged_in("chair")
       (ann, bo) = (admit(chair, "ann"), admit(chair, "bo"))

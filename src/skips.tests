@@ -4,13 +4,13 @@ import server/scenarios { kill, minute, move_clock, start, stored_rows }
 import ./access { Role }
 import ./main {
   admit, give_role, send_skips, skip_tests, skips_of, batches_of, post_claim, runs_of, upload_tests,
-  with_catalog,
+  with_grid,
 }
 
 with scenarios
 
 test "a list is saved with its tests sorted and named once, until it's replaced" {
-  with_catalog(chair => {
+  with_grid(chair => {
     ann = admit(chair, "ann")
     expect ann.get("/me/skips").body == `{"tests":[]}`
     made = send_skips(ann, ["b", "a", "b"])
@@ -27,7 +27,7 @@ test "a list is saved with its tests sorted and named once, until it's replaced"
 }
 
 test "a list that's refused leaves the last one as it was" {
-  with_catalog(chair => {
+  with_grid(chair => {
     skip_tests(chair, ["b"])
     expect send_skips(chair, List.filled(201, "a")).status() == 400
     expect send_skips(chair, ["a b"]).status() == 400
@@ -42,7 +42,7 @@ test "a list that's refused leaves the last one as it was" {
 }
 
 test "a list can have 200 of the longest names, even if each of their characters is escaped" {
-  with_catalog(chair => {
+  with_grid(chair => {
     tests = List.filled_by(200, number => "{number}".pad_start(200, '<'))
     upload_tests(chair, tests)
     body = json.object().put("tests", tests).finish().replace("<", `\u003c`)
@@ -51,7 +51,7 @@ test "a list can have 200 of the longest names, even if each of their characters
 }
 
 test "a list outlasts any change of role, though an applicant can't use it" {
-  with_catalog(chair => {
+  with_grid(chair => {
     ann = admit(chair, "ann")
     skip_tests(ann, ["a"])
     expect give_role(chair, "ann", :applicant).status() == 200
@@ -63,7 +63,7 @@ test "a list outlasts any change of role, though an applicant can't use it" {
 }
 
 test "a list is deleted as its volunteer leaves, and not if that's refused" {
-  with_catalog(chair => {
+  with_grid(chair => {
     ann = admit(chair, "ann")
     for volunteer in [chair, ann] { skip_tests(volunteer, ["a"]) }
     expect give_role(chair, "ann", each(Role.applicant, :volunteer)).status() == 200
@@ -75,7 +75,7 @@ test "a list is deleted as its volunteer leaves, and not if that's refused" {
 }
 
 test "a list that races with its volunteer's leaving doesn't outlast it" {
-  with_catalog(chair => {
+  with_grid(chair => {
     ann = admit(chair, "ann")
     statuses = simulate(only: [], () => tasks.map_index(2, i => match i {
       0 => ann.delete("/me").status()
@@ -87,7 +87,7 @@ test "a list that races with its volunteer's leaving doesn't outlast it" {
 }
 
 test "a skip that races with claims leaves its volunteer holding just the other test" {
-  with_catalog(chair => {
+  with_grid(chair => {
     (ann, bob) = (admit(chair, "ann"), admit(chair, "bob"))
     replies = simulate(only: [], () => tasks.map_index(3, i => match i {
       0 => send_skips(ann, ["a"])
