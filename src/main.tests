@@ -127,6 +127,20 @@ pub fn with_team(scene: fn(Team)) {
   )
 }
 
+// Returns one result of a submission, as JSON.
+pub fn result_form(build: Str, test: Str, outcome: Outcome, revision: Int = 1) -> Text {
+  json.object()
+    .put("test", test)
+    .put("revision", revision)
+    .put("build", build)
+    .put("outcome", outcome)
+    .finish()
+}
+
+pub fn submit(volunteer: TestClient, forms: [Text]) -> Reply {
+  volunteer.post("/results", `{"results":[` + forms.join(",") + "]}")
+}
+
 pub fn post_result(
   volunteer: TestClient,
   build: Str,
@@ -134,12 +148,7 @@ pub fn post_result(
   outcome: Outcome,
   revision: Int = 1,
 ) -> Reply {
-  form = json.object()
-    .put("test", test)
-    .put("revision", revision)
-    .put("build", build)
-    .put("outcome", outcome)
-  volunteer.post("/results", `{"results":[` + form.finish() + "]}")
+  submit(volunteer, [result_form(build, test, outcome, revision)])
 }
 
 // Returns the result's receipt.
@@ -151,6 +160,14 @@ pub fn send_result(
   revision: Int = 1,
 ) -> Text {
   post_result(volunteer, build, test, outcome, revision).text_at("receipts.0")
+}
+
+// Returns a test's verdict on the first build that has runs, how many runs it has there, and the
+// report's list that the scene's one feature is in.
+pub fn shown_for(editor: TestClient, test: Str) -> (Text, Int, Text) {
+  (shown, report) = (editor.get("/results?test={test}"), editor.get("/report"))
+  lists = ["proven", "open", "at_risk"].filter(list => report.int_at("{list}.size") == 1)
+  (shown.text_at("builds.0.verdict"), shown.int_at("builds.0.runs.size"), lists.join(" "))
 }
 
 // Offers these builds for this long from now. A change's time is in whole milliseconds.

@@ -3,7 +3,8 @@ import server/scenarios { TestClient, becomes_true, kill, power_loss, set_disk_f
 import server/two_worlds
 import ./main {
   admit, give_role, id_of, logged_in, offer_builds, post_claim, post_result, runs_of, send_result,
-  sign_up, upload_tests, with_grid, with_folder, with_one_test, before_corrections,
+  sign_up, upload_tests, with_grid, with_folder, with_one_test, before_corrections, result_form,
+  shown_for, submit,
 }
 
 with scenarios
@@ -20,17 +21,9 @@ test "a conflict waits for another volunteer, even across a crash" {
     expect send_result(ann, "chrome-1", "a", :failed) == "needs_another_volunteer"
     expect chair.get("/results?test=a").text_at("builds.0.verdict") == "disputed"
     expect send_result(cy, "chrome-1", "a", :failed) == "recorded"
-
-    shown = chair.get("/results?test=a")
-    expect shown.text_at("builds.0.verdict") == "failed" and shown.int_at("builds.0.runs.size") == 4
+    expect shown_for(chair, "a") == ("failed", 4, "open")
     expect ann.get("/results?test=a").status() == 403
   })
-}
-
-// Returns the verdict on `a` for the first build that has runs, and how many it has.
-fn shown_for_a(chair: TestClient) -> (Text, Int) {
-  shown = chair.get("/results?test=a")
-  (shown.text_at("builds.0.verdict"), shown.int_at("builds.0.runs.size"))
 }
 
 test "a result that's changed during a dispute is saved once, and counts like any other" {
@@ -40,13 +33,13 @@ test "a result that's changed during a dispute is saved once, and counts like an
     _ = send_result(bob, "chrome-1", "a", :failed)
     for receipt in ["needs_another_volunteer", "already_known"] {
       expect send_result(ann, "chrome-1", "a", :failed) == receipt
-      expect shown_for_a(chair) == ("disputed", 3)
+      expect shown_for(chair, "a") == ("disputed", 3, "open")
     }
 
     _ = send_result(admit(chair, "cyd"), "chrome-1", "a", :passed)
-    expect shown_for_a(chair) == ("disputed", 4)
+    expect shown_for(chair, "a") == ("disputed", 4, "open")
     _ = send_result(admit(chair, "dee"), "chrome-1", "a", :failed)
-    expect shown_for_a(chair) == ("failed", 5)
+    expect shown_for(chair, "a") == ("failed", 5, "open")
   })
 }
 
@@ -56,27 +49,20 @@ test "giving way doesn't end a dispute, which is still handed to another volunte
     _ = send_result(ann, "chrome-1", "a", :passed)
     _ = send_result(bob, "chrome-1", "a", :failed)
     _ = send_result(bob, "chrome-1", "a", :passed)
-    expect shown_for_a(chair) == ("disputed", 3)
+    expect shown_for(chair, "a") == ("disputed", 3, "open")
 
     kill()
     start([])
-    expect shown_for_a(chair) == ("disputed", 3)
+    expect shown_for(chair, "a") == ("disputed", 3, "open")
     expect runs_of(post_claim(bob, ["chrome-1"])) == ["chrome-1:b"]
     expect runs_of(post_claim(cyd, ["chrome-1"])) == ["chrome-1:a"]
     _ = send_result(cyd, "chrome-1", "a", :passed)
-    expect shown_for_a(chair) == ("passed", 4)
+    expect shown_for(chair, "a") == ("passed", 4, "open")
   })
 }
 
 fn report_x(volunteer: TestClient, outcome: Outcome) -> Text {
   send_result(volunteer, "chrome-1", "x", outcome)
-}
-
-// Returns the verdict on x for chrome-1, how many runs it has, and the report's list that f is in.
-fn shown_for_x(chair: TestClient) -> (Text, Int, Text) {
-  (shown, report) = (chair.get("/results?test=x"), chair.get("/report"))
-  lists = ["proven", "open", "at_risk"].filter(list => report.int_at("{list}.size") == 1)
-  (shown.text_at("builds.0.verdict"), shown.int_at("builds.0.runs.size"), lists.join(" "))
 }
 
 test "a correction to a failure that stands is saved, and counts against later passes" {
@@ -86,20 +72,20 @@ test "a correction to a failure that stands is saved, and counts against later p
     _ = report_x(bob, :passed)
     _ = report_x(admit(chair, "cyd"), :failed)
     expect report_x(bob, :failed) == "recorded"
-    expect shown_for_x(chair) == ("failed", 4, "at_risk")
+    expect shown_for(chair, "x") == ("failed", 4, "at_risk")
     kill()
     start([])
     expect Outcome.all.all(outcome => report_x(bob, outcome) == "already_known")
-    expect shown_for_x(chair) == ("failed", 4, "at_risk")
+    expect shown_for(chair, "x") == ("failed", 4, "at_risk")
 
     for name in ["dee", "eve"] { _ = report_x(admit(chair, name), :passed) }
-    expect shown_for_x(chair) == ("disputed", 6, "open")
+    expect shown_for(chair, "x") == ("disputed", 6, "open")
     expect chair.get("/report").int_at("open.0.runs_left") == 1
     fay = admit(chair, "fay")
     expect post_claim(bob, ["chrome-1"]).status() == 204
     expect runs_of(post_claim(fay, ["chrome-1"])) == ["chrome-1:x"]
     _ = report_x(fay, :failed)
-    expect shown_for_x(chair) == ("failed", 7, "at_risk")
+    expect shown_for(chair, "x") == ("failed", 7, "at_risk")
   })
 }
 
@@ -110,22 +96,22 @@ test "a correction to a pass that stands leaves the feature proven, and counts i
     _ = report_x(bob, :failed)
     _ = report_x(admit(chair, "cyd"), :passed)
     expect report_x(bob, :passed) == "recorded"
-    expect shown_for_x(chair) == ("passed", 4, "proven")
+    expect shown_for(chair, "x") == ("passed", 4, "proven")
 
     _ = report_x(admit(chair, "dee"), :failed)
-    expect shown_for_x(chair) == ("disputed", 5, "open")
+    expect shown_for(chair, "x") == ("disputed", 5, "open")
     expect report_x(ann, :failed) == "needs_another_volunteer"
     _ = report_x(admit(chair, "eve"), :passed)
-    expect shown_for_x(chair) == ("passed", 7, "proven")
+    expect shown_for(chair, "x") == ("passed", 7, "proven")
   })
 }
 
 test "a folder that lost a correction opens with its verdict, and takes the correction again" {
   with_folder(before_corrections, () => {
     chair = logged_in("chair")
-    expect shown_for_x(chair) == ("passed", 5, "proven")
+    expect shown_for(chair, "x") == ("passed", 5, "proven")
     expect report_x(logged_in("bob"), :failed) == "recorded"
-    expect shown_for_x(chair) == ("disputed", 6, "open")
+    expect shown_for(chair, "x") == ("disputed", 6, "open")
   })
 }
 
@@ -148,37 +134,18 @@ test "changing a test voids its results, and no others" {
   })
 }
 
-test "a submission with a mistake saves nothing" {
-  with_grid(chair => {
-    good = `{"test":"a","revision":1,"build":"chrome-1","outcome":"passed"}`
-    for (from, to, code) in [
-      (`"a"`, `"x"`, "unknown_test"),
-      ("chrome-1", "chrome-9", "unknown_build"),
-      (":1,", ":2,", "unknown_revision"),
-      (":1,", ":0,", "unknown_revision"),
-    ] {
-      reply = chair.post("/results", `{"results":[` + "{good},{good.replace(from, to)}]}")
-      expect reply.status() == 422 and reply.text_at("error") == code
-    }
-
-    expect sign_up("ann").post("/results", `{"results":[` + "{good}]}").status() == 403
-    expect chair.get("/results?test=a").int_at("builds.size") == 0
-    expect chair.get("/results?test=x").status() == 404
-  })
-}
-
 test "each result in a submission gets its own receipt, and an outdated one is skipped" {
   with_grid(chair => {
     upload_tests(chair, ["b"], "v2")
     forms = [
-      `{"test":"a","revision":1,"build":"chrome-1","outcome":"passed"}`,
-      `{"test":"b","revision":1,"build":"chrome-1","outcome":"failed"}`,
-      `{"test":"a","revision":1,"build":"chrome-1","outcome":"passed"}`,
-      `{"test":"a","revision":1,"build":"chrome-1","outcome":"failed"}`,
-      `{"test":"b","revision":2,"build":"edge-1","outcome":"passed"}`,
+      result_form("chrome-1", "a", :passed),
+      result_form("chrome-1", "b", :failed),
+      result_form("chrome-1", "a", :passed),
+      result_form("chrome-1", "a", :failed),
+      result_form("edge-1", "b", :passed, revision: 2),
     ]
 
-    expect chair.post("/results", `{"results":[` + forms.join(",") + "]}").json_at("receipts")
+    expect submit(chair, forms).json_at("receipts")
       == `["recorded","outdated","already_known","recorded","recorded"]`
     expect chair.get("/results?test=a").text_at("builds.0.verdict") == "disputed"
     shown = chair.get("/results?test=b")
@@ -282,7 +249,7 @@ test "however long a disk stays full, and however often people retry, results so
       wait(1s)
     }
 
-    expect shown_for_x(chair) == ("passed", 3, "proven")
+    expect shown_for(chair, "x") == ("passed", 3, "proven")
   })
 }
 
@@ -316,39 +283,42 @@ test "a volunteer can't tell who reported what in a dispute" {
   )
 }
 
-test "a submission that's refused names its first mistake" {
-  with_one_test(chair => {
-    ann = admit(chair, "ann")
-    good = `{"test":"x","revision":1,"build":"chrome-1","outcome":"passed"}`
-    forms = [good, good.replace("chrome-1", "nope"), good.replace(`"x"`, `"nope"`)]
-    reply = ann.post("/results", `{"results":[` + forms.join(",") + "]}")
-    expect reply.status() == 422 and reply.text_at("error") == "unknown_build"
-    expect reply.text_at("message").contains("results[1]")
-    expect chair.get("/results?test=x").int_at("builds.size") == 1
-
-    early = post_result(ann, "chrome-1", "x", :passed, revision: 2)
-    expect early.status() == 422 and early.text_at("error") == "unknown_revision"
-    expect early.text_at("message").contains("results[0]")
+test "an applicant's result isn't saved, and an unknown test has no results to show" {
+  with_grid(chair => {
+    expect post_result(sign_up("ann"), "chrome-1", "a", :passed).status() == 403
+    expect chair.get("/results?test=a").int_at("builds.size") == 0
+    expect chair.get("/results?test=x").status() == 404
   })
 }
 
-type Mistake = nothing | unknown_test | unknown_build | unknown_revision
+// What may be wrong with a pass for x on chrome-1, and the error that it gets.
+table Mistake    | test: Str | build: Str | revision: Int | code: Str {
+  unknown_build  | "x"       | "nope"     | 1             | "unknown_build"
+  unknown_test   | "nope"    | "chrome-1" | 1             | "unknown_test"
+  later_revision | "x"       | "chrome-1" | 2             | "unknown_revision"
+  revision_zero  | "x"       | "chrome-1" | 0             | "unknown_revision"
+}
 
-test "whatever mistakes a submission has, the first is named" (mistakes: [Mistake; 12]) {
-  good = `{"test":"x","revision":1,"build":"chrome-1","outcome":"passed"}`
-  forms = mistakes.map(mistake => match mistake {
-    :nothing => copy good
-    :unknown_test => good.replace(`"x"`, `"nope"`)
-    :unknown_build => good.replace("chrome-1", "nope")
-    :unknown_revision => good.replace(":1,", ":2,")
-  })
+fn form_with(mistake: Mistake?) -> Text {
+  made = mistake else return result_form("chrome-1", "x", :passed)
+  result_form(made.build, made.test, :passed, made.revision)
+}
+
+test "a submission with mistakes saves nothing, and the first is named" (drawn: [Mistake?; 12]) {
+  // Whatever is drawn, each kind is tried both at the start and after a good result.
+  var mistakes = copy drawn[..]
+  for kind in Mistake.all { mistakes.extend([none, some(kind)]) }
+  mistakes.extend([none, none])
 
   with_one_test(chair => {
+    ann = admit(chair, "ann")
     for from in 0..mistakes.size {
-      reply = chair.post("/results", `{"results":[` + forms[from..].join(",") + "]}")
-      if mistakes[from..].find_where(mistake => mistake is not :nothing) is some(first) {
-        expect reply.status() == 422 and reply.text_at("error") == mistakes[from + first].name
+      sent = mistakes[from..]
+      reply = submit(ann, sent.map(form_with))
+      if sent.find_where(it => it is not none) is some(first) and sent[first] is some(mistake) {
+        expect reply.status() == 422 and reply.text_at("error") == mistake.code
         expect reply.text_at("message").contains("results[{first}]")
+        expect chair.get("/results?test=x").int_at("builds.size") == 1
       } else {
         expect reply.status() == 200
       }
