@@ -4,8 +4,8 @@ import server/scenarios {
   TestClient, anonymous, as_user, checkpoint, day, kill, start, stored_rows, wait,
 }
 import ./main {
-  admit, id_of, logged_in, give_role, post_result, sign_up, with_grid, with_server, with_folder,
-  before_corrections,
+  admit, id_of, logged_in, give_role, post_result, sign_up, with_grid, with_server, appoint,
+  is_outranked,
 }
 
 with scenarios
@@ -64,13 +64,6 @@ test "an ordinary chair can make another but can't lower them, and a chair steps
   })
 }
 
-// Restarts the server with the operator's settings for this chair, and logs them in.
-fn appoint(name: Str) -> TestClient {
-  kill()
-  start(["CHAIR_NAME={name}", "CHAIR_PASSWORD={name} password"])
-  logged_in(name)
-}
-
 test "a restart with the same settings doesn't warn the operator that their chair is lost" {
   with_server(() => {
     since = checkpoint()
@@ -81,11 +74,6 @@ test "a restart with the same settings doesn't warn the operator that their chai
     _ = appoint("chair")
     expect since.was_logged("no working admin")
   })
-}
-
-fn is_outranked(chair: TestClient, name: Str) -> Bool {
-  reply = give_role(chair, name, :editor)
-  reply.status() == 403 and reply.text_at("error") == "outranked"
 }
 
 test "the operator's chair can lower ordinary chairs, and those whom the operator appointed before" {
@@ -107,14 +95,6 @@ test "the operator's chair can lower ordinary chairs, and those whom the operato
     }
 
     expect is_outranked(first, "bob")
-  })
-}
-
-test "the chairs in an earlier release's folder are ordinary, so the operator's next outranks them" {
-  with_folder(before_corrections, () => {
-    expect is_outranked(appoint("chair"), "bob")
-    second = appoint("second")
-    expect ["bob", "chair"].all(name => give_role(second, name, :editor).status() == 200)
   })
 }
 

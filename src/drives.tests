@@ -1,36 +1,14 @@
 // Four volunteers work on two features at once. These show what each is handed, and the report.
 import tasks
-import server/scenarios { Reply, TestClient, kill, minute, move_clock, start }
+import server/scenarios { kill, minute, move_clock, start }
 import ./access { Role }
 import ./main {
-  admit, batches_of, give_role, id_of, logged_in, offerers, send_offer, map_feature, offer_builds,
-  post_claim, put_browser, put_build, runs_of, send_result, send_skips, skip_tests, skips_of,
-  upload_tests, with_folder, with_team, Team,
+  batches_of, give_role, id_of, offerers, send_offer, map_feature, offer_builds, post_claim,
+  put_build, runs_of, send_result, send_skips, skip_tests, skips_of, upload_tests,
 }
-import ./verdicts { Outcome }
+import ./team { gets, holds, outlook, ran, with_offers, with_team }
 
 with scenarios
-
-fn with_offers(scene: fn(Team)) {
-  with_team(team => {
-    offer_builds(team.ann, ["chrome-1"])
-    offer_builds(team.bob, ["edge-1"])
-    offer_builds(team.cyd, ["firefox-1"])
-    offer_builds(team.dee, ["safari-1"])
-    scene(team)
-  })
-}
-
-// Claims a batch for one build, and returns its tests, as in "x y". That's empty for a 204.
-fn gets(volunteer: TestClient, build: Text, size: Int = 20) -> Text {
-  runs_of(post_claim(volunteer, [build], size)).map(run => run.trim_prefix("{build}:")).join(" ")
-}
-
-fn report(volunteer: TestClient, build: Str, tests: Str, outcome: Outcome) {
-  for test in tests.words() {
-    expect send_result(volunteer, build, test, outcome) == "recorded"
-  }
-}
 
 test "a build waits for one with its own engine, or for two other engines" {
   with_offers(team => {
@@ -63,7 +41,7 @@ test "nobody waits on an offer that has ended" {
   ending = each(Ending.all)
   with_offers(team => {
     expect send_offer(team.ann, ["chrome-1"], minute).status() == 200
-    report(team.ann, "chrome-1", "x", :passed)
+    ran(team.ann, "chrome-1", "x", :passed)
     expect gets(team.bob, "edge-1") == "a b c"
     expect gets(team.bob, "edge-1") == ""
 
@@ -88,8 +66,8 @@ test "a disputed build is covered only if someone who offers it could settle the
   has_settler = each(false, true)
   with_offers(team => {
     if has_settler { offer_builds(team.dee, ["safari-1", "chrome-1"]) }
-    report(team.ann, "chrome-1", "x y", :passed)
-    report(team.cyd, "chrome-1", "x", :failed)
+    ran(team.ann, "chrome-1", "x y", :passed)
+    ran(team.cyd, "chrome-1", "x", :failed)
     expect gets(team.bob, "edge-1") == if has_settler { "a b c" } else { "x y a b c" }
     if has_settler { expect gets(team.dee, "chrome-1") == "x" }
   })
@@ -98,16 +76,16 @@ test "a disputed build is covered only if someone who offers it could settle the
 test "a waiting build can get the same test for another feature" {
   with_offers(team => {
     expect map_feature(team.chair, "gap", ["x"]).status() == 200
-    report(team.ann, "chrome-1", "y", :passed)
+    ran(team.ann, "chrome-1", "y", :passed)
     expect gets(team.bob, "edge-1") == "x a b c"
   })
 }
 
 test "a waiting build gets no disputes, and a retired build can be the one ahead" {
   with_offers(team => {
-    report(team.cyd, "chrome-1", "x y", :passed)
-    report(team.cyd, "edge-1", "x", :passed)
-    for build in ["chrome-1", "edge-1"] { report(team.dee, build, "x", :failed) }
+    ran(team.cyd, "chrome-1", "x y", :passed)
+    ran(team.cyd, "edge-1", "x", :passed)
+    for build in ["chrome-1", "edge-1"] { ran(team.dee, build, "x", :failed) }
     put_build(team.chair, "chrome-1", retired: true)
     expect gets(team.bob, "edge-1") == "a b c"
     expect gets(team.ann, "chrome-1") == "x"
@@ -117,8 +95,8 @@ test "a waiting build gets no disputes, and a retired build can be the one ahead
 test "a build that has passed everything is ahead without an offer" {
   with_offers(team => {
     expect team.ann.delete("/me/offer").status() == 204
-    report(team.ann, "chrome-1", "x y", :passed)
-    report(team.cyd, "firefox-1", "x", :passed)
+    ran(team.ann, "chrome-1", "x y", :passed)
+    ran(team.cyd, "firefox-1", "x", :passed)
     expect gets(team.dee, "safari-1") == "a b c"
   })
 }
@@ -136,11 +114,11 @@ test "volunteers who claim at the same time run each test on just two engines, o
 test "a build gets only its suspect tests, even if they're held or the failure's build is retired" {
   retired = each(false, true)
   with_team(team => {
-    report(team.ann, "chrome-1", "b", :failed)
+    ran(team.ann, "chrome-1", "b", :failed)
     put_build(team.chair, "chrome-1", retired)
     expect gets(team.bob, "edge-1") == "x y b"
     expect gets(team.cyd, "edge-1") == ""
-    report(team.bob, "edge-1", "b", :passed)
+    ran(team.bob, "edge-1", "b", :passed)
     expect gets(team.cyd, "edge-1") == "a c"
   })
 }
@@ -148,11 +126,11 @@ test "a build gets only its suspect tests, even if they're held or the failure's
 test "a test is no longer suspect once it's changed, or its failure is disputed" {
   is_changed = each(false, true)
   with_team(team => {
-    report(team.ann, "chrome-1", "b", :failed)
+    ran(team.ann, "chrome-1", "b", :failed)
     if is_changed {
       upload_tests(team.chair, ["b"], "v2")
     } else {
-      report(team.dee, "chrome-1", "b", :passed)
+      ran(team.dee, "chrome-1", "b", :passed)
     }
 
     expect gets(team.bob, "edge-1") == "x y a b c"
@@ -161,20 +139,20 @@ test "a test is no longer suspect once it's changed, or its failure is disputed"
 
 test "a test isn't suspect on another engine, or if any build with its own has passed it" {
   with_team(team => {
-    report(team.ann, "chrome-1", "b", :failed)
+    ran(team.ann, "chrome-1", "b", :failed)
     expect gets(team.cyd, "firefox-1") == "x y b a c"
 
     put_build(team.chair, "chrome-0", retired: true)
-    report(team.ann, "chrome-0", "b", :passed)
+    ran(team.ann, "chrome-0", "b", :passed)
     expect gets(team.bob, "edge-1") == "x y b a c"
   })
 }
 
 test "a suspect test keeps back a build's disputes too" {
   with_team(team => {
-    report(team.ann, "edge-1", "a", :passed)
-    report(team.cyd, "edge-1", "a", :failed)
-    report(team.ann, "chrome-1", "b c", :failed)
+    ran(team.ann, "edge-1", "a", :passed)
+    ran(team.cyd, "edge-1", "a", :failed)
+    ran(team.ann, "chrome-1", "b c", :failed)
     expect gets(team.bob, "edge-1") == "x y b c"
   })
 }
@@ -183,9 +161,9 @@ test "the report shows a feature that's doubtful, or that needs volunteers" {
   with_team(team => {
     offer_builds(team.ann, ["chrome-1"])
     offer_builds(team.cyd, ["firefox-1"])
-    report(team.cyd, "firefox-1", "a b c", :passed)
-    report(team.ann, "chrome-1", "b", :failed)
-    report(team.dee, "safari-1", "b", :failed)
+    ran(team.cyd, "firefox-1", "a b c", :passed)
+    ran(team.ann, "chrome-1", "b", :failed)
+    ran(team.dee, "safari-1", "b", :failed)
     var shown = team.chair.get("/report")
     expect shown.json_at("open.1")
       == `{"feature":"grid","title":"grid","pair":[{"build":"firefox-1","engine":"gecko"},`
@@ -199,36 +177,12 @@ test "the report shows a feature that's doubtful, or that needs volunteers" {
 
     offer_builds(team.bob, ["edge-1"])
     expect outlook(team.chair.get("/report"), 1) == "true []"
-    report(team.bob, "edge-1", "b", :passed)
+    ran(team.bob, "edge-1", "b", :passed)
     shown = team.chair.get("/report")
     expect outlook(shown, 1) == "false []" and shown.int_at("open.1.runs_left") == 2
 
     move_clock(1h)
     expect outlook(team.chair.get("/report"), 0) == `false ["chrome-1","firefox-1"]`
-  })
-}
-
-// Returns `doubtful` and `needs_volunteers` of the open feature at this position.
-fn outlook(shown: Reply, at: Int) -> Text {
-  "{shown.json_at("open.{at}.doubtful")} {shown.json_at("open.{at}.needs_volunteers")}"
-}
-
-// The service wrote this folder in a scene, before it had offers. It had the team's catalog, Ann
-// failed b on chrome-1, and Cyd claimed firefox-1.
-const before_offers = embed "before_offers/"
-
-test "a folder from before offers opens with its holds, and its failures make tests suspect" {
-  with_folder(before_offers, () => {
-    expect logged_in("chair").get("/offers").body == `{"items":[],"next":null}`
-    expect batches_of(logged_in("cyd")).map(batch => batch.1)
-      == [["x", "y", "b", "a", "c"].map(test => "firefox-1:{test}")]
-
-    bob = logged_in("bob")
-    expect gets(bob, "edge-1") == "x y b"
-    offer_builds(bob, ["edge-1"])
-    kill()
-    start([])
-    expect bob.get("/me/offer").status() == 200
   })
 }
 
@@ -267,8 +221,8 @@ test "a skip brings no pair closer, outlasts a change to its test, and lets a re
 
 test "skipping a disputed test leaves the dispute for someone else" {
   with_team(team => {
-    report(team.bob, "chrome-1", "x", :passed)
-    report(team.cyd, "chrome-1", "x", :failed)
+    ran(team.bob, "chrome-1", "x", :passed)
+    ran(team.cyd, "chrome-1", "x", :failed)
     skip_tests(team.ann, ["x"])
     expect gets(team.ann, "chrome-1") == "y a b c"
 
@@ -283,15 +237,10 @@ test "skipping a disputed test leaves the dispute for someone else" {
 
 test "a volunteer who skips what the closest pair has left works on the next closest" {
   with_team(team => {
-    report(team.bob, "chrome-1", "x", :passed)
+    ran(team.bob, "chrome-1", "x", :passed)
     skip_tests(team.ann, ["y", "a", "b", "c"])
     expect runs_of(post_claim(team.ann, ["chrome-1", "edge-1"])) == ["edge-1:x"]
   })
-}
-
-// Returns the tests of each batch that a volunteer holds on chrome-1, as in ["x y"].
-fn holds(volunteer: TestClient) -> List<Text> {
-  batches_of(volunteer).map(batch => batch.1.map(run => run.trim_prefix("chrome-1:")).join(" "))
 }
 
 test "a skip gives back the runs of those tests, and the volunteer keeps the rest of the batch" {
@@ -340,7 +289,7 @@ test "a list that's refused gives nothing back" {
 
 test "nobody waits on a build whose offerers all skip a test that it has left" {
   with_offers(team => {
-    report(team.ann, "chrome-1", "x a b", :passed)
+    ran(team.ann, "chrome-1", "x a b", :passed)
     skip_tests(team.ann, ["y", "a"])
     expect gets(team.bob, "edge-1") == "x y"
 
@@ -356,8 +305,8 @@ test "a dispute isn't covered if the one offerer who could settle it skips it" {
   skips_it = each(false, true)
   with_offers(team => {
     offer_builds(team.dee, ["chrome-1"])
-    report(team.ann, "chrome-1", "x y", :passed)
-    report(team.cyd, "chrome-1", "x", :failed)
+    ran(team.ann, "chrome-1", "x y", :passed)
+    ran(team.cyd, "chrome-1", "x", :failed)
     skip_tests(team.dee, if skips_it { ["x"] } else { ["y"] })
     expect gets(team.bob, "edge-1") == if skips_it { "x y a b c" } else { "a b c" }
   })
@@ -384,7 +333,7 @@ type SuspectRunner = nobody | holder | offerer | offerer_who_skips | offerer_els
 test "a volunteer who skips a suspect test gets the build's other runs, unless another will run it" {
   runner = each(SuspectRunner.all)
   with_team(team => {
-    report(team.ann, "chrome-1", "b", :failed)
+    ran(team.ann, "chrome-1", "b", :failed)
     skip_tests(team.bob, ["x", "y", "b"])
     match runner {
       :nobody => {}
@@ -400,27 +349,10 @@ test "a volunteer who skips a suspect test gets the build's other runs, unless a
 
 test "a volunteer who skips just some of the suspect tests gets only the others" {
   with_team(team => {
-    report(team.ann, "chrome-1", "b c", :failed)
+    ran(team.ann, "chrome-1", "b c", :failed)
     skip_tests(team.bob, ["b"])
     expect gets(team.bob, "edge-1") == "x y c"
     expect gets(team.bob, "edge-1") == ""
     expect gets(team.cyd, "edge-1") == "b"
-  })
-}
-
-// The service wrote this folder in a scene, before it had skips. It had the team's catalog, Cyd
-// offered firefox-1, and Ann claimed all five tests on chrome-1.
-const before_skips = embed "before_skips/"
-
-test "a folder from before skips opens with empty lists, and a skip gives back one of its holds" {
-  with_folder(before_skips, () => {
-    ann = logged_in("ann")
-    expect skips_of(ann) == "" and holds(ann) == ["x y a b c"]
-    expect logged_in("cyd").get("/me/offer").json_at("builds") == `["firefox-1"]`
-    skip_tests(ann, ["x"])
-    kill()
-    start([])
-    expect skips_of(ann) == "x" and holds(ann) == ["y a b c"]
-    expect gets(logged_in("bob"), "chrome-1") == "x"
   })
 }

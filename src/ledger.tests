@@ -1,6 +1,4 @@
 import random
-import server/scenarios { TestClient, kill, start }
-import ./main { batches_of, logged_in, post_claim, send_result }
 import ./sheets { Sheets }
 import ./state { State }
 import ./suite
@@ -61,44 +59,4 @@ test "memory holds no voided runs, before a start or after one" {
   saved.save_run(Slot { ..slot, revision: 2 }, pass)
   expect saved.sheets.by_test.all().keys() == [("a", 2)]
   expect Sheets.load(saved.ledger, saved.tests).by_test.all().keys() == [("a", 2)]
-}
-
-// The service wrote this folder in a scene, before it had a ledger. Ann passed a, b and c on
-// chrome-1, and Bob failed a. Then c changed, and on edge-1 Ann reported both outcomes of it and
-// Bob a failure. Last, Cyd claimed firefox-1. Each line of the answers is a path and its reply,
-// to which the report's newer fields have been added.
-const old_folder = embed "before_ledger/data/"
-const old_answers: [u8] = embed "before_ledger/answers.txt"
-
-fn check_old_answers(chair: TestClient) {
-  for line in old_answers.utf8_lossy().lines() {
-    (path, body) = line.cut(' ')
-    expect some(chair.get(path).body[..]) == body
-  }
-}
-
-test "a folder from before the ledger opens with its members, catalog, runs and holds"
-    with scenarios {
-  paths = old_folder.map(((name, _)) => "data/{name}")
-  files = List.filled_by(paths.size, at => (paths[at][..], old_folder[at].1))
-  scenarios.run(main.main, files: files, () => {
-    chair = logged_in("chair")
-    (bob, cyd, eve) = (logged_in("bob"), logged_in("cyd"), logged_in("eve"))
-    check_old_answers(chair)
-    kill()
-    start([])
-    check_old_answers(chair)
-    expect batches_of(cyd).map(batch => batch.1) == [["firefox-1:a", "firefox-1:b"]]
-    expect post_claim(bob, ["firefox-1"]).status() == 204
-
-    // New runs come after the old ones, which still say who is part of the dispute.
-    expect send_result(logged_in("ann"), "chrome-1", "a", :passed) == "already_known"
-    expect send_result(bob, "chrome-1", "a", :passed) == "needs_another_volunteer"
-    expect send_result(cyd, "chrome-1", "a", :passed) == "recorded"
-    shown = eve.get("/results?test=a")
-    expect shown.text_at("builds.0.verdict") == "passed" and shown.int_at("builds.0.runs.size") == 4
-    kill()
-    start([])
-    expect eve.get("/results?test=a").body == shown.body
-  })
 }

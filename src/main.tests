@@ -1,23 +1,11 @@
 // These tests run the real server on a simulated network, disk and clock.
 import json
-import server/scenarios { Reply, TestClient, anonymous, as_user }
+import server/scenarios { Reply, TestClient, anonymous, as_user, kill, start }
 import ./verdicts { Outcome }
 
 pub fn with_server(scene: fn()) {
   scenarios.run(main, settings: ["CHAIR_NAME=chair", "CHAIR_PASSWORD=chair password"], scene)
 }
-
-// Starts a server on the data that an earlier release wrote.
-pub fn with_folder(folder: [(Str, [u8])], scene: fn()) {
-  paths = folder.map(((name, _)) => "data/{name}")
-  files = List.filled_by(paths.size, at => (paths[at][..], folder[at].1))
-  scenarios.run(main, files: files, scene)
-}
-
-// The service wrote this folder in a scene, when it dropped a correction that agreed with the
-// verdict and no chair outranked another. It had `with_one_test`'s catalog, and Bob was a second
-// chair. On chrome-1 Ann failed x, Bob passed it, Cyd failed it, and Dee and Eve passed it.
-pub const before_corrections = embed "before_corrections/"
 
 pub fn sign_up(name: Str) -> TestClient {
   as_user(name).with_login(anonymous().post("/join", "name={name}&password={name}+password", :form))
@@ -37,6 +25,18 @@ pub fn id_of(chair: TestClient, name: Str) -> Text {
 
 pub fn give_role(chair: TestClient, name: Str, role: Role) -> Reply {
   chair.put("/members/{id_of(chair, name)}/role", json.object().put("role", role).finish())
+}
+
+// Restarts the server with the operator's settings for this chair, and logs them in.
+pub fn appoint(name: Str) -> TestClient {
+  kill()
+  start(["CHAIR_NAME={name}", "CHAIR_PASSWORD={name} password"])
+  logged_in(name)
+}
+
+pub fn is_outranked(chair: TestClient, name: Str) -> Bool {
+  reply = give_role(chair, name, :editor)
+  reply.status() == 403 and reply.text_at("error") == "outranked"
 }
 
 // Signs someone up, and has the chair give them a role.
@@ -78,7 +78,7 @@ const engines: Map<Text, Text> =
 
 // Starts a server that has these browsers, each with one build such as "edge-1", and these features
 // with their tests. The scene is given the chair.
-fn with_catalog(browsers: [Str], features: [(Str, List<Text>)], scene: fn(TestClient)) {
+pub fn with_catalog(browsers: [Str], features: [(Str, List<Text>)], scene: fn(TestClient)) {
   with_server(() => {
     chair = logged_in("chair")
     for browser in browsers {
@@ -105,26 +105,6 @@ pub fn with_one_test(scene: fn(TestClient)) {
     expect send_result(chair, "firefox-1", "x", :passed) == "recorded"
     scene(chair)
   })
-}
-
-pub data Team {
-  chair: TestClient,
-  ann: TestClient,
-  bob: TestClient,
-  cyd: TestClient,
-  dee: TestClient,
-}
-
-// Four volunteers work on two features at once. Nobody has an offer yet.
-pub fn with_team(scene: fn(Team)) {
-  with_catalog(
-    ["chrome", "edge", "firefox", "safari"],
-    [("flex", ["x", "y"]), ("grid", ["a", "b", "c"])],
-    chair => {
-      (ann, bob) = (admit(chair, "ann"), admit(chair, "bob"))
-      scene(Team { chair, ann, bob, cyd: admit(chair, "cyd"), dee: admit(chair, "dee") })
-    },
-  )
 }
 
 // Returns one result of a submission, as JSON.

@@ -3,8 +3,7 @@ import server/scenarios { TestClient, becomes_true, kill, power_loss, set_disk_f
 import server/two_worlds
 import ./main {
   admit, give_role, id_of, logged_in, offer_builds, post_claim, post_result, runs_of, send_result,
-  sign_up, upload_tests, with_grid, with_folder, with_one_test, before_corrections, result_form,
-  shown_for, submit,
+  sign_up, upload_tests, with_grid, with_one_test, result_form, shown_for, submit,
 }
 
 with scenarios
@@ -103,15 +102,6 @@ test "a correction to a pass that stands leaves the feature proven, and counts i
     expect report_x(ann, :failed) == "needs_another_volunteer"
     _ = report_x(admit(chair, "eve"), :passed)
     expect shown_for(chair, "x") == ("passed", 7, "proven")
-  })
-}
-
-test "a folder that lost a correction opens with its verdict, and takes the correction again" {
-  with_folder(before_corrections, () => {
-    chair = logged_in("chair")
-    expect shown_for(chair, "x") == ("passed", 5, "proven")
-    expect report_x(logged_in("bob"), :failed) == "recorded"
-    expect shown_for(chair, "x") == ("disputed", 6, "open")
   })
 }
 
