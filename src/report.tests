@@ -1,8 +1,9 @@
-import server/scenarios { TestClient }
+import server/scenarios { Reply, TestClient, move_clock }
 import ./main {
   admit, map_feature, post_claim, put_browser, put_build, runs_of, send_result, upload_tests,
-  with_grid,
+  with_grid, offer_builds, skip_tests,
 }
+import ./team { ran, with_team }
 
 with scenarios
 
@@ -171,5 +172,55 @@ test "features share their tests' results, and one with no tests is at risk" {
     _ = map_feature(chair, "empty", [])
     shown = chair.get("/report")
     expect shown.int_at("proven.size") == 2 and shown.text_at("at_risk.0.reason") == "no_tests"
+  })
+}
+
+// Returns `doubtful` and `needs_volunteers` of the open feature at this position.
+fn outlook(shown: Reply, at: Int) -> Text {
+  "{shown.json_at("open.{at}.doubtful")} {shown.json_at("open.{at}.needs_volunteers")}"
+}
+
+test "the report shows a feature that's doubtful, or that needs volunteers" {
+  with_team(team => {
+    offer_builds(team.ann, ["chrome-1"])
+    offer_builds(team.cyd, ["firefox-1"])
+    ran(team.cyd, "firefox-1", "a b c", :passed)
+    ran(team.ann, "chrome-1", "b", :failed)
+    ran(team.dee, "safari-1", "b", :failed)
+    var shown = team.chair.get("/report")
+    expect shown.json_at("open.1")
+      == `{"feature":"grid","title":"grid","pair":[{"build":"firefox-1","engine":"gecko"},`
+        + `{"build":"edge-1","engine":"blink"}],"runs_left":3,"doubtful":true,`
+        + `"needs_volunteers":["edge-1"],"blocking_tests":[`
+        + `{"test":"a","failed_in":[],"disputed_in":[],"unrun_in":["edge-1"],"suspect_in":[]},`
+        + `{"test":"b","failed_in":["chrome-1","safari-1"],"disputed_in":[],"unrun_in":["edge-1"],`
+        + `"suspect_in":["edge-1"]},`
+        + `{"test":"c","failed_in":[],"disputed_in":[],"unrun_in":["edge-1"],"suspect_in":[]}]}`
+    expect outlook(shown, 0) == "false []"
+
+    offer_builds(team.bob, ["edge-1"])
+    expect outlook(team.chair.get("/report"), 1) == "true []"
+    ran(team.bob, "edge-1", "b", :passed)
+    shown = team.chair.get("/report")
+    expect outlook(shown, 1) == "false []" and shown.int_at("open.1.runs_left") == 2
+
+    move_clock(1h)
+    expect outlook(team.chair.get("/report"), 0) == `false ["chrome-1","firefox-1"]`
+  })
+}
+
+test "a skip changes nothing in the report but the builds that need volunteers" {
+  with_team(team => {
+    offer_builds(team.ann, ["chrome-1"])
+    offer_builds(team.cyd, ["firefox-1"])
+    before = team.chair.get("/report")
+    skip_tests(team.bob, ["x", "a"])
+    expect team.chair.get("/report").body == before.body
+
+    skip_tests(team.ann, ["a"])
+    after = team.chair.get("/report")
+    expect outlook(after, 0) == "false []" and outlook(after, 1) == `false ["chrome-1"]`
+    expect after.body.replace(`"needs_volunteers":["chrome-1"]`, `"needs_volunteers":[]`)
+      == before.body
   })
 }

@@ -1,5 +1,5 @@
 // Helpers for the scenes that show what each of several volunteers is handed.
-import server/scenarios { Reply, TestClient }
+import server/scenarios { TestClient }
 import ./main { admit, batches_of, offer_builds, post_claim, runs_of, send_result, with_catalog }
 import ./verdicts { Outcome }
 
@@ -47,9 +47,4 @@ pub fn ran(volunteer: TestClient, build: Str, tests: Str, outcome: Outcome) {
 // Returns the tests of each batch that a volunteer holds on chrome-1, as in ["x y"].
 pub fn holds(volunteer: TestClient) -> List<Text> {
   batches_of(volunteer).map(batch => batch.1.map(run => run.trim_prefix("chrome-1:")).join(" "))
-}
-
-// Returns `doubtful` and `needs_volunteers` of the open feature at this position.
-pub fn outlook(shown: Reply, at: Int) -> Text {
-  "{shown.json_at("open.{at}.doubtful")} {shown.json_at("open.{at}.needs_volunteers")}"
 }
