@@ -2,7 +2,7 @@ import tasks
 import server/scenarios { kill, move_clock, start, stored_rows }
 import ./main {
   admit, batches_of, map_feature, post_claim, post_result, put_build, runs_of, send_result, sign_up,
-  upload_tests, with_grid,
+  upload_tests, with_grid, with_one_test, skip_tests,
 }
 
 with scenarios
@@ -68,6 +68,20 @@ test "a batch ends after four hours, and a late result still counts" {
   })
 }
 
+test "a batch lasts its four hours even if its volunteer leaves" {
+  with_one_test(chair => {
+    (ann, bob) = (admit(chair, "ann"), admit(chair, "bob"))
+    expect runs_of(post_claim(ann, ["chrome-1"])) == ["chrome-1:x"]
+    expect ann.delete("/me").status() == 204
+    expect post_claim(bob, ["chrome-1"]).status() == 204
+    kill()
+    start([])
+    expect post_claim(bob, ["chrome-1"]).status() == 204
+    move_clock(4h)
+    expect runs_of(post_claim(bob, ["chrome-1"])) == ["chrome-1:x"]
+  })
+}
+
 test "a claim needs a volunteer, and builds that are recorded" {
   with_grid(chair => {
     put_build(chair, "edge-1", retired: true)
@@ -117,5 +131,20 @@ test "whatever fails, a retry gets one batch, and a result that was acknowledged
 
     expect runs_of(post_claim(claimer, ["firefox-1"], 1)) == ["firefox-1:a"]
     expect chair.get("/batches").int_at("batches.size") == 1
+  })
+}
+
+test "a retry gets its first reply again, and doesn't take back a run that has since been skipped" {
+  with_one_test(chair => {
+    (ann, bob) = (admit(chair, "ann"), admit(chair, "bob"))
+    claimer = ann.with_header("idempotency-key", "k")
+    first = post_claim(claimer, ["chrome-1"])
+    expect runs_of(first) == ["chrome-1:x"]
+    skip_tests(ann, ["x"])
+    expect runs_of(post_claim(bob, ["chrome-1"])) == ["chrome-1:x"]
+
+    retry = post_claim(claimer, ["chrome-1"])
+    expect retry.status() == 201 and retry.body == first.body
+    expect batches_of(ann).is_empty() and batches_of(bob).map(batch => batch.1) == [["chrome-1:x"]]
   })
 }

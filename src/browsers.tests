@@ -93,3 +93,18 @@ test "30 builds can be under test, and there can be 500 in all" {
     expect chair.put("/builds/edge-500", retired).status() == 409
   })
 }
+
+test "a retired build comes back only when there's room for it under test" {
+  with_one_test(chair => {
+    main.put_build(chair, "chrome-1", retired: true)
+    for number in 2..=30 { main.put_build(chair, "firefox-{number}") }
+    refused = chair.put("/builds/chrome-1", `{"browser":"chrome"}`)
+    expect refused.status() == 409 and refused.text_at("error") == "over_limit"
+    expect chair.get("/report").text_at("at_risk.0.reason") == "too_few_engines"
+
+    main.put_build(chair, "firefox-30", retired: true)
+    accepted = chair.put("/builds/chrome-1", `{"browser":"chrome"}`)
+    expect accepted.status() == 200 and accepted.json_at("retired") == "false"
+    expect chair.get("/report").int_at("open.0.runs_left") == 1
+  })
+}

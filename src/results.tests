@@ -105,6 +105,25 @@ test "a correction to a pass that stands leaves the feature proven, and counts i
   })
 }
 
+test "a correction doesn't withdraw its volunteer's first outcome, and both go on counting" {
+  (outcome, list) = each((Outcome.passed, "proven"), (Outcome.failed, "at_risk"))
+  with_one_test(chair => {
+    (ann, bob, cyd) = (admit(chair, "ann"), admit(chair, "bob"), admit(chair, "cyd"))
+    expect report_x(ann, :passed) == "recorded" and report_x(bob, :passed) == "recorded"
+    expect report_x(ann, :failed) == "recorded"
+    expect report_x(bob, :failed) == "needs_another_volunteer"
+    expect shown_for(chair, "x") == ("disputed", 4, "open")
+    expect [ann, bob].all(it => post_claim(it, ["chrome-1"]).status() == 204)
+    expect runs_of(post_claim(cyd, ["chrome-1"])) == ["chrome-1:x"]
+
+    expect report_x(cyd, outcome) == "recorded"
+    expect shown_for(chair, "x") == (outcome.name, 5, list)
+    kill()
+    start([])
+    expect shown_for(chair, "x") == (outcome.name, 5, list)
+  })
+}
+
 test "changing a test voids its results, and no others" {
   with_grid(chair => {
     for name in ["a", "b"] {
@@ -141,6 +160,21 @@ test "each result in a submission gets its own receipt, and an outdated one is s
     shown = chair.get("/results?test=b")
     expect shown.int_at("builds.size") == 1 and shown.text_at("builds.0.build") == "edge-1"
     expect shown.text_at("builds.0.verdict") == "passed"
+  })
+}
+
+test "a submission has up to 500 results, and may have none" {
+  with_one_test(chair => {
+    ann = admit(chair, "ann")
+    empty = submit(ann, [])
+    expect empty.status() == 200 and empty.body == `{"receipts":[]}`
+
+    passes = List.filled(501, result_form("chrome-1", "x", :passed))
+    expect submit(ann, passes).status() == 400
+    expect chair.get("/results?test=x").int_at("builds.size") == 1
+    expect submit(ann, passes[..500]).json_at("receipts")
+      == `["recorded"` + `,"already_known"`.repeat(499) + "]"
+    expect shown_for(chair, "x") == ("passed", 1, "proven")
   })
 }
 

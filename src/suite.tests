@@ -1,5 +1,5 @@
 import server/scenarios
-import ./main { admit, logged_in, with_server }
+import ./main { admit, logged_in, with_one_test, with_server }
 
 with scenarios
 
@@ -42,5 +42,14 @@ test "a refused upload saves nothing" {
 
     expect admit(chair, "ann").post("/tests", upload([form("a")])).status() == 403
     expect chair.get("/tests").int_at("items.size") == 0
+  })
+}
+
+test "an upload has 1,000 tests at most" {
+  with_one_test(chair => {
+    forms = List.filled_by(1_001, number => form("t{number}"))
+    expect chair.post("/tests", upload(forms)).status() == 400
+    expect chair.get("/tests").int_at("items.size") == 1
+    expect chair.post("/tests", upload(forms[..1_000])).int_at("tests.size") == 1_000
   })
 }
