@@ -218,12 +218,12 @@ and the runs that everyone holds. test/run.stet runs the built server at its lim
 test/history.stet and test/gaps.stet do so with results on retired builds, disputes and holds.
 test/offers.stet does so with 1,000 offers, and test/skips.stet with 300 offers and full lists. The
 service allows a claim 2 s of CPU time, and these scripts fail if one takes over 1 s.
-test/import.stet, test/growth.stet and test/starts.stet watch the disk and the next start.
+test/imports.stet, test/growth.stet and test/starts.stet watch the disk and the next start.
 test/memory.stet and test/brim.stet restart under a memory limit, and test/full_disk.stet on a full
 disk, for which it needs `prlimit`. The largest import takes minutes, so it's run by hand, from an
 empty folder:
 
-    stet build -o tmp/main && stet build slow/import.stet -o tmp/import
+    stet build -o tmp/main && stet build slow/imports.stet -o tmp/import
     mkdir tmp/empty && cd tmp/empty
     PROGRAM=$PWD/../main PORT=8081 URL=http://127.0.0.1:8081 ../import
 

@@ -1,15 +1,15 @@
 // Restarts a server after 75 rounds of 40,000 results. README.md says how to run it.
 import ../test/driver { Limits, ResultForm, build_name }
 import ../test/memory { check_restarts }
-import ../test/past { Past }
+import ../test/workload { Workload }
 
-const rounds = Past { features: 1_000, rounds: 75 }
+const rounds = Workload { features: 1_000, rounds: 75 }
 
 fn check_writes_after_restart() {
   limits = Limits { memory: "1G" }
   var server = driver.start(limits)
   chair = driver.log_in_chair()
-  if Past { ..rounds, rounds: 65 }.send(chair) != 65 { panic("a round was refused") }
+  if Workload { ..rounds, rounds: 65 }.send(chair) != 65 { panic("a round was refused") }
   driver.upload_tests(chair, ["t0"], "changed")
   server = driver.restart(server, limits)
   if driver.claim_runs(server, chair) != 2 { panic("the batch is wrong") }

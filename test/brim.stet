@@ -1,17 +1,14 @@
 // Fills a server's memory with results that all still count, until it refuses them, and restarts
 // it. They may be on many builds, by many volunteers, or something in between.
-import random
 import ./driver { builds }
 import ./memory { check_restarts }
-import ./past { Past }
+import ./workload { Workload }
 
 pub fn check_brim(memory: Setting) {
-  seed = Random.below(1_000_000)
-  var rng = random.new(u64(seed))
-  Console.print("seed: {seed}")
+  var rng = driver.new_rng()
   for volunteers in [1, 2 + rng.below(19)] {
-    history = Past { features: 800 + rng.below(201), builds, volunteers }
-    if check_restarts(history, memory) != 0 { panic("the history didn't fill the memory") }
+    load = Workload { features: 800 + rng.below(201), builds, volunteers }
+    if check_restarts(load, memory) != 0 { panic("the load didn't fill the memory") }
   }
 }
 

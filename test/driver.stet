@@ -3,6 +3,7 @@
 import exec
 import io
 import json { Json }
+import random
 import settings
 import unix
 import web
@@ -27,7 +28,16 @@ pub const engines = 3
 
 pub fn test_name(number: Int) -> Text { "{number}".pad_start(200, 't') }
 
+pub fn test_names(count: Size) -> List<Text> { List.filled_by(count, number => test_name(number)) }
+
 pub fn build_name(number: Int) -> Text { "{number}".pad_start(64, 'b') }
+
+// Prints its seed, so that a failure can be repeated.
+pub fn new_rng() -> random.Rng {
+  seed = Random.below(1_000_000)
+  Console.print("seed: {seed}")
+  random.new(u64(seed))
+}
 
 // What a server runs under. `memory` is its STET_MEMORY, and a limit of 100,000 bytes on each file
 // stands in for a full disk.
@@ -92,6 +102,17 @@ pub fn admit(chair: web.Client, name: Str) -> web.Client {
   volunteer
 }
 
+pub fn admit_volunteers(chair: web.Client, count: Size) -> List<web.Client> {
+  List.filled_by(count, number => admit(chair, "volunteer-{number}"))
+}
+
+// Admits the next of up to 1,000 volunteers. One address may sign up only 600 members an hour, so
+// this restarts the server halfway, which forgets the count.
+pub fn admit_to_crowd(edit server: exec.Child, chair: web.Client, number: Int) -> web.Client {
+  if number == 500 { server = restart(server) }
+  admit(chair, "volunteer-{number}")
+}
+
 pub data Refused { status: u16 }
 
 fn send(api: web.Client, method: Str, path: Url, body: Str) -> web.Response {
@@ -133,6 +154,21 @@ pub fn upload_tests(api: web.Client, names: [Text], version: Str = "v1") {
 
 pub fn map_feature(api: web.Client, number: Int, tests: [Text]) {
   _ = send(api, "PUT", "/features/f{number}", json.encode(FeatureForm { title: "F", tests }))
+}
+
+// Either each `tests_each` tests make a feature, or this many features each have all of them.
+pub type Mapping = split | shared_by(Size)
+
+// Records every build, these tests and their features.
+pub fn add_catalog(api: web.Client, tests: [Text], mapping: Mapping) {
+  add_builds(api)
+  upload_tests(api, tests)
+  match mapping {
+    :split => for number, listed in tests.chunks(tests_each).list() {
+      map_feature(api, number, listed)
+    }
+    :shared_by(count) => for number in 0..count { map_feature(api, number, tests) }
+  }
 }
 
 pub fn post_results(api: web.Client, results: [ResultForm]) {
@@ -191,6 +227,19 @@ pub fn check_report(api: web.Client, status: Str, count: Int = features) {
   }
 }
 
+// Checks that a volunteer's claim gets this many runs, and that every feature is open.
+pub fn check_work_left(
+  server: exec.Child,
+  chair: web.Client,
+  volunteer: web.Client,
+  runs: Int,
+  batch_size: Int = 100,
+  feature_count: Int = features,
+) {
+  if claim_runs(server, volunteer, batch_size) != runs { panic("the batch is wrong") }
+  check_report(chair, "open", feature_count)
+}
+
 // Returns how many bytes the server's data folder holds. A file may go while that's being counted.
 pub fn data_size() -> Int {
   io.walk("data", _ => true, (_, _) => {}).sum(entry => entry.stat.size)
@@ -205,31 +254,4 @@ pub fn restart(server: exec.Child, limits: Limits = Limits {}) -> exec.Child {
   Console.print("start: {took}")
   if took >= 20s { panic("the start was too slow") }
   started
-}
-
-// Reports a pass for each test on the first `build_count` builds, one build after another. The data
-// folder has to stay under 2 GB, and the passes have to outlast a kill.
-pub fn check_import(test_count: Size, build_count: Size) {
-  var server = start()
-  chair = log_in_chair()
-  add_builds(chair)
-  tests = List.filled_by(test_count, number => test_name(number))
-  upload_tests(chair, tests)
-  for number in 0..build_count {
-    build = build_name(number)
-    post_results(chair, tests.map(test => ResultForm { test, build, outcome: "passed" }))
-    if data_size() >= 2_000_000_000 { panic("the data folder reached 2 GB at build {number}") }
-  }
-
-  Console.print("data: {data_size()} bytes")
-  server = restart(server)
-  for test in tests {
-    shown = json.parse(chair.get("/results?test={test}").body)
-    if shown.at("builds").items().filter(it => it.at("verdict").text() == "passed").size
-        != build_count {
-      panic("a pass was lost")
-    }
-  }
-
-  stop(server)
 }

@@ -4,38 +4,33 @@ import io
 import tasks
 import web
 import ./driver { Limits, Refused, ResultForm, build_name }
-import ./past { Past, answers, check_answers }
+import ./workload { Workload, answers, check_unchanged }
 
 // Sends a new result, and returns the status.
-fn status_of_result(chair: web.Client, history: Past) -> u16 {
-  form = ResultForm {
-    test: "t1",
-    revision: history.rounds,
-    build: build_name(0),
-    outcome: "failed",
-  }
+fn status_of_result(chair: web.Client, load: Workload) -> u16 {
+  form = ResultForm { test: "t1", revision: load.rounds, build: build_name(0), outcome: "failed" }
 
   driver.post_results(chair, [form]) catch Refused(refused) { return refused.status }
   200
 }
 
-pub fn check_full_disk(history: Past) {
+pub fn check_full_disk(load: Workload) {
   var server = driver.start()
   chair = driver.log_in_chair()
-  if history.send(chair) != history.rounds { panic("a round was refused") }
+  if load.send(chair) != load.rounds { panic("a round was refused") }
   before = answers(chair)
   server = driver.restart(server)
   driver.fill_disk(server)
-  if status_of_result(chair, history) != 507 { panic("the disk isn't full") }
+  if status_of_result(chair, load) != 507 { panic("the disk isn't full") }
 
   server = driver.restart(server, Limits { is_disk_full: true })
-  check_answers(chair, before)
-  if status_of_result(chair, history) is not 503 | 507 { panic("the disk isn't full") }
+  check_unchanged(chair, before)
+  if status_of_result(chair, load) is not 503 | 507 { panic("the disk isn't full") }
 
   driver.free_disk(server)
   began = Clock.monotonic()
   loop {
-    status = status_of_result(chair, history)
+    status = status_of_result(chair, load)
     if Clock.monotonic() - began > 1m { panic("no result was accepted within a minute") }
     if status == 200 { break }
     if status is not 503 | 507 { panic("a result got {status}") }
@@ -47,4 +42,4 @@ pub fn check_full_disk(history: Past) {
   io.remove_tree("data")
 }
 
-fn main() { check_full_disk(Past { features: 1_000, rounds: 30 }) }
+fn main() { check_full_disk(Workload { features: 1_000, rounds: 30 }) }

@@ -1,6 +1,5 @@
 // Ten features share 2,000 tests, and each retired build has passed all but a different one of the
 // last 470. A claim has to be answered whether that one is unrun, failed or disputed.
-import exec
 import web
 import ./driver { ResultForm, build_name, builds, builds_under_test, test_name }
 
@@ -18,18 +17,11 @@ fn report_gaps(api: web.Client, outcome: Str) {
   }))
 }
 
-fn check_answers(server: exec.Child, api: web.Client) {
-  if driver.claim_runs(server, api, 20) != 20 { panic("the batch isn't full") }
-  driver.check_report(api, "open", feature_count)
-}
-
 fn main() {
   server = driver.start()
   chair = driver.log_in_chair()
-  driver.add_builds(chair)
-  tests = List.filled_by(test_count, number => test_name(number))
-  driver.upload_tests(chair, tests)
-  for number in 0..feature_count { driver.map_feature(chair, number, tests) }
+  tests = driver.test_names(test_count)
+  driver.add_catalog(chair, tests, :shared_by(feature_count))
 
   // These go test by test, which is the quickest order to report them in.
   for number, test in tests {
@@ -41,10 +33,10 @@ fn main() {
     }))
   }
 
-  check_answers(server, chair)
+  driver.check_work_left(server, chair, chair, runs: 20, batch_size: 20, feature_count)
   report_gaps(chair, "failed")
-  check_answers(server, chair)
+  driver.check_work_left(server, chair, chair, runs: 20, batch_size: 20, feature_count)
   report_gaps(driver.admit(chair, "volunteer"), "passed")
-  check_answers(server, chair)
+  driver.check_work_left(server, chair, chair, runs: 20, batch_size: 20, feature_count)
   driver.stop(server)
 }

@@ -37,13 +37,11 @@ fn Order.draw(self, revision: Int, edit rng: random.Rng) -> List<ResultForm> {
 fn main() {
   server = driver.start()
   chair = driver.log_in_chair()
-  volunteers = List.filled_by(2, number => driver.admit(chair, "volunteer-{number}"))
+  volunteers = driver.admit_volunteers(chair, 2)
   driver.add_builds(chair)
-  tests = List.filled_by(test_count, number => test_name(number))
+  tests = driver.test_names(test_count)
 
-  seed = Random.below(1_000_000)
-  var rng = random.new(u64(seed)), saved = 0
-  Console.print("seed: {seed}")
+  var rng = driver.new_rng(), saved = 0
   for at, order in Order.all {
     driver.upload_tests(chair, tests, order.name)
     for volunteer in volunteers {

@@ -9,7 +9,7 @@ import ./driver {
 }
 
 // What kept retired builds from passing every test.
-type History =
+type Shortfall =
   | nothing
   | a_new_test
   | a_failure_in_each_engine
@@ -21,7 +21,7 @@ type History =
 type Verdict = unrun | passed | failed | disputed
 
 // `odd_test` is a position that's drawn for each build.
-fn History.verdict(self, build: Int, test: Int, odd_test: Int, edit rng: random.Rng) -> Verdict {
+fn Shortfall.verdict(self, build: Int, test: Int, odd_test: Int, edit rng: random.Rng) -> Verdict {
   from_end = tests_each - 1 - test
   match self {
     :a_new_test if from_end == 0 => :unrun
@@ -36,7 +36,7 @@ fn History.verdict(self, build: Int, test: Int, odd_test: Int, edit rng: random.
 
 // Has two volunteers report the retired builds' results, and returns how many engines those have
 // qualified.
-fn History.report(self, volunteers: [web.Client], revision: Int, edit rng: random.Rng) -> Int {
+fn Shortfall.report(self, volunteers: [web.Client], revision: Int, edit rng: random.Rng) -> Int {
   var first = List<ResultForm>(), second = List<ResultForm>(), qualified = Set<Int>()
   for build in builds_under_test..builds {
     var passes = 0
@@ -112,19 +112,15 @@ fn void_results(chair: web.Client, tests: [Text], revision: Int) -> Int {
 fn main() {
   server = driver.start()
   chair = driver.log_in_chair()
-  volunteers = List.filled_by(3, number => driver.admit(chair, "volunteer-{number}"))
-  driver.add_builds(chair)
-  tests = List.filled_by(tests_each, number => test_name(number))
-  driver.upload_tests(chair, tests)
-  for number in 0..features { driver.map_feature(chair, number, tests) }
+  volunteers = driver.admit_volunteers(chair, 3)
+  tests = driver.test_names(tests_each)
+  driver.add_catalog(chair, tests, :shared_by(features))
 
-  seed = Random.below(1_000_000)
-  var rng = random.new(u64(seed)), revision = 1
-  Console.print("seed: {seed}")
-  for history in History.all {
-    Console.print("history: {history.name}")
+  var rng = driver.new_rng(), revision = 1
+  for shortfall in Shortfall.all {
+    Console.print("shortfall: {shortfall.name}")
     revision = void_results(chair, tests, revision)
-    is_proven = history.report(volunteers, revision, edit rng) >= 2
+    is_proven = shortfall.report(volunteers, revision, edit rng) >= 2
     if (driver.claim_runs(server, chair) == 0) != is_proven { panic("the batch is wrong") }
     driver.check_report(chair, if is_proven { "proven" } else { "open" })
   }

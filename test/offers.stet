@@ -1,11 +1,8 @@
 // Runs the built server with 1,000 offers of 30 builds each. The features share their tests, and
 // each retired build is nearly covered: only on its last test have all who offer it made a run. So
 // a claim has to look through each dispute on each build, and has to be answered all the same.
-import exec
 import web
-import ./driver {
-  ResultForm, build_name, builds, builds_under_test, features, test_name, tests_each,
-}
+import ./driver { ResultForm, build_name, builds, builds_under_test, features, tests_each }
 
 const offer_count = 1_000
 const retired_count = builds - builds_under_test
@@ -20,23 +17,14 @@ fn report(api: web.Client, tests: [Text], on_builds: [Text], outcome: Str) {
   }))
 }
 
-fn check_answers(server: exec.Child, chair: web.Client, runs: Int) {
-  if driver.claim_runs(server, chair) != runs { panic("the batch is wrong") }
-  driver.check_report(chair, "open")
-}
-
 fn main() {
   var server = driver.start()
   chair = driver.log_in_chair()
-  driver.add_builds(chair)
-  tests = List.filled_by(tests_each, number => test_name(number))
-  driver.upload_tests(chair, tests)
-  for number in 0..features { driver.map_feature(chair, number, tests) }
+  tests = driver.test_names(tests_each)
+  driver.add_catalog(chair, tests, :shared_by(features))
 
   for number in 0..offer_count {
-    // One address may sign up 600 members an hour, and a start forgets the count.
-    if number == 500 { server = driver.restart(server) }
-    volunteer = driver.admit(chair, "volunteer-{number}")
+    volunteer = driver.admit_to_crowd(edit server, chair, number)
     driver.put_offer(volunteer, offered_by(number))
 
     // The last twenty offer every retired build between them.
@@ -47,10 +35,10 @@ fn main() {
   // The retired builds have passed one test, so they'd be ahead if they were covered.
   retired = List.filled_by(retired_count, at => build_name(builds_under_test + at))
   report(chair, tests[1..], retired, "failed")
-  check_answers(server, chair, tests_each)
+  driver.check_work_left(server, chair, chair, runs: tests_each)
 
   // Once two of them are covered, every build under test waits.
   driver.put_offer(driver.admit(chair, "newcomer"), retired.last_items(2))
-  check_answers(server, chair, 0)
+  driver.check_work_left(server, chair, chair, runs: 0)
   driver.stop(server)
 }

@@ -2,16 +2,7 @@
 // under test, and the longest names.
 import exec
 import web
-import ./driver {
-  ResultForm, build_name, builds_under_test, check_report, features, test_name, tests_each,
-}
-
-fn fill_catalog(api: web.Client) {
-  driver.add_builds(api)
-  names = List.filled_by(features * tests_each, number => test_name(number))
-  driver.upload_tests(api, names)
-  for number, tests in names.chunks(tests_each).list() { driver.map_feature(api, number, tests) }
-}
+import ./driver { ResultForm, build_name, builds_under_test, features, test_name, tests_each }
 
 // Reports this outcome on every build under test, for these positions in each feature's tests.
 fn report_all(api: web.Client, positions: [Int], outcome: Str) {
@@ -28,27 +19,21 @@ fn report_all(api: web.Client, positions: [Int], outcome: Str) {
   driver.post_results(api, results)
 }
 
-fn check_claim(server: exec.Child, api: web.Client) {
-  if driver.claim_runs(server, api) != 100 { panic("the batch isn't full") }
-}
-
 fn main() {
   var server = driver.start()
   api = driver.log_in_chair()
 
-  fill_catalog(api)
-  check_claim(server, api)
-  check_report(api, "open")
+  driver.add_catalog(api, driver.test_names(features * tests_each), :split)
+  driver.check_work_left(server, api, api, runs: 100)
 
   report_all(api, List.filled_by(tests_each - 1, position => position), "passed")
-  check_claim(server, api)
-  check_report(api, "open")
+  driver.check_work_left(server, api, api, runs: 100)
 
   // The results are really on the disk.
   report_all(api, [tests_each - 1], "failed")
   _ = exec.stop(server, :kill, 0s)
   server = driver.start()
-  check_report(api, "at_risk")
+  driver.check_report(api, "at_risk")
 
   driver.stop(server)
 }

@@ -1,7 +1,6 @@
 // Runs the built server with volunteers who each offer every build under test, and skip 200 of the
 // longest names. Claims and reports have to be answered, whether those lists agree or not. Signing
 // up takes most of the time, so slow/skips.stet is the one with 1,000 volunteers.
-import exec
 import web
 import ./driver {
   ResultForm, build_name, builds_under_test, engines, features, test_name, tests_each,
@@ -9,41 +8,32 @@ import ./driver {
 
 const list_size = 200
 
-fn check_answers(server: exec.Child, chair: web.Client, volunteer: web.Client, runs: Int) {
-  if driver.claim_runs(server, volunteer) != runs { panic("the batch is wrong") }
-  driver.check_report(chair, "open")
-}
-
 fn main() { check_full_lists(300) }
 
 pub fn check_full_lists(volunteer_count: Size) {
   var server = driver.start()
   chair = driver.log_in_chair()
-  driver.add_builds(chair)
-  tests = List.filled_by(features * tests_each, number => test_name(number))
-  driver.upload_tests(chair, tests)
-  for number, chunk in tests.chunks(tests_each).list() { driver.map_feature(chair, number, chunk) }
+  tests = driver.test_names(features * tests_each)
+  driver.add_catalog(chair, tests, :split)
 
   Console.print("each test is skipped by a few volunteers")
   offered = List.filled_by(builds_under_test, number => build_name(number))
   lists = tests.chunks(list_size).list()
   var volunteers = List<web.Client>()
   for number in 0..volunteer_count {
-    // One address may sign up 600 members an hour, and a start forgets the count.
-    if number == 500 { server = driver.restart(server) }
-    volunteer = driver.admit(chair, "volunteer-{number}")
+    volunteer = driver.admit_to_crowd(edit server, chair, number)
     driver.put_offer(volunteer, offered)
     driver.put_skips(volunteer, lists[number % lists.size])
     volunteers.push(volunteer)
   }
 
-  check_answers(server, chair, volunteers[0], 100)
+  driver.check_work_left(server, chair, volunteers[0], runs: 100)
 
   // No build is covered for those features, which only shows once each offerer has been asked.
   Console.print("everyone skips one test in each of 200 features")
   common = List.filled_by(list_size, number => test_name(number * tests_each))
   for volunteer in volunteers { driver.put_skips(volunteer, common) }
-  check_answers(server, chair, volunteers[1], 100)
+  driver.check_work_left(server, chair, volunteers[1], runs: 100)
 
   // A failure on a retired build makes a test suspect on each build under test with that engine.
   Console.print(
@@ -59,8 +49,8 @@ pub fn check_full_lists(volunteer_count: Size) {
     }))
   }
 
-  check_answers(server, chair, volunteers[2], 0)
+  driver.check_work_left(server, chair, volunteers[2], runs: 0)
   driver.put_skips(volunteers[2], common[1..])
-  check_answers(server, chair, volunteers[2], 2)
+  driver.check_work_left(server, chair, volunteers[2], runs: 2)
   driver.stop(server)
 }

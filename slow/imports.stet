@@ -1,4 +1,4 @@
 // Imports results for 20,000 tests on 220 builds. README.md says how to run it.
-import ../test/driver
+import ../test/imports
 
-fn main() { driver.check_import(20_000, 220) }
+fn main() { imports.check_import(20_000, 220) }

@@ -1,20 +1,15 @@
-// The histories that the scripts about restarts give a server.
+// What the scripts about restarts send to a server, and how they compare its answers.
 import web
 import ./driver { Refused, ResultForm, build_name, tests_each }
 
 // In each round every test changes, and each volunteer then passes them all on each build.
-pub data Past { features: Size, builds: Size = 2, volunteers: Size = 1, rounds: Size = 1 }
+pub data Workload { features: Size, builds: Size = 2, volunteers: Size = 1, rounds: Size = 1 }
 
 // Sends it until a write is refused for want of room, and returns how many rounds were finished.
-pub fn Past.send(self, chair: web.Client) -> Int {
-  driver.add_builds(chair)
+pub fn Workload.send(self, chair: web.Client) -> Int {
   tests = List.filled_by(@features * tests_each, number => "t{number}")
-  driver.upload_tests(chair, tests)
-  for number, listed in tests.chunks(tests_each).list() {
-    driver.map_feature(chair, number, listed)
-  }
-
-  volunteers = List.filled_by(@volunteers, number => driver.admit(chair, "volunteer-{number}"))
+  driver.add_catalog(chair, tests, :split)
+  volunteers = driver.admit_volunteers(chair, @volunteers)
   for done in 0..@rounds {
     @send_round(chair, volunteers, tests, done + 1) catch Refused { status: 507 } { return done }
   }
@@ -22,7 +17,7 @@ pub fn Past.send(self, chair: web.Client) -> Int {
   @rounds
 }
 
-fn Past.send_round(
+fn Workload.send_round(
   self,
   chair: web.Client,
   volunteers: [web.Client],
@@ -42,6 +37,6 @@ pub fn answers(chair: web.Client) -> List<List<u8>> {
   [chair.get("/report").body, chair.get("/results?test=t0").body]
 }
 
-pub fn check_answers(chair: web.Client, before: [List<u8>]) {
+pub fn check_unchanged(chair: web.Client, before: [List<u8>]) {
   if answers(chair) != before { panic("a restart changed the report or the results") }
 }
