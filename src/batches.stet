@@ -19,12 +19,12 @@ pub fn add_routes(edit router: http.Router<Text>) {
   router.with(http.Options { cpu: 2s }, group => group.write("POST /batches", claim_batch))
 }
 
-data RunView is Json { test: Text, revision: Int, build: Text, url: Text }
-data BatchView is Json { id: Text, expires: Moment, runs: List<RunView> }
+data HeldRunView is Json { test: Text, revision: Int, build: Text, url: Text }
+data BatchView is Json { id: Text, expires: Moment, runs: List<HeldRunView> }
 
-fn view_of(state: State, slot: Slot) -> RunView {
+fn view_of(state: State, slot: Slot) -> HeldRunView {
   test = state.tests.get(slot.test) else panic("a hold has an unknown test")
-  RunView { test: slot.test, revision: slot.revision, build: slot.build, url: test.url }
+  HeldRunView { test: slot.test, revision: slot.revision, build: slot.build, url: test.url }
 }
 
 pub spec fn is_owed(state: State, volunteer: Str, now: Moment, slot: Slot) -> Bool {

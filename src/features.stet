@@ -5,7 +5,7 @@ import json { Json }
 import server/http { Request, Response }
 import server/verbs { Verbs }
 import ./access { Editor, Volunteer }
-import ./names { Line, Name, TestName }
+import ./names { ShortText, Name, TestName }
 import ./paging { Page, Paging }
 import ./state { Feature, State, database }
 import ./suite
@@ -35,7 +35,7 @@ fn list_features(_: Volunteer, request: Request, paging: Paging) -> Page<Feature
 }
 
 type TestNames = List<TestName> where it.size <= 2_000
-data FeatureForm is Json { title: Line, tests: TestNames }
+data FeatureForm is Json { title: ShortText, tests: TestNames }
 
 fn put_feature(editor: Editor, request: Request, name: Str, form: FeatureForm) -> Response {
   names.check_name(name)

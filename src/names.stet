@@ -35,7 +35,7 @@ pub type TestName = Text
 // Volunteers open these, so no other scheme is allowed.
 pub type Link = Text where is_link(it), "must be an http or https URL of at most 500 characters"
 
-pub type Line = Text where 1 <= it.size <= 200
+pub type ShortText = Text where 1 <= it.size <= 200
 
 fn is_visible_ascii(text: Str) -> Bool { text.bytes.all(byte => byte is '!'..='~') }
 

@@ -84,7 +84,7 @@ pub fn Pair.runs_left(self, standings: [Standing]) -> Int {
 // An open feature has the pair that's closest to proving it.
 pub type Status = proven(Pair) | open(Pair) | at_risk
 
-pub fn judge(standings: [Standing]) -> Status {
+pub fn status_of(standings: [Standing]) -> Status {
   claim if result is :proven(pair) | :open(pair) {
     pair.first < standings.size
       and pair.second < standings.size

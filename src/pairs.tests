@@ -18,7 +18,7 @@ table verdict_marked(mark: u8) -> Verdict {
   else => :unrun
 }
 
-fn status(text: Str) -> Status { judge(standings_in(text)) }
+fn status(text: Str) -> Status { status_of(standings_in(text)) }
 
 test "two engines that pass everything prove a feature, whatever the others do" {
   expect status("blink:++ webkit:-- gecko:-+ gecko:++") == :proven(Pair { first: 0, second: 3 })

@@ -303,7 +303,7 @@ fn prospect_for(
   tests = evidence.current_tests(state, feature)
   for_claims: ProofOnly<State> = proof_only(state)
   standings = evidence.standings_of(for_claims, entrants, feature, tests)
-  status = pairs.judge(standings)
+  status = pairs.status_of(standings)
   prove (status is :proven(_)) == is_proven(state, feature)
   if status is not :open(_) { return none }
 

@@ -20,12 +20,12 @@ pub fn add_routes(edit router: http.Router<Text>) {
 
 data Report is Json { proven: List<Proven> = [], open: List<Open> = [], at_risk: List<AtRisk> = [] }
 
-data Proven is Json { feature: Text, title: Text, pair: List<BuildView> }
+data Proven is Json { feature: Text, title: Text, pair: List<SideView> }
 
 data Open is Json {
   feature: Text,
   title: Text,
-  pair: List<BuildView>,
+  pair: List<SideView>,
   runs_left: Int,
   doubtful: Bool,
   needs_volunteers: List<Text>,
@@ -36,7 +36,7 @@ data AtRisk is Json { feature: Text, title: Text, reason: Risk, blocking_tests: 
 
 type Risk = no_tests | too_few_engines | failures
 
-data BuildView is Json { build: Text, engine: Text }
+data SideView is Json { build: Text, engine: Text }
 
 // Each list has the names of builds.
 data BlockingTest is Json {
@@ -116,7 +116,7 @@ fn Report.add(
 
   tests = evidence.current_tests(state, feature)
   standings = evidence.standings_of(proof_only(state), entrants, feature, tests)
-  match pairs.judge(standings) {
+  match pairs.status_of(standings) {
     :proven(pair) => {
       @proven.push(Proven { feature: name, title: feature.title, pair: view_of(standings, pair) })
     }
@@ -145,7 +145,8 @@ fn open_of(
   pair: Pair,
 ) -> Open {
   proved require coverage.is_true(state, now) and are_current(state, feature, tests)
-  proved require are_standings(state, feature, standings) and pairs.judge(standings) == :open(pair)
+  proved require are_standings(state, feature, standings)
+    and pairs.status_of(standings) == :open(pair)
   claim coverage.is_true(state, now) and result.feature == name
   claim result.is_true(state, feature) and result.shows_outlook(state, now, feature)
 
@@ -172,8 +173,8 @@ fn open_of(
   }
 }
 
-fn view_of(standings: [Standing], pair: Pair) -> List<BuildView> {
-  [pair.first, pair.second].map(at => BuildView {
+fn view_of(standings: [Standing], pair: Pair) -> List<SideView> {
+  [pair.first, pair.second].map(at => SideView {
     build: standings[at].build,
     engine: standings[at].engine,
   })
@@ -465,7 +466,7 @@ spec fn BlockingTest.is_true(self, state: State, feature: Feature, pair: [Text])
   }
 }
 
-spec fn is_pair(state: State, pair: [BuildView]) -> Bool {
+spec fn is_pair(state: State, pair: [SideView]) -> Bool {
   pair.size == 2 and every side in pair {
     engine_of(state, side.build) is some(engine) and engine == side.engine
   }

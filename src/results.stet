@@ -140,8 +140,8 @@ fn post_results(volunteer: Volunteer, request: Request, submission: Submission) 
 }
 
 data Wanted is http.Query { test: TestName }
-data RunView is Json { volunteer: Text, outcome: Outcome }
-data BuildResult is Json { build: Text, verdict: Verdict, runs: List<RunView> }
+data ReportedRunView is Json { volunteer: Text, outcome: Outcome }
+data BuildResult is Json { build: Text, verdict: Verdict, runs: List<ReportedRunView> }
 data TestResults is Json { test: Text, revision: Int, builds: List<BuildResult> }
 
 // Volunteers aren't shown these, so that a run which decides a dispute is made blind.
@@ -152,7 +152,7 @@ fn show_results(_: Editor, request: Request, wanted: Wanted) -> TestResults {
     for build in state.builds.all().keys() {
       runs = state.sheets.runs_in(Slot { test: wanted.test, revision, build })
       if runs.is_empty() { continue }
-      views = runs.map(run => RunView { volunteer: run.volunteer, outcome: run.outcome })
+      views = runs.map(run => ReportedRunView { volunteer: run.volunteer, outcome: run.outcome })
       builds.push(BuildResult { build, verdict: judge(runs), runs: views })
     }
 

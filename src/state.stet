@@ -4,7 +4,7 @@ import server/saved_state { Tx }
 import server/store
 import ./access { Role }
 import ./ledger { Ledger }
-import ./names { Line, Link, Name }
+import ./names { ShortText, Link, Name }
 import ./sheets { Sheets }
 import ./verdicts { Run, adds_fairly }
 
@@ -17,11 +17,11 @@ pub data Build { browser: Text, is_retired: Bool = false }
 
 // `version` is the editors' own label, such as a hash of the test's files. `revision` counts the
 // test's changes, from 1. A test is never removed, so a revision's number is never used again.
-pub data Test { url: Link, version: Line, revision: Int }
+pub data Test { url: Link, version: ShortText, revision: Int }
 
 pub type Tests = store.Table<Text, Test>
 
-pub data Feature { title: Line, tests: List<Text> }
+pub data Feature { title: ShortText, tests: List<Text> }
 
 // One revision of one test, on one build.
 pub data Slot { test: Text, revision: Int, build: Text }

@@ -28,7 +28,7 @@ fn pass_by(volunteer: Str) -> Run { Run { volunteer, outcome: :passed } }
 
 fn fail_by(volunteer: Str) -> Run { Run { volunteer, outcome: :failed } }
 
-fn test_at(version: Line, revision: Int) -> Test {
+fn test_at(version: ShortText, revision: Int) -> Test {
   Test { url: "https://tests.example/a", version, revision }
 }
 

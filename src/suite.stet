@@ -4,7 +4,7 @@ import json { Json }
 import server/http { Request, Response }
 import server/verbs { Verbs }
 import ./access { Editor, Volunteer }
-import ./names { Line, Link, TestName }
+import ./names { ShortText, Link, TestName }
 import ./paging { Page, Paging }
 import ./state { Slot, State, Test, database }
 
@@ -15,7 +15,7 @@ pub fn add_routes(edit router: http.Router<Text>) {
 
 // Adds or changes a test, and returns its revision. Only a real change starts a new revision, so a
 // whole suite can be uploaded again without voiding anything.
-pub fn put_test(edit state: State, name: Str, url: Link, version: Line) -> Int {
+pub fn put_test(edit state: State, name: Str, url: Link, version: ShortText) -> Int {
   claim identical(state.ledger, old state.ledger)
   claim every slot: Slot {
     state.saved_runs(slot) == (old state).saved_runs(slot)
@@ -68,7 +68,7 @@ fn list_tests(_: Volunteer, request: Request, paging: Paging) -> Page<TestView> 
   })
 }
 
-data TestForm is Json { name: TestName, url: Link, version: Line }
+data TestForm is Json { name: TestName, url: Link, version: ShortText }
 type TestForms = List<TestForm> where it.size <= 1_000
 data Upload is Json { tests: TestForms }
 
