@@ -7,7 +7,7 @@ import server/verbs { Verbs }
 import ./access { Volunteer }
 import ./browsers { BuildNames }
 import ./queue { Claimant }
-import ./state { Hold, Slot, State, database }
+import ./state { Hold, Slot, State, database, find_unknown }
 
 // A volunteer who goes quiet keeps others from the most useful runs, so this is short.
 const hold_time = 4h
@@ -61,7 +61,7 @@ fn claim_batch(volunteer: Volunteer, request: Request, wanted: Claim) -> Respons
   database.write(request, volunteer.caller, (state, tx) => {
     state.check_sheets()
     named = wanted.builds.map(name => Text(name))
-    browsers.check_builds(state, named)
+    if find_unknown(state.builds, named) is some(at) { fail browsers.unknown_build(at) }
     claimant = Claimant { volunteer: tx.user_id, builds: Set.of(named), now: tx.now }
     room = max_held_runs - held_by(state, tx.user_id, tx.now).size
     if room <= 0 {

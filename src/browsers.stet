@@ -6,7 +6,7 @@ import server/verbs { Verbs }
 import ./access { Editor, Volunteer }
 import ./names { Name }
 import ./paging { Page, Paging }
-import ./state { Browser, Build, State, database }
+import ./state { Browser, Build, database }
 
 // Judging a feature looks at each of its tests on every build.
 const max_builds = 500
@@ -16,12 +16,9 @@ const max_builds_under_test = 30
 // runs of every test on each of them.
 pub type BuildNames = List<Name> where 1 <= it.size <= max_builds_under_test
 
-pub fn check_builds(state: State, names: [Text]) {
-  for at, name in names {
-    if not state.builds.has(name) {
-      fail error.new(422, "builds[{at}] isn't recorded.", code: "unknown_build")
-    }
-  }
+// The refusal of a claim or an offer, for the name at this position.
+pub fn unknown_build(at: Size) -> error.Error {
+  error.new(422, "builds[{at}] isn't recorded.", code: "unknown_build")
 }
 
 pub fn add_routes(edit router: http.Router<Text>) {

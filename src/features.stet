@@ -7,7 +7,7 @@ import server/verbs { Verbs }
 import ./access { Editor, Volunteer }
 import ./names { ShortText, Name, TestName }
 import ./paging { Page, Paging }
-import ./state { Feature, State, database }
+import ./state { Feature, State, database, find_unknown }
 import ./suite
 
 // The report and the queue look at every test of every feature.
@@ -17,9 +17,7 @@ const max_mapped_tests = 20_000
 pub fn add_routes(edit router: http.Router<Text>) {
   router.read("GET /features", list_features)
   router.write("DELETE /features/:name", delete_feature)
-  router.with(http.Options { max_body: 2 << 20 }, group => {
-    group.write("PUT /features/:name", put_feature)
-  })
+  router.with(suite.long_list, group => group.write("PUT /features/:name", put_feature))
 }
 
 data FeatureView is Json { name: Text, title: Text, tests: List<Text> }
@@ -44,7 +42,7 @@ fn put_feature(editor: Editor, request: Request, name: Str, form: FeatureForm) -
 
   database.write(request, editor.caller, (state, tx) => {
     access.check_role(tx, :editor)
-    if suite.find_unknown(state, tests) is some(at) {
+    if find_unknown(state.tests, tests) is some(at) {
       fail error.new(422, "Record tests[{at}] first.", code: "unknown_test")
     }
 

@@ -1,5 +1,6 @@
 // The names and texts that editors give to things.
 import error
+import json
 
 const name_bytes = ascii_set_where(c => c is 'a'..='z' | '0'..='9' | '.' | '_' | '-')
 
@@ -8,13 +9,13 @@ pub type Name = Text
   where is_name(it),
     "must be 1 to 64 of a-z, 0-9, '.', '_' and '-', and begin with a letter or a digit"
 
-// Gives a name in a path the 400 that it would get in a body. As a `Name`, it would get 404.
+// Reads a name in a path as if it were in a body, so that a bad one gets 400 and the message above.
+// As a `Name`, it would get 404.
 pub fn check_name(name: Str) {
-  _ = error.check_field(
-    "name",
-    Name.of(name),
-    "must be 1 to 64 of a-z, 0-9, '.', '_' and '-', and begin with a letter or a digit",
-  )
+  _ = json.decode<Name>(json.quote(name)) catch e {
+    refusal = error.new_with_cause(400, e.reason_as_sentence(), :invalid)
+    fail error.with_field(refusal, "name")
+  }
 }
 
 fn is_name(text: Str) -> Bool {

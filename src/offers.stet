@@ -7,7 +7,7 @@ import server/verbs { Verbs }
 import ./access { Editor, Volunteer }
 import ./browsers { BuildNames }
 import ./paging { Page, Paging }
-import ./state { Offer, State, database }
+import ./state { Offer, State, database, find_unknown }
 
 const max_offer_time = 7 * 24h
 
@@ -42,7 +42,7 @@ fn put_offer(volunteer: Volunteer, request: Request, form: OfferForm) -> Respons
   named = form.builds.map(name => Text(name))
   database.write(request, volunteer.caller, (state, tx) => {
     access.check_role(tx, :volunteer)
-    browsers.check_builds(state, named)
+    if find_unknown(state.builds, named) is some(at) { fail browsers.unknown_build(at) }
     if not tx.now < form.until <= tx.now + max_offer_time {
       fail error.new(422, "An offer has to end in the next seven days.", code: "bad_until")
     }

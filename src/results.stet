@@ -8,13 +8,12 @@ import ./ledger { Entry }
 import ./loading
 import ./names { Name, TestName }
 import ./state { Slot, State, database }
+import ./suite
 import ./verdicts { Outcome, Receipt, Run, Verdict, adds_fairly, judge, verdict_of }
 
 pub fn add_routes(edit router: http.Router<Text>) {
   router.read("GET /results", show_results)
-  router.with(http.Options { max_body: 2 << 20 }, group => {
-    group.write("POST /results", post_results)
-  })
+  router.with(suite.long_list, group => group.write("POST /results", post_results))
 }
 
 // Saves a run, unless its test has changed since. A refusal names its `position` in the submission.

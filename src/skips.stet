@@ -6,13 +6,13 @@ import server/verbs { Verbs }
 import ./access { Volunteer }
 import ./batches { is_owed }
 import ./names { TestName }
-import ./state { SkipList, Slot, State, database }
+import ./state { SkipList, Slot, State, database, find_unknown }
 import ./suite
 import ./terms { skips_test }
 
 pub fn add_routes(edit router: http.Router<Text>) {
   router.read("GET /me/skips", show_skips)
-  router.with(http.Options { max_body: 2 << 20 }, group => group.write("PUT /me/skips", put_skips))
+  router.with(suite.long_list, group => group.write("PUT /me/skips", put_skips))
 }
 
 data SkipsView is Json { tests: List<Text> }
@@ -28,7 +28,7 @@ fn put_skips(volunteer: Volunteer, request: Request, form: SkipsForm) -> Respons
   named = form.tests.map(name => Text(name))
   database.write(request, volunteer.caller, (state, tx) => {
     access.check_role(tx, :volunteer)
-    if suite.find_unknown(state, named) is some(at) {
+    if find_unknown(state.tests, named) is some(at) {
       fail error.new(422, "tests[{at}] isn't recorded.", code: "unknown_test")
     }
 

@@ -120,6 +120,15 @@ pub fn State.take_sheets(edit self, loaded: Loaded) {
   @sheets.fill(loaded.state.sheets)
 }
 
+// Returns the position of the first name that one of the catalog's tables doesn't have.
+pub fn find_unknown<Row: Copy + Owned>(catalog: store.Table<Text, Row>, names: [Text]) -> Size? {
+  claim if result is none {
+    every name in names { catalog.row(name) is not none }
+  }
+
+  names.find_where(name => not catalog.has(name))
+}
+
 pub fn State.is_current(self, slot: Slot) -> Bool {
   @tests.get(slot.test)?.revision == some(slot.revision)
 }

@@ -8,9 +8,13 @@ import ./names { ShortText, Link, TestName }
 import ./paging { Page, Paging }
 import ./state { Slot, State, Test, database }
 
+// For the routes that take a list of tests or results. The largest is an upload of 1,000 tests with
+// the longest names, URLs and versions, which is nearly 1 MB before JSON's escapes.
+pub const long_list = http.Options { max_body: 2 << 20 }
+
 pub fn add_routes(edit router: http.Router<Text>) {
   router.read("GET /tests", list_tests)
-  router.with(http.Options { max_body: 2 << 20 }, group => group.write("POST /tests", put_tests))
+  router.with(long_list, group => group.write("POST /tests", put_tests))
 }
 
 // Adds or changes a test, and returns its revision. Only a real change starts a new revision, so a
@@ -45,15 +49,6 @@ pub fn put_test(edit state: State, name: Str, url: Link, version: ShortText) -> 
 
   state.tests.put(name, Test { url, version, revision })
   revision
-}
-
-// Returns the position of the first name that no test has.
-pub fn find_unknown(state: State, names: [Text]) -> Size? {
-  claim if result is none {
-    every name in names { state.tests.row(name) is not none }
-  }
-
-  names.find_where(name => not state.tests.has(name))
 }
 
 data TestView is Json { name: Text, url: Text, version: Text, revision: Int }
