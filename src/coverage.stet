@@ -489,7 +489,7 @@ proof fn shows_runner(
   require are_offerers(state, now, offerers) and offerers.has(build)
   require are_skippers(state, now, numbering, skippers)
   require state.tests.row(test) is some(saved)
-    and runs == state.saved_runs(Slot { test, revision: saved.revision, build })
+    and runs == state.sheets.runs(Slot { test, revision: saved.revision, build })
   claim if numbering.get(test) is some(number) {
     has_runner(state, now, test, build) == any_is_new(offerers[build], skippers, number, runs)
   }

@@ -14,10 +14,10 @@ import ./accounts
 import ./batches
 import ./browsers
 import ./features
-import ./loading
 import ./offers
 import ./report
 import ./results
+import ./sheets
 import ./skips
 import ./state { database }
 import ./suite
@@ -33,7 +33,7 @@ fn add_routes(edit router: http.Router<Text>) {
   results.add_routes(edit router)
   report.add_routes(edit router)
   router.health("/healthz", () => true)
-  router.background(loading.keep_handing_over)
+  router.background(sheets.keep_handing_over)
 }
 
 fn sign_in(request: http.SignInRequest) -> auth.SignIn<Text> {
@@ -53,8 +53,8 @@ fn main() {
   // Check the settings first, since opening the data may upgrade it, and that can't be undone.
   http_config.validate(host)
   with saved_state.Store = database.open() {
-    with loading.Pending = loading.load() {
-      loading.hand_over() catch e { Log.line("no results can be saved yet: {e}") }
+    with sheets.Pending = sheets.load() {
+      sheets.hand_over() catch e { Log.line("no results can be saved yet: {e}") }
       accounts.appoint_chair()
       cores.each(config.core_count(port), _ => {
         http.serve(

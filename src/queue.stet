@@ -22,7 +22,7 @@ pub data Claimant { volunteer: Text, builds: Set<Text>, now: Moment }
 pub spec fn may_hand_out(state: State, claimant: Claimant, slot: Slot) -> Bool {
   (if state.holds.row(slot) is some(hold) { hold.expires <= claimant.now })
     and not skips_test(state, claimant.volunteer, slot.test)
-    and every run in state.saved_runs(slot) { run.volunteer != claimant.volunteer }
+    and every run in state.sheets.runs(slot) { run.volunteer != claimant.volunteer }
 }
 
 spec fn are_skipped(state: State, claimant: Claimant, skipped: Set<Text>) -> Bool {

@@ -5,8 +5,8 @@ import server/verbs { Verbs }
 import ./access { Editor }
 import ./coverage { Coverage, are_leaders }
 import ./evidence { Current, Entrant, are_current, are_entrants, are_standings, is_faithful }
-import ./loading
 import ./pairs { Pair, Standing, passes_all }
+import ./sheets
 import ./state { Feature, State }
 import ./terms {
   counts, distance, engine_of, has_suspects, is_blocking_failure, is_covered, is_suspect, is_proof,
@@ -49,7 +49,7 @@ data BlockingTest is Json {
 
 fn show_report(_: Editor, request: Request) -> Report {
   now = Clock.now()
-  loading.read(request, state => report_of(state, now))
+  sheets.read(request, state => report_of(state, now))
 }
 
 fn report_of(state: State, now: Moment) -> Report {

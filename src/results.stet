@@ -5,8 +5,8 @@ import server/http { Request, Response }
 import server/verbs { Verbs }
 import ./access { Editor, Volunteer }
 import ./ledger { Entry }
-import ./loading
 import ./names { Name, TestName }
+import ./sheets
 import ./state { Slot, State, database }
 import ./suite
 import ./verdicts { Outcome, Receipt, Run, Verdict, adds_fairly, judge, verdict_of }
@@ -32,21 +32,21 @@ pub fn add_run(edit state: State, slot: Slot, run: Run, position: Size) -> Recei
     identical(state, old state)
   }
 
-  spec earlier = (old state).saved_runs(slot)
+  spec earlier = (old state).sheets.runs(slot)
   spec is_ready = (old state).is_in_step() and (old state).sheets.are_loaded()
   claim if is_ready {
     state.is_in_step()
-      and state.saved_runs(slot)
+      and state.sheets.runs(slot)
         == (if succeeds and result.is_saved { earlier + [run] } else { earlier })
       and every other: Slot {
-        other == slot or state.saved_runs(other) == (old state).saved_runs(other)
+        other == slot or state.sheets.runs(other) == (old state).sheets.runs(other)
       }
   }
 
   claim if is_ready and (old state).is_valid() { state.is_valid() }
 
   // Nobody counts twice or ends their own dispute, and nobody's first run is turned away.
-  claim if is_ready { adds_fairly(earlier, state.saved_runs(slot)) }
+  claim if is_ready { adds_fairly(earlier, state.sheets.runs(slot)) }
   claim if (old state).tests.row(slot.test)?.revision == some(slot.revision)
       and slot.revision >= 1
       and (old state).builds.row(slot.build) is not none
@@ -57,14 +57,14 @@ pub fn add_run(edit state: State, slot: Slot, run: Run, position: Size) -> Recei
   // A new run that conflicts with the verdict starts a dispute, whoever made it.
   claim if is_ready and succeeds and result is not :outdated and not earlier.has(run) {
     match (verdict_of(earlier), run.outcome) {
-      (:passed, :failed) | (:failed, :passed) => verdict_of(state.saved_runs(slot)) is :disputed
+      (:passed, :failed) | (:failed, :passed) => verdict_of(state.sheets.runs(slot)) is :disputed
       else => true
     }
   }
 
   // No result for a current test is thrown away, and none is called known unless it was.
   claim if is_ready and succeeds and result is not :outdated {
-    state.saved_runs(slot).has(run) and (result is :already_known) == earlier.has(run)
+    state.sheets.runs(slot).has(run) and (result is :already_known) == earlier.has(run)
   }
 
   claim if succeeds and result is :outdated {
@@ -120,8 +120,9 @@ fn post_results(volunteer: Volunteer, request: Request, submission: Submission) 
       }
 
       invariant if start.is_in_step() {
-        state.is_in_step()
-          and every slot: Slot { adds_fairly(start.saved_runs(slot), state.saved_runs(slot)) }
+        state.is_in_step() and every slot: Slot {
+          adds_fairly(start.sheets.runs(slot), state.sheets.runs(slot))
+        }
       }
 
       invariant if start.is_in_step() and start.is_valid() { state.is_valid() }
@@ -145,7 +146,7 @@ data TestResults is Json { test: Text, revision: Int, builds: List<BuildResult> 
 
 // Volunteers aren't shown these, so that a run which decides a dispute is made blind.
 fn show_results(_: Editor, request: Request, wanted: Wanted) -> TestResults {
-  loading.read(request, state => {
+  sheets.read(request, state => {
     revision = error.found(state.tests.get(wanted.test)).revision
     var builds = List<BuildResult>()
     for build in state.builds.all().keys() {

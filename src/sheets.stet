@@ -1,8 +1,10 @@
 // The ledger's runs, laid out in memory for judging features. A claim may have to look at each of
 // 20,000 tests on 500 builds within a second, so reading a verdict has to be as cheap as an index.
 // Voided runs are left out.
+part loading
+
 import server/store
-import ./ledger { Entry, Ledger, runs_for }
+import ./ledger { Ledger }
 import ./marks { Marks }
 import ./state { Slot, Tests, is_void }
 import ./verdicts { Run, Verdict, judge, verdict_of }
@@ -146,187 +148,6 @@ pub fn Sheets.remove(edit self, test: Str, revision: Int) {
   @by_test.remove((test, revision))
 }
 
-// Copies the rows of some loaded sheets into these, which are empty. The two share each sheet.
-pub fn Sheets.fill(edit self, from: Sheets) {
-  claim @are_loaded()
-  claim if (old self).are_empty() and from.are_tidy() {
-    @are_tidy() and every slot: Slot { @runs(slot) == from.runs(slot) }
-  }
-
-  for row in from.columns.all() {
-    invariant if (old self).are_empty() {
-      @columns.size() + _rest.rows_left().size() == from.columns.size() and every build: Text {
-        @columns.row(build)
-          == if _rest.rows_left().has(build) { none } else { from.columns.row(build) }
-      }
-    }
-
-    @columns.put(row.key(), row.value())
-  }
-
-  for row in from.by_test.all() {
-    invariant if (old self).are_empty() {
-      every key: (Text, Int) {
-        identical(
-          @by_test.row(key),
-          if _rest.rows_left().has(key) { none } else { from.by_test.row(key) },
-        )
-      }
-    }
-
-    @by_test.put(row.key(), row.value())
-  }
-
-  @loaded.put(0, true)
-}
-
-// A start has to fit in the memory that the server had when it saved these runs. So it only notes
-// them at first, in a few bytes each, and then makes one sheet at a time, with no room to spare.
-type Drafts {
-  by_test: Map<(Text, Int), List<Note>> = Map(),
-  cells: Map<Run, Frozen<List<Run>>> = Map(),
-}
-  claim every run, cell in @cells { cell.value == [run] }
-
-// `cell` has just the one run, and is shared with every other note of it.
-data Note { column: Size, cell: Frozen<List<Run>> } where cell.value.size == 1
-
-fn Drafts.add(edit self, key: (Text, Int), column: Size, run: Run) {
-  claim every other: (Text, Int) {
-    every at: Size {
-      @runs_at(other, at)
-        == (old self).runs_at(other, at) + if other == key and at == column { [run] } else { [] }
-    }
-  }
-
-  cell = copy @cells.get_or_insert_by(run, () => Frozen.of([run]))
-  @by_test.get_or_insert(key, []).push(Note { column, cell })
-}
-
-fn Sheet.of(notes: [Note]) -> Sheet {
-  claim result.shows(notes)
-
-  var sheet = Sheet {}
-  groups = notes.group_by(note => note.column)
-  for column, group in groups {
-    invariant every at: Size {
-      sheet.runs_at(at) == if _rest.has(at) { [] } else { noted_at(notes, at) }
-    }
-
-    invariant sheet.verdicts.size == 0 or noted_at(notes, sheet.verdicts.size - 1).size > 0
-
-    runs = if group.size == 1 {
-      group[0].cell
-    } else {
-      Frozen.of(group.map(note => note.cell.value[0]))
-    }
-
-    sheet.set(column, runs)
-  }
-
-  sheet.cells.shrink_to_fit()
-  sheet
-}
-
-// Works out the sheets from the ledger.
-pub fn Sheets.load(ledger: Ledger, tests: Tests) -> Sheets {
-  claim result.are_loaded() and result.agree_with(ledger, tests)
-
-  var sheets = Sheets {}, drafts = Drafts {}
-  for row in ledger.opening.all() {
-    invariant sheets.can_hold(drafts) and every slot: Slot {
-      is_void(tests, slot)
-        or sheets.drafted(drafts, slot)
-          == if _rest.rows_left().has((slot.test, slot.revision)) {
-            []
-          } else {
-            ledger.opening_runs(slot)
-          }
-    }
-
-    sheets.add_to_drafts(edit drafts, ledger.opening_entries(row.key()), tests)
-  }
-
-  var done: Size = 0
-  while done < ledger.size {
-    invariant identical(sheets.by_test, Sheets {}.by_test) and done <= ledger.size
-    invariant every at in 0..done { ledger.entry(at) is not none }
-    invariant sheets.can_hold(drafts) and every slot: Slot {
-      is_void(tests, slot) or sheets.drafted(drafts, slot) == ledger.runs_before(done, slot)
-    }
-
-    end = min(done + 1_024, ledger.size)
-    sheets.add_to_drafts(edit drafts, ledger.entries_in(done, end), tests)
-    done = end
-  }
-
-  sheets.put_drafts(drafts)
-  sheets.loaded.put(0, true)
-  sheets
-}
-
-fn Sheets.add_to_drafts(edit self, edit drafts: Drafts, entries: [Entry], tests: Tests) {
-  claim identical(@by_test, old @by_test)
-  claim if (old self).can_hold(old drafts) {
-    @can_hold(drafts) and every slot: Slot {
-      is_void(tests, slot)
-        or @drafted(drafts, slot) == (old self).drafted(old drafts, slot) + runs_for(entries, slot)
-    }
-  }
-
-  for done, entry in entries {
-    invariant if (old self).can_hold(old drafts) {
-      @can_hold(drafts) and every slot: Slot {
-        is_void(tests, slot)
-          or @drafted(drafts, slot)
-            == (old self).drafted(old drafts, slot) + runs_for(entries[..done], slot)
-      }
-    }
-
-    // It's quicker to look for a draft than for a test.
-    if not drafts.by_test.has((entry.slot.test, entry.slot.revision))
-        and tests.get(entry.slot.test) is some(test)
-        and entry.slot.revision < test.revision {
-      continue
-    }
-
-    @add_to_draft(edit drafts, entry.slot, entry.run)
-  }
-}
-
-fn Sheets.add_to_draft(edit self, edit drafts: Drafts, slot: Slot, run: Run) {
-  claim identical(@by_test, old @by_test)
-  claim if (old self).can_hold(old drafts) {
-    @can_hold(drafts) and every other: Slot {
-      @drafted(drafts, other)
-        == (old self).drafted(old drafts, other) + if other == slot { [run] } else { [] }
-    }
-  }
-
-  drafts.add((slot.test, slot.revision), @column_for(slot.build), run)
-}
-
-fn Sheets.put_drafts(edit self, take drafts: Drafts) {
-  claim identical(@columns, old @columns)
-  claim every key: (Text, Int) {
-    if (old drafts).by_test.get(key) is some(notes) {
-      @by_test.row(key) is some(sheet) and sheet.shows(notes)
-    } else {
-      identical(@by_test.row(key), (old @by_test).row(key))
-    }
-  }
-
-  claim if (old self).can_hold(old drafts)
-      and every key: (Text, Int) { (old @by_test).row(key) is none } {
-    @are_tidy() and every slot: Slot { @runs(slot) == (old self).drafted(old drafts, slot) }
-  }
-
-  // `take` frees each test's notes as soon as it has a sheet.
-  for (key, notes) in take drafts.by_test.into_list() {
-    @by_test.put(key, Frozen.of(Sheet.of(notes)))
-  }
-}
-
 // ## What the claims say of the sheets
 
 // Says that the sheets have just the ledger's runs wherever those aren't void, or else are still
@@ -364,32 +185,4 @@ spec fn Sheets.has_distinct_columns(self) -> Bool {
         and every other: Text { other == build or @columns.row(other) != some(column) }
     }
   }
-}
-
-spec fn Sheets.can_hold(self, drafts: Drafts) -> Bool {
-  @has_distinct_columns() and every key: (Text, Int) {
-    every column: Size {
-      column < @columns.size() or drafts.runs_at(key, column).size == 0
-    }
-  }
-}
-
-spec fn Sheets.drafted(self, drafts: Drafts, slot: Slot) -> [Run] {
-  column = @columns.row(slot.build) else return []
-  drafts.runs_at((slot.test, slot.revision), column)
-}
-
-spec fn Drafts.runs_at(self, key: (Text, Int), column: Size) -> [Run] {
-  if @by_test.get(key) is some(notes) { noted_at(notes, column) } else { [] }
-}
-
-spec fn noted_at(notes: [Note], column: Int) -> [Run] {
-  notes.filter(note => note.column == column).map(note => note.cell.value[0])
-}
-
-// Says that the sheet has just these runs, and no column after their last.
-spec fn Sheet.shows(self, notes: [Note]) -> Bool {
-  opaque
-  (every column: Size { @runs_at(column) == noted_at(notes, column) })
-    and (@verdicts.size == 0 or noted_at(notes, @verdicts.size - 1).size > 0)
 }

@@ -72,8 +72,6 @@ pub State is store.Tables { ledger as store.flat }
 
 pub const database = saved_state.Database<State>.new()
 
-pub spec fn State.saved_runs(self, slot: Slot) -> [Run] { @sheets.runs(slot) }
-
 pub fn State.save_run(edit self, slot: Slot, run: Run) {
   @ledger.add(slot, run)
   @sheets.add(slot, run)
@@ -84,40 +82,6 @@ pub fn State.check_sheets(self) {
   if not @sheets.are_loaded() {
     fail error.new(507, "The store has had no room for the results.")
   }
-}
-
-// The state that a start found, with its sheets loaded.
-pub type Loaded { state: State }
-  claim @state.is_in_step() and @state.sheets.are_loaded()
-
-pub fn Loaded.from(saved: State) -> Loaded {
-  sheets = Sheets.load(saved.ledger, saved.tests)
-  Loaded { state: State { ledger: copy saved.ledger, tests: copy saved.tests, sheets } }
-}
-
-// This is for a read, since a change can't replace a table.
-pub fn State.with_sheets(self, loaded: Loaded) -> State {
-  claim if @follows(loaded) { result.is_in_step() and result.sheets.are_loaded() }
-
-  proof ledger.keeps_runs(@ledger, loaded.state.ledger, @ledger.size)
-  var state = copy self
-  state.sheets = copy loaded.state.sheets
-  state
-}
-
-pub fn State.take_sheets(edit self, loaded: Loaded) {
-  claim identical(self, State { ..old self, sheets: @sheets })
-  claim if (old self).is_in_step() and (old self).follows(loaded) {
-    @is_in_step() and @sheets.are_loaded()
-  }
-
-  if @sheets.are_loaded() { return }
-  if @ledger.size != loaded.state.ledger.size {
-    panic("a run was saved before the sheets were loaded")
-  }
-
-  proof ledger.keeps_runs(@ledger, loaded.state.ledger, @ledger.size)
-  @sheets.fill(loaded.state.sheets)
 }
 
 // Returns the position of the first name that one of the catalog's tables doesn't have.
@@ -268,16 +232,6 @@ pub State is saved_state.Stored {
 
 // Each start begins in step, whatever has been saved (`sheets.start_in_agreement`).
 pub spec fn State.is_in_step(self) -> Bool { @sheets.agree_with(@ledger, @tests) }
-
-// Says that since the start no run has been saved, and no test has gone back to an earlier
-// revision. `State.rules` keeps that true until the store has the sheets.
-pub spec fn State.follows(self, loaded: Loaded) -> Bool {
-  @ledger.keeps(loaded.state.ledger)
-    and @ledger.size == loaded.state.ledger.size
-    and every slot: Slot {
-      is_void(@tests, slot) or not is_void(loaded.state.tests, slot)
-    }
-}
 
 // No runs are saved for a revision that's still to come, or for an unknown build.
 pub spec fn State.is_valid(self) -> Bool {

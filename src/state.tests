@@ -102,23 +102,6 @@ test "no run is saved until the sheets are loaded" {
   )
 }
 
-test "a test that changes before the store has the sheets loses its results, and others keep theirs" {
-  var state = sample()
-  kept = Slot { ..slot, test: "b" }
-  state.tests.put("b", test_at("v2", 2))
-  state.save_run(kept, pass_by("bo"))
-  state.sheets = Sheets.new()
-  loaded = Loaded.from(state)
-
-  state.tests.put("a", test_at("v3", 3))
-  shown = state.with_sheets(loaded)
-  state.take_sheets(loaded)
-  expect shown.tests.get("a") == some(test_at("v3", 3))
-  for sheets in [copy shown.sheets, copy state.sheets] {
-    expect sheets.runs_in(kept) == [pass_by("bo")] and not sheets.has_runs("a", 3)
-  }
-}
-
 test "a run that's saved is also on its sheet" {
   expect not is_allowed("bo", :volunteer, state => state.ledger.add(slot, pass_by("bo")))
 }

@@ -22,7 +22,7 @@ pub fn add_routes(edit router: http.Router<Text>) {
 pub fn put_test(edit state: State, name: Str, url: Link, version: ShortText) -> Int {
   claim identical(state.ledger, old state.ledger)
   claim every slot: Slot {
-    state.saved_runs(slot) == (old state).saved_runs(slot)
+    state.sheets.runs(slot) == (old state).sheets.runs(slot)
       or (slot.test == name and slot.revision < result)
   }
 

@@ -7,7 +7,7 @@ import ./verdicts { Verdict, verdict_of }
 // What this build's runs say of the test as it is now.
 pub spec fn verdict_in(state: State, test: Str, build: Str) -> Verdict {
   saved = state.tests.row(test) else return :unrun
-  verdict_of(state.saved_runs(Slot { test, revision: saved.revision, build }))
+  verdict_of(state.sheets.runs(Slot { test, revision: saved.revision, build }))
 }
 
 pub spec fn engine_of(state: State, build: Str) -> Name? {
@@ -130,7 +130,7 @@ pub spec fn skips_test(state: State, volunteer: Str, test: Str) -> Bool {
 // Says that the volunteer has run the test, as it is now, on this build.
 pub spec fn has_run_on(state: State, volunteer: Str, test: Str, build: Str) -> Bool {
   saved = state.tests.row(test) else return false
-  any run in state.saved_runs(Slot { test, revision: saved.revision, build }) {
+  any run in state.sheets.runs(Slot { test, revision: saved.revision, build }) {
     run.volunteer == volunteer
   }
 }
