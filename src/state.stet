@@ -1,12 +1,13 @@
-// The stored data, and the rules that every change to it has to pass.
+// The stored data. rules.stet has the rules that every change to it has to pass.
+part rules
+
 import error
-import server/saved_state { Tx }
+import server/saved_state
 import server/store
-import ./access { Role }
 import ./ledger { Ledger }
 import ./names { ShortText, Link, Name }
 import ./sheets { Sheets }
-import ./verdicts { Run, adds_fairly }
+import ./verdicts { Run }
 
 // Browsers that have the same engine are one implementation.
 pub data Browser { engine: Name }
@@ -99,135 +100,6 @@ pub fn State.is_current(self, slot: Slot) -> Bool {
 
 pub fn State.skipped_by(self, volunteer: Str) -> List<Text> {
   if @skips.get(volunteer) is some(list) { list.tests } else { [] }
-}
-
-pub State is saved_state.Stored {
-  keeps_members = true
-
-  fn rules(before: State, after: State, edit tx: Tx) {
-    // A new table won't compile until it's listed here.
-    State { browsers, builds, tests, features, ledger, sheets, holds, offers, skips } = after
-
-    is_editor = tx.role >= Role.editor.rank
-    only_editors = browsers.all_changes(before.browsers, (_, _, _) => is_editor)
-      and builds.all_changes(before.builds, (_, _, _) => is_editor)
-      and tests.all_changes(before.tests, (_, _, _) => is_editor)
-      and features.all_changes(before.features, (_, _, _) => is_editor)
-    kept_only_editors = tx.keeps_rule("only editors change the catalog", only_editors)
-    proved require kept_only_editors
-
-    browser_exists = builds.all_new_values(
-      before.builds,
-      it => it.browser,
-      name => browsers.has(name),
-    ) and browsers.all_changes(before.browsers, (_, _, browser) => browser is not none)
-    kept_browser_exists = tx.keeps_rule("a build's browser exists", browser_exists)
-    proved require kept_browser_exists
-
-    builds_stay = builds.all_changes(before.builds, (_, _, build) => build is not none)
-    kept_builds_stay = tx.keeps_rule("a build is never removed", builds_stay)
-    proved require kept_builds_stay
-
-    is_revised = tests.all_changes(before.tests, (_, earlier, later) => match (earlier, later) {
-      (none, _) => true
-      (some(_), none) => false
-      (some(was), some(now)) => now == was or now.revision > was.revision
-    })
-
-    kept_revisions = tx.keeps_rule("a changed test gets a new revision", is_revised)
-    proved require kept_revisions
-
-    starts_unrun = tests.all_changes(before.tests, (name, _, later) => {
-      later is not some(test) or not sheets.has_runs(name, test.revision)
-    })
-
-    tx.guard_rule("a changed test has no results", starts_unrun)
-
-    tests_exist = features.all_new_values(
-      before.features,
-      it => it.tests,
-      listed => listed.all(name => tests.has(name)),
-    )
-    kept_tests_exist = tx.keeps_rule("a feature's tests exist", tests_exist)
-    proved require kept_tests_exist
-
-    added = ledger.entries_in(before.ledger.size, ledger.size)
-    only_adds_own = ledger.extends(before.ledger) and added.all(entry => {
-      tx.role >= Role.volunteer.rank and entry.run.volunteer == tx.user_id
-    })
-
-    kept_only_adds_own =
-      tx.keeps_rule("a volunteer only adds runs, in their own name", only_adds_own)
-    proved require kept_only_adds_own
-
-    (was_loaded, is_loaded) = (before.sheets.are_loaded(), sheets.are_loaded())
-    waits_for_sheets = was_loaded or ledger.size == before.ledger.size
-    kept_waiting = tx.keeps_rule("no run is saved until the sheets are loaded", waits_for_sheets)
-    proved require kept_waiting
-
-    are_on_sheets = added.group_by(entry => entry.slot).all((slot, entries) => {
-      sheets.runs_in(slot) == before.sheets.runs_in(slot) + entries.map(entry => entry.run)
-    })
-
-    tx.guard_rule("a run that's saved is also on its sheet", are_on_sheets)
-
-    is_fair =
-      added.all(entry => adds_fairly(before.sheets.runs_in(entry.slot), sheets.runs_in(entry.slot)))
-    tx.guard_rule("nobody counts twice, or ends their own dispute", is_fair)
-
-    is_current = added.all(entry => after.is_current(entry.slot) and builds.has(entry.slot.build))
-    kept_current = tx.keeps_rule("a run is of a current test, on a known build", is_current)
-    proved require kept_current
-
-    is_own_or_expired = holds.all_old_rows(
-      before.holds,
-      hold => hold.volunteer == tx.user_id or not hold.is_live(tx.now),
-    )
-    kept_holds =
-      tx.keeps_rule("a run stays with its volunteer until the hold ends", is_own_or_expired)
-    proved require kept_holds
-
-    holds_own = holds.all_new_values(before.holds, hold => hold.volunteer, id => id == tx.user_id)
-    kept_holds_own = tx.keeps_rule("a volunteer claims runs only for themselves", holds_own)
-    proved require kept_holds_own
-
-    is_unskipped = holds.all_changes(before.holds, (slot, _, later) => {
-      later is not some(hold) or not after.skipped_by(hold.volunteer).has(slot.test)
-    })
-
-    kept_unskipped = tx.keeps_rule("nobody is handed a test that they skip", is_unskipped)
-    proved require kept_unskipped
-
-    offers_own = offers.all_changes(before.offers, (id, _, offer) => {
-      offer is none or (id == tx.user_id and tx.role >= Role.volunteer.rank)
-    })
-
-    kept_offers_own = tx.keeps_rule("a volunteer makes offers only in their own name", offers_own)
-    proved require kept_offers_own
-
-    may_end = offers.all_changes(before.offers, (id, _, _) => id == tx.user_id or is_editor)
-    kept_may_end = tx.keeps_rule("only its volunteer or an editor ends an offer", may_end)
-    proved require kept_may_end
-
-    skips_own = skips.all_changes(before.skips, (id, _, list) => {
-      id == tx.user_id and (list is none or tx.role >= Role.volunteer.rank)
-    })
-
-    kept_skips_own = tx.keeps_rule("only its volunteer changes a list of skips", skips_own)
-    proved require kept_skips_own
-
-    // These also rest on what earlier changes did. Only a test skips proofs.
-    if not tx.skips_proof {
-      // The change that takes the sheets rests on what the start found, so it has its own claim.
-      proved require if before.is_in_step() {
-        (after.is_in_step() or (is_loaded and not was_loaded)) and is_fair
-      }
-
-      proved require if before.is_in_step() and before.is_valid() {
-        after.is_valid() and starts_unrun
-      }
-    }
-  }
 }
 
 // Each start begins in step, whatever has been saved (`sheets.start_in_agreement`).
