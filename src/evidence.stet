@@ -163,7 +163,19 @@ pub fn standings_of(
       List.filled(tests.size, false)
     }
 
-    standings.push(Standing(entrant.build, entrant.engine, entrant.column, verdicts, suspects))
+    standing = Standing(entrant.build, entrant.engine, entrant.column, verdicts, suspects)
+
+    // Without these steps, the proof needs a long search.
+    prove every i in 0..tests.size {
+      standing.verdicts[i] == verdict_in(state, feature.tests[i], standing.build)
+    }
+
+    prove every i in 0..tests.size {
+      standing.suspects[i] == is_suspect(state, feature.tests[i], standing.build)
+    }
+
+    prove is_faithful(state, feature, standing)
+    standings.push(standing)
   }
 
   standings

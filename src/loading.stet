@@ -93,7 +93,7 @@ pub fn Sheets.load(ledger: Ledger, tests: Tests) -> Sheets {
   }
 
   sheets.put_drafts(drafts)
-  sheets.loaded.put(0, true)
+  sheets.loaded.put(0, :ledger)
   sheets
 }
 
@@ -212,11 +212,11 @@ fn Loaded.hand_to(self, edit state: State) {
 
   proof ledger.keeps_runs(state.ledger, @ledger, state.ledger.size)
   state.sheets.fill(@sheets)
+  state.sheets.loaded.put(0, :hand_over)
 }
 
 // Copies the rows of some loaded sheets into these, which are empty. The two share each sheet.
 fn Sheets.fill(edit self, from: Sheets) {
-  claim @are_loaded()
   claim if (old self).are_empty() and from.are_tidy() {
     @are_tidy() and every slot: Slot { @runs(slot) == from.runs(slot) }
   }
@@ -244,8 +244,6 @@ fn Sheets.fill(edit self, from: Sheets) {
 
     @by_test.put(row.key(), row.value())
   }
-
-  @loaded.put(0, true)
 }
 
 // ## Reading

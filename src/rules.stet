@@ -151,9 +151,12 @@ fn Change.is_fair(self) -> Bool {
   )
 }
 
-// The change that takes the sheets rests on what the start found, so it has its own claim.
+// The hand-over rests on what the start found, which a rule can't see. So `Loaded.hand_to` has its
+// own claim that it leaves the sheets in step. Any other change that loads them has to prove that.
 spec fn Change.is_hand_over(self) -> Bool {
-  @after.sheets.are_loaded() and not @before.sheets.are_loaded()
+  not @before.sheets.are_loaded()
+    and @after.sheets.were_handed_over()
+    and identical(@after, State { ..@before, sheets: @after.sheets })
 }
 
 // ## Holds

@@ -71,13 +71,17 @@ fn Sheet.set(edit self, column: Size, take runs: Frozen<List<Run>>) {
   @cells[column] = runs
 }
 
+// Where loaded sheets came from. Only `Loaded.hand_to` may write `:hand_over`, since `State.rules`
+// lets that change off one proof.
+type Source = ledger | hand_over
+
 // None of this is saved, since adding a run would then rewrite its whole sheet.
 pub type Sheets {
   // By test and revision. Only a test's current revision is looked up.
   pub readonly by_test: store.Table<(Text, Int), Frozen<Sheet>, store.Unsaved> = store.Table(),
   pub readonly columns: store.Table<Text, Size, store.Unsaved> = store.Table(),
   // This has a row once the others have been filled in, since a start empties all three.
-  loaded: store.Table<Int, Bool, store.Unsaved> = store.Table(),
+  loaded: store.Table<Int, Source, store.Unsaved> = store.Table(),
 }
 
 pub Sheets is store.Tables { may edit }
@@ -85,6 +89,8 @@ pub Sheets is store.Tables { may edit }
 pub fn Sheets.new() -> Sheets { Sheets {} }
 
 pub fn Sheets.are_loaded(self) -> Bool { @loaded.has(0) }
+
+pub spec fn Sheets.were_handed_over(self) -> Bool { @loaded.row(0) is some(:hand_over) }
 
 pub spec fn Sheets.runs(self, slot: Slot) -> [Run] {
   runs_at(@by_test.row((slot.test, slot.revision)), @columns.row(slot.build))
