@@ -1,5 +1,5 @@
 // Works out whether those who have offers could make all the runs that a build has left.
-import ./evidence { Current, are_current, are_standings, is_faithful }
+import ./evidence { Current, Evidence, are_current, is_faithful }
 import ./numbering { Numbering }
 import ./pairs { Standing }
 import ./sheets { Sheet, may_have_run, runs_at }
@@ -161,16 +161,15 @@ pub fn Coverage.leaders(
   edit self,
   state: ProofOnly<State>,
   now: Moment,
-  feature: Feature,
-  tests: [Current],
-  standings: [Standing],
+  evidence: Evidence,
   ranks: [Size],
 ) -> List<Size> {
-  proved require @is_true(state, now) and are_current(state, feature, tests)
-  proved require are_standings(state, feature, standings) and ranks.size == standings.size
+  proved require @is_true(state, now) and evidence.is_true(state)
+  proved require ranks.size == evidence.standings.size
   claim @is_true(state, now)
-  claim are_leaders(state, now, feature, standings, ranks, result)
+  claim are_leaders(state, now, evidence.feature, evidence.standings, ranks, result)
 
+  Evidence { feature, tests, standings, .. } = evidence
   var order = List.filled_by(standings.size, at => Size(at))
   order.sort_by_int(at => ranks[at])
   var first: Size? = none, numbers = List<Size>()

@@ -7,6 +7,32 @@ import ./terms {
   is_suspect, only_fails_on, runs_needed, verdict_in,
 }
 
+// All that a claim or a report knows of one feature. `tests` is in the order of `feature.tests`.
+pub data Evidence {
+  name: Str,
+  feature: read Feature,
+  tests: List<Current>,
+  standings: List<Standing>,
+}
+
+pub spec fn Evidence.is_true(self, state: State) -> Bool {
+  state.features.row(@name) is some(saved)
+    and identical(saved, @feature)
+    and are_current(state, @feature, @tests)
+    and are_standings(state, @feature, @standings)
+}
+
+pub fn Evidence.of(state: State, entrants: [Entrant], name: Str, feature: Feature) -> Evidence {
+  from name, feature
+  proved require are_entrants(state, entrants)
+  proved require state.features.row(name) is some(saved) and identical(saved, feature)
+  claim result.is_true(state) and result.name == name and identical(result.feature, feature)
+
+  tests = current_tests(state, feature)
+  standings = standings_of(proof_only(state), entrants, feature, tests)
+  Evidence { name, feature, tests, standings }
+}
+
 // A test as it is now. `sheet` is none if this revision hasn't been run.
 pub data Current { revision: Int, sheet: Frozen<Sheet>? }
 
@@ -19,7 +45,7 @@ pub spec fn are_current(state: State, feature: Feature, tests: [Current]) -> Boo
   }
 }
 
-pub fn current_tests(state: State, feature: Feature) -> List<Current> {
+fn current_tests(state: State, feature: Feature) -> List<Current> {
   claim are_current(state, feature, result)
 
   var tests = List<Current>()
@@ -127,7 +153,7 @@ fn failing_on(
 }
 
 // Returns a standing for each build that counts, in the entrants' order.
-pub fn standings_of(
+fn standings_of(
   state: ProofOnly<State>,
   entrants: [Entrant],
   feature: Feature,

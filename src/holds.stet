@@ -1,8 +1,7 @@
 // The runs that are held, as a claim looks them up.
-import ./evidence { Current, are_current, are_standings }
+import ./evidence { Evidence }
 import ./numbering { Numbering }
-import ./pairs { Standing }
-import ./state { Feature, Slot, State }
+import ./state { Slot, State }
 import ./terms { is_held_on, unheld_runs, verdict_in }
 
 // Each test and revision has a flag for each build that it's held on. A set of slots would repeat
@@ -59,17 +58,15 @@ pub fn count_unheld(
   state: ProofOnly<State>,
   now: Moment,
   held: Held,
-  feature: Feature,
-  tests: [Current],
-  standings: [Standing],
+  evidence: Evidence,
 ) -> List<Size> {
-  proved require are_held(state, now, held)
-  proved require are_current(state, feature, tests) and are_standings(state, feature, standings)
-  claim result.size == standings.size
-  claim every i in 0..standings.size {
-    result[i] == unheld_runs(state, now, feature, standings[i].build)
+  proved require are_held(state, now, held) and evidence.is_true(state)
+  claim result.size == evidence.standings.size
+  claim every i in 0..result.size {
+    result[i] == unheld_runs(state, now, evidence.feature, evidence.standings[i].build)
   }
 
+  Evidence { feature, tests, standings, .. } = evidence
   numbers = standings.map(standing => held.builds.get(standing.build))
   var unheld = standings.map(standing => standing.runs_left)
   for at, test in feature.tests {

@@ -2,7 +2,9 @@
 part proofs/queue, proofs/stalls
 
 import ./coverage { Coverage }
-import ./evidence { Current, Entrant, are_current, are_entrants, are_standings, is_faithful }
+import ./evidence {
+  Current, Evidence, are_current, are_standings, entrants_of, is_faithful, shows_qualified,
+}
 import ./holds { Held, are_held, held_slots, is_held }
 import ./pairs { Pair, Standing, is_viable, passes_all }
 import ./sheets { runs_at }
@@ -197,7 +199,7 @@ fn can_help_with(
   proved require only_suspects == keeps_to_suspects(state, claimant, feature, own.build)
   claim result == can_work_on(state, claimant, feature, own.build)
 
-  proof evidence.shows_qualified(state, feature, standings)
+  proof shows_qualified(state, feature, standings)
   if is_waiting or not claimant.builds.has(own.build) { return false }
   if not needs_passes(standings, own.engine) { return false }
   for at in 0..feature.tests.size {
@@ -286,29 +288,25 @@ fn runs_of_pair(
 }
 
 fn prospect_for(
-  state: State,
-  entrants: [Entrant],
+  state: ProofOnly<State>,
   claimant: Claimant,
   held: Held,
   skipped: Set<Text>,
   edit coverage: Coverage,
-  feature: Feature,
+  evidence: Evidence,
 ) -> Prospect? {
-  proved require are_entrants(state, entrants) and are_held(state, claimant.now, held)
+  proved require evidence.is_true(state) and are_held(state, claimant.now, held)
   proved require are_skipped(state, claimant, skipped) and coverage.is_true(state, claimant.now)
   claim coverage.is_true(state, claimant.now)
-  claim if result is some(prospect) { prospect.is_best(state, claimant, feature) }
-  claim if result is none { not has_useful_run(state, claimant, feature) }
+  claim if result is some(prospect) { prospect.is_best(state, claimant, evidence.feature) }
+  claim if result is none { not has_useful_run(state, claimant, evidence.feature) }
 
-  tests = evidence.current_tests(state, feature)
-  for_claims: ProofOnly<State> = proof_only(state)
-  standings = evidence.standings_of(for_claims, entrants, feature, tests)
+  Evidence { feature, tests, standings, .. } = evidence
   status = pairs.status_of(standings)
   prove (status is :proven(_)) == is_proven(state, feature)
   if status is not :open(_) { return none }
 
-  is_waiting =
-    waiting.who_waits(for_claims, claimant.now, held, edit coverage, feature, tests, standings)
+  is_waiting = waiting.who_waits(state, claimant.now, held, edit coverage, evidence)
   var only_suspects = List<Bool>()
   for done, standing in standings {
     invariant coverage.is_true(state, claimant.now) and only_suspects.size == done
@@ -317,22 +315,13 @@ fn prospect_for(
     }
 
     only_suspects.push(
-      gets_only_suspects(
-        for_claims,
-        claimant,
-        held,
-        skipped,
-        edit coverage,
-        feature,
-        tests,
-        standing,
-      )
+      gets_only_suspects(state, claimant, held, skipped, edit coverage, feature, tests, standing)
     )
   }
 
   can_help = List.filled_by(standings.size, at => {
     can_help_with(
-      for_claims,
+      state,
       claimant,
       held,
       skipped,
@@ -352,9 +341,8 @@ fn prospect_for(
   proof shows_options(state, claimant, feature, standings)
   pair = try pair_to_help(standings, can_help)
   sides = [pair.first, pair.second].filter(side => can_help[side])
-  slots = runs_of_pair(
-    for_claims, claimant, held, skipped, feature, tests, standings, only_suspects, sides,
-  )
+  slots =
+    runs_of_pair(state, claimant, held, skipped, feature, tests, standings, only_suspects, sides)
   spec own = standings[pair.first].build
   spec partner = standings[pair.second].build
   prove is_option(state, claimant, feature, own, partner)
@@ -372,7 +360,7 @@ fn prospects_for(state: State, claimant: Claimant) -> List<Prospect> {
   claim are_prospects(state, claimant, result)
   claim are_closest_first(result)
 
-  entrants = evidence.entrants_of(state)
+  entrants = entrants_of(state)
   held = held_slots(state, claimant.now)
   skipped = Set.of(state.skipped_by(claimant.volunteer))
   var coverage = Coverage.at(state, claimant.now)
@@ -386,7 +374,8 @@ fn prospects_for(state: State, claimant: Claimant) -> List<Prospect> {
       }
     }
 
-    prospect = prospect_for(state, entrants, claimant, held, skipped, edit coverage, row.value())
+    evidence = Evidence.of(state, entrants, row.key(), row.value())
+    prospect = prospect_for(proof_only(state), claimant, held, skipped, edit coverage, evidence)
       else continue
     proof is_for_this_feature(state, claimant, prospect, row.key())
     prospects.push(prospect)

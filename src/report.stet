@@ -4,7 +4,9 @@ import server/http { Request }
 import server/verbs { Verbs }
 import ./access { Editor }
 import ./coverage { Coverage, are_leaders }
-import ./evidence { Current, Entrant, are_current, are_entrants, are_standings, is_faithful }
+import ./evidence {
+  Evidence, are_standings, entrants_of, is_faithful, shows_qualified, shows_unproven,
+}
 import ./pairs { Pair, Standing, passes_all }
 import ./sheets
 import ./state { Feature, State }
@@ -60,7 +62,7 @@ fn report_of(state: State, now: Moment) -> Report {
 
   claim result.is_true(state, now)
 
-  entrants = evidence.entrants_of(state)
+  entrants = entrants_of(state)
   var coverage = Coverage.at(state, now)
   var report = Report {}
   for row in state.features.all() {
@@ -69,7 +71,8 @@ fn report_of(state: State, now: Moment) -> Report {
         == if state.features.row(name) is none or _rest.rows_left().has(name) { 0 } else { 1 }
     }
 
-    report.add(state, now, entrants, edit coverage, row.key(), row.value())
+    evidence = Evidence.of(state, entrants, row.key(), row.value())
+    report.add(proof_only(state), now, edit coverage, evidence)
   }
 
   report
@@ -77,15 +80,14 @@ fn report_of(state: State, now: Moment) -> Report {
 
 fn Report.add(
   edit self,
-  state: State,
+  state: ProofOnly<State>,
   now: Moment,
-  entrants: [Entrant],
   edit coverage: Coverage,
-  name: Str,
-  feature: Feature,
+  evidence: Evidence,
 ) {
-  proved require are_entrants(state, entrants) and coverage.is_true(state, now)
-  proved require state.features.row(name) is some(saved) and identical(saved, feature)
+  proved require coverage.is_true(state, now) and evidence.is_true(state)
+  spec name = evidence.name
+  spec feature = evidence.feature
   claim coverage.is_true(state, now)
   claim every other: Text {
     @times_listed(other) == (old self).times_listed(other) + if other == name { 1 } else { 0 }
@@ -114,22 +116,17 @@ fn Report.add(
     }
   }
 
-  tests = evidence.current_tests(state, feature)
-  standings = evidence.standings_of(proof_only(state), entrants, feature, tests)
+  (title, standings) = (evidence.feature.title, evidence.standings)
   match pairs.status_of(standings) {
     :proven(pair) => {
-      @proven.push(Proven { feature: name, title: feature.title, pair: view_of(standings, pair) })
+      @proven.push(Proven { feature: evidence.name, title, pair: view_of(standings, pair) })
     }
-    :open(pair) => {
-      @open.push(
-        open_of(proof_only(state), now, edit coverage, name, feature, tests, standings, pair)
-      )
-    }
+    :open(pair) => @open.push(open_of(state, now, edit coverage, evidence, pair))
     :at_risk => @at_risk.push(AtRisk {
-      feature: name,
-      title: feature.title,
-      reason: risk_of(proof_only(state), feature, standings),
-      blocking_tests: blocking_tests(proof_only(state), feature, standings, []),
+      feature: evidence.name,
+      title,
+      reason: risk_of(state, evidence.feature, standings),
+      blocking_tests: blocking_tests(state, evidence.feature, standings, []),
     })
   }
 }
@@ -138,34 +135,24 @@ fn open_of(
   state: ProofOnly<State>,
   now: Moment,
   edit coverage: Coverage,
-  name: Str,
-  feature: Feature,
-  tests: [Current],
-  standings: [Standing],
+  evidence: Evidence,
   pair: Pair,
 ) -> Open {
-  proved require coverage.is_true(state, now) and are_current(state, feature, tests)
-  proved require are_standings(state, feature, standings)
-    and pairs.status_of(standings) == :open(pair)
-  claim coverage.is_true(state, now) and result.feature == name
-  claim result.is_true(state, feature) and result.shows_outlook(state, now, feature)
+  proved require coverage.is_true(state, now) and evidence.is_true(state)
+  proved require pairs.status_of(evidence.standings) == :open(pair)
+  claim coverage.is_true(state, now) and result.feature == evidence.name
+  claim result.is_true(state, evidence.feature)
+    and result.shows_outlook(state, now, evidence.feature)
 
-  proof evidence.shows_unproven(state, feature, standings)
+  Evidence { name, feature, standings, .. } = evidence
+  proof shows_unproven(state, feature, standings)
   Open {
     feature: name,
     title: feature.title,
     pair: view_of(standings, pair),
     runs_left: pair.runs_left(standings),
     doubtful: is_in_doubt(state, feature, standings),
-    needs_volunteers: lacking_volunteers(
-      state,
-      now,
-      edit coverage,
-      feature,
-      tests,
-      standings,
-      pair,
-    ),
+    needs_volunteers: lacking_volunteers(state, now, edit coverage, evidence, pair),
     blocking_tests: blocking_tests(state, feature, standings, [
       standings[pair.first],
       standings[pair.second],
@@ -193,23 +180,22 @@ fn lacking_volunteers(
   state: ProofOnly<State>,
   now: Moment,
   edit coverage: Coverage,
-  feature: Feature,
-  tests: [Current],
-  standings: [Standing],
+  evidence: Evidence,
   pair: Pair,
 ) -> List<Text> {
-  proved require coverage.is_true(state, now) and are_current(state, feature, tests)
-  proved require are_standings(state, feature, standings)
-  proved require pair.first < standings.size and pair.second < standings.size
+  proved require coverage.is_true(state, now) and evidence.is_true(state)
+  proved require pair.first < evidence.standings.size and pair.second < evidence.standings.size
   claim coverage.is_true(state, now)
   claim every build: Text {
     result.has(build)
-      == ((build == standings[pair.first].build or build == standings[pair.second].build)
-        and needs_volunteer(state, now, feature, build))
+      == ((build == evidence.standings[pair.first].build
+          or build == evidence.standings[pair.second].build)
+        and needs_volunteer(state, now, evidence.feature, build))
   }
 
+  Evidence { feature, tests, standings, .. } = evidence
   ranks = standings.map(standing => standing.runs_left)
-  leaders = coverage.leaders(state, now, feature, tests, standings, ranks)
+  leaders = coverage.leaders(state, now, evidence, ranks)
   proof shows_covered_pair(state, now, feature, standings, ranks, leaders)
   if leaders.size == 2 { return [] }
 
@@ -241,7 +227,7 @@ fn blocking_tests(
 
   spec names = pair.map(side => side.build)
   unqualified = unqualified_of(standings)
-  proof evidence.shows_qualified(state, feature, standings)
+  proof shows_qualified(state, feature, standings)
   var blocking = List<BlockingTest>()
   for at, test in feature.tests {
     invariant every it in blocking { it.is_true(state, feature, names) }

@@ -1,6 +1,6 @@
 // Decides which builds wait, for one feature, because covered builds are ahead of them.
 import ./coverage { Coverage, are_leaders }
-import ./evidence { Current, are_current, are_standings }
+import ./evidence { Evidence, are_standings }
 import ./holds { Held, are_held }
 import ./pairs { Standing }
 import ./state { Feature, State }
@@ -12,19 +12,20 @@ pub fn who_waits(
   now: Moment,
   held: Held,
   edit coverage: Coverage,
-  feature: Feature,
-  tests: [Current],
-  standings: [Standing],
+  evidence: Evidence,
 ) -> List<Bool> {
   proved require are_held(state, now, held) and coverage.is_true(state, now)
-  proved require are_current(state, feature, tests) and are_standings(state, feature, standings)
-  claim coverage.is_true(state, now) and result.size == standings.size
-  claim every i in 0..standings.size { result[i] == waits(state, now, feature, standings[i].build) }
+  proved require evidence.is_true(state)
+  claim coverage.is_true(state, now) and result.size == evidence.standings.size
+  claim every i in 0..result.size {
+    result[i] == waits(state, now, evidence.feature, evidence.standings[i].build)
+  }
 
-  unheld = holds.count_unheld(state, now, held, feature, tests, standings)
+  Evidence { feature, standings, .. } = evidence
+  unheld = holds.count_unheld(state, now, held, evidence)
 
   // No other build can make one wait, unless these do.
-  leaders = coverage.leaders(state, now, feature, tests, standings, unheld)
+  leaders = coverage.leaders(state, now, evidence, unheld)
   prove every at in 0..standings.size {
     is_behind(standings, unheld, leaders, at) == waits(state, now, feature, standings[at].build)
   } by {
