@@ -27,6 +27,14 @@ pub fn Numbering.add(edit self, name: Str) -> Size {
   number
 }
 
+// Says that each name has kept its number, and that no new name has been given one of those.
+pub spec fn Numbering.extends(self, earlier: Numbering) -> Bool {
+  @size() >= earlier.size() and every name: Text {
+    @get(name) == earlier.get(name)
+      or (earlier.get(name) is none and @get(name) is some(number) and number >= earlier.size())
+  }
+}
+
 test "a name keeps its number" {
   var numbering = Numbering.new()
   expect ["b", "a", "b", "c"].map(name => numbering.add(name)) == [0, 1, 0, 2]

@@ -79,22 +79,22 @@ fn gets_only_suspects(
   held: Held,
   skipped: Set<Text>,
   edit coverage: Coverage,
-  feature: Feature,
-  tests: [Current],
+  evidence: Evidence,
   standing: Standing,
 ) -> Bool {
-  proved require are_held(state, claimant.now, held) and are_current(state, feature, tests)
+  proved require are_held(state, claimant.now, held) and evidence.is_true(state)
   proved require are_skipped(state, claimant, skipped) and coverage.is_true(state, claimant.now)
-  proved require is_faithful(state, feature, standing)
+  proved require is_faithful(state, evidence.feature, standing)
   claim coverage.is_true(state, claimant.now)
-  claim result == keeps_to_suspects(state, claimant, feature, standing.build)
+  claim result == keeps_to_suspects(state, claimant, evidence.feature, standing.build)
 
+  Evidence { feature, tests, .. } = evidence
   if not standing.has_suspects { return false }
   for at, test in feature.tests {
     if not standing.suspects[at] { continue }
     if not skipped.has(test)
         or is_held(held, Slot { test, revision: tests[at].revision, build: standing.build })
-        or coverage.covers_test(state, claimant.now, feature, tests, standing, at) {
+        or coverage.has_runners(state, claimant.now, evidence, standing, at, at + 1) {
       return true
     }
   }
@@ -315,7 +315,7 @@ fn prospect_for(
     }
 
     only_suspects.push(
-      gets_only_suspects(state, claimant, held, skipped, edit coverage, feature, tests, standing)
+      gets_only_suspects(state, claimant, held, skipped, edit coverage, evidence, standing)
     )
   }
 

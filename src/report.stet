@@ -193,7 +193,7 @@ fn lacking_volunteers(
         and needs_volunteer(state, now, evidence.feature, build))
   }
 
-  Evidence { feature, tests, standings, .. } = evidence
+  Evidence { feature, standings, .. } = evidence
   ranks = standings.map(standing => standing.runs_left)
   leaders = coverage.leaders(state, now, evidence, ranks)
   proof shows_covered_pair(state, now, feature, standings, ranks, leaders)
@@ -201,8 +201,8 @@ fn lacking_volunteers(
 
   var lacking = List<Text>()
   (first, second) = (standings[pair.first], standings[pair.second])
-  if not coverage.covers(state, now, feature, tests, first) { lacking.push(first.build) }
-  if not coverage.covers(state, now, feature, tests, second) { lacking.push(second.build) }
+  if not coverage.covers(state, now, evidence, first) { lacking.push(first.build) }
+  if not coverage.covers(state, now, evidence, second) { lacking.push(second.build) }
   lacking
 }
 
