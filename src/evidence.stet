@@ -1,7 +1,7 @@
 // Gathers the saved results for a feature, as a standing for each build.
 import ./pairs { Standing, passes_all }
 import ./sheets { Sheet, verdict_at }
-import ./state { Feature, State }
+import ./state { Feature, Slot, State }
 import ./terms {
   can_pass, counts, engine_of, has_engine_qualified, has_passed, has_suspects, is_proven,
   is_suspect, only_fails_on, runs_needed, verdict_in,
@@ -31,6 +31,11 @@ pub fn Evidence.of(state: State, entrants: [Entrant], name: Str, feature: Featur
   tests = current_tests(state, feature)
   standings = standings_of(proof_only(state), entrants, feature, tests)
   Evidence { name, feature, tests, standings }
+}
+
+// The run of the feature's test at `at`, on this standing's build.
+pub fn Evidence.slot_at(self, at: Size, standing: Standing) -> Slot {
+  Slot { test: @feature.tests[at], revision: @tests[at].revision, build: standing.build }
 }
 
 // A test as it is now. `sheet` is none if this revision hasn't been run.

@@ -49,6 +49,17 @@ spec fn follows_earlier(prospects: [Prospect], slot: Slot, earlier: [Slot]) -> B
   }
 }
 
+spec fn scope_of(state: State, claimant: Claimant, feature: Feature, build: Str) -> Scope {
+  if not can_work_on(state, claimant, feature, build) { return :nothing }
+  if keeps_to_suspects(state, claimant, feature, build) { :suspect_tests } else { :any_test }
+}
+
+spec fn are_scopes(state: State, claimant: Claimant, evidence: Evidence, scopes: [Scope]) -> Bool {
+  scopes.size == evidence.standings.size and every i in 0..scopes.size {
+    scopes[i] == scope_of(state, claimant, evidence.feature, evidence.standings[i].build)
+  }
+}
+
 // Each option is a pair of the standings.
 proof fn shows_options(state: State, claimant: Claimant, feature: Feature, standings: [Standing]) {
   require are_standings(state, feature, standings)
