@@ -1,5 +1,6 @@
 // Works out whether those who have offers could make the runs that a build has left. A *runner* for
 // a test on a build is someone who offers the build, hasn't run the test there and doesn't skip it.
+import hint
 import ./evidence { Evidence, is_faithful }
 import ./numbering { Numbering }
 import ./pairs { Standing }
@@ -85,10 +86,12 @@ pub fn Coverage.covers(
   claim @is_true(state, now)
   claim result == is_covered(state, now, evidence.feature, standing.build)
 
+  if standing.qualifies() { return true }
   standing.can_qualify and @has_runners(state, now, evidence, standing, 0, evidence.tests.size)
 }
 
-// Whether there's a runner for each of the tests at `from..to` that this build hasn't passed.
+// Whether there's a runner for each run that this build has left among the tests at `from..to`.
+// There has to be at least one such run.
 pub fn Coverage.has_runners(
   edit self,
   state: ProofOnly<State>,
@@ -101,16 +104,16 @@ pub fn Coverage.has_runners(
   proved require @is_true(state, now) and evidence.is_true(state)
   proved require is_faithful(state, evidence.feature, standing)
     and from <= to <= evidence.tests.size
+  proved require any i in from..to { standing.verdicts[i] is :unrun | :disputed }
   claim @is_true(state, now)
   claim result == every i in from..to {
-    standing.verdicts[i] is :passed
+    standing.verdicts[i] is :passed | :failed
       or has_runner(state, now, evidence.feature.tests[i], standing.build)
   }
 
   Evidence { name, feature, tests, .. } = evidence
-  verdicts = standing.verdicts[from..to]
   spec start = self
-  edit offerers = @offerers.get(standing.build) else return verdicts.all(it => it is :passed)
+  edit offerers = @offerers.get(standing.build) else return false
 
   // Only a dispute or a skip can keep all of them from a run.
   prove every i in from..to {
@@ -121,17 +124,18 @@ pub fn Coverage.has_runners(
     shows_runner(start, state, now, evidence, standing, i)
   }
 
-  if @skippers.is_empty() and verdicts.all(it => it is :passed | :unrun) { return true }
+  if @skippers.is_empty() and not standing.verdicts[from..to].has(:disputed) { return true }
 
   if not @test_numbers.has(name) { @test_numbers[name] = @skippers.number_all(feature.tests) }
   numbers = @test_numbers[name]
   for at in from..to {
     invariant @is_true(state, now)
     invariant every i in from..at {
-      standing.verdicts[i] is :passed or has_runner(state, now, feature.tests[i], standing.build)
+      standing.verdicts[i] is :passed | :failed
+        or has_runner(state, now, feature.tests[i], standing.build)
     }
 
-    if standing.verdicts[at] is :passed { continue }
+    if standing.verdicts[at] is :passed | :failed { continue }
     proof shows_runner(self, state, now, evidence, standing, at)
     can_run = offerers.have_runner(@skippers, numbers[at], tests[at].sheet, standing.column)
     prove can_run == has_runner(state, now, feature.tests[at], standing.build)
@@ -163,6 +167,8 @@ fn Offerers.look_for_runner(
   column: Size?,
 ) -> Bool {
   claim result == any_could_run(@volunteers, skippers, number, runs_at(sheet, column))
+
+  hint.no_inline()  // It seldom runs, and would slow the loop in `has_runners`.
 
   // There may be ten million disputes, which leaves no time to read the runs of each.
   if @volunteers.any(it => not may_have_run(sheet, column, it) and not skippers.has(number, it)) {
