@@ -140,9 +140,8 @@ fn Search.prospect_for(
   edit coverage: Coverage,
   evidence: Evidence,
 ) -> Prospect? {
-  proved require @is_true(state)
-    and evidence.is_true(state)
-    and coverage.is_true(state, @claimant.now)
+  proved require @is_true(state) and evidence.is_true(state)
+  proved require coverage.is_true(state, @claimant.now)
   claim coverage.is_true(state, @claimant.now)
   claim if result is some(prospect) { prospect.is_best(state, @claimant, evidence.feature) }
   claim if result is none { not has_useful_run(state, @claimant, evidence.feature) }
@@ -182,9 +181,8 @@ fn Search.scopes_in(
   edit coverage: Coverage,
   evidence: Evidence,
 ) -> List<Scope> {
-  proved require @is_true(state)
-    and evidence.is_true(state)
-    and coverage.is_true(state, @claimant.now)
+  proved require @is_true(state) and evidence.is_true(state)
+  proved require coverage.is_true(state, @claimant.now)
   claim coverage.is_true(state, @claimant.now) and are_scopes(state, @claimant, evidence, result)
 
   is_waiting = waiting.who_waits(state, @claimant.now, @held, edit coverage, evidence)
@@ -211,9 +209,8 @@ fn Search.scope_on(
   evidence: Evidence,
   standing: Standing,
 ) -> Scope {
-  proved require @is_true(state)
-    and evidence.is_true(state)
-    and coverage.is_true(state, @claimant.now)
+  proved require @is_true(state) and evidence.is_true(state)
+  proved require coverage.is_true(state, @claimant.now)
   proved require evidence.standings.has(standing)
   proved require not waits(state, @claimant.now, evidence.feature, standing.build)
   claim coverage.is_true(state, @claimant.now)
@@ -251,9 +248,8 @@ fn Search.gets_only_suspects(
   evidence: Evidence,
   standing: Standing,
 ) -> Bool {
-  proved require @is_true(state)
-    and evidence.is_true(state)
-    and coverage.is_true(state, @claimant.now)
+  proved require @is_true(state) and evidence.is_true(state)
+  proved require coverage.is_true(state, @claimant.now)
   proved require is_faithful(state, evidence.feature, standing)
   claim coverage.is_true(state, @claimant.now)
   claim result == keeps_to_suspects(state, @claimant, evidence.feature, standing.build)
