@@ -1,5 +1,5 @@
 // A conformance testing queue. It hands volunteers the runs that are most likely to show that each
-// feature of a standard works in two unrelated browsers. NOTES.md has the rules.
+// feature of a standard works in two unrelated browsers. README.md says how.
 
 import cores
 import settings

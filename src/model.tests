@@ -1,5 +1,5 @@
 // Takes random steps on both the server and a slow, plain model, and compares them after each. The
-// model is written from SPEC.md and NOTES.md, and calls none of the server's code.
+// model is written from SPEC.md, README.md and NOTES.md, and calls none of the server's code.
 import json { Json }
 import random
 import server/scenarios { TestClient, kill, move_clock, start }

@@ -1,5 +1,5 @@
-// What the words of NOTES.md mean, in terms of the saved data. The claims about the report and the
-// queue are written with these, and no code calls them.
+// What the words of README.md mean, in terms of the tables and the sheets. The claims about the
+// report and the queue are written with these, and no code calls them.
 import ./names { Name }
 import ./state { Feature, Slot, State }
 import ./verdicts { Verdict, verdict_of }
