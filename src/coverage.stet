@@ -18,8 +18,9 @@ type Offerers { volunteers: Set<Text> = Set(), answers: List<Bool?> = [] }
 pub type Coverage {
   offerers: Map<Text, Offerers>,  // by build
   skippers: Skippers,
-  // The numbers of each feature's tests, once a dispute or a skip has called for them.
-  test_numbers: Map<Text, List<Size>> = Map(),
+  // The last feature in which a dispute or a skip called for its tests' numbers, and those numbers.
+  numbered_feature: Text? = none,
+  test_numbers: List<Size> = [],
 }
 
 pub fn Coverage.at(state: State, now: Moment) -> Coverage {
@@ -126,8 +127,12 @@ pub fn Coverage.has_runners(
 
   if @skippers.is_empty() and not standing.verdicts[from..to].has(:disputed) { return true }
 
-  if not @test_numbers.has(name) { @test_numbers[name] = @skippers.number_all(feature.tests) }
-  numbers = @test_numbers[name]
+  if @numbered_feature is not some(last) or last != name {
+    @numbered_feature = name
+    @test_numbers = @skippers.number_all(feature.tests)
+  }
+
+  prove @is_true(state, now)
   for at in from..to {
     invariant @is_true(state, now)
     invariant every i in from..at {
@@ -137,8 +142,12 @@ pub fn Coverage.has_runners(
 
     if standing.verdicts[at] is :passed | :failed { continue }
     proof shows_runner(self, state, now, evidence, standing, at)
-    can_run = offerers.have_runner(@skippers, numbers[at], tests[at].sheet, standing.column)
+    can_run = offerers.have_runner(@skippers, @test_numbers[at], tests[at].sheet, standing.column)
+
+    // Without these steps, the proof needs a long search.
     prove can_run == has_runner(state, now, feature.tests[at], standing.build)
+    prove are_answers(state, now, @skippers.numbering, standing.build, offerers.answers)
+    prove are_offerers(state, now, @offerers)
     if not can_run { return false }
   }
 
@@ -232,8 +241,9 @@ pub spec fn Coverage.is_true(self, state: State, now: Moment) -> Bool {
     and (every build, offerers in @offerers {
       are_answers(state, now, @skippers.numbering, build, offerers.answers)
     })
-    and every name, numbers in @test_numbers {
-      state.features.row(name) is some(feature) and @skippers.are_numbers(feature.tests, numbers)
+    and if @numbered_feature is some(name) {
+      state.features.row(name) is some(feature)
+        and @skippers.are_numbers(feature.tests, @test_numbers)
     }
 }
 
