@@ -1,6 +1,5 @@
 // Works out whether those who have offers could make the runs that a build has left. A *runner* for
 // a test on a build is someone who offers the build, hasn't run the test there and doesn't skip it.
-import hint
 import ./evidence { Evidence, is_faithful }
 import ./numbering { Numbering }
 import ./pairs { Standing }
@@ -162,8 +161,9 @@ fn Offerers.have_runner(
   sheet: Frozen<Sheet>?,
   column: Size?,
 ) -> Bool {
+  if number < @answers.size and @answers[number] is some(known) { return known }
+  answer = @look_for_runner(skippers, number, sheet, column)
   if @answers.size <= number { @answers.grow_to(number + 1, none) }
-  answer = @answers[number] else @look_for_runner(skippers, number, sheet, column)
   @answers[number] = answer
   answer
 }
@@ -176,8 +176,6 @@ fn Offerers.look_for_runner(
   column: Size?,
 ) -> Bool {
   claim result == any_could_run(@volunteers, skippers, number, runs_at(sheet, column))
-
-  hint.no_inline()  // It seldom runs, and would slow the loop in `has_runners`.
 
   // There may be ten million disputes, which leaves no time to read the runs of each.
   if @volunteers.any(it => not may_have_run(sheet, column, it) and not skippers.has(number, it)) {
